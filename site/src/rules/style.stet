@@ -1,0 +1,116 @@
+// A style is one design of garment: its sewing operations in order, and what each of them pays.
+import json { Json }
+import time { Date }
+import ./schedule { Schedule }
+import ./units { Number, Price }
+
+pub type Work = sewing | repair
+
+// What one piece pays.
+pub data Rate { sewing: Price, repair: Price }
+
+pub data Operation {
+  // This is printed on tickets, so it stays the same when the operations are put in another order.
+  key number: Number,
+  name: Text,
+  // A collar is made apart from the body, so the step that needs it may not be the next in the
+  // list. None means that it is the next.
+  goes_into: Number? = none,
+  rates: Schedule<Rate> = Schedule(),
+}
+
+pub type Style {
+  pub code: Text,
+  pub name: Text,
+  pub readonly operations: List<Operation> = [],
+  last_number: Int = 0,
+}
+
+pub Style is Json
+
+pub type Refusal = no_such_operation | goes_backward | too_many_operations
+
+pub fn Style.new(code: Str, name: Str) -> Style { Style { code, name } }
+
+pub fn Style.operation(self, number: Int) -> read Operation? {
+  @operations.first_where(operation => operation.number == number)
+}
+
+// What a piece of this work pays if it was done on `day`.
+pub fn Style.rate(self, number: Int, work: Work, day: Date) -> Price? {
+  rate = try (try @operation(number)).rates.on(day)
+  match work {
+    :sewing => rate.sewing
+    :repair => rate.repair
+  }
+}
+
+// The position of the step that needs the one at `at`. The last step has none.
+pub fn Style.step_after(self, at: Size) -> Size? {
+  require at < @operations.size
+  claim if result is some(later) { at < later < @operations.size }
+  claim (result is none) == (at == @operations.size - 1)
+
+  for later in at + 1..@operations.size {
+    if @operations[at].goes_into == @operations[later].number { return later }
+  }
+
+  if at + 1 < @operations.size { at + 1 } else { none }
+}
+
+// A number is never used again, since it may be on tickets that have been printed.
+pub fn Style.add_operation(edit self, name: Str, from: Date, rate: Rate) -> ignorable Number {
+  number = Number.of(@last_number + 1) else fail Refusal.too_many_operations
+  var rates = Schedule<Rate>()
+  rates.set(from, rate)
+  @operations.push(Operation { number, name, rates })
+  @last_number = number
+  number
+}
+
+pub fn Style.describe_operation(edit self, number: Int, name: Str, goes_into: Number?) {
+  at = @position_of(number)
+  var operations = @operations
+  operations[at].name = name
+  operations[at].goes_into = goes_into
+  @arrange(operations)
+}
+
+// Puts an operation just ahead of `before`, or last.
+pub fn Style.move_operation(edit self, number: Int, before: Int?) {
+  var operations = @operations
+  moved = operations.remove(@position_of(number))
+  operations.insert(operations.find_where(it => before == it.number) else operations.size, moved)
+  @arrange(operations)
+}
+
+pub fn Style.remove_operation(edit self, number: Int) {
+  removed = @operations.remove(@position_of(number))
+  for edit operation in @operations {
+    if operation.goes_into == removed.number { operation.goes_into = removed.goes_into }
+  }
+}
+
+pub fn Style.set_rate(edit self, number: Int, from: Date, rate: Rate) {
+  at = @position_of(number)
+  @operations[at].rates.set(from, rate)
+}
+
+pub fn Style.remove_rate(edit self, number: Int, from: Date) {
+  at = @position_of(number)
+  @operations[at].rates.remove(from)
+}
+
+fn Style.position_of(self, number: Int) -> Size {
+  @operations.find_where(it => it.number == number) else fail Refusal.no_such_operation
+}
+
+// Work can only go into a step that comes after it.
+fn Style.arrange(edit self, take operations: List<Operation>) {
+  for at, operation in operations {
+    target = operation.goes_into else continue
+    if not operations[at + 1..].any(it => it.number == target) { fail Refusal.goes_backward }
+  }
+
+  @operations = operations
+}
