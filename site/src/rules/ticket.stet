@@ -1,0 +1,88 @@
+// A ticket stands for one operation on one bundle. It collects the claims that workers make on it,
+// which are called entries here because `claim` is a word of the language. In this file, `size` is
+// the number of pieces in the ticket's bundle.
+import time { Date }
+import ./style { Style, Work }
+import ./units { Number, Pieces, Price }
+
+pub data Payment { run: Int, rate: Price }
+
+pub data Entry {
+  key id: Int,
+  worker: Number,
+  work: Work,
+  day: Date,
+  claimed: Pieces,
+  // The clerk lowers this to settle a dispute, and the slip then shows both figures.
+  allowed: Int,
+  // Why the clerk has put it in dispute.
+  dispute: Text? = none,
+  payment: Payment? = none,
+} where 0 <= allowed <= claimed
+
+pub data Ticket {
+  entries: List<Entry> = [],
+  // Pieces that were sewn by nobody who's paid by the piece, such as a supervisor.
+  written_off: Size = 0,
+}
+
+// A repair is more work on pieces that were already sewn, so it uses up none of the bundle.
+pub fn Entry.sewn(self) -> Int {
+  if @work == :sewing { @allowed } else { 0 }
+}
+
+pub fn Entry.sewn_and_paid(self) -> Int {
+  if @payment is none { 0 } else { @sewn() }
+}
+
+pub fn Ticket.sewn(self) -> Int { @entries.sum(entry => entry.sewn()) }
+
+pub fn Ticket.paid(self) -> Int { @entries.sum(entry => entry.sewn_and_paid()) }
+
+pub fn Ticket.is_overclaimed(self, size: Pieces) -> Bool { @sewn() > size }
+
+// Nobody can tell which claim on an overclaimed ticket is the false one, so they all wait.
+pub fn Ticket.holds(self, entry: Entry, size: Pieces) -> Bool {
+  entry.payment is none
+    and (entry.dispute is not none or (entry.work == :sewing and @is_overclaimed(size)))
+}
+
+// Pays each entry that's due, for work that was done up to the day `through`.
+pub fn Ticket.pay(edit self, size: Pieces, style: Style, operation: Int, through: Date, run: Int) {
+  claim if old @paid() <= size { @paid() <= size }
+  claim @entries.size == (old @entries).size and @written_off == old @written_off
+  claim every at, was in old @entries {
+    is_in_dispute = was.dispute is not none or (was.work == :sewing and old @sewn() > size)
+    if was.payment is none
+        and not is_in_dispute
+        and was.day <= through
+        and style.rate(operation, was.work, was.day) is some(rate) {
+      @entries[at] == Entry { ..was, payment: Payment { run, rate } }
+    } else {
+      @entries[at] == was
+    }
+  }
+
+  @entries = @entries.map(entry => {
+    if entry.payment is not none or entry.day > through or @holds(entry, size) { return entry }
+    rate = style.rate(operation, entry.work, entry.day) else return entry
+    Entry { ..entry, payment: Payment { run, rate } }
+  })
+}
+
+// Takes back the payments of one pay run.
+pub fn Ticket.unpay(edit self, run: Int) {
+  claim @paid() <= old @paid()
+
+  for edit entry in @entries {
+    if entry.payment?.run == run { entry.payment = none }
+  }
+}
+
+// Whether all that has been paid got the rate that the style gives for the day of the work.
+pub fn Ticket.was_paid_by(self, style: Style, operation: Int) -> Bool {
+  @entries.all(entry => {
+    paid = entry.payment else return true
+    style.rate(operation, entry.work, entry.day) == paid.rate
+  })
+}
