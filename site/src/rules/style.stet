@@ -1,6 +1,7 @@
 // A style is one design of garment: its sewing operations in order, and what each of them pays.
 import json { Json }
 import time { Date }
+import ./refusal { Refusal }
 import ./schedule { Schedule }
 import ./units { Number, Price }
 
@@ -27,8 +28,6 @@ pub type Style {
 }
 
 pub Style is Json
-
-pub type Refusal = no_such_operation | goes_backward | too_many_operations
 
 pub fn Style.new(code: Str, name: Str) -> Style { Style { code, name } }
 
@@ -102,7 +101,7 @@ pub fn Style.remove_rate(edit self, number: Int, from: Date) {
 }
 
 fn Style.position_of(self, number: Int) -> Size {
-  @operations.find_where(it => it.number == number) else fail Refusal.no_such_operation
+  @operations.find_where(it => it.number == number) else fail Refusal.gone
 }
 
 // Work can only go into a step that comes after it.

@@ -1,0 +1,108 @@
+// A bundle of cut pieces, and the claims on its tickets.
+import json { Json }
+import time { Date }
+import ./refusal { Refusal }
+import ./style { Style }
+import ./ticket { Entry, Ticket }
+import ./units { Number, Pieces }
+
+// What the cutting room writes on a bundle.
+pub data Label { pieces: Pieces, cut_on: Date, size: Text = "", color: Text = "" }
+
+pub type Bundle {
+  pub readonly style: Int,
+  pub readonly label: Label,
+  // These are kept by their operations' numbers. A ticket that's untouched may be missing.
+  pub readonly tickets: Map<Number, Ticket> = Map(),
+}
+  // The pieces paid for an operation never exceed the pieces in the bundle.
+  claim every _, ticket in @tickets { ticket.paid() <= @label.pieces }
+
+pub Bundle is Json
+
+// How many of an entry's pieces the clerk allows.
+pub data Ruling { id: Int, allowed: Int }
+
+pub fn Bundle.new(style: Int, label: Label) -> Bundle { Bundle { style, label } }
+
+pub fn Bundle.ticket(self, operation: Number) -> Ticket { @tickets.get(operation) else Ticket {} }
+
+pub fn Bundle.has_entries(self) -> Bool { @tickets.any((_, it) => not it.entries.is_empty()) }
+
+pub fn Bundle.relabel(edit self, label: Label) {
+  if @tickets.any((_, it) => it.paid() > label.pieces) { fail Refusal.below_paid }
+  for _, ticket in @tickets {
+    for entry in ticket.entries { check_fit(entry, label) }
+  }
+
+  @label = label
+}
+
+// Too many pieces sewn are accepted, since that's just what the register is there to show.
+fn check_fit(entry: Entry, label: Label) {
+  if entry.day < label.cut_on { fail Refusal.before_cutting }
+  if entry.work == :repair and entry.allowed > label.pieces { fail Refusal.repair_too_large }
+}
+
+pub fn Bundle.hand_in(edit self, operation: Number, entry: Entry) {
+  proved require entry.payment is none
+
+  check_fit(entry, @label)
+  @tickets.get_or_insert(operation, Ticket {}).entries.push(entry)
+}
+
+pub fn Bundle.withdraw(edit self, operation: Number, id: Int) {
+  edit ticket = @tickets.get(operation) else fail Refusal.gone
+  at = position_of_unpaid(ticket, id)
+  _ = ticket.entries.remove(at)
+}
+
+// With no reason, the entry is released.
+pub fn Bundle.dispute(edit self, operation: Number, id: Int, reason: Text?) {
+  edit ticket = @tickets.get(operation) else fail Refusal.gone
+  at = position_of_unpaid(ticket, id)
+  ticket.entries[at].dispute = reason
+}
+
+// Changing what an entry is allowed ends any dispute about it.
+pub fn Bundle.settle(edit self, operation: Number, rulings: [Ruling]) {
+  claim if succeeds { @ticket(operation).sewn() <= @label.pieces }
+
+  var ticket = copy (@tickets.get(operation) else fail Refusal.gone)
+  for ruling in rulings {
+    at = position_of_unpaid(ticket, ruling.id)
+    entry = ticket.entries[at]
+    if not 0 <= ruling.allowed <= entry.claimed { fail Refusal.more_than_claimed }
+    if ruling.allowed == entry.allowed { continue }
+    ruled = Entry { ..entry, allowed: ruling.allowed, dispute: none }
+    check_fit(ruled, @label)
+    ticket.entries[at] = ruled
+  }
+
+  if ticket.is_overclaimed(@label.pieces) { fail Refusal.still_overclaimed }
+  @tickets[operation] = ticket
+}
+
+fn position_of_unpaid(ticket: Ticket, id: Int) -> Size {
+  at = ticket.entries.find_where(it => it.id == id) else fail Refusal.gone
+  if ticket.entries[at].payment is not none { fail Refusal.already_paid }
+  at
+}
+
+pub fn Bundle.write_off(edit self, operation: Number, pieces: Size) {
+  @tickets.get_or_insert(operation, Ticket {}).written_off = pieces
+}
+
+pub fn Bundle.pay(edit self, style: Style, through: Date, run: Int) {
+  for operation, edit ticket in @tickets {
+    ticket.pay(@label.pieces, style, operation, through, run)
+  }
+}
+
+pub fn Bundle.unpay(edit self, run: Int) {
+  for _, edit ticket in @tickets { ticket.unpay(run) }
+}
+
+pub fn Bundle.was_paid_by(self, style: Style) -> Bool {
+  @tickets.all((operation, ticket) => ticket.was_paid_by(style, operation))
+}
