@@ -67,9 +67,15 @@ pub fn Bundle.dispute(edit self, operation: Number, id: Int, reason: Text?) {
 // Changing what an entry is allowed ends any dispute about it.
 pub fn Bundle.settle(edit self, operation: Number, rulings: [Ruling]) {
   claim if succeeds { @ticket(operation).sewn() <= @label.pieces }
+  claim @style == old @style
+  claim every number: Number {
+    has_same_payments((old self).ticket(number), @ticket(number))
+  }
 
   var ticket = copy (@tickets.get(operation) else fail Refusal.gone)
   for ruling in rulings {
+    invariant has_same_payments(@ticket(operation), ticket)
+
     at = position_of_unpaid(ticket, ruling.id)
     entry = ticket.entries[at]
     if not 0 <= ruling.allowed <= entry.claimed { fail Refusal.more_than_claimed }
@@ -81,6 +87,12 @@ pub fn Bundle.settle(edit self, operation: Number, rulings: [Ruling]) {
 
   if ticket.is_overclaimed(@label.pieces) { fail Refusal.still_overclaimed }
   @tickets[operation] = ticket
+}
+
+spec fn has_same_payments(was: Ticket, now: Ticket) -> Bool {
+  was.entries.size == now.entries.size and every at, entry in now.entries {
+    entry == was.entries[at] or (entry.payment is none and was.entries[at].payment is none)
+  }
 }
 
 fn position_of_unpaid(ticket: Ticket, id: Int) -> Size {
@@ -105,4 +117,9 @@ pub fn Bundle.unpay(edit self, run: Int) {
 
 pub fn Bundle.was_paid_by(self, style: Style) -> Bool {
   @tickets.all((operation, ticket) => ticket.was_paid_by(style, operation))
+}
+
+// Whether the style has every operation that has been claimed.
+pub fn Bundle.fits(self, style: Style) -> Bool {
+  @tickets.all((number, it) => it.entries.is_empty() or style.operation(number) is not none)
 }

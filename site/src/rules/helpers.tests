@@ -1,6 +1,9 @@
 // Shorthand that the tests of the rules share.
 import time { Date }
-import ./style { Rate, Style }
+import ./bundle { Label }
+import ./register { HandIn, Register, TicketId, Worker }
+import ./style { Rate, Style, Work }
+import ./units { Number, Pieces }
 
 pub fn march(day: Int) -> Date { Date.of(2026, 3, day) else panic("March has no such day") }
 
@@ -13,4 +16,31 @@ pub fn shirt() -> Style {
   style.add_operation("Hem", march(1), Rate { sewing: 1.25, repair: 0.25 })
   style.describe_operation(1, "Make collar", 3)
   style
+}
+
+pub const shirt_id = 1
+pub const amena: Number = 101
+pub const bilkis: Number = 102
+
+// Two workers, the shirt, and bundles 1 to 3 of 24 pieces each, which were cut on March 1.
+pub fn workshop() -> Register {
+  var register = Register()
+  register.add_worker(amena, Worker { name: "Amena" })
+  register.add_worker(bilkis, Worker { name: "Bilkis" })
+  register.add_style(shirt())
+  register.cut_bundles(1, 3, shirt_id, Label { pieces: 24, cut_on: march(1) })
+  register
+}
+
+pub fn ticket(bundle: Number, operation: Number) -> TicketId { TicketId { bundle, operation } }
+
+pub fn hand_in(
+  edit register: Register,
+  worker: Number,
+  ticket: TicketId,
+  pieces: Pieces = 24,
+  day: Int = 5,
+  work: Work = :sewing,
+) {
+  register.hand_in(HandIn { ticket, worker, work, day: march(day), pieces }, march(20))
 }

@@ -10,15 +10,29 @@ pub type Refusal =
   | repair_too_large
   | more_than_claimed
   | still_overclaimed
+  | card_taken
+  | code_taken
+  | bundle_number_taken
+  | out_of_bundle_numbers
+  | in_use
+  | changes_paid_rate
+  | in_future
 
 pub table explain(refusal: Refusal) -> Str {
-  :gone                => "That is no longer in the register."
-  :goes_backward       => "An operation has to come before the one that it goes into."
-  :too_many_operations => "This style has no more operation numbers."
-  :already_paid        => "That claim has been paid, so it can't change."
-  :below_paid          => "More pieces than that have already been paid for."
-  :before_cutting      => "Work can't be dated before its bundle was cut."
-  :repair_too_large    => "A repair can't be for more pieces than the bundle has."
-  :more_than_claimed   => "Allow each worker from 0 pieces up to what she claimed."
-  :still_overclaimed   => "That still adds up to more pieces than the bundle has."
+  :gone                  => "That is no longer in the register."
+  :goes_backward         => "An operation has to come before the one that it goes into."
+  :too_many_operations   => "This style has no more operation numbers."
+  :already_paid          => "That claim has been paid, so it can't change."
+  :below_paid            => "More pieces than that have already been paid for."
+  :before_cutting        => "Work can't be dated before its bundle was cut."
+  :repair_too_large      => "A repair can't be for more pieces than the bundle has."
+  :more_than_claimed     => "Allow each worker from 0 pieces up to what she claimed."
+  :still_overclaimed     => "That still adds up to more pieces than the bundle has."
+  :card_taken            => "Another worker has that card number."
+  :code_taken            => "Another style has that code."
+  :bundle_number_taken   => "One of those bundle numbers is already in use."
+  :out_of_bundle_numbers => "Bundle numbers stop at 999,999."
+  :in_use                => "That can't be removed, because other records refer to it."
+  :changes_paid_rate     => "That would change the rate of work that has been paid. Start a new rate on a later day."
+  :in_future             => "That day hasn't come yet."
 }

@@ -1,0 +1,49 @@
+import ./helpers { amena, bilkis, hand_in, march, shirt, shirt_id, ticket, workshop }
+
+test "cards, style codes and bundle numbers are each used once" {
+  var register = workshop()
+  label = Label { pieces: 10, cut_on: march(1) }
+  expect register.add_worker(amena, Worker { name: "Other" }) fails :card_taken
+  expect register.add_style(Style("sh-1", "Other")) fails :code_taken
+  register.cut_bundles(6, 1, shirt_id, label)
+  expect register.cut_bundles(4, 3, shirt_id, label) fails :bundle_number_taken
+  expect register.cut_bundles(999_999, 2, shirt_id, label) fails :out_of_bundle_numbers
+  expect register.bundles.keys() == [1, 2, 3, 6]
+}
+
+test "a claim needs a real worker, a real ticket and a day that has come" {
+  var register = workshop()
+  expect hand_in(edit register, 999, ticket(1, 1)) fails :gone
+  expect hand_in(edit register, amena, ticket(4, 1)) fails :gone
+  expect hand_in(edit register, amena, ticket(1, 5)) fails :gone
+  expect hand_in(edit register, amena, ticket(1, 1), day: 21) fails :in_future
+  expect register.entries().is_empty()
+}
+
+test "an exact repeat is put in dispute, even though it fits in the bundle" {
+  var register = workshop()
+  hand_in(edit register, amena, ticket(1, 1), pieces: 6)
+  hand_in(edit register, bilkis, ticket(1, 1), pieces: 6)
+  hand_in(edit register, amena, ticket(1, 1), pieces: 6, day: 6)
+  hand_in(edit register, amena, ticket(1, 1), pieces: 6, work: :repair)
+  hand_in(edit register, amena, ticket(1, 1), pieces: 6)
+  expect register.entries().map(it => it.dispute is not none) == [false, false, false, false, true]
+}
+
+test "nothing that a claim refers to can be removed" {
+  var register = workshop()
+  hand_in(edit register, amena, ticket(1, 4))
+  var shorter = shirt()
+  shorter.remove_operation(4)
+  expect register.remove_worker(amena) fails :in_use
+  expect register.remove_bundle(1) fails :in_use
+  expect register.remove_style(shirt_id) fails :in_use
+  expect register.revise_style(shirt_id, shorter) fails :in_use
+
+  register.withdraw(ticket(1, 4), register.entries()[0].id)
+  register.revise_style(shirt_id, shorter)
+  register.remove_worker(amena)
+  for number in 1..=3 { register.remove_bundle(number) }
+  register.remove_style(shirt_id)
+  expect register.styles.is_empty() and register.workers.keys() == [bilkis]
+}
