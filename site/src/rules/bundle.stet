@@ -106,12 +106,29 @@ pub fn Bundle.write_off(edit self, operation: Number, pieces: Size) {
 }
 
 pub fn Bundle.pay(edit self, style: Style, through: Date, run: Int) {
+  claim (old self).pays_into(self, style, through, run)
+
   for operation, edit ticket in @tickets {
     ticket.pay(@label.pieces, style, operation, through, run)
   }
 }
 
+pub spec fn Bundle.pays_into(self, now: Bundle, style: Style, through: Date, run: Int) -> Bool {
+  now.style == @style
+    and now.label == @label
+    and (every operation, _ in now.tickets { @tickets.has(operation) })
+    and every operation, ticket in @tickets {
+      now.tickets.has(operation)
+        and ticket.pays_into(now.tickets[operation], @label.pieces, style, operation, through, run)
+    }
+}
+
 pub fn Bundle.unpay(edit self, run: Int) {
+  claim @style == old @style
+  claim every style: Style {
+    if (old self).was_paid_by(style) { @was_paid_by(style) }
+  }
+
   for _, edit ticket in @tickets { ticket.unpay(run) }
 }
 

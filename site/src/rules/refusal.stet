@@ -22,7 +22,7 @@ pub table explain(refusal: Refusal) -> Str {
   :gone                  => "That is no longer in the register."
   :goes_backward         => "An operation has to come before the one that it goes into."
   :too_many_operations   => "This style has no more operation numbers."
-  :already_paid          => "That claim has been paid, so it can't change."
+  :already_paid          => "That has been paid, so it can't change."
   :below_paid            => "More pieces than that have already been paid for."
   :before_cutting        => "Work can't be dated before its bundle was cut."
   :repair_too_large      => "A repair can't be for more pieces than the bundle has."

@@ -3,10 +3,13 @@ import json { Json }
 import time { Date }
 import unicode
 import ./bundle { Bundle, Label, Ruling }
+import ./lines { Line }
 import ./refusal { Refusal }
+import ./schedule { Schedule }
 import ./style { Style, Work }
 import ./ticket { Entry }
-import ./units { Number, Pieces }
+import ./units { Number, Pieces, Price }
+import ./wages { DayPays, Earning, Shift }
 
 pub data Worker { name: Text, line: Text = "" }
 
@@ -15,6 +18,10 @@ pub data TicketId { bundle: Number, operation: Number }
 // What a worker says that she did.
 pub data HandIn { ticket: TicketId, worker: Number, work: Work, day: Date, pieces: Pieces }
 
+// One payday. The claims that it paid carry its number, which is its place in the list, from 1.
+// `held` is what it left out, as that stood then, so that its slips never change.
+pub data Run { paid_on: Date, through: Date, days: DayPays, held: List<Line> }
+
 pub const repeat_reason = "Same worker, day and pieces as an earlier claim"
 
 pub type Register {
@@ -22,6 +29,10 @@ pub type Register {
   pub readonly workers: Map<Number, Worker> = Map(),
   pub readonly styles: Map<Int, Style> = Map(),
   pub readonly bundles: Map<Number, Bundle> = Map(),
+  pub readonly minimums: Schedule<Price> = Schedule(),
+  // Days on which someone came to work, which matters when she had no ticket to hand in.
+  pub readonly present: Set<Shift> = Set(),
+  pub readonly runs: List<Run> = [],
   last_id: Int = 0,
 }
   // Whatever has been paid got the rate that's in force on the day when it was done.
@@ -29,7 +40,21 @@ pub type Register {
     @styles.has(bundle.style) and bundle.was_paid_by(@styles[bundle.style])
   }
 
+  // A claim that has been paid stays just as it is, unless its whole pay run is canceled.
+  claim every method except [cancel_run] { keeps_payments(old self, self) }
+
 pub Register is Json
+
+spec fn keeps_payments(was: Register, now: Register) -> Bool {
+  every number, bundle in was.bundles {
+    every operation, ticket in bundle.tickets {
+      every entry in ticket.entries {
+        entry.payment is none
+          or (now.bundles.has(number) and now.bundles[number].ticket(operation).entries.has(entry))
+      }
+    }
+  }
+}
 
 pub fn Register.new() -> Register { Register {} }
 
@@ -55,8 +80,21 @@ pub fn Register.change_worker(edit self, card: Number, worker: Worker) {
 }
 
 pub fn Register.remove_worker(edit self, card: Number) {
-  if @entries().any(it => it.worker == card) { fail Refusal.in_use }
+  has_worked = @entries().any(it => it.worker == card) or @present.any(it => it.worker == card)
+  was_paid = @runs.any(run => run.days.any((shift, _) => shift.worker == card))
+  if has_worked or was_paid { fail Refusal.in_use }
   @workers.swap_remove(card)
+}
+
+pub fn Register.mark_present(edit self, shift: Shift, today: Date) {
+  if shift.day > today { fail Refusal.in_future }
+  if not @workers.has(shift.worker) { fail Refusal.gone }
+  @present.add(shift)
+}
+
+pub fn Register.mark_absent(edit self, shift: Shift) {
+  if @runs.any(run => run.days.has(shift)) { fail Refusal.already_paid }
+  @present.swap_remove(shift)
 }
 
 // Styles
@@ -157,4 +195,62 @@ pub fn Register.settle(edit self, ticket: TicketId, rulings: [Ruling]) {
 pub fn Register.write_off(edit self, ticket: TicketId, pieces: Size) {
   edit bundle = @bundles.get(ticket.bundle) else fail Refusal.gone
   bundle.write_off(ticket.operation, pieces)
+}
+
+// Pay runs
+
+pub fn Register.set_minimum(edit self, from: Date, minimum: Price) { @minimums.set(from, minimum) }
+
+pub fn Register.remove_minimum(edit self, from: Date) { @minimums.remove(from) }
+
+// Pays all that's due for work up to the day `through`, however long ago it was done.
+pub fn Register.pay(edit self, through: Date, today: Date) {
+  // Each claim is paid or left as its own ticket decides, whatever is wrong with any other.
+  claim if succeeds {
+    every number, was in old @bundles {
+      @bundles.has(number)
+        and was.pays_into(@bundles[number], @styles[was.style], through, @runs.size)
+    }
+  }
+
+  // Whoever handed in a ticket, even a disputed one, or was marked present, has had the minimum.
+  claim if succeeds {
+    (every entry in @entries() { entry.day > through or has_minimum(self, entry.shift()) })
+      and (every shift in @present { shift.day > through or has_minimum(self, shift) })
+  }
+
+  if through > today { fail Refusal.in_future }
+  run = @runs.size + 1
+  for _, edit bundle in @bundles { bundle.pay(@styles[bundle.style], through, run) }
+
+  earnings = @earnings(through, run)
+  days = wages.pay_days(earnings, @runs.map(it => it.days), @minimums)
+  held = @lines().filter(it => it.status != :paid and it.entry.day <= through)
+  @runs.push(Run { paid_on: today, through, days, held })
+}
+
+spec fn has_minimum(register: Register, shift: Shift) -> Bool {
+  paid = register.runs.map(it => it.days).sum(days => wages.paid_in(days, shift))
+  paid >= (register.minimums.on(shift.day) else 0)
+}
+
+fn Register.earnings(self, through: Date, run: Int) -> List<Earning> {
+  sewn = @entries().map(entry => Earning { shift: entry.shift(), amount: entry.pay_in(run) })
+  idle = @present.keys().map(shift => Earning { shift, amount: 0 })
+  (sewn + idle).filter(it => it.shift.day <= through)
+}
+
+// Only the latest run can be canceled, since each one counts on those before it.
+pub fn Register.cancel_run(edit self, run: Int) {
+  if run != @runs.size or @runs.pop() is none { fail Refusal.gone }
+  for _, edit bundle in @bundles { bundle.unpay(run) }
+}
+
+pub fn Register.lines(self) -> List<Line> {
+  var found = List<Line>()
+  for number, bundle in @bundles {
+    found.append(lines.of_bundle(number, bundle, @styles[bundle.style]))
+  }
+
+  found
 }

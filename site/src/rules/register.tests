@@ -1,4 +1,6 @@
 import ./helpers { amena, bilkis, hand_in, march, shirt, shirt_id, ticket, workshop }
+import ./style { Rate }
+import ./units { Taka }
 
 test "cards, style codes and bundle numbers are each used once" {
   var register = workshop()
@@ -46,4 +48,45 @@ test "nothing that a claim refers to can be removed" {
   for number in 1..=3 { register.remove_bundle(number) }
   register.remove_style(shirt_id)
   expect register.styles.is_empty() and register.workers.keys() == [bilkis]
+}
+
+fn totals(register: Register) -> List<(Int, Int, Taka)> {
+  run = register.runs.last() else panic("nothing has been paid")
+  run.days.map((shift, pay) => (Int(shift.worker), Int(shift.day.day), pay.total())).sorted()
+}
+
+test "a run tops up a disputed day and an idle one, and the next pays only what's still owed" {
+  var register = workshop()
+  register.set_minimum(march(1), 50)
+  hand_in(edit register, amena, ticket(1, 3))
+  hand_in(edit register, bilkis, ticket(1, 3))
+  register.mark_present(Shift { worker: bilkis, day: march(6) }, march(20))
+  register.pay(march(6), march(20))
+  expect totals(register) == [(101, 5, 50), (102, 5, 50), (102, 6, 50)]
+  expect register.runs[0].held.map(it => it.status) == [:overclaimed, :overclaimed]
+  expect register.mark_absent(Shift { worker: bilkis, day: march(6) }) fails :already_paid
+
+  register.settle(ticket(1, 3), [Ruling { id: register.entries()[1].id, allowed: 0 }])
+  register.pay(march(6), march(20))
+  expect totals(register) == [(101, 5, 22)]
+}
+
+test "a rate can't change under paid work until its run is canceled" {
+  var register = workshop()
+  hand_in(edit register, amena, ticket(1, 3), day: 5)
+  before = copy register
+  register.pay(march(5), march(20))
+  var raised = shirt()
+  raised.set_rate(3, march(6), Rate { sewing: 4, repair: 1 })
+  register.revise_style(shirt_id, raised)
+  raised.set_rate(3, march(5), Rate { sewing: 4, repair: 1 })
+  expect register.revise_style(shirt_id, raised) fails :changes_paid_rate
+
+  expect register.cancel_run(2) fails :gone
+  register.cancel_run(1)
+  expect register.bundles == before.bundles and register.runs.is_empty()
+  register.revise_style(shirt_id, raised)
+  expect register.pay(march(21), march(20)) fails :in_future
+  register.pay(march(5), march(20))
+  expect totals(register) == [(101, 5, 96)]
 }

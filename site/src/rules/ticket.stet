@@ -3,7 +3,8 @@
 // the number of pieces in the ticket's bundle.
 import time { Date }
 import ./style { Style, Work }
-import ./units { Number, Pieces, Price }
+import ./units { Number, Pieces, Price, Taka }
+import ./wages { Shift }
 
 pub data Payment { run: Int, rate: Price }
 
@@ -35,6 +36,12 @@ pub fn Entry.sewn_and_paid(self) -> Int {
   if @payment is none { 0 } else { @sewn() }
 }
 
+pub fn Entry.shift(self) -> Shift { Shift { worker: @worker, day: @day } }
+
+pub fn Entry.pay_in(self, run: Int) -> Taka {
+  if @payment is some(paid) and paid.run == run { Taka(paid.rate) * @allowed } else { 0 }
+}
+
 pub fn Ticket.sewn(self) -> Int { @entries.sum(entry => entry.sewn()) }
 
 pub fn Ticket.paid(self) -> Int { @entries.sum(entry => entry.sewn_and_paid()) }
@@ -50,18 +57,7 @@ pub fn Ticket.holds(self, entry: Entry, size: Pieces) -> Bool {
 // Pays each entry that's due, for work that was done up to the day `through`.
 pub fn Ticket.pay(edit self, size: Pieces, style: Style, operation: Int, through: Date, run: Int) {
   claim if old @paid() <= size { @paid() <= size }
-  claim @entries.size == (old @entries).size and @written_off == old @written_off
-  claim every at, was in old @entries {
-    is_in_dispute = was.dispute is not none or (was.work == :sewing and old @sewn() > size)
-    if was.payment is none
-        and not is_in_dispute
-        and was.day <= through
-        and style.rate(operation, was.work, was.day) is some(rate) {
-      @entries[at] == Entry { ..was, payment: Payment { run, rate } }
-    } else {
-      @entries[at] == was
-    }
-  }
+  claim (old self).pays_into(self, size, style, operation, through, run)
 
   @entries = @entries.map(entry => {
     if entry.payment is not none or entry.day > through or @holds(entry, size) { return entry }
@@ -70,9 +66,38 @@ pub fn Ticket.pay(edit self, size: Pieces, style: Style, operation: Int, through
   })
 }
 
+// What paying has to do. An entry is paid, at the rate of its own day, unless it has been already,
+// is in dispute, is from a later day or has no rate. Nothing else changes.
+pub spec fn Ticket.pays_into(
+  self,
+  now: Ticket,
+  size: Pieces,
+  style: Style,
+  operation: Int,
+  through: Date,
+  run: Int,
+) -> Bool {
+  now.entries.size == @entries.size and every at, was in @entries {
+    is_in_dispute = was.dispute is not none or (was.work == :sewing and @sewn() > size)
+    if was.payment is none
+        and not is_in_dispute
+        and was.day <= through
+        and style.rate(operation, was.work, was.day) is some(rate) {
+      now.entries[at] == Entry { ..was, payment: Payment { run, rate } }
+    } else {
+      now.entries[at] == was
+    }
+  }
+}
+
 // Takes back the payments of one pay run.
 pub fn Ticket.unpay(edit self, run: Int) {
   claim @paid() <= old @paid()
+  claim @entries.size == (old @entries).size
+  claim every at, entry in @entries {
+    was = (old @entries)[at]
+    entry == if was.payment?.run == run { Entry { ..was, payment: none } } else { was }
+  }
 
   for edit entry in @entries {
     if entry.payment?.run == run { entry.payment = none }
