@@ -1,0 +1,44 @@
+import ./helpers { amena, bilkis, hand_in, shirt, ticket, workshop }
+import ./register { Register }
+
+fn first_bundle(register: Register) -> List<Step> { steps(register.bundles[1], shirt()) }
+
+fn missing(register: Register) -> List<Int> { first_bundle(register).map(it => it.missing) }
+
+test "a hem shows that every step before it was sewn, across steps with no claims" {
+  var register = workshop()
+  expect missing(register) == [0, 0, 0, 0]
+  hand_in(edit register, amena, ticket(1, 4), pieces: 20)
+  hand_in(edit register, amena, ticket(1, 2), pieces: 15)
+  expect missing(register) == [20, 5, 20, 0]
+  expect first_bundle(register)[0].evidence == Evidence { at: 3, pieces: 20 }
+  expect first_bundle(register).map(it => it.state)
+    == [:unclaimed, :unclaimed, :unclaimed, :started]
+}
+
+test "the body says nothing about the collar until they're joined" {
+  var register = workshop()
+  hand_in(edit register, amena, ticket(1, 2))
+  expect missing(register) == [0, 0, 0, 0]
+  hand_in(edit register, amena, ticket(1, 3), pieces: 10)
+  expect missing(register) == [10, 0, 0, 0]
+}
+
+test "an overclaim implies no more than the bundle, and a repair neither implies nor fills a step" {
+  var register = workshop()
+  hand_in(edit register, amena, ticket(1, 3))
+  hand_in(edit register, bilkis, ticket(1, 3))
+  hand_in(edit register, amena, ticket(1, 1), work: :repair)
+  hand_in(edit register, amena, ticket(1, 4), work: :repair)
+  expect missing(register) == [24, 24, 0, 0]
+  expect first_bundle(register).map(it => it.state) == [:unclaimed, :unclaimed, :overclaimed, :open]
+}
+
+test "a write-off covers only the pieces that were missing then" {
+  var register = workshop()
+  hand_in(edit register, amena, ticket(1, 3), pieces: 10)
+  register.write_off(ticket(1, 1), 10)
+  expect missing(register) == [0, 10, 0, 0]
+  hand_in(edit register, bilkis, ticket(1, 3), pieces: 14)
+  expect missing(register) == [14, 24, 0, 0]
+}
