@@ -1,0 +1,195 @@
+// Runs the register beside a slow, plain model of the brief, and compares what their slips pay.
+import json
+import ./bundle { Ruling }
+import ./helpers { march, shirt_id, ticket, workshop }
+import ./register { HandIn, Register }
+import ./slips { Slip }
+import ./style { Rate, Work }
+import ./units { Price, Taka }
+import ./wages { Shift }
+
+// There are few of everything, so that steps often meet on one ticket or one day.
+type Card = Int where 101 <= it <= 102
+type Few = Int where 1 <= it <= 2
+type Day = Int where 2 <= it <= 5
+type Sixes = Int where 1 <= it <= 4
+
+data Claim { card: Card, bundle: Few, operation: Few, day: Day, sixes: Sixes, work: Work }
+
+type Step =
+  | hand_in(Claim)
+  | dispute(which: u8, is_on: Bool)
+  | allow_none(which: u8)
+  | set_rate(operation: Few, from: Day, poisha: u8)
+  | set_minimum(from: Day, taka: u8)
+  | present(Card, Day)
+  | pay(through: Day)
+
+data Row { made: Claim, id: Int, pieces: Int, is_disputed: Bool, is_paid: Bool = false }
+
+// Its money is in poisha. The later of two settings for one day wins.
+data Model {
+  rows: List<Row> = [],
+  rates: List<(Int, Int, Int)> = [],
+  minimums: List<(Int, Int)> = [],
+  present: List<(Int, Int)> = [],
+  paid: Map<(Int, Int), Int> = Map(),
+}
+
+fn Model.rate(self, made: Claim) -> Int {
+  for day in reverse 1..=made.day {
+    set = @rates.last_where(it => it.0 == made.operation and it.1 == day) else continue
+    return if made.work == :sewing { set.2 } else { 10 }
+  }
+
+  match (made.operation, made.work) {
+    (1, :sewing) => 200
+    (1, :repair) => 50
+    (_, :sewing) => 150
+    (_, :repair) => 75
+  }
+}
+
+fn Model.minimum(self, on: Int) -> Int {
+  for day in reverse 1..=on {
+    if @minimums.last_where(it => it.0 == day) is some(set) { return set.1 }
+  }
+
+  0
+}
+
+fn Model.sewn(self, made: Claim) -> Int {
+  @rows
+    .filter(it => (it.made.bundle, it.made.operation) == (made.bundle, made.operation))
+    .sum(it => if it.made.work == :sewing { it.pieces } else { 0 })
+}
+
+// Returns what each worker is handed for each day.
+fn Model.pay(edit self, through: Int) -> Map<(Int, Int), Int> {
+  for at in 0..@rows.size {
+    row = @rows[at]
+    is_held = row.is_disputed or (row.made.work == :sewing and @sewn(row.made) > 24)
+    if row.made.day <= through and not is_held { @rows[at].is_paid = true }
+  }
+
+  var handed = Map<(Int, Int), Int>()
+  for card in 101..=102 {
+    for day in 1..=through {
+      rows = @rows.filter(it => it.made.card == card and it.made.day == day)
+      if rows.is_empty() and not @present.has((card, day)) { continue }
+      earned = rows.filter(it => it.is_paid).sum(it => it.pieces * @rate(it.made))
+      due = max(earned, @minimum(day)) - (@paid.get((card, day)) else 0)
+      if due <= 0 { continue }
+      handed[(card, day)] = due
+      @paid.get_or_insert((card, day), 0) += due
+    }
+  }
+
+  handed
+}
+
+fn handed_over(paid: [Slip]) -> Map<(Int, Int), Int> {
+  var handed = Map<(Int, Int), Int>()
+  for slip in paid {
+    expect slip.total() == slip.pay_for(:sewing) + slip.pay_for(:repair) + slip.top_up()
+    for day in slip.days {
+      if day.total() != 0 { handed[(slip.worker, day.day.day)] = day.total().units }
+    }
+  }
+
+  handed
+}
+
+fn set_rate(edit register: Register, edit model: Model, operation: Few, from: Day, poisha: u8) {
+  var style = copy register.styles[shirt_id], changed = copy model
+  style.set_rate(operation, march(from), Rate { sewing: Taka.units(poisha), repair: 0.10 })
+  changed.rates.push((operation, from, poisha))
+  if model.rows.any(it => it.is_paid and model.rate(it.made) != changed.rate(it.made)) {
+    expect register.revise_style(shirt_id, style) fails :changes_paid_rate
+  } else {
+    register.revise_style(shirt_id, style)
+    model = changed
+  }
+}
+
+fn allow_none(edit register: Register, edit model: Model, at: Size) {
+  row = model.rows[at]
+  (on, rulings) = (ticket(row.made.bundle, row.made.operation), [Ruling { id: row.id, allowed: 0 }])
+  if row.is_paid {
+    expect register.settle(on, rulings) fails :already_paid
+  } else if model.sewn(row.made) - (if row.made.work == :sewing { row.pieces } else { 0 }) > 24 {
+    expect register.settle(on, rulings) fails :still_overclaimed
+  } else {
+    register.settle(on, rulings)
+    if row.pieces > 0 {
+      model.rows[at] = Row { ..row, pieces: 0, is_disputed: false }
+    }
+  }
+}
+
+fn take_step(edit register: Register, edit model: Model, step: Step) {
+  today = march(20)
+  match step {
+    :hand_in(made) => {
+      (day, pieces, on) = (march(made.day), made.sixes * 6, ticket(made.bundle, made.operation))
+      register.hand_in(
+        HandIn { ticket: on, worker: made.card, work: made.work, day, pieces },
+        today,
+      )
+      id = register.entries().map(it => it.id).max() else 0
+      model.rows.push(Row { made, id, pieces, is_disputed: model.rows.any(it => it.made == made) })
+    }
+    :dispute(which, is_on) => {
+      if model.rows.is_empty() { return }
+      edit row = model.rows[Int(which) % model.rows.size]
+      if row.is_paid { return }
+      register.dispute(
+        ticket(row.made.bundle, row.made.operation),
+        row.id,
+        if is_on { "Why" } else { none },
+      )
+      row.is_disputed = is_on
+    }
+    :allow_none(which) => if not model.rows.is_empty() {
+      at = Int(which) % model.rows.size
+      allow_none(edit register, edit model, at)
+    }
+    :set_rate(operation, from, poisha) =>
+      set_rate(edit register, edit model, operation, from, poisha)
+    :set_minimum(from, taka) => {
+      register.set_minimum(march(from), Taka.units(Int(taka) * 100))
+      model.minimums.push((from, Int(taka) * 100))
+    }
+    :present(card, day) => {
+      register.mark_present(Shift { worker: card, day: march(day) }, today)
+      model.present.push((card, day))
+    }
+    :pay(through) => {
+      register.pay(march(through), today)
+      expect handed_over(slips.of_run(register, register.runs.size)) == model.pay(through)
+    }
+  }
+}
+
+test "the slips pay what a plain model does, and never change afterward" (
+  claims: List<Claim>,
+  steps: List<Step>,
+) {
+  set_time_limit(120s)
+  var register = workshop(), model = Model {}, printed = List<List<Slip>>()
+  for step in claims.map(it => Step.hand_in(it)) + steps + [Step.pay(5)] {
+    take_step(edit register, edit model, step)
+    if step is :pay(_) { printed.push(slips.of_run(register, register.runs.size)) }
+  }
+
+  for at, first_print in printed { expect slips.of_run(register, at + 1) == first_print }
+  expect json.try_decode<Register>(json.encode(register)) == register
+
+  var sewn = Map<(Int, Int), Int>()
+  for line in printed.flat_map(run => run.flat_map(it => it.days.flat_map(day => day.lines))) {
+    if line.entry.work == :repair { continue }
+    sewn.get_or_insert((line.bundle, line.operation), 0) += line.entry.allowed
+  }
+
+  expect sewn.all((_, pieces) => pieces <= 24)
+}
