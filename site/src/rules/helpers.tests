@@ -5,7 +5,7 @@ import ./register { HandIn, Register, TicketId, Worker }
 import ./style { Rate, Style, Work }
 import ./units { Number, Pieces }
 
-pub fn march(day: Int) -> Date { Date.of(2026, 3, day) else panic("March has no such day") }
+pub fn march(day: Int) -> Date { Date.of(2027, 3, day) else panic("March has no such day") }
 
 // The collar (1) and the body (2) are made apart, joined (3), and then hemmed (4).
 pub fn shirt() -> Style {

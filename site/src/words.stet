@@ -1,0 +1,44 @@
+// How the page writes money, days and ticket numbers.
+import time { Date }
+import ./rules/bundle { Label }
+import ./rules/register { TicketId }
+import ./rules/style { Style }
+import ./rules/units { Taka }
+
+// Digits are grouped in lakhs and crores, as in 12,34,567.00.
+pub fn amount(money: Taka) -> Text {
+  poisha = money.units.abs()
+  var grouped = "{poisha / 100 % 1000}", width = 3, rest = poisha / 100_000
+  while rest > 0 {
+    grouped = "{rest % 100},{grouped.pad_start(width, fill: '0')}"
+    width += 3
+    rest /= 100
+  }
+
+  "{if money < 0 { "−" } else { "" }}{grouped}.{(poisha % 100).zero_pad(2)}"
+}
+
+pub fn taka(money: Taka) -> Text { "Tk {amount(money)}" }
+
+pub fn weekday(date: Date) -> Str {
+  ["Mon", "Tue", "Wed", "Thu", "Fri", "Sat", "Sun"][date.weekday() - 1]
+}
+
+pub fn day(date: Date) -> Text {
+  "{date.day} {time.month_names[date.month - 1].first_bytes(3)}"
+}
+
+pub fn full_day(date: Date) -> Text { "{day(date)} {date.year}" }
+
+pub fn pieces(count: Int) -> Text { count.with_noun("piece", "pieces") }
+
+pub fn ticket(id: TicketId) -> Text { "{id.bundle}-{id.operation.zero_pad(2)}" }
+
+pub fn style(of: Style) -> Text { "{of.code} {of.name}" }
+
+pub fn size_and_color(label: Label) -> Text {
+  [label.size, label.color].filter(it => not it.is_empty()).join(" · ")
+}
+
+expect amount(0.05) == "0.05" and amount(999.99) == "999.99" and amount(-30) == "−30.00"
+expect amount(1005) == "1,005.00" and amount(10_203_004.50) == "1,02,03,004.50"
