@@ -29,3 +29,23 @@
 h1 { font-size: 2rem; letter-spacing: -0.01em; }
 h2 { font-size: 1.3rem; }
 .code { font-family: var(--font-code); font-weight: 600; white-space: nowrap; }
+.pair { display: grid; grid-template-columns: 1fr 1fr; gap: 1rem; align-items: start; }
+
+/* A state is shown as if it had been rubber-stamped. */
+.stamp {
+  display: inline-block;
+  padding: 0.1rem 0.45rem;
+  border: 1.5px solid;
+  border-radius: 4px;
+  color: var(--state);
+  font-size: 0.72rem;
+  font-weight: 700;
+  letter-spacing: 0.05em;
+  text-transform: uppercase;
+  white-space: nowrap;
+}
+.stamp[data-state="open"] { color: var(--muted-foreground); }
+
+@media print {
+  .screen-only { display: none; }
+}

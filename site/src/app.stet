@@ -1,5 +1,6 @@
 // A garment factory's register of piecework tickets. Each screen has its own address and file.
 import ./frame { Frame, Missing }
+import ./screens/bundle_sheet
 import ./screens/bundles
 
 view NotFound() at else in Frame { <Missing what="page"/> }

@@ -1,12 +1,13 @@
 // What the page tests share. They all take place on the morning of March 20.
 import json
-import test_tabs { BrowserTab, css, open_tab, wait }
+import tasks
+import test_tabs { BrowserTab, css, open_tab }
 import ./book { Saved }
 import ./rules/helpers { march }
 import ./rules/register { Register }
 
 pub fn open_with(register: Register, address: Str) -> BrowserTab {
-  wait(march(20).start_of_day() + 9h - Clock.now())
+  _ = tasks.sleep(march(20).start_of_day() + 9h - Clock.now())
   tab = open_tab("/nowhere")
   tab.store(:unsent, book.storage_key, json.encode(Saved { register }))
   tab.visit(address)

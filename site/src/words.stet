@@ -1,9 +1,9 @@
 // How the page writes money, days and ticket numbers.
 import time { Date }
 import ./rules/bundle { Label }
-import ./rules/register { TicketId }
+import ./rules/register { Register, TicketId }
 import ./rules/style { Style }
-import ./rules/units { Taka }
+import ./rules/units { Number, Taka }
 
 // Digits are grouped in lakhs and crores, as in 12,34,567.00.
 pub fn amount(money: Taka) -> Text {
@@ -35,6 +35,15 @@ pub fn pieces(count: Int) -> Text { count.with_noun("piece", "pieces") }
 pub fn ticket(id: TicketId) -> Text { "{id.bundle}-{id.operation.zero_pad(2)}" }
 
 pub fn style(of: Style) -> Text { "{of.code} {of.name}" }
+
+pub fn worker(register: Register, card: Number) -> Text {
+  register.workers.get(card)?.name else "Card {card}"
+}
+
+pub fn operation(register: Register, id: TicketId) -> Text {
+  bundle = register.bundles.get(id.bundle) else return ""
+  register.styles[bundle.style].operation(id.operation)?.name else "Operation {id.operation}"
+}
 
 pub fn size_and_color(label: Label) -> Text {
   [label.size, label.color].filter(it => not it.is_empty()).join(" · ")

@@ -12,9 +12,9 @@ test "each bundle shows how its operations stand, newest first" {
   hand_in(edit register, bilkis, ticket(2, 3), pieces: 10)
   tab = open_with(register, "/bundles")
   expect table_rows(tab) == [
-    "3 | SH-1 Shirt |  | 24 | 1 Mar 2027 |  | Not started",
-    "2 | SH-1 Shirt |  | 24 | 1 Mar 2027 | + ? | Needs a look",
-    "1 | SH-1 Shirt |  | 24 | 1 Mar 2027 |  | Finished",
+    " | 3 | SH-1 Shirt |  | 24 | 1 Mar 2027 |  | Not started",
+    " | 2 | SH-1 Shirt |  | 24 | 1 Mar 2027 | + ? | Needs a look",
+    " | 1 | SH-1 Shirt |  | 24 | 1 Mar 2027 |  | Finished",
   ]
   for label in [
     "Make collar: Overclaimed",
@@ -27,4 +27,33 @@ test "each bundle shows how its operations stand, newest first" {
 
 test "a register with no bundles says so" {
   expect open_with(Register(), "/bundles").is_visible("No bundles have been cut yet.")
+}
+
+test "bundles are added in a run of numbers, none of which may be taken" {
+  tab = open_with(workshop(), "/bundles")
+  tab.click("Add bundles")
+  expect tab.value("First bundle number") == "4"
+  tab.type("First bundle number", "3")
+  tab.type("How many bundles", "2")
+  tab.type("Pieces in a bundle", "0")
+  tab.click("Add")
+  expect tab.is_visible("Enter from 1 to 9,999 pieces.")
+  tab.type("Pieces in a bundle", "30")
+  tab.click("Add")
+  expect tab.is_visible("One of those bundle numbers is already in use.")
+  tab.type("First bundle number", "10")
+  tab.type("Size", " XL ")
+  tab.click("Add")
+  tab.reload()
+  expect tab.texts(css(".row-link")) == ["11", "10", "3", "2", "1"]
+  expect table_rows(tab)[0] == " | 11 | SH-1 Shirt | XL | 30 | 20 Mar 2027 |  | Not started"
+}
+
+test "the chosen bundles' tickets are printed, one for each operation" {
+  tab = open_with(workshop(), "/bundles")
+  tab.click("Select 3")
+  tab.click("Select 1")
+  tab.click("Print tickets")
+  expect tab.texts(css(".stub .code"))
+    == ["1-01", "1-02", "1-03", "1-04", "3-01", "3-02", "3-03", "3-04"]
 }
