@@ -4,6 +4,8 @@ import json { Json }
 import locale
 import storage
 import time { Date }
+import extra/undo
+import widgets/toasts
 import ./rules/refusal { Refusal }
 import ./rules/register { Register }
 import ./sample
@@ -18,10 +20,21 @@ fn local_today() -> Date { locale.local_date(Clock.now()) else time.date(Clock.n
 pub var today = local_today()
 var first_sight = Saved { register: sample.factory(local_today()), is_sample: true }
 
-live store = storage.slot(storage_key, @first_sight, area: :unsent)
+// `what` names the change that made this version, as in "adding a style".
+data Version { saved: Saved, what: Text }
+
+var history = undo.History<Version>.new(max_steps: 20)
+
+// Undoing after another tab's save would erase that tab's work.
+live store =
+  storage.slot(storage_key, @first_sight, area: :unsent, on.outside_change: @history.clear())
+
+var last_change = ""
 
 pub live current = @store.value.register
 pub live is_sample = @store.value.is_sample
+pub live can_undo = @history.can_undo()
+pub live can_redo = @history.can_redo()
 
 // A clerk may leave the page open overnight.
 task follow_the_date {
@@ -32,8 +45,33 @@ task follow_the_date {
 }
 
 // If the register refuses the change, nothing is saved, and the form or the page says why.
-pub fn change(make_change: pure fn(edit Register) fails Refusal) {
-  @store.change(saved => make_change(edit saved.register)) catch why {
+pub fn change(what: Str, make_change: pure fn(edit Register) fails Refusal) {
+  before = @store.change(saved => {
+    was = copy saved
+    make_change(edit saved.register)
+    was
+  }) catch why {
     fail calls.invalid(refusal.explain(why))
   }
+
+  @history.record(Version { saved: before, what: replace(edit @last_change, what) })
+}
+
+pub fn undo_change() {
+  var version = Version { saved: @store.value, what: @last_change }
+  if not @history.undo(edit version) { return }
+  toasts.show("Undid {@last_change}.")
+  go_to(version)
+}
+
+pub fn redo_change() {
+  var version = Version { saved: @store.value, what: @last_change }
+  if not @history.redo(edit version) { return }
+  toasts.show("Redid {version.what}.")
+  go_to(version)
+}
+
+fn go_to(version: Version) {
+  @store.set(version.saved)
+  @last_change = version.what
 }

@@ -5,6 +5,9 @@ nav { background: var(--cloth); }
 nav a { color: #cfd5f2; }
 nav a:hover, nav a[aria-current] { background: #ffffff1c; color: #fff; }
 nav a[aria-current] :global(svg) { color: var(--thread); }
+.tools { --gap: 0.15rem; }
+.tools > :global(button) { color: #cfd5f2; }
+.tools > :global(button:hover:enabled) { background: #ffffff1c; color: #fff; }
 header :focus-visible { outline-color: var(--thread); }
 
 @media screen and (min-width: 48rem) {

@@ -4,6 +4,7 @@ import router
 import widgets/dialog
 import widgets/toasts
 import widgets/tooltips
+import ./book
 
 pub view Frame(children: view()) {
   live section = router.segments().first() else ""
@@ -16,6 +17,26 @@ pub view Frame(children: view()) {
           <Icon name={icons.layers}/>"Bundles"
         </a>
       </nav>
+      <div class="row tools">
+        <button
+          class="ghost icon"
+          aria-label="Undo"
+          data-tip="Undo"
+          disabled={not book.can_undo}
+          on.click={book.undo_change()}
+        >
+          <Icon name={icons.undo_2}/>
+        </button>
+        <button
+          class="ghost icon"
+          aria-label="Redo"
+          data-tip="Redo"
+          disabled={not book.can_redo}
+          on.click={book.redo_change()}
+        >
+          <Icon name={icons.redo_2}/>
+        </button>
+      </div>
     </header>
     <main class="flow">children()</main>
     <dialog.ConfirmDialog/>

@@ -21,7 +21,7 @@ pub view CutBundles(on.close) {
   live latest = book.current.bundles.keys().max()
 
   fn cut(style: Int, first: Number, count: Count, label: Label) {
-    book.change(it => it.cut_bundles(first, count, style, tidy(label)))
+    book.change("adding bundles", it => it.cut_bundles(first, count, style, tidy(label)))
     toasts.show(
       "Added {count.with_noun("bundle", "bundles")}, from number {first}.",
       kind: :success,
@@ -57,13 +57,13 @@ pub view EditBundle(number: Number, label: Label, on.close) {
 
   fn save(change: calls.Edit<Label>) {
     (bundle, corrected) = (number, form_state.typed(change))
-    book.change(it => it.relabel(bundle, tidy(corrected)))
+    book.change("correcting bundle {bundle}", it => it.relabel(bundle, tidy(corrected)))
     on.close()
   }
 
   fn remove() {
     bundle = number
-    book.change(it => it.remove_bundle(bundle))
+    book.change("removing bundle {bundle}", it => it.remove_bundle(bundle))
     router.replace("/bundles")
   }
 
