@@ -2,5 +2,6 @@
 import ./frame { Frame, Missing }
 import ./screens/bundle_sheet
 import ./screens/bundles
+import ./screens/desk
 
 view NotFound() at else in Frame { <Missing what="page"/> }

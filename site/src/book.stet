@@ -32,6 +32,7 @@ live store =
 var last_change = ""
 
 pub live current = @store.value.register
+pub live lines = @current.lines()
 pub live is_sample = @store.value.is_sample
 pub live can_undo = @history.can_undo()
 pub live can_redo = @history.can_redo()

@@ -7,15 +7,12 @@ import widgets/tooltips
 import ./book
 
 pub view Frame(children: view()) {
-  live section = router.segments().first() else ""
-
   <div class="shell side">
     <header>
       <a class="brand" href="/"><Icon name={icons.tickets}/>"Piecework"</a>
       <nav>
-        <a href="/bundles" aria-current={if @section == "bundles" { "page" }}>
-          <Icon name={icons.layers}/>"Bundles"
-        </a>
+        <Place to="/" icon={icons.scan_barcode}>"Desk"</Place>
+        <Place to="/bundles" icon={icons.layers}>"Bundles"</Place>
       </nav>
       <div class="row tools">
         <button
@@ -43,6 +40,14 @@ pub view Frame(children: view()) {
     <toasts.ToastList/>
     <tooltips.Tooltips/>
   </div>
+}
+
+view Place(to: Href, icon: icons.Drawing, children: view()) {
+  live is_current = "/{router.segments().first() else ""}" == "{to}"
+
+  <a href={to} aria-current={if @is_current { "page" }}>
+    <Icon name={icon}/>children()
+  </a>
 }
 
 pub view Missing(what: Str) {

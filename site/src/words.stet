@@ -1,6 +1,7 @@
 // How the page writes money, days and ticket numbers.
 import time { Date }
 import ./rules/bundle { Label }
+import ./rules/lines { Line }
 import ./rules/register { Register, TicketId }
 import ./rules/style { Style }
 import ./rules/units { Number, Taka }
@@ -43,6 +44,11 @@ pub fn worker(register: Register, card: Number) -> Text {
 pub fn operation(register: Register, id: TicketId) -> Text {
   bundle = register.bundles.get(id.bundle) else return ""
   register.styles[bundle.style].operation(id.operation)?.name else "Operation {id.operation}"
+}
+
+pub fn work(register: Register, line: Line) -> Text {
+  name = operation(register, line.ticket())
+  if line.entry.work == :repair { "{name} (repair)" } else { name }
 }
 
 pub fn size_and_color(label: Label) -> Text {

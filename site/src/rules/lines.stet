@@ -1,5 +1,6 @@
 // A line is a claim as it's listed or put on a slip: with its ticket, its rate and how it stands.
 import ./bundle { Bundle }
+import ./register { TicketId }
 import ./style { Style }
 import ./ticket { Entry, Ticket }
 import ./units { Number, Pieces, Price, Taka }
@@ -13,6 +14,8 @@ pub table Status | label: Str {
 }
 
 pub data Line { bundle: Number, operation: Number, entry: Entry, rate: Price?, status: Status }
+
+pub fn Line.ticket(self) -> TicketId { TicketId { bundle: @bundle, operation: @operation } }
 
 // What the line has paid, or will pay as it stands.
 pub fn Line.amount(self) -> Taka { Taka(@rate else 0) * @entry.allowed }

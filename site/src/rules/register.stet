@@ -169,7 +169,7 @@ pub fn Register.has_ticket(self, ticket: TicketId) -> Bool {
   @styles[bundle.style].operation(ticket.operation) is not none
 }
 
-fn Register.is_repeat(self, handed: HandIn) -> Bool {
+pub fn Register.is_repeat(self, handed: HandIn) -> Bool {
   bundle = @bundles.get(handed.ticket.bundle) else return false
   bundle.ticket(handed.ticket.operation).entries.any(it => {
     (it.worker, it.work, it.day, it.claimed)

@@ -1,0 +1,172 @@
+// Where tickets are entered: choose a worker, and then type or scan one ticket after another.
+import calls
+import icons { Icon }
+import time { Date }
+import widgets/combobox { Combobox }
+import ../book
+import ../frame { Frame }
+import ../parts/stub { Claimants, Stub }
+import ../rules/register { HandIn, TicketId }
+import ../rules/style { Work }
+import ../rules/units { Number, Pieces }
+import ../rules/wages { Shift }
+import ../words
+import ./desk_day { LatestClaims, WorkersDay }
+import ./desk_words
+
+// These two last while the clerk looks at another screen.
+var typed_worker = ""
+var day: Date? = book.today
+
+live worker = desk_words.read_worker(book.current, @typed_worker)
+
+// A desk that was left open overnight mustn't date the morning's tickets yesterday.
+task start_each_day_afresh {
+  restart on book.today
+
+  (@typed_worker, @day) = ("", book.today)
+}
+
+pub view Desk() at "/" in Frame {
+  <title>"Ticket desk · Piecework"</title>
+  <header>
+    <hgroup>
+      <h1>"Ticket desk"</h1>
+      <p>"Choose a worker, then type or scan the tickets that she hands in."</p>
+    </hgroup>
+  </header>
+  <div class="desk">
+    <TicketForm/>
+    if @worker is some(card) and @day is some(date) {
+      <WorkersDay shift={Shift { worker: card, day: date }}/>
+    } else {
+      <LatestClaims/>
+    }
+  </div>
+}
+
+view TicketForm() {
+  var typed_ticket = ""
+  var pieces: Pieces? = none
+  var work = Work.sewing
+
+  live ticket = known_ticket(@typed_ticket)
+
+  // A blank count means the whole bundle, and never just what's left of it, which would hide an
+  // overclaim.
+  fn read_form() -> HandIn {
+    card = @worker else fail calls.invalid("Choose a worker first.")
+    date = @day else fail calls.invalid("Enter the day on which the work was done.")
+    id = @ticket else fail calls.invalid(
+      if @typed_ticket.is_blank() {
+        "Enter a ticket number."
+      } else {
+        "There's no ticket “{@typed_ticket.trim()}”."
+      }
+    )
+    if @work == :repair and @pieces is none {
+      fail calls.invalid("Enter how many pieces were repaired.")
+    }
+
+    count = @pieces else book.current.bundles[id.bundle].label.pieces
+    HandIn { ticket: id, worker: card, work: @work, day: date, pieces: count }
+  }
+
+  fn enter() {
+    (handed, today) = (read_form(), book.today)
+    book.change("entering ticket {words.ticket(handed.ticket)}", it => it.hand_in(handed, today))
+    (@typed_ticket, @pieces, @work) = ("", none, :sewing)
+    Window.focus("ticket")
+  }
+
+  live filled_in: HandIn? = read_form() catch _ { none }
+
+  <form class="card" aria-label="Enter a ticket" on.submit={enter()}>
+    <div class="fields">
+      <WorkerField/>
+      <label>"Day of the work" <input type="date" max="{book.today}" value={edit @day}/></label>
+      <label>
+        "Ticket"
+        <input
+          id="ticket"
+          class="code"
+          autocomplete="off"
+          placeholder="Bundle-operation"
+          value={edit @typed_ticket}
+        />
+      </label>
+      <label>
+        "Pieces"
+        <input
+          inputmode="numeric"
+          autocomplete="off"
+          placeholder={if @work == :sewing { "Whole bundle" } else { "" }}
+          value={edit @pieces}
+        />
+      </label>
+    </div>
+    <div class="row">
+      <div class="segmented" role="group" aria-label="Kind of work">
+        <button type="button" aria-pressed={@work == :sewing} on.click={@work = :sewing}>
+          "Sewing"
+        </button>
+        <button type="button" aria-pressed={@work == :repair} on.click={@work = :repair}>
+          "Repair"
+        </button>
+      </div>
+      <button class="primary end">"Enter ticket" <Icon name={icons.corner_down_left}/></button>
+    </div>
+    <Preview ticket={@ticket} handed={@filled_in}/>
+  </form>
+}
+
+fn known_ticket(typed: Str) -> TicketId? {
+  id = try desk_words.read_ticket(typed)
+  if book.current.has_ticket(id) { id } else { none }
+}
+
+view WorkerField() {
+  fn pick(card: Number) {
+    @typed_worker = desk_words.card_and_name(book.current, card)
+    Window.focus("ticket")
+  }
+
+  <label>
+    "Worker"
+    <Combobox
+      placeholder="Card number or name"
+      text={@typed_worker}
+      options={desk_words.matching_workers(book.current, @typed_worker)}
+      mode={:auto_highlight}
+      on.input={@typed_worker = value}
+      on.pick={pick(value)}
+    >
+      view row(card) { {desk_words.card_and_name(book.current, card)} }
+    </Combobox>
+  </label>
+}
+
+view Preview(ticket: TicketId?, handed: HandIn?) {
+  <div class="preview" role="status">
+    if ticket is some(id) {
+      <Stub id={id}><div class="notes"><Claimants id={id}/></div></Stub>
+      if handed is some(claimed) and desk_words.forecast(book.current, claimed) is some(forecast) {
+        <p
+          class="alert forecast"
+          class.warning={forecast.is_warning}
+          class.success={not forecast.is_warning}
+        >
+          {forecast.text}
+        </p>
+      }
+    } else {
+      <div class="blank">
+        <Icon name={icons.scan_barcode}/>
+        <p>"The ticket shows here as you type its number."</p>
+        if book.is_sample {
+          <p>"Try worker 108 with ticket 1019-08, and then with 1018-07, which is taken."</p>
+        }
+      </div>
+    }
+  </div>
+}

@@ -1,0 +1,93 @@
+import test_tabs { BrowserTab, css, wait }
+import ../office { open_with }
+import ../rules/helpers { amena, bilkis, hand_in, march, ticket, workshop }
+
+with test_tabs
+
+fn open_desk(worker: Str) -> BrowserTab {
+  var register = workshop()
+  register.set_minimum(march(1), 100)
+  hand_in(edit register, bilkis, ticket(2, 1), pieces: 10, day: 20)
+  tab = open_with(register, "/")
+  tab.type("Worker", worker)
+  tab.press("enter")
+  tab
+}
+
+fn scan(tab: BrowserTab, number: Str) {
+  tab.type("Ticket", number)
+  tab.press("enter")
+}
+
+fn claims(tab: BrowserTab) -> List<Text> { tab.texts(css(".claims li")) }
+
+test "tickets are entered one after another from the keyboard, and add up toward the minimum" {
+  tab = open_desk("ame")
+  expect tab.value("Worker") == "101 Amena" and tab.is_focused("Ticket")
+  tab.type("Ticket", "1-3")
+  expect tab.is_visible("24 pieces at Tk 3.00 earns Tk 72.00.")
+  tab.press("enter")
+  expect tab.value("Ticket") == "" and tab.is_focused("Ticket")
+  expect tab.is_visible("Tk 28.00 short of the Tk 100.00 minimum.")
+  expect tab.attribute(css(".tape .filled"), "style")?.contains("57%") == true
+  scan(tab, "1-04")
+  expect claims(tab) == ["1-04 Hem 24 pieces 30.00", "1-03 Attach collar 24 pieces 72.00"]
+  expect tab.texts(css(".earned")) == ["Tk 102.00"]
+    and tab.is_visible("The Tk 100.00 minimum is met.")
+}
+
+test "a ticket that someone else has part of is held if it's claimed whole, but not if it's shared" {
+  tab = open_desk("101")
+  tab.type("Ticket", "2-1")
+  expect tab.has_text(css(".forecast"), "room for only 14 pieces")
+  tab.press("enter")
+  expect claims(tab) == ["2-01 Make collar 24 pieces Overclaimed 48.00"]
+  expect tab.is_visible("Tk 100.00 short of the Tk 100.00 minimum. Tk 48.00 is held.")
+  tab.click("Undo")
+  tab.type("Pieces", "14")
+  scan(tab, "2-1")
+  expect claims(tab) == ["2-01 Make collar 14 pieces 28.00"] and tab.value("Pieces") == ""
+}
+
+test "a repair needs its pieces, pays its own rate, and is held if it's entered twice" {
+  tab = open_desk("101")
+  tab.click("Repair")
+  scan(tab, "2-1")
+  expect tab.is_visible("Enter how many pieces were repaired.")
+  tab.type("Pieces", "20")
+  tab.click("Enter ticket")
+  expect tab.attribute("Sewing", "aria-pressed") == "true"
+  tab.click("Repair")
+  tab.type("Pieces", "20")
+  tab.type("Ticket", "2-1")
+  expect tab.has_text(css(".forecast"), "already been entered")
+  tab.press("enter")
+  expect claims(tab) == [
+    "2-01 Make collar (repair) 20 pieces Disputed 10.00",
+    "2-01 Make collar (repair) 20 pieces 10.00",
+  ]
+}
+
+test "a wrong worker, ticket, count or day enters nothing, and says why" {
+  tab = open_desk("101")
+  scan(tab, "1-9")
+  expect tab.is_visible("There's no ticket “1-9”.")
+  tab.type("Day of the work", "2027-02-28")
+  scan(tab, "1-1")
+  expect tab.is_visible("Work can't be dated before its bundle was cut.")
+  tab.type("Day of the work", "2027-03-20")
+  tab.type("Worker", "101 Amen")
+  scan(tab, "1-1")
+  expect tab.is_visible("Choose a worker first.")
+  tab.type("Worker", "101")
+  tab.type("Pieces", "1o")
+  scan(tab, "1-1")
+  tab.reload()
+  expect claims(tab) == ["2-01 Make collar Bilkis · 20 Mar · 10 pieces 20.00"]
+}
+
+test "a desk that's left overnight moves on to the new day" {
+  tab = open_desk("101")
+  wait(24h)
+  expect tab.value("Day of the work") == "2027-03-21" and tab.value("Worker") == ""
+}

@@ -1,0 +1,77 @@
+// Reads what the clerk types at the desk, and says what entering it would do.
+import text_search
+import ../rules/register { HandIn, Register, TicketId }
+import ../rules/units { Number, Taka }
+import ../words
+
+const bengali_digits = ["০", "১", "২", "৩", "৪", "৫", "৬", "৭", "৮", "৯"]
+
+fn with_plain_digits(typed: Str) -> Text {
+  var plain: Text = typed
+  for digit, bengali in bengali_digits { plain = plain.replace(bengali, "{digit}") }
+  plain
+}
+
+fn read_number(typed: Str) -> Number? { Number.of(try typed.parse_digits(10)) }
+
+// The dash may be any sign that's on a number pad, or a space.
+pub fn read_ticket(typed: Str) -> TicketId? {
+  spaced = with_plain_digits(typed).replace("-", " ").replace("/", " ").replace(".", " ")
+  [bundle, operation] = spaced.words().list() else return none
+  TicketId { bundle: try read_number(bundle), operation: try read_number(operation) }
+}
+
+pub fn card_and_name(register: Register, card: Number) -> Text {
+  "{card} {words.worker(register, card)}"
+}
+
+// A worker is chosen by her whole card number, or by picking her from the list. Nothing is guessed.
+pub fn read_worker(register: Register, typed: Str) -> Number? {
+  card = try read_number(with_plain_digits(typed.trim().cut(' ').0))
+  is_whole = not typed.trim().has(' ') or typed.trim() == card_and_name(register, card)
+  if register.workers.has(card) and is_whole { card } else { none }
+}
+
+// Card numbers sort by value, so one that has been typed in full comes before those that contain
+// it.
+pub fn matching_workers(register: Register, typed: Str) -> List<Number> {
+  wanted = with_plain_digits(typed.trim())
+  found = register.workers.keys()
+    .filter(card => text_search.contains(card_and_name(register, card), wanted))
+  found.sorted()[..min(found.size, 50)]
+}
+
+pub data Forecast { text: Text, is_warning: Bool }
+
+pub fn forecast(register: Register, handed: HandIn) -> Forecast? {
+  bundle = try register.bundles.get(handed.ticket.bundle)
+  left = bundle.label.pieces - bundle.ticket(handed.ticket.operation).sewn()
+  if handed.work == :sewing and handed.pieces > left {
+    room = if left > 0 { "room for only {words.pieces(left)}" } else { "no pieces left" }
+    return warning("This ticket has {room}. Entering it holds the ticket until you settle it.")
+  }
+
+  if register.is_repeat(handed) {
+    return warning("The same claim has already been entered, so this one will be held.")
+  }
+
+  rate = register.styles[bundle.style].rate(handed.ticket.operation, handed.work, handed.day)
+    else return warning("There's no rate for that day, so this will be held until there is.")
+  pay = words.taka(Taka(rate) * handed.pieces)
+  Forecast {
+    text: "{words.pieces(handed.pieces)} at {words.taka(rate)} earns {pay}.",
+    is_warning: false,
+  }
+}
+
+fn warning(text: Str) -> Forecast { Forecast { text, is_warning: true } }
+
+test "a ticket number reads however it's typed, but two run together don't" {
+  for typed in ["1014-06", " 1014 6", "1014/6", "1014.06", "১০১৪-০৬"] {
+    expect read_ticket(typed) == TicketId { bundle: 1014, operation: 6 }
+  }
+
+  for typed in ["", "1014", "1014-", "1014-0", "1014-061015-02", "a-1"] {
+    expect read_ticket(typed) is none
+  }
+}
