@@ -29,6 +29,7 @@
 h1 { font-size: 2rem; letter-spacing: -0.01em; }
 h2 { font-size: 1.3rem; }
 .code { font-family: var(--font-code); font-weight: 600; white-space: nowrap; }
+dialog.roomy { width: 38rem; }
 .pair { display: grid; grid-template-columns: 1fr 1fr; gap: 1rem; align-items: start; }
 
 /* A state is shown as if it had been rubber-stamped. */

@@ -5,6 +5,7 @@ import widgets/dialog
 import widgets/toasts
 import widgets/tooltips
 import ./book
+import ./parts/ticket_dialog { TicketDialog }
 
 pub view Frame(children: view()) {
   <div class="shell side">
@@ -36,6 +37,7 @@ pub view Frame(children: view()) {
       </div>
     </header>
     <main class="flow">children()</main>
+    <TicketDialog/>
     <dialog.ConfirmDialog/>
     <toasts.ToastList/>
     <tooltips.Tooltips/>

@@ -4,8 +4,12 @@ import widgets/dialog
 
 pub type Name = Text where not unicode.trim(it).is_empty(), "Fill this in."
 
-pub view Modal(title: Str, on.close, children: view()) {
-  <dialog.Dialog aria-label={title} on.close={on.close()}>
+pub view Modal(title: Str, on.close, children: view(), is_wide: Bool = false) {
+  <dialog.Dialog
+    aria-label={title}
+    class={if is_wide { "roomy" } else { "" }}
+    on.close={on.close()}
+  >
     <h2>{title}</h2>
     children()
   </dialog.Dialog>

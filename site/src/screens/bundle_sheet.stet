@@ -3,6 +3,7 @@ import icons { Icon }
 import ../book
 import ../frame { Frame, Missing }
 import ../parts/stub { Claimants, Stub }
+import ../parts/ticket_dialog
 import ../rules/progress { Step }
 import ../rules/register { TicketId }
 import ../rules/units { Number }
@@ -54,6 +55,13 @@ view TicketCard(id: TicketId, step: Step, size: Int) {
       <footer>
         <span class="stamp" data-state={step.state}>{step.state.label}</span>
         <span class="tally">"{step.sewn} of {size}"</span>
+        <button
+          class="small"
+          aria-label="Open {words.ticket(id)}"
+          on.click={ticket_dialog.open(id)}
+        >
+          "Open"
+        </button>
       </footer>
     </div>
   </Stub>

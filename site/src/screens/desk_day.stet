@@ -1,6 +1,7 @@
 // The side of the desk that shows what has been entered.
 import avatar { Avatar }
 import ../book
+import ../parts/ticket_dialog { TicketLink }
 import ../rules/lines { Line }
 import ../rules/units { Taka }
 import ../rules/wages { Shift }
@@ -64,7 +65,7 @@ pub view LatestClaims() {
 
 view Claim(line: Line, shows_worker: Bool) {
   <li>
-    <span class="code">{words.ticket(line.ticket())}</span>
+    <TicketLink id={line.ticket()}/>
     <div>
       {words.work(book.current, line)}
       <small>

@@ -1,0 +1,148 @@
+// The claims on one ticket, where the clerk disputes them or says how many pieces each is allowed.
+import calls
+import icons { Icon }
+import widgets/menus { Menu, MenuItem }
+import widgets/toasts
+import ../book
+import ../rules/bundle { Ruling }
+import ../rules/lines { Line }
+import ../rules/register { TicketId }
+import ../words
+import ./modal { FormButtons }
+import ./shares { Shares }
+
+pub view ClaimsForm(id: TicketId, size: Int, on.close) {
+  // What has been typed for each claim that the clerk has touched, by its id.
+  var typed = Map<Int, Text>()
+
+  live claims = book.lines.filter(it => it.ticket() == id)
+  live sewing = @claims.filter(it => it.entry.work == :sewing)
+  live is_overclaimed = @claims.any(it => it.status == :overclaimed)
+
+  fn allowed(line: Line) -> Int? {
+    text = @typed.get(line.entry.id) else return line.entry.allowed
+    text.trim().parse_digits(10)
+  }
+
+  // The chosen claim gets all that it can, and the other unpaid ones get nothing.
+  fn favor(chosen: Line) {
+    room = size - @sewing.filter(it => it.status == :paid).sum(it => it.entry.allowed)
+    for line in @sewing {
+      if line.status == :paid { continue }
+      @typed[line.entry.id] = "{if line == chosen { min(room, line.entry.claimed) } else { 0 }}"
+    }
+  }
+
+  fn save() {
+    rulings = @claims.filter(it => it.status != :paid).map(line => Ruling {
+      id: line.entry.id,
+      allowed: allowed(line)
+        else fail calls.invalid("Enter a whole number of pieces for each claim."),
+    })
+
+    ticket = id
+    book.change("settling ticket {words.ticket(id)}", it => it.settle(ticket, rulings))
+    toasts.show("Saved ticket {words.ticket(id)}.", kind: :success)
+    on.close()
+  }
+
+  <form on.submit={save()}>
+    <Shares size={size} shares={@sewing.map(it => min(allowed(it) else 0, it.entry.claimed))}/>
+    <ul class="list">
+      for line in @claims key line.entry.id {
+        <Claim
+          line={line}
+          text={@typed.get(line.entry.id) else "{line.entry.allowed}"}
+          can_favor={line.status == :overclaimed}
+          on.input={@typed[line.entry.id] = value}
+          on.favor={favor(line)}
+        />
+      }
+    </ul>
+    if @is_overclaimed or not @typed.is_empty() {
+      <FormButtons accept="Settle" on.cancel={on.close()}/>
+    } else {
+      <footer><button type="button" on.click={on.close()}>"Close"</button></footer>
+    }
+  </form>
+}
+
+view Claim(line: Line, text: Str, can_favor: Bool, on.input: Text, on.favor) {
+  var reason: Text? = none
+
+  fn dispute(why: Text?) {
+    (ticket, id) = (line.ticket(), line.entry.id)
+    book.change(
+      if why is none { "releasing a claim" } else { "disputing a claim" },
+      it => it.dispute(ticket, id, why),
+    )
+    @reason = none
+  }
+
+  fn hold() {
+    why = (@reason else "").trim()
+    dispute(if why.is_empty() { "No reason was given" } else { why })
+  }
+
+  fn remove() {
+    (ticket, id) = (line.ticket(), line.entry.id)
+    book.change("removing a claim", it => it.withdraw(ticket, id))
+  }
+
+  name = words.worker(book.current, line.entry.worker)
+
+  <li>
+    <div class="who">
+      <strong>{name}</strong>
+      <small>
+        if line.entry.work == :repair { "Repaired " } else { "Sewed " }
+        "{line.entry.claimed} on {words.day(line.entry.day)}"
+        if line.rate is some(rate) { ", at {words.taka(rate)}" }
+      </small>
+    </div>
+    <span class="stamp" data-state={line.status}>{line.status.label}</span>
+    if line.status == :paid {
+      <span class="fixed">"{line.entry.allowed}"</span>
+    } else {
+      <input
+        aria-label="Pieces allowed to {name}"
+        inputmode="numeric"
+        value={text}
+        on.input={on.input(value)}
+      />
+      <Menu aria-label="More for {name}" class="ghost icon">
+        view label() { <Icon name={icons.ellipsis}/> }
+        if can_favor {
+          <MenuItem on.click={on.favor()}>"Allow only this claim"</MenuItem>
+        }
+        if line.entry.dispute is none { <MenuItem on.click={@reason = ""}>"Dispute…"</MenuItem> }
+        <MenuItem on.click={remove()}>"Remove as a mistake"</MenuItem>
+      </Menu>
+    }
+    if line.entry.dispute is some(why) {
+      <p class="aside">
+        <span>"In dispute: {why}"</span>
+        <button
+          type="button"
+          class="small"
+          aria-label="Release {name}'s claim"
+          on.click={dispute(none)}
+        >
+          "Release"
+        </button>
+      </p>
+    } else if @reason is some(why) {
+      <p class="aside">
+        <input
+          aria-label="Reason"
+          placeholder="Why is it disputed?"
+          autofocus
+          value={why}
+          on.input={@reason = value}
+          on.keydown.enter.prevent={hold()}
+        />
+        <button type="button" class="small" on.click={hold()}>"Hold it"</button>
+      </p>
+    }
+  </li>
+}

@@ -1,0 +1,23 @@
+// A bar of the pieces claimed on a ticket. Whatever runs past the end of the bundle is hatched.
+
+pub view Shares(size: Int, shares: [Int]) {
+  total = shares.sum()
+  length = max(total, size)
+
+  <figure>
+    <div class="bar" aria-hidden="true">
+      for at, share in shares key at {
+        if share > 0 {
+          <span class="share" style.width="{F64(share) * 100.0 / F64(length)}%">"{share}"</span>
+        }
+      }
+      if total > size {
+        <span class="excess" style.width="{F64(total - size) * 100.0 / F64(length)}%"></span>
+      }
+    </div>
+    <figcaption class.over={total > size}>
+      "{total} of {size} pieces"
+      if total > size { ", which is {total - size} too many" }
+    </figcaption>
+  </figure>
+}
