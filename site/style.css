@@ -27,10 +27,17 @@
 [data-state="overclaimed"] { --state: var(--alarm); }
 
 h1 { font-size: 2rem; letter-spacing: -0.01em; }
-h2 { font-size: 1.3rem; }
+h2 { font: 700 1.35rem/1.2 var(--font-heading); }
+.flow > section { border-top: 1.5px dashed var(--manila-edge); }
 .code { font-family: var(--font-code); font-weight: 600; white-space: nowrap; }
 dialog.roomy { width: 38rem; }
 .pair { display: grid; grid-template-columns: 1fr 1fr; gap: 1rem; align-items: start; }
+
+/* Tickets are laid out in cards, and have the register's notes under their perforations. */
+.cards { display: grid; grid-template-columns: repeat(auto-fill, minmax(min(18.5rem, 100%), 1fr)); gap: 1rem; }
+.notes { display: flex; flex: 1; flex-direction: column; gap: 0.6rem; padding: 0.7rem 0.9rem; }
+.notes > footer { display: flex; gap: 0.5rem; align-items: center; margin-top: auto; }
+.notes button:not(.ghost) { border: 1px solid var(--manila-edge); background: var(--background); }
 
 /* A state is shown as if it had been rubber-stamped. */
 .stamp {

@@ -2,6 +2,7 @@
 import ./frame { Frame, Missing }
 import ./screens/bundle_sheet
 import ./screens/bundles
+import ./screens/checks
 import ./screens/desk
 
 view NotFound() at else in Frame { <Missing what="page"/> }

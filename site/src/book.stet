@@ -6,6 +6,7 @@ import storage
 import time { Date }
 import extra/undo
 import widgets/toasts
+import ./rules/findings
 import ./rules/refusal { Refusal }
 import ./rules/register { Register }
 import ./sample
@@ -33,6 +34,7 @@ var last_change = ""
 
 pub live current = @store.value.register
 pub live lines = @current.lines()
+pub live found = findings.find(@current, @lines)
 pub live is_sample = @store.value.is_sample
 pub live can_undo = @history.can_undo()
 pub live can_redo = @history.can_redo()

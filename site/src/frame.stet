@@ -13,6 +13,10 @@ pub view Frame(children: view()) {
       <a class="brand" href="/"><Icon name={icons.tickets}/>"Piecework"</a>
       <nav>
         <Place to="/" icon={icons.scan_barcode}>"Desk"</Place>
+        <Place to="/checks" icon={icons.shield_alert}>
+          "Checks"
+          if book.found.count() > 0 { <span class="count">"{book.found.count()}"</span> }
+        </Place>
         <Place to="/bundles" icon={icons.layers}>"Bundles"</Place>
       </nav>
       <div class="row tools">

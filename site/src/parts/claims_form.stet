@@ -48,6 +48,11 @@ pub view ClaimsForm(id: TicketId, size: Int, on.close) {
 
   <form on.submit={save()}>
     <Shares size={size} shares={@sewing.map(it => min(allowed(it) else 0, it.entry.claimed))}/>
+    if @claims.is_empty() {
+      <p>"Nobody has claimed this ticket."</p>
+    } else {
+      <p class="heading">"Pieces allowed"</p>
+    }
     <ul class="list">
       for line in @claims key line.entry.id {
         <Claim

@@ -1,4 +1,4 @@
-// A bar of the pieces claimed on a ticket. Whatever runs past the end of the bundle is hatched.
+// A bar of the pieces claimed on a ticket. Whatever runs past the end of the bundle is red.
 
 pub view Shares(size: Int, shares: [Int]) {
   total = shares.sum()

@@ -18,6 +18,7 @@
 .scan :global(.barcode) { width: 8rem; height: 1.6rem; margin-right: -0.4rem; fill: currentColor; }
 
 .claimants { margin: 0; padding: 0; list-style: none; font-size: 0.875rem; }
+.claimants:empty { display: none; }
 .claimants li { display: flex; gap: 0.75rem; justify-content: space-between; margin: 0; }
 .claimants span:last-child { color: var(--muted-foreground); white-space: nowrap; }
 

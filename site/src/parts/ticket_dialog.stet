@@ -9,6 +9,10 @@ var shown: TicketId? = none
 
 pub fn open(id: TicketId) { @shown = id }
 
+fn restore(id: TicketId) {
+  book.change("taking back a write-off", it => it.write_off(id, 0))
+}
+
 // A ticket's number, as a button that opens it.
 pub view TicketLink(id: TicketId) {
   <button type="button" class="link code" on.click={open(id)}>{words.ticket(id)}</button>
@@ -22,6 +26,12 @@ pub view TicketDialog() {
         <a href="/bundles/{id.bundle}" on.click={@shown = none}>"bundle {id.bundle}"</a>
         " of {words.pieces(bundle.label.pieces)}"
       </p>
+      if bundle.ticket(id.operation).written_off > 0 {
+        <p class="row">
+          "Written off, and paid to nobody: {words.pieces(bundle.ticket(id.operation).written_off)}."
+          <button class="small" on.click={restore(id)}>"Take back the write-off"</button>
+        </p>
+      }
       <ClaimsForm key={id} id={id} size={bundle.label.pieces} on.close={@shown = none}/>
     </Modal>
   }

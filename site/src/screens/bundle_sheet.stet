@@ -31,7 +31,7 @@ pub view BundleSheet(number: Number) at "/bundles/{number}" in Frame {
     if style.operations.is_empty() {
       <p class="empty">"This style has no operations yet, so there are no tickets."</p>
     }
-    <div class="sheet">
+    <div class="cards">
       for step in progress.steps(bundle, style) {
         <TicketCard
           id={TicketId { bundle: number, operation: step.operation }}
@@ -85,7 +85,7 @@ pub view PrintTickets(bundles: Text = "") at "/print" in Frame {
     style = book.current.styles[bundle.style]
     <section class="to-print">
       <h2>"Bundle {number} · {words.style(style)}"</h2>
-      <div class="sheet">
+      <div class="cards">
         for operation in style.operations {
           <Stub id={TicketId { bundle: number, operation: operation.number }}/>
         }

@@ -3,7 +3,6 @@
 #ticket::placeholder { font-family: var(--font-sans); font-weight: 400; }
 
 .preview { display: grid; gap: 0.75rem; align-content: start; min-height: 11rem; }
-.notes { padding: 0.7rem 0.9rem; }
 .notes:not(:has(:global(li)))::before { content: "Nobody has claimed it yet."; color: var(--muted-foreground); }
 
 .blank {

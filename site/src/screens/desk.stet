@@ -153,7 +153,7 @@ view Preview(ticket: TicketId?, handed: HandIn?) {
       if handed is some(claimed) and desk_words.forecast(book.current, claimed) is some(forecast) {
         <p
           class="alert forecast"
-          class.warning={forecast.is_warning}
+          class.danger={forecast.is_warning}
           class.success={not forecast.is_warning}
         >
           {forecast.text}

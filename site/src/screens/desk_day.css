@@ -1,6 +1,7 @@
 section { display: grid; gap: 0.6rem; }
 .who { display: flex; gap: 0.75rem; align-items: center; }
 .earned { margin-left: auto; font: 700 1.6rem var(--font-heading); white-space: nowrap; }
+.claims li { gap: 1rem; }
 .claims li > div { flex: 1; }
 .claims .number { min-width: 3.5rem; text-align: right; }
 
