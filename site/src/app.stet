@@ -4,5 +4,6 @@ import ./screens/bundle_sheet
 import ./screens/bundles
 import ./screens/checks
 import ./screens/desk
+import ./screens/pay
 
 view NotFound() at else in Frame { <Missing what="page"/> }

@@ -17,6 +17,7 @@ pub view Frame(children: view()) {
           "Checks"
           if book.found.count() > 0 { <span class="count">"{book.found.count()}"</span> }
         </Place>
+        <Place to="/pay" icon={icons.banknote}>"Pay"</Place>
         <Place to="/bundles" icon={icons.layers}>"Bundles"</Place>
       </nav>
       <div class="row tools">

@@ -1,0 +1,63 @@
+import test_tabs { BrowserTab, css }
+import ../office { open_with, table_rows }
+import ../rules/helpers { amena, bilkis, hand_in, march, shirt, shirt_id, ticket, workshop }
+import ../rules/register { Register }
+import ../rules/style { Rate }
+
+with test_tabs
+
+// The minimum is 100, and attaching a collar goes up from 3.00 to 3.50 on March 6. Both workers
+// claim ticket 3-01.
+fn busy_week() -> Register {
+  var register = workshop(), style = shirt()
+  style.set_rate(3, march(6), Rate { sewing: 3.50, repair: 1.20 })
+  register.revise_style(shirt_id, style)
+  register.set_minimum(march(1), 100)
+  hand_in(edit register, amena, ticket(1, 3), day: 5)
+  hand_in(edit register, amena, ticket(3, 1), day: 5)
+  hand_in(edit register, amena, ticket(2, 3), day: 6)
+  hand_in(edit register, amena, ticket(1, 1), pieces: 10, day: 6)
+  hand_in(edit register, amena, ticket(1, 3), pieces: 5, day: 6, work: :repair)
+  hand_in(edit register, bilkis, ticket(1, 1), pieces: 14, day: 7)
+  hand_in(edit register, bilkis, ticket(3, 1), pieces: 20, day: 7)
+  register
+}
+
+fn slip_rows(tab: BrowserTab) -> List<Text> { tab.texts(css(".slip tbody tr")) }
+
+test "the draft adds up each worker's sewing, repairs, top-ups and held tickets" {
+  tab = open_with(busy_week(), "/pay")
+  expect table_rows(tab) == [
+    "101 | Amena | 176.00 | 6.00 | 28.00 | 210.00 | 48.00",
+    "102 | Bilkis | 28.00 | – | 72.00 | 100.00 | 40.00",
+  ]
+  expect tab.texts(css(".stats dd")) == ["Tk 310.00", "204.00", "6.00", "100.00", "88.00"]
+  tab.click("Download CSV")
+  expect tab.downloads()[0].text().lines()[1] == "101,Amena,176.00,6.00,28.00,210.00,48.00"
+
+  tab.type("Work up to", "2027-03-05")
+  tab.press("enter")
+  expect table_rows(tab) == ["101 | Amena | 72.00 | – | 28.00 | 100.00 | 48.00"]
+  tab.click("Amena")
+  expect tab.texts(css(".total dd")) == ["Tk 100.00"]
+}
+
+test "a slip has a line for each ticket, at the rate of its day" {
+  tab = open_with(busy_week(), "/pay")
+  tab.click("Amena")
+  expect slip_rows(tab) == [
+    "Fri 5 Mar 2027 100.00",
+    "1-03 Attach collar 24 3.00 72.00",
+    "Top-up to the daily minimum of Tk 100.00 28.00",
+    "Sat 6 Mar 2027 110.00",
+    "1-01 Make collar 10 2.00 20.00",
+    "1-03 Attach collar (repair) 5 1.20 6.00",
+    "2-03 Attach collar 24 3.50 84.00",
+  ]
+  expect tab.texts(css(".totals dd")) == ["176.00", "6.00", "28.00", "Tk 210.00"]
+  expect tab.texts(css(".held li"))
+    == ["3-01 Make collar, 24 pieces on 5 Mar: more is claimed than the bundle has"]
+  tab.click("All workers")
+  tab.click("All slips")
+  expect tab.texts(css(".slip h2")) == ["Amena", "Bilkis"]
+}
