@@ -30,6 +30,10 @@ h1 { font-size: 2rem; letter-spacing: -0.01em; }
 h2 { font: 700 1.35rem/1.2 var(--font-heading); }
 .flow > section { border-top: 1.5px dashed var(--manila-edge); }
 .code { font-family: var(--font-code); font-weight: 600; white-space: nowrap; }
+.stats { display: flex; flex-wrap: wrap; gap: 0.75rem 2rem; padding: 1rem 1.25rem; border: 1px solid var(--manila-edge); border-radius: 6px; background: var(--manila); }
+.stats > div { flex: 1 1 auto; padding: 0; border: 0; }
+.stats dd:first-of-type { font-size: 1.6rem; white-space: nowrap; }
+
 dialog.roomy { width: 38rem; }
 .pair { display: grid; grid-template-columns: 1fr 1fr; gap: 1rem; align-items: start; }
 

@@ -60,6 +60,12 @@ pub fn change(what: Str, make_change: pure fn(edit Register) fails Refusal) {
   @history.record(Version { saved: before, what: replace(edit @last_change, what) })
 }
 
+// Money changes hands at a pay run, so a stray Undo mustn't reach it, or anything before it.
+pub fn change_for_good(make_change: pure fn(edit Register) fails Refusal) {
+  change("", make_change)
+  @history.clear()
+}
+
 pub fn undo_change() {
   var version = Version { saved: @store.value, what: @last_change }
   if not @history.undo(edit version) { return }

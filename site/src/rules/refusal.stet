@@ -17,6 +17,7 @@ pub type Refusal =
   | in_use
   | changes_paid_rate
   | in_future
+  | changed_meanwhile
 
 pub table explain(refusal: Refusal) -> Str {
   :gone                  => "That is no longer in the register."
@@ -35,4 +36,5 @@ pub table explain(refusal: Refusal) -> Str {
   :in_use                => "That can't be removed, because other records refer to it."
   :changes_paid_rate     => "That would change the rate of work that has been paid. Start a new rate on a later day."
   :in_future             => "That day hasn't come yet."
+  :changed_meanwhile     => "The figures have just changed in another tab. Look them over, and try again."
 }

@@ -1,12 +1,20 @@
 // What would be paid if today were payday.
+import icons { Icon }
+import router
 import time { Date }
+import widgets/dialog
 import ../book
 import ../frame { Frame }
+import ../rules/refusal { Refusal }
 import ../rules/slips { Slip }
 import ../words
+import ./minimum_form { MinimumForm }
+import ./past_run { PastRuns }
 import ./payroll { Payroll }
 
 pub view Pay(edit through: Date? = none, show: Text = "") at "/pay" in Frame {
+  var is_setting_minimum = false
+
   live last_day = min(@through else book.today, book.today)
   live draft = draft_for(@last_day)
 
@@ -19,13 +27,50 @@ pub view Pay(edit through: Date? = none, show: Text = "") at "/pay" in Frame {
       "Work up to"
       <input type="date" max="{book.today}" value={@last_day} on.change={@through = value}/>
     </label>
+    <button
+      class="primary"
+      disabled={@draft.all(it => it.days.is_empty())}
+      hidden={show != "" and show != "all"}
+      on.click={await pay(copy @draft, copy @last_day)}
+    >
+      <Icon name={icons.stamp}/>"Record as paid"
+    </button>
   </header>
+  <p class="row screen-only">
+    <span class="minimum" class.warning={book.current.minimums.on(@last_day) is none}>
+      if book.current.minimums.on(@last_day) is some(minimum) {
+        "Each day is topped up to the minimum, which is {words.taka(minimum)} on {words.day(@last_day)}."
+      } else {
+        "No daily minimum is in force, so nobody is topped up."
+      }
+    </span>
+    <button class="link" on.click={@is_setting_minimum = true}>"Set the minimum"</button>
+  </p>
   <Payroll
     slips={@draft}
     heading="Draft, for work up to {words.full_day(@last_day)}"
     file_name="draft-wages-{@last_day}"
     showing={show}
   />
+  if show.is_empty() { <PastRuns/> }
+  if @is_setting_minimum { <MinimumForm on.close={@is_setting_minimum = false}/> }
+}
+
+// Nothing is paid unless it's exactly what the clerk was shown.
+fn pay(seen: [Slip], through: Date) {
+  total = words.taka(seen.sum(it => it.total()))
+  workers = seen.count(it => not it.days.is_empty()).with_noun("worker", "workers")
+  detail =
+    "This locks the tickets that it pays, and their rates. Held tickets wait for a later run."
+  if not await dialog.confirm("Pay {total} to {workers}?", detail: detail, accept: "Pay") { return }
+
+  today = book.today
+  book.change_for_good(register => {
+    register.pay(through, today)
+    if slips.of_run(register, register.runs.size) != seen { fail Refusal.changed_meanwhile }
+  })
+
+  router.push("/pay/{book.current.runs.size}")
 }
 
 fn draft_for(last_day: Date) -> List<Slip> {

@@ -1,4 +1,4 @@
-import test_tabs { BrowserTab, css }
+import test_tabs { BrowserTab, css, open_tab }
 import ../office { open_with, table_rows }
 import ../rules/helpers { amena, bilkis, hand_in, march, shirt, shirt_id, ticket, workshop }
 import ../rules/register { Register }
@@ -60,4 +60,80 @@ test "a slip has a line for each ticket, at the rate of its day" {
   tab.click("All workers")
   tab.click("All slips")
   expect tab.texts(css(".slip h2")) == ["Amena", "Bilkis"]
+}
+
+fn record_as_paid(tab: BrowserTab) {
+  tab.click("Record as paid")
+  tab.click(css("dialog button", text: "Pay"))
+}
+
+test "a settled ticket is paid in the next run, less its day's top-up, and old slips don't change" {
+  tab = open_with(busy_week(), "/pay")
+  record_as_paid(tab)
+  expect tab.address() == "/pay/1" and tab.is_disabled("Undo")
+  first_run = table_rows(tab)
+  tab.visit("/pay")
+  expect tab.is_disabled("Record as paid")
+  expect tab.texts(css("[aria-label='Earlier runs'] strong")) == ["Tk 310.00"]
+
+  tab.visit("/checks")
+  tab.click("Settle 3-01")
+  tab.type("Pieces allowed to Amena", "20")
+  tab.type("Pieces allowed to Bilkis", "4")
+  tab.click("Settle")
+  tab.visit("/pay?show=all")
+  expect slip_rows(tab) == [
+    "Fri 5 Mar 2027 12.00",
+    "3-01 Make collar, 24 claimed 20 2.00 40.00",
+    "Less what this day was already paid as a top-up −28.00",
+    "Sun 7 Mar 2027 0.00",
+    "3-01 Make collar, 20 claimed 4 2.00 8.00",
+    "Less what this day was already paid as a top-up −8.00",
+  ]
+  record_as_paid(tab)
+  tab.visit("/pay/1")
+  expect table_rows(tab) == first_run and not tab.is_visible("Cancel this run")
+}
+
+test "the latest run can be canceled, after a question" {
+  tab = open_with(busy_week(), "/pay")
+  draft = table_rows(tab)
+  record_as_paid(tab)
+  tab.click("Cancel this run")
+  tab.click("Keep it")
+  expect tab.address() == "/pay/1"
+  tab.click("Cancel this run")
+  tab.click("Cancel the run")
+  expect tab.address() == "/pay" and table_rows(tab) == draft and not tab.is_visible("Earlier runs")
+}
+
+test "two tabs that are both about to pay only pay once" {
+  (first, second) = (open_with(busy_week(), "/pay"), open_tab("/pay"))
+  first.click("Record as paid")
+  expect first.is_visible("Pay Tk 310.00 to 2 workers?")
+  record_as_paid(second)
+  first.click(css("dialog button", text: "Pay"))
+  expect first.has_text(css("body"), "The figures have just changed in another tab.")
+  expect first.texts(css("[aria-label='Earlier runs'] strong")) == ["Tk 310.00"]
+}
+
+test "the clerk enters the minimum, and a new one applies only from its own day" {
+  var register = busy_week()
+  register.remove_minimum(march(1))
+  tab = open_with(register, "/pay")
+  expect tab.is_visible("No daily minimum is in force, so nobody is topped up.")
+  tab.click("Set the minimum")
+  expect tab.value("In force from") == "2027-03-05"
+  tab.type("Taka a day", "80")
+  tab.click("Set minimum")
+  expect tab.texts(css(".stats dd"))[3] == "60.00"
+  tab.click("Set the minimum")
+  tab.type("Taka a day", "120")
+  tab.type("In force from", "2027-03-07")
+  tab.click("Set minimum")
+  expect tab.texts(css(".stats dd"))[3] == "100.00"
+  tab.click("Set the minimum")
+  tab.click("Remove the minimum from 5 Mar 2027")
+  tab.click("Cancel")
+  expect tab.texts(css(".stats dd"))[3] == "92.00"
 }

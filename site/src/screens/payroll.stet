@@ -4,7 +4,7 @@ import csv
 import fields
 import icons { Icon }
 import router
-import extra/data_table { Table, column }
+import extra/data_table { DataTable, column }
 import ../book
 import ../rules/slips { Slip }
 import ../rules/units { Taka }
@@ -65,7 +65,7 @@ fn link_to(showing: Str) -> Href { router.with_current_query("?show={showing}") 
 
 view Summary(rows: List<Row>, file_name: Str) {
   live columns = [
-    column("card", "Card", width: 80),
+    column("card", "Card"),
     column("name", "Worker", cell_class: "card-top"),
     column("sewing", "Sewing"),
     column("repairs", "Repairs"),
@@ -73,8 +73,7 @@ view Summary(rows: List<Row>, file_name: Str) {
     column("total", "Total"),
     column("held", "Held back"),
   ]
-  live table =
-    data_table.table(rows, row => "{row.card}", @columns, default_sort: "card", is_paged: false)
+  live table = data_table.table(rows, row => "{row.card}", @columns, default_sort: "card")
 
   <dl class="stats">
     <div><dt>"Total"</dt><dd>{words.taka(rows.sum(it => it.total))}</dd></div>
@@ -83,7 +82,7 @@ view Summary(rows: List<Row>, file_name: Str) {
     <div><dt>"Top-ups"</dt><dd>{words.amount(rows.sum(it => it.top_up))}</dd></div>
     <div><dt>"Held back"</dt><dd>{words.amount(rows.sum(it => it.held))}</dd></div>
   </dl>
-  <Table table={@table} label="Wages" empty="Nothing is owed for work up to this day.">
+  <DataTable table={@table} label="Wages" empty="Nothing is owed for work up to this day.">
     view cell(row, field) {
       match field {
         "card" => "{row.card}"
@@ -95,15 +94,14 @@ view Summary(rows: List<Row>, file_name: Str) {
         else => <span class.danger={row.held > 0}><Amount money={row.held}/></span>
       }
     }
-  </Table>
-  if not rows.is_empty() {
-    <div class="row screen-only">
+    view buttons() {
+      if rows.is_empty() { return }
       <a class="button" href={link_to("all")}><Icon name={icons.receipt_text}/>"All slips"</a>
       <button on.click={download(rows, file_name)}>
         <Icon name={icons.download}/>"Download CSV"
       </button>
-    </div>
-  }
+    }
+  </DataTable>
 }
 
 view Amount(money: Taka) {
