@@ -5,5 +5,7 @@ import ./screens/bundles
 import ./screens/checks
 import ./screens/desk
 import ./screens/pay
+import ./screens/style_sheet
+import ./screens/styles
 
 view NotFound() at else in Frame { <Missing what="page"/> }

@@ -9,6 +9,7 @@ import widgets/toasts
 import ./rules/findings
 import ./rules/refusal { Refusal }
 import ./rules/register { Register }
+import ./rules/style { Style }
 import ./sample
 
 pub const storage_key = "piecework"
@@ -58,6 +59,14 @@ pub fn change(what: Str, make_change: pure fn(edit Register) fails Refusal) {
   }
 
   @history.record(Version { saved: before, what: replace(edit @last_change, what) })
+}
+
+pub fn change_style(what: Str, id: Int, make_change: pure fn(edit Style) fails Refusal) {
+  change(what, register => {
+    var style = copy (register.styles.get(id) else fail Refusal.gone)
+    make_change(edit style)
+    register.revise_style(id, style)
+  })
 }
 
 // Money changes hands at a pay run, so a stray Undo mustn't reach it, or anything before it.

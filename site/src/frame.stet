@@ -19,6 +19,7 @@ pub view Frame(children: view()) {
         </Place>
         <Place to="/pay" icon={icons.banknote}>"Pay"</Place>
         <Place to="/bundles" icon={icons.layers}>"Bundles"</Place>
+        <Place to="/styles" icon={icons.shirt}>"Styles"</Place>
       </nav>
       <div class="row tools">
         <button

@@ -1,0 +1,86 @@
+import test_tabs { BrowserTab, css }
+import ../office { open_with }
+import ../rules/helpers { amena, hand_in, march, ticket, workshop }
+
+with test_tabs
+
+fn operations(tab: BrowserTab) -> List<Text> { tab.texts(css(".operation")) }
+
+fn add_operation(tab: BrowserTab, name: Str, rate: Str) {
+  tab.type("Operation", name)
+  tab.type("Taka a piece", rate)
+  tab.press("enter")
+}
+
+fn set_rate(tab: BrowserTab, rate: Str, from: Str) {
+  tab.type(css("dialog [name=sewing]"), rate)
+  tab.type(css("dialog [name=from]"), from)
+  tab.click("Set rate")
+}
+
+test "a new style gets its operations one after another" {
+  tab = open_with(workshop(), "/styles")
+  expect tab.texts(css(".style")) == ["SH-1 Shirt 4 operations · 3 bundles Tk 7.75 a garment"]
+  tab.click("New style")
+  tab.type("Code", "sh-1")
+  tab.type("Name", "Apron")
+  tab.click("Add")
+  expect tab.is_visible("Another style has that code.")
+  tab.type("Code", "AP-2")
+  tab.click("Add")
+  add_operation(tab, "Hem", "1.5")
+  add_operation(tab, "Ties", "-2")
+  expect tab.is_visible("Enter an amount from 0 to 100,000.")
+  tab.type("Taka a repair", "0.4")
+  add_operation(tab, "Ties", "2")
+  expect operations(tab) == ["01 Hem Tk 1.50 repair 1.50", "02 Ties Tk 2.00 repair 0.40"]
+}
+
+test "a copied style has the same operations, and can be renamed and removed" {
+  tab = open_with(workshop(), "/styles")
+  tab.click("New style")
+  tab.type("Code", "SH-2")
+  tab.type("Name", "Shirt")
+  tab.type("Operations and rates", "Copy from SH-1 Shirt")
+  tab.click("Add")
+  tab.click("Edit style")
+  tab.type("Name", "Short shirt")
+  tab.click("Save")
+  expect tab.texts(css("h1")) == ["SH-2 Short shirt"] and operations(tab).size == 4
+  tab.click("Edit style")
+  tab.click("Remove")
+  expect tab.texts(css(".style h2")) == ["Shirt"]
+}
+
+test "a new rate can't reach work that was paid, and one for next week isn't today's" {
+  var register = workshop()
+  hand_in(edit register, amena, ticket(1, 4), day: 5)
+  register.pay(march(5), march(5))
+  tab = open_with(register, "/styles/1")
+  tab.click("Rates for Hem")
+  set_rate(tab, "2", "2027-03-05")
+  expect tab.has_text(css("dialog"), "That would change the rate of work that has been paid.")
+  set_rate(tab, "2", "2027-03-06")
+  tab.click("Rates for Hem")
+  set_rate(tab, "9", "2027-03-27")
+  expect operations(tab)[3] == "04 Hem Tk 2.00 repair 2.00"
+  tab.click("Rates for Hem")
+  tab.click("Remove the rate from 6 Mar 2027")
+  expect operations(tab)[3] == "04 Hem Tk 1.25 repair 0.25"
+}
+
+test "the thread follows what each step goes into, as steps are changed, moved and removed" {
+  tab = open_with(workshop(), "/styles/1")
+  expect tab.attribute(css(".thread path:nth-of-type(1)"), "d") == "M 46 28 C 30 28 30 140 46 140"
+  tab.click("Edit Make collar")
+  tab.type("Goes into", "Hem")
+  tab.click("Save")
+  expect tab.attribute(css(".thread path:nth-of-type(1)"), "d") == "M 46 28 C 14 28 14 196 46 196"
+  tab.drag(
+    css(".operation strong", text: "Join shoulders"),
+    css(".operation strong", text: "Make collar"),
+  )
+  tab.click("Edit Attach collar")
+  tab.click("Remove")
+  expect tab.texts(css(".operation .code")) == ["02", "01", "04"]
+}
