@@ -7,5 +7,6 @@ import ./screens/desk
 import ./screens/pay
 import ./screens/style_sheet
 import ./screens/styles
+import ./screens/workers
 
 view NotFound() at else in Frame { <Missing what="page"/> }

@@ -20,6 +20,7 @@ pub view Frame(children: view()) {
         <Place to="/pay" icon={icons.banknote}>"Pay"</Place>
         <Place to="/bundles" icon={icons.layers}>"Bundles"</Place>
         <Place to="/styles" icon={icons.shirt}>"Styles"</Place>
+        <Place to="/workers" icon={icons.users}>"Workers"</Place>
       </nav>
       <div class="row tools">
         <button

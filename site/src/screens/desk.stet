@@ -1,6 +1,7 @@
 // Where tickets are entered: choose a worker, and then type or scan one ticket after another.
 import calls
 import icons { Icon }
+import router
 import time { Date }
 import widgets/combobox { Combobox }
 import ../book
@@ -25,6 +26,12 @@ task start_each_day_afresh {
   restart on book.today
 
   (@typed_worker, @day) = ("", book.today)
+}
+
+// Goes to the desk, with one worker's day open on it.
+pub fn show(shift: Shift) {
+  (@typed_worker, @day) = (desk_words.card_and_name(book.current, shift.worker), shift.day)
+  router.push("/")
 }
 
 pub view Desk() at "/" in Frame {
