@@ -28,8 +28,13 @@ data Version { saved: Saved, what: Text }
 var history = undo.History<Version>.new(max_steps: 20)
 
 // Undoing after another tab's save would erase that tab's work.
-live store =
-  storage.slot(storage_key, @first_sight, area: :unsent, on.outside_change: @history.clear())
+live store = storage.slot(
+  storage_key,
+  @first_sight,
+  area: :unsent,
+  shows_notice: false,
+  on.outside_change: @history.clear(),
+)
 
 var last_change = ""
 
@@ -37,6 +42,8 @@ pub live current = @store.value.register
 pub live lines = @current.lines()
 pub live found = findings.find(@current, @lines)
 pub live is_sample = @store.value.is_sample
+pub live is_unreadable = @store.is_unreadable
+pub live has_save_failed = @store.has_failed
 pub live can_undo = @history.can_undo()
 pub live can_redo = @history.can_redo()
 
@@ -73,6 +80,11 @@ pub fn change_style(what: Str, id: Int, make_change: pure fn(edit Style) fails R
 pub fn change_for_good(make_change: pure fn(edit Register) fails Refusal) {
   change("", make_change)
   @history.clear()
+}
+
+pub fn replace_all(saved: Saved) {
+  @history.record(Version { saved: @store.value, what: @last_change })
+  go_to(Version { saved, what: "replacing the register" })
 }
 
 pub fn undo_change() {

@@ -5,6 +5,7 @@ import widgets/dialog
 import widgets/toasts
 import widgets/tooltips
 import ./book
+import ./parts/backup { BackupButton, Notices }
 import ./parts/ticket_dialog { TicketDialog }
 
 pub view Frame(children: view()) {
@@ -41,9 +42,10 @@ pub view Frame(children: view()) {
         >
           <Icon name={icons.redo_2}/>
         </button>
+        <BackupButton/>
       </div>
     </header>
-    <main class="flow">children()</main>
+    <main class="flow"><Notices/>children()</main>
     <TicketDialog/>
     <dialog.ConfirmDialog/>
     <toasts.ToastList/>

@@ -13,6 +13,7 @@ import ../rules/units { Number, Pieces }
 import ../rules/wages { Shift }
 import ../words
 import ./desk_day { LatestClaims, WorkersDay }
+import ./desk_overview { FirstSteps, Overview }
 import ./desk_words
 
 // These two last while the clerk looks at another screen.
@@ -42,14 +43,19 @@ pub view Desk() at "/" in Frame {
       <p>"Choose a worker, then type or scan the tickets that she hands in."</p>
     </hgroup>
   </header>
-  <div class="desk">
-    <TicketForm/>
-    if @worker is some(card) and @day is some(date) {
-      <WorkersDay shift={Shift { worker: card, day: date }}/>
-    } else {
-      <LatestClaims/>
-    }
-  </div>
+  if not desk_overview.is_set_up {
+    <FirstSteps/>
+  } else {
+    <Overview/>
+    <div class="desk">
+      <TicketForm/>
+      if @worker is some(card) and @day is some(date) {
+        <WorkersDay shift={Shift { worker: card, day: date }}/>
+      } else {
+        <LatestClaims/>
+      }
+    </div>
+  }
 }
 
 view TicketForm() {
@@ -171,7 +177,13 @@ view Preview(ticket: TicketId?, handed: HandIn?) {
         <Icon name={icons.scan_barcode}/>
         <p>"The ticket shows here as you type its number."</p>
         if book.is_sample {
-          <p>"Try worker 108 with ticket 1019-08, and then with 1018-07, which is taken."</p>
+          <p>
+            "Try worker 108 with "
+            <span class="code">"1019-08"</span>
+            ", and then with "
+            <span class="code">"1018-07"</span>
+            ", which someone else has claimed."
+          </p>
         }
       </div>
     }

@@ -3,6 +3,7 @@ section { display: grid; gap: 0.6rem; }
 .earned { margin-left: auto; font: 700 1.6rem var(--font-heading); white-space: nowrap; }
 .claims li { gap: 1rem; }
 .claims li > div { flex: 1; }
+.claims small { white-space: normal; }
 .claims .number { min-width: 3.5rem; text-align: right; }
 
 .tape { position: relative; display: flex; height: 1.6rem; border: 1px solid var(--manila-edge); border-radius: 3px; background: var(--manila); }

@@ -1,0 +1,64 @@
+import test_tabs { css, open_tab }
+import ./office { table_rows }
+
+with test_tabs
+
+test "the first screen sums up the sample's troubles, and its suggestion works" {
+  tab = open_tab("/")
+  expect tab.texts(css(".stats dd")) == ["Tk 19,265.50", "Tk 541.60", "2 tickets", "104 pieces"]
+  expect tab.has_text(css(".blank"), "Try worker 108 with 1019-08, and then with 1018-07")
+  tab.type("Worker", "108")
+  for number in ["1019-08", "1018-07"] {
+    tab.type("Ticket", number)
+    tab.press("enter")
+  }
+
+  expect tab.texts(css(".stats dd")) == ["Tk 19,266.50", "Tk 739.60", "3 tickets", "104 pieces"]
+}
+
+test "a clerk goes from an empty register to a pay slip" {
+  tab = open_tab("/")
+  tab.click("Start my own register")
+  tab.click("Replace")
+  for place in ["Checks", "Pay", "Bundles", "Styles", "Workers", "Desk"] { tab.click(place) }
+
+  tab.click("Describe a style")
+  tab.click("New style")
+  tab.type("Code", "AP-1")
+  tab.type("Name", "Apron")
+  tab.click("Add")
+  tab.type("Operation", "Hem")
+  tab.type("Taka a piece", "2.25")
+  tab.click("Add")
+
+  tab.click("Workers")
+  tab.click("New worker")
+  tab.type("Name", "Amena")
+  tab.click("Add")
+  tab.click("Desk")
+  expect tab.count(css("li.done")) == 2
+
+  tab.click("Set the daily minimum")
+  tab.click("Set the minimum")
+  tab.type("Taka a day", "480")
+  tab.click("Set minimum")
+  tab.click("Bundles")
+  tab.click("Add bundles")
+  tab.type("Pieces in a bundle", "50")
+  tab.click("Add")
+
+  tab.click("Desk")
+  tab.type("Worker", "101")
+  tab.type("Ticket", "1-1")
+  tab.click("Enter ticket")
+  tab.click("Pay")
+  expect table_rows(tab) == ["101 | Amena | 112.50 | – | 367.50 | 480.00 | –"]
+}
+
+test "an address that leads nowhere says so" {
+  tab = open_tab("/")
+  for address in ["/nowhere", "/pay/0", "/pay/9", "/styles/9", "/bundles/0"] {
+    tab.visit(address)
+    expect tab.is_visible("Back to the ticket desk")
+  }
+}

@@ -1,0 +1,129 @@
+// Getting the register out of the browser and back in, and starting over.
+import browser
+import icons { Icon }
+import json
+import router
+import uploads { FileButton }
+import widgets/dialog
+import ../book { Saved }
+import ../rules/register { Register }
+import ../sample
+import ./modal { Modal }
+
+pub fn download() {
+  text = json.encode(Saved { register: book.current, is_sample: book.is_sample })
+  Files.download(File([text], "piecework-{book.today}.json"))
+}
+
+// Returns false if the clerk would rather keep what she has.
+fn replace_register(saved: Saved, question: Str) -> Bool {
+  detail = "This replaces every worker, style, bundle and pay run that's in this browser."
+  if not await dialog.confirm(question, detail: detail, accept: "Replace", is_destructive: true) {
+    return false
+  }
+
+  book.replace_all(saved)
+  router.push("/")
+  true
+}
+
+pub view BackupButton() {
+  var is_open = false
+
+  <button class="ghost end" aria-label="Backup" on.click={@is_open = true}>
+    <Icon name={icons.hard_drive_download}/><span class="wide-only">"Backup"</span>
+  </button>
+  if @is_open { <Backup on.close={@is_open = false}/> }
+}
+
+view Backup(on.close) {
+  var problem: Text? = none
+
+  action start_from(saved: Saved, question: Text) {
+    skip if running
+
+    if await replace_register(saved, question) { await on.close() }
+  }
+
+  action restore(file: File) {
+    skip if running
+
+    saved = json.try_decode<Saved>(await Files.read_text(file) else "") else {
+      @problem =
+        "That file isn't a backup of a register, or it has been damaged. Nothing was changed."
+      return
+    }
+
+    @problem = none
+    start_from(saved, "Restore this backup?")
+  }
+
+  <Modal title="Backup" on.close={on.close()}>
+    <p>
+      "The register is kept only in this browser. Download a copy after each pay run, or to move it to another computer."
+    </p>
+    <div class="row">
+      <button class="primary" on.click={download()}>
+        <Icon name={icons.download}/>"Download a backup"
+      </button>
+      <FileButton accept=".json" multiple={false} on.files={for file in value { restore(file) }}>
+        "Restore a backup"
+      </FileButton>
+    </div>
+    if @problem is some(message) { <p class="alert danger" role="alert">{message}</p> }
+    <div class="row">
+      <button
+        class="link"
+        on.click={start_from(Saved { register: Register() }, "Start an empty register?")}
+      >
+        "Start an empty register"
+      </button>
+      <button
+        class="link"
+        on.click={start_from(
+          Saved { register: sample.factory(book.today), is_sample: true },
+          "Load the sample?",
+        )}
+      >
+        "Load the sample"
+      </button>
+      <button class="end" on.click={on.close()}>"Close"</button>
+    </div>
+  </Modal>
+}
+
+// What the clerk has to know about the register before she works on it.
+pub view Notices() {
+  if book.has_save_failed {
+    <p class="alert danger notice screen-only" role="alert">
+      <span>
+        "The browser couldn't save your last change. Download a backup before you close this tab."
+      </span>
+      <button class="small" on.click={download()}>"Download a backup"</button>
+    </p>
+  }
+  if book.is_unreadable {
+    <p class="alert danger notice screen-only" role="alert">
+      <span>
+        "The saved register couldn't be read, so this is the sample. Keep the damaged copy, and restore a backup."
+      </span>
+      <button class="small" on.click={download_damaged()}>"Download the damaged copy"</button>
+    </p>
+  } else if book.is_sample {
+    <p class="alert notice screen-only">
+      <span>"This is a made-up factory, with a few tickets that don't add up. Try anything."</span>
+      <button
+        class="small"
+        on.click={
+          _ = await replace_register(Saved { register: Register() }, "Start an empty register?")
+        }
+      >
+        "Start my own register"
+      </button>
+    </p>
+  }
+}
+
+fn download_damaged() {
+  Files.download(File([Storage.get(:unsent, book.storage_key) else ""], "piecework-damaged.json"))
+}
