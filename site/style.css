@@ -34,6 +34,11 @@ h2 { font: 700 1.35rem/1.2 var(--font-heading); }
 .stats > div { flex: 1 1 auto; padding: 0; border: 0; }
 .stats dd:first-of-type { font-size: 1.6rem; white-space: nowrap; }
 
+@media (max-width: 34rem) {
+  .stats { display: grid; grid-template-columns: 1fr 1fr; column-gap: 0.75rem; padding-inline: 0.9rem; }
+  .stats dd:first-of-type { font-size: 1.3rem; }
+}
+
 dialog.roomy { width: 38rem; }
 .pair { display: grid; grid-template-columns: 1fr 1fr; gap: 1rem; align-items: start; }
 
@@ -59,5 +64,5 @@ dialog.roomy { width: 38rem; }
 .stamp[data-state="open"] { color: var(--muted-foreground); }
 
 @media print {
-  .screen-only { display: none; }
+  .screen-only { display: none !important; }
 }

@@ -3,6 +3,11 @@ import ./office { table_rows }
 
 with test_tabs
 
+const screens = [
+  "/", "/checks", "/pay", "/pay/1?show=101", "/bundles", "/bundles/1014", "/styles", "/styles/1",
+  "/workers",
+]
+
 test "the first screen sums up the sample's troubles, and its suggestion works" {
   tab = open_tab("/")
   expect tab.texts(css(".stats dd")) == ["Tk 19,265.50", "Tk 541.60", "2 tickets", "104 pieces"]
@@ -61,4 +66,28 @@ test "an address that leads nowhere says so" {
     tab.visit(address)
     expect tab.is_visible("Back to the ticket desk")
   }
+}
+
+test "every screen fits a phone" {
+  set_time_limit(120s)
+  tab = open_tab("/")
+  tab.resize(360, 740)
+  for address in screens {
+    tab.visit(address)
+    expect not tab.overflows_horizontally(css("html"))
+  }
+}
+
+test "a printed slip has nothing around it" {
+  tab = open_tab("/pay/1?show=101")
+  around = ["Start my own register", "Cancel this run", "Print", "Backup"]
+  expect around.all(it => tab.is_visible(it))
+  tab.set_printing(true)
+  expect tab.is_visible("Rahima Begum") and not around.any(it => tab.is_visible(it))
+}
+
+test "a clerk who presses things at random never breaks the page" {
+  set_time_limit(120s)
+  tab = open_tab(each("/", "/checks", "/pay", "/styles/1"))
+  tab.run_random_steps(40)
 }

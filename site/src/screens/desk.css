@@ -1,4 +1,4 @@
-.desk { display: grid; margin-top: 1.5rem; grid-template-columns: repeat(auto-fit, minmax(min(24rem, 100%), 1fr)); gap: 2rem; align-items: start; }
+.desk { display: grid; margin-top: 1.5rem; grid-template-columns: repeat(auto-fit, minmax(min(22rem, 100%), 1fr)); gap: 2rem; align-items: start; }
 .fields { display: grid; grid-template-columns: minmax(0, 3fr) minmax(9.5rem, 2fr); gap: 1rem; align-items: start; }
 #ticket::placeholder { font-family: var(--font-sans); font-weight: 400; }
 
@@ -19,3 +19,4 @@
   text-align: center;
 }
 .blank :global(svg) { width: 2rem; height: 2rem; }
+.forecast { max-width: none; }

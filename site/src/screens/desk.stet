@@ -147,7 +147,7 @@ view WorkerField() {
   <label>
     "Worker"
     <Combobox
-      placeholder="Card number or name"
+      placeholder="Card or name"
       text={@typed_worker}
       options={desk_words.matching_workers(book.current, @typed_worker)}
       mode={:auto_highlight}

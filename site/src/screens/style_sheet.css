@@ -14,5 +14,6 @@
 
 @media (max-width: 40rem) {
   .route, .operation { gap: 0.25rem; }
-  .rate { padding-inline: 0.25rem; }
+  .rate { padding-inline: 0.4rem; }
+  .rate > :global(svg) { display: none; }
 }
