@@ -51,6 +51,14 @@ pub fn work(register: Register, line: Line) -> Text {
   if line.entry.work == :repair { "{name} (repair)" } else { name }
 }
 
+pub fn why_held(line: Line) -> Text {
+  match line.status {
+    :overclaimed => "more is claimed than the bundle has"
+    :no_rate => "there's no rate for that day"
+    else => line.entry.dispute else ""
+  }
+}
+
 pub fn size_and_color(label: Label) -> Text {
   [label.size, label.color].filter(it => not it.is_empty()).join(" · ")
 }

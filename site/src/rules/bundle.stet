@@ -2,7 +2,7 @@
 import json { Json }
 import time { Date }
 import ./refusal { Refusal }
-import ./style { Style }
+import ./style { Style, Work }
 import ./ticket { Entry, Ticket }
 import ./units { Number, Pieces }
 
@@ -32,22 +32,22 @@ pub fn Bundle.has_entries(self) -> Bool { @tickets.any((_, it) => not it.entries
 pub fn Bundle.relabel(edit self, label: Label) {
   if @tickets.any((_, it) => it.paid() > label.pieces) { fail Refusal.below_paid }
   for _, ticket in @tickets {
-    for entry in ticket.entries { check_fit(entry, label) }
+    for entry in ticket.entries { label.check_fit(entry.work, entry.day, entry.allowed) }
   }
 
   @label = label
 }
 
 // Too many pieces sewn are accepted, since that's just what the register is there to show.
-fn check_fit(entry: Entry, label: Label) {
-  if entry.day < label.cut_on { fail Refusal.before_cutting }
-  if entry.work == :repair and entry.allowed > label.pieces { fail Refusal.repair_too_large }
+pub fn Label.check_fit(self, work: Work, day: Date, pieces: Int) {
+  if day < @cut_on { fail Refusal.before_cutting }
+  if work == :repair and pieces > @pieces { fail Refusal.repair_too_large }
 }
 
 pub fn Bundle.hand_in(edit self, operation: Number, entry: Entry) {
   proved require entry.payment is none
 
-  check_fit(entry, @label)
+  @label.check_fit(entry.work, entry.day, entry.allowed)
   @tickets.get_or_insert(operation, Ticket {}).entries.push(entry)
 }
 
@@ -80,9 +80,8 @@ pub fn Bundle.settle(edit self, operation: Number, rulings: [Ruling]) {
     entry = ticket.entries[at]
     if not 0 <= ruling.allowed <= entry.claimed { fail Refusal.more_than_claimed }
     if ruling.allowed == entry.allowed { continue }
-    ruled = Entry { ..entry, allowed: ruling.allowed, dispute: none }
-    check_fit(ruled, @label)
-    ticket.entries[at] = ruled
+    @label.check_fit(entry.work, entry.day, ruling.allowed)
+    ticket.entries[at] = Entry { ..entry, allowed: ruling.allowed, dispute: none }
   }
 
   if ticket.is_overclaimed(@label.pieces) { fail Refusal.still_overclaimed }

@@ -4,6 +4,7 @@ import icons { Icon }
 import router
 import time { Date }
 import widgets/combobox { Combobox }
+import widgets/toasts
 import ../book
 import ../frame { Frame }
 import ../parts/stub { Claimants, Stub }
@@ -88,6 +89,16 @@ view TicketForm() {
   fn enter() {
     (handed, today) = (read_form(), book.today)
     book.change("entering ticket {words.ticket(handed.ticket)}", it => it.hand_in(handed, today))
+
+    // A scanner presses Enter before anyone can read the forecast.
+    if book.lines.max_by(it => it.entry.id) is some(line) and line.is_held() {
+      toasts.show(
+        "Ticket {words.ticket(handed.ticket)} is held: {words.why_held(line)}.",
+        kind: :warning,
+        duration: 10s,
+      )
+    }
+
     (@typed_ticket, @pieces, @work) = ("", none, :sewing)
     Window.focus("ticket")
   }

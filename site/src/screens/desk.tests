@@ -42,6 +42,7 @@ test "a ticket that someone else has part of is held if it's claimed whole, but 
   expect tab.has_text(css(".forecast"), "room for only 14 pieces")
   tab.press("enter")
   expect claims(tab) == ["2-01 Make collar 24 pieces Overclaimed 48.00"]
+  expect tab.is_visible("Ticket 2-01 is held: more is claimed than the bundle has.")
   expect tab.is_visible("Tk 100.00 short of the Tk 100.00 minimum. Tk 48.00 is held.")
   tab.click("Undo")
   tab.type("Pieces", "14")
@@ -74,7 +75,8 @@ test "a wrong worker, ticket, count or day enters nothing, and says why" {
   expect tab.is_visible("There's no ticket “1-9”.")
   tab.type("Day of the work", "2027-02-28")
   scan(tab, "1-1")
-  expect tab.is_visible("Work can't be dated before its bundle was cut.")
+  expect tab.texts(css(".forecast, .form-error"))
+    == List.filled(2, "Work can't be dated before its bundle was cut.")
   tab.type("Day of the work", "2027-03-20")
   tab.type("Worker", "101 Amen")
   scan(tab, "1-1")

@@ -1,5 +1,6 @@
 // Reads what the clerk types at the desk, and says what entering it would do.
 import text_search
+import ../rules/refusal
 import ../rules/register { HandIn, Register, TicketId }
 import ../rules/units { Number, Taka }
 import ../words
@@ -45,6 +46,10 @@ pub data Forecast { text: Text, is_warning: Bool }
 
 pub fn forecast(register: Register, handed: HandIn) -> Forecast? {
   bundle = try register.bundles.get(handed.ticket.bundle)
+  bundle.label.check_fit(handed.work, handed.day, handed.pieces) catch why {
+    return warning(refusal.explain(why))
+  }
+
   left = bundle.label.pieces - bundle.ticket(handed.ticket.operation).sewn()
   if handed.work == :sewing and handed.pieces > left {
     room = if left > 0 { "room for only {words.pieces(left)}" } else { "no pieces left" }

@@ -79,11 +79,6 @@ view Day(day: SlipDay) {
 }
 
 fn describe_held(line: Line) -> Text {
-  why = match line.status {
-    :overclaimed => "more is claimed than the bundle has"
-    :no_rate => "there's no rate for that day"
-    else => line.entry.dispute else ""
-  }
-
-  "{words.ticket(line.ticket())} {words.work(book.current, line)}, {words.pieces(line.entry.allowed)} on {words.day(line.entry.day)}: {why}"
+  work = "{words.ticket(line.ticket())} {words.work(book.current, line)}"
+  "{work}, {words.pieces(line.entry.allowed)} on {words.day(line.entry.day)}: {words.why_held(line)}"
 }
