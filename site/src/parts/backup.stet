@@ -27,6 +27,24 @@ fn replace_register(saved: Saved, question: Str) -> Bool {
   true
 }
 
+// A browser has room for about 30,000 claims.
+const claims_before_warning = 20_000
+
+fn clear_out() {
+  detail = "They're finished and paid. A backup is downloaded first: keep it, because the slips that they're on will be only there."
+  bundles = book.current.old_bundles().size.with_noun("old bundle", "old bundles")
+  if not await dialog.confirm(
+    "Clear out {bundles}?",
+    detail: detail,
+    accept: "Back up and clear out",
+  ) {
+    return
+  }
+
+  download()
+  book.change("clearing out old bundles", it => it.clear_out())
+}
+
 pub view BackupButton() {
   var is_open = false
 
@@ -70,6 +88,12 @@ view Backup(on.close) {
         "Restore a backup"
       </FileButton>
     </div>
+    if not book.current.old_bundles().is_empty() {
+      <p>
+        "When the browser runs short of room, "
+        <button class="link" on.click={await clear_out()}>"clear out old bundles"</button> "."
+      </p>
+    }
     if @problem is some(message) { <p class="alert danger" role="alert">{message}</p> }
     <div class="row">
       <button
@@ -100,6 +124,11 @@ pub view Notices() {
         "The browser couldn't save your last change. Download a backup before you close this tab."
       </span>
       <button class="small" on.click={download()}>"Download a backup"</button>
+    </p>
+  }
+  if book.lines.size > claims_before_warning {
+    <p class="alert warning notice screen-only">
+      "The register is filling this browser's storage. Open Backup, and clear out old bundles."
     </p>
   }
   if book.is_unreadable {

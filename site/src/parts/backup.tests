@@ -52,3 +52,22 @@ test "a register that can't be read isn't passed off as the sample" {
   tab.click("Download the damaged copy")
   expect tab.downloads()[0].text() == "half a register"
 }
+
+test "old bundles are backed up before they're cleared out, and their run keeps its total" {
+  var register = workshop()
+  for operation in 1..=4 { hand_in(edit register, amena, ticket(1, operation)) }
+  register.pay(march(5), march(5))
+  hand_in(edit register, amena, ticket(2, 1), day: 6)
+  register.pay(march(6), march(6))
+  tab = open_with(register, "/bundles")
+  tab.click("Backup")
+  tab.click("clear out old bundles")
+  tab.click("Back up and clear out")
+  expect json.decode<Saved>(tab.downloads()[0].text()).register == register
+  tab.click("Close")
+  expect tab.texts(css(".row-link")) == ["3", "2"]
+  tab.click("Pay")
+  expect tab.texts(css("[aria-label='Earlier runs'] strong")) == ["Tk 48.00", "Tk 186.00"]
+  tab.click("Pay run 1")
+  expect tab.has_text(css("main"), "this run's slips are in the backup")
+}

@@ -27,6 +27,8 @@ pub fn Bundle.new(style: Int, label: Label) -> Bundle { Bundle { style, label } 
 
 pub fn Bundle.ticket(self, operation: Number) -> Ticket { @tickets.get(operation) else Ticket {} }
 
+pub fn Bundle.entries(self) -> List<Entry> { @tickets.values().flat_map(ticket => ticket.entries) }
+
 pub fn Bundle.has_entries(self) -> Bool { @tickets.any((_, it) => not it.entries.is_empty()) }
 
 pub fn Bundle.relabel(edit self, label: Label) {

@@ -31,7 +31,7 @@ pub table explain(refusal: Refusal) -> Str {
   :still_overclaimed     => "That still adds up to more pieces than the bundle has."
   :card_taken            => "Another worker has that card number."
   :code_taken            => "Another style has that code."
-  :bundle_number_taken   => "One of those bundle numbers is already in use."
+  :bundle_number_taken   => "One of those bundle numbers has already been used."
   :out_of_bundle_numbers => "Bundle numbers stop at 999,999."
   :in_use                => "That can't be removed, because other records refer to it."
   :changes_paid_rate     => "That would change the rate of work that has been paid. Start a new rate on a later day."

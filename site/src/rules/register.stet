@@ -4,6 +4,7 @@ import time { Date }
 import unicode
 import ./bundle { Bundle, Label, Ruling }
 import ./lines { Line }
+import ./progress
 import ./refusal { Refusal }
 import ./schedule { Schedule }
 import ./style { Style, Work }
@@ -33,6 +34,9 @@ pub type Register {
   // Days on which someone came to work, which matters when she had no ticket to hand in.
   pub readonly present: Set<Shift> = Set(),
   pub readonly runs: List<Run> = [],
+  // Bundles that were cleared out to make room, and how many of the runs lost their slips by that.
+  retired: Set<Number> = Set(),
+  pub readonly cleared_runs: Int = 0,
   last_id: Int = 0,
 }
   // Whatever has been paid got the rate that's in force on the day when it was done.
@@ -40,7 +44,14 @@ pub type Register {
     @styles.has(bundle.style) and bundle.was_paid_by(@styles[bundle.style])
   }
 
-  // A claim that has been paid stays just as it is, unless its whole pay run is canceled.
+  // The number of a bundle that was cleared out never comes back, so its tickets can't be paid
+  // again.
+  claim every number, _ in @bundles { not @retired.has(number) }
+  claim every method {
+    every number in (old self).retired { @retired.has(number) }
+  }
+  // A claim that has been paid stays just as it is, unless its run is canceled or its bundle
+  // retired.
   claim every method except [cancel_run] { keeps_payments(old self, self) }
 
 pub Register is Json
@@ -50,6 +61,7 @@ spec fn keeps_payments(was: Register, now: Register) -> Bool {
     every operation, ticket in bundle.tickets {
       every entry in ticket.entries {
         entry.payment is none
+          or now.retired.has(number)
           or (now.bundles.has(number) and now.bundles[number].ticket(operation).entries.has(entry))
       }
     }
@@ -64,7 +76,7 @@ fn Register.new_id(edit self) -> Int {
 }
 
 pub fn Register.entries(self) -> List<Entry> {
-  @bundles.values().flat_map(bundle => bundle.tickets.values().flat_map(ticket => ticket.entries))
+  @bundles.values().flat_map(bundle => bundle.entries())
 }
 
 // Workers
@@ -131,11 +143,17 @@ pub fn Register.remove_style(edit self, id: Int) {
 
 // Bundles
 
+pub fn Register.next_bundle_number(self) -> Int {
+  ((@bundles.keys() + @retired.keys()).max() else 0) + 1
+}
+
 // Adds `count` bundles that are alike, numbered from `first`, or else adds none.
 pub fn Register.cut_bundles(edit self, first: Number, count: Pieces, style: Int, label: Label) {
   if not @styles.has(style) { fail Refusal.gone }
   last = Number.of(first + count - 1) else fail Refusal.out_of_bundle_numbers
   if @bundles.any((number, _) => first <= number <= last) { fail Refusal.bundle_number_taken }
+  if @retired.any(number => first <= number <= last) { fail Refusal.bundle_number_taken }
+
   for number in first..=last { @bundles[number] = Bundle(style, label) }
 }
 
@@ -242,7 +260,7 @@ fn Register.earnings(self, through: Date, run: Int) -> List<Earning> {
 
 // Only the latest run can be canceled, since each one counts on those before it.
 pub fn Register.cancel_run(edit self, run: Int) {
-  if run != @runs.size or @runs.pop() is none { fail Refusal.gone }
+  if run <= @cleared_runs or run != @runs.size or @runs.pop() is none { fail Refusal.gone }
   for _, edit bundle in @bundles { bundle.unpay(run) }
 }
 
@@ -253,4 +271,30 @@ pub fn Register.lines(self) -> List<Line> {
   }
 
   found
+}
+
+// Making room
+
+// The bundles that are finished, and were paid in full before the latest run.
+pub fn Register.old_bundles(self) -> List<Number> {
+  @bundles.keys().filter(number => {
+    bundle = @bundles[number]
+    bundle.has_entries()
+      and progress.steps(bundle, @styles[bundle.style]).all(it => it.state == :done)
+      and bundle.entries().all(it => it.payment is some(paid) and paid.run < @runs.size)
+  })
+}
+
+// What each day has paid is kept, so a ticket that turns up late is still set against its top-up.
+pub fn Register.clear_out(edit self) {
+  for number in @old_bundles() { @retire(number) }
+}
+
+fn Register.retire(edit self, number: Number) {
+  bundle = @bundles.swap_remove(number) else return
+  @retired.add(number)
+  for entry in bundle.entries() {
+    @present.add(entry.shift())
+    @cleared_runs = max(@cleared_runs, entry.payment?.run else 0)
+  }
 }

@@ -90,3 +90,30 @@ test "a rate can't change under paid work until its run is canceled" {
   register.pay(march(5), march(20))
   expect totals(register) == [(101, 5, 96)]
 }
+
+test "clearing out takes only finished, paid bundles, and changes nothing that's paid afterward" {
+  var register = workshop()
+  register.set_minimum(march(1), 500)
+  for operation in 1..=4 { hand_in(edit register, amena, ticket(3, operation)) }
+  hand_in(edit register, bilkis, ticket(2, 1))
+  register.pay(march(5), march(20))
+  expect register.old_bundles().is_empty()
+  for operation in 1..=4 { hand_in(edit register, bilkis, ticket(1, operation), day: 6) }
+  register.pay(march(6), march(20))
+  register.clear_out()
+  expect register.bundles.keys().sorted() == [1, 2] and register.next_bundle_number() == 4
+  expect register.cut_bundles(3, 1, shirt_id, Label {
+    pieces: 24,
+    cut_on: march(1),
+  }) fails :bundle_number_taken
+
+  register.set_minimum(march(1), 510)
+  register.pay(march(6), march(20))
+  expect totals(register) == [(101, 5, 10), (102, 5, 10), (102, 6, 10)]
+  hand_in(edit register, amena, ticket(2, 2))
+  register.pay(march(6), march(20))
+  expect totals(register) == [(101, 5, 0)]
+
+  for run in [4, 3, 2] { register.cancel_run(run) }
+  expect register.cancel_run(1) fails :gone
+}

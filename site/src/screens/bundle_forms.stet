@@ -18,7 +18,6 @@ fn tidy(label: Label) -> Label {
 
 pub view CutBundles(on.close) {
   var draft = Draft<Label>.blank().preset((edit new) => new.cut_on.set(book.today))
-  live latest = book.current.bundles.keys().max()
 
   fn cut(style: Int, first: Number, count: Count, label: Label) {
     book.change("adding bundles", it => it.cut_bundles(first, count, style, tidy(label)))
@@ -42,7 +41,7 @@ pub view CutBundles(on.close) {
       <div class="pair">
         <label>
           "First bundle number"
-          <input name="first" inputmode="numeric" value="{(@latest else 0) + 1}"/>
+          <input name="first" inputmode="numeric" value="{book.current.next_bundle_number()}"/>
         </label>
         <label>"How many bundles" <input name="count" inputmode="numeric" value="1"/></label>
       </div>

@@ -40,7 +40,7 @@ test "bundles are added in a run of numbers, none of which may be taken" {
   expect tab.is_visible("Enter from 1 to 9,999 pieces.")
   tab.type("Pieces in a bundle", "30")
   tab.click("Add")
-  expect tab.is_visible("One of those bundle numbers is already in use.")
+  expect tab.is_visible("One of those bundle numbers has already been used.")
   tab.type("First bundle number", "10")
   tab.type("Size", " XL ")
   tab.click("Add")

@@ -22,18 +22,24 @@ pub view PastRun(number: Int, show: Text = "") at "/pay/{number}" in Frame {
           "Paid on {words.full_day(run.paid_on)}, for work up to {words.full_day(run.through)}."
         </p>
       </hgroup>
-      if number == book.current.runs.size {
+      if number == book.current.runs.size and number > book.current.cleared_runs {
         <button class="ghost danger" on.click={await cancel(number, run)}>
           <Icon name={icons.rotate_ccw}/>"Cancel this run"
         </button>
       }
     </header>
-    <Payroll
-      slips={@paid}
-      heading="Pay run {number}, paid on {words.full_day(run.paid_on)}"
-      file_name="wages-{number}-{run.paid_on}"
-      showing={show}
-    />
+    if number <= book.current.cleared_runs {
+      <p class="empty">
+        "Old bundles have been cleared out, so this run's slips are in the backup that was downloaded then."
+      </p>
+    } else {
+      <Payroll
+        slips={@paid}
+        heading="Pay run {number}, paid on {words.full_day(run.paid_on)}"
+        file_name="wages-{number}-{run.paid_on}"
+        showing={show}
+      />
+    }
   } else {
     <Missing what="pay run"/>
   }
