@@ -25,6 +25,13 @@ pub data Ruling { id: Int, allowed: Int }
 
 pub fn Bundle.new(style: Int, label: Label) -> Bundle { Bundle { style, label } }
 
+// This adds up the paid claims without the helpers, so that a slip in those would be noticed.
+pub proof fn never_overpays(bundle: Bundle, operation: Number) {
+  claim bundle.ticket(operation).entries
+      .sum(it => if it.work == :sewing and it.payment is not none { it.allowed } else { 0 })
+    <= bundle.label.pieces
+}
+
 pub fn Bundle.ticket(self, operation: Number) -> Ticket { @tickets.get(operation) else Ticket {} }
 
 pub fn Bundle.entries(self) -> List<Entry> { @tickets.values().flat_map(ticket => ticket.entries) }

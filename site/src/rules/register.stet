@@ -223,6 +223,8 @@ pub fn Register.remove_minimum(edit self, from: Date) { @minimums.remove(from) }
 
 // Pays all that's due for work up to the day `through`, however long ago it was done.
 pub fn Register.pay(edit self, through: Date, today: Date) {
+  claim succeeds == (through <= today)
+
   // Each claim is paid or left as its own ticket decides, whatever is wrong with any other.
   claim if succeeds {
     every number, was in old @bundles {

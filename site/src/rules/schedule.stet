@@ -26,7 +26,15 @@ pub fn Schedule.start_for(self, day: Date) -> Date? {
 }
 
 // The value in force on `day`, which is none before the first one begins.
-pub fn Schedule.on<T: Copy>(self, day: Date) -> T? { @changes[try @start_for(day)] }
+pub fn Schedule.on<T: Copy + Equal>(self, day: Date) -> T? {
+  claim (result is none) == (every from, _ in @changes { from > day })
+  claim every from, value in @changes {
+    is_superseded = any later, _ in @changes { from < later and later <= day }
+    if from <= day and not is_superseded { result == value }
+  }
+
+  @changes[try @start_for(day)]
+}
 
 // A value that already begins on that day is replaced.
 pub fn Schedule.set<T: Copy + Equal>(edit self, from: Date, take value: T) {
