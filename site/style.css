@@ -18,7 +18,11 @@
 }
 
 /* Wherever a ticket or a claim is drawn, its state has the same color. */
-[data-state] { --state: var(--muted-foreground); --state-wash: color-mix(in srgb, var(--state) 12%, transparent); }
+[data-state] {
+  --state: var(--muted-foreground);
+  --state-wash: color-mix(in srgb, var(--state) 12%, transparent);
+}
+
 [data-state="open"] { --state: light-dark(#b9b4ab, #5c5850); }
 [data-state="started"], [data-state="done"], [data-state="paid"] { --state: var(--good); }
 [data-state="due"] { --state: var(--primary-text); }
@@ -30,12 +34,28 @@ h1 { font-size: 2rem; letter-spacing: -0.01em; }
 h2 { font: 700 1.35rem/1.2 var(--font-heading); }
 .flow > section { border-top: 1.5px dashed var(--manila-edge); }
 .code { font-family: var(--font-code); font-weight: 600; white-space: nowrap; }
-.stats { display: flex; flex-wrap: wrap; gap: 0.75rem 2rem; padding: 1rem 1.25rem; border: 1px solid var(--manila-edge); border-radius: 6px; background: var(--manila); }
+
+.stats {
+  display: flex;
+  flex-wrap: wrap;
+  gap: 0.75rem 2rem;
+  padding: 1rem 1.25rem;
+  border: 1px solid var(--manila-edge);
+  border-radius: 6px;
+  background: var(--manila);
+}
+
 .stats > div { flex: 1 1 auto; padding: 0; border: 0; }
 .stats dd:first-of-type { font-size: 1.6rem; white-space: nowrap; }
 
 @media (max-width: 34rem) {
-  .stats { display: grid; grid-template-columns: 1fr 1fr; column-gap: 0.75rem; padding-inline: 0.9rem; }
+  .stats {
+    display: grid;
+    grid-template-columns: 1fr 1fr;
+    column-gap: 0.75rem;
+    padding-inline: 0.9rem;
+  }
+
   .stats dd:first-of-type { font-size: 1.3rem; }
 }
 
@@ -43,7 +63,12 @@ dialog.roomy { width: 38rem; }
 .pair { display: grid; grid-template-columns: 1fr 1fr; gap: 1rem; align-items: start; }
 
 /* Tickets are laid out in cards, and have the register's notes under their perforations. */
-.cards { display: grid; grid-template-columns: repeat(auto-fill, minmax(min(18.5rem, 100%), 1fr)); gap: 1rem; }
+.cards {
+  display: grid;
+  grid-template-columns: repeat(auto-fill, minmax(min(18.5rem, 100%), 1fr));
+  gap: 1rem;
+}
+
 .notes { display: flex; flex: 1; flex-direction: column; gap: 0.6rem; padding: 0.7rem 0.9rem; }
 .notes > footer { display: flex; gap: 0.5rem; align-items: center; margin-top: auto; }
 .notes button:not(.ghost) { border: 1px solid var(--manila-edge); background: var(--background); }

@@ -6,7 +6,19 @@ nav a { color: #cfd5f2; }
 nav a:hover, nav a[aria-current] { background: #ffffff1c; color: #fff; }
 nav a[aria-current] :global(svg) { color: var(--thread); }
 nav a { position: relative; }
-.count { position: absolute; top: 0.2rem; right: 0.4rem; padding: 0 0.45rem; border-radius: 1rem; background: var(--thread); color: #1f2a63; font-size: 0.75rem; font-weight: 700; }
+
+.count {
+  position: absolute;
+  top: 0.2rem;
+  right: 0.4rem;
+  padding: 0 0.45rem;
+  border-radius: 1rem;
+  background: var(--thread);
+  color: #1f2a63;
+  font-size: 0.75rem;
+  font-weight: 700;
+}
+
 .tools { --gap: 0.15rem; }
 .tools > :global(button) { color: #cfd5f2; }
 .tools > :global(button:hover:enabled) { background: #ffffff1c; color: #fff; }

@@ -25,7 +25,7 @@ test "an overclaim is settled only by whole numbers that fit the claims and the 
   expect tab.attribute(css(".excess"), "style")?.contains("45.45") == true
   for (typed, why) in [
     ("5", "That still adds up to more pieces than the bundle has."),
-    ("25", "Allow each worker from 0 pieces up to what she claimed."),
+    ("25", "Allow each worker from 0 pieces up to what was claimed."),
     ("", "Enter a whole number of pieces for each claim."),
   ] {
     tab.type("Pieces allowed to Amena", typed)

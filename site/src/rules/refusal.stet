@@ -27,7 +27,7 @@ pub table explain(refusal: Refusal) -> Str {
   :below_paid            => "More pieces than that have already been paid for."
   :before_cutting        => "Work can't be dated before its bundle was cut."
   :repair_too_large      => "A repair can't be for more pieces than the bundle has."
-  :more_than_claimed     => "Allow each worker from 0 pieces up to what she claimed."
+  :more_than_claimed     => "Allow each worker from 0 pieces up to what was claimed."
   :still_overclaimed     => "That still adds up to more pieces than the bundle has."
   :card_taken            => "Another worker has that card number."
   :code_taken            => "Another style has that code."

@@ -76,7 +76,7 @@ pub view PrintTickets(bundles: Text = "") at "/print" in Frame {
   <header class="screen-only">
     <hgroup>
       <h1>"Tickets to print"</h1>
-      <p>"Tie each sheet to its bundle. A worker cuts off the ticket that she has sewn."</p>
+      <p>"Tie each sheet to its bundle. Workers cut off the tickets for what they sew."</p>
     </hgroup>
     <button class="primary" on.click={Window.print()}><Icon name={icons.printer}/>"Print"</button>
   </header>

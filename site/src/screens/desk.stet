@@ -41,7 +41,7 @@ pub view Desk() at "/" in Frame {
   <header>
     <hgroup>
       <h1>"Ticket desk"</h1>
-      <p>"Choose a worker, then type or scan the tickets that she hands in."</p>
+      <p>"Choose a worker, then type or scan the tickets that were handed in."</p>
     </hgroup>
   </header>
   if not desk_overview.is_set_up {

@@ -15,21 +15,49 @@ header { display: flex; flex-wrap: wrap; gap: 0.5rem 2rem; justify-content: spac
 table { width: 100%; font-size: 0.9rem; }
 th, td { height: auto; padding: 0.2rem 0.4rem; border: 0; }
 td.code { font-weight: 400; }
-.day th { padding-top: 0.5rem; border-top: 1px dashed var(--manila-edge); color: var(--foreground); font-weight: 700; }
+
+.day th {
+  padding-top: 0.5rem;
+  border-top: 1px dashed var(--manila-edge);
+  color: var(--foreground);
+  font-weight: 700;
+}
+
 tbody tr:last-child td { padding-bottom: 0.5rem; }
 .top-up td { color: var(--good); }
 
-.totals { display: grid; gap: 0.15rem; justify-self: end; width: min(16rem, 100%); margin: 0; padding-right: 0.4rem; }
+.totals {
+  display: grid;
+  gap: 0.15rem;
+  justify-self: end;
+  width: min(16rem, 100%);
+  margin: 0;
+  padding-right: 0.4rem;
+}
+
 .totals div { display: flex; justify-content: space-between; }
 .totals dd { margin: 0; font-variant-numeric: tabular-nums; }
 .total { margin-top: 0.3rem; padding-top: 0.4rem; border-top: 3px double; }
 .total > * { color: inherit; font: 700 1.35rem var(--font-heading); }
 
-.held { padding: 0.6rem 0.9rem; border: 1px dashed var(--alarm); border-radius: 4px; font-size: 0.875rem; }
+.held {
+  padding: 0.6rem 0.9rem;
+  border: 1px dashed var(--alarm);
+  border-radius: 4px;
+  font-size: 0.875rem;
+}
+
 .held h3 { color: var(--alarm); font-size: inherit; }
 .held ul { margin: 0.2rem 0 0; padding: 0; list-style: none; }
 
-footer { display: flex; gap: 3rem; margin-top: 1.5rem; color: var(--muted-foreground); font-size: 0.8rem; }
+footer {
+  display: flex;
+  gap: 3rem;
+  margin-top: 1.5rem;
+  color: var(--muted-foreground);
+  font-size: 0.8rem;
+}
+
 footer span { flex: 1; padding-top: 0.2rem; border-top: 1px solid; }
 
 @media print {

@@ -46,7 +46,7 @@ pub view Workers() at "/workers" in Frame {
       <p>
         "Each day's earnings in taka, "
         <span class="short">"shaded"</span>
-        " if under the minimum. Tick a day with no tickets if she came to work, and it's paid at the minimum."
+        " if under the minimum. Tick a day with no tickets if the worker came in, and it's paid at the minimum."
       </p>
     </hgroup>
     <button class="primary" on.click={@is_adding = true}>
