@@ -1,8 +1,9 @@
 import test_tabs { BrowserTab, css }
 import ../office { open_with }
+import ../rules/bundle { Label }
 import ../rules/helpers { amena, bilkis, hand_in, march, shirt, shirt_id, ticket, workshop }
 import ../rules/register { Register }
-import ../rules/style { Rate }
+import ../rules/style { Rate, Style }
 
 with test_tabs
 
@@ -31,6 +32,8 @@ test "each kind of trouble is listed with what it holds back" {
 
   tab = open_with(register, "/checks")
   expect listed(tab, "Claimed twice") == ["2-01", "Tk 68.00 held"]
+  expect tab.texts(css(".share, figcaption"))
+    == ["24", "10", "34 of 24 pieces, which is 10 too many"]
   expect listed(tab, "Never claimed") == ["1-01", "15 missing"]
   expect listed(tab, "In dispute") == ["2-02", "Tk 36.00 held"]
     and tab.is_visible("Skipped stitches")
@@ -39,7 +42,14 @@ test "each kind of trouble is listed with what it holds back" {
 }
 
 test "unclaimed work is credited to whoever usually sews it, on the day that it was needed" {
-  tab = open_with(with_a_gap(), "/checks")
+  // Amena has sewn more of an operation with the same number, but on another style.
+  var register = with_a_gap(), apron = Style("AP-1", "Apron")
+  apron.add_operation("Hem", march(1), Rate { sewing: 1, repair: 1 })
+  apron_id = register.add_style(apron)
+  register.cut_bundles(9, 1, apron_id, Label { pieces: 99, cut_on: march(1) })
+  hand_in(edit register, amena, ticket(9, 1), pieces: 99)
+
+  tab = open_with(register, "/checks")
   expect tab.texts(css(".reason")) == [
     "“Attach collar” is claimed for 20 pieces, and needs this step first. Ask Bilkis, who usually sews it.",
   ]
@@ -50,8 +60,11 @@ test "unclaimed work is credited to whoever usually sews it, on the day that it 
   expect tab.texts(css(".claimants li"))[1] == "Bilkis 15 on 7 Mar"
 }
 
-test "a write-off can be taken back" {
-  tab = open_with(with_a_gap(), "/checks")
+test "a write-off adds to an earlier one, and both can be taken back" {
+  var register = with_a_gap()
+  register.write_off(ticket(1, 1), 4)
+  tab = open_with(register, "/checks")
+  expect listed(tab, "Never claimed") == ["1-01", "11 missing"]
   tab.click("Write off 1-01")
   expect tab.is_visible("Every ticket adds up")
   tab.visit("/bundles/1")

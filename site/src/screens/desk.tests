@@ -1,6 +1,7 @@
 import test_tabs { BrowserTab, css, wait }
 import ../office { open_with }
-import ../rules/helpers { amena, bilkis, hand_in, march, ticket, workshop }
+import ../rules/helpers { amena, bilkis, hand_in, march, shirt, shirt_id, ticket, workshop }
+import ../rules/style { Rate }
 
 with test_tabs
 
@@ -92,4 +93,24 @@ test "a desk that's left overnight moves on to the new day" {
   tab = open_desk("101")
   wait(24h)
   expect tab.value("Day of the work") == "2027-03-21" and tab.value("Worker") == ""
+}
+
+test "an earlier day shows its own tickets, paid or not, and its own rate and minimum" {
+  var register = workshop(), style = shirt()
+  style.set_rate(1, march(5), Rate { sewing: 2.50, repair: 1 })
+  style.set_rate(1, march(6), Rate { sewing: 4, repair: 1 })
+  register.revise_style(shirt_id, style)
+  register.set_minimum(march(1), 72)
+  register.set_minimum(march(6), 100)
+  hand_in(edit register, amena, ticket(1, 3), day: 5)
+  hand_in(edit register, amena, ticket(1, 4), day: 6)
+  register.pay(march(5), march(6))
+
+  tab = open_with(register, "/")
+  tab.type("Worker", "101")
+  tab.type("Day of the work", "2027-03-05")
+  tab.type("Ticket", "1-1")
+  expect claims(tab) == ["1-03 Attach collar 24 pieces Paid 72.00"]
+  expect tab.is_visible("The Tk 72.00 minimum is met.")
+  expect tab.is_visible("24 pieces at Tk 2.50 earns Tk 60.00.")
 }

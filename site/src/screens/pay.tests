@@ -137,3 +137,12 @@ test "the clerk enters the minimum, and a new one applies only from its own day"
   tab.click("Cancel")
   expect tab.texts(css(".stats dd"))[3] == "92.00"
 }
+
+test "a minimum that's raised for a day that was paid puts the difference on the next slip" {
+  var register = busy_week()
+  register.pay(march(7), march(7))
+  register.set_minimum(march(7), 115)
+  tab = open_with(register, "/pay?show=102")
+  expect slip_rows(tab)
+    == ["Sun 7 Mar 2027 15.00", "Top-up to the daily minimum of Tk 115.00 15.00"]
+}

@@ -64,6 +64,7 @@ test "a new rate can't reach work that was paid, and one for next week isn't tod
   tab.click("Rates for Hem")
   set_rate(tab, "9", "2027-03-27")
   expect operations(tab)[3] == "04 Hem Tk 2.00 repair 2.00"
+  expect tab.has_text(css("hgroup"), "One garment costs Tk 8.50 to sew today.")
   tab.click("Rates for Hem")
   tab.click("Remove the rate from 6 Mar 2027")
   expect operations(tab)[3] == "04 Hem Tk 1.25 repair 0.25"

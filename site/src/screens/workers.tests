@@ -7,6 +7,7 @@ with test_tabs
 test "the muster shows each day's earnings without what's held, and shades the short days" {
   var register = workshop()
   register.set_minimum(march(1), 72)
+  register.set_minimum(march(15), 80)
   hand_in(edit register, amena, ticket(1, 3), day: 14)
   hand_in(edit register, amena, ticket(1, 1), day: 20)
   hand_in(edit register, amena, ticket(1, 2), day: 20)
