@@ -79,10 +79,8 @@ fn find_evidence(style: Style, sewn: [Int]) -> List<Evidence?> {
 
   var evidence = List<Evidence?>.filled(sewn.size, none)
   for at in reverse 0..sewn.size {
-    invariant evidence.size == sewn.size
+    // Going backward, the step that needs this one always has its answer already.
     invariant every done in at..sewn.size { is_best_evidence(style, sewn, done, evidence[done]) }
-
-    invariant every rest in 0..at { evidence[rest] is none }
 
     next = style.step_after(at) else continue
     evidence[at] = if evidence[next] is some(further) and further.pieces > sewn[next] {
