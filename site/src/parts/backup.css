@@ -9,3 +9,4 @@
 }
 
 .notice button { border: 1px solid var(--border); background: var(--background); }
+.link + .link { margin-left: 0.75rem; }

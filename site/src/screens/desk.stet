@@ -41,7 +41,13 @@ pub view Desk() at "/" in Frame {
   <header>
     <hgroup>
       <h1>"Ticket desk"</h1>
-      <p>"Choose a worker, then type or scan the tickets that were handed in."</p>
+      <p>
+        if desk_overview.is_set_up {
+          "Choose a worker, then type or scan the tickets that were handed in."
+        } else {
+          "There are a few things to set up before the first ticket."
+        }
+      </p>
     </hgroup>
   </header>
   if not desk_overview.is_set_up {
