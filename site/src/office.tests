@@ -14,6 +14,12 @@ pub fn open_with(register: Register, address: Str) -> BrowserTab {
   tab
 }
 
+// A scanner presses its keys wherever the focus is, and clears nothing first.
+pub fn scan(tab: BrowserTab, number: Str) {
+  for key in number.chars { tab.press("{key}") }
+  tab.press("enter")
+}
+
 // The text of each of a table's rows, with a bar between its cells.
 pub fn table_rows(tab: BrowserTab, table: Str = "main") -> List<Text> {
   columns = tab.count(css("{table} thead th"))
