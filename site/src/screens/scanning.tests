@@ -6,6 +6,7 @@ import ../book { Saved }
 import ../office { open_with, scan }
 import ../rules/bundle { Label }
 import ../rules/helpers { march, shirt_id, workshop }
+import ../rules/style { Work }
 import ../words
 
 with test_tabs
@@ -55,4 +56,121 @@ test "each refusal is shown with its own reason" {
   expect entered(tab) == ["1-01 101 2027-03-05 sewing 24"]
   expect refused(tab)
     == ["9-01 There's no ticket “9-01”.", "4-01 Work can't be dated before its bundle was cut."]
+}
+
+// Each field is tried with what the desk, the register and the browser itself would each turn down.
+table WorkerTyped | text: Str  | card: Int? {
+  amena           | "101"      | 101
+  bilkis          | "102"      | 102
+  misspelled      | "101 Amen" | none
+}
+
+table DayTyped | text: Str    | day: Int? {
+  today        | "2027-03-20" | 20
+  earlier      | "2027-03-05" | 5
+  tomorrow     | "2027-03-21" | none
+  blank        | ""           | none
+}
+
+table PiecesTyped | text: Str | sewn: Int? | repaired: Int? {
+  blank           | ""        | 24         | none
+  few             | "5"       | 5          | 5
+  too_many        | "1,000"   | 1000       | none
+  zero            | "0"       | none       | none
+  mistyped        | "1o"      | none       | none
+}
+
+// Several of these make a real ticket if they're joined.
+table Scanned | text: Str | cut_on: Int? {
+  first       | "1-02"    | 1
+  eleventh    | "11-02"   | 1
+  cut_late    | "4-01"    | 10
+  unknown     | "9-01"    | none
+  misread     | "1"       | none
+  no_digit    | "1-0"     | none
+}
+
+type Move =
+  | scan(List<Scanned>)
+  | worker(WorkerTyped)
+  | day(DayTyped)
+  | pieces(PiecesTyped)
+  | work(Work)
+  | dismiss
+
+// What the desk should be showing, and have saved.
+data Expected {
+  worker: WorkerTyped = :amena,
+  last_chosen: Int = 101,
+  day: DayTyped = :today,
+  pieces: PiecesTyped = :blank,
+  work: Work = :sewing,
+  entered: List<Text> = [],
+  refused: List<Text> = [],
+}
+
+fn Expected.claim_for(self, scanned: Scanned) -> Text? {
+  (card, day) = (try @worker.card, try @day.day)
+  pieces = try (if @work == :sewing { @pieces.sewn } else { @pieces.repaired })
+  if day < (try scanned.cut_on) { return none }
+  "{scanned.text} {card} {march(day)} {@work.name} {pieces}"
+}
+
+fn fill_in(tab: BrowserTab, field: Str, text: Str) {
+  tab.type(field, text)
+  tab.focus("Ticket")
+}
+
+fn make_move(tab: BrowserTab, edit expected: Expected, move: Move) {
+  match move {
+    :scan(stack) => for scanned in stack[..min(stack.size, 3)] {
+      scan(tab, scanned.text)
+      if expected.claim_for(scanned) is some(made) {
+        expected.entered.push(made)
+        (expected.pieces, expected.work) = (:blank, :sewing)
+      } else {
+        expected.refused.insert(0, scanned.text)
+      }
+    }
+    :worker(typed) => {
+      fill_in(tab, "Worker", typed.text)
+      expected.worker = typed
+
+      // The misspelled name begins with Amena's whole card number, which chooses her on the way.
+      card = typed.card else 101
+      if replace(edit expected.last_chosen, card) != card { expected.refused.clear() }
+    }
+    :day(typed) => {
+      fill_in(tab, "Day of the work", typed.text)
+      expected.day = typed
+    }
+    :pieces(typed) => {
+      fill_in(tab, "Pieces", typed.text)
+      expected.pieces = typed
+    }
+    :work(work) => {
+      tab.click(if work == :sewing { "Sewing" } else { "Repair" })
+      expected.work = work
+    }
+    :dismiss => if expected.refused.pop() is not none {
+      tab.click(css(".refused li:last-child button"))
+    }
+  }
+}
+
+test "every scan is entered as just what was scanned, or stays in view as refused" (
+  moves: List<Move>,
+) {
+  set_time_limit(120s)
+  tab = open_for_amena()
+  fill_in(tab, "Worker", "101")
+  var expected = Expected {}
+  for move in moves[..min(moves.size, 8)] + [Move.scan([:misread, :first])] {
+    make_move(tab, edit expected, move)
+    expect entered(tab) == expected.entered
+    expect tab.texts(css(".refused .code")) == expected.refused
+    expect ["Worker", "Day of the work", "Pieces", "Ticket"].map(it => tab.value(it))
+      == [expected.worker.text, expected.day.text, expected.pieces.text, ""]
+    expect tab.attribute("Repair", "aria-pressed") == "{expected.work == :repair}"
+  }
 }
