@@ -8,8 +8,16 @@ import ./book
 import ./parts/backup { BackupButton, Notices }
 import ./parts/ticket_dialog { TicketDialog }
 
+// A scanner types wherever the focus is. On a button, its number would be lost and its Enter would
+// press the button, so the keys go to the desk's ticket field, if that's showing.
+fn catch_scan(event: KeyEvent) {
+  is_character =
+    event.key.char_count() == 1 and event.key != " " and not event.ctrl and not event.meta
+  if is_character and not event.in_text_field { Window.focus("ticket") }
+}
+
 pub view Frame(children: view()) {
-  <div class="shell side">
+  <div class="shell side" on.keydown={catch_scan(event)}>
     <header>
       <a class="brand" href="/"><Icon name={icons.tickets}/>"Piecework"</a>
       <nav>

@@ -10,11 +10,12 @@ import ../frame { Frame }
 import ../parts/stub { Claimants, Stub }
 import ../rules/register { HandIn, TicketId }
 import ../rules/style { Work }
-import ../rules/units { Number, Pieces }
+import ../rules/units { Number }
 import ../rules/wages { Shift }
 import ../words
 import ./desk_day { LatestClaims, WorkersDay }
 import ./desk_overview { FirstSteps, Overview }
+import ./desk_refusals { RefusedScans }
 import ./desk_words
 
 // These two last while the clerk looks at another screen.
@@ -30,9 +31,15 @@ task start_each_day_afresh {
   (@typed_worker, @day) = ("", book.today)
 }
 
+fn type_worker(text: Str) {
+  @typed_worker = text
+  if @worker is some(card) { desk_refusals.note_worker(card) }
+}
+
 // Goes to the desk, with one worker's day open on it.
 pub fn show(shift: Shift) {
-  (@typed_worker, @day) = (desk_words.card_and_name(book.current, shift.worker), shift.day)
+  type_worker(desk_words.card_and_name(book.current, shift.worker))
+  @day = shift.day
   router.push("/")
 }
 
@@ -67,8 +74,11 @@ pub view Desk() at "/" in Frame {
 
 view TicketForm() {
   var typed_ticket = ""
-  var pieces: Pieces? = none
+  var typed_pieces = ""
   var work = Work.sewing
+
+  // A date field doesn't keep what's typed into it, so this does, while that has the focus.
+  var keys_in_day = ""
 
   live ticket = known_ticket(@typed_ticket)
 
@@ -84,11 +94,16 @@ view TicketForm() {
         "There's no ticket “{@typed_ticket.trim()}”."
       }
     )
-    if @work == :repair and @pieces is none {
+    if @work == :repair and @typed_pieces.is_blank() {
       fail calls.invalid("Enter how many pieces were repaired.")
     }
 
-    count = @pieces else book.current.bundles[id.bundle].label.pieces
+    count = if @typed_pieces.is_blank() {
+      book.current.bundles[id.bundle].label.pieces
+    } else {
+      desk_words.read_pieces(@typed_pieces) else fail calls.invalid("Enter from 1 to 9,999 pieces.")
+    }
+
     HandIn { ticket: id, worker: card, work: @work, day: date, pieces: count }
   }
 
@@ -105,16 +120,48 @@ view TicketForm() {
       )
     }
 
-    (@typed_ticket, @pieces, @work) = ("", none, :sewing)
+    (@typed_pieces, @work) = ("", :sewing)
+  }
+
+  // Whatever becomes of a scan, the next one finds the ticket's field empty, and with the focus.
+  fn submit() {
+    keys = replace(edit @keys_in_day, "")
     Window.focus("ticket")
+    _ = enter() catch why {
+      // A scan lands in whichever field has the focus, and its dash gives it away there.
+      if not @typed_ticket.is_blank() {
+        desk_refusals.add(@typed_ticket.trim(), why.message)
+      } else if @typed_pieces.has('-') {
+        desk_refusals.add(@typed_pieces, "That was scanned into Pieces.")
+      } else if @worker is none and @typed_worker.has('-') {
+        desk_refusals.add(@typed_worker, "That was scanned into Worker.")
+      } else if keys.bytes.count(it => it == '-') == 1 {
+        desk_refusals.add(keys, "That was scanned into the day, which has to be entered again.")
+        @day = none
+      } else {
+        fail why
+      }
+    }
+
+    @typed_ticket = ""
   }
 
   live filled_in: HandIn? = read_form() catch _ { none }
 
-  <form class="card" aria-label="Enter a ticket" on.submit={enter()}>
+  // The browser's own checks would turn a scan down without the desk hearing of it.
+  <form class="card" aria-label="Enter a ticket" novalidate on.submit={submit()}>
     <div class="fields">
       <WorkerField/>
-      <label>"Day of the work" <input type="date" max="{book.today}" value={edit @day}/></label>
+      <label>
+        "Day of the work"
+        <input
+          type="date"
+          max="{book.today}"
+          value={edit @day}
+          on.keydown={if event.key.char_count() == 1 { @keys_in_day += event.key }}
+          on.blur={@keys_in_day = ""}
+        />
+      </label>
       <label>
         "Ticket"
         <input
@@ -131,7 +178,7 @@ view TicketForm() {
           inputmode="numeric"
           autocomplete="off"
           placeholder={if @work == :sewing { "Whole bundle" } else { "" }}
-          value={edit @pieces}
+          value={edit @typed_pieces}
         />
       </label>
     </div>
@@ -146,6 +193,7 @@ view TicketForm() {
       </div>
       <button class="primary end">"Enter ticket" <Icon name={icons.corner_down_left}/></button>
     </div>
+    <RefusedScans/>
     <Preview ticket={@ticket} handed={@filled_in}/>
   </form>
 }
@@ -157,7 +205,7 @@ fn known_ticket(typed: Str) -> TicketId? {
 
 view WorkerField() {
   fn pick(card: Number) {
-    @typed_worker = desk_words.card_and_name(book.current, card)
+    type_worker(desk_words.card_and_name(book.current, card))
     Window.focus("ticket")
   }
 
@@ -168,7 +216,7 @@ view WorkerField() {
       text={@typed_worker}
       options={desk_words.matching_workers(book.current, @typed_worker)}
       mode={:auto_highlight}
-      on.input={@typed_worker = value}
+      on.input={type_worker(value)}
       on.pick={pick(value)}
     >
       view row(card) { {desk_words.card_and_name(book.current, card)} }

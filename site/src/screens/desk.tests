@@ -15,7 +15,7 @@ fn open_desk(worker: Str) -> BrowserTab {
   tab
 }
 
-fn scan(tab: BrowserTab, number: Str) {
+fn enter(tab: BrowserTab, number: Str) {
   tab.type("Ticket", number)
   tab.press("enter")
 }
@@ -31,7 +31,7 @@ test "tickets are entered one after another from the keyboard, and add up toward
   expect tab.value("Ticket") == "" and tab.is_focused("Ticket")
   expect tab.is_visible("Tk 28.00 short of the Tk 100.00 minimum.")
   expect tab.attribute(css(".tape .filled"), "style")?.contains("57%") == true
-  scan(tab, "1-04")
+  enter(tab, "1-04")
   expect claims(tab) == ["1-04 Hem 24 pieces 30.00", "1-03 Attach collar 24 pieces 72.00"]
   expect tab.texts(css(".earned")) == ["Tk 102.00"]
     and tab.is_visible("The Tk 100.00 minimum is met.")
@@ -47,16 +47,17 @@ test "a ticket that someone else has part of is held if it's claimed whole, but 
   expect tab.is_visible("Tk 100.00 short of the Tk 100.00 minimum. Tk 48.00 is held.")
   tab.click("Undo")
   tab.type("Pieces", "14")
-  scan(tab, "2-1")
+  enter(tab, "2-1")
   expect claims(tab) == ["2-01 Make collar 14 pieces 28.00"] and tab.value("Pieces") == ""
 }
 
 test "a repair needs its pieces, pays its own rate, and is held if it's entered twice" {
   tab = open_desk("101")
   tab.click("Repair")
-  scan(tab, "2-1")
+  enter(tab, "2-1")
   expect tab.is_visible("Enter how many pieces were repaired.")
   tab.type("Pieces", "20")
+  tab.type("Ticket", "2-1")
   tab.click("Enter ticket")
   expect tab.attribute("Sewing", "aria-pressed") == "true"
   tab.click("Repair")
@@ -72,19 +73,21 @@ test "a repair needs its pieces, pays its own rate, and is held if it's entered 
 
 test "a wrong worker, ticket, count or day enters nothing, and says why" {
   tab = open_desk("101")
-  scan(tab, "1-9")
+  enter(tab, "1-9")
   expect tab.is_visible("There's no ticket “1-9”.")
   tab.type("Day of the work", "2027-02-28")
-  scan(tab, "1-1")
-  expect tab.texts(css(".forecast, .form-error"))
-    == List.filled(2, "Work can't be dated before its bundle was cut.")
+  tab.type("Ticket", "1-1")
+  expect tab.texts(css(".forecast")) == ["Work can't be dated before its bundle was cut."]
+  tab.press("enter")
+  expect tab.texts(css(".refused .reason"))[0] == "Work can't be dated before its bundle was cut."
   tab.type("Day of the work", "2027-03-20")
   tab.type("Worker", "101 Amen")
-  scan(tab, "1-1")
+  enter(tab, "1-1")
   expect tab.is_visible("Choose a worker first.")
   tab.type("Worker", "101")
   tab.type("Pieces", "1o")
-  scan(tab, "1-1")
+  enter(tab, "1-1")
+  expect tab.is_visible("Enter from 1 to 9,999 pieces.")
   tab.reload()
   expect claims(tab) == ["2-01 Make collar Bilkis · 20 Mar · 10 pieces 20.00"]
 }

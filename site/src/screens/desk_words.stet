@@ -2,7 +2,7 @@
 import text_search
 import ../rules/refusal
 import ../rules/register { HandIn, Register, TicketId }
-import ../rules/units { Number, Taka }
+import ../rules/units { Number, Pieces, Taka }
 import ../words
 
 const bengali_digits = ["০", "১", "২", "৩", "৪", "৫", "৬", "৭", "৮", "৯"]
@@ -20,6 +20,14 @@ pub fn read_ticket(typed: Str) -> TicketId? {
   spaced = with_plain_digits(typed).replace("-", " ").replace("/", " ").replace(".", " ")
   [bundle, operation] = spaced.words().list() else return none
   TicketId { bundle: try read_number(bundle), operation: try read_number(operation) }
+}
+
+// A comma may only mark the thousands.
+pub fn read_pieces(typed: Str) -> Pieces? {
+  plain = with_plain_digits(typed.trim())
+  count = try plain.replace(",", "").to_int()
+  if plain.has(',') and plain != count.with_commas() { return none }
+  Pieces.of(count)
 }
 
 pub fn card_and_name(register: Register, card: Number) -> Text {
@@ -78,5 +86,12 @@ test "a ticket number reads however it's typed, but two run together don't" {
 
   for typed in ["", "1014", "1014-", "1014-0", "1014-061015-02", "a-1"] {
     expect read_ticket(typed) is none
+  }
+}
+
+test "a count of pieces is a whole number from 1 to 9,999" {
+  expect [" 5 ", "০৫", "1,000", "9999"].map(it => read_pieces(it) else 0) == [5, 5, 1000, 9999]
+  for typed in ["0", "-5", "10000", "1o", "1,5", "1.5", "51-01"] {
+    expect read_pieces(typed) is none
   }
 }

@@ -58,6 +58,60 @@ test "each refusal is shown with its own reason" {
     == ["9-01 There's no ticket “9-01”.", "4-01 Work can't be dated before its bundle was cut."]
 }
 
+test "refusals outlast another screen and the same worker, but not being dismissed" {
+  tab = open_for_amena()
+  for number in ["9-01", "9-02", "9-03"] { scan(tab, number) }
+  tab.click("Bundles")
+  tab.click("Desk")
+  tab.type("Worker", "101")
+  tab.press("enter")
+  tab.click("Dismiss 9-02")
+  expect tab.texts(css(".refused .code")) == ["9-03", "9-01"]
+  expect tab.is_visible("2 scans were not entered")
+  tab.click("Dismiss all")
+  expect tab.count(css(".refused")) == 0 and tab.is_focused("Ticket")
+}
+
+test "a scan after Undo is entered, and doesn't press Undo again" {
+  tab = open_for_amena()
+  for number in ["1-01", "1-02"] { scan(tab, number) }
+  tab.click("Undo")
+  scan(tab, "1-03")
+  expect entered(tab) == ["1-01 101 2027-03-20 sewing 24", "1-03 101 2027-03-20 sewing 24"]
+}
+
+test "a scan that lands in another field is shown as refused, and a bare Enter isn't" {
+  tab = open_for_amena()
+  tab.press("enter")
+  expect tab.is_visible("Enter a ticket number.") and refused(tab) == []
+  tab.type("Pieces", "5")
+  for number in ["1-01", "1-02"] { scan(tab, number) }
+  tab.type("Pieces", "")
+  tab.type("Worker", "101")
+  for number in ["1-03", "1-04"] { scan(tab, number) }
+  expect entered(tab) == []
+    and refused(tab) == [
+      "1-04 Choose a worker first.",
+      "1011-03 That was scanned into Worker.",
+      "1-02 Enter from 1 to 9,999 pieces.",
+      "51-01 That was scanned into Pieces.",
+    ]
+}
+
+test "a scan that lands in the day is shown as refused, and dates none of the rest wrongly" {
+  tab = open_for_amena()
+  tab.type("Day of the work", "2027-03-05")
+  tab.press("enter")
+  scan(tab, "1-01")
+  tab.focus("Day of the work")
+  for number in ["3-02", "1-03"] { scan(tab, number) }
+  expect entered(tab) == ["1-01 101 2027-03-05 sewing 24"]
+    and refused(tab) == [
+      "1-03 Enter the day on which the work was done.",
+      "3-02 That was scanned into the day, which has to be entered again.",
+    ]
+}
+
 // Each field is tried with what the desk, the register and the browser itself would each turn down.
 table WorkerTyped | text: Str  | card: Int? {
   amena           | "101"      | 101

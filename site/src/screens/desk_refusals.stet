@@ -1,0 +1,61 @@
+// The scans that the desk has refused. A clerk who's scanning looks at the tickets and not at the
+// screen, so each stays until she dismisses it or chooses another worker.
+import icons { Icon }
+import ../rules/units { Number }
+
+data Refused { key id: Int, number: Text, reason: Text }
+
+// The newest is first.
+var refused: List<Refused> = []
+var last_id = 0
+var last_worker: Number? = none
+
+pub fn add(number: Str, reason: Str) {
+  @last_id += 1
+  @refused.insert(0, Refused { id: @last_id, number, reason })
+}
+
+pub fn note_worker(card: Number) {
+  if @last_worker is some(last) and last != card { @refused.clear() }
+  @last_worker = card
+}
+
+fn dismiss(id: Int) {
+  @refused.retain(it => it.id != id)
+  Window.focus("ticket")
+}
+
+fn dismiss_all() {
+  @refused.clear()
+  Window.focus("ticket")
+}
+
+pub view RefusedScans() {
+  if @refused.is_empty() { return }
+  <div class="refused" role="alert" aria-atomic="false">
+    <div class="row">
+      <strong>"{@refused.size.with_noun("scan was", "scans were")} not entered"</strong>
+      if @refused.size > 1 {
+        <button type="button" class="small ghost end" on.click={dismiss_all()}>
+          "Dismiss all"
+        </button>
+      }
+    </div>
+    <ul>
+      for scan in @refused {
+        <li>
+          <span class="code">{scan.number}</span>
+          <span class="reason">{scan.reason}</span>
+          <button
+            type="button"
+            class="small ghost icon"
+            aria-label="Dismiss {scan.number}"
+            on.click={dismiss(scan.id)}
+          >
+            <Icon name={icons.x}/>
+          </button>
+        </li>
+      }
+    </ul>
+  </div>
+}
