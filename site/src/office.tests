@@ -20,6 +20,11 @@ pub fn scan(tab: BrowserTab, number: Str) {
   tab.press("enter")
 }
 
+pub fn record_as_paid(tab: BrowserTab) {
+  tab.click("Record as paid")
+  tab.click(css("dialog button", text: "Pay"))
+}
+
 // The text of each of a table's rows, with a bar between its cells.
 pub fn table_rows(tab: BrowserTab, table: Str = "main") -> List<Text> {
   columns = tab.count(css("{table} thead th"))

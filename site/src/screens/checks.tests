@@ -1,9 +1,10 @@
 import test_tabs { BrowserTab, css }
-import ../office { open_with }
+import ../office { open_with, record_as_paid, scan, table_rows }
 import ../rules/bundle { Label }
 import ../rules/helpers { amena, bilkis, hand_in, march, shirt, shirt_id, ticket, workshop }
 import ../rules/register { Register }
 import ../rules/style { Rate, Style }
+import ../rules/units { Pieces }
 
 with test_tabs
 
@@ -73,4 +74,61 @@ test "a write-off adds to an earlier one, and both can be taken back" {
   tab.click("Take back the write-off")
   tab.visit("/checks")
   expect listed(tab, "Never claimed") == ["1-01", "15 missing"]
+}
+
+// Amena has attached this many collars on bundle 1, and the clerk has written off their making.
+fn open_written_off(pieces: Pieces) -> BrowserTab {
+  var register = workshop()
+  hand_in(edit register, amena, ticket(1, 3), pieces: pieces)
+  tab = open_with(register, "/checks")
+  tab.click("Write off 1-01")
+  tab.click("Desk")
+  tab.type("Worker", "102")
+  tab
+}
+
+test "a ticket that was written off is held when it's handed in, until that's taken back" {
+  tab = open_written_off(24)
+  tab.type("Ticket", "1-01")
+  expect tab.has_text(css(".forecast"), "This ticket has no pieces left.")
+  tab.press("enter")
+  expect tab.is_visible("Ticket 1-01 is held: more is claimed than the bundle has.")
+  tab.visit("/checks")
+  expect listed(tab, "Claimed twice") == ["1-01", "Tk 48.00 held"]
+  expect tab.texts(css("[aria-label='Claimed twice'] :is(figcaption, .claimants li)"))
+    == ["48 of 24 pieces, which is 24 too many", "Bilkis 24 on 20 Mar", "Written off 24"]
+
+  tab.click("Pay")
+  record_as_paid(tab)
+  expect table_rows(tab)
+    == ["101 | Amena | 72.00 | – | – | 72.00 | –", "102 | Bilkis | – | – | – | 0.00 | 48.00"]
+  tab.visit("/checks")
+  tab.click("Settle 1-01")
+  tab.click("Take back the write-off")
+  tab.visit("/pay")
+  record_as_paid(tab)
+  expect table_rows(tab) == ["102 | Bilkis | 48.00 | – | – | 48.00 | –"]
+}
+
+test "sewing is settled within what a write-off leaves, and a repair doesn't wait for that" {
+  tab = open_written_off(10)
+  tab.type("Pieces", "15")
+  tab.type("Ticket", "1-01")
+  expect tab.has_text(css(".forecast"), "room for only 14 pieces")
+  tab.press("enter")
+  tab.type("Pieces", "5")
+  tab.click("Repair")
+  scan(tab, "1-01")
+  tab.visit("/checks")
+  tab.click("Settle 1-01")
+  expect tab.texts(css("dialog .stamp")) == ["Overclaimed", "To be paid"]
+  expect tab.texts(css("dialog figcaption")) == ["25 of 24 pieces, which is 1 too many"]
+  tab.click("Settle")
+  expect tab.is_visible("That still adds up to more pieces than the bundle has.")
+  tab.click(css("dialog li:first-child [aria-label='More for Bilkis']"))
+  tab.click("Allow only this claim")
+  expect tab.value(css("dialog li:first-child input")) == "14"
+  tab.click("Settle")
+  tab.visit("/pay?show=102")
+  expect tab.texts(css(".totals dd")) == ["28.00", "2.50", "0.00", "Tk 30.50"]
 }

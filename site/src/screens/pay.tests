@@ -1,5 +1,5 @@
 import test_tabs { BrowserTab, css, open_tab }
-import ../office { open_with, table_rows }
+import ../office { open_with, record_as_paid, table_rows }
 import ../rules/helpers { amena, bilkis, hand_in, march, shirt, shirt_id, ticket, workshop }
 import ../rules/register { Register }
 import ../rules/style { Rate }
@@ -60,11 +60,6 @@ test "a slip has a line for each ticket, at the rate of its day" {
   tab.click("All workers")
   tab.click("All slips")
   expect tab.texts(css(".slip h2")) == ["Amena", "Bilkis"]
-}
-
-fn record_as_paid(tab: BrowserTab) {
-  tab.click("Record as paid")
-  tab.click(css("dialog button", text: "Pay"))
 }
 
 test "a settled ticket is paid in the next run, less its day's top-up, and old slips don't change" {
