@@ -1,7 +1,9 @@
 // Runs the register beside a slow, plain model of the brief, and compares what their slips pay.
 import json
 import ./bundle { Ruling }
+import ./findings
 import ./helpers { march, shirt_id, ticket, workshop }
+import ./progress
 import ./register { HandIn, Register }
 import ./slips { Slip }
 import ./style { Rate, Work }
@@ -20,6 +22,7 @@ type Step =
   | hand_in(Claim)
   | dispute(which: u8, is_on: Bool)
   | allow_none(which: u8)
+  | write_off(bundle: Few, operation: Few, sixes: Sixes?)
   | set_rate(operation: Few, from: Day, poisha: u8)
   | set_minimum(from: Day, taka: u8)
   | present(Card, Day)
@@ -33,6 +36,7 @@ data Model {
   rates: List<(Int, Int, Int)> = [],
   minimums: List<(Int, Int)> = [],
   present: List<(Int, Int)> = [],
+  written_off: Map<(Int, Int), Int> = Map(),
   paid: Map<(Int, Int), Int> = Map(),
 }
 
@@ -58,17 +62,23 @@ fn Model.minimum(self, on: Int) -> Int {
   0
 }
 
-fn Model.sewn(self, made: Claim) -> Int {
-  @rows
-    .filter(it => (it.made.bundle, it.made.operation) == (made.bundle, made.operation))
-    .sum(it => if it.made.work == :sewing { it.pieces } else { 0 })
+fn Model.sewing(self, bundle: Int, operation: Int) -> List<Row> {
+  @rows.filter(
+    it => (it.made.bundle, it.made.operation, it.made.work) == (bundle, operation, :sewing)
+  )
+}
+
+fn Model.is_overclaimed(self, bundle: Int, operation: Int) -> Bool {
+  @sewing(bundle, operation).sum(it => it.pieces) + (@written_off.get((bundle, operation)) else 0)
+    > 24
 }
 
 // Returns what each worker is handed for each day.
 fn Model.pay(edit self, through: Int) -> Map<(Int, Int), Int> {
   for at in 0..@rows.size {
     row = @rows[at]
-    is_held = row.is_disputed or (row.made.work == :sewing and @sewn(row.made) > 24)
+    is_held = row.is_disputed
+      or (row.made.work == :sewing and @is_overclaimed(row.made.bundle, row.made.operation))
     if row.made.day <= through and not is_held { @rows[at].is_paid = true }
   }
 
@@ -115,15 +125,20 @@ fn set_rate(edit register: Register, edit model: Model, operation: Few, from: Da
 fn allow_none(edit register: Register, edit model: Model, at: Size) {
   row = model.rows[at]
   (on, rulings) = (ticket(row.made.bundle, row.made.operation), [Ruling { id: row.id, allowed: 0 }])
+  var settled = copy model
+  if row.pieces > 0 {
+    settled.rows[at] = Row { ..row, pieces: 0, is_disputed: false }
+  }
+
+  can_allow_fewer =
+    settled.sewing(on.bundle, on.operation).any(it => not it.is_paid and it.pieces > 0)
   if row.is_paid {
     expect register.settle(on, rulings) fails :already_paid
-  } else if model.sewn(row.made) - (if row.made.work == :sewing { row.pieces } else { 0 }) > 24 {
+  } else if settled.is_overclaimed(on.bundle, on.operation) and can_allow_fewer {
     expect register.settle(on, rulings) fails :still_overclaimed
   } else {
     register.settle(on, rulings)
-    if row.pieces > 0 {
-      model.rows[at] = Row { ..row, pieces: 0, is_disputed: false }
-    }
+    model = settled
   }
 }
 
@@ -154,6 +169,11 @@ fn take_step(edit register: Register, edit model: Model, step: Step) {
       at = Int(which) % model.rows.size
       allow_none(edit register, edit model, at)
     }
+    :write_off(bundle, operation, sixes) => {
+      pieces = (sixes else 0) * 6
+      register.write_off(ticket(bundle, operation), pieces)
+      model.written_off[(bundle, operation)] = pieces
+    }
     :set_rate(operation, from, poisha) =>
       set_rate(edit register, edit model, operation, from, poisha)
     :set_minimum(from, taka) => {
@@ -181,6 +201,14 @@ test "the slips pay what a plain model does, and never change afterward" (
     take_step(edit register, edit model, step)
     if step is :pay(_) { printed.push(slips.of_run(register, register.runs.size)) }
   }
+
+  tickets = [ticket(1, 1), ticket(1, 2), ticket(2, 1), ticket(2, 2)]
+  overclaimed = tickets.filter(it => model.is_overclaimed(it.bundle, it.operation))
+  expect findings.find(register, register.lines()).overclaimed.map(it => it.ticket) == overclaimed
+  expect overclaimed == tickets.filter(on => {
+    progress.steps(register.bundles[on.bundle], register.styles[shirt_id])[on.operation - 1].state
+      == :overclaimed
+  })
 
   for at, first_print in printed { expect slips.of_run(register, at + 1) == first_print }
   expect json.try_decode<Register>(json.encode(register)) == register

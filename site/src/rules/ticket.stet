@@ -59,6 +59,9 @@ pub fn Ticket.pay(edit self, size: Pieces, style: Style, operation: Int, through
   claim if old @paid() <= size { @paid() <= size }
   claim (old self).pays_into(self, size, style, operation, through, run)
 
+  // No piece is paid that's also been written off.
+  claim @paid() == old @paid() or @paid() + @written_off <= size
+
   @entries = @entries.map(entry => {
     if entry.payment is not none or entry.day > through or @holds(entry, size) { return entry }
     rate = style.rate(operation, entry.work, entry.day) else return entry
@@ -77,8 +80,8 @@ pub spec fn Ticket.pays_into(
   through: Date,
   run: Int,
 ) -> Bool {
-  now.entries.size == @entries.size and every at, was in @entries {
-    is_in_dispute = was.dispute is not none or (was.work == :sewing and @sewn() > size)
+  now.written_off == @written_off and now.entries.size == @entries.size and every at, was in @entries {
+    is_in_dispute = was.dispute is not none or (was.work == :sewing and @sewn() + @written_off > size)
     if was.payment is none
         and not is_in_dispute
         and was.day <= through
