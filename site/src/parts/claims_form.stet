@@ -11,7 +11,7 @@ import ../words
 import ./modal { FormButtons }
 import ./shares { Shares }
 
-pub view ClaimsForm(id: TicketId, size: Int, on.close) {
+pub view ClaimsForm(id: TicketId, size: Int, written_off: Int, on.close) {
   // What has been typed for each claim that the clerk has touched, by its id.
   var typed = Map<Int, Text>()
 
@@ -26,7 +26,8 @@ pub view ClaimsForm(id: TicketId, size: Int, on.close) {
 
   // The chosen claim gets all that it can, and the other unpaid ones get nothing.
   fn favor(chosen: Line) {
-    room = size - @sewing.filter(it => it.status == :paid).sum(it => it.entry.allowed)
+    paid = @sewing.filter(it => it.status == :paid).sum(it => it.entry.allowed)
+    room = max(0, size - written_off - paid)
     for line in @sewing {
       if line.status == :paid { continue }
       @typed[line.entry.id] = "{if line == chosen { min(room, line.entry.claimed) } else { 0 }}"
@@ -47,7 +48,11 @@ pub view ClaimsForm(id: TicketId, size: Int, on.close) {
   }
 
   <form on.submit={save()}>
-    <Shares size={size} shares={@sewing.map(it => min(allowed(it) else 0, it.entry.claimed))}/>
+    <Shares
+      size={size}
+      shares={@sewing.map(it => min(allowed(it) else 0, it.entry.claimed))}
+      written_off={written_off}
+    />
     if @claims.is_empty() {
       <p>"Nobody has claimed this ticket."</p>
     } else {

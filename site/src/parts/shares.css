@@ -22,6 +22,7 @@ figure { margin: 0; }
 }
 
 .share:nth-child(even) { background: #5265c4; }
+.share.written-off { background: #6b665e; white-space: nowrap; }
 .excess { position: absolute; inset: 0 0 0 auto; background: #d6281e; mix-blend-mode: color; }
 figcaption { margin-top: 0.3rem; color: var(--muted-foreground); font-size: 0.875rem; }
 .over { color: var(--alarm); font-weight: 600; }

@@ -1,7 +1,8 @@
-// A bar of the pieces claimed on a ticket. Whatever runs past the end of the bundle is red.
+// A bar of the pieces claimed or written off on a ticket. Whatever runs past the end of the bundle
+// is red.
 
-pub view Shares(size: Int, shares: [Int]) {
-  total = shares.sum()
+pub view Shares(size: Int, shares: [Int], written_off: Int) {
+  total = shares.sum() + written_off
   length = max(total, size)
 
   <figure>
@@ -10,6 +11,11 @@ pub view Shares(size: Int, shares: [Int]) {
         if share > 0 {
           <span class="share" style.width="{F64(share) * 100.0 / F64(length)}%">"{share}"</span>
         }
+      }
+      if written_off > 0 {
+        <span class="share written-off" style.width="{F64(written_off) * 100.0 / F64(length)}%">
+          "{written_off} written off"
+        </span>
       }
       if total > size {
         <span class="excess" style.width="{F64(total - size) * 100.0 / F64(length)}%"></span>

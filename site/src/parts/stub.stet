@@ -25,12 +25,12 @@ pub view Stub(id: TicketId, children: view()) {
   </div>
 }
 
-// Who has claimed a ticket, in brief.
+// Who has claimed a ticket, and what has been written off, in brief.
 pub view Claimants(id: TicketId) {
-  entries = book.current.bundles.get(id.bundle)?.ticket(id.operation).entries else return
+  ticket = book.current.bundles.get(id.bundle)?.ticket(id.operation) else return
 
   <ul class="claimants">
-    for entry in entries {
+    for entry in ticket.entries {
       <li>
         <span>
           {words.worker(book.current, entry.worker)} if entry.work == :repair { " (repair)" }
@@ -39,6 +39,9 @@ pub view Claimants(id: TicketId) {
           "{entry.allowed} on {words.day(entry.day)}" if entry.payment is not none { ", paid" }
         </span>
       </li>
+    }
+    if ticket.written_off > 0 {
+      <li><span>"Written off"</span><span>"{ticket.written_off}"</span></li>
     }
   </ul>
 }

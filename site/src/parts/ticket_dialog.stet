@@ -20,19 +20,20 @@ pub view TicketLink(id: TicketId) {
 
 pub view TicketDialog() {
   if @shown is some(id) and book.current.bundles.get(id.bundle) is some(bundle) {
+    written_off = bundle.ticket(id.operation).written_off
     <Modal title="Ticket {words.ticket(id)}" is_wide={true} on.close={@shown = none}>
       <p class="muted">
         "{words.operation(book.current, id)}, on "
         <a href="/bundles/{id.bundle}" on.click={@shown = none}>"bundle {id.bundle}"</a>
         " of {words.pieces(bundle.label.pieces)}"
       </p>
-      if bundle.ticket(id.operation).written_off > 0 {
+      if written_off > 0 {
         <p class="row">
-          "Written off, and paid to nobody: {words.pieces(bundle.ticket(id.operation).written_off)}."
+          "Written off, and paid to nobody: {words.pieces(written_off)}."
           <button class="small" on.click={restore(id)}>"Take back the write-off"</button>
         </p>
       }
-      <ClaimsForm key={id} id={id} size={bundle.label.pieces} on.close={@shown = none}/>
+      <ClaimsForm key={id} id={id} size={bundle.label.pieces} written_off={written_off} on.close={@shown = none}/>
     </Modal>
   }
 }

@@ -76,6 +76,11 @@ pub fn Bundle.dispute(edit self, operation: Number, id: Int, reason: Text?) {
 // Changing what an entry is allowed ends any dispute about it.
 pub fn Bundle.settle(edit self, operation: Number, rulings: [Ruling]) {
   claim if succeeds { @ticket(operation).sewn() <= @label.pieces }
+  claim if succeeds {
+    now = @ticket(operation)
+    now.sewn() + now.written_off <= @label.pieces or now.sewn() == now.paid()
+  }
+
   claim @style == old @style
   claim every number: Number {
     has_same_payments((old self).ticket(number), @ticket(number))
@@ -93,7 +98,10 @@ pub fn Bundle.settle(edit self, operation: Number, rulings: [Ruling]) {
     ticket.entries[at] = Entry { ..entry, allowed: ruling.allowed, dispute: none }
   }
 
-  if ticket.is_overclaimed(@label.pieces) { fail Refusal.still_overclaimed }
+  // If paid and written-off pieces alone are too many, no ruling can end that, and it mustn't keep
+  // the clerk from ruling on a repair.
+  has_unpaid_sewing = ticket.sewn() > ticket.paid()
+  if ticket.is_overclaimed(@label.pieces) and has_unpaid_sewing { fail Refusal.still_overclaimed }
   @tickets[operation] = ticket
 }
 

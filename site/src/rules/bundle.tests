@@ -31,6 +31,18 @@ test "an overclaim holds its own ticket alone, until it's settled within the bun
   expect bundle.ticket(1).paid() == 24
 }
 
+test "a repair can be cut down even though paid and written-off pieces overclaim its ticket" {
+  var bundle = bundle_of_24()
+  bundle.hand_in(1, entry(1, 14))
+  bundle.write_off(1, 10)
+  bundle.pay(shirt(), march(31), 1)
+  bundle.relabel(Label { pieces: 20, cut_on: march(2) })
+  bundle.hand_in(1, entry(2, 5, work: :repair))
+  bundle.settle(1, [Ruling { id: 2, allowed: 3 }])
+  bundle.pay(shirt(), march(31), 2)
+  expect bundle.ticket(1).entries.map(it => it.pay_in(2)) == [0, 1.50]
+}
+
 test "a paid claim can't be removed, disputed, cut down or counted out of its bundle" {
   var bundle = bundle_of_24()
   bundle.hand_in(1, entry(1, 20))

@@ -6,7 +6,7 @@ import ./register { Register, TicketId }
 import ./units { Number }
 
 // A ticket, and those of its claims that are held for one reason.
-pub data Hold { key ticket: TicketId, lines: List<Line> }
+pub data Hold { key ticket: TicketId, status: Status, lines: List<Line> }
 
 // Pieces that nobody has claimed, although the ticket `shown_by` couldn't have been sewn without
 // them.
@@ -26,21 +26,34 @@ pub fn Findings.count(self) -> Int {
 // `all_lines` is the register's own, which the caller already has.
 pub fn find(register: Register, all_lines: [Line]) -> Findings {
   Findings {
-    overclaimed: holds(all_lines, :overclaimed),
+    overclaimed: holds(all_lines, :overclaimed, listed: overclaimed_tickets(register)),
     disputed: holds(all_lines, :disputed),
     without_rate: holds(all_lines, :no_rate),
     gaps: register.bundles.keys().sorted().flat_map(number => gaps_in(register, number)),
   }
 }
 
-fn holds(all_lines: [Line], status: Status) -> List<Hold> {
-  var by_ticket = Map<TicketId, List<Line>>()
+// A write-off can overclaim a ticket that has no unpaid sewing to hold.
+fn overclaimed_tickets(register: Register) -> List<TicketId> {
+  var found = List<TicketId>()
+  for number, bundle in register.bundles {
+    for operation, ticket in bundle.tickets {
+      id = TicketId { bundle: number, operation }
+      if ticket.is_overclaimed(bundle.label.pieces) and register.has_ticket(id) { found.push(id) }
+    }
+  }
+
+  found
+}
+
+fn holds(all_lines: [Line], status: Status, listed: [TicketId] = []) -> List<Hold> {
+  var by_ticket = Map.of(listed, ticket => (ticket, List<Line>()))
   for line in all_lines {
     if line.status == status { by_ticket.get_or_insert(line.ticket(), []).push(line) }
   }
 
   by_ticket
-    .map((ticket, held) => Hold { ticket, lines: held })
+    .map((ticket, held) => Hold { ticket, status, lines: held })
     .sorted_by(it => (it.ticket.bundle, it.ticket.operation))
 }
 

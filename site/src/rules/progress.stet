@@ -2,7 +2,7 @@
 import ./bundle { Bundle }
 import ./style { Style }
 import ./ticket { Ticket }
-import ./units { Number }
+import ./units { Number, Pieces }
 
 pub table State | label: Str {
   open          | "Not started"
@@ -34,7 +34,7 @@ pub fn steps(bundle: Bundle, style: Style) -> List<Step> {
   evidence = find_evidence(style, tickets.map(it => min(it.sewn(), size)))
   List.filled_by(tickets.size, at => {
     (operation, ticket) = (style.operations[at], tickets[at])
-    missing = max(0, (evidence[at]?.pieces else 0) - ticket.sewn() - ticket.written_off)
+    missing = max(0, (evidence[at]?.pieces else 0) - ticket.taken())
     Step {
       operation: operation.number,
       name: operation.name,
@@ -46,12 +46,12 @@ pub fn steps(bundle: Bundle, style: Style) -> List<Step> {
   })
 }
 
-fn state_of(ticket: Ticket, size: Int, missing: Int) -> State {
-  if ticket.sewn() > size { return :overclaimed }
+fn state_of(ticket: Ticket, size: Pieces, missing: Int) -> State {
+  if ticket.is_overclaimed(size) { return :overclaimed }
   if ticket.entries.any(it => it.dispute is not none) { return :disputed }
   if missing > 0 { return :unclaimed }
-  if ticket.sewn() + ticket.written_off >= size { return :done }
-  if ticket.sewn() + ticket.written_off > 0 { :started } else { :open }
+  if ticket.taken() >= size { return :done }
+  if ticket.taken() > 0 { :started } else { :open }
 }
 
 // Whether the work of the step at `from` is needed for the one at `to`, directly or by way of

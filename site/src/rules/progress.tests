@@ -34,6 +34,14 @@ test "an overclaim implies no more than the bundle, and a repair neither implies
   expect first_bundle(register).map(it => it.state) == [:unclaimed, :unclaimed, :overclaimed, :open]
 }
 
+test "a write-off can overclaim its ticket, but is no evidence of earlier steps" {
+  var register = workshop()
+  register.write_off(ticket(1, 3), 24)
+  expect missing(register) == [0, 0, 0, 0] and first_bundle(register)[2].state == :done
+  hand_in(edit register, amena, ticket(1, 3), pieces: 1)
+  expect missing(register) == [1, 1, 0, 0] and first_bundle(register)[2].state == :overclaimed
+}
+
 test "a write-off covers only the pieces that were missing then" {
   var register = workshop()
   hand_in(edit register, amena, ticket(1, 3), pieces: 10)

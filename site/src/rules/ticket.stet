@@ -46,7 +46,10 @@ pub fn Ticket.sewn(self) -> Int { @entries.sum(entry => entry.sewn()) }
 
 pub fn Ticket.paid(self) -> Int { @entries.sum(entry => entry.sewn_and_paid()) }
 
-pub fn Ticket.is_overclaimed(self, size: Pieces) -> Bool { @sewn() > size }
+// How much of the bundle is used up.
+pub fn Ticket.taken(self) -> Int { @sewn() + @written_off }
+
+pub fn Ticket.is_overclaimed(self, size: Pieces) -> Bool { @taken() > size }
 
 // Nobody can tell which claim on an overclaimed ticket is the false one, so they all wait.
 pub fn Ticket.holds(self, entry: Entry, size: Pieces) -> Bool {
@@ -80,17 +83,20 @@ pub spec fn Ticket.pays_into(
   through: Date,
   run: Int,
 ) -> Bool {
-  now.written_off == @written_off and now.entries.size == @entries.size and every at, was in @entries {
-    is_in_dispute = was.dispute is not none or (was.work == :sewing and @sewn() + @written_off > size)
-    if was.payment is none
-        and not is_in_dispute
-        and was.day <= through
-        and style.rate(operation, was.work, was.day) is some(rate) {
-      now.entries[at] == Entry { ..was, payment: Payment { run, rate } }
-    } else {
-      now.entries[at] == was
+  now.written_off == @written_off
+    and now.entries.size == @entries.size
+    and every at, was in @entries {
+      is_in_dispute =
+        was.dispute is not none or (was.work == :sewing and @sewn() + @written_off > size)
+      if was.payment is none
+          and not is_in_dispute
+          and was.day <= through
+          and style.rate(operation, was.work, was.day) is some(rate) {
+        now.entries[at] == Entry { ..was, payment: Payment { run, rate } }
+      } else {
+        now.entries[at] == was
+      }
     }
-  }
 }
 
 // Takes back the payments of one pay run.

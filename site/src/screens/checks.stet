@@ -28,7 +28,7 @@ pub view Checks() at "/checks" in Frame {
   }
   <Holds
     title="Claimed twice"
-    about="More pieces are claimed than the bundle has, so the unpaid claims are held."
+    about="More pieces are claimed or written off than the bundle has, so the unpaid sewing is held."
     holds={book.found.overclaimed}
   />
   if not book.found.gaps.is_empty() {
@@ -66,7 +66,7 @@ view Holds(title: Str, about: Str, holds: [Hold]) {
 
 view HoldCard(hold: Hold) {
   bundle = book.current.bundles.get(hold.ticket.bundle) else return
-  status = hold.lines.first()?.status else return
+  status = hold.status
 
   <Stub id={hold.ticket}>
     <div class="notes">
@@ -74,6 +74,7 @@ view HoldCard(hold: Hold) {
         <Shares
           size={bundle.label.pieces}
           shares={bundle.ticket(hold.ticket.operation).entries.map(it => it.sewn())}
+          written_off={written_off(hold.ticket)}
         />
       }
       <Claimants id={hold.ticket}/>

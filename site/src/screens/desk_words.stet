@@ -58,7 +58,7 @@ pub fn forecast(register: Register, handed: HandIn) -> Forecast? {
     return warning(refusal.explain(why))
   }
 
-  left = bundle.label.pieces - bundle.ticket(handed.ticket.operation).sewn()
+  left = bundle.label.pieces - bundle.ticket(handed.ticket.operation).taken()
   if handed.work == :sewing and handed.pieces > left {
     room = if left > 0 { "room for only {words.pieces(left)}" } else { "no pieces left" }
     return warning("This ticket has {room}. Entering it holds the ticket until you settle it.")
