@@ -117,3 +117,17 @@ test "clearing out takes only finished, paid bundles, and changes nothing that's
   for run in [4, 3, 2] { register.cancel_run(run) }
   expect register.cancel_run(1) fails :gone
 }
+
+test "clearing out a rejected claim doesn't make its day a day worked" {
+  var register = workshop()
+  for operation in 1..=4 { hand_in(edit register, amena, ticket(1, operation)) }
+  hand_in(edit register, bilkis, ticket(1, 1), day: 6)
+  register.settle(ticket(1, 1), [Ruling { id: register.entries()[1].id, allowed: 0 }])
+  for _ in 0..2 { register.pay(march(6), march(20)) }
+  register.clear_out()
+  expect not register.bundles.has(1)
+
+  register.set_minimum(march(1), 480)
+  register.pay(march(6), march(20))
+  expect totals(register) == [(101, 5, 294)]
+}

@@ -1,6 +1,7 @@
-import test_tabs { css }
-import ../office { open_with, table_rows }
+import test_tabs { BrowserTab, css }
+import ../office { open_with, record_as_paid, table_rows }
 import ../rules/helpers { amena, bilkis, hand_in, march, ticket, workshop }
+import ../rules/register { Register }
 
 with test_tabs
 
@@ -55,4 +56,59 @@ test "a worker is added and renamed, and only one who hasn't worked is removed" 
   tab.type("Name", "Amena Begum")
   tab.click("Save")
   expect tab.texts(css("tbody :is(td:first-child, .link)")) == ["101", "Amena Begum", "103", "চম্পা"]
+}
+
+// The minimum is 480. Amena claims ticket 1-01 on March 5, and Bilkis claims it on March 6.
+fn claimed_twice() -> Register {
+  var register = workshop()
+  register.set_minimum(march(1), 480)
+  hand_in(edit register, amena, ticket(1, 1), day: 5)
+  hand_in(edit register, bilkis, ticket(1, 1), day: 6)
+  register
+}
+
+fn reject_bilkis(tab: BrowserTab) {
+  tab.visit("/checks")
+  tab.click("Settle 1-01")
+  tab.type("Pieces allowed to Bilkis", "0")
+  tab.click("Settle")
+  tab.click("Pay")
+}
+
+test "a day with only a rejected claim gets the minimum only once it's ticked" {
+  tab = open_with(claimed_twice(), "/")
+  reject_bilkis(tab)
+  expect table_rows(tab)
+    == ["101 | Amena | 48.00 | – | 432.00 | 480.00 | –", "102 | Bilkis | – | – | – | 0.00 | –"]
+  tab.click("Bilkis")
+  expect tab.texts(css(".slip tbody tr"))
+    == ["Sat 6 Mar 2027 0.00", "1-01 Make collar, 24 claimed 0 2.00 0.00"]
+
+  tab.click("Workers")
+  for _ in 0..2 { tab.click("Earlier week") }
+  tab.click("Present: Bilkis on 6 Mar")
+  tab.click("Pay")
+  expect table_rows(tab)[1] == "102 | Bilkis | – | – | 480.00 | 480.00 | –"
+}
+
+test "a day that was topped up before its claim was rejected keeps that, and gets no more" {
+  tab = open_with(claimed_twice(), "/pay")
+  record_as_paid(tab)
+  expect table_rows(tab) == [
+    "101 | Amena | – | – | 480.00 | 480.00 | 48.00",
+    "102 | Bilkis | – | – | 480.00 | 480.00 | 48.00",
+  ]
+  tab.click("All slips")
+  first_slips = tab.texts(css(".slip"))
+
+  reject_bilkis(tab)
+  tab.click("Set the minimum")
+  tab.type("Taka a day", "500")
+  tab.type("In force from", "2027-03-01")
+  tab.click("Set minimum")
+  record_as_paid(tab)
+  expect table_rows(tab)
+    == ["101 | Amena | 48.00 | – | −28.00 | 20.00 | –", "102 | Bilkis | – | – | – | 0.00 | –"]
+  tab.visit("/pay/1?show=all")
+  expect tab.texts(css(".slip")) == first_slips and first_slips.size == 2
 }
