@@ -33,7 +33,13 @@ pub view TicketDialog() {
           <button class="small" on.click={restore(id)}>"Take back the write-off"</button>
         </p>
       }
-      <ClaimsForm key={id} id={id} size={bundle.label.pieces} written_off={written_off} on.close={@shown = none}/>
+      <ClaimsForm
+        key={id}
+        id={id}
+        size={bundle.label.pieces}
+        written_off={written_off}
+        on.close={@shown = none}
+      />
     </Modal>
   }
 }

@@ -86,7 +86,7 @@ fn Model.pay(edit self, through: Int) -> Map<(Int, Int), Int> {
   for card in 101..=102 {
     for day in 1..=through {
       rows = @rows.filter(it => it.made.card == card and it.made.day == day)
-      if rows.is_empty() and not @present.has((card, day)) { continue }
+      if rows.all(it => it.pieces == 0) and not @present.has((card, day)) { continue }
       earned = rows.filter(it => it.is_paid).sum(it => it.pieces * @rate(it.made))
       due = max(earned, @minimum(day)) - (@paid.get((card, day)) else 0)
       if due <= 0 { continue }

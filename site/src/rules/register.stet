@@ -53,6 +53,10 @@ pub type Register {
   // A claim that has been paid stays just as it is, unless its run is canceled or its bundle
   // retired.
   claim every method except [cancel_run] { keeps_payments(old self, self) }
+  // Only the clerk can mark a day present that wasn't already a day worked.
+  claim every method except [mark_present] {
+    every shift in @present { is_day_worked(old self, shift) }
+  }
 
 pub Register is Json
 
@@ -66,6 +70,12 @@ spec fn keeps_payments(was: Register, now: Register) -> Bool {
       }
     }
   }
+}
+
+// A day is worked if it's ticked, or has a claim that's allowed any pieces, even one that's held.
+spec fn is_day_worked(register: Register, shift: Shift) -> Bool {
+  register.present.has(shift)
+    or any entry in register.entries() { entry.shift() == shift and entry.allowed > 0 }
 }
 
 pub fn Register.new() -> Register { Register {} }
@@ -233,10 +243,16 @@ pub fn Register.pay(edit self, through: Date, today: Date) {
     }
   }
 
-  // Whoever handed in a ticket, even a disputed one, or was marked present, has had the minimum.
+  // Whoever is allowed any pieces, even disputed ones, or was marked present, has had the minimum.
   claim if succeeds {
-    (every entry in @entries() { entry.day > through or has_minimum(self, entry.shift()) })
-      and (every shift in @present { shift.day > through or has_minimum(self, shift) })
+    (every entry in @entries() {
+      entry.day > through or entry.allowed == 0 or has_minimum(self, entry.shift())
+    }) and (every shift in @present { shift.day > through or has_minimum(self, shift) })
+  }
+
+  // Nothing is paid for any other day, or taken back from it.
+  claim if succeeds {
+    every shift, _ in @runs[@runs.size - 1].days { is_day_worked(self, shift) }
   }
 
   if through > today { fail Refusal.in_future }
