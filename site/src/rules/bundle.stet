@@ -34,7 +34,15 @@ pub proof fn never_overpays(bundle: Bundle, operation: Number) {
 
 pub fn Bundle.ticket(self, operation: Number) -> Ticket { @tickets.get(operation) else Ticket {} }
 
-pub fn Bundle.entries(self) -> List<Entry> { @tickets.values().flat_map(ticket => ticket.entries) }
+pub fn Bundle.entries(self) -> List<Entry> {
+  claim every entry: Entry { result.has(entry) == @has_entry(entry) }
+
+  @tickets.values().flat_map(ticket => ticket.entries)
+}
+
+pub spec fn Bundle.has_entry(self, entry: Entry) -> Bool {
+  any _, ticket in @tickets { ticket.entries.has(entry) }
+}
 
 pub fn Bundle.has_entries(self) -> Bool { @tickets.any((_, it) => not it.entries.is_empty()) }
 

@@ -74,8 +74,13 @@ spec fn keeps_payments(was: Register, now: Register) -> Bool {
 
 // A day is worked if it's ticked, or has a claim that's allowed any pieces, even one that's held.
 spec fn is_day_worked(register: Register, shift: Shift) -> Bool {
-  register.present.has(shift)
-    or any entry in register.entries() { entry.shift() == shift and entry.allowed > 0 }
+  register.present.has(shift) or any entry: Entry {
+    has_entry(register, entry) and entry.shift() == shift and entry.allowed > 0
+  }
+}
+
+spec fn has_entry(register: Register, entry: Entry) -> Bool {
+  any _, bundle in register.bundles { bundle.has_entry(entry) }
 }
 
 pub fn Register.new() -> Register { Register {} }
@@ -86,6 +91,8 @@ fn Register.new_id(edit self) -> Int {
 }
 
 pub fn Register.entries(self) -> List<Entry> {
+  claim every entry: Entry { result.has(entry) == has_entry(self, entry) }
+
   @bundles.values().flat_map(bundle => bundle.entries())
 }
 
@@ -271,7 +278,16 @@ spec fn has_minimum(register: Register, shift: Shift) -> Bool {
 }
 
 fn Register.earnings(self, through: Date, run: Int) -> List<Earning> {
-  sewn = @entries().map(entry => Earning { shift: entry.shift(), amount: entry.pay_in(run) })
+  claim every earning in result { is_day_worked(self, earning.shift) }
+  claim every entry in @entries() {
+    entry.day > through or entry.allowed == 0 or result.any(it => it.shift == entry.shift())
+  }
+
+  claim every shift in @present { shift.day > through or result.any(it => it.shift == shift) }
+
+  sewn = @entries()
+    .filter(it => not it.is_rejected())
+    .map(entry => Earning { shift: entry.shift(), amount: entry.pay_in(run) })
   idle = @present.keys().map(shift => Earning { shift, amount: 0 })
   (sewn + idle).filter(it => it.shift.day <= through)
 }
@@ -305,14 +321,33 @@ pub fn Register.old_bundles(self) -> List<Number> {
 
 // What each day has paid is kept, so a ticket that turns up late is still set against its top-up.
 pub fn Register.clear_out(edit self) {
-  for number in @old_bundles() { @retire(number) }
+  for number in @old_bundles() {
+    invariant every shift: Shift {
+      if is_day_worked(self, shift) { is_day_worked(old self, shift) }
+    }
+
+    @retire(number)
+  }
 }
 
 fn Register.retire(edit self, number: Number) {
+  claim every shift: Shift { is_day_worked(self, shift) == is_day_worked(old self, shift) }
+
   bundle = @bundles.swap_remove(number) else return
   @retired.add(number)
-  for entry in bundle.entries() {
-    @present.add(entry.shift())
+  entries = bundle.entries()
+  prove every entry: Entry {
+    has_entry(old self, entry) == (has_entry(self, entry) or entries.has(entry))
+  }
+
+  for at, entry in entries {
+    invariant every shift: Shift {
+      @present.has(shift)
+        == ((old @present).has(shift)
+          or entries[..at].any(it => it.shift() == shift and it.allowed > 0))
+    }
+
+    if not entry.is_rejected() { @present.add(entry.shift()) }
     @cleared_runs = max(@cleared_runs, entry.payment?.run else 0)
   }
 }

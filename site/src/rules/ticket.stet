@@ -36,6 +36,9 @@ pub fn Entry.sewn_and_paid(self) -> Int {
   if @payment is none { 0 } else { @sewn() }
 }
 
+// A rejected claim stays on the slip, but it doesn't show that its worker came in that day.
+pub fn Entry.is_rejected(self) -> Bool { @allowed == 0 }
+
 pub fn Entry.shift(self) -> Shift { Shift { worker: @worker, day: @day } }
 
 pub fn Entry.pay_in(self, run: Int) -> Taka {

@@ -23,7 +23,7 @@ pub view Workers() at "/workers" in Frame {
 
   live last_day = days_after(book.today, -7 * @weeks_back)
   live days = days_after(@last_day, -6).through(@last_day)
-  live earned = wages.add_up(book.lines.map(it => Earning {
+  live earned = wages.add_up(book.lines.filter(it => not it.entry.is_rejected()).map(it => Earning {
     shift: it.entry.shift(),
     amount: if it.is_held() { 0 } else { it.amount() },
   }))
@@ -46,7 +46,7 @@ pub view Workers() at "/workers" in Frame {
       <p>
         "Each day's earnings in taka, "
         <span class="short">"shaded"</span>
-        " if under the minimum. Tick a day with no tickets if the worker came in, and it's paid at the minimum."
+        " if under the minimum. Tick a day with no tickets, or only rejected ones, if the worker came in, and it's paid at the minimum."
       </p>
     </hgroup>
     <button class="primary" on.click={@is_adding = true}>
