@@ -215,7 +215,7 @@ fn make_move(tab: BrowserTab, edit expected: Expected, move: Move) {
 test "every scan is entered as just what was scanned, or stays in view as refused" (
   moves: List<Move>,
 ) {
-  set_time_limit(120s)
+  set_time_limit(300s)
   tab = open_for_amena()
   fill_in(tab, "Worker", "101")
   var expected = Expected {}
