@@ -1,6 +1,6 @@
 // Runs the register beside a slow, plain model of the brief, and compares what their slips pay.
 import json
-import ./bundle { Ruling }
+import ./bundle { Label, Ruling }
 import ./findings
 import ./helpers { march, shirt_id, ticket, workshop }
 import ./progress
@@ -21,7 +21,9 @@ data Claim { card: Card, bundle: Few, operation: Few, day: Day, sixes: Sixes, wo
 type Step =
   | hand_in(Claim)
   | dispute(which: u8, is_on: Bool)
-  | allow_none(which: u8)
+  | allow(which: u8, sixes: Sixes?)
+  | withdraw(which: u8)
+  | resize(bundle: Few, sixes: Sixes)
   | write_off(bundle: Few, operation: Few, sixes: Sixes?)
   | set_rate(operation: Few, from: Day, poisha: u8)
   | set_minimum(from: Day, taka: u8)
@@ -37,6 +39,7 @@ data Model {
   minimums: List<(Int, Int)> = [],
   present: List<(Int, Int)> = [],
   written_off: Map<(Int, Int), Int> = Map(),
+  sizes: Map<Int, Int> = Map(),
   paid: Map<(Int, Int), Int> = Map(),
 }
 
@@ -62,6 +65,8 @@ fn Model.minimum(self, on: Int) -> Int {
   0
 }
 
+fn Model.size(self, bundle: Int) -> Int { @sizes.get(bundle) else 24 }
+
 fn Model.sewing(self, bundle: Int, operation: Int) -> List<Row> {
   @rows.filter(
     it => (it.made.bundle, it.made.operation, it.made.work) == (bundle, operation, :sewing)
@@ -70,7 +75,7 @@ fn Model.sewing(self, bundle: Int, operation: Int) -> List<Row> {
 
 fn Model.is_overclaimed(self, bundle: Int, operation: Int) -> Bool {
   @sewing(bundle, operation).sum(it => it.pieces) + (@written_off.get((bundle, operation)) else 0)
-    > 24
+    > @size(bundle)
 }
 
 // Returns what each worker is handed for each day.
@@ -122,18 +127,45 @@ fn set_rate(edit register: Register, edit model: Model, operation: Few, from: Da
   }
 }
 
-fn allow_none(edit register: Register, edit model: Model, at: Size) {
-  row = model.rows[at]
-  (on, rulings) = (ticket(row.made.bundle, row.made.operation), [Ruling { id: row.id, allowed: 0 }])
-  var settled = copy model
-  if row.pieces > 0 {
-    settled.rows[at] = Row { ..row, pieces: 0, is_disputed: false }
+fn hand_in(edit register: Register, edit model: Model, made: Claim) {
+  (day, pieces, on) = (march(made.day), made.sixes * 6, ticket(made.bundle, made.operation))
+  handed = HandIn { ticket: on, worker: made.card, work: made.work, day, pieces }
+  if made.work == :repair and pieces > model.size(made.bundle) {
+    expect register.hand_in(handed, march(20)) fails :repair_too_large
+  } else {
+    register.hand_in(handed, march(20))
+    id = register.entries().map(it => it.id).max() else 0
+    model.rows.push(Row { made, id, pieces, is_disputed: model.rows.any(it => it.made == made) })
   }
+}
+
+fn dispute(edit register: Register, edit model: Model, at: Size, is_on: Bool) {
+  edit row = model.rows[at]
+  on = ticket(row.made.bundle, row.made.operation)
+  reason: Text? = if is_on { "Why" } else { none }
+  if row.is_paid {
+    expect register.dispute(on, row.id, reason) fails :already_paid
+  } else {
+    register.dispute(on, row.id, reason)
+    row.is_disputed = is_on
+  }
+}
+
+fn allow(edit register: Register, edit model: Model, at: Size, pieces: Int) {
+  row = model.rows[at]
+  on = ticket(row.made.bundle, row.made.operation)
+  rulings = [Ruling { id: row.id, allowed: pieces }]
+  var settled = copy model
+  if row.pieces != pieces { settled.rows[at] = Row { ..row, pieces, is_disputed: false } }
 
   can_allow_fewer =
     settled.sewing(on.bundle, on.operation).any(it => not it.is_paid and it.pieces > 0)
   if row.is_paid {
     expect register.settle(on, rulings) fails :already_paid
+  } else if pieces > row.made.sixes * 6 {
+    expect register.settle(on, rulings) fails :more_than_claimed
+  } else if row.made.work == :repair and pieces > model.size(on.bundle) {
+    expect register.settle(on, rulings) fails :repair_too_large
   } else if settled.is_overclaimed(on.bundle, on.operation) and can_allow_fewer {
     expect register.settle(on, rulings) fails :still_overclaimed
   } else {
@@ -142,33 +174,48 @@ fn allow_none(edit register: Register, edit model: Model, at: Size) {
   }
 }
 
+fn withdraw(edit register: Register, edit model: Model, at: Size) {
+  row = model.rows[at]
+  on = ticket(row.made.bundle, row.made.operation)
+  if row.is_paid {
+    expect register.withdraw(on, row.id) fails :already_paid
+  } else {
+    register.withdraw(on, row.id)
+    _ = model.rows.remove(at)
+  }
+}
+
+fn resize(edit register: Register, edit model: Model, bundle: Few, pieces: Int) {
+  label = Label { pieces, cut_on: march(1) }
+  paid =
+    [1, 2].map(step => model.sewing(bundle, step).filter(it => it.is_paid).sum(it => it.pieces))
+  repairs = model.rows.filter(it => it.made.bundle == bundle and it.made.work == :repair)
+  if paid.any(it => it > pieces) {
+    expect register.relabel(bundle, label) fails :below_paid
+  } else if repairs.any(it => it.pieces > pieces) {
+    expect register.relabel(bundle, label) fails :repair_too_large
+  } else {
+    register.relabel(bundle, label)
+    model.sizes[bundle] = pieces
+  }
+}
+
+fn Model.pick(self, which: u8) -> Size? {
+  if @rows.is_empty() { none } else { Int(which) % @rows.size }
+}
+
 fn take_step(edit register: Register, edit model: Model, step: Step) {
   today = march(20)
   match step {
-    :hand_in(made) => {
-      (day, pieces, on) = (march(made.day), made.sixes * 6, ticket(made.bundle, made.operation))
-      register.hand_in(
-        HandIn { ticket: on, worker: made.card, work: made.work, day, pieces },
-        today,
-      )
-      id = register.entries().map(it => it.id).max() else 0
-      model.rows.push(Row { made, id, pieces, is_disputed: model.rows.any(it => it.made == made) })
+    :hand_in(made) => hand_in(edit register, edit model, made)
+    :dispute(which, is_on) => if model.pick(which) is some(at) {
+      dispute(edit register, edit model, at, is_on)
     }
-    :dispute(which, is_on) => {
-      if model.rows.is_empty() { return }
-      edit row = model.rows[Int(which) % model.rows.size]
-      if row.is_paid { return }
-      register.dispute(
-        ticket(row.made.bundle, row.made.operation),
-        row.id,
-        if is_on { "Why" } else { none },
-      )
-      row.is_disputed = is_on
+    :allow(which, sixes) => if model.pick(which) is some(at) {
+      allow(edit register, edit model, at, (sixes else 0) * 6)
     }
-    :allow_none(which) => if not model.rows.is_empty() {
-      at = Int(which) % model.rows.size
-      allow_none(edit register, edit model, at)
-    }
+    :withdraw(which) => if model.pick(which) is some(at) { withdraw(edit register, edit model, at) }
+    :resize(bundle, sixes) => resize(edit register, edit model, bundle, sixes * 6)
     :write_off(bundle, operation, sixes) => {
       pieces = (sixes else 0) * 6
       register.write_off(ticket(bundle, operation), pieces)
@@ -191,6 +238,12 @@ fn take_step(edit register: Register, edit model: Model, step: Step) {
   }
 }
 
+fn expect_same_claims(register: Register, model: Model) {
+  entries = register.entries().sorted_by(it => it.id)
+  expect entries.map(it => (it.id, it.allowed, it.dispute is not none, it.payment is not none))
+    == model.rows.map(it => (it.id, it.pieces, it.is_disputed, it.is_paid))
+}
+
 test "the slips pay what a plain model does, and never change afterward" (
   claims: List<Claim>,
   steps: List<Step>,
@@ -199,6 +252,7 @@ test "the slips pay what a plain model does, and never change afterward" (
   var register = workshop(), model = Model {}, printed = List<List<Slip>>()
   for step in claims.map(it => Step.hand_in(it)) + steps + [Step.pay(5)] {
     take_step(edit register, edit model, step)
+    expect_same_claims(register, model)
     if step is :pay(_) { printed.push(slips.of_run(register, register.runs.size)) }
   }
 
@@ -219,5 +273,5 @@ test "the slips pay what a plain model does, and never change afterward" (
     sewn.get_or_insert((line.bundle, line.operation), 0) += line.entry.allowed
   }
 
-  expect sewn.all((_, pieces) => pieces <= 24)
+  expect sewn.all((on, pieces) => pieces <= model.size(on.0))
 }
