@@ -15,11 +15,17 @@ type Card = Int where 101 <= it <= 102
 type Few = Int where 1 <= it <= 2
 type Day = Int where 2 <= it <= 5
 type Sixes = Int where 1 <= it <= 4
+type Operation = Int where 1 <= it <= 4
 
-data Claim { card: Card, bundle: Few, operation: Few, day: Day, sixes: Sixes, work: Work }
+data Claim { card: Card, bundle: Few, operation: Operation, day: Day, sixes: Sixes, work: Work }
+
+// Most claims are on the first two operations, so that they meet.
+type EarlyClaim = Claim where it.operation <= 2
 
 type Step =
-  | hand_in(Claim)
+  | hand_in(EarlyClaim)
+  | hand_in_any(Claim)
+  | finish(bundle: Few, Card, Day)
   | dispute(which: u8, is_on: Bool)
   | allow(which: u8, sixes: Sixes?)
   | withdraw(which: u8)
@@ -28,9 +34,22 @@ type Step =
   | set_rate(operation: Few, from: Day, poisha: u8)
   | set_minimum(from: Day, taka: u8)
   | present(Card, Day)
+  | absent(Card, Day)
   | pay(through: Day)
+  | cancel(runs_back: Few)
+  | clear_out
 
-data Row { made: Claim, id: Int, pieces: Int, is_disputed: Bool, is_paid: Bool = false }
+data Row {
+  made: Claim,
+  id: Int,
+  pieces: Int,
+  is_disputed: Bool,
+  // The run that paid it, and how much.
+  run: Int? = none,
+  earned: Int = 0,
+}
+
+fn Row.is_paid(self) -> Bool { @run is not none }
 
 // Its money is in poisha. The later of two settings for one day wins.
 data Model {
@@ -40,7 +59,10 @@ data Model {
   present: List<(Int, Int)> = [],
   written_off: Map<(Int, Int), Int> = Map(),
   sizes: Map<Int, Int> = Map(),
-  paid: Map<(Int, Int), Int> = Map(),
+  // What each run handed each worker for each day.
+  runs: List<Map<(Int, Int), Int>> = [],
+  // The claims on bundles that were cleared out, which go on counting toward their days.
+  cleared: List<Row> = [],
 }
 
 fn Model.rate(self, made: Claim) -> Int {
@@ -52,8 +74,12 @@ fn Model.rate(self, made: Claim) -> Int {
   match (made.operation, made.work) {
     (1, :sewing) => 200
     (1, :repair) => 50
-    (_, :sewing) => 150
-    (_, :repair) => 75
+    (2, :sewing) => 150
+    (2, :repair) => 75
+    (3, :sewing) => 300
+    (3, :repair) => 100
+    (_, :sewing) => 125
+    (_, :repair) => 25
   }
 }
 
@@ -73,10 +99,15 @@ fn Model.sewing(self, bundle: Int, operation: Int) -> List<Row> {
   )
 }
 
-fn Model.is_overclaimed(self, bundle: Int, operation: Int) -> Bool {
+fn Model.taken(self, bundle: Int, operation: Int) -> Int {
   @sewing(bundle, operation).sum(it => it.pieces) + (@written_off.get((bundle, operation)) else 0)
-    > @size(bundle)
 }
+
+fn Model.is_overclaimed(self, bundle: Int, operation: Int) -> Bool {
+  not @is_cleared(bundle) and @taken(bundle, operation) > @size(bundle)
+}
+
+fn Model.is_cleared(self, bundle: Int) -> Bool { @cleared.any(it => it.made.bundle == bundle) }
 
 // Returns what each worker is handed for each day.
 fn Model.pay(edit self, through: Int) -> Map<(Int, Int), Int> {
@@ -84,24 +115,26 @@ fn Model.pay(edit self, through: Int) -> Map<(Int, Int), Int> {
     row = @rows[at]
     is_held = row.is_disputed
       or (row.made.work == :sewing and @is_overclaimed(row.made.bundle, row.made.operation))
-    if row.made.day <= through and not is_held { @rows[at].is_paid = true }
+    if row.made.day <= through and not is_held and not row.is_paid() {
+      @rows[at] = Row { ..row, run: @runs.size + 1, earned: row.pieces * @rate(row.made) }
+    }
   }
 
   var handed = Map<(Int, Int), Int>()
   for card in 101..=102 {
     for day in 1..=through {
-      rows = @rows.filter(it => it.made.card == card and it.made.day == day)
+      rows = (@rows + @cleared).filter(it => it.made.card == card and it.made.day == day)
       if rows.all(it => it.pieces == 0) and not @present.has((card, day)) { continue }
-      earned = rows.filter(it => it.is_paid).sum(it => it.pieces * @rate(it.made))
-      due = max(earned, @minimum(day)) - (@paid.get((card, day)) else 0)
-      if due <= 0 { continue }
-      handed[(card, day)] = due
-      @paid.get_or_insert((card, day), 0) += due
+      due = max(rows.sum(it => it.earned), @minimum(day)) - @paid(card, day)
+      if due > 0 { handed[(card, day)] = due }
     }
   }
 
+  @runs.push(handed)
   handed
 }
+
+fn Model.paid(self, card: Int, day: Int) -> Int { @runs.sum(run => run.get((card, day)) else 0) }
 
 fn handed_over(paid: [Slip]) -> Map<(Int, Int), Int> {
   var handed = Map<(Int, Int), Int>()
@@ -119,7 +152,7 @@ fn set_rate(edit register: Register, edit model: Model, operation: Few, from: Da
   var style = copy register.styles[shirt_id], changed = copy model
   style.set_rate(operation, march(from), Rate { sewing: Taka.units(poisha), repair: 0.10 })
   changed.rates.push((operation, from, poisha))
-  if model.rows.any(it => it.is_paid and model.rate(it.made) != changed.rate(it.made)) {
+  if model.rows.any(it => it.is_paid() and model.rate(it.made) != changed.rate(it.made)) {
     expect register.revise_style(shirt_id, style) fails :changes_paid_rate
   } else {
     register.revise_style(shirt_id, style)
@@ -130,7 +163,9 @@ fn set_rate(edit register: Register, edit model: Model, operation: Few, from: Da
 fn hand_in(edit register: Register, edit model: Model, made: Claim) {
   (day, pieces, on) = (march(made.day), made.sixes * 6, ticket(made.bundle, made.operation))
   handed = HandIn { ticket: on, worker: made.card, work: made.work, day, pieces }
-  if made.work == :repair and pieces > model.size(made.bundle) {
+  if model.is_cleared(made.bundle) {
+    expect register.hand_in(handed, march(20)) fails :gone
+  } else if made.work == :repair and pieces > model.size(made.bundle) {
     expect register.hand_in(handed, march(20)) fails :repair_too_large
   } else {
     register.hand_in(handed, march(20))
@@ -139,11 +174,19 @@ fn hand_in(edit register: Register, edit model: Model, made: Claim) {
   }
 }
 
+// Claims all that's left of the bundle, which few histories would do by chance.
+fn finish(edit register: Register, edit model: Model, bundle: Few, card: Card, day: Day) {
+  for operation in 1..=4 {
+    sixes = Sixes.of((model.size(bundle) - model.taken(bundle, operation)) / 6) else continue
+    hand_in(edit register, edit model, Claim { card, bundle, operation, day, sixes, work: :sewing })
+  }
+}
+
 fn dispute(edit register: Register, edit model: Model, at: Size, is_on: Bool) {
   edit row = model.rows[at]
   on = ticket(row.made.bundle, row.made.operation)
   reason: Text? = if is_on { "Why" } else { none }
-  if row.is_paid {
+  if row.is_paid() {
     expect register.dispute(on, row.id, reason) fails :already_paid
   } else {
     register.dispute(on, row.id, reason)
@@ -159,8 +202,8 @@ fn allow(edit register: Register, edit model: Model, at: Size, pieces: Int) {
   if row.pieces != pieces { settled.rows[at] = Row { ..row, pieces, is_disputed: false } }
 
   can_allow_fewer =
-    settled.sewing(on.bundle, on.operation).any(it => not it.is_paid and it.pieces > 0)
-  if row.is_paid {
+    settled.sewing(on.bundle, on.operation).any(it => not it.is_paid() and it.pieces > 0)
+  if row.is_paid() {
     expect register.settle(on, rulings) fails :already_paid
   } else if pieces > row.made.sixes * 6 {
     expect register.settle(on, rulings) fails :more_than_claimed
@@ -177,7 +220,7 @@ fn allow(edit register: Register, edit model: Model, at: Size, pieces: Int) {
 fn withdraw(edit register: Register, edit model: Model, at: Size) {
   row = model.rows[at]
   on = ticket(row.made.bundle, row.made.operation)
-  if row.is_paid {
+  if row.is_paid() {
     expect register.withdraw(on, row.id) fails :already_paid
   } else {
     register.withdraw(on, row.id)
@@ -187,10 +230,13 @@ fn withdraw(edit register: Register, edit model: Model, at: Size) {
 
 fn resize(edit register: Register, edit model: Model, bundle: Few, pieces: Int) {
   label = Label { pieces, cut_on: march(1) }
-  paid =
-    [1, 2].map(step => model.sewing(bundle, step).filter(it => it.is_paid).sum(it => it.pieces))
+  paid = [1, 2, 3, 4].map(
+    step => model.sewing(bundle, step).filter(it => it.is_paid()).sum(it => it.pieces)
+  )
   repairs = model.rows.filter(it => it.made.bundle == bundle and it.made.work == :repair)
-  if paid.any(it => it > pieces) {
+  if model.is_cleared(bundle) {
+    expect register.relabel(bundle, label) fails :gone
+  } else if paid.any(it => it > pieces) {
     expect register.relabel(bundle, label) fails :below_paid
   } else if repairs.any(it => it.pieces > pieces) {
     expect register.relabel(bundle, label) fails :repair_too_large
@@ -198,6 +244,45 @@ fn resize(edit register: Register, edit model: Model, bundle: Few, pieces: Int) 
     register.relabel(bundle, label)
     model.sizes[bundle] = pieces
   }
+}
+
+fn mark_absent(edit register: Register, edit model: Model, card: Card, day: Day) {
+  shift = Shift { worker: card, day: march(day) }
+  if model.paid(card, day) > 0 {
+    expect register.mark_absent(shift) fails :already_paid
+  } else {
+    register.mark_absent(shift)
+    model.present.retain(it => it != (card, day))
+  }
+}
+
+fn cancel(edit register: Register, edit model: Model, run: Int) {
+  if run < 1 or run < model.runs.size or model.cleared.any(it => it.run == run) {
+    expect register.cancel_run(run) fails :gone
+    return
+  }
+
+  register.cancel_run(run)
+  _ = model.runs.pop()
+  for edit row in model.rows {
+    if row.run == run { row = Row { ..row, run: none, earned: 0 } }
+  }
+}
+
+fn clear_out(edit register: Register, edit model: Model) {
+  register.clear_out()
+  for bundle in 1..=2 {
+    rows = model.rows.filter(it => it.made.bundle == bundle)
+    is_finished = [1, 2, 3, 4].all(step => model.taken(bundle, step) == model.size(bundle))
+    if is_finished and rows.all(it => it.run is some(run) and run < model.runs.size) {
+      model.cleared.append(rows)
+      model.rows.retain(it => it.made.bundle != bundle)
+    }
+
+    expect register.bundles.has(bundle) != model.is_cleared(bundle)
+  }
+
+  expect register.cleared_runs == (model.cleared.map(it => it.run else 0).max() else 0)
 }
 
 fn Model.pick(self, which: u8) -> Size? {
@@ -208,6 +293,8 @@ fn take_step(edit register: Register, edit model: Model, step: Step) {
   today = march(20)
   match step {
     :hand_in(made) => hand_in(edit register, edit model, made)
+    :hand_in_any(made) => hand_in(edit register, edit model, made)
+    :finish(bundle, card, day) => finish(edit register, edit model, bundle, card, day)
     :dispute(which, is_on) => if model.pick(which) is some(at) {
       dispute(edit register, edit model, at, is_on)
     }
@@ -216,7 +303,9 @@ fn take_step(edit register: Register, edit model: Model, step: Step) {
     }
     :withdraw(which) => if model.pick(which) is some(at) { withdraw(edit register, edit model, at) }
     :resize(bundle, sixes) => resize(edit register, edit model, bundle, sixes * 6)
-    :write_off(bundle, operation, sixes) => {
+    :write_off(bundle, operation, sixes) => if model.is_cleared(bundle) {
+      expect register.write_off(ticket(bundle, operation), 0) fails :gone
+    } else {
       pieces = (sixes else 0) * 6
       register.write_off(ticket(bundle, operation), pieces)
       model.written_off[(bundle, operation)] = pieces
@@ -231,6 +320,9 @@ fn take_step(edit register: Register, edit model: Model, step: Step) {
       register.mark_present(Shift { worker: card, day: march(day) }, today)
       model.present.push((card, day))
     }
+    :absent(card, day) => mark_absent(edit register, edit model, card, day)
+    :cancel(runs_back) => cancel(edit register, edit model, model.runs.size + 1 - runs_back)
+    :clear_out => clear_out(edit register, edit model)
     :pay(through) => {
       register.pay(march(through), today)
       expect handed_over(slips.of_run(register, register.runs.size)) == model.pay(through)
@@ -240,31 +332,39 @@ fn take_step(edit register: Register, edit model: Model, step: Step) {
 
 fn expect_same_claims(register: Register, model: Model) {
   entries = register.entries().sorted_by(it => it.id)
-  expect entries.map(it => (it.id, it.allowed, it.dispute is not none, it.payment is not none))
-    == model.rows.map(it => (it.id, it.pieces, it.is_disputed, it.is_paid))
+  expect entries.map(it => (it.id, it.allowed, it.dispute is not none, it.payment?.run))
+    == model.rows.map(it => (it.id, it.pieces, it.is_disputed, it.run))
 }
 
-test "the slips pay what a plain model does, and never change afterward" (
-  claims: List<Claim>,
-  steps: List<Step>,
-) {
-  set_time_limit(120s)
-  var register = workshop(), model = Model {}, printed = List<List<Slip>>()
-  for step in claims.map(it => Step.hand_in(it)) + steps + [Step.pay(5)] {
-    take_step(edit register, edit model, step)
-    expect_same_claims(register, model)
-    if step is :pay(_) { printed.push(slips.of_run(register, register.runs.size)) }
-  }
-
-  tickets = [ticket(1, 1), ticket(1, 2), ticket(2, 1), ticket(2, 2)]
+fn expect_same_findings(register: Register, model: Model) {
+  tickets = [1, 2]
+    .filter(bundle => not model.is_cleared(bundle))
+    .flat_map(bundle => [1, 2, 3, 4].map(operation => ticket(bundle, operation)))
   overclaimed = tickets.filter(it => model.is_overclaimed(it.bundle, it.operation))
   expect findings.find(register, register.lines()).overclaimed.map(it => it.ticket) == overclaimed
   expect overclaimed == tickets.filter(on => {
     progress.steps(register.bundles[on.bundle], register.styles[shirt_id])[on.operation - 1].state
       == :overclaimed
   })
+}
 
-  for at, first_print in printed { expect slips.of_run(register, at + 1) == first_print }
+fn follow(steps: [Step]) {
+  var register = workshop(), model = Model {}, printed = List<List<Slip>>()
+  for step in steps + [Step.pay(5)] {
+    take_step(edit register, edit model, step)
+    expect_same_claims(register, model)
+    if step is :pay(_) { printed.push(slips.of_run(register, register.runs.size)) }
+    printed.truncate(model.runs.size)
+  }
+
+  expect_same_findings(register, model)
+  expect register.runs.size == printed.size
+  for at, first_print in printed {
+    expect register.runs[at].days.values().sum(it => it.total())
+      == first_print.sum(it => it.total())
+    if at >= register.cleared_runs { expect slips.of_run(register, at + 1) == first_print }
+  }
+
   expect json.try_decode<Register>(json.encode(register)) == register
 
   var sewn = Map<(Int, Int), Int>()
@@ -274,4 +374,22 @@ test "the slips pay what a plain model does, and never change afterward" (
   }
 
   expect sewn.all((on, pieces) => pieces <= model.size(on.0))
+}
+
+test "the slips pay what a plain model does, and never change afterward" (
+  claims: List<EarlyClaim>,
+  steps: List<Step>,
+) {
+  set_time_limit(120s)
+  follow(claims.map(it => Step.hand_in(it)) + steps)
+}
+
+test "so they do when a bundle is finished, paid and cleared out partway" (
+  before: List<Step>,
+  card: Card,
+  day: Day,
+  after: List<Step>,
+) {
+  set_time_limit(120s)
+  follow(before + [Step.finish(1, card, day), :pay(5), :pay(5), :clear_out] + after)
 }
