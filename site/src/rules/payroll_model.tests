@@ -107,15 +107,25 @@ fn Model.is_overclaimed(self, bundle: Int, operation: Int) -> Bool {
   not @is_cleared(bundle) and @taken(bundle, operation) > @size(bundle)
 }
 
+// The collar (1) and the body (2) are both needed to join them (3), and all three for the hem (4).
+fn Model.missing(self, bundle: Int, operation: Int) -> Int {
+  later =
+    [3, 4].filter(it => it > operation).map(step => @sewing(bundle, step).sum(it => it.pieces))
+  max(0, min(later.max() else 0, @size(bundle)) - @taken(bundle, operation))
+}
+
+fn Model.is_held(self, row: Row) -> Bool {
+  is_overclaimed = row.made.work == :sewing and @is_overclaimed(row.made.bundle, row.made.operation)
+  not row.is_paid() and (row.is_disputed or is_overclaimed)
+}
+
 fn Model.is_cleared(self, bundle: Int) -> Bool { @cleared.any(it => it.made.bundle == bundle) }
 
 // Returns what each worker is handed for each day.
 fn Model.pay(edit self, through: Int) -> Map<(Int, Int), Int> {
   for at in 0..@rows.size {
     row = @rows[at]
-    is_held = row.is_disputed
-      or (row.made.work == :sewing and @is_overclaimed(row.made.bundle, row.made.operation))
-    if row.made.day <= through and not is_held and not row.is_paid() {
+    if row.made.day <= through and not @is_held(row) and not row.is_paid() {
       @rows[at] = Row { ..row, run: @runs.size + 1, earned: row.pieces * @rate(row.made) }
     }
   }
@@ -256,6 +266,17 @@ fn mark_absent(edit register: Register, edit model: Model, card: Card, day: Day)
   }
 }
 
+fn pay(edit register: Register, edit model: Model, through: Day) {
+  expect_same_findings(register, model)
+  register.pay(march(through), march(20))
+  paid = slips.of_run(register, register.runs.size)
+  expect handed_over(paid) == model.pay(through)
+
+  held = model.rows.filter(it => model.is_held(it) and it.made.day <= through)
+  expect paid.flat_map(slip => slip.held.map(it => (Int(slip.worker), it.entry.id))).sorted()
+    == held.map(it => (Int(it.made.card), it.id)).sorted()
+}
+
 fn cancel(edit register: Register, edit model: Model, run: Int) {
   if run < 1 or run < model.runs.size or model.cleared.any(it => it.run == run) {
     expect register.cancel_run(run) fails :gone
@@ -323,10 +344,7 @@ fn take_step(edit register: Register, edit model: Model, step: Step) {
     :absent(card, day) => mark_absent(edit register, edit model, card, day)
     :cancel(runs_back) => cancel(edit register, edit model, model.runs.size + 1 - runs_back)
     :clear_out => clear_out(edit register, edit model)
-    :pay(through) => {
-      register.pay(march(through), today)
-      expect handed_over(slips.of_run(register, register.runs.size)) == model.pay(through)
-    }
+    :pay(through) => pay(edit register, edit model, through)
   }
 }
 
@@ -341,11 +359,18 @@ fn expect_same_findings(register: Register, model: Model) {
     .filter(bundle => not model.is_cleared(bundle))
     .flat_map(bundle => [1, 2, 3, 4].map(operation => ticket(bundle, operation)))
   overclaimed = tickets.filter(it => model.is_overclaimed(it.bundle, it.operation))
-  expect findings.find(register, register.lines()).overclaimed.map(it => it.ticket) == overclaimed
+  found = findings.find(register, register.lines())
+  expect found.overclaimed.map(it => it.ticket) == overclaimed
   expect overclaimed == tickets.filter(on => {
     progress.steps(register.bundles[on.bundle], register.styles[shirt_id])[on.operation - 1].state
       == :overclaimed
   })
+
+  missing = tickets.map(it => (it, model.missing(it.bundle, it.operation)))
+  expect found.gaps.map(it => (it.ticket, it.pieces)) == missing.filter(it => it.1 > 0)
+
+  held = (found.overclaimed + found.disputed).flat_map(hold => hold.lines.map(it => it.entry.id))
+  expect held.sorted() == model.rows.filter(it => model.is_held(it)).map(it => it.id)
 }
 
 fn follow(steps: [Step]) {
