@@ -1,6 +1,7 @@
 import test_tabs { BrowserTab, css, open_tab, role }
 import ../office { open_with, table_rows }
-import ../rules/helpers { amena, hand_in, march, ticket, workshop }
+import ../rules/bundle { Label }
+import ../rules/helpers { amena, hand_in, march, shirt_id, ticket, workshop }
 
 with test_tabs
 
@@ -70,6 +71,30 @@ test "old bundles are backed up before they're cleared out, and their run keeps 
   expect tab.texts(css("[aria-label='Earlier runs'] strong")) == ["Tk 48.00", "Tk 186.00"]
   tab.click("Pay run 1")
   expect tab.has_text(css("main"), "this run's slips are in the backup")
+}
+
+test "the page warns once there are more than 20,000 claims, until old bundles are cleared out" {
+  set_time_limit(120s)
+  var register = workshop()
+  register.cut_bundles(4, 4998, shirt_id, Label { pieces: 24, cut_on: march(1) })
+  for bundle in 1..=5000 {
+    for operation in 1..=4 { hand_in(edit register, amena, ticket(bundle, operation)) }
+  }
+
+  for _ in 0..2 { register.pay(march(5), march(5)) }
+  warning =
+    "The register is filling this browser's storage. Open Backup, and clear out old bundles."
+  tab = open_with(register, "/")
+  expect tab.is_visible("Latest tickets") and not tab.is_visible(warning)
+  tab.type("Worker", "101")
+  tab.type("Ticket", "5001-01")
+  tab.press("enter")
+  expect tab.is_visible(warning) and tab.count(role(:alert)) == 0
+
+  tab.click("Backup")
+  tab.click("clear out old bundles")
+  tab.click("Back up and clear out")
+  expect not tab.is_visible(warning)
 }
 
 // The first version saved this. Its run paid Amena for 24 pieces that had been written off, and
