@@ -26,8 +26,17 @@ pub type Style {
   pub readonly operations: List<Operation> = [],
   last_number: Int = 0,
 }
+  // No two operations share a number, so a ticket names just one, and the next number is free.
+  claim are_numbered_apart(@operations)
+  claim every operation in @operations { operation.number <= @last_number }
 
 pub Style is Json
+
+fn are_numbered_apart(operations: [Operation]) -> Bool {
+  every later in 0..operations.size {
+    every earlier in 0..later { operations[earlier].number != operations[later].number }
+  }
+}
 
 pub fn Style.new(code: Str, name: Str) -> Style { Style { code, name } }
 
@@ -37,6 +46,15 @@ pub fn Style.operation(self, number: Int) -> read Operation? {
 
 // What a piece of this work pays if it was done on `day`.
 pub fn Style.rate(self, number: Int, work: Work, day: Date) -> Price? {
+  claim every operation in @operations {
+    if operation.number == number {
+      in_force = operation.rates.on(day)
+      result == if work == :sewing { in_force?.sewing } else { in_force?.repair }
+    }
+  }
+
+  claim result is none or any operation in @operations { operation.number == number }
+
   rate = try (try @operation(number)).rates.on(day)
   match work {
     :sewing => rate.sewing
@@ -91,6 +109,17 @@ pub fn Style.remove_operation(edit self, number: Int) {
 }
 
 pub fn Style.set_rate(edit self, number: Int, from: Date, rate: Rate) {
+  claim if succeeds {
+    @rate(number, :sewing, from) == rate.sewing and @rate(number, :repair, from) == rate.repair
+  }
+
+  // It changes no other operation's rate, and none before its own day.
+  claim every other: Int, work: Work, day: Date {
+    if other != number or day < from {
+      @rate(other, work, day) == (old self).rate(other, work, day)
+    }
+  }
+
   at = @position_of(number)
   @operations[at].rates.set(from, rate)
 }
@@ -106,6 +135,9 @@ fn Style.position_of(self, number: Int) -> Size {
 
 // Work can only go into a step that comes after it.
 fn Style.arrange(edit self, take operations: List<Operation>) {
+  proved require are_numbered_apart(operations)
+  proved require every operation in operations { operation.number <= @last_number }
+
   for at, operation in operations {
     target = operation.goes_into else continue
     if not operations[at + 1..].any(it => it.number == target) { fail Refusal.goes_backward }

@@ -33,3 +33,10 @@ test "a removed operation leaves nothing pointing at it, and its number isn't us
   expect style.operations[0].goes_into is none
   expect style.add_operation("Press", march(1), Rate { sewing: 1, repair: 0 }) == 5
 }
+
+test "a saved style whose numbers could name the wrong operation isn't read" {
+  saved = json.encode(shirt())
+  expect json.try_decode<Style>(saved) == shirt()
+  expect json.try_decode<Style>(saved.replace(`"number":4`, `"number":2`)) is none
+  expect json.try_decode<Style>(saved.replace(`"last_number":4`, `"last_number":3`)) is none
+}
