@@ -17,6 +17,8 @@ pub type Bundle {
 }
   // The pieces paid for an operation never exceed the pieces in the bundle.
   claim every _, ticket in @tickets { ticket.paid() <= @label.pieces }
+  // A ticket and an id name just one claim.
+  claim every _, ticket in @tickets { ticket.has_distinct_ids() }
 
 pub Bundle is Json
 
@@ -44,6 +46,14 @@ pub spec fn Bundle.has_entry(self, entry: Entry) -> Bool {
   any _, ticket in @tickets { ticket.entries.has(entry) }
 }
 
+pub spec fn Bundle.keeps_payments(self, now: Bundle) -> Bool {
+  every operation, ticket in @tickets {
+    every entry in ticket.entries {
+      entry.payment is none or now.ticket(operation).entries.has(entry)
+    }
+  }
+}
+
 pub fn Bundle.has_entries(self) -> Bool { @tickets.any((_, it) => not it.entries.is_empty()) }
 
 pub fn Bundle.relabel(edit self, label: Label) {
@@ -63,6 +73,7 @@ pub fn Label.check_fit(self, work: Work, day: Date, pieces: Int) {
 
 pub fn Bundle.hand_in(edit self, operation: Number, entry: Entry) {
   proved require entry.payment is none
+  proved require every other in @ticket(operation).entries { other.id != entry.id }
 
   @label.check_fit(entry.work, entry.day, entry.allowed)
   @tickets.get_or_insert(operation, Ticket {}).entries.push(entry)
@@ -89,14 +100,13 @@ pub fn Bundle.settle(edit self, operation: Number, rulings: [Ruling]) {
     now.sewn() + now.written_off <= @label.pieces or now.sewn() == now.paid()
   }
 
-  claim @style == old @style
-  claim every number: Number {
-    has_same_payments((old self).ticket(number), @ticket(number))
-  }
+  claim if fails { identical(self, old self) }
+  claim (old self).differs_only_in(self, operation)
+  claim is_settled_from((old self).ticket(operation), @ticket(operation), rulings)
 
   var ticket = copy (@tickets.get(operation) else fail Refusal.gone)
   for ruling in rulings {
-    invariant has_same_payments(@ticket(operation), ticket)
+    invariant is_settled_from(@ticket(operation), ticket, rulings)
 
     at = position_of_unpaid(ticket, ruling.id)
     entry = ticket.entries[at]
@@ -113,9 +123,22 @@ pub fn Bundle.settle(edit self, operation: Number, rulings: [Ruling]) {
   @tickets[operation] = ticket
 }
 
-spec fn has_same_payments(was: Ticket, now: Ticket) -> Bool {
-  was.entries.size == now.entries.size and every at, entry in now.entries {
-    entry == was.entries[at] or (entry.payment is none and was.entries[at].payment is none)
+// Only an unpaid entry that has a ruling can change, and only as that says.
+pub spec fn is_settled_from(was: Ticket, now: Ticket, rulings: [Ruling]) -> Bool {
+  now.written_off == was.written_off
+    and now.entries.size == was.entries.size
+    and every at, before in was.entries {
+      entry = now.entries[at]
+      entry == before
+        or (before.payment is none
+          and rulings.has(Ruling { id: before.id, allowed: entry.allowed })
+          and entry == Entry { ..before, allowed: entry.allowed, dispute: none })
+    }
+}
+
+pub spec fn Bundle.differs_only_in(self, now: Bundle, operation: Number) -> Bool {
+  now.style == @style and now.label == @label and every other: Number {
+    other == operation or now.tickets.get(other) == @tickets.get(other)
   }
 }
 
@@ -131,6 +154,8 @@ pub fn Bundle.write_off(edit self, operation: Number, pieces: Size) {
 
 pub fn Bundle.pay(edit self, style: Style, through: Date, run: Int) {
   claim (old self).pays_into(self, style, through, run)
+  claim if (old self).was_paid_by(style) { @was_paid_by(style) }
+  claim (old self).keeps_payments(self)
 
   for operation, edit ticket in @tickets {
     ticket.pay(@label.pieces, style, operation, through, run)
@@ -148,12 +173,21 @@ pub spec fn Bundle.pays_into(self, now: Bundle, style: Style, through: Date, run
 }
 
 pub fn Bundle.unpay(edit self, run: Int) {
-  claim @style == old @style
+  claim (old self).unpays_into(self, run)
   claim every style: Style {
     if (old self).was_paid_by(style) { @was_paid_by(style) }
   }
 
   for _, edit ticket in @tickets { ticket.unpay(run) }
+}
+
+pub spec fn Bundle.unpays_into(self, now: Bundle, run: Int) -> Bool {
+  now.style == @style
+    and now.label == @label
+    and (every operation, _ in now.tickets { @tickets.has(operation) })
+    and every operation, ticket in @tickets {
+      now.tickets.has(operation) and ticket.unpays_into(now.tickets[operation], run)
+    }
 }
 
 pub fn Bundle.was_paid_by(self, style: Style) -> Bool {

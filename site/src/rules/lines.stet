@@ -22,7 +22,16 @@ pub fn Line.amount(self) -> Taka { Taka(@rate else 0) * @entry.allowed }
 
 pub fn Line.is_held(self) -> Bool { @status is :overclaimed | :disputed | :no_rate }
 
-pub fn of_bundle(number: Number, bundle: Bundle, style: Style) -> List<Line> {
+pub fn of_bundles(bundles: Map<Number, Bundle>, styles: Map<Int, Style>) -> List<Line> {
+  var found = List<Line>()
+  for number, bundle in bundles {
+    found.append(of_bundle(number, bundle, styles[bundle.style]))
+  }
+
+  found
+}
+
+fn of_bundle(number: Number, bundle: Bundle, style: Style) -> List<Line> {
   var found = List<Line>()
   for operation, ticket in bundle.tickets {
     for entry in ticket.entries {

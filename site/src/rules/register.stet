@@ -12,6 +12,8 @@ import ./ticket { Entry }
 import ./units { Number, Pieces, Price }
 import ./wages { DayPays, Earning, Shift }
 
+part proofs/register
+
 pub data Worker { name: Text, line: Text = "" }
 
 pub data TicketId { bundle: Number, operation: Number }
@@ -44,6 +46,20 @@ pub type Register {
     @styles.has(bundle.style) and bundle.was_paid_by(@styles[bundle.style])
   }
 
+  // Every claim is for an operation of its bundle's style, by a worker who's in the register. Its
+  // id has been given out, and the run that paid it exists.
+  claim every _, bundle in @bundles { bundle.fits(@styles[bundle.style]) }
+  // allow(slow-guard): It looks at each claim once.
+  claim every _, bundle in @bundles { is_known(bundle, @workers, @last_id, @runs.size) }
+
+  // Nor does anything else refer to what isn't there.
+  claim every shift in @present { @workers.has(shift.worker) }
+  claim every run in @runs {
+    every shift, _ in run.days { @workers.has(shift.worker) }
+  }
+  claim every id, _ in @styles { id <= @last_id }
+  claim 0 <= @cleared_runs <= @runs.size
+
   // The number of a bundle that was cleared out never comes back, so its tickets can't be paid
   // again.
   claim every number, _ in @bundles { not @retired.has(number) }
@@ -60,15 +76,22 @@ pub type Register {
 
 pub Register is Json
 
+fn is_known(bundle: Bundle, workers: Map<Number, Worker>, last_id: Int, runs: Int) -> Bool {
+  bundle.tickets.all((_, ticket) => ticket.entries.all(entry => {
+    workers.has(entry.worker)
+      and entry.id <= last_id
+      and (if entry.payment is some(paid) { 1 <= paid.run <= runs } else { true })
+  }))
+}
+
 spec fn keeps_payments(was: Register, now: Register) -> Bool {
   every number, bundle in was.bundles {
-    every operation, ticket in bundle.tickets {
-      every entry in ticket.entries {
-        entry.payment is none
-          or now.retired.has(number)
-          or (now.bundles.has(number) and now.bundles[number].ticket(operation).entries.has(entry))
+    now.retired.has(number)
+      or if now.bundles.get(number) is some(kept) {
+        bundle.keeps_payments(kept)
+      } else {
+        not bundle.has_entries()
       }
-    }
   }
 }
 
@@ -93,7 +116,15 @@ fn Register.new_id(edit self) -> Int {
 pub fn Register.entries(self) -> List<Entry> {
   claim every entry: Entry { result.has(entry) == has_entry(self, entry) }
 
-  @bundles.values().flat_map(bundle => bundle.entries())
+  entries_of(@bundles)
+}
+
+fn entries_of(bundles: Map<Number, Bundle>) -> List<Entry> {
+  claim every entry: Entry {
+    result.has(entry) == any _, bundle in bundles { bundle.has_entry(entry) }
+  }
+
+  bundles.values().flat_map(bundle => bundle.entries())
 }
 
 // Workers
@@ -264,31 +295,104 @@ pub fn Register.pay(edit self, through: Date, today: Date) {
 
   if through > today { fail Refusal.in_future }
   run = @runs.size + 1
-  for _, edit bundle in @bundles { bundle.pay(@styles[bundle.style], through, run) }
 
-  earnings = @earnings(through, run)
-  days = wages.pay_days(earnings, @runs.map(it => it.days), @minimums)
-  held = @lines().filter(it => it.status != :paid and it.entry.day <= through)
+  // Until the run is recorded the register isn't whole, so these helpers get just its fields.
+  pay_bundles(edit @bundles, @styles, through, run)
+  prove every number, bundle in @bundles { is_known(bundle, @workers, @last_id, run) } by {
+    paying_keeps_known(
+      (old @bundles)[number],
+      bundle,
+      @styles[bundle.style],
+      through,
+      run,
+      @workers,
+      @last_id,
+    )
+  }
+
+  entries = entries_of(@bundles)
+  prove every entry in entries { @workers.has(entry.worker) } by {
+    workers_are_known(@bundles, @workers, @last_id, run, entry)
+  }
+
+  days = days_to_pay(entries, @present, @runs, @minimums, through, run)
+  prove every shift, _ in days { @workers.has(shift.worker) }
+  held =
+    lines.of_bundles(@bundles, @styles).filter(it => it.status != :paid and it.entry.day <= through)
   @runs.push(Run { paid_on: today, through, days, held })
 }
 
-spec fn has_minimum(register: Register, shift: Shift) -> Bool {
-  paid = register.runs.map(it => it.days).sum(days => wages.paid_in(days, shift))
-  paid >= (register.minimums.on(shift.day) else 0)
+fn pay_bundles(
+  edit bundles: Map<Number, Bundle>,
+  styles: Map<Int, Style>,
+  through: Date,
+  run: Int,
+) {
+  proved require every _, bundle in bundles {
+    styles.has(bundle.style) and bundle.was_paid_by(styles[bundle.style])
+  }
+
+  claim every number, was in old bundles {
+    bundles.has(number)
+      and was.pays_into(bundles[number], styles[was.style], through, run)
+      and was.keeps_payments(bundles[number])
+  }
+
+  claim every number, bundle in bundles {
+    (old bundles).has(number)
+      and styles.has(bundle.style)
+      and bundle.was_paid_by(styles[bundle.style])
+  }
+
+  for _, edit bundle in bundles { bundle.pay(styles[bundle.style], through, run) }
 }
 
-fn Register.earnings(self, through: Date, run: Int) -> List<Earning> {
-  claim every earning in result { is_day_worked(self, earning.shift) }
-  claim every entry in @entries() {
+spec fn has_minimum(register: Register, shift: Shift) -> Bool {
+  paid_for(register.runs, shift) >= (register.minimums.on(shift.day) else 0).units
+}
+
+spec fn paid_for(runs: [Run], shift: Shift) -> Int {
+  runs.sum(run => wages.paid_in(run.days, shift).units)
+}
+
+fn days_to_pay(
+  entries: [Entry],
+  present: Set<Shift>,
+  runs: [Run],
+  minimums: Schedule<Price>,
+  through: Date,
+  run: Int,
+) -> DayPays {
+  claim every shift, _ in result {
+    present.has(shift) or entries.any(it => it.shift() == shift and it.allowed > 0)
+  }
+
+  claim every shift: Shift {
+    if shift.day <= through
+        and (present.has(shift) or entries.any(it => it.shift() == shift and it.allowed > 0)) {
+      paid_for(runs, shift) + wages.paid_in(result, shift).units
+        >= (minimums.on(shift.day) else 0).units
+    }
+  }
+
+  wages.pay_days(earnings_of(entries, present, through, run), runs.map(it => it.days), minimums)
+}
+
+fn earnings_of(entries: [Entry], present: Set<Shift>, through: Date, run: Int) -> List<Earning> {
+  claim every earning in result {
+    present.has(earning.shift) or entries.any(it => it.shift() == earning.shift and it.allowed > 0)
+  }
+
+  claim every entry in entries {
     entry.day > through or entry.allowed == 0 or result.any(it => it.shift == entry.shift())
   }
 
-  claim every shift in @present { shift.day > through or result.any(it => it.shift == shift) }
+  claim every shift in present { shift.day > through or result.any(it => it.shift == shift) }
 
-  sewn = @entries()
+  sewn = entries
     .filter(it => not it.is_rejected())
     .map(entry => Earning { shift: entry.shift(), amount: entry.pay_in(run) })
-  idle = @present.keys().map(shift => Earning { shift, amount: 0 })
+  idle = present.keys().map(shift => Earning { shift, amount: 0 })
   (sewn + idle).filter(it => it.shift.day <= through)
 }
 
@@ -298,14 +402,7 @@ pub fn Register.cancel_run(edit self, run: Int) {
   for _, edit bundle in @bundles { bundle.unpay(run) }
 }
 
-pub fn Register.lines(self) -> List<Line> {
-  var found = List<Line>()
-  for number, bundle in @bundles {
-    found.append(lines.of_bundle(number, bundle, @styles[bundle.style]))
-  }
-
-  found
-}
+pub fn Register.lines(self) -> List<Line> { lines.of_bundles(@bundles, @styles) }
 
 // Making room
 
@@ -322,6 +419,10 @@ pub fn Register.old_bundles(self) -> List<Number> {
 // What each day has paid is kept, so a ticket that turns up late is still set against its top-up.
 pub fn Register.clear_out(edit self) {
   for number in @old_bundles() {
+    invariant every kept, bundle in old @bundles {
+      @retired.has(kept) or @bundles.get(kept) == bundle
+    }
+
     invariant every shift: Shift {
       if is_day_worked(self, shift) { is_day_worked(old self, shift) }
     }
@@ -332,6 +433,9 @@ pub fn Register.clear_out(edit self) {
 
 fn Register.retire(edit self, number: Number) {
   claim every shift: Shift { is_day_worked(self, shift) == is_day_worked(old self, shift) }
+  claim every other, bundle in old @bundles {
+    if other == number { @retired.has(number) } else { @bundles.get(other) == bundle }
+  }
 
   bundle = @bundles.swap_remove(number) else return
   @retired.add(number)

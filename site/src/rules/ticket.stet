@@ -49,6 +49,12 @@ pub fn Ticket.sewn(self) -> Int { @entries.sum(entry => entry.sewn()) }
 
 pub fn Ticket.paid(self) -> Int { @entries.sum(entry => entry.sewn_and_paid()) }
 
+pub fn Ticket.has_distinct_ids(self) -> Bool {
+  every later in 0..@entries.size {
+    every earlier in 0..later { @entries[earlier].id != @entries[later].id }
+  }
+}
+
 // How much of the bundle is used up.
 pub fn Ticket.taken(self) -> Int { @sewn() + @written_off }
 
@@ -105,15 +111,20 @@ pub spec fn Ticket.pays_into(
 // Takes back the payments of one pay run.
 pub fn Ticket.unpay(edit self, run: Int) {
   claim @paid() <= old @paid()
-  claim @entries.size == (old @entries).size
-  claim every at, entry in @entries {
-    was = (old @entries)[at]
-    entry == if was.payment?.run == run { Entry { ..was, payment: none } } else { was }
-  }
+  claim (old self).unpays_into(self, run)
 
   for edit entry in @entries {
     if entry.payment?.run == run { entry.payment = none }
   }
+}
+
+// What taking back a run has to do. Its entries are unpaid again, and nothing else changes.
+pub spec fn Ticket.unpays_into(self, now: Ticket, run: Int) -> Bool {
+  now.written_off == @written_off
+    and now.entries.size == @entries.size
+    and every at, was in @entries {
+      now.entries[at] == if was.payment?.run == run { Entry { ..was, payment: none } } else { was }
+    }
 }
 
 // Whether all that has been paid got the rate that the style gives for the day of the work.
