@@ -74,22 +74,58 @@ pub fn Label.check_fit(self, work: Work, day: Date, pieces: Int) {
 pub fn Bundle.hand_in(edit self, operation: Number, entry: Entry) {
   proved require entry.payment is none
   proved require every other in @ticket(operation).entries { other.id != entry.id }
+  claim succeeds
+    == (entry.day >= @label.cut_on and (entry.work == :sewing or entry.allowed <= @label.pieces))
+  claim if fails { identical(self, old self) }
+  claim (old self).differs_only_in(self, operation)
+  claim if succeeds {
+    was = (old self).ticket(operation)
+    @ticket(operation).entries == was.entries + [entry]
+      and @ticket(operation).written_off == was.written_off
+  }
 
   @label.check_fit(entry.work, entry.day, entry.allowed)
   @tickets.get_or_insert(operation, Ticket {}).entries.push(entry)
 }
 
 pub fn Bundle.withdraw(edit self, operation: Number, id: Int) {
+  claim succeeds == (old self).ticket(operation).has_unpaid(id)
+  claim if fails { identical(self, old self) }
+  claim (old self).differs_only_in(self, operation)
+  claim if succeeds {
+    is_withdrawn_from((old self).ticket(operation), @ticket(operation), id)
+  }
+
   edit ticket = @tickets.get(operation) else fail Refusal.gone
   at = position_of_unpaid(ticket, id)
   _ = ticket.entries.remove(at)
 }
 
+pub spec fn is_withdrawn_from(was: Ticket, now: Ticket, id: Int) -> Bool {
+  now.written_off == was.written_off
+    and any at, entry in was.entries { entry.id == id and now.entries == was.entries.without(at) }
+}
+
 // With no reason, the entry is released.
 pub fn Bundle.dispute(edit self, operation: Number, id: Int, reason: Text?) {
+  claim succeeds == (old self).ticket(operation).has_unpaid(id)
+  claim if fails { identical(self, old self) }
+  claim (old self).differs_only_in(self, operation)
+  claim if succeeds {
+    is_disputed_from((old self).ticket(operation), @ticket(operation), id, reason)
+  }
+
   edit ticket = @tickets.get(operation) else fail Refusal.gone
   at = position_of_unpaid(ticket, id)
   ticket.entries[at].dispute = reason
+}
+
+pub spec fn is_disputed_from(was: Ticket, now: Ticket, id: Int, reason: Text?) -> Bool {
+  now.written_off == was.written_off
+    and now.entries.size == was.entries.size
+    and every at, entry in was.entries {
+      now.entries[at] == if entry.id == id { Entry { ..entry, dispute: reason } } else { entry }
+    }
 }
 
 // Changing what an entry is allowed ends any dispute about it.

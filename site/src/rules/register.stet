@@ -2,13 +2,13 @@
 import json { Json }
 import time { Date }
 import unicode
-import ./bundle { Bundle, Label, Ruling }
+import ./bundle { Bundle, Label, Ruling, is_disputed_from, is_settled_from, is_withdrawn_from }
 import ./lines { Line }
 import ./progress
 import ./refusal { Refusal }
 import ./schedule { Schedule }
 import ./style { Style, Work }
-import ./ticket { Entry }
+import ./ticket { Entry, Ticket }
 import ./units { Number, Pieces, Price }
 import ./wages { DayPays, Earning, Shift }
 
@@ -104,6 +104,23 @@ spec fn is_day_worked(register: Register, shift: Shift) -> Bool {
 
 spec fn has_entry(register: Register, entry: Entry) -> Bool {
   any _, bundle in register.bundles { bundle.has_entry(entry) }
+}
+
+spec fn ticket_in(register: Register, id: TicketId) -> Ticket {
+  register.bundles.get(id.bundle)?.ticket(id.operation) else Ticket {}
+}
+
+spec fn has_same_other_tickets(was: Register, now: Register, id: TicketId) -> Bool {
+  was.bundles.has(id.bundle)
+    and now.bundles.has(id.bundle)
+    and was.bundles[id.bundle].differs_only_in(now.bundles[id.bundle], id.operation)
+    and every other: Number {
+      other == id.bundle or now.bundles.get(other) == was.bundles.get(other)
+    }
+}
+
+spec fn changes_only_ticket(was: Register, now: Register, id: TicketId) -> Bool {
+  identical(now, Register { ..was, bundles: now.bundles }) and has_same_other_tickets(was, now, id)
 }
 
 pub fn Register.new() -> Register { Register {} }
@@ -220,6 +237,20 @@ pub fn Register.remove_bundle(edit self, number: Number) {
 // A part of a ticket or a repair can be entered twice without overclaiming it, so an exact repeat
 // starts out in dispute.
 pub fn Register.hand_in(edit self, handed: HandIn, today: Date) {
+  claim succeeds == is_acceptable(old self, handed, today)
+  claim identical(self, Register { ..old self, bundles: @bundles, last_id: @last_id })
+  claim if fails {
+    @bundles == old @bundles
+  } else {
+    has_same_other_tickets(old self, self, handed.ticket)
+      and is_entered(
+        ticket_in(old self, handed.ticket),
+        ticket_in(self, handed.ticket),
+        handed,
+        @last_id,
+      )
+  }
+
   HandIn { ticket, worker, work, day, pieces } = handed
   if day > today { fail Refusal.in_future }
   if not @workers.has(worker) or not @has_ticket(ticket) { fail Refusal.gone }
@@ -228,6 +259,29 @@ pub fn Register.hand_in(edit self, handed: HandIn, today: Date) {
   entry = Entry { id: @new_id(), worker, work, day, claimed: pieces, allowed: pieces, dispute }
   edit bundle = @bundles.get(ticket.bundle) else fail Refusal.gone
   bundle.hand_in(ticket.operation, entry)
+}
+
+spec fn is_acceptable(register: Register, handed: HandIn, today: Date) -> Bool {
+  bundle = register.bundles.get(handed.ticket.bundle) else return false
+  register.workers.has(handed.worker)
+    and register.styles[bundle.style].operations.any(it => it.number == handed.ticket.operation)
+    and bundle.label.cut_on <= handed.day
+    and handed.day <= today
+    and (handed.work == :sewing or handed.pieces <= bundle.label.pieces)
+}
+
+spec fn is_entered(was: Ticket, now: Ticket, handed: HandIn, id: Int) -> Bool {
+  HandIn { worker, work, day, pieces, .. } = handed
+  entry = now.entries.last() else return false
+  is_repeat = any it in was.entries {
+    it.worker == worker and it.work == work and it.day == day and it.claimed == pieces
+  }
+
+  now.entries == was.entries + [entry]
+    and now.written_off == was.written_off
+    and entry
+      == Entry { id, worker, work, day, claimed: pieces, allowed: pieces, dispute: entry.dispute }
+    and (entry.dispute is not none) == is_repeat
 }
 
 pub fn Register.has_ticket(self, ticket: TicketId) -> Bool {
@@ -244,21 +298,52 @@ pub fn Register.is_repeat(self, handed: HandIn) -> Bool {
 }
 
 pub fn Register.withdraw(edit self, ticket: TicketId, id: Int) {
+  claim succeeds == ticket_in(old self, ticket).has_unpaid(id)
+  claim if fails {
+    self == old self
+  } else {
+    changes_only_ticket(old self, self, ticket)
+      and is_withdrawn_from(ticket_in(old self, ticket), ticket_in(self, ticket), id)
+  }
+
   edit bundle = @bundles.get(ticket.bundle) else fail Refusal.gone
   bundle.withdraw(ticket.operation, id)
 }
 
 pub fn Register.dispute(edit self, ticket: TicketId, id: Int, reason: Text?) {
+  claim succeeds == ticket_in(old self, ticket).has_unpaid(id)
+  claim if fails {
+    self == old self
+  } else {
+    changes_only_ticket(old self, self, ticket)
+      and is_disputed_from(ticket_in(old self, ticket), ticket_in(self, ticket), id, reason)
+  }
+
   edit bundle = @bundles.get(ticket.bundle) else fail Refusal.gone
   bundle.dispute(ticket.operation, id, reason)
 }
 
 pub fn Register.settle(edit self, ticket: TicketId, rulings: [Ruling]) {
+  claim if fails {
+    self == old self
+  } else {
+    changes_only_ticket(old self, self, ticket)
+      and is_settled_from(ticket_in(old self, ticket), ticket_in(self, ticket), rulings)
+  }
+
   edit bundle = @bundles.get(ticket.bundle) else fail Refusal.gone
   bundle.settle(ticket.operation, rulings)
 }
 
 pub fn Register.write_off(edit self, ticket: TicketId, pieces: Size) {
+  claim succeeds == (old @bundles).has(ticket.bundle)
+  claim if fails {
+    self == old self
+  } else {
+    changes_only_ticket(old self, self, ticket)
+      and ticket_in(self, ticket) == Ticket { ..ticket_in(old self, ticket), written_off: pieces }
+  }
+
   edit bundle = @bundles.get(ticket.bundle) else fail Refusal.gone
   bundle.write_off(ticket.operation, pieces)
 }

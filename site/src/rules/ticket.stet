@@ -55,6 +55,10 @@ pub fn Ticket.has_distinct_ids(self) -> Bool {
   }
 }
 
+pub spec fn Ticket.has_unpaid(self, id: Int) -> Bool {
+  any entry in @entries { entry.id == id and entry.payment is none }
+}
+
 // How much of the bundle is used up.
 pub fn Ticket.taken(self) -> Int { @sewn() + @written_off }
 
