@@ -69,6 +69,11 @@ pub type Register {
   // A claim that has been paid stays just as it is, unless its run is canceled or its bundle
   // retired.
   claim every method except [cancel_run] { keeps_payments(old self, self) }
+  // A run's record never changes, and only clearing out retires a bundle.
+  claim every method except [pay, cancel_run] { identical(@runs, old @runs) }
+  claim every method except [clear_out, retire] {
+    identical(@retired, old @retired) and @cleared_runs == old @cleared_runs
+  }
   // Only the clerk can mark a day present that wasn't already a day worked.
   claim every method except [mark_present] {
     every shift in @present { is_day_worked(old self, shift) }
@@ -357,6 +362,16 @@ pub fn Register.remove_minimum(edit self, from: Date) { @minimums.remove(from) }
 // Pays all that's due for work up to the day `through`, however long ago it was done.
 pub fn Register.pay(edit self, through: Date, today: Date) {
   claim succeeds == (through <= today)
+  claim if fails { identical(self, old self) }
+
+  // It adds one run, and changes nothing but that and the claims' payments.
+  claim identical(self, Register { ..old self, bundles: @bundles, runs: @runs })
+  claim if succeeds {
+    identical(@runs, old @runs + [@runs[@runs.size - 1]])
+      and @runs[@runs.size - 1].through == through
+  }
+
+  claim every number, _ in @bundles { (old @bundles).has(number) }
 
   // Each claim is paid or left as its own ticket decides, whatever is wrong with any other.
   claim if succeeds {
@@ -483,8 +498,31 @@ fn earnings_of(entries: [Entry], present: Set<Shift>, through: Date, run: Int) -
 
 // Only the latest run can be canceled, since each one counts on those before it.
 pub fn Register.cancel_run(edit self, run: Int) {
+  claim succeeds == (run == (old @runs).size and run > old @cleared_runs)
+  claim if fails { identical(self, old self) }
+
+  // It takes back that run and its payments, and nothing else changes.
+  claim identical(self, Register { ..old self, bundles: @bundles, runs: @runs })
+  claim if succeeds { identical(@runs, (old @runs)[..run - 1]) }
+  claim every number, _ in @bundles { (old @bundles).has(number) }
+  claim if succeeds {
+    every number, was in old @bundles {
+      @bundles.has(number) and was.unpays_into(@bundles[number], run)
+    }
+  }
+
   if run <= @cleared_runs or run != @runs.size or @runs.pop() is none { fail Refusal.gone }
   for _, edit bundle in @bundles { bundle.unpay(run) }
+}
+
+// A run that's canceled at once leaves no trace.
+pub fn canceling_undoes_paying(register: Register, through: Date) -> Bool {
+  claim succeeds and result
+
+  var trial = copy register
+  trial.pay(through, through)
+  trial.cancel_run(trial.runs.size)
+  trial == register
 }
 
 pub fn Register.lines(self) -> List<Line> { lines.of_bundles(@bundles, @styles) }
