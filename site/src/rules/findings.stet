@@ -25,11 +25,15 @@ pub fn Findings.count(self) -> Int {
 
 // `all_lines` is the register's own, which the caller already has.
 pub fn find(register: Register, all_lines: [Line]) -> Findings {
+  // Every step with missing pieces is listed with their count, and nothing else is.
+  claim every gap in result.gaps { is_gap(register, gap) }
+  claim every number, _ in register.bundles { has_gaps_of(register, number, result.gaps) }
+
   Findings {
     overclaimed: holds(all_lines, :overclaimed, listed: overclaimed_tickets(register)),
     disputed: holds(all_lines, :disputed),
     without_rate: holds(all_lines, :no_rate),
-    gaps: register.bundles.keys().sorted().flat_map(number => gaps_in(register, number)),
+    gaps: all_gaps(register),
   }
 }
 
@@ -57,7 +61,44 @@ fn holds(all_lines: [Line], status: Status, listed: [TicketId] = []) -> List<Hol
     .sorted_by(it => (it.ticket.bundle, it.ticket.operation))
 }
 
+spec fn is_gap(register: Register, gap: Gap) -> Bool {
+  bundle = register.bundles.get(gap.ticket.bundle) else return false
+  style = register.styles[bundle.style]
+  gap.pieces > 0 and any at, operation in style.operations {
+    operation.number == gap.ticket.operation and progress.is_missing(bundle, style, at, gap.pieces)
+  }
+}
+
+spec fn has_gaps_of(register: Register, number: Number, gaps: [Gap]) -> Bool {
+  bundle = register.bundles.get(number) else return true
+  style = register.styles[bundle.style]
+  every at, operation in style.operations {
+    progress.is_missing(bundle, style, at, 0)
+      or gaps.any(it => it.ticket == TicketId { bundle: number, operation: operation.number })
+  }
+}
+
+fn all_gaps(register: Register) -> List<Gap> {
+  claim every gap in result { is_gap(register, gap) }
+  claim every number, _ in register.bundles { has_gaps_of(register, number, result) }
+
+  numbers = register.bundles.keys().sorted()
+  var found = List<Gap>()
+  for at, number in numbers {
+    invariant every gap in found { is_gap(register, gap) }
+    invariant every done in numbers[..at] { has_gaps_of(register, done, found) }
+
+    found.append(gaps_in(register, number))
+  }
+
+  found
+}
+
 fn gaps_in(register: Register, number: Number) -> List<Gap> {
+  proved require register.bundles.has(number)
+  claim every gap in result { is_gap(register, gap) }
+  claim has_gaps_of(register, number, result)
+
   bundle = register.bundles[number]
   steps = progress.steps(bundle, register.styles[bundle.style])
   steps.filter(it => it.missing > 0).filter_map(step => {

@@ -27,6 +27,29 @@ pub data Step {
 }
 
 pub fn steps(bundle: Bundle, style: Style) -> List<Step> {
+  claim result.size == style.operations.size
+  claim every at, step in result {
+    step.operation == style.operations[at].number
+      and step.sewn == ticket_at(bundle, style, at).sewn()
+      and is_missing(bundle, style, at, step.missing)
+  }
+
+  // What's missing comes with the step that shows it.
+  claim every at, step in result {
+    step.missing == 0
+      or (step.evidence is some(shown) and is_shown_by(bundle, style, at, step.missing, shown))
+  }
+
+  // Crediting or writing off what's missing never overclaims a ticket.
+  claim every at, step in result {
+    step.missing == 0 or taken_at(bundle, style, at) + step.missing <= bundle.label.pieces
+  }
+
+  claim every at, step in result {
+    (step.state == :overclaimed) == (taken_at(bundle, style, at) > bundle.label.pieces)
+      and (step.state == :done) == is_done(bundle, style, at)
+  }
+
   size = bundle.label.pieces
   tickets = style.operations.map(it => bundle.ticket(it.number))
 
@@ -44,6 +67,53 @@ pub fn steps(bundle: Bundle, style: Style) -> List<Step> {
       state: state_of(ticket, size, missing),
     }
   })
+}
+
+spec fn ticket_at(bundle: Bundle, style: Style, at: Int) -> Ticket {
+  if 0 <= at < style.operations.size {
+    bundle.ticket(style.operations[at].number)
+  } else {
+    Ticket {}
+  }
+}
+
+spec fn taken_at(bundle: Bundle, style: Style, at: Int) -> Int {
+  ticket_at(bundle, style, at).sewn() + ticket_at(bundle, style, at).written_off
+}
+
+spec fn shown_at(bundle: Bundle, style: Style, at: Int) -> Int {
+  min(ticket_at(bundle, style, at).sewn(), bundle.label.pieces)
+}
+
+// With this many pieces more, and no fewer, the step would keep up with every one that needs it.
+pub spec fn is_missing(bundle: Bundle, style: Style, at: Int, pieces: Int) -> Bool {
+  needed = taken_at(bundle, style, at) + pieces
+  pieces >= 0
+    and (every later in 0..style.operations.size {
+      if leads_to(style, at, later) { shown_at(bundle, style, later) <= needed }
+    })
+    and (pieces == 0 or any later in 0..style.operations.size {
+      leads_to(style, at, later) and shown_at(bundle, style, later) == needed
+    })
+}
+
+pub spec fn is_shown_by(
+  bundle: Bundle,
+  style: Style,
+  at: Int,
+  missing: Int,
+  shown: Evidence,
+) -> Bool {
+  shown.at < style.operations.size
+    and leads_to(style, at, shown.at)
+    and shown.pieces == shown_at(bundle, style, shown.at)
+    and shown.pieces == taken_at(bundle, style, at) + missing
+}
+
+// Every piece is claimed or written off, just once, and nothing is in dispute.
+pub spec fn is_done(bundle: Bundle, style: Style, at: Int) -> Bool {
+  taken_at(bundle, style, at) == bundle.label.pieces
+    and every entry in ticket_at(bundle, style, at).entries { entry.dispute is none }
 }
 
 fn state_of(ticket: Ticket, size: Pieces, missing: Int) -> State {

@@ -68,6 +68,15 @@ pub fn Style.step_after(self, at: Size) -> Size? {
   claim if result is some(later) { at < later < @operations.size }
   claim (result is none) == (at == @operations.size - 1)
 
+  // It's the later step that this one goes into, if it names one, and otherwise the next.
+  claim every later in at + 1..@operations.size {
+    if @operations[at].goes_into == @operations[later].number { result == later }
+  }
+
+  claim if result is some(later) {
+    later == at + 1 or @operations[at].goes_into == @operations[later].number
+  }
+
   for later in at + 1..@operations.size {
     if @operations[at].goes_into == @operations[later].number { return later }
   }

@@ -45,7 +45,12 @@ pub fn Entry.pay_in(self, run: Int) -> Taka {
   if @payment is some(paid) and paid.run == run { Taka(paid.rate) * @allowed } else { 0 }
 }
 
-pub fn Ticket.sewn(self) -> Int { @entries.sum(entry => entry.sewn()) }
+pub fn Ticket.sewn(self) -> Int {
+  // Many claims rest on this, so it has one of its own: all allowed sewing counts, held or not.
+  claim result == @entries.filter(it => it.work != :repair).sum(it => it.allowed)
+
+  @entries.sum(entry => entry.sewn())
+}
 
 pub fn Ticket.paid(self) -> Int { @entries.sum(entry => entry.sewn_and_paid()) }
 
