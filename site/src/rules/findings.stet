@@ -25,6 +25,20 @@ pub fn Findings.count(self) -> Int {
 
 // `all_lines` is the register's own, which the caller already has.
 pub fn find(register: Register, all_lines: [Line]) -> Findings {
+  // Every overclaimed ticket is listed, and no other.
+  claim every id: TicketId {
+    if is_overclaimed(register, id) { result.overclaimed.any(it => it.ticket == id) }
+  }
+
+  claim if lines.are_lines_of(register.bundles, register.styles, all_lines) {
+    every hold in result.overclaimed { is_overclaimed(register, hold.ticket) }
+  }
+
+  // Every claim that's held is listed under its ticket and its reason.
+  claim lists(result.overclaimed, all_lines, :overclaimed)
+  claim lists(result.disputed, all_lines, :disputed)
+  claim lists(result.without_rate, all_lines, :no_rate)
+
   // Every step with missing pieces is listed with their count, and nothing else is.
   claim every gap in result.gaps { is_gap(register, gap) }
   claim every number, _ in register.bundles { has_gaps_of(register, number, result.gaps) }
@@ -37,11 +51,46 @@ pub fn find(register: Register, all_lines: [Line]) -> Findings {
   }
 }
 
+// A write-off that's left on an operation which has since been removed doesn't count.
+spec fn is_overclaimed(register: Register, id: TicketId) -> Bool {
+  bundle = register.bundles.get(id.bundle) else return false
+  ticket = bundle.tickets.get(id.operation) else return false
+  ticket.sewn() + ticket.written_off > bundle.label.pieces
+    and (ticket.entries.size > 0
+      or register.styles[bundle.style].operations.any(it => it.number == id.operation))
+}
+
+spec fn lists(found: [Hold], all_lines: [Line], status: Status) -> Bool {
+  (every line in all_lines {
+    line.status != status or found.any(it => it.ticket == line.ticket())
+  })
+    and every hold in found {
+      hold.status == status
+        and hold.lines
+          == all_lines.filter(it => it.status == status).filter(it => it.ticket() == hold.ticket)
+    }
+}
+
 // A write-off can overclaim a ticket that has no unpaid sewing to hold.
 fn overclaimed_tickets(register: Register) -> List<TicketId> {
+  claim every id: TicketId { result.has(id) == is_overclaimed(register, id) }
+
   var found = List<TicketId>()
   for number, bundle in register.bundles {
+    invariant every id: TicketId {
+      found.has(id) == (is_overclaimed(register, id) and not _rest.has(id.bundle))
+    }
+
+    spec earlier = found
     for operation, ticket in bundle.tickets {
+      invariant every it: TicketId {
+        found.has(it)
+          == (earlier.has(it)
+            or (it.bundle == number
+              and is_overclaimed(register, it)
+              and not _rest.has(it.operation)))
+      }
+
       id = TicketId { bundle: number, operation }
       if ticket.is_overclaimed(bundle.label.pieces) and register.has_ticket(id) { found.push(id) }
     }
@@ -51,14 +100,41 @@ fn overclaimed_tickets(register: Register) -> List<TicketId> {
 }
 
 fn holds(all_lines: [Line], status: Status, listed: [TicketId] = []) -> List<Hold> {
-  var by_ticket = Map.of(listed, ticket => (ticket, List<Line>()))
-  for line in all_lines {
-    if line.status == status { by_ticket.get_or_insert(line.ticket(), []).push(line) }
+  claim lists(result, all_lines, status)
+  claim every id: TicketId {
+    result.any(it => it.ticket == id)
+      == (listed.has(id) or all_lines.any(it => it.status == status and it.ticket() == id))
+  }
+
+  by_ticket = held_by_ticket(all_lines.filter(it => it.status == status), listed)
+  found = by_ticket.map((ticket, held) => Hold { ticket, status, lines: held })
+  prove every hold in found {
+    hold.status == status and by_ticket.get(hold.ticket) == hold.lines
+  }
+
+  prove every ticket, _ in by_ticket { found.any(it => it.ticket == ticket) }
+  found.sorted_by(it => (it.ticket.bundle, it.ticket.operation))
+}
+
+fn held_by_ticket(held: [Line], listed: [TicketId]) -> Map<TicketId, List<Line>> {
+  claim every id: TicketId {
+    result.has(id) == (listed.has(id) or held.any(it => it.ticket() == id))
+  }
+
+  claim every id, group in result { group == held.filter(it => it.ticket() == id) }
+
+  var by_ticket = held.group_by(it => it.ticket())
+  for at, ticket in listed {
+    invariant every id: TicketId {
+      by_ticket.has(id) == (listed[..at].has(id) or held.any(it => it.ticket() == id))
+    }
+
+    invariant every id, group in by_ticket { group == held.filter(it => it.ticket() == id) }
+
+    if not by_ticket.has(ticket) { by_ticket[ticket] = [] }
   }
 
   by_ticket
-    .map((ticket, held) => Hold { ticket, status, lines: held })
-    .sorted_by(it => (it.ticket.bundle, it.ticket.operation))
 }
 
 spec fn is_gap(register: Register, gap: Gap) -> Bool {

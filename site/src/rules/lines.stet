@@ -22,7 +22,39 @@ pub fn Line.amount(self) -> Taka { Taka(@rate else 0) * @entry.allowed }
 
 pub fn Line.is_held(self) -> Bool { @status is :overclaimed | :disputed | :no_rate }
 
+// There's a line for every claim, and each line is a claim's own.
+pub spec fn are_lines_of(
+  bundles: Map<Number, Bundle>,
+  styles: Map<Int, Style>,
+  all: [Line],
+) -> Bool {
+  (every line in all {
+    bundles.get(line.bundle) is some(bundle)
+      and styles.get(bundle.style) is some(style)
+      and is_line_of(bundle, style, line)
+  }) and every number, bundle in bundles { has_lines_of(number, bundle, all) }
+}
+
+pub spec fn is_line_of(bundle: Bundle, style: Style, line: Line) -> Bool {
+  ticket = bundle.tickets.get(line.operation) else return false
+  ticket.entries.has(line.entry)
+    and line.rate == style.rate(line.operation, line.entry.work, line.entry.day)
+    and line.status == status_of(line.entry, ticket, bundle.label.pieces, line.rate)
+}
+
+pub spec fn has_lines_of(number: Number, bundle: Bundle, all: [Line]) -> Bool {
+  every operation, ticket in bundle.tickets {
+    every entry in ticket.entries {
+      any line in all {
+        line.bundle == number and line.operation == operation and line.entry == entry
+      }
+    }
+  }
+}
+
 pub fn of_bundles(bundles: Map<Number, Bundle>, styles: Map<Int, Style>) -> List<Line> {
+  claim are_lines_of(bundles, styles, result)
+
   var found = List<Line>()
   for number, bundle in bundles {
     found.append(of_bundle(number, bundle, styles[bundle.style]))
@@ -32,6 +64,9 @@ pub fn of_bundles(bundles: Map<Number, Bundle>, styles: Map<Int, Style>) -> List
 }
 
 fn of_bundle(number: Number, bundle: Bundle, style: Style) -> List<Line> {
+  claim every line in result { line.bundle == number and is_line_of(bundle, style, line) }
+  claim has_lines_of(number, bundle, result)
+
   var found = List<Line>()
   for operation, ticket in bundle.tickets {
     for entry in ticket.entries {
@@ -46,6 +81,13 @@ fn of_bundle(number: Number, bundle: Bundle, style: Style) -> List<Line> {
 
 fn status_of(entry: Entry, ticket: Ticket, size: Pieces, rate: Price?) -> Status {
   claim (result is :overclaimed | :disputed) == ticket.holds(entry, size)
+  claim (result == :paid) == (entry.payment is not none)
+  claim (result == :overclaimed)
+    == (entry.payment is none
+      and entry.work == :sewing
+      and ticket.sewn() + ticket.written_off > size)
+  claim (result == :due)
+    == (entry.payment is none and not ticket.holds(entry, size) and rate is not none)
 
   if entry.payment is not none { return :paid }
   if entry.work == :sewing and ticket.is_overclaimed(size) { return :overclaimed }

@@ -525,7 +525,11 @@ pub fn canceling_undoes_paying(register: Register, through: Date) -> Bool {
   trial == register
 }
 
-pub fn Register.lines(self) -> List<Line> { lines.of_bundles(@bundles, @styles) }
+pub fn Register.lines(self) -> List<Line> {
+  claim lines.are_lines_of(@bundles, @styles, result)
+
+  lines.of_bundles(@bundles, @styles)
+}
 
 // Making room
 
