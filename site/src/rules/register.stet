@@ -535,34 +535,87 @@ pub fn Register.lines(self) -> List<Line> {
 
 // The bundles that are finished, and were paid in full before the latest run.
 pub fn Register.old_bundles(self) -> List<Number> {
+  claim every number: Number { result.has(number) == is_old(self, number) }
+
   @bundles.keys().filter(number => {
     bundle = @bundles[number]
-    bundle.has_entries()
-      and progress.steps(bundle, @styles[bundle.style]).all(it => it.state == :done)
-      and bundle.entries().all(it => it.payment is some(paid) and paid.run < @runs.size)
+    can_be_cleared(bundle, @styles[bundle.style], @runs.size)
   })
+}
+
+fn can_be_cleared(bundle: Bundle, style: Style, latest_run: Int) -> Bool {
+  claim result == is_finished_before(bundle, style, latest_run)
+
+  bundle.has_entries()
+    and progress.steps(bundle, style).all(it => it.state == :done)
+    and bundle.entries().all(it => it.payment is some(paid) and paid.run < latest_run)
+}
+
+spec fn is_old(register: Register, number: Number) -> Bool {
+  bundle = register.bundles.get(number) else return false
+  is_finished_before(bundle, register.styles[bundle.style], register.runs.size)
+}
+
+spec fn is_finished_before(bundle: Bundle, style: Style, run: Int) -> Bool {
+  bundle.has_entries()
+    and (every at in 0..style.operations.size { progress.is_done(bundle, style, at) })
+    and every _, ticket in bundle.tickets {
+      every entry in ticket.entries { entry.payment is some(paid) and paid.run < run }
+    }
 }
 
 // What each day has paid is kept, so a ticket that turns up late is still set against its top-up.
 pub fn Register.clear_out(edit self) {
-  for number in @old_bundles() {
-    invariant every kept, bundle in old @bundles {
-      @retired.has(kept) or @bundles.get(kept) == bundle
+  // Just the old bundles go, and the others are left as they were.
+  claim every number: Number {
+    if is_old(old self, number) {
+      @retired.has(number)
+    } else {
+      identical(@bundles.get(number), (old @bundles).get(number))
+    }
+  }
+
+  // The same days count as worked, and the latest run keeps its slips.
+  claim every shift: Shift { is_day_worked(self, shift) == is_day_worked(old self, shift) }
+  claim @cleared_runs == old @cleared_runs or old @cleared_runs < @cleared_runs < @runs.size
+  claim keeps_settings(old self, self)
+
+  numbers = @old_bundles()
+  for at, number in numbers {
+    invariant every other: Number {
+      if numbers[..at].has(other) {
+        @retired.has(other)
+      } else {
+        identical(@bundles.get(other), (old @bundles).get(other))
+      }
     }
 
-    invariant every shift: Shift {
-      if is_day_worked(self, shift) { is_day_worked(old self, shift) }
-    }
+    invariant every shift: Shift { is_day_worked(self, shift) == is_day_worked(old self, shift) }
+    invariant @cleared_runs == old @cleared_runs or old @cleared_runs < @cleared_runs < @runs.size
+    invariant keeps_settings(old self, self)
 
+    prove is_old(old self, number)
     @retire(number)
   }
 }
 
+spec fn keeps_settings(was: Register, now: Register) -> Bool {
+  identical(
+    (now.workers, now.styles, now.minimums, now.runs),
+    (was.workers, was.styles, was.minimums, was.runs),
+  )
+}
+
 fn Register.retire(edit self, number: Number) {
+  proved require is_old(self, number) or not @bundles.has(number)
   claim every shift: Shift { is_day_worked(self, shift) == is_day_worked(old self, shift) }
-  claim every other, bundle in old @bundles {
-    if other == number { @retired.has(number) } else { @bundles.get(other) == bundle }
+  claim every other: Number {
+    other == number or identical(@bundles.get(other), (old @bundles).get(other))
   }
+
+  claim if (old @bundles).has(number) { @retired.has(number) }
+  claim @cleared_runs == old @cleared_runs or old @cleared_runs < @cleared_runs < @runs.size
+  claim keeps_settings(old self, self)
 
   bundle = @bundles.swap_remove(number) else return
   @retired.add(number)
