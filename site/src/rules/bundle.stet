@@ -5,6 +5,7 @@ import ./refusal { Refusal }
 import ./style { Style, Work }
 import ./ticket { Entry, Ticket }
 import ./units { Number, Pieces }
+import ./wages { Shift }
 
 // What the cutting room writes on a bundle.
 pub data Label { pieces: Pieces, cut_on: Date, size: Text = "", color: Text = "" }
@@ -37,6 +38,7 @@ pub proof fn never_overpays(bundle: Bundle, operation: Number) {
 pub fn Bundle.ticket(self, operation: Number) -> Ticket { @tickets.get(operation) else Ticket {} }
 
 pub fn Bundle.entries(self) -> List<Entry> {
+  claim result == @all_entries()
   claim every entry: Entry { result.has(entry) == @has_entry(entry) }
 
   @tickets.values().flat_map(ticket => ticket.entries)
@@ -44,6 +46,14 @@ pub fn Bundle.entries(self) -> List<Entry> {
 
 pub spec fn Bundle.has_entry(self, entry: Entry) -> Bool {
   any _, ticket in @tickets { ticket.entries.has(entry) }
+}
+
+pub spec fn Bundle.all_entries(self) -> [Entry] { @tickets.values().flat_map(it => it.entries) }
+
+pub spec fn Bundle.earned(self, run: Int, shift: Shift) -> Int {
+  claim result >= 0
+
+  @tickets.values().sum(ticket => ticket.earned(run, shift))
 }
 
 pub spec fn Bundle.keeps_payments(self, now: Bundle) -> Bool {
@@ -55,6 +65,10 @@ pub spec fn Bundle.keeps_payments(self, now: Bundle) -> Bool {
 }
 
 pub fn Bundle.has_entries(self) -> Bool { @tickets.any((_, it) => not it.entries.is_empty()) }
+
+pub fn Bundle.has_entries_by(self, worker: Number) -> Bool {
+  @tickets.any((_, ticket) => ticket.entries.any(it => it.worker == worker))
+}
 
 pub fn Bundle.relabel(edit self, label: Label) {
   if @tickets.any((_, it) => it.paid() > label.pieces) { fail Refusal.below_paid }

@@ -3,6 +3,7 @@ import json { Json }
 import time { Date }
 import unicode
 import ./bundle { Bundle, Label, Ruling, is_disputed_from, is_settled_from, is_withdrawn_from }
+import ./earnings
 import ./lines { Line }
 import ./progress
 import ./refusal { Refusal }
@@ -10,7 +11,7 @@ import ./schedule { Schedule }
 import ./style { Style, Work }
 import ./ticket { Entry, Ticket }
 import ./units { Number, Pieces, Price }
-import ./wages { DayPays, Earning, Shift }
+import ./wages { DayPays, Shift }
 
 part proofs/register
 
@@ -100,11 +101,8 @@ spec fn keeps_payments(was: Register, now: Register) -> Bool {
   }
 }
 
-// A day is worked if it's ticked, or has a claim that's allowed any pieces, even one that's held.
 spec fn is_day_worked(register: Register, shift: Shift) -> Bool {
-  register.present.has(shift) or any entry: Entry {
-    has_entry(register, entry) and entry.shift() == shift and entry.allowed > 0
-  }
+  earnings.is_worked(register.bundles, register.present, shift)
 }
 
 spec fn has_entry(register: Register, entry: Entry) -> Bool {
@@ -138,15 +136,7 @@ fn Register.new_id(edit self) -> Int {
 pub fn Register.entries(self) -> List<Entry> {
   claim every entry: Entry { result.has(entry) == has_entry(self, entry) }
 
-  entries_of(@bundles)
-}
-
-fn entries_of(bundles: Map<Number, Bundle>) -> List<Entry> {
-  claim every entry: Entry {
-    result.has(entry) == any _, bundle in bundles { bundle.has_entry(entry) }
-  }
-
-  bundles.values().flat_map(bundle => bundle.entries())
+  earnings.entries_of(@bundles)
 }
 
 // Workers
@@ -162,7 +152,8 @@ pub fn Register.change_worker(edit self, card: Number, worker: Worker) {
 }
 
 pub fn Register.remove_worker(edit self, card: Number) {
-  has_worked = @entries().any(it => it.worker == card) or @present.any(it => it.worker == card)
+  has_claims = @bundles.any((_, bundle) => bundle.has_entries_by(card))
+  has_worked = has_claims or @present.any(it => it.worker == card)
   was_paid = @runs.any(run => run.days.any((shift, _) => shift.worker == card))
   if has_worked or was_paid { fail Refusal.in_use }
   @workers.swap_remove(card)
@@ -381,6 +372,14 @@ pub fn Register.pay(edit self, through: Date, today: Date) {
     }
   }
 
+  // What it records as a day's earnings is the pieces that it paid for, times their rates.
+  claim if succeeds {
+    every shift: Shift {
+      wages.earned_in(@runs[@runs.size - 1].days, shift).units
+        == earnings.earned(@bundles, @runs.size, shift)
+    }
+  }
+
   // Whoever is allowed any pieces, even disputed ones, or was marked present, has had the minimum.
   claim if succeeds {
     (every entry in @entries() {
@@ -398,25 +397,25 @@ pub fn Register.pay(edit self, through: Date, today: Date) {
 
   // Until the run is recorded the register isn't whole, so these helpers get just its fields.
   pay_bundles(edit @bundles, @styles, through, run)
-  prove every number, bundle in @bundles { is_known(bundle, @workers, @last_id, run) } by {
+  prove every number, bundle in @bundles {
+    is_known(bundle, @workers, @last_id, run) and earnings.is_paid_up_to(bundle, run, through)
+  } by {
     paying_keeps_known(
       (old @bundles)[number],
       bundle,
       @styles[bundle.style],
       through,
-      run,
+      @runs.size,
       @workers,
       @last_id,
     )
   }
 
-  entries = entries_of(@bundles)
-  prove every entry in entries { @workers.has(entry.worker) } by {
-    workers_are_known(@bundles, @workers, @last_id, run, entry)
+  days = earnings.days_to_pay(@bundles, @present, @runs.map(it => it.days), @minimums, through, run)
+  prove every shift, _ in days { @workers.has(shift.worker) } by {
+    worker_is_known(@bundles, @present, @workers, @last_id, run, shift)
   }
 
-  days = days_to_pay(entries, @present, @runs, @minimums, through, run)
-  prove every shift, _ in days { @workers.has(shift.worker) }
   held =
     lines.of_bundles(@bundles, @styles).filter(it => it.status != :paid and it.entry.day <= through)
   @runs.push(Run { paid_on: today, through, days, held })
@@ -448,52 +447,8 @@ fn pay_bundles(
 }
 
 spec fn has_minimum(register: Register, shift: Shift) -> Bool {
-  paid_for(register.runs, shift) >= (register.minimums.on(shift.day) else 0).units
-}
-
-spec fn paid_for(runs: [Run], shift: Shift) -> Int {
-  runs.sum(run => wages.paid_in(run.days, shift).units)
-}
-
-fn days_to_pay(
-  entries: [Entry],
-  present: Set<Shift>,
-  runs: [Run],
-  minimums: Schedule<Price>,
-  through: Date,
-  run: Int,
-) -> DayPays {
-  claim every shift, _ in result {
-    present.has(shift) or entries.any(it => it.shift() == shift and it.allowed > 0)
-  }
-
-  claim every shift: Shift {
-    if shift.day <= through
-        and (present.has(shift) or entries.any(it => it.shift() == shift and it.allowed > 0)) {
-      paid_for(runs, shift) + wages.paid_in(result, shift).units
-        >= (minimums.on(shift.day) else 0).units
-    }
-  }
-
-  wages.pay_days(earnings_of(entries, present, through, run), runs.map(it => it.days), minimums)
-}
-
-fn earnings_of(entries: [Entry], present: Set<Shift>, through: Date, run: Int) -> List<Earning> {
-  claim every earning in result {
-    present.has(earning.shift) or entries.any(it => it.shift() == earning.shift and it.allowed > 0)
-  }
-
-  claim every entry in entries {
-    entry.day > through or entry.allowed == 0 or result.any(it => it.shift == entry.shift())
-  }
-
-  claim every shift in present { shift.day > through or result.any(it => it.shift == shift) }
-
-  sewn = entries
-    .filter(it => not it.is_rejected())
-    .map(entry => Earning { shift: entry.shift(), amount: entry.pay_in(run) })
-  idle = present.keys().map(shift => Earning { shift, amount: 0 })
-  (sewn + idle).filter(it => it.shift.day <= through)
+  paid = register.runs.map(it => it.days).sum(days => wages.paid_in(days, shift))
+  paid >= (register.minimums.on(shift.day) else 0)
 }
 
 // Only the latest run can be canceled, since each one counts on those before it.

@@ -41,6 +41,24 @@ pub fn Entry.is_rejected(self) -> Bool { @allowed == 0 }
 
 pub fn Entry.shift(self) -> Shift { Shift { worker: @worker, day: @day } }
 
+// What the entry earned toward this shift in this run, in poisha: its pieces times their rate.
+pub spec fn Entry.earned(self, run: Int, shift: Shift) -> Int {
+  claim result >= 0
+
+  paid = @payment else return 0
+  if paid.run == run and @worker == shift.worker and @day == shift.day {
+    @allowed * paid.rate.units
+  } else {
+    0
+  }
+}
+
+pub spec fn Ticket.earned(self, run: Int, shift: Shift) -> Int {
+  claim result >= 0
+
+  @entries.sum(entry => entry.earned(run, shift))
+}
+
 pub fn Entry.pay_in(self, run: Int) -> Taka {
   if @payment is some(paid) and paid.run == run { Taka(paid.rate) * @allowed } else { 0 }
 }

@@ -33,6 +33,8 @@ pub fn pay_days(earnings: [Earning], earlier: [DayPays], minimums: Schedule<Pric
       and is_paid_in_full(shift, earlier, result, minimums.on(shift.day) else 0)
   }
 
+  claim every shift: Shift { earned_in(result, shift).units == total_for(earnings, shift) }
+
   // Nobody is asked to give money back, or paid for a day that she didn't work.
   claim every shift, pay in result { pay.total() >= 0 and earnings.any(it => it.shift == shift) }
 
@@ -58,7 +60,12 @@ pub fn pay_days(earnings: [Earning], earlier: [DayPays], minimums: Schedule<Pric
 
 // Over all the runs, the shift has paid its earnings or the minimum, whichever is more. It can only
 // have paid more than that if the minimum was lowered after it had been paid.
-spec fn is_paid_in_full(shift: Shift, earlier: [DayPays], now: DayPays, minimum: Price) -> Bool {
+pub spec fn is_paid_in_full(
+  shift: Shift,
+  earlier: [DayPays],
+  now: DayPays,
+  minimum: Price,
+) -> Bool {
   paid_before = earlier.sum(run => paid_in(run, shift))
   earned = earlier.sum(run => earned_in(run, shift)) + earned_in(now, shift)
   paid_before + paid_in(now, shift) == max(paid_before, max(earned, minimum))
@@ -70,7 +77,7 @@ fn pay_day(shift: Shift, earned: Taka, earlier: [DayPays], minimum: Price) -> Da
   DayPay { minimum, earned, top_up: due - earned }
 }
 
-spec fn total_for(earnings: [Earning], shift: Shift) -> Int {
+pub spec fn total_for(earnings: [Earning], shift: Shift) -> Int {
   earnings.sum(it => if it.shift == shift { it.amount.units } else { 0 })
 }
 

@@ -6,25 +6,28 @@ proof fn paying_keeps_known(
   now: Bundle,
   style: Style,
   through: Date,
-  run: Int,
+  runs: Size,
   workers: Map<Number, Worker>,
   last_id: Int,
 ) {
-  require was.pays_into(now, style, through, run)
-  require run >= 1 and is_known(was, workers, last_id, run - 1)
+  require was.pays_into(now, style, through, runs + 1)
+  require is_known(was, workers, last_id, runs)
 
-  claim is_known(now, workers, last_id, run)
+  claim is_known(now, workers, last_id, runs + 1)
+  claim earnings.is_paid_up_to(now, runs + 1, through)
 }
 
-proof fn workers_are_known(
+proof fn worker_is_known(
   bundles: Map<Number, Bundle>,
+  present: Set<Shift>,
   workers: Map<Number, Worker>,
   last_id: Int,
   runs: Int,
-  entry: Entry,
+  shift: Shift,
 ) {
   require every _, bundle in bundles { is_known(bundle, workers, last_id, runs) }
-  require any _, bundle in bundles { bundle.has_entry(entry) }
+  require every it in present { workers.has(it.worker) }
+  require earnings.is_worked(bundles, present, shift)
 
-  claim workers.has(entry.worker)
+  claim workers.has(shift.worker)
 }

@@ -1,0 +1,116 @@
+// What each day earns from its claims, and so what a run pays for it.
+import time { Date }
+import ./bundle { Bundle }
+import ./schedule { Schedule }
+import ./ticket { Entry, Ticket }
+import ./units { Number, Price }
+import ./wages { DayPays, Earning, Shift }
+
+// Pieces times rates, in poisha, for all of a shift's claims that one run paid.
+pub spec fn earned(bundles: Map<Number, Bundle>, run: Int, shift: Shift) -> Int {
+  claim result >= 0
+
+  bundles.values().sum(bundle => bundle.earned(run, shift))
+}
+
+pub spec fn all_entries(bundles: [Bundle]) -> [Entry] {
+  bundles.flat_map(bundle => bundle.all_entries())
+}
+
+pub fn entries_of(bundles: Map<Number, Bundle>) -> List<Entry> {
+  claim result == all_entries(bundles.values())
+  claim every entry: Entry {
+    result.has(entry) == any _, bundle in bundles { bundle.has_entry(entry) }
+  }
+
+  bundles.values().flat_map(bundle => bundle.entries())
+}
+
+// Adding up one long list of claims is the same as adding them up a bundle at a time.
+pub proof fn sum_by_bundles(bundles: [Bundle], run: Int, shift: Shift) {
+  claim all_entries(bundles).sum(it => it.earned(run, shift))
+    == bundles.sum(it => it.earned(run, shift))
+
+  if bundles.last() is some(last) {
+    sum_by_bundles(bundles[..bundles.size - 1], run, shift)
+    sum_by_tickets(last.tickets.values(), run, shift)
+  }
+}
+
+pub proof fn sum_by_tickets(tickets: [Ticket], run: Int, shift: Shift) {
+  claim tickets.flat_map(it => it.entries).sum(it => it.earned(run, shift))
+    == tickets.sum(it => it.earned(run, shift))
+
+  if tickets.size > 0 { sum_by_tickets(tickets[..tickets.size - 1], run, shift) }
+}
+
+// What the run numbered `run` pays for each day, once it has been marked on the claims.
+pub fn days_to_pay(
+  bundles: Map<Number, Bundle>,
+  present: Set<Shift>,
+  earlier: [DayPays],
+  minimums: Schedule<Price>,
+  through: Date,
+  run: Int,
+) -> DayPays {
+  proved require every _, bundle in bundles { is_paid_up_to(bundle, run, through) }
+  claim every shift: Shift {
+    wages.earned_in(result, shift).units == earned(bundles, run, shift)
+  }
+
+  claim every shift, _ in result { is_worked(bundles, present, shift) }
+  claim every shift: Shift {
+    if shift.day <= through and is_worked(bundles, present, shift) {
+      wages.is_paid_in_full(shift, earlier, result, minimums.on(shift.day) else 0)
+    }
+  }
+
+  entries = entries_of(bundles)
+  prove every shift: Shift {
+    entries.sum(it => it.earned(run, shift)) == earned(bundles, run, shift)
+  } by {
+    sum_by_bundles(bundles.values(), run, shift)
+  }
+
+  wages.pay_days(up_to(entries, present, through, run), earlier, minimums)
+}
+
+// A day is worked if it's ticked, or has a claim that's allowed any pieces, even one that's held.
+pub spec fn is_worked(bundles: Map<Number, Bundle>, present: Set<Shift>, shift: Shift) -> Bool {
+  present.has(shift) or any entry: Entry {
+    (any _, bundle in bundles { bundle.has_entry(entry) })
+      and entry.shift() == shift
+      and entry.allowed > 0
+  }
+}
+
+pub spec fn is_paid_up_to(bundle: Bundle, run: Int, through: Date) -> Bool {
+  every _, ticket in bundle.tickets {
+    every entry in ticket.entries { entry.payment?.run != run or entry.day <= through }
+  }
+}
+
+fn up_to(entries: [Entry], present: Set<Shift>, through: Date, run: Int) -> List<Earning> {
+  proved require every entry in entries { entry.payment?.run != run or entry.day <= through }
+  claim every shift: Shift {
+    result.any(it => it.shift == shift)
+      == (shift.day <= through
+        and (present.has(shift) or entries.any(it => it.shift() == shift and it.allowed > 0)))
+  }
+
+  claim every shift: Shift {
+    wages.total_for(result, shift) == entries.sum(it => it.earned(run, shift))
+  }
+
+  var found = List<Earning>()
+  for entry in entries {
+    if entry.day > through or entry.is_rejected() { continue }
+    found.push(Earning { shift: entry.shift(), amount: entry.pay_in(run) })
+  }
+
+  for shift in present {
+    if shift.day <= through { found.push(Earning { shift, amount: 0 }) }
+  }
+
+  found
+}
