@@ -20,6 +20,11 @@ pub type Bundle {
   claim every _, ticket in @tickets { ticket.paid() <= @label.pieces }
   // A ticket and an id name just one claim.
   claim every _, ticket in @tickets { ticket.has_distinct_ids() }
+  // What has been paid stays as it is, unless a run is paid or canceled.
+  claim every method except [pay, unpay] {
+    (old self).keeps_payments(self)
+      and every run: Int, shift: Shift { @earned(run, shift) == (old self).earned(run, shift) }
+  }
 
 pub Bundle is Json
 
@@ -54,6 +59,12 @@ pub spec fn Bundle.earned(self, run: Int, shift: Shift) -> Int {
   claim result >= 0
 
   @tickets.values().sum(ticket => ticket.earned(run, shift))
+}
+
+pub spec fn Bundle.earns_same_but_in(self, now: Bundle, run: Int) -> Bool {
+  every other: Int, shift: Shift {
+    other == run or now.earned(other, shift) == @earned(other, shift)
+  }
 }
 
 pub spec fn Bundle.keeps_payments(self, now: Bundle) -> Bool {
@@ -206,6 +217,7 @@ pub fn Bundle.pay(edit self, style: Style, through: Date, run: Int) {
   claim (old self).pays_into(self, style, through, run)
   claim if (old self).was_paid_by(style) { @was_paid_by(style) }
   claim (old self).keeps_payments(self)
+  claim (old self).earns_same_but_in(self, run)
 
   for operation, edit ticket in @tickets {
     ticket.pay(@label.pieces, style, operation, through, run)
@@ -224,6 +236,7 @@ pub spec fn Bundle.pays_into(self, now: Bundle, style: Style, through: Date, run
 
 pub fn Bundle.unpay(edit self, run: Int) {
   claim (old self).unpays_into(self, run)
+  claim (old self).earns_same_but_in(self, run)
   claim every style: Style {
     if (old self).was_paid_by(style) { @was_paid_by(style) }
   }

@@ -54,3 +54,40 @@ test "an id that would be given out again, or that two claims share" {
   expect_refused(workshop(), `"last_id":1`, `"last_id":0`)
   expect_refused(two_runs(), `"id":5`, `"id":4`)
 }
+
+test "a day's earnings that differ from its claims" {
+  expect_refused(
+    two_runs(),
+    `"earned":72.00`,
+    each(`"earned":72.01`, `"earned":71.99`, `"earned":-72.00`),
+  )
+  expect_refused(two_runs(), `"earned":0.00,"top_up":100.00`, `"earned":40.00,"top_up":60.00`)
+}
+
+test "a paid claim that has lost pieces or its payment, or moved to another worker, day or run" {
+  paid = `"worker":101,"work":"sewing","day":"2027-03-05","claimed":24,"allowed":24,"payment":{"run":2,"rate":2.00}`
+  expect_refused(
+    two_runs(),
+    paid,
+    each(
+      paid.replace(`"allowed":24`, `"allowed":23`),
+      paid.replace(`,"payment":{"run":2,"rate":2.00}`, ""),
+      paid.replace("101", "102"),
+      paid.replace("03-05", "03-04"),
+      paid.replace(`"run":2`, `"run":1`),
+    ),
+  )
+}
+
+test "a run whose bundles were cleared out may record more than its claims, but not less" {
+  var register = workshop()
+  for operation in 1..=4 { hand_in(edit register, amena, ticket(1, operation)) }
+  hand_in(edit register, amena, ticket(2, 3))
+  register.pay(march(5), march(20))
+  hand_in(edit register, amena, ticket(2, 1))
+  register.pay(march(5), march(20))
+  register.clear_out()
+  expect_refused(register, `"earned":258.00`, `"earned":71.00`)
+  expect_refused(register, `"earned":48.00`, `"earned":49.00`)
+  expect_refused(register, `"cleared_runs":1`, `"cleared_runs":0`)
+}

@@ -2,6 +2,7 @@
 import json { Json }
 import time { Date }
 import unicode
+import ./audit
 import ./bundle { Bundle, Label, Ruling, is_disputed_from, is_settled_from, is_withdrawn_from }
 import ./earnings
 import ./lines { Line }
@@ -60,6 +61,11 @@ pub type Register {
   }
   claim every id, _ in @styles { id <= @last_id }
   claim 0 <= @cleared_runs <= @runs.size
+
+  // What each run recorded as a day's earnings is the pieces that it paid for, times their rates.
+  claim audit.earnings_match(@bundles, @runs, @cleared_runs)
+  // This is how that's checked when a register is read.
+  claim audit.find_fault(@bundles, @runs, @cleared_runs) is none
 
   // The number of a bundle that was cleared out never comes back, so its tickets can't be paid
   // again.
@@ -215,7 +221,14 @@ pub fn Register.cut_bundles(edit self, first: Number, count: Pieces, style: Int,
   if @bundles.any((number, _) => first <= number <= last) { fail Refusal.bundle_number_taken }
   if @retired.any(number => first <= number <= last) { fail Refusal.bundle_number_taken }
 
-  for number in first..=last { @bundles[number] = Bundle(style, label) }
+  for number in first..=last {
+    invariant every other, _ in @bundles { other < number or other > last }
+    invariant every run: Int, shift: Shift {
+      earnings.earned(@bundles, run, shift) == earnings.earned(old @bundles, run, shift)
+    }
+
+    @bundles[number] = Bundle(style, label)
+  }
 }
 
 pub fn Register.relabel(edit self, number: Number, label: Label) {
@@ -443,6 +456,11 @@ fn pay_bundles(
       and bundle.was_paid_by(styles[bundle.style])
   }
 
+  claim every other: Int, shift: Shift {
+    other == run
+      or earnings.earned(bundles, other, shift) == earnings.earned(old bundles, other, shift)
+  }
+
   for _, edit bundle in bundles { bundle.pay(styles[bundle.style], through, run) }
 }
 
@@ -586,7 +604,15 @@ fn Register.retire(edit self, number: Number) {
           or entries[..at].any(it => it.shift() == shift and it.allowed > 0))
     }
 
+    invariant every done in entries[..at] { (done.payment?.run else 0) <= @cleared_runs }
+
     if not entry.is_rejected() { @present.add(entry.shift()) }
     @cleared_runs = max(@cleared_runs, entry.payment?.run else 0)
+  }
+
+  prove every run: Int, shift: Shift {
+    if run > @cleared_runs { bundle.earned(run, shift) == 0 }
+  } by {
+    earns_nothing_in(bundle, run, shift)
   }
 }

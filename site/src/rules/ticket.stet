@@ -97,6 +97,9 @@ pub fn Ticket.holds(self, entry: Entry, size: Pieces) -> Bool {
 pub fn Ticket.pay(edit self, size: Pieces, style: Style, operation: Int, through: Date, run: Int) {
   claim if old @paid() <= size { @paid() <= size }
   claim (old self).pays_into(self, size, style, operation, through, run)
+  claim every other: Int, shift: Shift {
+    other == run or @earned(other, shift) == (old self).earned(other, shift)
+  }
 
   // No piece is paid that's also been written off.
   claim @paid() == old @paid() or @paid() + @written_off <= size
@@ -139,6 +142,9 @@ pub spec fn Ticket.pays_into(
 pub fn Ticket.unpay(edit self, run: Int) {
   claim @paid() <= old @paid()
   claim (old self).unpays_into(self, run)
+  claim every other: Int, shift: Shift {
+    other == run or @earned(other, shift) == (old self).earned(other, shift)
+  }
 
   for edit entry in @entries {
     if entry.payment?.run == run { entry.payment = none }

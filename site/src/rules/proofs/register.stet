@@ -31,3 +31,13 @@ proof fn worker_is_known(
 
   claim workers.has(shift.worker)
 }
+
+proof fn earns_nothing_in(bundle: Bundle, run: Int, shift: Shift) {
+  require every _, ticket in bundle.tickets {
+    every entry in ticket.entries { entry.payment?.run != run }
+  }
+
+  claim bundle.earned(run, shift) == 0
+
+  prove every _, ticket in bundle.tickets { ticket.earned(run, shift) == 0 }
+}

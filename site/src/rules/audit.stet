@@ -1,0 +1,63 @@
+// What has to add up between the claims and the runs that paid them. A register is checked against
+// this whenever it's read, so each rule has a check that takes one pass, and is proved to agree.
+import ./bundle { Bundle }
+import ./earnings
+import ./register { Run }
+import ./units { Number, Taka }
+import ./wages { Shift }
+
+pub type Fault = earnings
+
+pub fn find_fault(bundles: Map<Number, Bundle>, runs: [Run], cleared: Int) -> Fault? {
+  claim (result is none) == earnings_match(bundles, runs, cleared)
+
+  if not check_earnings(bundles, runs, cleared) { return :earnings }
+  none
+}
+
+// What a run recorded for a day is what the claims that it paid come to. The first `cleared` runs
+// may have paid claims that are no longer there.
+pub spec fn earnings_match(bundles: Map<Number, Bundle>, runs: [Run], cleared: Int) -> Bool {
+  every at, run in runs {
+    every shift: Shift {
+      claimed = earnings.earned(bundles, at + 1, shift)
+      recorded = wages.earned_in(run.days, shift).units
+      claimed == recorded or (at < cleared and claimed < recorded)
+    }
+  }
+}
+
+fn check_earnings(bundles: Map<Number, Bundle>, runs: [Run], cleared: Int) -> Bool {
+  claim result == earnings_match(bundles, runs, cleared)
+
+  if runs.any(run => run.days.any((_, pay) => pay.earned < 0)) { return false }
+  var left = runs.map(it => it.days)
+  entries = earnings.entries_of(bundles)
+  prove every run: Int, shift: Shift {
+    entries.sum(it => it.earned(run, shift)) == earnings.earned(bundles, run, shift)
+  } by {
+    earnings.sum_by_bundles(bundles.values(), run, shift)
+  }
+
+  for done, entry in entries {
+    invariant left.size == runs.size
+    invariant every at in 0..runs.size {
+      every shift: Shift {
+        wages.earned_in(left[at], shift) >= 0
+          and wages.earned_in(left[at], shift).units
+            == wages.earned_in(runs[at].days, shift).units
+              - entries[..done].sum(it => it.earned(at + 1, shift))
+      }
+    }
+
+    paid = entry.payment else continue
+    if not 1 <= paid.run <= runs.size { continue }
+    amount = entry.pay_in(paid.run)
+    prove entries[..done].sum(it => it.earned(paid.run, entry.shift())) + amount.units
+      <= entries.sum(it => it.earned(paid.run, entry.shift()))
+    if wages.earned_in(left[paid.run - 1], entry.shift()) < amount { return false }
+    if edit left[paid.run - 1].get(entry.shift()) is some(pay) { pay.earned -= amount }
+  }
+
+  every at in 0..left.size { at < cleared or left[at].all((_, pay) => pay.earned == 0) }
+}
