@@ -10,7 +10,7 @@ fn restore(tab: BrowserTab, contents: Str) {
   tab.type(css("input[type=file]"), "backup.json")
 }
 
-test "a backup carries the register to another browser, unless its payments have been tampered with" {
+test "a backup carries the register to another browser, unless it has been damaged" {
   var register = workshop()
   hand_in(edit register, amena, ticket(1, 3))
   register.pay(march(5), march(5))
@@ -25,6 +25,11 @@ test "a backup carries the register to another browser, unless its payments have
     "\{}",
     backup.replace(`"pieces":24`, `"pieces":20`),
     backup.replace(`"rate":3.00`, `"rate":4.00`),
+    backup.replace(`"run":1`, `"run":2`),
+    backup.replace(`"earned":72.00`, `"earned":75.00`),
+    backup.replace(`"top_up":0.00`, `"top_up":-80.00`),
+    backup.replace(`"worker":101,"work"`, `"worker":109,"work"`),
+    backup.replace(`"last_id":2`, `"last_id":1`),
   ] {
     restore(home, damaged)
     expect home.has_text(role(:alert), "Nothing was changed.") and not home.is_visible("Replace")

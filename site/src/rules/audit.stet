@@ -1,17 +1,20 @@
 // What has to add up between the claims and the runs that paid them. A register is checked against
 // this whenever it's read, so each rule has a check that takes one pass, and is proved to agree.
+// The rules themselves range over every possible shift, which keeps a reader from running them.
 import ./bundle { Bundle }
 import ./earnings
 import ./register { Run }
 import ./units { Number, Taka }
-import ./wages { Shift }
+import ./wages { DayPays, Shift }
 
-pub type Fault = earnings
+pub type Fault = earnings | top_up
 
 pub fn find_fault(bundles: Map<Number, Bundle>, runs: [Run], cleared: Int) -> Fault? {
-  claim (result is none) == earnings_match(bundles, runs, cleared)
+  claim (result is none)
+    == (earnings_match(bundles, runs, cleared) and top_ups_match(runs.map(it => it.days)))
 
   if not check_earnings(bundles, runs, cleared) { return :earnings }
+  if not check_top_ups(runs.map(it => it.days)) { return :top_up }
   none
 }
 
@@ -60,4 +63,58 @@ fn check_earnings(bundles: Map<Number, Bundle>, runs: [Run], cleared: Int) -> Bo
   }
 
   every at in 0..left.size { at < cleared or left[at].all((_, pay) => pay.earned == 0) }
+}
+
+// Each run brought each of its days up to the earnings so far, or to the minimum that it recorded.
+pub spec fn top_ups_match(runs: [DayPays]) -> Bool {
+  every at, run in runs {
+    every shift: Shift {
+      if run.get(shift) is some(pay) { wages.is_topped_up(shift, runs[..at], pay) }
+    }
+  }
+}
+
+// A shift's totals in poisha. They're wide, so that no damaged amount can overflow them.
+data Totals { earned: i128 = 0, paid: i128 = 0 }
+
+fn check_top_ups(runs: [DayPays]) -> Bool {
+  claim result == top_ups_match(runs)
+
+  var totals = Map<Shift, Totals>()
+  for at, run in runs {
+    invariant top_ups_match(runs[..at])
+    invariant every shift: Shift {
+      are_totals(totals.get(shift) else Totals {}, runs[..at], shift)
+    }
+
+    for shift, pay in run {
+      invariant every done, it in run {
+        _rest.has(done) or wages.is_topped_up(done, runs[..at], it)
+      }
+
+      invariant every it: Shift {
+        are_totals(
+          totals.get(it) else Totals {},
+          runs[..if _rest.has(it) { at } else { at + 1 }],
+          it,
+        )
+      }
+
+      was = totals.get(shift) else Totals {}
+      earned = was.earned + pay.earned.units
+      paid = was.paid + pay.earned.units + pay.top_up.units
+      if paid != max(was.paid, max(earned, pay.minimum.units)) { return false }
+      totals[shift] = Totals { earned, paid }
+    }
+  }
+
+  true
+}
+
+spec fn are_totals(totals: Totals, runs: [DayPays], shift: Shift) -> Bool {
+  limit = runs.size * (1 << 64)
+  totals.earned == wages.all_earned(runs, shift)
+    and totals.paid == wages.all_paid(runs, shift)
+    and -limit <= totals.earned <= limit
+    and -limit <= totals.paid <= limit
 }

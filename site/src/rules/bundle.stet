@@ -216,6 +216,7 @@ pub fn Bundle.write_off(edit self, operation: Number, pieces: Size) {
 pub fn Bundle.pay(edit self, style: Style, through: Date, run: Int) {
   claim (old self).pays_into(self, style, through, run)
   claim if (old self).was_paid_by(style) { @was_paid_by(style) }
+  claim if (old self).fits(style) { @fits(style) }
   claim (old self).keeps_payments(self)
   claim (old self).earns_same_but_in(self, run)
 

@@ -91,3 +91,13 @@ test "a run whose bundles were cleared out may record more than its claims, but 
   expect_refused(register, `"earned":48.00`, `"earned":49.00`)
   expect_refused(register, `"cleared_runs":1`, `"cleared_runs":0`)
 }
+
+test "a negative amount for a day, or any other top-up than the minimum called for" {
+  huge = "92233720368547758.07"
+  wrong = each("-73.00", "-28.00", "0.00", "28.01", huge, "-{huge}")
+  expect_refused(two_runs(), `"top_up":28.00`, "\"top_up\":{wrong}")
+}
+
+test "a late ticket that isn't set against its day's top-up" {
+  expect_refused(two_runs(), `"top_up":-28.00`, each(`"top_up":0.00`, `"top_up":-48.00`))
+}

@@ -59,6 +59,10 @@ pub fn days_to_pay(
   }
 
   claim every shift, _ in result { is_worked(bundles, present, shift) }
+  claim every shift, pay in result {
+    pay.minimum == (minimums.on(shift.day) else 0) and wages.is_topped_up(shift, earlier, pay)
+  }
+
   claim every shift: Shift {
     if shift.day <= through and is_worked(bundles, present, shift) {
       wages.is_paid_in_full(shift, earlier, result, minimums.on(shift.day) else 0)

@@ -64,7 +64,9 @@ pub type Register {
 
   // What each run recorded as a day's earnings is the pieces that it paid for, times their rates.
   claim audit.earnings_match(@bundles, @runs, @cleared_runs)
-  // This is how that's checked when a register is read.
+  // Its top-ups are what the minimum called for, so no day's pay is negative.
+  claim audit.top_ups_match(@runs.map(it => it.days))
+  // This is how those two are checked when a register is read.
   claim audit.find_fault(@bundles, @runs, @cleared_runs) is none
 
   // The number of a bundle that was cleared out never comes back, so its tickets can't be paid
@@ -130,6 +132,13 @@ spec fn has_same_other_tickets(was: Register, now: Register, id: TicketId) -> Bo
 
 spec fn changes_only_ticket(was: Register, now: Register, id: TicketId) -> Bool {
   identical(now, Register { ..was, bundles: now.bundles }) and has_same_other_tickets(was, now, id)
+}
+
+// This says what's at stake without the rule, so that a slip in the rule would be noticed.
+pub proof fn no_pay_is_negative(register: Register) {
+  claim every run in register.runs {
+    every _, pay in run.days { pay.earned >= 0 and pay.earned.units + pay.top_up.units >= 0 }
+  }
 }
 
 pub fn Register.new() -> Register { Register {} }
@@ -393,6 +402,13 @@ pub fn Register.pay(edit self, through: Date, today: Date) {
     }
   }
 
+  // Each top-up is to the minimum of its own day.
+  claim if succeeds {
+    every shift, pay in @runs[@runs.size - 1].days {
+      pay.minimum == (@minimums.on(shift.day) else 0)
+    }
+  }
+
   // Whoever is allowed any pieces, even disputed ones, or was marked present, has had the minimum.
   claim if succeeds {
     (every entry in @entries() {
@@ -441,7 +457,9 @@ fn pay_bundles(
   run: Int,
 ) {
   proved require every _, bundle in bundles {
-    styles.has(bundle.style) and bundle.was_paid_by(styles[bundle.style])
+    styles.has(bundle.style)
+      and bundle.was_paid_by(styles[bundle.style])
+      and bundle.fits(styles[bundle.style])
   }
 
   claim every number, was in old bundles {
@@ -454,6 +472,7 @@ fn pay_bundles(
     (old bundles).has(number)
       and styles.has(bundle.style)
       and bundle.was_paid_by(styles[bundle.style])
+      and bundle.fits(styles[bundle.style])
   }
 
   claim every other: Int, shift: Shift {

@@ -35,6 +35,10 @@ pub fn pay_days(earnings: [Earning], earlier: [DayPays], minimums: Schedule<Pric
 
   claim every shift: Shift { earned_in(result, shift).units == total_for(earnings, shift) }
 
+  claim every shift, pay in result {
+    pay.minimum == (minimums.on(shift.day) else 0) and is_topped_up(shift, earlier, pay)
+  }
+
   // Nobody is asked to give money back, or paid for a day that she didn't work.
   claim every shift, pay in result { pay.total() >= 0 and earnings.any(it => it.shift == shift) }
 
@@ -43,6 +47,10 @@ pub fn pay_days(earnings: [Earning], earlier: [DayPays], minimums: Schedule<Pric
   for shift, earned in totals {
     invariant every done, pay in days {
       totals.has(done) and not _rest.has(done) and pay.total() >= 0
+    }
+
+    invariant every done, pay in days {
+      pay.minimum == (minimums.on(done.day) else 0) and is_topped_up(done, earlier, pay)
     }
 
     invariant every done, total in totals {
@@ -71,7 +79,26 @@ pub spec fn is_paid_in_full(
   paid_before + paid_in(now, shift) == max(paid_before, max(earned, minimum))
 }
 
+// The same rule for a day as it was recorded, where any amount may be out of all proportion.
+pub spec fn is_topped_up(shift: Shift, earlier: [DayPays], pay: DayPay) -> Bool {
+  (earned, paid) = (all_earned(earlier, shift), all_paid(earlier, shift))
+  paid + pay.earned.units + pay.top_up.units
+    == max(paid, max(earned + pay.earned.units, pay.minimum.units))
+}
+
+pub spec fn all_earned(runs: [DayPays], shift: Shift) -> Int {
+  runs.sum(run => earned_in(run, shift).units)
+}
+
+pub spec fn all_paid(runs: [DayPays], shift: Shift) -> Int {
+  runs.sum(run => if run.get(shift) is some(pay) { pay.earned.units + pay.top_up.units } else { 0 })
+}
+
 fn pay_day(shift: Shift, earned: Taka, earlier: [DayPays], minimum: Price) -> DayPay {
+  claim result.minimum == minimum
+    and result.earned == earned
+    and is_topped_up(shift, earlier, result)
+
   owed = max(minimum, earlier.sum(run => earned_in(run, shift)) + earned)
   due = max(0, owed - earlier.sum(run => paid_in(run, shift)))
   DayPay { minimum, earned, top_up: due - earned }
