@@ -1,5 +1,6 @@
 // What the clerk should look into before she pays.
 import time { Date }
+import ./groups
 import ./lines { Line, Status }
 import ./progress
 import ./register { Register, TicketId }
@@ -106,7 +107,7 @@ fn holds(all_lines: [Line], status: Status, listed: [TicketId] = []) -> List<Hol
       == (listed.has(id) or all_lines.any(it => it.status == status and it.ticket() == id))
   }
 
-  by_ticket = held_by_ticket(all_lines.filter(it => it.status == status), listed)
+  by_ticket = groups.of(all_lines.filter(it => it.status == status), listed, it => it.ticket())
   found = by_ticket.map((ticket, held) => Hold { ticket, status, lines: held })
   prove every hold in found {
     hold.status == status and by_ticket.get(hold.ticket) == hold.lines
@@ -114,27 +115,6 @@ fn holds(all_lines: [Line], status: Status, listed: [TicketId] = []) -> List<Hol
 
   prove every ticket, _ in by_ticket { found.any(it => it.ticket == ticket) }
   found.sorted_by(it => (it.ticket.bundle, it.ticket.operation))
-}
-
-fn held_by_ticket(held: [Line], listed: [TicketId]) -> Map<TicketId, List<Line>> {
-  claim every id: TicketId {
-    result.has(id) == (listed.has(id) or held.any(it => it.ticket() == id))
-  }
-
-  claim every id, group in result { group == held.filter(it => it.ticket() == id) }
-
-  var by_ticket = held.group_by(it => it.ticket())
-  for at, ticket in listed {
-    invariant every id: TicketId {
-      by_ticket.has(id) == (listed[..at].has(id) or held.any(it => it.ticket() == id))
-    }
-
-    invariant every id, group in by_ticket { group == held.filter(it => it.ticket() == id) }
-
-    if not by_ticket.has(ticket) { by_ticket[ticket] = [] }
-  }
-
-  by_ticket
 }
 
 spec fn is_gap(register: Register, gap: Gap) -> Bool {

@@ -1,5 +1,6 @@
 // A line is a claim as it's listed or put on a slip: with its ticket, its rate and how it stands.
 import ./bundle { Bundle }
+import ./earnings
 import ./register { TicketId }
 import ./style { Style }
 import ./ticket { Entry, Ticket }
@@ -18,7 +19,15 @@ pub data Line { bundle: Number, operation: Number, entry: Entry, rate: Price?, s
 pub fn Line.ticket(self) -> TicketId { TicketId { bundle: @bundle, operation: @operation } }
 
 // What the line has paid, or will pay as it stands.
-pub fn Line.amount(self) -> Taka { Taka(@rate else 0) * @entry.allowed }
+pub fn Line.amount(self) -> Taka {
+  claim result.units == @poisha()
+
+  Taka(@rate else 0) * @entry.allowed
+}
+
+pub spec fn Line.poisha(self) -> Int {
+  if @rate is some(rate) { @entry.allowed * rate.units } else { 0 }
+}
 
 pub fn Line.is_held(self) -> Bool { @status is :overclaimed | :disputed | :no_rate }
 
@@ -54,6 +63,7 @@ pub spec fn has_lines_of(number: Number, bundle: Bundle, all: [Line]) -> Bool {
 
 pub fn of_bundles(bundles: Map<Number, Bundle>, styles: Map<Int, Style>) -> List<Line> {
   claim are_lines_of(bundles, styles, result)
+  claim result.map(it => it.entry) == earnings.all_entries(bundles.values())
 
   var found = List<Line>()
   for number, bundle in bundles {
@@ -66,17 +76,35 @@ pub fn of_bundles(bundles: Map<Number, Bundle>, styles: Map<Int, Style>) -> List
 fn of_bundle(number: Number, bundle: Bundle, style: Style) -> List<Line> {
   claim every line in result { line.bundle == number and is_line_of(bundle, style, line) }
   claim has_lines_of(number, bundle, result)
+  claim result.map(it => it.entry) == bundle.all_entries()
 
   var found = List<Line>()
   for operation, ticket in bundle.tickets {
-    for entry in ticket.entries {
-      rate = style.rate(operation, entry.work, entry.day)
-      status = status_of(entry, ticket, bundle.label.pieces, rate)
-      found.push(Line { bundle: number, operation, entry, rate, status })
-    }
+    found.append(of_ticket(number, operation, ticket, bundle.label.pieces, style))
   }
 
   found
+}
+
+fn of_ticket(
+  bundle: Number,
+  operation: Number,
+  ticket: Ticket,
+  size: Pieces,
+  style: Style,
+) -> List<Line> {
+  claim result.map(it => it.entry) == ticket.entries
+  claim every line in result {
+    line.bundle == bundle
+      and line.operation == operation
+      and line.rate == style.rate(operation, line.entry.work, line.entry.day)
+      and line.status == status_of(line.entry, ticket, size, line.rate)
+  }
+
+  ticket.entries.map(entry => {
+    rate = style.rate(operation, entry.work, entry.day)
+    Line { bundle, operation, entry, rate, status: status_of(entry, ticket, size, rate) }
+  })
 }
 
 fn status_of(entry: Entry, ticket: Ticket, size: Pieces, rate: Price?) -> Status {

@@ -519,6 +519,12 @@ pub fn canceling_undoes_paying(register: Register, through: Date) -> Bool {
 
 pub fn Register.lines(self) -> List<Line> {
   claim lines.are_lines_of(@bundles, @styles, result)
+  claim result.map(it => it.entry) == earnings.all_entries(@bundles.values())
+
+  // A paid line shows the rate that it was paid at.
+  claim every line in result {
+    if line.entry.payment is some(paid) { line.rate == paid.rate }
+  }
 
   lines.of_bundles(@bundles, @styles)
 }
