@@ -1,5 +1,9 @@
 // A garment factory's register of piecework tickets. Each screen has its own address and file.
+import widgets/dialog
+import ./book
 import ./frame { Frame, Missing }
+import ./parts/backup
+import ./rules/register { Register }
 import ./screens/bundle_sheet
 import ./screens/bundles
 import ./screens/checks
@@ -8,5 +12,12 @@ import ./screens/pay
 import ./screens/style_sheet
 import ./screens/styles
 import ./screens/workers
+
+// No run is paid or canceled, and the register isn't replaced, until the clerk has said yes.
+claim before book.change_for_good(_) { dialog.confirm returned true }
+claim before book.replace_all(_) { dialog.confirm returned true }
+
+// Clearing out loses slips, so a backup is always downloaded first.
+claim before Register.clear_out(_) { dialog.confirm returned true and backup.download called }
 
 view NotFound() at else in Frame { <Missing what="page"/> }
