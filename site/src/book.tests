@@ -25,6 +25,13 @@ test "a change can be undone and redone, and what's undone stays so after a relo
   expect bundles(tab) == ["3", "2", "1"]
 }
 
+test "Undo goes back 20 changes, and no further" {
+  tab = open_with(workshop(), "/bundles")
+  for _ in 0..21 { add_bundle(tab) }
+  for _ in 0..20 { tab.click("Undo") }
+  expect tab.is_disabled("Undo") and bundles(tab) == ["4", "3", "2", "1"]
+}
+
 test "two tabs share one register, and neither can undo the other's work" {
   first = open_with(workshop(), "/bundles")
   second = open_tab("/bundles")

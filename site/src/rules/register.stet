@@ -78,10 +78,20 @@ pub type Register {
   // A claim that has been paid stays just as it is, unless its run is canceled or its bundle
   // retired.
   claim every method except [cancel_run] { keeps_payments(old self, self) }
+  // The methods that do change tickets each claim just how, and no other touches one.
+  claim every method except [hand_in, withdraw, dispute, settle, write_off, pay, cancel_run] {
+    every number, bundle in @bundles {
+      bundle.tickets == ((old @bundles).get(number)?.tickets else Map<Number, Ticket>())
+    }
+  }
   // A run's record never changes, and only clearing out retires a bundle.
   claim every method except [pay, cancel_run] { identical(@runs, old @runs) }
   claim every method except [clear_out, retire] {
     identical(@retired, old @retired) and @cleared_runs == old @cleared_runs
+  }
+  // Only the clerk can take a tick off.
+  claim every method except [mark_absent] {
+    every shift in old @present { @present.has(shift) }
   }
   // Only the clerk can mark a day present that wasn't already a day worked.
   claim every method except [mark_present] {
@@ -181,6 +191,11 @@ pub fn Register.mark_present(edit self, shift: Shift, today: Date) {
 }
 
 pub fn Register.mark_absent(edit self, shift: Shift) {
+  claim fails == any run in @runs { run.days.has(shift) }
+  claim every other: Shift {
+    @present.has(other) == ((old @present).has(other) and (fails or other != shift))
+  }
+
   if @runs.any(run => run.days.has(shift)) { fail Refusal.already_paid }
   @present.swap_remove(shift)
 }

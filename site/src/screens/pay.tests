@@ -100,6 +100,7 @@ test "the latest run can be canceled, after a question" {
   tab.click("Cancel this run")
   tab.click("Cancel the run")
   expect tab.address() == "/pay" and table_rows(tab) == draft and not tab.is_visible("Earlier runs")
+  expect tab.is_disabled("Undo")
 }
 
 test "two tabs that are both about to pay only pay once" {
