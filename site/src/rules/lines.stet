@@ -37,21 +37,24 @@ pub spec fn are_lines_of(
   styles: Map<Int, Style>,
   all: [Line],
 ) -> Bool {
-  (every line in all {
-    bundles.get(line.bundle) is some(bundle)
-      and styles.get(bundle.style) is some(style)
-      and is_line_of(bundle, style, line)
-  }) and every number, bundle in bundles { has_lines_of(number, bundle, all) }
+  (every line in all { is_line_in(bundles, styles, line) })
+    and every number, bundle in bundles { has_lines_of(number, bundle, all) }
 }
 
-pub spec fn is_line_of(bundle: Bundle, style: Style, line: Line) -> Bool {
+spec fn is_line_in(bundles: Map<Number, Bundle>, styles: Map<Int, Style>, line: Line) -> Bool {
+  bundles.get(line.bundle) is some(bundle)
+    and styles.get(bundle.style) is some(style)
+    and is_line_of(bundle, style, line)
+}
+
+spec fn is_line_of(bundle: Bundle, style: Style, line: Line) -> Bool {
   ticket = bundle.tickets.get(line.operation) else return false
   ticket.entries.has(line.entry)
     and line.rate == style.rate(line.operation, line.entry.work, line.entry.day)
     and line.status == status_of(line.entry, ticket, bundle.label.pieces, line.rate)
 }
 
-pub spec fn has_lines_of(number: Number, bundle: Bundle, all: [Line]) -> Bool {
+spec fn has_lines_of(number: Number, bundle: Bundle, all: [Line]) -> Bool {
   every operation, ticket in bundle.tickets {
     every entry in ticket.entries {
       any line in all {
@@ -67,6 +70,9 @@ pub fn of_bundles(bundles: Map<Number, Bundle>, styles: Map<Int, Style>) -> List
 
   var found = List<Line>()
   for number, bundle in bundles {
+    // Without this, the proof takes a lucky search.
+    invariant every line in found { is_line_in(bundles, styles, line) }
+
     found.append(of_bundle(number, bundle, styles[bundle.style]))
   }
 
