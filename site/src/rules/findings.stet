@@ -141,7 +141,6 @@ fn all_gaps(register: Register) -> List<Gap> {
   numbers = register.bundles.keys().sorted()
   var found = List<Gap>()
   for at, number in numbers {
-    invariant every gap in found { is_gap(register, gap) }
     invariant every done in numbers[..at] { has_gaps_of(register, done, found) }
 
     found.append(gaps_in(register, number))

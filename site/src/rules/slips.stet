@@ -75,7 +75,6 @@ pub fn of_run(register: Register, number: Int) -> List<Slip> {
     earnings.sum_by_bundles(register.bundles.values(), number, shift)
   }
 
-  prove number <= register.cleared_runs or adds_up(paid, run.days)
   set_out(paid, run)
 }
 

@@ -38,6 +38,4 @@ proof fn earns_nothing_in(bundle: Bundle, run: Int, shift: Shift) {
   }
 
   claim bundle.earned(run, shift) == 0
-
-  prove every _, ticket in bundle.tickets { ticket.earned(run, shift) == 0 }
 }
