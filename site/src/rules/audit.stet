@@ -30,6 +30,7 @@ pub spec fn earnings_match(bundles: Map<Number, Bundle>, runs: [Run], cleared: I
   }
 }
 
+// Takes each claim's pay off what its run recorded, and sees what's left.
 fn check_earnings(bundles: Map<Number, Bundle>, runs: [Run], cleared: Int) -> Bool {
   claim result == earnings_match(bundles, runs, cleared)
 
@@ -54,7 +55,7 @@ fn check_earnings(bundles: Map<Number, Bundle>, runs: [Run], cleared: Int) -> Bo
     }
 
     paid = entry.payment else continue
-    if not 1 <= paid.run <= runs.size { continue }
+    if not 1 <= paid.run <= runs.size { continue }  // The register has its own claim against this.
     amount = entry.pay_in(paid.run)
     prove entries[..done].sum(it => it.earned(paid.run, entry.shift())) + amount.units
       <= entries.sum(it => it.earned(paid.run, entry.shift()))

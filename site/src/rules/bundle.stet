@@ -164,10 +164,12 @@ pub fn Bundle.settle(edit self, operation: Number, rulings: [Ruling]) {
   claim if fails { identical(self, old self) }
   claim (old self).differs_only_in(self, operation)
   claim is_settled_from((old self).ticket(operation), @ticket(operation), rulings)
+  claim if succeeds { obeys(@ticket(operation), rulings) }
 
   var ticket = copy (@tickets.get(operation) else fail Refusal.gone)
-  for ruling in rulings {
+  for done, ruling in rulings {
     invariant is_settled_from(@ticket(operation), ticket, rulings)
+    invariant obeys(ticket, rulings[..done])
 
     at = position_of_unpaid(ticket, ruling.id)
     entry = ticket.entries[at]
@@ -195,6 +197,15 @@ pub spec fn is_settled_from(was: Ticket, now: Ticket, rulings: [Ruling]) -> Bool
           and rulings.has(Ruling { id: before.id, allowed: entry.allowed })
           and entry == Entry { ..before, allowed: entry.allowed, dispute: none })
     }
+}
+
+// Each entry that has a ruling is allowed what that says. If it has several, the last one counts.
+pub spec fn obeys(ticket: Ticket, rulings: [Ruling]) -> Bool {
+  every entry in ticket.entries {
+    if rulings.last_where(it => it.id == entry.id) is some(ruling) {
+      entry.allowed == ruling.allowed
+    }
+  }
 }
 
 pub spec fn Bundle.differs_only_in(self, now: Bundle, operation: Number) -> Bool {

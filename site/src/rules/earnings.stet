@@ -37,7 +37,7 @@ pub proof fn sum_by_bundles(bundles: [Bundle], run: Int, shift: Shift) {
   }
 }
 
-pub proof fn sum_by_tickets(tickets: [Ticket], run: Int, shift: Shift) {
+proof fn sum_by_tickets(tickets: [Ticket], run: Int, shift: Shift) {
   claim tickets.flat_map(it => it.entries).sum(it => it.earned(run, shift))
     == tickets.sum(it => it.earned(run, shift))
 
@@ -94,6 +94,7 @@ pub spec fn is_paid_up_to(bundle: Bundle, run: Int, through: Date) -> Bool {
   }
 }
 
+// An earning for each claim that isn't rejected, and for each tick, up to the day `through`.
 fn up_to(entries: [Entry], present: Set<Shift>, through: Date, run: Int) -> List<Earning> {
   proved require every entry in entries { entry.payment?.run != run or entry.day <= through }
   claim every shift: Shift {

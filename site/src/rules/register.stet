@@ -3,7 +3,9 @@ import json { Json }
 import time { Date }
 import unicode
 import ./audit
-import ./bundle { Bundle, Label, Ruling, is_disputed_from, is_settled_from, is_withdrawn_from }
+import ./bundle {
+  Bundle, Label, Ruling, is_disputed_from, is_settled_from, is_withdrawn_from, obeys,
+}
 import ./earnings
 import ./lines { Line }
 import ./progress
@@ -66,7 +68,7 @@ pub type Register {
   claim audit.earnings_match(@bundles, @runs, @cleared_runs)
   // Its top-ups are what the minimum called for, so no day's pay is negative.
   claim audit.top_ups_match(@runs.map(it => it.days))
-  // This is how those two are checked when a register is read.
+  // A reader can't run those two, so it runs this, which is proved to say the same.
   claim audit.find_fault(@bundles, @runs, @cleared_runs) is none
 
   // The number of a bundle that was cleared out never comes back, so its tickets can't be paid
@@ -185,6 +187,11 @@ pub fn Register.remove_worker(edit self, card: Number) {
 }
 
 pub fn Register.mark_present(edit self, shift: Shift, today: Date) {
+  claim succeeds == (shift.day <= today and @workers.has(shift.worker))
+  claim every other: Shift {
+    @present.has(other) == ((old @present).has(other) or (succeeds and other == shift))
+  }
+
   if shift.day > today { fail Refusal.in_future }
   if not @workers.has(shift.worker) { fail Refusal.gone }
   @present.add(shift)
@@ -362,6 +369,7 @@ pub fn Register.settle(edit self, ticket: TicketId, rulings: [Ruling]) {
   } else {
     changes_only_ticket(old self, self, ticket)
       and is_settled_from(ticket_in(old self, ticket), ticket_in(self, ticket), rulings)
+      and obeys(ticket_in(self, ticket), rulings)
   }
 
   edit bundle = @bundles.get(ticket.bundle) else fail Refusal.gone
