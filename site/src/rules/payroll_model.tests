@@ -61,7 +61,7 @@ data Model {
   sizes: Map<Int, Int> = Map(),
   // What each run handed each worker for each day.
   runs: List<Map<(Int, Int), Int>> = [],
-  // The claims on bundles that were cleared out, which go on counting toward their days.
+  // The claims on bundles that were cleared out, whose pay goes on counting toward their days.
   cleared: List<Row> = [],
 }
 
@@ -133,9 +133,10 @@ fn Model.pay(edit self, through: Int) -> Map<(Int, Int), Int> {
   var handed = Map<(Int, Int), Int>()
   for card in 101..=102 {
     for day in 1..=through {
-      rows = (@rows + @cleared).filter(it => it.made.card == card and it.made.day == day)
+      rows = @rows.filter(it => it.made.card == card and it.made.day == day)
+      gone = @cleared.filter(it => it.made.card == card and it.made.day == day)
       if rows.all(it => it.pieces == 0) and not @present.has((card, day)) { continue }
-      due = max(rows.sum(it => it.earned), @minimum(day)) - @paid(card, day)
+      due = max((rows + gone).sum(it => it.earned), @minimum(day)) - @paid(card, day)
       if due > 0 { handed[(card, day)] = due }
     }
   }
@@ -296,6 +297,10 @@ fn clear_out(edit register: Register, edit model: Model) {
     rows = model.rows.filter(it => it.made.bundle == bundle)
     is_finished = [1, 2, 3, 4].all(step => model.taken(bundle, step) == model.size(bundle))
     if is_finished and rows.all(it => it.run is some(run) and run < model.runs.size) {
+      for row in rows {
+        if row.pieces > 0 { model.present.push((row.made.card, row.made.day)) }
+      }
+
       model.cleared.append(rows)
       model.rows.retain(it => it.made.bundle != bundle)
     }
@@ -417,4 +422,17 @@ test "so they do when a bundle is finished, paid and cleared out partway" (
 ) {
   set_time_limit(120s)
   follow(before + [Step.finish(1, card, day), :pay(5), :pay(5), :clear_out] + after)
+}
+
+test "a cleared claim leaves a tick, which can be taken off if its day was paid nothing" {
+  for_nothing = Claim { card: 102, bundle: 1, operation: 2, day: 2, sixes: 1, work: :sewing }
+  cleared = [
+    Step.set_rate(2, 2, 0),
+    :hand_in_any(for_nothing),
+    :finish(1, 101, 2),
+    :pay(2),
+    :pay(2),
+    :clear_out,
+  ]
+  follow(cleared + [Step.absent(102, each(2, 3)), :set_minimum(2, 1)])
 }
