@@ -85,3 +85,15 @@ test "the thread follows what each step goes into, as steps are changed, moved a
   tab.click("Remove")
   expect tab.texts(css(".operation .code")) == ["02", "01", "04"]
 }
+
+test "a collar isn't taken for sewn with the shoulders, once the step that attached it is removed" {
+  var register = workshop()
+  hand_in(edit register, amena, ticket(1, 2))
+  tab = open_with(register, "/styles/1")
+  tab.click("Edit Attach collar")
+  tab.click("Remove")
+  tab.visit("/checks")
+  expect tab.is_visible("Every ticket adds up")
+  tab.visit("/styles/1")
+  expect tab.is_visible("Goes into Hem")
+}
