@@ -1,5 +1,6 @@
-import ./helpers { amena, bilkis, hand_in, shirt, ticket, workshop }
+import ./helpers { amena, bilkis, hand_in, march, shirt, shirt_id, ticket, workshop }
 import ./register { Register }
+import ./style { Rate }
 
 fn first_bundle(register: Register) -> List<Step> { steps(register.bundles[1], shirt()) }
 
@@ -49,4 +50,38 @@ test "a write-off covers only the pieces that were missing then" {
   expect missing(register) == [0, 10, 0, 0]
   hand_in(edit register, bilkis, ticket(1, 3), pieces: 14)
   expect missing(register) == [14, 24, 0, 0]
+}
+
+// The operations that Checks would call sewn, if only this one were claimed.
+fn shown_by(style: Style, claimed: Number) -> List<Number> {
+  var register = workshop()
+  register.revise_style(shirt_id, style)
+  hand_in(edit register, amena, ticket(1, claimed))
+  steps(register.bundles[1], style).filter(it => it.missing > 0).map(it => it.operation)
+}
+
+type OneOfSix = Int where 1 <= it <= 6
+
+test "removing an operation doesn't change which of the others need which" (
+  links: List<(OneOfSix, OneOfSix)>,
+  removed: OneOfSix,
+) {
+  var style = shirt()
+  for _ in 5..=6 {
+    style.add_operation("Press", march(1), Rate { sewing: 1, repair: 1 })
+  }
+
+  for (from, to) in links {
+    if from < to { style.describe_operation(from, "Side part", to) }
+  }
+
+  var shorter = copy style
+  shorter.remove_operation(removed)
+  left = shorter.operations.map(it => it.number)
+  for claimed in left[..4] {
+    expect shown_by(shorter, claimed) == shown_by(style, claimed).filter(it => it != removed)
+  }
+
+  // The last step finishes the garment, whichever that now is.
+  expect shown_by(shorter, left[4]) == left[..4]
 }
