@@ -110,11 +110,18 @@ pub fn Style.move_operation(edit self, number: Int, before: Int?) {
   @arrange(operations)
 }
 
+// What went into it now goes where it went. If it was the last step, that's the new last one.
 pub fn Style.remove_operation(edit self, number: Int) {
-  removed = @operations.remove(@position_of(number))
-  for edit operation in @operations {
-    if operation.goes_into == removed.number { operation.goes_into = removed.goes_into }
+  gone = @position_of(number)
+  var operations = @operations
+  _ = operations.remove(gone)
+  onward = (@step_after(gone) else gone) - 1
+  for at in 0..gone {
+    if @step_after(at) != gone { continue }
+    operations[at].goes_into = if onward > at + 1 { operations[onward].number } else { none }
   }
+
+  @operations = operations
 }
 
 pub fn Style.set_rate(edit self, number: Int, from: Date, rate: Rate) {
