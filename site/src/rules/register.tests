@@ -131,3 +131,24 @@ test "clearing out a rejected claim doesn't make its day a day worked" {
   register.pay(march(6), march(20))
   expect totals(register) == [(101, 5, 294)]
 }
+
+test "a rate can't change under paid work after its bundle has been cleared out" {
+  var register = workshop()
+  for operation in 1..=4 { hand_in(edit register, amena, ticket(1, operation), day: 5) }
+  for _ in 0..2 { register.pay(march(5), march(20)) }
+  register.clear_out()
+  register = json.decode<Register>(json.encode(register))
+  expect not register.bundles.has(1)
+
+  var raised = shirt(), unpriced = shirt()
+  raised.set_rate(3, march(5), Rate { sewing: 4, repair: 1 })
+  unpriced.remove_rate(3, march(1))
+  expect register.revise_style(shirt_id, each(raised, unpriced)) fails :changes_paid_rate
+
+  // No repair was paid, and nor was any later day.
+  var allowed = shirt()
+  allowed.set_rate(3, march(5), Rate { sewing: 3, repair: 2 })
+  allowed.set_rate(3, march(6), Rate { sewing: 4, repair: 2 })
+  allowed.remove_operation(4)
+  register.revise_style(shirt_id, allowed)
+}
