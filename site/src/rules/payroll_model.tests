@@ -163,7 +163,8 @@ fn set_rate(edit register: Register, edit model: Model, operation: Few, from: Da
   var style = copy register.styles[shirt_id], changed = copy model
   style.set_rate(operation, march(from), Rate { sewing: Taka.units(poisha), repair: 0.10 })
   changed.rates.push((operation, from, poisha))
-  if model.rows.any(it => it.is_paid() and model.rate(it.made) != changed.rate(it.made)) {
+  paid = model.rows.filter(it => it.is_paid()) + model.cleared
+  if paid.any(it => model.rate(it.made) != changed.rate(it.made)) {
     expect register.revise_style(shirt_id, style) fails :changes_paid_rate
   } else {
     register.revise_style(shirt_id, style)
