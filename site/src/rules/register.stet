@@ -6,6 +6,7 @@ import ./audit
 import ./bundle {
   Bundle, Label, Ruling, is_disputed_from, is_settled_from, is_withdrawn_from, obeys,
 }
+import ./cleared { ClearedWork }
 import ./earnings
 import ./lines { Line }
 import ./progress
@@ -43,6 +44,7 @@ pub type Register {
   // Bundles that were cleared out to make room, and how many of the runs lost their slips by that.
   retired: Set<Number> = Set(),
   pub readonly cleared_runs: Int = 0,
+  cleared_work: ClearedWork = Map(),
   last_id: Int = 0,
 }
   // Whatever has been paid got the rate that's in force on the day when it was done.
@@ -76,6 +78,13 @@ pub type Register {
   claim every number, _ in @bundles { not @retired.has(number) }
   claim every method {
     every number in (old self).retired { @retired.has(number) }
+  }
+  // Its work is remembered, and no rate changes under that.
+  claim every method { remembers_cleared_work(old self, self) }
+  claim every method {
+    every id, now in @styles {
+      if (old @styles).get(id) is some(was) { cleared.keeps_rates(@cleared_work, id, was, now) }
+    }
   }
   // A claim that has been paid stays just as it is, unless its run is canceled or its bundle
   // retired.
@@ -119,6 +128,13 @@ spec fn keeps_payments(was: Register, now: Register) -> Bool {
         not bundle.has_entries()
       }
   }
+}
+
+spec fn remembers_cleared_work(was: Register, now: Register) -> Bool {
+  cleared.forgets_nothing(was.cleared_work, now.cleared_work)
+    and every number, bundle in was.bundles {
+      if now.retired.has(number) { cleared.has_work_of(now.cleared_work, bundle) }
+    }
 }
 
 spec fn is_day_worked(register: Register, shift: Shift) -> Bool {
@@ -224,6 +240,10 @@ pub fn Register.revise_style(edit self, id: Int, style: Style) {
   bundles = @bundles.values().filter(it => it.style == id)
   if not bundles.all(it => it.fits(style)) { fail Refusal.in_use }
   if not bundles.all(it => it.was_paid_by(style)) { fail Refusal.changes_paid_rate }
+  if not cleared.keeps_rates(@cleared_work, id, @styles[id], style) {
+    fail Refusal.changes_paid_rate
+  }
+
   @styles[id] = style
 }
 
@@ -640,6 +660,7 @@ fn Register.retire(edit self, number: Number) {
 
   bundle = @bundles.swap_remove(number) else return
   @retired.add(number)
+  cleared.remember(edit @cleared_work, bundle)
   entries = bundle.entries()
   prove every entry: Entry {
     has_entry(old self, entry) == (has_entry(self, entry) or entries.has(entry))
