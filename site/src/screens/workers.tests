@@ -112,3 +112,17 @@ test "a day that was topped up before its claim was rejected keeps that, and get
   tab.visit("/pay/1?show=all")
   expect tab.texts(css(".slip")) == first_slips and first_slips.size == 2
 }
+
+test "a day's earnings still count the bundles that were cleared out" {
+  var register = workshop()
+  register.set_minimum(march(1), 200)
+  for operation in 1..=4 { hand_in(edit register, amena, ticket(1, operation), day: 18) }
+  hand_in(edit register, amena, ticket(2, 1), day: 18)
+  for _ in 0..2 { register.pay(march(18), march(20)) }
+  register.clear_out()
+  tab = open_with(register, "/workers")
+  expect tab.texts(css("td .earned")) == ["234.00"] and tab.count(css("td .short")) == 0
+  tab.click("Tk 234.00, Amena on 18 Mar")
+  expect tab.texts(css(".earned, .shortfall")) == ["Tk 234.00", "The Tk 200.00 minimum is met."]
+  expect tab.is_visible("Tk 186.00 was paid for bundles that have been cleared out.")
+}
