@@ -2,6 +2,8 @@ import test_tabs { BrowserTab, css }
 import ../office { open_with, record_as_paid, table_rows }
 import ../rules/helpers { amena, bilkis, hand_in, march, ticket, workshop }
 import ../rules/register { Register }
+import ../rules/style { Work }
+import ../rules/units { Number }
 
 with test_tabs
 
@@ -125,4 +127,54 @@ test "a day's earnings still count the bundles that were cleared out" {
   tab.click("Tk 234.00, Amena on 18 Mar")
   expect tab.texts(css(".earned, .shortfall")) == ["Tk 234.00", "The Tk 200.00 minimum is met."]
   expect tab.is_visible("Tk 186.00 was paid for bundles that have been cleared out.")
+}
+
+type Card = Number where 101 <= it <= 102
+type Recent = Int where 18 <= it <= 20
+type Sixes = Int where 1 <= it <= 4
+
+data Made { card: Card, day: Recent, sixes: Sixes, work: Work }
+
+// Each figure that's shown for work that was done or is still owed, on whichever screen.
+fn figures(tab: BrowserTab) -> List<List<Text>> {
+  tab.click("Workers")
+  var shown: List<List<Text>> = [table_rows(tab), tab.texts(css("td .short"))]
+  tab.click("Pay")
+  shown.push(tab.texts(css(".stats dd, [aria-label='Earlier runs'] strong")))
+  tab.click("Desk")
+  tab.type("Worker", "101")
+  for day in 18..=20 {
+    tab.type("Day of the work", "{march(day)}")
+    shown.push(tab.texts(css(".stats dd, .earned, .shortfall")))
+  }
+
+  shown
+}
+
+fn hand_in_all(edit register: Register, bundle: Number, claims: [Made]) {
+  for at, made in claims {
+    on = ticket(bundle, at % 4 + 1)
+    hand_in(edit register, made.card, on, pieces: made.sixes * 6, day: made.day, work: made.work)
+  }
+}
+
+test "clearing out changes none of the figures" (day: Recent, early: List<Made>, late: List<Made>) {
+  set_time_limit(120s)
+  var register = workshop()
+  register.set_minimum(march(1), 100)
+  for operation in 1..=4 {
+    hand_in(edit register, amena, ticket(1, operation), day: day)
+  }
+
+  hand_in_all(edit register, 2, early)
+  for _ in 0..2 { register.pay(march(20), march(20)) }
+  hand_in_all(edit register, 3, late)
+
+  tab = open_with(register, "/")
+  before = figures(tab)
+  for button in ["Backup", "clear out old bundles", "Back up and clear out", "Close"] {
+    tab.click(button)
+  }
+
+  expect figures(tab) == before
 }
