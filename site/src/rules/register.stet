@@ -14,7 +14,7 @@ import ./refusal { Refusal }
 import ./schedule { Schedule }
 import ./style { Style, Work }
 import ./ticket { Entry, Ticket }
-import ./units { Number, Pieces, Price }
+import ./units { Number, Pieces, Price, Taka }
 import ./wages { DayPays, Shift }
 
 part proofs/register
@@ -570,6 +570,13 @@ pub fn Register.lines(self) -> List<Line> {
   }
 
   lines.of_bundles(@bundles, @styles)
+}
+
+// What a day has earned, leaving out what's held. `own` is that day's lines. What has been paid is
+// taken from the runs, since its claims may have been cleared out.
+pub fn Register.earned_on(self, shift: Shift, own: [Line]) -> Taka {
+  @runs.sum(run => wages.earned_in(run.days, shift))
+    + own.filter(it => it.status == :due).sum(it => it.amount())
 }
 
 // Making room

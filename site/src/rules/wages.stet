@@ -108,7 +108,7 @@ pub spec fn total_for(earnings: [Earning], shift: Shift) -> Int {
   earnings.sum(it => if it.shift == shift { it.amount.units } else { 0 })
 }
 
-pub fn add_up(earnings: [Earning]) -> Map<Shift, Taka> {
+fn add_up(earnings: [Earning]) -> Map<Shift, Taka> {
   claim every shift: Shift {
     result.has(shift) == earnings.any(it => it.shift == shift)
       and (result.get(shift) else 0).units == total_for(earnings, shift)

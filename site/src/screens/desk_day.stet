@@ -9,7 +9,8 @@ import ../words
 
 pub view WorkersDay(shift: Shift) {
   live handed_in = book.lines.filter(it => it.entry.shift() == shift).sorted_by(it => -it.entry.id)
-  live earned = @handed_in.filter(it => not it.is_held()).sum(it => it.amount())
+  live earned = book.current.earned_on(shift, @handed_in)
+  live cleared = @earned - @handed_in.filter(it => not it.is_held()).sum(it => it.amount())
   live held = @handed_in.filter(it => it.is_held()).sum(it => it.amount())
 
   name = words.worker(book.current, shift.worker)
@@ -25,7 +26,11 @@ pub view WorkersDay(shift: Shift) {
     if book.current.minimums.on(shift.day) is some(minimum) and minimum > 0 {
       <Tape earned={@earned} held={@held} minimum={minimum}/>
     }
-    if @handed_in.is_empty() { <p class="muted">"No tickets yet for this day."</p> }
+    if @cleared > 0 {
+      <p class="muted">"{words.taka(@cleared)} was paid for bundles that have been cleared out."</p>
+    } else if @handed_in.is_empty() {
+      <p class="muted">"No tickets yet for this day."</p>
+    }
     <ul class="list claims">
       for line in @handed_in key line.entry.id { <Claim line={line} shows_worker={false}/> }
     </ul>

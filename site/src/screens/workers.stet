@@ -5,8 +5,9 @@ import time { Date }
 import extra/data_table { DataTable, column }
 import ../book
 import ../frame { Frame }
-import ../rules/units { Number, Taka }
-import ../rules/wages { Earning, Shift }
+import ../rules/lines { Line }
+import ../rules/units { Number }
+import ../rules/wages { Shift }
 import ../words
 import ./desk
 import ./worker_forms { AddWorker, EditWorker }
@@ -23,10 +24,8 @@ pub view Workers() at "/workers" in Frame {
 
   live last_day = days_after(book.today, -7 * @weeks_back)
   live days = days_after(@last_day, -6).through(@last_day)
-  live earned = wages.add_up(book.lines.filter(it => not it.entry.is_rejected()).map(it => Earning {
-    shift: it.entry.shift(),
-    amount: if it.is_held() { 0 } else { it.amount() },
-  }))
+  live allowed =
+    book.lines.filter(it => not it.entry.is_rejected()).group_by(it => it.entry.shift())
 
   live columns = [
     column("card", "Card"),
@@ -57,7 +56,7 @@ pub view Workers() at "/workers" in Frame {
     view cell(row, field) {
       if Date.parse(field) is some(day) {
         shift = Shift { worker: row.card, day }
-        <Day shift={shift} earned={@earned.get(shift)}/>
+        <Day shift={shift} allowed={@allowed.get(shift) else []}/>
       } else if field == "name" {
         <button class="link" on.click={@editing = row.card}>{row.name}</button>
       } else if field == "card" {
@@ -87,10 +86,11 @@ pub view Workers() at "/workers" in Frame {
   }
 }
 
-view Day(shift: Shift, earned: Taka?) {
+view Day(shift: Shift, allowed: [Line]) {
+  amount = book.current.earned_on(shift, allowed)
   when = "{words.worker(book.current, shift.worker)} on {words.day(shift.day)}"
 
-  if earned is some(amount) {
+  if amount > 0 or not allowed.is_empty() {
     is_short = amount < (book.current.minimums.on(shift.day) else 0)
     <button
       class="plain earned"
