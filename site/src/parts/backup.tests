@@ -1,7 +1,9 @@
 import test_tabs { BrowserTab, css, open_tab, role }
-import ../office { open_with, table_rows }
+import ../office { open_with, record_as_paid, table_rows }
 import ../rules/bundle { Label }
 import ../rules/helpers { amena, hand_in, march, shirt_id, ticket, workshop }
+import ../rules/register { Worker }
+import ../rules/wages { Shift }
 
 with test_tabs
 
@@ -100,6 +102,25 @@ test "the page warns once there are more than 20,000 claims, until old bundles a
   tab.click("clear out old bundles")
   tab.click("Back up and clear out")
   expect not tab.is_visible(warning)
+}
+
+const nothing_to_clear = "The register is filling this browser's storage, and has no old bundles to clear out. Saving may soon fail, so download a backup each day."
+
+test "the page warns when the records of paid days are filling the storage, with no claims at all" {
+  set_time_limit(120s)
+  var register = workshop()
+  register.set_minimum(march(1), 480)
+  for card in 201..=1900 {
+    register.add_worker(card, Worker { name: "Worker" })
+    for day in 1..=20 {
+      register.mark_present(Shift { worker: card, day: march(day) }, march(20))
+    }
+  }
+
+  tab = open_with(register, "/pay")
+  expect tab.count(css(".notice")) == 0
+  record_as_paid(tab)
+  expect tab.texts(css(".notice")) == [nothing_to_clear]
 }
 
 // The first version saved this. Its run paid Amena for 24 pieces that had been written off, and
