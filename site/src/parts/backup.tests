@@ -3,6 +3,7 @@ import ../office { open_with, record_as_paid, table_rows }
 import ../rules/bundle { Label }
 import ../rules/helpers { amena, hand_in, march, shirt_id, ticket, workshop }
 import ../rules/register { Worker }
+import ../rules/style { Style }
 import ../rules/wages { Shift }
 
 with test_tabs
@@ -121,6 +122,29 @@ test "the page warns when the records of paid days are filling the storage, with
   expect tab.count(css(".notice")) == 0
   record_as_paid(tab)
   expect tab.texts(css(".notice")) == [nothing_to_clear]
+}
+
+type Filler = workers | styles | bundles | copy_set_aside
+
+test "the page warns past four million characters, whatever they hold" {
+  set_time_limit(120s)
+  (filler, size) = (each(Filler.all), each(3_990_000, 4_000_000))
+  bulk = "x".repeat(size)
+  var register = workshop()
+  match filler {
+    :workers => register.add_worker(103, Worker { name: "Chaya", line: bulk })
+    :styles => register.add_style(Style("AP-1", bulk))
+    :bundles => register.relabel(1, Label { pieces: 24, cut_on: march(1), color: bulk })
+    :copy_set_aside => {}
+  }
+
+  tab = open_with(register, "/checks")
+  if filler == :copy_set_aside {
+    tab.store(:unsent, "{book.storage_key}.unread", bulk)
+    tab.reload()
+  }
+
+  expect tab.texts(css(".notice")) == if size < 4_000_000 { [] } else { [nothing_to_clear] }
 }
 
 // The first version saved this. Its run paid Amena for 24 pieces that had been written off, and
