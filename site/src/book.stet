@@ -47,6 +47,15 @@ pub live has_save_failed = @store.has_failed
 pub live can_undo = @history.can_undo()
 pub live can_redo = @history.can_redo()
 
+// The bytes that are in the browser's storage, which may include an old copy that it has set aside.
+pub var stored_size = 0
+
+task measure_storage {
+  restart on @store.value
+
+  @stored_size = Storage.keys(:unsent).sum(key => Storage.get(:unsent, key)?.size else 0)
+}
+
 // A clerk may leave the page open overnight.
 task follow_the_date {
   loop {

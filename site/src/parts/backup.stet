@@ -27,8 +27,9 @@ fn replace_register(saved: Saved, question: Str) -> Bool {
   true
 }
 
-// A browser has room for about 30,000 claims.
+// A browser has room for about 5 MB, or 30,000 claims if there's little else.
 const claims_before_warning = 20_000
+const bytes_before_warning = 4_000_000
 
 fn clear_out() {
   detail = "They're finished and paid. A backup is downloaded first: keep it, because the slips that they're on will be only there."
@@ -126,9 +127,13 @@ pub view Notices() {
       <button class="small" on.click={download()}>"Download a backup"</button>
     </p>
   }
-  if book.lines.size > claims_before_warning {
+  if book.lines.size > claims_before_warning or book.stored_size > bytes_before_warning {
     <p class="alert warning notice screen-only">
-      "The register is filling this browser's storage. Open Backup, and clear out old bundles."
+      if book.current.old_bundles().is_empty() {
+        "The register is filling this browser's storage, and has no old bundles to clear out. Saving may soon fail, so download a backup each day."
+      } else {
+        "The register is filling this browser's storage. Open Backup, and clear out old bundles."
+      }
     </p>
   }
   if book.is_unreadable {
