@@ -1,5 +1,5 @@
 import test_tabs { BrowserTab, css, open_tab, role }
-import ../office { open_with, record_as_paid, table_rows }
+import ../office { open_with, record_as_paid, scan, table_rows }
 import ../rules/bundle { Label }
 import ../rules/helpers { amena, hand_in, march, shirt_id, ticket, workshop }
 import ../rules/register { Worker }
@@ -60,6 +60,36 @@ test "a register that can't be read isn't passed off as the sample" {
   tab.reload()
   tab.click("Download the damaged copy")
   expect tab.downloads()[0].text() == "half a register"
+}
+
+fn open_damaged(address: Str, damaged: Str) -> BrowserTab {
+  tab = open_tab("/nowhere")
+  tab.store(:unsent, book.storage_key, damaged)
+  tab.visit(address)
+  tab
+}
+
+test "a scan isn't entered in the sample that stands in for a damaged register" {
+  tab = open_damaged("/", "half a register")
+  tab.type("Worker", "108")
+  tab.press("enter")
+  scan(tab, "1019-08")
+  expect tab.is_visible("Download the damaged copy")
+  expect tab.texts(css(".refused li"))
+    == ["1019-08 The saved register couldn't be read. Restore a backup before you go on."]
+}
+
+test "a backup can be restored over a damaged register that takes up most of the storage" {
+  set_time_limit(120s)
+  tab = open_damaged("/", "x".repeat(3_000_000))
+  _ = tab.bounding_box(css("main"))  // This moves the test to Chromium, whose storage has a limit.
+  tab.click("Backup")
+  restore(tab, json.encode(Saved { register: workshop() }))
+  tab.click("Replace")
+  expect tab.count(css(".notice")) == 0
+  expect tab.downloads().map(it => it.text().size) == [3_000_000]
+  tab.visit("/bundles")
+  expect tab.texts(css(".row-link")) == ["3", "2", "1"]
 }
 
 test "old bundles are backed up before they're cleared out, and their run keeps its total" {
