@@ -92,6 +92,27 @@ test "a backup can be restored over a damaged register that takes up most of the
   expect tab.texts(css(".row-link")) == ["3", "2", "1"]
 }
 
+const ways_to_save: List<List<Text>> = [
+  ["Write off 1016-04"],
+  ["Credit 1016-04", "Credit"],
+  ["Workers", "Shapla Rani", "Save"],
+  ["Pay", "Pay run 1", "Cancel this run", "Cancel the run"],
+  ["Backup", "Start an empty register", "Cancel", "Close"],
+  ["Backup", "Start an empty register", "Replace"],
+  ["Backup", "Load the sample", "Replace", "Undo"],
+]
+
+test "whatever the clerk does, a damaged copy stays on offer until it has been downloaded" {
+  tab = open_damaged("/checks", "half a register")
+  presses = each(ways_to_save)
+  for button in presses { tab.click(button) }
+  is_replaced = presses.has("Replace")
+  expect tab.downloads().map(it => it.text()) == if is_replaced { ["half a register"] } else { [] }
+  tab.reload()
+  expect (tab.stored(:unsent, book.storage_key) == "half a register") == not is_replaced
+  expect tab.is_visible("Download the damaged copy") == not is_replaced
+}
+
 test "old bundles are backed up before they're cleared out, and their run keeps its total" {
   var register = workshop()
   for operation in 1..=4 { hand_in(edit register, amena, ticket(1, operation)) }
