@@ -21,4 +21,7 @@ claim before book.replace_all(_) { dialog.confirm returned true }
 // Clearing out loses slips, so a backup is always downloaded first.
 claim before Register.clear_out(_) { dialog.confirm returned true and backup.download called }
 
+// So is a register that can't be read, before it's replaced.
+claim before book.discard_damaged() { dialog.confirm returned true and backup.download_damaged called }
+
 view NotFound() at else in Frame { <Missing what="page"/> }

@@ -66,6 +66,10 @@ task follow_the_date {
 
 // If the register refuses the change, nothing is saved, and the form or the page says why.
 pub fn change(what: Str, make_change: pure fn(edit Register) fails Refusal) {
+  if @store.is_unreadable {
+    fail calls.invalid("The saved register couldn't be read. Restore a backup before you go on.")
+  }
+
   before = @store.change(saved => {
     was = copy saved
     make_change(edit saved.register)
@@ -94,6 +98,12 @@ pub fn change_for_good(make_change: pure fn(edit Register) fails Refusal) {
 pub fn replace_all(saved: Saved) {
   @history.record(Version { saved: @store.value, what: @last_change })
   go_to(Version { saved, what: "replacing the register" })
+}
+
+// Otherwise the next save would set it aside, for which there may be no room.
+pub fn discard_damaged() {
+  _ = Storage.set(:unsent, storage_key, none)
+  @store.read_again()
 }
 
 pub fn undo_change() {

@@ -17,9 +17,19 @@ pub fn download() {
 
 // Returns false if the clerk would rather keep what she has.
 fn replace_register(saved: Saved, question: Str) -> Bool {
-  detail = "This replaces every worker, style, bundle and pay run that's in this browser."
+  detail = if book.is_unreadable {
+    "The damaged copy is downloaded first. Keep it, because it will no longer be in this browser."
+  } else {
+    "This replaces every worker, style, bundle and pay run that's in this browser."
+  }
+
   if not await dialog.confirm(question, detail: detail, accept: "Replace", is_destructive: true) {
     return false
+  }
+
+  if book.is_unreadable {
+    download_damaged()
+    book.discard_damaged()
   }
 
   book.replace_all(saved)
@@ -158,6 +168,6 @@ pub view Notices() {
   }
 }
 
-fn download_damaged() {
+pub fn download_damaged() {
   Files.download(File([Storage.get(:unsent, book.storage_key) else ""], "piecework-damaged.json"))
 }
