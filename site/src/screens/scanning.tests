@@ -112,6 +112,18 @@ test "a scan that lands in the day is shown as refused, and dates none of the re
     ]
 }
 
+test "a scan that lands in the day doesn't enter the ticket that was typed, on some other day" {
+  tab = open_for_amena()
+  tab.type("Ticket", "1-01")
+  tab.focus("Day of the work")
+  scan(tab, "3-02")
+  expect entered(tab) == []
+  expect refused(tab) == [
+    "3-02 That was scanned into the day, which has to be entered again.",
+    "1-01 A scan came before this was entered.",
+  ]
+}
+
 // Each field is tried with what the desk, the register and the browser itself would each turn down.
 table WorkerTyped | text: Str  | card: Int? {
   amena           | "101"      | 101
