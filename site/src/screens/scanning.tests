@@ -124,6 +124,30 @@ test "a scan that lands in the day doesn't enter the ticket that was typed, on s
   ]
 }
 
+// The scan is entered as itself or listed, and nothing else is entered or drops out of view.
+fn expect_accounted_for(tab: BrowserTab, scanned: Str, earlier: [Text] = []) {
+  listed = tab.texts(css(".refused .code"))
+  if listed.any(it => it.contains(scanned)) {
+    expect entered(tab) == []
+  } else {
+    expect entered(tab) == ["{scanned} 101 2027-03-20 sewing 24"]
+  }
+
+  expect earlier.all(number => listed.any(it => it.contains(number)))
+}
+
+test "a scan is accounted for wherever the focus is, and so is a ticket that was typed before it" {
+  set_time_limit(120s)
+  tab = open_for_amena()
+  typed = each("", "1-01")
+  tab.type("Ticket", typed)
+  tab.focus(
+    each("Worker", "Day of the work", "Ticket", "Pieces", "Repair", "Enter ticket", "Backup")
+  )
+  scan(tab, "3-02")
+  expect_accounted_for(tab, "3-02", earlier: if typed.is_empty() { [] } else { [typed] })
+}
+
 // Each field is tried with what the desk, the register and the browser itself would each turn down.
 table WorkerTyped | text: Str  | card: Int? {
   amena           | "101"      | 101
