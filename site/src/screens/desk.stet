@@ -72,10 +72,13 @@ pub view Desk() at "/" in Frame {
   }
 }
 
+type Field = worker | day | ticket | pieces
+
 view TicketForm() {
   var typed_ticket = ""
   var typed_pieces = ""
   var work = Work.sewing
+  var last_field = Field.ticket
 
   // A date field doesn't keep what's typed into it, so this does, while that has the focus.
   var keys_in_day = ""
@@ -123,23 +126,34 @@ view TicketForm() {
     (@typed_pieces, @work) = ("", :sewing)
   }
 
+  // A scan lands in whichever field has the focus, and its dash gives it away there. This returns
+  // its number, and why it's refused.
+  fn stray_scan() -> (Text, Text)? {
+    match @last_field {
+      :pieces if @typed_pieces.has('-') => (@typed_pieces, "That was scanned into Pieces.")
+      :worker if @worker is none and @typed_worker.has('-') =>
+        (@typed_worker, "That was scanned into Worker.")
+      :day if @keys_in_day.bytes.count(it => it == '-') == 1 =>
+        (@keys_in_day, "That was scanned into the day, which has to be entered again.")
+      else => none
+    }
+  }
+
   // Whatever becomes of a scan, the next one finds the ticket's field empty, and with the focus.
   fn submit() {
-    keys = replace(edit @keys_in_day, "")
+    (stray, field, typed) = (stray_scan(), copy @last_field, copy @typed_ticket.trim())
     Window.focus("ticket")
-    _ = enter() catch why {
-      // A scan lands in whichever field has the focus, and its dash gives it away there.
-      if not @typed_ticket.is_blank() {
-        desk_refusals.add(@typed_ticket.trim(), why.message)
-      } else if @typed_pieces.has('-') {
-        desk_refusals.add(@typed_pieces, "That was scanned into Pieces.")
-      } else if @worker is none and @typed_worker.has('-') {
-        desk_refusals.add(@typed_worker, "That was scanned into Worker.")
-      } else if keys.bytes.count(it => it == '-') == 1 {
-        desk_refusals.add(keys, "That was scanned into the day, which has to be entered again.")
-        @day = none
-      } else {
-        fail why
+    if stray is some((number, why)) {
+      if not typed.is_empty() {
+        desk_refusals.add(typed, "A scan came before this was entered.")
+      }
+
+      desk_refusals.add(number, why)
+      if field == :day { @day = none }
+    } else {
+      _ = enter() catch why {
+        if typed.is_empty() { fail why }
+        desk_refusals.add(typed, why.message)
       }
     }
 
@@ -151,13 +165,14 @@ view TicketForm() {
   // The browser's own checks would turn a scan down without the desk hearing of it.
   <form class="card" aria-label="Enter a ticket" novalidate on.submit={submit()}>
     <div class="fields">
-      <WorkerField/>
+      <WorkerField on.focus={@last_field = :worker}/>
       <label>
         "Day of the work"
         <input
           type="date"
           max="{book.today}"
           value={edit @day}
+          on.focus={@last_field = :day}
           on.keydown={if event.key.char_count() == 1 { @keys_in_day += event.key }}
           on.blur={@keys_in_day = ""}
         />
@@ -170,6 +185,7 @@ view TicketForm() {
           autocomplete="off"
           placeholder="Bundle-operation"
           value={edit @typed_ticket}
+          on.focus={@last_field = :ticket}
         />
       </label>
       <label>
@@ -179,6 +195,7 @@ view TicketForm() {
           autocomplete="off"
           placeholder={if @work == :sewing { "Whole bundle" } else { "" }}
           value={edit @typed_pieces}
+          on.focus={@last_field = :pieces}
         />
       </label>
     </div>
@@ -203,13 +220,13 @@ fn known_ticket(typed: Str) -> TicketId? {
   if book.current.has_ticket(id) { id } else { none }
 }
 
-view WorkerField() {
+view WorkerField(on.focus) {
   fn pick(card: Number) {
     type_worker(desk_words.card_and_name(book.current, card))
     Window.focus("ticket")
   }
 
-  <label>
+  <label on.focusin={on.focus()}>
     "Worker"
     <Combobox
       placeholder="Card or name"
