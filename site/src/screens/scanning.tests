@@ -5,7 +5,7 @@ import test_tabs { BrowserTab, css }
 import ../book { Saved }
 import ../office { open_with, scan }
 import ../rules/bundle { Label }
-import ../rules/helpers { march, shirt_id, workshop }
+import ../rules/helpers { amena, hand_in, march, shirt_id, ticket, workshop }
 import ../rules/style { Work }
 import ../words
 
@@ -146,6 +146,26 @@ test "a scan is accounted for wherever the focus is, and so is a ticket that was
   )
   scan(tab, "3-02")
   expect_accounted_for(tab, "3-02", earlier: if typed.is_empty() { [] } else { [typed] })
+}
+
+// Amena's repair is the only claim, and its ticket is open.
+fn open_ticket_at_desk() -> BrowserTab {
+  var register = workshop()
+  hand_in(edit register, amena, ticket(1, 1), day: 20, work: :repair)
+  tab = open_with(register, "/")
+  tab.type("Worker", "101")
+  tab.press("enter")
+  tab.click("1-01")
+  tab
+}
+
+test "a stack that's scanned with a ticket left open is listed, and presses nothing" {
+  tab = open_ticket_at_desk()
+  for number in ["1", "1-03"] { scan(tab, number) }
+  expect tab.address() == "/"
+  tab.click("Close")
+  expect refused(tab)
+    == ["1-03 That was scanned into a dialog.", "1 That was scanned into a dialog."]
 }
 
 // Each field is tried with what the desk, the register and the browser itself would each turn down.
