@@ -168,6 +168,38 @@ test "a stack that's scanned with a ticket left open is listed, and presses noth
     == ["1-03 That was scanned into a dialog.", "1 That was scanned into a dialog."]
 }
 
+const ways_into_a_dialog: List<List<Text>> = [
+  [],
+  ["Pieces allowed to Amena"],
+  ["More for Amena"],
+  ["More for Amena", "Dispute…"],
+  ["More for Amena", "Dispute…", "Hold it"],
+  ["More for Amena", "Dispute…", "Hold it", "Release Amena's claim"],
+  ["Close", "Backup"],
+  ["Close", "Backup", "Download a backup"],
+]
+
+test "every scan is listed, wherever the clerk left off in a dialog" {
+  set_time_limit(120s)
+  tab = open_ticket_at_desk()
+  for button in each(ways_into_a_dialog) { tab.click(button) }
+  (claims, downloads) = (entered(tab), tab.downloads().size)
+  for number in ["2-01", "2-02"] { scan(tab, number) }
+  expect entered(tab) == claims and tab.downloads().size == downloads
+  for _ in 0..2 { tab.press("escape") }
+  expect tab.texts(css(".refused .code")) == ["2-02", "2-01"]
+}
+
+test "what's typed into a dialog isn't taken for a scan" {
+  tab = open_ticket_at_desk()
+  for button in ["More for Amena", "Dispute…"] { tab.click(button) }
+  scan(tab, "see:1-02")
+  expect tab.is_visible("In dispute: see:1-02")
+  tab.type("Pieces allowed to Amena", "")
+  scan(tab, "12")
+  expect tab.is_visible("Saved ticket 1-01.") and refused(tab) == []
+}
+
 // Each field is tried with what the desk, the register and the browser itself would each turn down.
 table WorkerTyped | text: Str  | card: Int? {
   amena           | "101"      | 101
