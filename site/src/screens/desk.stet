@@ -7,6 +7,7 @@ import widgets/combobox { Combobox }
 import widgets/toasts
 import ../book
 import ../frame { Frame }
+import ../parts/desk_refusals { RefusedScans }
 import ../parts/stub { Claimants, Stub }
 import ../rules/register { HandIn, TicketId }
 import ../rules/style { Work }
@@ -15,7 +16,6 @@ import ../rules/wages { Shift }
 import ../words
 import ./desk_day { LatestClaims, WorkersDay }
 import ./desk_overview { FirstSteps, Overview }
-import ./desk_refusals { RefusedScans }
 import ./desk_words
 
 // These two last while the clerk looks at another screen.
