@@ -72,6 +72,14 @@ test "refusals outlast another screen and the same worker, but not being dismiss
   expect tab.count(css(".refused")) == 0 and tab.is_focused("Ticket")
 }
 
+test "refusals outlast a scan into Worker that begins with someone's card number" {
+  tab = open_for_amena()
+  scan(tab, "9-01")
+  tab.type("Worker", "")
+  scan(tab, "1020-01")
+  expect tab.texts(css(".refused .code")) == ["1020-01", "9-01"]
+}
+
 test "a scan after Undo is entered, and doesn't press Undo again" {
   tab = open_for_amena()
   for number in ["1-01", "1-02"] { scan(tab, number) }
