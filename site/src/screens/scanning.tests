@@ -213,6 +213,7 @@ table WorkerTyped | text: Str  | card: Int? {
   amena           | "101"      | 101
   bilkis          | "102"      | 102
   misspelled      | "101 Amen" | none
+  unknown         | "1020"     | none
 }
 
 table DayTyped | text: Str    | day: Int? {
@@ -285,9 +286,7 @@ fn make_move(tab: BrowserTab, edit expected: Expected, move: Move) {
     :worker(typed) => {
       fill_in(tab, "Worker", typed.text)
       expected.worker = typed
-
-      // The misspelled name begins with Amena's whole card number, which chooses her on the way.
-      card = typed.card else 101
+      card = typed.card else return
       if replace(edit expected.last_chosen, card) != card { expected.refused.clear() }
     }
     :day(typed) => {
