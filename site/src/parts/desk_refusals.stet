@@ -15,8 +15,10 @@ pub fn add(number: Str, reason: Str) {
   @refused.insert(0, Refused { id: @last_id, number, reason })
 }
 
+fn is_another(card: Number) -> Bool { @last_worker is some(last) and last != card }
+
 pub fn note_worker(card: Number) {
-  if @last_worker is some(last) and last != card { @refused.clear() }
+  if is_another(card) { @refused.clear() }
   @last_worker = card
 }
 
@@ -30,8 +32,9 @@ fn dismiss_all() {
   Window.focus("ticket")
 }
 
-pub view RefusedScans() {
-  if @refused.is_empty() { return }
+// They're only hidden while another worker's number is being typed.
+pub view RefusedScans(worker: Number?) {
+  if @refused.is_empty() or (worker is some(card) and is_another(card)) { return }
   <div class="refused" role="alert" aria-atomic="false">
     <div class="row">
       <strong>"{@refused.size.with_noun("scan was", "scans were")} not entered"</strong>

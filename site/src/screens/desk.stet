@@ -31,14 +31,19 @@ task start_each_day_afresh {
   (@typed_worker, @day) = ("", book.today)
 }
 
-fn type_worker(text: Str) {
-  @typed_worker = text
+// A number that's still being typed may only begin with someone's card, so it isn't yet a choice.
+fn accept_worker() {
   if @worker is some(card) { desk_refusals.note_worker(card) }
+}
+
+fn choose_worker(card: Number) {
+  @typed_worker = desk_words.card_and_name(book.current, card)
+  accept_worker()
 }
 
 // Goes to the desk, with one worker's day open on it.
 pub fn show(shift: Shift) {
-  type_worker(desk_words.card_and_name(book.current, shift.worker))
+  choose_worker(shift.worker)
   @day = shift.day
   router.push("/")
 }
@@ -142,6 +147,7 @@ view TicketForm() {
   // Whatever becomes of a scan, the next one finds the ticket's field empty, and with the focus.
   fn submit() {
     (stray, field, typed) = (stray_scan(), copy @last_field, copy @typed_ticket.trim())
+    accept_worker()
     Window.focus("ticket")
     if stray is some((number, why)) {
       if not typed.is_empty() {
@@ -210,7 +216,7 @@ view TicketForm() {
       </div>
       <button class="primary end">"Enter ticket" <Icon name={icons.corner_down_left}/></button>
     </div>
-    <RefusedScans/>
+    <RefusedScans worker={@worker}/>
     <Preview ticket={@ticket} handed={@filled_in}/>
   </form>
 }
@@ -222,18 +228,18 @@ fn known_ticket(typed: Str) -> TicketId? {
 
 view WorkerField(on.focus) {
   fn pick(card: Number) {
-    type_worker(desk_words.card_and_name(book.current, card))
+    choose_worker(card)
     Window.focus("ticket")
   }
 
-  <label on.focusin={on.focus()}>
+  <label on.focusin={on.focus()} on.focusout={accept_worker()}>
     "Worker"
     <Combobox
       placeholder="Card or name"
       text={@typed_worker}
       options={desk_words.matching_workers(book.current, @typed_worker)}
       mode={:auto_highlight}
-      on.input={type_worker(value)}
+      on.input={@typed_worker = value}
       on.pick={pick(value)}
     >
       view row(card) { {desk_words.card_and_name(book.current, card)} }

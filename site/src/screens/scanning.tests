@@ -213,7 +213,7 @@ table WorkerTyped | text: Str  | card: Int? {
   amena           | "101"      | 101
   bilkis          | "102"      | 102
   misspelled      | "101 Amen" | none
-  unknown         | "1020"     | none
+  half_typed      | "102 Bil"  | none
 }
 
 table DayTyped | text: Str    | day: Int? {
