@@ -152,3 +152,12 @@ test "a rate can't change under paid work after its bundle has been cleared out"
   allowed.remove_operation(4)
   register.revise_style(shirt_id, allowed)
 }
+
+test "a worker whose only slip lists a held claim can't be removed" {
+  var register = workshop()
+  hand_in(edit register, amena, ticket(1, 1))
+  hand_in(edit register, bilkis, ticket(1, 1))
+  register.pay(march(5), march(20))
+  register.withdraw(ticket(1, 1), register.entries()[1].id)
+  expect register.remove_worker(bilkis) fails :in_use
+}
