@@ -100,6 +100,14 @@ pub type Register {
   claim every method except [clear_out, retire] {
     identical(@retired, old @retired) and @cleared_runs == old @cleared_runs
   }
+  // Nobody is removed while a slip lists a claim of hers as held.
+  claim every method {
+    every run in old @runs {
+      every line in run.held {
+        if (old @workers).has(line.entry.worker) { @workers.has(line.entry.worker) }
+      }
+    }
+  }
   // Only the clerk can take a tick off.
   claim every method except [mark_absent] {
     every shift in old @present { @present.has(shift) }
