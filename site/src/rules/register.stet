@@ -206,7 +206,8 @@ pub fn Register.remove_worker(edit self, card: Number) {
   has_claims = @bundles.any((_, bundle) => bundle.has_entries_by(card))
   has_worked = has_claims or @present.any(it => it.worker == card)
   was_paid = @runs.any(run => run.days.any((shift, _) => shift.worker == card))
-  if has_worked or was_paid { fail Refusal.in_use }
+  was_held = @runs.any(run => run.held.any(it => it.entry.worker == card))
+  if has_worked or was_paid or was_held { fail Refusal.in_use }
   @workers.swap_remove(card)
 }
 
