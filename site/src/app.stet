@@ -22,6 +22,8 @@ claim before book.replace_all(_) { dialog.confirm returned true }
 claim before Register.clear_out(_) { dialog.confirm returned true and backup.download called }
 
 // So is a register that can't be read, before it's replaced.
-claim before book.discard_damaged() { dialog.confirm returned true and backup.download_damaged called }
+claim before book.discard_damaged() {
+  dialog.confirm returned true and backup.download_damaged called
+}
 
 view NotFound() at else in Frame { <Missing what="page"/> }

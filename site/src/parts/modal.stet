@@ -24,7 +24,8 @@ pub view Modal(title: Str, on.close, children: view(), is_wide: Bool = false) {
         event.prevent_default()
         desk_refusals.add(typed, "That was scanned into a dialog.")
       }
-    } else if is_digits_and_dashes(event.key) or (event.in_text_field and event.key.char_count() == 1) {
+    } else if is_digits_and_dashes(event.key)
+        or (event.in_text_field and event.key.char_count() == 1) {
       @keys += event.key
     }
   }

@@ -1,5 +1,5 @@
-// What's remembered of the claims on bundles that were cleared out, so that no rate can be backdated
-// over them.
+// What's remembered of the claims on bundles that were cleared out, so that no rate can be
+// backdated over them.
 import time { Date }
 import ./bundle { Bundle }
 import ./style { Style, Work }
@@ -39,8 +39,8 @@ pub fn remember(edit cleared: ClearedWork, bundle: Bundle) {
   }
 }
 
-// Whether the style `id` still gives that work the same rates. An operation that's removed takes its
-// rates with it.
+// Whether the style `id` still gives that work the same rates. An operation that's removed takes
+// its rates with it.
 pub fn keeps_rates(cleared: ClearedWork, id: Int, was: Style, now: Style) -> Bool {
   claim result == every job: Job, day: Date {
     if job.style == id and has(cleared, job, day) and now.operation(job.operation) is not none {
@@ -50,6 +50,8 @@ pub fn keeps_rates(cleared: ClearedWork, id: Int, was: Style, now: Style) -> Boo
 
   cleared.all((job, days) => {
     if job.style != id or now.operation(job.operation) is none { return true }
-    days.all(day => now.rate(job.operation, job.work, day) == was.rate(job.operation, job.work, day))
+    days.all(
+      day => now.rate(job.operation, job.work, day) == was.rate(job.operation, job.work, day)
+    )
   })
 }
