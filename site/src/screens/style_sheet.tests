@@ -97,3 +97,30 @@ test "a collar isn't taken for sewn with the shoulders, once the step that attac
   tab.visit("/styles/1")
   expect tab.is_visible("Goes into Hem")
 }
+
+fn rates(tab: BrowserTab) -> List<Text> { tab.texts(css("dialog li > div")) }
+
+test "a blank repair rate keeps the one in force, and is the sewing rate only if there's none" {
+  tab = open_with(workshop(), "/styles/1")
+  for (rate, from) in [("2.20", "2027-03-20"), ("1.80", "2027-02-20")] {
+    tab.click("Rates for Make collar")
+    set_rate(tab, rate, from)
+  }
+
+  add_operation(tab, "Press", "1")
+  expect operations(tab)[4] == "05 Press Tk 1.00 repair 1.00"
+  tab.click("Rates for Make collar")
+  expect rates(tab) == [
+    "Tk 2.20 a piece, 0.50 a repair From 20 Mar 2027",
+    "Tk 2.00 a piece, 0.50 a repair From 1 Mar 2027",
+    "Tk 1.80 a piece, 1.80 a repair From 20 Feb 2027",
+  ]
+
+  tab.visit("/")
+  tab.type("Worker", "101")
+  tab.click("Repair")
+  tab.type("Pieces", "10")
+  tab.type("Ticket", "1-01")
+  tab.press("enter")
+  expect tab.texts(css(".earned")) == ["Tk 5.00"]
+}
