@@ -140,6 +140,24 @@ pub fn Style.set_rate(edit self, number: Int, from: Date, rate: Rate) {
   @operations[at].rates.set(from, rate)
 }
 
+// Sets a rate as the clerk types it, where the repair rate may be left blank.
+pub fn Style.enter_rate(edit self, number: Int, from: Date, sewing: Price, repair: Price?) {
+  claim if succeeds {
+    kept = (old self).rate(number, :repair, from)
+    @rate(number, :sewing, from) == sewing
+      and @rate(number, :repair, from) == (repair else (kept else sewing))
+  }
+
+  // A blank never changes what a repair pays, on any day that had a rate.
+  claim every day: Date {
+    if repair is none and (old self).rate(number, :repair, day) is some(was) {
+      @rate(number, :repair, day) == was
+    }
+  }
+
+  @set_rate(number, from, Rate { sewing, repair: repair else sewing })
+}
+
 pub fn Style.remove_rate(edit self, number: Int, from: Date) {
   at = @position_of(number)
   @operations[at].rates.remove(from)

@@ -134,8 +134,8 @@ pub view EditOperation(id: Int, style: Style, operation: Operation, on.close) {
 
 pub view Rates(id: Int, operation: Operation, on.close) {
   fn set(sewing: Price, repair: Price?, from: Date) {
-    (number, rate) = (operation.number, Rate { sewing, repair: repair else sewing })
-    book.change_style("setting a rate", id, it => it.set_rate(number, from, rate))
+    number = operation.number
+    book.change_style("setting a rate", id, it => it.enter_rate(number, from, sewing, repair))
     on.close()
   }
 
