@@ -45,6 +45,12 @@ pub fn Schedule.set<T: Copy + Equal>(edit self, from: Date, take value: T) {
     if day < from { @on(day) == (old self).on(day) }
   }
 
+  // Nor does it reach past the next change.
+  claim every day: Date {
+    @on(day) == (old self).on(day)
+      or (@on(day) == value and (old self).on(day) == (old self).on(from))
+  }
+
   @changes[from] = value
 }
 

@@ -155,7 +155,8 @@ pub fn Style.enter_rate(edit self, number: Int, from: Date, sewing: Price, repai
     }
   }
 
-  @set_rate(number, from, Rate { sewing, repair: repair else sewing })
+  if_blank = @rate(number, :repair, from) else sewing
+  @set_rate(number, from, Rate { sewing, repair: repair else if_blank })
 }
 
 pub fn Style.remove_rate(edit self, number: Int, from: Date) {

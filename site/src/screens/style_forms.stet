@@ -71,17 +71,18 @@ pub view AddOperation(id: Int) {
       }
     >
       <label>"Operation" <input id="new-operation" name="name" autocomplete="off"/></label>
-      <RateFields from={@first_day else book.today}/>
+      <RateFields from={@first_day else book.today} if_blank="As a piece"/>
       <button class="primary">"Add"</button>
     </form>
+    <p class="muted">"If the repair rate is left blank, a repair pays the same as a piece."</p>
   </section>
 }
 
-view RateFields(from: Date) {
+view RateFields(from: Date, if_blank: Str) {
   <label>"Taka a piece" <input name="sewing" inputmode="decimal" autocomplete="off"/></label>
   <label>
     "Taka a repair"
-    <input name="repair" inputmode="decimal" autocomplete="off" placeholder="The same"/>
+    <input name="repair" inputmode="decimal" autocomplete="off" placeholder={if_blank}/>
   </label>
   <label>"In force from" <input name="from" type="date" value={from}/></label>
 }
@@ -166,7 +167,10 @@ pub view Rates(id: Int, operation: Operation, on.close) {
     </ul>
     // allow(unchecked-edit): The date is only a suggestion.
     <form on.submit={set(form)}>
-      <div class="pair"><RateFields from={book.today}/></div>
+      <div class="pair"><RateFields from={book.today} if_blank="Unchanged"/></div>
+      <p class="muted">
+        "Leave the repair rate blank to keep the one that's in force on that day. If there's none, a repair pays the same as a piece."
+      </p>
       <FormButtons accept="Set rate" on.cancel={on.close()}/>
     </form>
   </Modal>

@@ -63,7 +63,7 @@ test "a new rate can't reach work that was paid, and one for next week isn't tod
   set_rate(tab, "2", "2027-03-06")
   tab.click("Rates for Hem")
   set_rate(tab, "9", "2027-03-27")
-  expect operations(tab)[3] == "04 Hem Tk 2.00 repair 2.00"
+  expect operations(tab)[3] == "04 Hem Tk 2.00 repair 0.25"
   expect tab.has_text(css("hgroup"), "One garment costs Tk 8.50 to sew today.")
   tab.click("Rates for Hem")
   tab.click("Remove the rate from 6 Mar 2027")
@@ -109,7 +109,9 @@ test "a blank repair rate keeps the one in force, and is the sewing rate only if
 
   add_operation(tab, "Press", "1")
   expect operations(tab)[4] == "05 Press Tk 1.00 repair 1.00"
+  expect tab.has_text(css("main"), "left blank, a repair pays the same as a piece.")
   tab.click("Rates for Make collar")
+  expect tab.has_text(css("dialog"), "blank to keep the one that's in force on that day.")
   expect rates(tab) == [
     "Tk 2.20 a piece, 0.50 a repair From 20 Mar 2027",
     "Tk 2.00 a piece, 0.50 a repair From 1 Mar 2027",
