@@ -1,5 +1,5 @@
 import test_tabs { css }
-import ../office { open_with, table_rows }
+import ../office { open_with, scan, table_rows }
 import ../rules/helpers { amena, bilkis, hand_in, ticket, workshop }
 
 with test_tabs
@@ -47,6 +47,28 @@ test "bundles are added in a run of numbers, none of which may be taken" {
   tab.reload()
   expect tab.texts(css(".row-link")) == ["11", "10", "3", "2", "1"]
   expect table_rows(tab)[0] == " | 11 | SH-1 Shirt | XL | 30 | 20 Mar 2027 |  | Not started"
+}
+
+test "a removed bundle's number isn't suggested again, though it can be typed" {
+  tab = open_with(workshop(), "/bundles/3")
+  for button in ["Edit", "Remove"] { tab.click(button) }
+  tab.reload()
+  tab.click("Add bundles")
+  expect tab.value("First bundle number") == "4"
+  tab.type("Pieces in a bundle", "40")
+  tab.click("Add")
+  tab.click("Desk")
+  tab.type("Worker", "101")
+  tab.press("enter")
+  scan(tab, "3-01")
+  expect tab.texts(css(".refused li")) == ["3-01 There's no ticket “3-01”."]
+
+  tab.click("Bundles")
+  tab.click("Add bundles")
+  tab.type("First bundle number", "3")
+  tab.type("Pieces in a bundle", "24")
+  tab.click("Add")
+  expect tab.texts(css(".row-link")) == ["4", "3", "2", "1"]
 }
 
 test "the chosen bundles' tickets are printed, one for each operation" {
