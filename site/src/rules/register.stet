@@ -79,7 +79,13 @@ pub type Register {
   claim every method {
     every number in (old self).retired { @retired.has(number) }
   }
-  // Its work is remembered, and no rate changes under that.
+  // However a bundle goes, its number is never suggested again, since its tickets may be about.
+  claim every method {
+    every number: Int {
+      if has_reached(old self, number) { has_reached(self, number) }
+    }
+  }
+  // The work on a bundle that was cleared out is remembered, and no rate changes under that.
   claim every method { remembers_cleared_work(old self, self) }
   claim every method {
     every id, now in @styles {
@@ -270,7 +276,15 @@ pub fn Register.remove_style(edit self, id: Int) {
 
 // Bundles
 
+// Whether the bundles' numbers are known to have got as far as this.
+spec fn has_reached(register: Register, number: Int) -> Bool {
+  (any other, _ in register.bundles { other >= number })
+    or any other in register.retired { other >= number }
+}
+
 pub fn Register.next_bundle_number(self) -> Int {
+  claim not has_reached(self, result) and (result == 1 or has_reached(self, result - 1))
+
   ((@bundles.keys() + @retired.keys()).max() else 0) + 1
 }
 
