@@ -46,6 +46,7 @@ pub type Register {
   pub readonly cleared_runs: Int = 0,
   cleared_work: ClearedWork = Map(),
   last_id: Int = 0,
+  highest_removed: Number? = none,
 }
   // Whatever has been paid got the rate that's in force on the day when it was done.
   claim every _, bundle in @bundles {
@@ -279,13 +280,14 @@ pub fn Register.remove_style(edit self, id: Int) {
 // Whether the bundles' numbers are known to have got as far as this.
 spec fn has_reached(register: Register, number: Int) -> Bool {
   (any other, _ in register.bundles { other >= number })
-    or any other in register.retired { other >= number }
+    or (any other in register.retired { other >= number })
+    or (register.highest_removed is some(other) and other >= number)
 }
 
 pub fn Register.next_bundle_number(self) -> Int {
   claim not has_reached(self, result) and (result == 1 or has_reached(self, result - 1))
 
-  ((@bundles.keys() + @retired.keys()).max() else 0) + 1
+  max((@bundles.keys() + @retired.keys()).max() else 0, @highest_removed else 0) + 1
 }
 
 // Adds `count` bundles that are alike, numbered from `first`, or else adds none.
@@ -312,7 +314,8 @@ pub fn Register.relabel(edit self, number: Number, label: Label) {
 
 pub fn Register.remove_bundle(edit self, number: Number) {
   if @bundles.get(number)?.has_entries() == true { fail Refusal.in_use }
-  _ = @bundles.swap_remove(number)
+  if @bundles.swap_remove(number) is none { return }
+  @highest_removed = max(number, @highest_removed else number)
 }
 
 // Claims
