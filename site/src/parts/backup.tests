@@ -132,6 +132,27 @@ test "old bundles are backed up before they're cleared out, and their run keeps 
   expect tab.has_text(css("main"), "this run's slips are in the backup")
 }
 
+test "the clerk is warned that a cleared bundle takes no repairs, and is told why one is refused" {
+  var register = workshop()
+  for operation in 1..=4 { hand_in(edit register, amena, ticket(1, operation)) }
+  register.pay(march(5), march(5))
+  hand_in(edit register, amena, ticket(2, 1))
+  register.pay(march(5), march(5))
+  tab = open_with(register, "/")
+  for button in ["Backup", "clear out old bundles"] { tab.click(button) }
+  is_warned = tab.has_text(css("dialog"), "No more repairs can be entered on them.")
+  for button in ["Back up and clear out", "Close", "Repair"] { tab.click(button) }
+  tab.type("Pieces", "5")
+  tab.type("Worker", "101")
+  tab.press("enter")
+  for number in ["1-02", "9-01"] { scan(tab, number) }
+  expect tab.texts(css(".refused li")) == [
+    "9-01 There's no ticket “9-01”.",
+    "1-02 Bundle 1 was cleared out, so nothing more can be entered on it.",
+  ]
+  expect is_warned
+}
+
 test "the page warns once there are more than 20,000 claims, until old bundles are cleared out" {
   set_time_limit(120s)
   var register = workshop()
