@@ -176,7 +176,7 @@ fn hand_in(edit register: Register, edit model: Model, made: Claim) {
   (day, pieces, on) = (march(made.day), made.sixes * 6, ticket(made.bundle, made.operation))
   handed = HandIn { ticket: on, worker: made.card, work: made.work, day, pieces }
   if model.is_cleared(made.bundle) {
-    expect register.hand_in(handed, march(20)) fails :gone
+    expect register.hand_in(handed, march(20)) fails :cleared_out(_)
   } else if made.work == :repair and pieces > model.size(made.bundle) {
     expect register.hand_in(handed, march(20)) fails :repair_too_large
   } else {

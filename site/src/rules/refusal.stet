@@ -2,6 +2,7 @@
 
 pub type Refusal =
   | gone
+  | cleared_out(bundle: Int)
   | goes_backward
   | too_many_operations
   | already_paid
@@ -19,8 +20,9 @@ pub type Refusal =
   | in_future
   | changed_meanwhile
 
-pub table explain(refusal: Refusal) -> Str {
+pub table explain(refusal: Refusal) -> Text {
   :gone                  => "That is no longer in the register."
+  :cleared_out(bundle)   => "Bundle {bundle} was cleared out, so nothing more can be entered on it."
   :goes_backward         => "An operation has to come before the one that it goes into."
   :too_many_operations   => "This style has no more operation numbers."
   :already_paid          => "That has been paid, so it can't change."

@@ -324,6 +324,7 @@ pub fn Register.remove_bundle(edit self, number: Number) {
 // starts out in dispute.
 pub fn Register.hand_in(edit self, handed: HandIn, today: Date) {
   claim succeeds == is_acceptable(old self, handed, today)
+  claim (fails :cleared_out(_)) == @retired.has(handed.ticket.bundle)
   claim identical(self, Register { ..old self, bundles: @bundles, last_id: @last_id })
   claim if fails {
     @bundles == old @bundles
