@@ -42,7 +42,7 @@ const claims_before_warning = 20_000
 const bytes_before_warning = 4_000_000
 
 fn clear_out() {
-  detail = "They're finished and paid. A backup is downloaded first: keep it, because the slips that they're on will be only there."
+  detail = "They're finished and paid. No more repairs can be entered on them. A backup is downloaded first: keep it, because the slips that they're on will be only there."
   bundles = book.current.old_bundles().size.with_noun("old bundle", "old bundles")
   if not await dialog.confirm(
     "Clear out {bundles}?",

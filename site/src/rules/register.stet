@@ -339,6 +339,7 @@ pub fn Register.hand_in(edit self, handed: HandIn, today: Date) {
   }
 
   HandIn { ticket, worker, work, day, pieces } = handed
+  @check_not_cleared(ticket.bundle)
   if day > today { fail Refusal.in_future }
   if not @workers.has(worker) or not @has_ticket(ticket) { fail Refusal.gone }
 
@@ -369,6 +370,10 @@ spec fn is_entered(was: Ticket, now: Ticket, handed: HandIn, id: Int) -> Bool {
     and entry
       == Entry { id, worker, work, day, claimed: pieces, allowed: pieces, dispute: entry.dispute }
     and (entry.dispute is not none) == is_repeat
+}
+
+pub fn Register.check_not_cleared(self, bundle: Number) {
+  if @retired.has(bundle) { fail Refusal.cleared_out(bundle) }
 }
 
 pub fn Register.has_ticket(self, ticket: TicketId) -> Bool {

@@ -95,13 +95,7 @@ view TicketForm() {
   fn read_form() -> HandIn {
     card = @worker else fail calls.invalid("Choose a worker first.")
     date = @day else fail calls.invalid("Enter the day on which the work was done.")
-    id = @ticket else fail calls.invalid(
-      if @typed_ticket.is_blank() {
-        "Enter a ticket number."
-      } else {
-        "There's no ticket “{@typed_ticket.trim()}”."
-      }
-    )
+    id = @ticket else fail calls.invalid(desk_words.why_no_ticket(book.current, @typed_ticket))
     if @work == :repair and @typed_pieces.is_blank() {
       fail calls.invalid("Enter how many pieces were repaired.")
     }

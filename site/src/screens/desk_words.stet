@@ -22,6 +22,15 @@ pub fn read_ticket(typed: Str) -> TicketId? {
   TicketId { bundle: try read_number(bundle), operation: try read_number(operation) }
 }
 
+pub fn why_no_ticket(register: Register, typed: Str) -> Text {
+  if typed.is_blank() { return "Enter a ticket number." }
+  if read_ticket(typed) is some(id) {
+    register.check_not_cleared(id.bundle) catch why { return refusal.explain(why) }
+  }
+
+  "There's no ticket “{typed.trim()}”."
+}
+
 // A comma may only mark the thousands.
 pub fn read_pieces(typed: Str) -> Pieces? {
   plain = with_plain_digits(typed.trim())
