@@ -53,7 +53,18 @@ pub view Frame(children: view()) {
         <BackupButton/>
       </div>
     </header>
-    <main class="flow"><Notices/>children()</main>
+    <main class="flow">
+      if book.is_open {
+        <Notices/>
+        children()
+      } else if book.is_out_of_reach {
+        <p class="alert danger" role="alert">
+          "The browser wouldn't open its storage, where the register is kept. Reload to try again."
+        </p>
+      } else {
+        <p class="empty" role="status">"Opening the register…"</p>
+      }
+    </main>
     <TicketDialog/>
     <dialog.ConfirmDialog/>
     <toasts.ToastList/>

@@ -2,22 +2,46 @@
 import json
 import tasks
 import test_tabs { BrowserTab, css, open_tab }
-import ./book { Saved }
 import ./rules/helpers { march }
 import ./rules/register { Register }
+import ./shelf
+import ./store { Saved }
 
 pub fn open_with(register: Register, address: Str) -> BrowserTab {
   _ = tasks.sleep(march(20).start_of_day() + 9h - Clock.now())
   tab = open_tab("/nowhere")
-  tab.store(:unsent, book.storage_key, json.encode(Saved { register }))
+  tab.store_file(shelf.key, json.encode(Saved { register }).bytes)
   tab.visit(address)
   tab
+}
+
+// What a reload would find.
+pub fn saved_register(tab: BrowserTab) -> Register {
+  json.decode<Saved>(tab.stored_file(shelf.key)?.text() else panic("nothing is saved")).register
 }
 
 // A scanner presses its keys wherever the focus is, and clears nothing first.
 pub fn scan(tab: BrowserTab, number: Str) {
   for key in number.chars { tab.press("{key}") }
   tab.press("enter")
+}
+
+pub fn claim_whole(tab: BrowserTab, card: Str, number: Str) {
+  tab.click("Desk")
+  tab.type("Worker", card)
+  tab.type("Ticket", number)
+  tab.press("enter")
+}
+
+pub fn draft(tab: BrowserTab) -> Text {
+  tab.click(css("nav a", text: "Pay"))
+  tab.texts(css(".stats dd"))[0]
+}
+
+// The total of each run that's shown as paid, oldest first.
+pub fn paid_runs(tab: BrowserTab) -> List<Text> {
+  tab.click(css("nav a", text: "Pay"))
+  tab.texts(css("[aria-label='Earlier runs'] strong")).reversed()
 }
 
 pub fn record_as_paid(tab: BrowserTab) {

@@ -5,9 +5,10 @@ import json
 import router
 import uploads { FileButton }
 import widgets/dialog
-import ../book { Saved }
+import ../book
 import ../rules/register { Register }
 import ../sample
+import ../store { Saved }
 import ./modal { Modal }
 
 pub fn download() {
@@ -41,6 +42,14 @@ fn replace_register(saved: Saved, question: Str) -> Bool {
 const claims_before_warning = 20_000
 const bytes_before_warning = 4_000_000
 
+var stored_size = 0
+
+task measure_storage {
+  restart on book.stored_file
+
+  @stored_size = if book.stored_file is some(file) { Files.size(file) } else { 0 }
+}
+
 fn clear_out() {
   detail = "They're finished and paid. No more repairs can be entered on them. A backup is downloaded first: keep it, because the slips that they're on will be only there."
   bundles = book.current.old_bundles().size.with_noun("old bundle", "old bundles")
@@ -59,7 +68,12 @@ fn clear_out() {
 pub view BackupButton() {
   var is_open = false
 
-  <button class="ghost end" aria-label="Backup" on.click={@is_open = true}>
+  <button
+    class="ghost end"
+    aria-label="Backup"
+    disabled={not book.is_open}
+    on.click={@is_open = true}
+  >
     <Icon name={icons.hard_drive_download}/><span class="wide-only">"Backup"</span>
   </button>
   if @is_open { <Backup on.close={@is_open = false}/> }
@@ -137,7 +151,7 @@ pub view Notices() {
       <button class="small" on.click={download()}>"Download a backup"</button>
     </p>
   }
-  if book.lines.size > claims_before_warning or book.stored_size > bytes_before_warning {
+  if book.lines.size > claims_before_warning or @stored_size > bytes_before_warning {
     <p class="alert warning notice screen-only">
       if book.current.old_bundles().is_empty() {
         "The register is filling this browser's storage, and has no old bundles to clear out. Saving may soon fail, so download a backup each day."
@@ -169,5 +183,5 @@ pub view Notices() {
 }
 
 pub fn download_damaged() {
-  Files.download(File([Storage.get(:unsent, book.storage_key) else ""], "piecework-damaged.json"))
+  if book.stored_file is some(file) { Files.download(File([file], "piecework-damaged.json")) }
 }

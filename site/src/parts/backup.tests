@@ -5,6 +5,7 @@ import ../rules/helpers { amena, hand_in, march, shirt_id, ticket, workshop }
 import ../rules/register { Worker }
 import ../rules/style { Style }
 import ../rules/wages { Shift }
+import ../shelf
 
 with test_tabs
 
@@ -54,19 +55,23 @@ test "a save that fails is announced, and the backup has the change" {
   expect tab.downloads()[0].text().contains("2027-03-18")
 }
 
-test "a register that can't be read isn't passed off as the sample" {
-  tab = open_tab("/")
-  tab.store(:unsent, book.storage_key, "half a register")
-  tab.reload()
-  tab.click("Download the damaged copy")
-  expect tab.downloads()[0].text() == "half a register"
-}
-
+// It's either the file, or the text that an earlier version kept.
 fn open_damaged(address: Str, damaged: Str) -> BrowserTab {
   tab = open_tab("/nowhere")
-  tab.store(:unsent, book.storage_key, damaged)
+  if each("file", "text") == "file" {
+    tab.store_file(shelf.key, damaged.bytes)
+  } else {
+    tab.store(:unsent, shelf.key, damaged)
+  }
+
   tab.visit(address)
   tab
+}
+
+test "a register that can't be read isn't passed off as the sample" {
+  tab = open_damaged("/", "half a register")
+  tab.click("Download the damaged copy")
+  expect tab.downloads()[0].text() == "half a register"
 }
 
 test "a scan isn't entered in the sample that stands in for a damaged register" {
@@ -109,7 +114,8 @@ test "whatever the clerk does, a damaged copy stays on offer until it has been d
   is_replaced = presses.has("Replace")
   expect tab.downloads().map(it => it.text()) == if is_replaced { ["half a register"] } else { [] }
   tab.reload()
-  expect (tab.stored(:unsent, book.storage_key) == "half a register") == not is_replaced
+  kept = tab.stored_file(shelf.key)?.text() else (tab.stored(:unsent, shelf.key) else "")
+  expect (kept == "half a register") == not is_replaced
   expect tab.is_visible("Download the damaged copy") == not is_replaced
 }
 
@@ -196,7 +202,7 @@ test "the page warns when the records of paid days are filling the storage, with
   expect tab.texts(css(".notice")) == [nothing_to_clear]
 }
 
-type Filler = workers | styles | bundles | copy_set_aside
+type Filler = workers | styles | bundles
 
 test "the page warns past four million characters, whatever they hold" {
   set_time_limit(120s)
@@ -207,15 +213,9 @@ test "the page warns past four million characters, whatever they hold" {
     :workers => register.add_worker(103, Worker { name: "Chaya", line: bulk })
     :styles => register.add_style(Style("AP-1", bulk))
     :bundles => register.relabel(1, Label { pieces: 24, cut_on: march(1), color: bulk })
-    :copy_set_aside => {}
   }
 
   tab = open_with(register, "/checks")
-  if filler == :copy_set_aside {
-    tab.store(:unsent, "{book.storage_key}.unread", bulk)
-    tab.reload()
-  }
-
   expect tab.texts(css(".notice")) == if size < 4_000_000 { [] } else { [nothing_to_clear] }
 }
 
@@ -242,7 +242,8 @@ const first_version = `
 test "an old register that paid written-off pieces keeps its slips, and Checks lists the ticket" {
   tab = open_with(workshop(), "/")
   if each("saved", "restored") == "saved" {
-    tab.store(:unsent, book.storage_key, first_version)
+    tab.store_file(shelf.key, none)
+    tab.store(:unsent, shelf.key, first_version)
   } else {
     tab.click("Backup")
     restore(tab, first_version)

@@ -1,9 +1,7 @@
 // A clerk who's scanning a stack of tickets doesn't look at the screen, or touch a key between
 // them.
-import json
 import test_tabs { BrowserTab, css }
-import ../book { Saved }
-import ../office { open_with, scan }
+import ../office { open_with, saved_register, scan }
 import ../rules/bundle { Label }
 import ../rules/helpers { amena, hand_in, march, shirt_id, ticket, workshop }
 import ../rules/style { Work }
@@ -24,8 +22,7 @@ fn open_for_amena() -> BrowserTab {
 
 // Every claim that has been saved, oldest first.
 fn entered(tab: BrowserTab) -> List<Text> {
-  saved = json.decode<Saved>(tab.stored(:unsent, book.storage_key) else panic("nothing is saved"))
-  saved.register.lines().sorted_by(it => it.entry.id).map(line => {
+  saved_register(tab).lines().sorted_by(it => it.entry.id).map(line => {
     entry = line.entry
     "{words.ticket(line.ticket())} {entry.worker} {entry.day} {entry.work.name} {entry.claimed}"
   })

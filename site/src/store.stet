@@ -1,0 +1,88 @@
+// Keeps the register that's shown in step with the one on the shelf. A change shows at once, and
+// is saved a moment later, unless another tab's save overtakes it.
+import browser
+import json { Json }
+import storage
+import time { Date }
+import ./rules/register { Register }
+import ./sample
+import ./shelf { Kept }
+
+pub data Saved { register: Register, is_sample: Bool = false }
+pub Saved is Json { is_saved = true }
+
+pub helper open(today: Date, on.outside_change) {
+  pub var value = Saved { register: Register() }
+  pub var is_out_of_reach = false
+  pub var is_unreadable = false
+  pub var has_failed = false
+
+  // What was on the shelf when this tab last looked, which is none until it has.
+  pub var kept: Kept? = none
+
+  // Changes are numbered. These are the ones that only `value` has, and those that it has lost.
+  var last_change = 0
+  var unsaved: List<Int> = []
+  var overtaken = Set<Int>()
+
+  live other_tabs = storage.watch(shelf.key, on.outside_change: keep_up())
+
+  task start { keep_up() }
+
+  // Returns the change's number.
+  pub fn set(saved: Saved) -> Int {
+    @value = saved
+    @last_change += 1
+    @unsaved.push(@last_change)
+    keep_up()
+    @last_change
+  }
+
+  // Waits until the change has been saved or lost.
+  pub fn was_overtaken(change: Int) -> Bool {
+    await until not @unsaved.has(change)
+    @overtaken.swap_remove(change)
+  }
+
+  // The next save then writes over it.
+  pub fn discard_damaged() { @is_unreadable = false }
+
+  action keep_up() {
+    queue if running
+
+    await shelf.alone(() => {
+      await catch_up()
+      if not @unsaved.is_empty() { @has_failed = not await write(@value) }
+    }) catch _ {
+      (@is_out_of_reach, @has_failed) = (@kept is none, not @unsaved.is_empty())
+    }
+  }
+
+  fn catch_up() {
+    found = await shelf.find()
+    if found.stamp == @kept?.stamp { return }
+    saved: Saved? = if found.file is some(file) {
+      json.try_decode<Saved>(await Files.read_text(file) else "")
+    } else {
+      none
+    }
+
+    @is_unreadable = saved is none and found.file is not none
+    (@kept, @is_out_of_reach) = (found, false)
+    take_over(saved else Saved { register: sample.factory(today), is_sample: true })
+    on.outside_change()
+  }
+
+  fn take_over(saved: Saved) {
+    for change in @unsaved { @overtaken.add(change) }
+    (@value, @unsaved, @has_failed) = (saved, [], false)
+  }
+
+  // `saved` has every change so far, but more may be made while it's being written.
+  fn write(saved: Saved) -> Bool {
+    (was, last) = (@kept else panic("the shelf has been read"), @last_change)
+    @kept = await shelf.replace(was, json.encode(saved)) else return false
+    @unsaved.retain(change => change > last)
+    true
+  }
+}
