@@ -45,18 +45,35 @@ task follow_the_date {
 }
 
 // If the register refuses the change, nothing is saved, and the form or the page says why.
-pub fn change(what: Str, make_change: pure fn(edit Register) fails Refusal) {
+pub fn change(what: Str, make_change: later live fn(edit Register) fails Refusal) {
   if @stored.is_unreadable {
     fail calls.invalid("The saved register couldn't be read. Restore a backup before you go on.")
   }
 
-  var saved = @stored.value
+  var saved = copy @stored.value
   make_change(edit saved.register) catch why { fail calls.invalid(refusal.explain(why)) }
   @history.record(Version { saved: @stored.value, what: @last_change })
-  go_to(Version { saved, what })
+  @last_change = what
+  repeat_if_overtaken(@stored.set(saved), what, make_change)
 }
 
-pub fn change_style(what: Str, id: Int, make_change: pure fn(edit Style) fails Refusal) {
+// If another tab saves first, the change is made again to what that saved.
+action repeat_if_overtaken(
+  number: Int,
+  what: Text,
+  make_change: later live fn(edit Register) fails Refusal,
+) {
+  overlap if running
+
+  if not await @stored.was_overtaken(number) { return }
+  change(what, make_change) catch why {
+    warn("Another tab saved first, so {what} wasn't kept. {why.message}")
+  }
+}
+
+fn warn(message: Str) { toasts.show(message, kind: :warning, duration: 0s) }
+
+pub fn change_style(what: Str, id: Int, make_change: later live fn(edit Style) fails Refusal) {
   change(what, register => {
     var style = copy (register.styles.get(id) else fail Refusal.gone)
     make_change(edit style)
@@ -65,7 +82,7 @@ pub fn change_style(what: Str, id: Int, make_change: pure fn(edit Style) fails R
 }
 
 // Money changes hands at a pay run, so a stray Undo mustn't reach it, or anything before it.
-pub fn change_for_good(make_change: pure fn(edit Register) fails Refusal) {
+pub fn change_for_good(make_change: later live fn(edit Register) fails Refusal) {
   change("", make_change)
   @history.clear()
 }
@@ -96,14 +113,11 @@ fn go_to(version: Version) {
   @last_change = version.what
 }
 
+// To put a whole register back again would erase the other tab's work.
 action warn_if_overtaken(number: Int) {
   overlap if running
 
   if await @stored.was_overtaken(number) {
-    toasts.show(
-      "Another tab saved first, so a change here wasn't kept.",
-      kind: :warning,
-      duration: 0s,
-    )
+    warn("Another tab saved first, so the register here has gone back to what that saved.")
   }
 }

@@ -1,6 +1,7 @@
 import test_tabs { BrowserTab, css, open_tab }
-import ./office { open_with }
+import ./office { claim_whole, open_with, saved_register }
 import ./rules/helpers { workshop }
+import ./words
 
 with test_tabs
 
@@ -39,4 +40,54 @@ test "two tabs share one register, and neither can undo the other's work" {
   add_bundle(second)
   expect bundles(first) == ["5", "4", "3", "2", "1"] and bundles(second) == bundles(first)
   expect first.is_disabled("Undo") and second.is_enabled("Undo")
+}
+
+// A save that fails leaves the first tab's changes waiting, as a slow one would.
+fn overtake(first: BrowserTab, changes: fn(), other_changes: fn(BrowserTab)) {
+  second = open_tab("/bundles")
+  first.set_storage_full(true)
+  changes()
+  first.set_storage_full(false)
+  other_changes(second)
+}
+
+fn claims(tab: BrowserTab) -> List<Text> {
+  saved_register(tab).lines().sorted_by(it => it.entry.id).map(it => words.ticket(it.ticket()))
+}
+
+test "changes that another tab's save overtakes are made again, in order" {
+  tab = open_with(workshop(), "/bundles")
+  overtake(
+    tab,
+    () => {
+      add_bundle(tab)
+      for number in ["4-01", "1-01"] { claim_whole(tab, "101", number) }
+    },
+    other => claim_whole(other, "102", "2-01"),
+  )
+  expect claims(tab) == ["2-01", "4-01", "1-01"] and tab.count(css(".notice")) == 0
+  for _ in 0..3 { tab.click("Undo") }
+  expect claims(tab) == ["2-01"] and tab.is_disabled("Undo")
+}
+
+test "one that's then refused is reported" {
+  tab = open_with(workshop(), "/bundles")
+  overtake(
+    tab,
+    () => claim_whole(tab, "101", "3-01"),
+    other => {
+      for button in ["3", "Edit", "Remove"] { other.click(button) }
+    },
+  )
+  expect tab.is_visible(
+    "Another tab saved first, so entering ticket 3-01 wasn't kept. That is no longer in the register."
+  )
+  expect claims(tab) == []
+}
+
+test "an Undo that's overtaken doesn't erase the other tab's work" {
+  tab = open_with(workshop(), "/bundles")
+  claim_whole(tab, "101", "1-01")
+  overtake(tab, () => tab.click("Undo"), other => claim_whole(other, "102", "2-01"))
+  expect claims(tab) == ["1-01", "2-01"] and tab.has_text(css("body"), "Another tab saved first")
 }

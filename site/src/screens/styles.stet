@@ -53,7 +53,8 @@ view NewStyle(on.close) {
     }
 
     (style.code, style.name) = (code.trim(), name.trim())
-    book.change("adding a style", it => it.add_style(style))
+    added = style
+    book.change("adding a style", it => it.add_style(added))
     router.push("/styles/{book.current.styles.keys().max() else 0}")
   }
 
