@@ -1,14 +1,16 @@
 // The register as the page holds it: saved in the browser, and the same in every tab.
 import calls
+import json
 import locale
 import time { Date }
 import extra/undo
 import widgets/toasts
 import ./rules/findings
 import ./rules/refusal { Refusal }
-import ./rules/register { Register }
+import ./rules/register { HandIn, Register }
 import ./rules/style { Style }
 import ./store { Saved }
+import ./words
 
 fn local_today() -> Date { locale.local_date(Clock.now()) else time.date(Clock.now()) }
 
@@ -45,7 +47,11 @@ task follow_the_date {
 }
 
 // If the register refuses the change, nothing is saved, and the form or the page says why.
-pub fn change(what: Str, make_change: later live fn(edit Register) fails Refusal) {
+pub fn change(
+  what: Str,
+  make_change: later live fn(edit Register) fails Refusal,
+  scan: HandIn? = none,
+) {
   if @stored.is_unreadable {
     fail calls.invalid("The saved register couldn't be read. Restore a backup before you go on.")
   }
@@ -54,7 +60,7 @@ pub fn change(what: Str, make_change: later live fn(edit Register) fails Refusal
   make_change(edit saved.register) catch why { fail calls.invalid(refusal.explain(why)) }
   @history.record(Version { saved: @stored.value, what: @last_change })
   @last_change = what
-  repeat_if_overtaken(@stored.set(saved), what, make_change)
+  repeat_if_overtaken(@stored.set(saved, scan: scan), what, make_change, scan)
 }
 
 // If another tab saves first, the change is made again to what that saved.
@@ -62,16 +68,49 @@ action repeat_if_overtaken(
   number: Int,
   what: Text,
   make_change: later live fn(edit Register) fails Refusal,
+  scan: HandIn?,
 ) {
   overlap if running
 
   if not await @stored.was_overtaken(number) { return }
-  change(what, make_change) catch why {
+  change(what, make_change, scan: scan) catch why {
     warn("Another tab saved first, so {what} wasn't kept. {why.message}")
   }
 }
 
 fn warn(message: Str) { toasts.show(message, kind: :warning, duration: 0s) }
+
+pub fn enter_scan(handed: HandIn) {
+  day = @today
+  change(
+    "entering ticket {words.ticket(handed.ticket)}",
+    it => it.hand_in(handed, day),
+    scan: handed,
+  )
+}
+
+// A large register takes a second to save, so the tab notes its scans meanwhile, in case of a
+// reload.
+const scans_key = "scans-in-flight"
+
+task finish_scans {
+  noted = json.try_decode<List<HandIn>>(Storage.get(:session, scans_key) else "") else []
+  await until @is_open
+
+  // Some may have been saved after all.
+  for handed in noted.filter(it => not @current.is_repeat(it)) {
+    enter_scan(handed) catch why {
+      warn("Ticket {words.ticket(handed.ticket)} wasn't entered. {why.message}")
+    }
+  }
+}
+
+task note_scans {
+  run while @is_open
+  restart on @stored.scans_in_flight
+
+  _ = Storage.set(:session, scans_key, json.encode(@stored.scans_in_flight))
+}
 
 pub fn change_style(what: Str, id: Int, make_change: later live fn(edit Style) fails Refusal) {
   change(what, register => {

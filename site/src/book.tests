@@ -1,6 +1,6 @@
 import test_tabs { BrowserTab, css, open_tab }
 import ./office { claim_whole, open_with, saved_register }
-import ./rules/helpers { workshop }
+import ./rules/helpers { amena, hand_in, march, ticket, workshop }
 import ./words
 
 with test_tabs
@@ -90,4 +90,25 @@ test "an Undo that's overtaken doesn't erase the other tab's work" {
   claim_whole(tab, "101", "1-01")
   overtake(tab, () => tab.click("Undo"), other => claim_whole(other, "102", "2-01"))
   expect claims(tab) == ["1-01", "2-01"] and tab.has_text(css("body"), "Another tab saved first")
+}
+
+test "scans that a reload cut off are entered afterward, once, or else reported" {
+  var register = workshop()
+  hand_in(edit register, amena, ticket(1, 1))
+  tab = open_with(register, "/")
+  noted = [1, 2, 9].map(bundle => HandIn {
+    ticket: ticket(bundle, 1),
+    worker: amena,
+    work: :sewing,
+    day: march(5),
+    pieces: 24,
+  })
+
+  tab.store(:session, scans_key, json.encode(noted), is_heard: false)
+  tab.reload()
+  expect claims(tab) == ["1-01", "2-01"]
+  expect tab.is_visible("Ticket 9-01 wasn't entered. That is no longer in the register.")
+  tab.click("Undo")
+  tab.reload()
+  expect claims(tab) == ["1-01"]
 }

@@ -4,12 +4,15 @@ import browser
 import json { Json }
 import storage
 import time { Date }
-import ./rules/register { Register }
+import ./rules/register { HandIn, Register }
 import ./sample
 import ./shelf { Kept }
 
 pub data Saved { register: Register, is_sample: Bool = false }
 pub Saved is Json { is_saved = true }
+
+// A change that isn't on the shelf yet, and its ticket if it was a scan.
+data Change { number: Int, scan: HandIn? }
 
 pub helper open(today: Date, on.outside_change) {
   pub var value = Saved { register: Register() }
@@ -22,26 +25,40 @@ pub helper open(today: Date, on.outside_change) {
 
   // Changes are numbered. These are the ones that only `value` has, and those that it has lost.
   var last_change = 0
-  var unsaved: List<Int> = []
+  var unsaved: List<Change> = []
   var overtaken = Set<Int>()
+
+  // The scans that are on their way to the shelf, up to the first change of any other kind.
+  pub live scans_in_flight = if @has_failed {
+    List<HandIn>()
+  } else {
+    @unsaved[..@unsaved.find_where(it => it.scan is none) else @unsaved.size].filter_map(it => it.scan)
+  }
 
   live other_tabs = storage.watch(shelf.key, on.outside_change: keep_up())
 
   task start { keep_up() }
 
+  task ask_before_closing {
+    run while not @unsaved.is_empty() and not @has_failed
+
+    window.on_beforeunload(event => event.prevent_default())
+    await until false
+  }
+
   // Returns the change's number.
-  pub fn set(saved: Saved) -> Int {
+  pub fn set(saved: Saved, scan: HandIn? = none) -> Int {
     @value = saved
     @last_change += 1
-    @unsaved.push(@last_change)
+    @unsaved.push(Change { number: @last_change, scan })
     keep_up()
     @last_change
   }
 
   // Waits until the change has been saved or lost.
-  pub fn was_overtaken(change: Int) -> Bool {
-    await until not @unsaved.has(change)
-    @overtaken.swap_remove(change)
+  pub fn was_overtaken(number: Int) -> Bool {
+    await until @unsaved.all(it => it.number != number)
+    @overtaken.swap_remove(number)
   }
 
   // The next save then writes over it.
@@ -74,7 +91,7 @@ pub helper open(today: Date, on.outside_change) {
   }
 
   fn take_over(saved: Saved) {
-    for change in @unsaved { @overtaken.add(change) }
+    for change in @unsaved { @overtaken.add(change.number) }
     (@value, @unsaved, @has_failed) = (saved, [], false)
   }
 
@@ -82,7 +99,7 @@ pub helper open(today: Date, on.outside_change) {
   fn write(saved: Saved) -> Bool {
     (was, last) = (@kept else panic("the shelf has been read"), @last_change)
     @kept = await shelf.replace(was, json.encode(saved)) else return false
-    @unsaved.retain(change => change > last)
+    @unsaved.retain(it => it.number > last)
     true
   }
 }

@@ -25,6 +25,7 @@ pub data TicketId { bundle: Number, operation: Number }
 
 // What a worker says that she did.
 pub data HandIn { ticket: TicketId, worker: Number, work: Work, day: Date, pieces: Pieces }
+pub HandIn is Json { is_saved = true }
 
 // One payday. The claims that it paid carry its number, which is its place in the list, from 1.
 // `held` is what it left out, as that stood then, so that its slips never change.

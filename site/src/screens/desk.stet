@@ -110,8 +110,8 @@ view TicketForm() {
   }
 
   fn enter() {
-    (handed, today) = (read_form(), book.today)
-    book.change("entering ticket {words.ticket(handed.ticket)}", it => it.hand_in(handed, today))
+    handed = read_form()
+    book.enter_scan(handed)
 
     // A scanner presses Enter before anyone can read the forecast.
     if book.lines.max_by(it => it.entry.id) is some(line) and line.is_held() {
