@@ -3,6 +3,7 @@ import widgets/dialog
 import ./book
 import ./frame { Frame, Missing }
 import ./parts/backup
+import ./room { BrowserDisk, Disk }
 import ./rules/register { Register }
 import ./screens/bundle_sheet
 import ./screens/bundles
@@ -12,6 +13,8 @@ import ./screens/pay
 import ./screens/style_sheet
 import ./screens/styles
 import ./screens/workers
+
+with Disk = BrowserDisk {}
 
 // No run is paid or canceled, and the register isn't replaced, until the clerk has said yes.
 claim before book.change_for_good(_) { dialog.confirm returned true }

@@ -6,6 +6,7 @@ import router
 import uploads { FileButton }
 import widgets/dialog
 import ../book
+import ../room
 import ../rules/register { Register }
 import ../sample
 import ../store { Saved }
@@ -38,16 +39,12 @@ fn replace_register(saved: Saved, question: Str) -> Bool {
   true
 }
 
-// A browser has room for about 5 MB, or 30,000 claims if there's little else.
-const claims_before_warning = 20_000
-const bytes_before_warning = 4_000_000
-
-var stored_size = 0
+var is_filling_storage = false
 
 task measure_storage {
   restart on book.stored_file
 
-  @stored_size = if book.stored_file is some(file) { Files.size(file) } else { 0 }
+  @is_filling_storage = await room.is_running_out(book.stored_file)
 }
 
 fn clear_out() {
@@ -151,7 +148,7 @@ pub view Notices() {
       <button class="small" on.click={download()}>"Download a backup"</button>
     </p>
   }
-  if book.lines.size > claims_before_warning or @stored_size > bytes_before_warning {
+  if @is_filling_storage {
     <p class="alert warning notice screen-only">
       if book.current.old_bundles().is_empty() {
         "The register is filling this browser's storage, and has no old bundles to clear out. Saving may soon fail, so download a backup each day."

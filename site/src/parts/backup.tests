@@ -1,5 +1,6 @@
 import test_tabs { BrowserTab, css, open_tab, role }
 import ../office { open_with, record_as_paid, scan, table_rows }
+import ../room { Disk }
 import ../rules/bundle { Label }
 import ../rules/helpers { amena, hand_in, march, shirt_id, ticket, workshop }
 import ../rules/register { Worker }
@@ -159,7 +160,15 @@ test "the clerk is warned that a cleared bundle takes no repairs, and is told wh
   expect is_warned
 }
 
-test "the page warns once there are more than 20,000 claims, until old bundles are cleared out" {
+// With 6 MB to spare, the warning comes once the register has 4 MB.
+data SmallDisk {}
+
+SmallDisk is Disk {
+  fn free_bytes(self) -> Disk.free_bytes { :known(6_000_000) }
+}
+
+test "the page warns once claims are filling the storage, until old bundles are cleared out"
+    with Disk = SmallDisk {} {
   set_time_limit(120s)
   var register = workshop()
   register.cut_bundles(4, 4998, shirt_id, Label { pieces: 24, cut_on: march(1) })
@@ -168,6 +177,8 @@ test "the page warns once there are more than 20,000 claims, until old bundles a
   }
 
   for _ in 0..2 { register.pay(march(5), march(5)) }
+  room_left = 4_000_000 - json.encode(Saved { register }).size
+  register.change_worker(amena, Worker { name: "Amena", line: "x".repeat(room_left) })
   warning =
     "The register is filling this browser's storage. Open Backup, and clear out old bundles."
   tab = open_with(register, "/")
@@ -185,7 +196,8 @@ test "the page warns once there are more than 20,000 claims, until old bundles a
 
 const nothing_to_clear = "The register is filling this browser's storage, and has no old bundles to clear out. Saving may soon fail, so download a backup each day."
 
-test "the page warns when the records of paid days are filling the storage, with no claims at all" {
+test "the page warns when the records of paid days are filling the storage, with no claims at all"
+    with Disk = SmallDisk {} {
   set_time_limit(120s)
   var register = workshop()
   register.set_minimum(march(1), 480)
@@ -204,7 +216,7 @@ test "the page warns when the records of paid days are filling the storage, with
 
 type Filler = workers | styles | bundles
 
-test "the page warns past four million characters, whatever they hold" {
+test "the page warns as the storage fills, whatever it holds" with Disk = SmallDisk {} {
   set_time_limit(120s)
   (filler, size) = (each(Filler.all), each(3_990_000, 4_000_000))
   bulk = "x".repeat(size)
