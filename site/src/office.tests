@@ -49,6 +49,12 @@ pub fn record_as_paid(tab: BrowserTab) {
   tab.click(css("dialog button", text: "Pay"))
 }
 
+// Backup has to be open, and the question is left unanswered.
+pub fn restore(tab: BrowserTab, contents: Str) {
+  tab.add_file("backup.json", "application/json", contents.bytes)
+  tab.type(css("input[type=file]"), "backup.json")
+}
+
 // The text of each of a table's rows, with a bar between its cells.
 pub fn table_rows(tab: BrowserTab, table: Str = "main") -> List<Text> {
   columns = tab.count(css("{table} thead th"))

@@ -1,5 +1,5 @@
 import test_tabs { BrowserTab, css, open_tab, role }
-import ../office { open_with, record_as_paid, scan, table_rows }
+import ../office { open_with, record_as_paid, restore, scan, table_rows }
 import ../room { Disk }
 import ../rules/bundle { Label }
 import ../rules/helpers { amena, hand_in, march, shirt_id, ticket, workshop }
@@ -9,11 +9,6 @@ import ../rules/wages { Shift }
 import ../shelf
 
 with test_tabs
-
-fn restore(tab: BrowserTab, contents: Str) {
-  tab.add_file("backup.json", "application/json", contents.bytes)
-  tab.type(css("input[type=file]"), "backup.json")
-}
 
 test "a backup carries the register to another browser, unless it has been damaged" {
   var register = workshop()

@@ -1,0 +1,101 @@
+// A run that was shown as paid is still there after a reload, unless the clerk canceled it, or
+// agreed to lose it and it was downloaded first.
+import test_tabs { BrowserTab, css, open_tab }
+import ./office { claim_whole, draft, open_with, paid_runs, record_as_paid, restore }
+import ./rules/helpers { workshop }
+
+with test_tabs
+
+fn last_download(tab: BrowserTab) -> Text { tab.downloads().last()?.text() else "" }
+
+fn back_up(tab: BrowserTab) -> Text {
+  for button in ["Backup", "Download a backup", "Close"] { tab.click(button) }
+  last_download(tab)
+}
+
+fn pay(tab: BrowserTab) {
+  _ = draft(tab)
+  record_as_paid(tab)
+}
+
+fn cancel(tab: BrowserTab, run: Int) {
+  tab.visit("/pay/{run}")
+  for button in ["Cancel this run", "Cancel the run"] { tab.click(button) }
+}
+
+// What the open question says about runs, if anything.
+fn warning(tab: BrowserTab) -> Text {
+  (_, some(rest)) = tab.texts(css("dialog")).join(" ").cut_text("You'd lose ") else return ""
+  (lost, some(_)) = rest.cut_text(". Their tickets could be paid twice.") else panic("no warning")
+  lost
+}
+
+// Also returns a backup from before the first run, and one from after the second.
+fn open_after_two_runs() -> (BrowserTab, Text, Text) {
+  tab = open_with(workshop(), "/")
+  claim_whole(tab, "101", "1-01")
+  earlier = back_up(tab)
+  pay(tab)
+  claim_whole(tab, "102", "1-02")
+  pay(tab)
+  (tab, earlier, back_up(tab))
+}
+
+test "the question counts the runs that would be lost, and a yes downloads them first" {
+  (tab, earlier, latest) = open_after_two_runs()
+  tab.click("Backup")
+  for choice in ["Start an empty register", "Load the sample", "Restore"] {
+    if choice == "Restore" { restore(tab, earlier) } else { tab.click(choice) }
+    expect warning(tab) == "2 runs, which paid Tk 84.00"
+    tab.click("Cancel")
+  }
+
+  tab.click("Close")
+  expect tab.downloads().size == 2 and paid_runs(tab) == ["Tk 48.00", "Tk 36.00"]
+
+  tab.click("Backup")
+  restore(tab, earlier)
+  tab.click("Replace")
+  expect tab.downloads().size == 3 and last_download(tab) == latest
+  expect draft(tab) == "Tk 48.00" and paid_runs(tab) == []
+  tab.click("Undo")
+  expect paid_runs(tab) == ["Tk 48.00", "Tk 36.00"] and tab.is_disabled("Redo")
+}
+
+test "a restore that brings runs can't be undone, and loses a run that was recorded differently" {
+  (tab, earlier, latest) = open_after_two_runs()
+  for backup in [earlier, latest] {
+    tab.click("Backup")
+    restore(tab, backup)
+    expect (warning(tab) == "") == (backup == latest)
+    tab.click("Replace")
+  }
+
+  expect tab.downloads().size == 3 and tab.is_disabled("Undo")
+  cancel(tab, 2)
+  claim_whole(tab, "102", "1-03")
+  pay(tab)
+  tab.click("Backup")
+  restore(tab, latest)
+  expect warning(tab) == "1 run, which paid Tk 108.00"
+}
+
+test "the sample's runs never count" {
+  tab = open_tab("/")
+  pay(tab)
+  tab.click("Start my own register")
+  expect warning(tab) == ""
+  for button in ["Replace", "Undo", "Redo"] { tab.click(button) }
+  expect tab.downloads().is_empty() and paid_runs(tab) == []
+}
+
+test "a run that another tab records while the question is open isn't lost by the answer" {
+  tab = open_with(workshop(), "/")
+  claim_whole(tab, "101", "1-01")
+  for button in ["Backup", "Start an empty register"] { tab.click(button) }
+  pay(open_tab("/"))
+  tab.click("Replace")
+  expect tab.has_text(css("body"), "The figures have just changed in another tab.")
+  tab.reload()
+  expect paid_runs(tab) == ["Tk 48.00"]
+}
