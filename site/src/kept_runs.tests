@@ -1,8 +1,14 @@
 // A run that was shown as paid is still there after a reload, unless the clerk canceled it, or
 // agreed to lose it and it was downloaded first.
+import json
 import test_tabs { BrowserTab, css, open_tab }
 import ./office { claim_whole, draft, open_with, paid_runs, record_as_paid, restore }
-import ./rules/helpers { workshop }
+import ./rules/helpers { amena, hand_in, march, ticket, workshop }
+import ./rules/register { Register }
+import ./rules/slips { Slip }
+import ./shelf
+import ./store { Saved }
+import ./words
 
 with test_tabs
 
@@ -19,8 +25,8 @@ fn pay(tab: BrowserTab) {
 }
 
 fn cancel(tab: BrowserTab, run: Int) {
-  tab.visit("/pay/{run}")
-  for button in ["Cancel this run", "Cancel the run"] { tab.click(button) }
+  _ = draft(tab)
+  for button in ["Pay run {run}", "Cancel this run", "Cancel the run"] { tab.click(button) }
 }
 
 // What the open question says about runs, if anything.
@@ -98,4 +104,82 @@ test "a run that another tab records while the question is open isn't lost by th
   expect tab.has_text(css("body"), "The figures have just changed in another tab.")
   tab.reload()
   expect paid_runs(tab) == ["Tk 48.00"]
+}
+
+// Each bundle's collar pays the same, so runs can differ in nothing but their tickets.
+type Collar = Int where 1 <= it <= 3
+type Step = pay(Collar) | cancel | restore(List<Collar>) | empty | sample | undo | redo
+
+fn after_runs(collars: [Collar]) -> Register {
+  var register = workshop()
+  for bundle in Set.of(collars) {
+    hand_in(edit register, amena, ticket(bundle, 1), day: 20)
+    register.pay(march(20), march(20))
+  }
+
+  register
+}
+
+// The slips of each run in a backup, unless it's the sample.
+fn runs_in(backup: Str) -> List<List<Slip>> {
+  saved = json.decode<Saved>(backup)
+  if saved.is_sample { return [] }
+  List.filled_by(saved.register.runs.size, at => slips.of_run(saved.register, at + 1))
+}
+
+fn saved_runs(tab: BrowserTab) -> List<List<Slip>> {
+  runs_in(tab.stored_file(shelf.key)?.text() else panic("nothing is saved"))
+}
+
+// Returns what the clerk was told that she'd lose.
+fn take_step(tab: BrowserTab, step: Step) -> Text {
+  match step {
+    :pay(bundle) => if tab.count(css(".stats")) > 0 {
+      claim_whole(tab, "101", "{bundle}-01")
+      if draft(tab) != "Tk 0.00" { record_as_paid(tab) }
+    }
+    :cancel => if paid_runs(tab).size > 0 { cancel(tab, paid_runs(tab).size) }
+    :undo => if tab.is_enabled("Undo") { tab.click("Undo") }
+    :redo => if tab.is_enabled("Redo") { tab.click("Redo") }
+    else => {
+      tab.click("Backup")
+      match step {
+        :restore(collars) => restore(tab, json.encode(Saved { register: after_runs(collars) }))
+        :empty => tab.click("Start an empty register")
+        else => tab.click("Load the sample")
+      }
+
+      told = warning(tab)
+      tab.click("Replace")
+      return told
+    }
+  }
+
+  ""
+}
+
+test "whatever the clerk does, she's told of just the runs that go, and gets a copy of them" (
+  first_runs: List<Collar>,
+  steps: List<Step>,
+) {
+  set_time_limit(300s)
+  tab = open_with(after_runs(first_runs), "/")
+  for step in steps[..min(steps.size, 6)] {
+    tab.click("Desk")
+    (before, downloads) = (saved_runs(tab), tab.downloads().size)
+    told = take_step(tab, step)
+    after = saved_runs(tab)
+    var lost = List<List<Slip>>()
+    for at, run in before {
+      if after.get(at) != run { lost.push(run) }
+    }
+
+    if step == :cancel or lost.is_empty() {
+      expect told == "" and tab.downloads().size == downloads
+    } else {
+      total = words.taka(lost.sum(run => run.sum(it => it.total())))
+      expect told == "{lost.size.with_noun("run", "runs")}, which paid {total}"
+      expect tab.downloads().size == downloads + 1 and runs_in(last_download(tab)) == before
+    }
+  }
 }
