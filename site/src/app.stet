@@ -24,7 +24,12 @@ claim before book.replace_all(_) { dialog.confirm returned true }
 // Clearing out loses slips, so a backup is always downloaded first.
 claim before Register.clear_out(_) { dialog.confirm returned true and backup.download called }
 
-// So is a register that can't be read, before it's replaced.
+// So is one before the register is replaced, if that loses a run.
+claim before book.replace_all(saved) {
+  last book.runs_lost_by(saved) returned lost and (lost.is_empty() or backup.download called)
+}
+
+// And so is a register that can't be read.
 claim before book.discard_damaged() {
   dialog.confirm returned true and backup.download_damaged called
 }

@@ -7,7 +7,7 @@ import extra/undo
 import widgets/toasts
 import ./rules/findings
 import ./rules/refusal { Refusal }
-import ./rules/register { HandIn, Register }
+import ./rules/register { HandIn, Register, Run }
 import ./rules/style { Style }
 import ./store { Saved }
 import ./words
@@ -26,6 +26,8 @@ live stored = store.open(@today, on.outside_change: @history.clear())
 
 var last_change = ""
 
+fn shown() -> Version { Version { saved: @stored.value, what: @last_change } }
+
 pub live current = @stored.value.register
 pub live lines = @current.lines()
 pub live found = findings.find(@current, @lines)
@@ -35,8 +37,8 @@ pub live is_out_of_reach = @stored.is_out_of_reach
 pub live stored_file = @stored.kept?.file
 pub live is_unreadable = @stored.is_unreadable
 pub live has_save_failed = @stored.has_failed
-pub live can_undo = @history.can_undo()
-pub live can_redo = @history.can_redo()
+pub live can_undo = plan(:undo) is not none
+pub live can_redo = plan(:redo) is not none
 
 // A clerk may leave the page open overnight.
 task follow_the_date {
@@ -58,7 +60,7 @@ pub fn change(
 
   var saved = copy @stored.value
   make_change(edit saved.register) catch why { fail calls.invalid(refusal.explain(why)) }
-  @history.record(Version { saved: @stored.value, what: @last_change })
+  @history.record(shown())
   @last_change = what
   repeat_if_overtaken(@stored.set(saved, scan: scan), what, make_change, scan)
 }
@@ -126,30 +128,46 @@ pub fn change_for_good(make_change: later live fn(edit Register) fails Refusal) 
   @history.clear()
 }
 
+pub fn runs_lost_by(saved: Saved) -> List<Run> { @stored.value.runs_not_in(saved) }
+
 pub fn replace_all(saved: Saved) {
-  @history.record(Version { saved: @stored.value, what: @last_change })
-  go_to(Version { saved, what: "replacing the register" })
+  var move = Move { to: Version { saved, what: "replacing the register" }, history: @history }
+  move.history.record(shown())
+  make_move(move)
 }
 
 pub fn discard_damaged() { @stored.discard_damaged() }
 
 pub fn undo_change() {
-  var version = Version { saved: @stored.value, what: @last_change }
-  if not @history.undo(edit version) { return }
-  toasts.show("Undid {@last_change}.")
-  go_to(version)
+  what = @last_change
+  make_move(plan(:undo) else return)
+  toasts.show("Undid {what}.")
 }
 
 pub fn redo_change() {
-  var version = Version { saved: @stored.value, what: @last_change }
-  if not @history.redo(edit version) { return }
-  toasts.show("Redid {version.what}.")
-  go_to(version)
+  make_move(plan(:redo) else return)
+  toasts.show("Redid {@last_change}.")
 }
 
-fn go_to(version: Version) {
-  warn_if_overtaken(@stored.set(version.saved))
-  @last_change = version.what
+// A whole register that's to take the place of this one, and the history that goes with it.
+data Move { to: Version, history: undo.History<Version> }
+
+type Direction = undo | redo
+
+// There's none if it would lose a run.
+fn plan(direction: Direction) -> Move? {
+  var move = Move { to: shown(), history: @history }
+  has_step = match direction {
+    :undo => move.history.undo(edit move.to)
+    :redo => move.history.redo(edit move.to)
+  }
+
+  if has_step and runs_lost_by(move.to.saved).is_empty() { move } else { none }
+}
+
+fn make_move(move: Move) {
+  warn_if_overtaken(@stored.set(move.to.saved))
+  (@history, @last_change) = (move.history, move.to.what)
 }
 
 // To put a whole register back again would erase the other tab's work.

@@ -4,12 +4,20 @@ import browser
 import json { Json }
 import storage
 import time { Date }
-import ./rules/register { HandIn, Register }
+import ./rules/losses
+import ./rules/register { HandIn, Register, Run }
 import ./sample
 import ./shelf { Kept }
 
 pub data Saved { register: Register, is_sample: Bool = false }
 pub Saved is Json { is_saved = true }
+
+// The runs that this has and `other` doesn't. The sample's never count.
+pub fn Saved.runs_not_in(self, other: Saved) -> List<Run> {
+  if @is_sample { return [] }
+  if other.is_sample { return @register.runs }
+  losses.lost_runs(@register, other.register).map(number => @register.runs[number - 1])
+}
 
 // A change that isn't on the shelf yet, and its ticket if it was a scan.
 data Change { number: Int, scan: HandIn? }

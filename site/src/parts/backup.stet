@@ -1,5 +1,6 @@
 // Getting the register out of the browser and back in, and starting over.
 import browser
+import calls
 import icons { Icon }
 import json
 import router
@@ -7,9 +8,11 @@ import uploads { FileButton }
 import widgets/dialog
 import ../book
 import ../room
-import ../rules/register { Register }
+import ../rules/refusal
+import ../rules/register { Register, Run }
 import ../sample
 import ../store { Saved }
+import ../words
 import ./modal { Modal }
 
 pub fn download() {
@@ -17,18 +20,27 @@ pub fn download() {
   Files.download(File([text], "piecework-{book.today}.json"))
 }
 
-// Returns false if the clerk would rather keep what she has.
-fn replace_register(saved: Saved, question: Str) -> Bool {
-  detail = if book.is_unreadable {
-    "The damaged copy is downloaded first. Keep it, because it will no longer be in this browser."
-  } else {
-    "This replaces every worker, style, bundle and pay run that's in this browser."
+fn consequences(lost: [Run]) -> Text {
+  if book.is_unreadable {
+    return "The damaged copy is downloaded first. Keep it, because it will no longer be in this browser."
   }
 
+  replaces = "This replaces every worker, style, bundle and pay run that's in this browser."
+  if lost.is_empty() { return replaces }
+  (runs, total) = (lost.size.with_noun("run", "runs"), words.taka(lost.sum(it => it.total())))
+  "{replaces} You'd lose {runs}, which paid {total}. Their tickets could be paid twice. The present register is downloaded first."
+}
+
+// Returns false if the clerk would rather keep what she has.
+fn replace_register(saved: Saved, question: Str) -> Bool {
+  lost = book.runs_lost_by(saved)
+  detail = consequences(lost)
   if not await dialog.confirm(question, detail: detail, accept: "Replace", is_destructive: true) {
     return false
   }
 
+  if book.runs_lost_by(saved) != lost { fail calls.invalid(refusal.explain(:changed_meanwhile)) }
+  if not lost.is_empty() { download() }
   if book.is_unreadable {
     download_damaged()
     book.discard_damaged()

@@ -31,6 +31,8 @@ pub HandIn is Json { is_saved = true }
 // `held` is what it left out, as that stood then, so that its slips never change.
 pub data Run { paid_on: Date, through: Date, days: DayPays, held: List<Line> }
 
+pub fn Run.total(self) -> Taka { @days.values().sum(it => it.total()) }
+
 pub const repeat_reason = "Same worker, day and pieces as an earlier claim"
 
 pub type Register {
@@ -340,7 +342,7 @@ pub fn Register.hand_in(edit self, handed: HandIn, today: Date) {
   }
 
   HandIn { ticket, worker, work, day, pieces } = handed
-  @check_not_cleared(ticket.bundle)
+  if @was_cleared_out(ticket.bundle) { fail Refusal.cleared_out(ticket.bundle) }
   if day > today { fail Refusal.in_future }
   if not @workers.has(worker) or not @has_ticket(ticket) { fail Refusal.gone }
 
@@ -373,9 +375,7 @@ spec fn is_entered(was: Ticket, now: Ticket, handed: HandIn, id: Int) -> Bool {
     and (entry.dispute is not none) == is_repeat
 }
 
-pub fn Register.check_not_cleared(self, bundle: Number) {
-  if @retired.has(bundle) { fail Refusal.cleared_out(bundle) }
-}
+pub fn Register.was_cleared_out(self, bundle: Number) -> Bool { @retired.has(bundle) }
 
 pub fn Register.has_ticket(self, ticket: TicketId) -> Bool {
   bundle = @bundles.get(ticket.bundle) else return false

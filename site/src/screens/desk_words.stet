@@ -24,8 +24,8 @@ pub fn read_ticket(typed: Str) -> TicketId? {
 
 pub fn why_no_ticket(register: Register, typed: Str) -> Text {
   if typed.is_blank() { return "Enter a ticket number." }
-  if read_ticket(typed) is some(id) {
-    register.check_not_cleared(id.bundle) catch why { return refusal.explain(why) }
+  if read_ticket(typed) is some(id) and register.was_cleared_out(id.bundle) {
+    return refusal.explain(:cleared_out(id.bundle))
   }
 
   "There's no ticket “{typed.trim()}”."

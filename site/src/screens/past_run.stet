@@ -78,7 +78,7 @@ pub view PastRuns() {
               "Paid on {words.full_day(run.paid_on)}, for work up to {words.full_day(run.through)}"
             </small>
           </div>
-          <strong>{words.taka(run.days.values().sum(it => it.total()))}</strong>
+          <strong>{words.taka(run.total())}</strong>
         </li>
       }
     </ul>
