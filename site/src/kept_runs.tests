@@ -1,7 +1,7 @@
 // A run that was shown as paid is still there after a reload, unless the clerk canceled it, or
 // agreed to lose it and it was downloaded first.
 import json
-import test_tabs { BrowserTab, css, open_tab }
+import test_tabs { BrowserTab, css, open_tab, role }
 import ./office { claim_whole, draft, open_with, paid_runs, record_as_paid, restore }
 import ./rules/helpers { amena, hand_in, march, ticket, workshop }
 import ./rules/register { Register }
@@ -15,7 +15,10 @@ with test_tabs
 fn last_download(tab: BrowserTab) -> Text { tab.downloads().last()?.text() else "" }
 
 fn back_up(tab: BrowserTab) -> Text {
-  for button in ["Backup", "Download a backup", "Close"] { tab.click(button) }
+  for button in ["Backup", css("dialog button", text: "Download a backup"), "Close"] {
+    tab.click(button)
+  }
+
   last_download(tab)
 }
 
@@ -27,6 +30,42 @@ fn pay(tab: BrowserTab) {
 fn cancel(tab: BrowserTab, run: Int) {
   _ = draft(tab)
   for button in ["Pay run {run}", "Cancel this run", "Cancel the run"] { tab.click(button) }
+}
+
+test "a run is recorded, or canceled, only once that's saved" {
+  tab = open_with(workshop(), "/")
+  claim_whole(tab, "101", "1-01")
+  tab.set_storage_full(true)
+  pay(tab)
+  expect tab.has_text(role(:alert), "so the run wasn't recorded.") and tab.address() == "/pay"
+  for _ in 0..2 {
+    expect draft(tab) == "Tk 48.00" and paid_runs(tab) == [] and tab.count(css(".notice")) == 0
+    tab.reload()
+  }
+
+  tab.set_storage_full(false)
+  pay(tab)
+  expect tab.address() == "/pay/1"
+  tab.set_storage_full(true)
+  cancel(tab, 1)
+  expect tab.has_text(role(:alert), "so the run wasn't canceled.") and tab.address() == "/pay/1"
+  for _ in 0..2 {
+    expect draft(tab) == "Tk 0.00" and paid_runs(tab) == ["Tk 48.00"]
+    tab.reload()
+  }
+}
+
+test "a run that's saved takes with it the changes that couldn't be" {
+  tab = open_with(workshop(), "/")
+  tab.set_storage_full(true)
+  claim_whole(tab, "101", "1-01")
+  pay(tab)
+  expect draft(tab) == "Tk 48.00" and tab.has_text(css(".notice"), "couldn't save your last change")
+  tab.set_storage_full(false)
+  pay(tab)
+  expect tab.count(css(".notice")) == 0
+  tab.reload()
+  expect paid_runs(tab) == ["Tk 48.00"]
 }
 
 // What the open question says about runs, if anything.
