@@ -190,6 +190,7 @@ fn take_step(tab: BrowserTab, step: Step) -> Text {
 
       told = warning(tab)
       tab.click("Replace")
+      if tab.is_visible("Close") { tab.click("Close") }
       return told
     }
   }
@@ -220,5 +221,24 @@ test "whatever the clerk does, she's told of just the runs that go, and gets a c
       expect told == "{lost.size.with_noun("run", "runs")}, which paid {total}"
       expect tab.downloads().size == downloads + 1 and runs_in(last_download(tab)) == before
     }
+  }
+}
+
+test "whichever saves fail, each run that's shown is saved, and each that's canceled is gone" (
+  first_runs: List<Collar>,
+  steps: List<(Step, Bool)>,
+) {
+  set_time_limit(300s)
+  tab = open_with(after_runs(first_runs), "/")
+  var before = saved_runs(tab)
+  for (step, is_full) in steps[..min(steps.size, 5)] {
+    tab.click("Desk")
+    tab.set_storage_full(is_full)
+    _ = take_step(tab, step)
+    (shown, saved) = (runs_in(back_up(tab)), saved_runs(tab))
+    expect shown == saved[..min(shown.size, saved.size)]
+    if not is_full and step is :pay(_) | :cancel and shown != before { expect shown == saved }
+    if is_full and step is :pay(_) | :cancel { expect shown == before }
+    before = shown
   }
 }
