@@ -17,7 +17,7 @@ import ./screens/workers
 with Disk = BrowserDisk {}
 
 // No run is paid or canceled, and the register isn't replaced, until the clerk has said yes.
-claim before book.change_for_good(_) { dialog.confirm returned true }
+claim before book.change_for_good(_, _) { dialog.confirm returned true }
 claim before Register.cancel_run(_, _) { dialog.confirm returned true }
 claim before book.replace_all(_) { dialog.confirm returned true }
 

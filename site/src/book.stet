@@ -54,15 +54,19 @@ pub fn change(
   make_change: later live fn(edit Register) fails Refusal,
   scan: HandIn? = none,
 ) {
+  saved = changed(@stored.value, make_change)
+  @history.record(shown())
+  @last_change = what
+  repeat_if_overtaken(@stored.set(saved, scan: scan), what, make_change, scan)
+}
+
+fn changed(take saved: Saved, make_change: fn(edit Register) fails Refusal) -> Saved {
   if @stored.is_unreadable {
     fail calls.invalid("The saved register couldn't be read. Restore a backup before you go on.")
   }
 
-  var saved = copy @stored.value
   make_change(edit saved.register) catch why { fail calls.invalid(refusal.explain(why)) }
-  @history.record(shown())
-  @last_change = what
-  repeat_if_overtaken(@stored.set(saved, scan: scan), what, make_change, scan)
+  saved
 }
 
 // If another tab saves first, the change is made again to what that saved.
@@ -122,9 +126,15 @@ pub fn change_style(what: Str, id: Int, make_change: later live fn(edit Style) f
   })
 }
 
-// Money changes hands at a pay run, so a stray Undo mustn't reach it, or anything before it.
-pub fn change_for_good(make_change: later live fn(edit Register) fails Refusal) {
-  change("", make_change)
+// Money changes hands at a pay run, so it counts only once it's saved, and a stray Undo mustn't
+// reach it, or anything before it. `done` is "recorded" or "canceled".
+pub fn change_for_good(done: Str, make_change: fn(edit Register) fails Refusal) {
+  if not await @stored.set_once_saved(it => changed(it, make_change)) {
+    fail calls.invalid(
+      "The browser couldn't save it, so the run wasn't {done}. Nothing was changed."
+    )
+  }
+
   @history.clear()
 }
 
@@ -133,19 +143,23 @@ pub fn runs_lost_by(saved: Saved) -> List<Run> { @stored.value.runs_not_in(saved
 pub fn replace_all(saved: Saved) {
   var move = Move { to: Version { saved, what: "replacing the register" }, history: @history }
   move.history.record(shown())
-  make_move(move)
+  await make_move(move)
 }
 
 pub fn discard_damaged() { @stored.discard_damaged() }
 
-pub fn undo_change() {
+pub action undo_change() {
+  skip if running
+
   what = @last_change
-  make_move(plan(:undo) else return)
+  await make_move(plan(:undo) else return)
   toasts.show("Undid {what}.")
 }
 
-pub fn redo_change() {
-  make_move(plan(:redo) else return)
+pub action redo_change() {
+  skip if running
+
+  await make_move(plan(:redo) else return)
   toasts.show("Redid {@last_change}.")
 }
 
@@ -165,8 +179,25 @@ fn plan(direction: Direction) -> Move? {
   if has_step and runs_lost_by(move.to.saved).is_empty() { move } else { none }
 }
 
+// One that brings runs would show them as paid, so it has to be saved first.
 fn make_move(move: Move) {
-  warn_if_overtaken(@stored.set(move.to.saved))
+  (from, to) = (@stored.value, move.to.saved)
+  if to.runs_not_in(from).is_empty() {
+    warn_if_overtaken(@stored.set(to))
+  } else {
+    is_saved = await @stored.set_once_saved(newest => {
+      if newest != from or @stored.is_unreadable {
+        fail calls.invalid(refusal.explain(:changed_meanwhile))
+      }
+
+      to
+    })
+
+    if not is_saved {
+      fail calls.invalid("The browser couldn't save that register's pay runs, so nothing was changed.")
+    }
+  }
+
   (@history, @last_change) = (move.history, move.to.what)
 }
 

@@ -68,6 +68,24 @@ test "a run that's saved takes with it the changes that couldn't be" {
   expect paid_runs(tab) == ["Tk 48.00"]
 }
 
+test "a backup that has other runs is restored only if that can be saved" {
+  (tab, earlier, latest) = open_after_two_runs()
+  for backup in [earlier, latest] {
+    tab.set_storage_full(backup == latest)
+    tab.click("Backup")
+    restore(tab, backup)
+    tab.click("Replace")
+  }
+
+  expect tab.has_text(role(:alert), "couldn't save that register's pay runs")
+  for button in ["Close", "Undo"] { tab.click(button) }
+  expect tab.has_text(role(:alert), "couldn't save that register's pay runs")
+  expect paid_runs(tab) == []
+  tab.set_storage_full(false)
+  tab.click("Undo")
+  expect paid_runs(tab) == ["Tk 48.00", "Tk 36.00"]
+}
+
 // What the open question says about runs, if anything.
 fn warning(tab: BrowserTab) -> Text {
   (_, some(rest)) = tab.texts(css("dialog")).join(" ").cut_text("You'd lose ") else return ""

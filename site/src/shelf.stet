@@ -41,7 +41,7 @@ var last_turn = 0
 var turn: Int? = none
 
 // No other work that's given to this, in any tab, runs meanwhile.
-pub fn alone<E>(work: fn() fails E) fails E {
+pub fn alone<R: Owned, E>(work: fn() -> R fails E) -> R fails E {
   @last_turn += 1
   own = @last_turn
   hold_lock(own)

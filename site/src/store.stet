@@ -1,6 +1,7 @@
 // Keeps the register that's shown in step with the one on the shelf. A change shows at once, and
 // is saved a moment later, unless another tab's save overtakes it.
 import browser
+import calls { CallError }
 import json { Json }
 import storage
 import time { Date }
@@ -61,6 +62,17 @@ pub helper open(today: Date, on.outside_change) {
     @unsaved.push(Change { number: @last_change, scan })
     keep_up()
     @last_change
+  }
+
+  // `make` is given the newest register, and what it makes is shown only if it has been saved.
+  pub fn set_once_saved(make: fn(Saved) -> Saved fails CallError) -> Bool fails CallError {
+    await shelf.alone(() => {
+      await catch_up() catch _ { return false }
+      saved = make(@value)
+      if not await write(saved) { return false }
+      take_over(saved)
+      true
+    })
   }
 
   // Waits until the change has been saved or lost.

@@ -46,7 +46,7 @@ fn replace_register(saved: Saved, question: Str) -> Bool {
     book.discard_damaged()
   }
 
-  book.replace_all(saved)
+  await book.replace_all(saved)
   router.push("/")
   true
 }

@@ -57,7 +57,7 @@ fn cancel(number: Int, seen: Run) {
     return
   }
 
-  book.change_for_good(register => {
+  await book.change_for_good("canceled", register => {
     if register.runs.last() != seen { fail Refusal.changed_meanwhile }
     register.cancel_run(number)
   })

@@ -65,7 +65,7 @@ fn pay(seen: [Slip], through: Date) {
   if not await dialog.confirm("Pay {total} to {workers}?", detail: detail, accept: "Pay") { return }
 
   today = book.today
-  book.change_for_good(register => {
+  await book.change_for_good("recorded", register => {
     register.pay(through, today)
     if slips.of_run(register, register.runs.size) != seen { fail Refusal.changed_meanwhile }
   })
