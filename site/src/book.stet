@@ -8,6 +8,7 @@ import widgets/toasts
 import ./rules/findings
 import ./rules/refusal { Refusal }
 import ./rules/register { HandIn, Register, Run }
+import ./rules/slips { Slip }
 import ./rules/style { Style }
 import ./store { Saved }
 import ./words
@@ -55,6 +56,7 @@ pub fn change(
   scan: HandIn? = none,
 ) {
   saved = changed(@stored.value, make_change)
+  if saved.register.runs != @current.runs { panic("only change_for_good may change the pay runs") }
   @history.record(shown())
   @last_change = what
   repeat_if_overtaken(@stored.set(saved, scan: scan), what, make_change, scan)
@@ -126,9 +128,25 @@ pub fn change_style(what: Str, id: Int, make_change: later live fn(edit Style) f
   })
 }
 
+// Nothing is paid unless it's exactly what the clerk was shown.
+pub fn record_run(seen: [Slip], through: Date) {
+  day = @today
+  await change_for_good("recorded", register => {
+    register.pay(through, day)
+    if slips.of_run(register, register.runs.size) != seen { fail Refusal.changed_meanwhile }
+  })
+}
+
+pub fn cancel_run(number: Int, seen: Run) {
+  await change_for_good("canceled", register => {
+    if register.runs.last() != seen { fail Refusal.changed_meanwhile }
+    register.cancel_run(number)
+  })
+}
+
 // Money changes hands at a pay run, so it counts only once it's saved, and a stray Undo mustn't
 // reach it, or anything before it. `done` is "recorded" or "canceled".
-pub fn change_for_good(done: Str, make_change: fn(edit Register) fails Refusal) {
+fn change_for_good(done: Str, make_change: fn(edit Register) fails Refusal) {
   if not await @stored.set_once_saved(it => changed(it, make_change)) {
     fail calls.invalid(
       "The browser couldn't save it, so the run wasn't {done}. Nothing was changed."

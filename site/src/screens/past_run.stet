@@ -4,7 +4,6 @@ import router
 import widgets/dialog
 import ../book
 import ../frame { Frame, Missing }
-import ../rules/refusal { Refusal }
 import ../rules/register { Run }
 import ../rules/slips
 import ../words
@@ -57,11 +56,7 @@ fn cancel(number: Int, seen: Run) {
     return
   }
 
-  await book.change_for_good("canceled", register => {
-    if register.runs.last() != seen { fail Refusal.changed_meanwhile }
-    register.cancel_run(number)
-  })
-
+  await book.cancel_run(number, seen)
   router.replace("/pay")
 }
 

@@ -5,7 +5,6 @@ import time { Date }
 import widgets/dialog
 import ../book
 import ../frame { Frame }
-import ../rules/refusal { Refusal }
 import ../rules/slips { Slip }
 import ../words
 import ./minimum_form { MinimumForm }
@@ -56,21 +55,20 @@ pub view Pay(edit through: Date? = none, show: Text = "") at "/pay" in Frame {
   if @is_setting_minimum { <MinimumForm on.close={@is_setting_minimum = false}/> }
 }
 
-// Nothing is paid unless it's exactly what the clerk was shown.
 fn pay(seen: [Slip], through: Date) {
+  if not await agrees_to_pay(seen) { return }
+  await book.record_run(seen, through)
+  router.push("/pay/{book.current.runs.size}")
+}
+
+fn agrees_to_pay(seen: [Slip]) -> Bool {
+  claim not result or dialog.confirm returned true
+
   total = words.taka(seen.sum(it => it.total()))
   workers = seen.count(it => not it.days.is_empty()).with_noun("worker", "workers")
   detail =
     "This locks the tickets that it pays, and their rates. Held tickets wait for a later run."
-  if not await dialog.confirm("Pay {total} to {workers}?", detail: detail, accept: "Pay") { return }
-
-  today = book.today
-  await book.change_for_good("recorded", register => {
-    register.pay(through, today)
-    if slips.of_run(register, register.runs.size) != seen { fail Refusal.changed_meanwhile }
-  })
-
-  router.push("/pay/{book.current.runs.size}")
+  await dialog.confirm("Pay {total} to {workers}?", detail: detail, accept: "Pay")
 }
 
 fn draft_for(last_day: Date) -> List<Slip> {

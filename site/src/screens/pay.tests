@@ -1,5 +1,5 @@
 import test_tabs { BrowserTab, css, open_tab }
-import ../office { open_with, record_as_paid, table_rows }
+import ../office { draft, open_with, paid_runs, record_as_paid, saved_register, table_rows }
 import ../rules/helpers { amena, bilkis, hand_in, march, shirt, shirt_id, ticket, workshop }
 import ../rules/register { Register }
 import ../rules/style { Rate }
@@ -90,16 +90,28 @@ test "a settled ticket is paid in the next run, less its day's top-up, and old s
   expect table_rows(tab) == first_run and not tab.is_visible("Cancel this run")
 }
 
+test "a run that the clerk says no to isn't recorded" {
+  var register = workshop()
+  hand_in(edit register, amena, ticket(1, 1))
+  tab = open_with(register, "/pay")
+  tab.click("Record as paid")
+  expect tab.is_visible("Pay Tk 48.00 to 1 worker?")
+  if each("button", "escape") == "button" { tab.click("Cancel") } else { tab.press("escape") }
+  expect draft(tab) == "Tk 48.00" and paid_runs(tab) == [] and saved_register(tab) == register
+}
+
 test "the latest run can be canceled, after a question" {
   tab = open_with(busy_week(), "/pay")
-  draft = table_rows(tab)
+  unpaid = table_rows(tab)
   record_as_paid(tab)
   tab.click("Cancel this run")
   tab.click("Keep it")
   expect tab.address() == "/pay/1"
   tab.click("Cancel this run")
   tab.click("Cancel the run")
-  expect tab.address() == "/pay" and table_rows(tab) == draft and not tab.is_visible("Earlier runs")
+  expect tab.address() == "/pay"
+    and table_rows(tab) == unpaid
+    and not tab.is_visible("Earlier runs")
   expect tab.is_disabled("Undo")
 }
 
