@@ -33,7 +33,8 @@ claim before Register.clear_out(_) { dialog.confirm returned true and backup.dow
 
 // So is one before the register is replaced, if that loses a run.
 claim before book.replace_all(saved) {
-  backup.download called or any book.runs_lost_by(asked) returned lost { asked == saved and lost.is_empty() }
+  backup.download called
+    or any book.runs_lost_by(asked) returned lost { asked == saved and lost.is_empty() }
 }
 
 // And so is a register that can't be read.

@@ -212,7 +212,9 @@ fn make_move(move: Move) {
     })
 
     if not is_saved {
-      fail calls.invalid("The browser couldn't save that register's pay runs, so nothing was changed.")
+      fail calls.invalid(
+        "The browser couldn't save that register's pay runs, so nothing was changed."
+      )
     }
   }
 

@@ -41,7 +41,9 @@ pub helper open(today: Date, on.outside_change) {
   pub live scans_in_flight = if @has_failed {
     List<HandIn>()
   } else {
-    @unsaved[..@unsaved.find_where(it => it.scan is none) else @unsaved.size].filter_map(it => it.scan)
+    @unsaved[..@unsaved.find_where(it => it.scan is none) else @unsaved.size].filter_map(
+      it => it.scan
+    )
   }
 
   live other_tabs = storage.watch(shelf.key, on.outside_change: keep_up())

@@ -1,4 +1,5 @@
 // Which pay runs would be lost, if one register were put in the place of another.
+import ./bundle { Bundle }
 import ./register { Register }
 import ./ticket { Entry }
 import ./units { Number }
@@ -23,7 +24,24 @@ pub fn lost_runs(was: Register, now: Register) -> List<Int> {
   (missing, added) = (runs_with_claims_missing(was, now), runs_with_claims_missing(now, was))
   var lost = List<Int>()
   for at, run in was.runs {
+    invariant every it: Int {
+      lost.has(it) == (1 <= it <= at and not has_same_run(was, now, it))
+    }
+
     if now.runs.get(at) != run or missing.has(at + 1) or added.has(at + 1) { lost.push(at + 1) }
+  }
+
+  prove every number, bundle in was.bundles {
+    every operation, ticket in bundle.tickets {
+      every entry in ticket.entries {
+        if entry.payment is some(paid) {
+          1 <= paid.run <= was.runs.size
+            and (keeps_claim(now, number, operation, entry)
+              or lacks_claim(now, number, bundle, paid.run))
+            and (keeps_claim(now, number, operation, entry) or lost.has(paid.run))
+        }
+      }
+    }
   }
 
   lost
@@ -37,12 +55,24 @@ spec fn has_same_run(was: Register, now: Register, run: Int) -> Bool {
 }
 
 spec fn has_claim_missing(from: Register, other: Register, run: Int) -> Bool {
-  any number, bundle in from.bundles {
-    any operation, ticket in bundle.tickets {
-      any entry in ticket.entries {
-        entry.payment?.run == run and not keeps_claim(other, number, operation, entry)
-      }
-    }
+  any number, bundle in from.bundles { lacks_claim(other, number, bundle, run) }
+}
+
+spec fn lacks_claim(register: Register, number: Number, bundle: Bundle, run: Int) -> Bool {
+  any operation, ticket in bundle.tickets {
+    lacks_entry(register, number, operation, ticket.entries, run)
+  }
+}
+
+spec fn lacks_entry(
+  register: Register,
+  number: Number,
+  operation: Number,
+  entries: [Entry],
+  run: Int,
+) -> Bool {
+  any entry in entries {
+    entry.payment?.run == run and not keeps_claim(register, number, operation, entry)
   }
 }
 
@@ -57,15 +87,42 @@ fn runs_with_claims_missing(from: Register, other: Register) -> Set<Int> {
 
   var runs = Set<Int>()
   for number, bundle in from.bundles {
-    // This is asked after every scan, which leaves all but one bundle alone.
-    if other.bundles.get(number) == bundle { continue }
-    for operation, ticket in bundle.tickets {
-      for entry in ticket.entries {
-        paid = entry.payment else continue
-        if not keeps_claim(other, number, operation, entry) { runs.add(paid.run) }
+    invariant every run: Int {
+      runs.has(run) == any done, it in from.bundles {
+        not _rest.has(done) and lacks_claim(other, done, it, run)
       }
     }
+
+    note_missing(edit runs, other, number, bundle)
   }
 
   runs
+}
+
+fn note_missing(edit runs: Set<Int>, other: Register, number: Number, bundle: Bundle) {
+  claim every run: Int {
+    runs.has(run) == ((old runs).has(run) or lacks_claim(other, number, bundle, run))
+  }
+
+  // This is asked after every scan, which leaves all but one bundle alone.
+  if other.bundles.get(number) == bundle { return }
+  for operation, ticket in bundle.tickets {
+    invariant every run: Int {
+      runs.has(run)
+        == ((old runs).has(run) or any done, it in bundle.tickets {
+          not _rest.has(done) and lacks_entry(other, number, done, it.entries, run)
+        })
+    }
+
+    spec earlier = runs
+    for at, entry in ticket.entries {
+      invariant every run: Int {
+        runs.has(run)
+          == (earlier.has(run) or lacks_entry(other, number, operation, ticket.entries[..at], run))
+      }
+
+      paid = entry.payment else continue
+      if not keeps_claim(other, number, operation, entry) { runs.add(paid.run) }
+    }
+  }
 }

@@ -589,7 +589,21 @@ pub fn canceling_undoes_paying(register: Register, through: Date) -> Bool {
 
   var trial = copy register
   trial.pay(through, through)
+  spec paid = trial
   trial.cancel_run(trial.runs.size)
+  prove every number, bundle in register.bundles { trial.bundles.get(number) == bundle } by {
+    unpaying_restores(
+      bundle,
+      paid.bundles[number],
+      trial.bundles[number],
+      register.styles[bundle.style],
+      through,
+      register.runs.size,
+      register.workers,
+      register.last_id,
+    )
+  }
+
   trial == register
 }
 

@@ -17,6 +17,24 @@ proof fn paying_keeps_known(
   claim earnings.is_paid_up_to(now, runs + 1, through)
 }
 
+proof fn unpaying_restores(
+  was: Bundle,
+  paid: Bundle,
+  now: Bundle,
+  style: Style,
+  through: Date,
+  runs: Size,
+  workers: Map<Number, Worker>,
+  last_id: Int,
+) {
+  require was.pays_into(paid, style, through, runs + 1) and paid.unpays_into(now, runs + 1)
+  require is_known(was, workers, last_id, runs)
+
+  claim now == was
+
+  prove every operation, ticket in was.tickets { now.tickets.get(operation) == ticket }
+}
+
 proof fn worker_is_known(
   bundles: Map<Number, Bundle>,
   present: Set<Shift>,
