@@ -29,9 +29,12 @@ fn kept(file: File) -> Kept {
   Kept { stamp: "file {Files.name(file)} {Files.size(file)}", file, has_moved: true }
 }
 
-// Returns none if the browser refuses, and otherwise waits until the text is on disk.
+// Waits until the text is on disk, or returns none if it wasn't saved.
 pub fn replace(was: Kept, text: Str) -> Kept? {
   file = File([text], page.uuid())
+
+  // A tab that has no lock, or runs an earlier version, may have saved while the text was made.
+  if (await find() catch _ { return none }).stamp != was.stamp { return none }
   if not await Storage.set_file(key, file) { return none }
   if not was.has_moved { _ = Storage.set(:unsent, key, forwarding_note) }
   kept(file)
