@@ -26,6 +26,17 @@ test "a change can be undone and redone, and what's undone stays so after a relo
   expect bundles(tab) == ["3", "2", "1"]
 }
 
+test "a bundle that Undo removes isn't suggested again, but another register's numbers are" {
+  tab = open_with(workshop(), "/bundles")
+  for _ in 0..2 { add_bundle(tab) }
+  for button in ["Undo", "Undo", "Backup", "Load the sample", "Replace", "Undo", "Bundles"] {
+    tab.click(button)
+  }
+
+  add_bundle(tab)
+  expect bundles(tab) == ["6", "3", "2", "1"]
+}
+
 test "Undo goes back 20 changes, and no further" {
   tab = open_with(workshop(), "/bundles")
   for _ in 0..21 { add_bundle(tab) }
