@@ -158,8 +158,10 @@ fn change_for_good(done: Str, make_change: fn(edit Register) fails Refusal) {
 
 pub fn runs_lost_by(saved: Saved) -> List<Run> { @stored.value.runs_not_in(saved) }
 
+const replacing = "replacing the register"
+
 pub fn replace_all(saved: Saved) {
-  var move = Move { to: Version { saved, what: "replacing the register" }, history: @history }
+  var move = Move { to: Version { saved, what: replacing }, history: @history }
   move.history.record(shown())
   await make_move(move)
 }
@@ -169,8 +171,10 @@ pub fn discard_damaged() { @stored.discard_damaged() }
 pub action undo_change() {
   skip if running
 
+  var move = plan(:undo) else return
   what = @last_change
-  await make_move(plan(:undo) else return)
+  if what != replacing { move.to.saved.register.skip_numbers_of(@current) }
+  await make_move(move)
   toasts.show("Undid {what}.")
 }
 

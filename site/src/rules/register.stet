@@ -293,6 +293,18 @@ pub fn Register.next_bundle_number(self) -> Int {
   max((@bundles.keys() + @retired.keys()).max() else 0, @highest_removed else 0) + 1
 }
 
+// Going back from the register `later` removes the bundles that only that has.
+pub fn Register.skip_numbers_of(edit self, later: Register) {
+  claim every number: Int {
+    if has_reached(later, number) { has_reached(self, number) }
+  }
+
+  claim identical(self, Register { ..old self, highest_removed: @highest_removed })
+
+  highest = later.next_bundle_number() - 1
+  if highest >= @next_bundle_number() { @highest_removed = highest }
+}
+
 // Adds `count` bundles that are alike, numbered from `first`, or else adds none.
 pub fn Register.cut_bundles(edit self, first: Number, count: Pieces, style: Int, label: Label) {
   if not @styles.has(style) { fail Refusal.gone }
