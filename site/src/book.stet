@@ -230,6 +230,6 @@ action warn_if_overtaken(number: Int) {
   overlap if running
 
   if await @stored.was_overtaken(number) {
-    warn("Another tab saved first, so the register here has gone back to what that saved.")
+    warn("Another tab saved first, so an Undo, a Redo or a change of register here wasn't kept.")
   }
 }

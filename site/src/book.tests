@@ -1,5 +1,5 @@
 import test_tabs { BrowserTab, css, open_tab }
-import ./office { claim_whole, open_with, saved_register }
+import ./office { claim_whole, open_with, record_as_paid, saved_register }
 import ./rules/helpers { amena, hand_in, march, ticket, workshop }
 import ./words
 
@@ -101,6 +101,30 @@ test "an Undo that's overtaken doesn't erase the other tab's work" {
   claim_whole(tab, "101", "1-01")
   overtake(tab, () => tab.click("Undo"), other => claim_whole(other, "102", "2-01"))
   expect claims(tab) == ["1-01", "2-01"] and tab.has_text(css("body"), "Another tab saved first")
+}
+
+test "clearing out isn't made again over a run that its backup doesn't have" {
+  var register = workshop()
+  for bundle in 1..=2 {
+    for operation in 1..=4 { hand_in(edit register, amena, ticket(bundle, operation)) }
+    register.pay(march(5), march(5))
+  }
+
+  hand_in(edit register, amena, ticket(3, 1))
+  tab = open_with(register, "/")
+  tab.click("Backup")
+  tab.click("clear out old bundles")
+  overtake(
+    tab,
+    () => tab.click("Back up and clear out"),
+    other => {
+      other.click("Pay")
+      record_as_paid(other)
+    },
+  )
+
+  expect saved_register(tab).bundles.size == 3
+  expect tab.has_text(css("body"), "so clearing out old bundles wasn't kept.")
 }
 
 test "scans that a reload cut off are entered afterward, once, or else reported" {

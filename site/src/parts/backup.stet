@@ -8,7 +8,7 @@ import uploads { FileButton }
 import widgets/dialog
 import ../book
 import ../room
-import ../rules/refusal
+import ../rules/refusal { Refusal }
 import ../rules/register { Register, Run }
 import ../sample
 import ../store { Saved }
@@ -71,7 +71,11 @@ fn clear_out() {
   }
 
   download()
-  book.change("clearing out old bundles", it => it.clear_out())
+  backed_up = book.current
+  book.change("clearing out old bundles", it => {
+    if it.runs != backed_up.runs { fail Refusal.changed_meanwhile }
+    it.clear_out()
+  })
 }
 
 pub view BackupButton() {
