@@ -78,6 +78,11 @@ spec fn lacks_entry(
 
 // Clearing out loses no run, since its record stays and its tickets are refused.
 fn keeps_claim(register: Register, number: Number, operation: Number, entry: Entry) -> Bool {
+  claim result
+    == (register.was_cleared_out(number) or any other, it in register.bundles {
+      other == number and it.tickets.get(operation) is some(ticket) and ticket.entries.has(entry)
+    })
+
   bundle = register.bundles.get(number) else return register.was_cleared_out(number)
   bundle.ticket(operation).entries.has(entry)
 }
