@@ -33,9 +33,10 @@ export async function withSite(site, work) {
   try {
     await work(() => startBrowser(origin, fs.mkdtempSync(`${folder}/browser-`), running), folder)
   } finally {
-    await Promise.all(running.map(child => child.kill() && once(child, "exit")))
+    // Chromium's helpers share its standard error, so that closes only when they've all ended.
+    await Promise.all(running.map(child => child.kill() && once(child, "close")))
     server.close()
-    fs.rmSync(folder, { recursive: true, force: true, maxRetries: 10 })
+    fs.rmSync(folder, { recursive: true, force: true })
   }
 }
 
@@ -44,11 +45,12 @@ async function startBrowser(origin, folder, running) {
   flags.push("--window-size=1280,900")
   if (process.getuid() === 0) flags.push("--no-sandbox")
   const child = spawn(process.env.CHROME_PATH ?? "chromium", flags, {
-    stdio: ["ignore", "ignore", "ignore", "pipe", "pipe"],
+    stdio: ["ignore", "ignore", "pipe", "pipe", "pipe"],
   })
 
   await once(child, "spawn")
   running.push(child)
+  child.stderr.resume()
   const waiting = new Map()
   let lastId = 0, unread = ""
   const send = (method, params, sessionId) => new Promise((resolve, reject) => {
