@@ -66,7 +66,7 @@ fn check_earnings(bundles: Map<Number, Bundle>, runs: [Run], cleared: Int) -> Bo
   every at in 0..left.size { at < cleared or left[at].all((_, pay) => pay.earned == 0) }
 }
 
-// Each run brought each of its days up to the earnings so far, or to the minimum that it recorded.
+// Each run brought each of its days to the earnings so far, or to the highest minimum recorded.
 pub spec fn top_ups_match(runs: [DayPays]) -> Bool {
   every at, run in runs {
     every shift: Shift {
@@ -76,7 +76,7 @@ pub spec fn top_ups_match(runs: [DayPays]) -> Bool {
 }
 
 // A shift's totals in poisha. They're wide, so that no damaged amount can overflow them.
-data Totals { earned: i128 = 0, paid: i128 = 0 }
+data Totals { earned: i128 = 0, paid: i128 = 0, minimum: Int = 0 }
 
 fn check_top_ups(runs: [DayPays]) -> Bool {
   claim result == top_ups_match(runs)
@@ -104,8 +104,9 @@ fn check_top_ups(runs: [DayPays]) -> Bool {
       was = totals.get(shift) else Totals {}
       earned = was.earned + pay.earned.units
       paid = was.paid + pay.earned.units + pay.top_up.units
-      if paid != max(was.paid, max(earned, pay.minimum.units)) { return false }
-      totals[shift] = Totals { earned, paid }
+      minimum = max(was.minimum, pay.minimum.units)
+      if paid != max(earned, minimum) { return false }
+      totals[shift] = Totals { earned, paid, minimum }
     }
   }
 
@@ -116,6 +117,7 @@ spec fn are_totals(totals: Totals, runs: [DayPays], shift: Shift) -> Bool {
   limit = runs.size * (1 << 64)
   totals.earned == wages.all_earned(runs, shift)
     and totals.paid == wages.all_paid(runs, shift)
+    and totals.minimum == wages.kept_minimum(runs, shift)
     and -limit <= totals.earned <= limit
     and -limit <= totals.paid <= limit
 }

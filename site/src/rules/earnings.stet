@@ -65,7 +65,7 @@ pub fn days_to_pay(
 
   claim every shift: Shift {
     if shift.day <= through and is_worked(bundles, present, shift) {
-      wages.is_paid_in_full(shift, earlier, result, minimums.on(shift.day) else 0)
+      wages.is_paid_in_full(shift, earlier, result, (minimums.on(shift.day) else 0).units)
     }
   }
 

@@ -572,8 +572,8 @@ fn pay_bundles(
 }
 
 spec fn has_minimum(register: Register, shift: Shift) -> Bool {
-  paid = register.runs.map(it => it.days).sum(days => wages.paid_in(days, shift))
-  paid >= (register.minimums.on(shift.day) else 0)
+  wages.all_paid(register.runs.map(it => it.days), shift)
+    >= (register.minimums.on(shift.day) else 0).units
 }
 
 // Only the latest run can be canceled, since each one counts on those before it.

@@ -2,7 +2,7 @@
 //
 // A day can be paid in more than one run, as when a ticket comes in late or a dispute ends. The
 // later run counts what the day has already paid, so the worker ends up with just what she would
-// have had if it had all been paid at once.
+// have had if it had all been paid at once. A correction can make that less than she has had.
 import time { Date }
 import ./schedule { Schedule }
 import ./units { Number, Price, Taka }
@@ -11,7 +11,7 @@ import ./units { Number, Price, Taka }
 pub data Shift { worker: Number, day: Date }
 
 // What one pay run pays for a shift. The top-up is negative if part of these earnings has already
-// been paid, as an earlier run's top-up.
+// been paid, as an earlier run's top-up. The earnings are negative if a correction lowered them.
 pub data DayPay { minimum: Price, earned: Taka, top_up: Taka }
 
 pub type DayPays = Map<Shift, DayPay>
@@ -21,69 +21,98 @@ pub data Earning { shift: Shift, amount: Taka }
 
 pub fn DayPay.total(self) -> Taka { @earned + @top_up }
 
+// The same total in poisha, where it can't overflow.
+pub spec fn DayPay.poisha(self) -> Int { @earned.units + @top_up.units }
+
 pub fn paid_in(run: DayPays, shift: Shift) -> Taka { run.get(shift)?.total() else 0 }
 
 pub fn earned_in(run: DayPays, shift: Shift) -> Taka { run.get(shift)?.earned else 0 }
 
-// Works out the next run. It leaves out the shifts for which there's nothing to say.
-pub fn pay_days(earnings: [Earning], earlier: [DayPays], minimums: Schedule<Price>) -> DayPays {
+// Works out the next run. It leaves out the shifts for which there's nothing to say. `emptied` is
+// those that corrections have left with no pieces, and that aren't ticked.
+pub fn pay_days(
+  earnings: [Earning],
+  earlier: [DayPays],
+  minimums: Schedule<Price>,
+  emptied: Set<Shift> = Set(),
+) -> DayPays {
   claim every earning in earnings {
     shift = earning.shift
-    earned_in(result, shift).units == total_for(earnings, shift)
-      and is_paid_in_full(shift, earlier, result, minimums.on(shift.day) else 0)
+    is_paid_in_full(
+      shift,
+      earlier,
+      result,
+      minimum_for(shift, earlier, minimums, emptied.has(shift)),
+    )
   }
 
   claim every shift: Shift { earned_in(result, shift).units == total_for(earnings, shift) }
 
   claim every shift, pay in result {
-    pay.minimum == (minimums.on(shift.day) else 0) and is_topped_up(shift, earlier, pay)
+    pay.minimum.units == minimum_for(shift, earlier, minimums, emptied.has(shift))
+      and is_topped_up(shift, earlier, pay)
   }
 
-  // Nobody is asked to give money back, or paid for a day that she didn't work.
-  claim every shift, pay in result { pay.total() >= 0 and earnings.any(it => it.shift == shift) }
+  // Nobody is paid for a day that she didn't work.
+  claim every shift, _ in result { earnings.any(it => it.shift == shift) }
 
   totals = add_up(earnings)
   var days = DayPays()
   for shift, earned in totals {
+    invariant every done, _ in days { totals.has(done) and not _rest.has(done) }
     invariant every done, pay in days {
-      totals.has(done) and not _rest.has(done) and pay.total() >= 0
-    }
-
-    invariant every done, pay in days {
-      pay.minimum == (minimums.on(done.day) else 0) and is_topped_up(done, earlier, pay)
+      pay.minimum.units == minimum_for(done, earlier, minimums, emptied.has(done))
+        and is_topped_up(done, earlier, pay)
     }
 
     invariant every done, total in totals {
       _rest.has(done)
         or (earned_in(days, done) == total
-          and is_paid_in_full(done, earlier, days, minimums.on(done.day) else 0))
+          and is_paid_in_full(
+            done,
+            earlier,
+            days,
+            minimum_for(done, earlier, minimums, emptied.has(done)),
+          ))
     }
 
-    pay = pay_day(shift, earned, earlier, minimums.on(shift.day) else 0)
+    pay = pay_day(shift, earned, earlier, minimums, emptied.has(shift))
     if pay.earned != 0 or pay.top_up != 0 { days[shift] = pay }
   }
 
   days
 }
 
-// Over all the runs, the shift has paid its earnings or the minimum, whichever is more. It can only
-// have paid more than that if the minimum was lowered after it had been paid.
-pub spec fn is_paid_in_full(
+// A day with no pieces left keeps its minimum out of what it was paid, but isn't topped up further.
+pub spec fn minimum_for(
   shift: Shift,
   earlier: [DayPays],
-  now: DayPays,
-  minimum: Price,
-) -> Bool {
-  paid_before = earlier.sum(run => paid_in(run, shift))
-  earned = earlier.sum(run => earned_in(run, shift)) + earned_in(now, shift)
-  paid_before + paid_in(now, shift) == max(paid_before, max(earned, minimum))
+  minimums: Schedule<Price>,
+  is_emptied: Bool,
+) -> Int {
+  in_force = (minimums.on(shift.day) else 0).units
+  if is_emptied { min(in_force, all_paid(earlier, shift)) } else { in_force }
 }
 
-// The same rule for a day as it was recorded, where any amount may be out of all proportion.
+// Over all the runs, the shift has paid its earnings or the minimum, whichever is more. It can only
+// have paid more than that if the minimum was lowered after it had been paid.
+pub spec fn is_paid_in_full(shift: Shift, earlier: [DayPays], now: DayPays, minimum: Int) -> Bool {
+  all_paid(earlier, shift) + poisha_in(now, shift) == max(
+    all_earned(earlier, shift) + earned_in(now, shift).units,
+    max(kept_minimum(earlier, shift), minimum),
+  )
+}
+
+// The same rule for a day as it was recorded.
 pub spec fn is_topped_up(shift: Shift, earlier: [DayPays], pay: DayPay) -> Bool {
-  (earned, paid) = (all_earned(earlier, shift), all_paid(earlier, shift))
-  paid + pay.earned.units + pay.top_up.units
-    == max(paid, max(earned + pay.earned.units, pay.minimum.units))
+  all_paid(earlier, shift) + pay.poisha() == max(
+    all_earned(earlier, shift) + pay.earned.units,
+    max(kept_minimum(earlier, shift), pay.minimum.units),
+  )
+}
+
+pub spec fn poisha_in(run: DayPays, shift: Shift) -> Int {
+  if run.get(shift) is some(pay) { pay.poisha() } else { 0 }
 }
 
 pub spec fn all_earned(runs: [DayPays], shift: Shift) -> Int {
@@ -91,16 +120,46 @@ pub spec fn all_earned(runs: [DayPays], shift: Shift) -> Int {
 }
 
 pub spec fn all_paid(runs: [DayPays], shift: Shift) -> Int {
-  runs.sum(run => if run.get(shift) is some(pay) { pay.earned.units + pay.top_up.units } else { 0 })
+  runs.sum(run => poisha_in(run, shift))
 }
 
-fn pay_day(shift: Shift, earned: Taka, earlier: [DayPays], minimum: Price) -> DayPay {
-  claim result.minimum == minimum
+// The highest minimum that the shift has been paid under, which is never taken back.
+pub spec fn kept_minimum(runs: [DayPays], shift: Shift) -> Int {
+  claim result >= 0
+  claim every run in runs {
+    if run.get(shift) is some(pay) { pay.minimum.units <= result }
+  }
+
+  last = runs.last() else return 0
+  max(kept_minimum(runs[..runs.size - 1], shift), (last.get(shift)?.minimum else 0).units)
+}
+
+fn pay_day(
+  shift: Shift,
+  earned: Taka,
+  earlier: [DayPays],
+  minimums: Schedule<Price>,
+  is_emptied: Bool,
+) -> DayPay {
+  claim result.minimum.units == minimum_for(shift, earlier, minimums, is_emptied)
     and result.earned == earned
     and is_topped_up(shift, earlier, result)
 
-  owed = max(minimum, earlier.sum(run => earned_in(run, shift)) + earned)
-  due = max(0, owed - earlier.sum(run => paid_in(run, shift)))
+  var earned_before: Taka = 0, paid: Taka = 0, kept: Taka = 0
+  for at, run in earlier {
+    invariant earned_before.units == all_earned(earlier[..at], shift)
+      and paid.units == all_paid(earlier[..at], shift)
+      and kept.units == kept_minimum(earlier[..at], shift)
+
+    pay = run.get(shift) else continue
+    earned_before += pay.earned
+    paid += pay.total()
+    kept = max(kept, pay.minimum)
+  }
+
+  in_force: Taka = minimums.on(shift.day) else 0
+  minimum = if is_emptied { min(in_force, paid) } else { in_force }
+  due = max(earned_before + earned, max(kept, minimum)) - paid
   DayPay { minimum, earned, top_up: due - earned }
 }
 

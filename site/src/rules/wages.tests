@@ -36,3 +36,19 @@ test "a minimum that's raised afterward is made up, and one that's lowered takes
   expect paid_in(pay_days([earning(5, 0)], [first], minimum_of(500)), shift(5)) == 20
   expect pay_days([earning(5, 0)], [first], minimum_of(400)).is_empty()
 }
+
+test "a day that's corrected gives back only what it was paid above its minimum" {
+  first = pay_days([earning(5, 600), earning(6, 600), earning(7, 450)], [], minimum_of(480))
+  lowered = [earning(5, -100), earning(6, -200), earning(7, -200)]
+  second = pay_days(lowered, [first], minimum_of(each(480, 400, 0)))
+  expect second.values().map(it => it.total()) == [-100, -120, 0]
+}
+
+test "a day with no pieces left keeps a minimum that has been raised, but isn't topped up to it" {
+  first = pay_days([earning(5, 600)], [], minimum_of(480))
+  for (minimum, total) in [(400, -120), (500, -100), (700, 0)] {
+    now = minimum_of(Taka.units(minimum * 100))
+    second = pay_days([earning(5, -600)], [first], now, emptied: Set.of([shift(5)]))
+    expect paid_in(second, shift(5)).units == total * 100
+  }
+}
