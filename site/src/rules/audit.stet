@@ -2,19 +2,23 @@
 // this whenever it's read, so each rule has a check that takes one pass, and is proved to agree.
 // The rules themselves range over every possible shift, which keeps a reader from running them.
 import ./bundle { Bundle }
+import ./debts { Debts }
 import ./earnings
 import ./register { Run }
 import ./units { Number, Taka }
 import ./wages { DayPays, Shift }
 
-pub type Fault = earnings | top_up
+pub type Fault = earnings | top_up | debt
 
 pub fn find_fault(bundles: Map<Number, Bundle>, runs: [Run], cleared: Int) -> Fault? {
   claim (result is none)
-    == (earnings_match(bundles, runs, cleared) and top_ups_match(runs.map(it => it.days)))
+    == (earnings_match(bundles, runs, cleared)
+      and top_ups_match(runs.map(it => it.days))
+      and debts_match(runs))
 
   if not check_earnings(bundles, runs, cleared) { return :earnings }
   if not check_top_ups(runs.map(it => it.days)) { return :top_up }
+  if not check_debts(runs) { return :debt }
   none
 }
 
@@ -120,4 +124,22 @@ spec fn are_totals(totals: Totals, runs: [DayPays], shift: Shift) -> Bool {
     and totals.minimum == wages.kept_minimum(runs, shift)
     and -limit <= totals.earned <= limit
     and -limit <= totals.paid <= limit
+}
+
+// Each run carries every debt forward, so the latest has them all.
+pub fn debts_after(runs: [Run]) -> Debts { runs.last()?.debts else Debts() }
+
+pub spec fn debts_match(runs: [Run]) -> Bool {
+  every at, run in runs {
+    debts.are_due(run.debts, debts_after(runs[..at]), run.days, runs.map(it => it.days)[..at])
+  }
+}
+
+fn check_debts(runs: [Run]) -> Bool {
+  claim result == debts_match(runs)
+
+  days = runs.map(it => it.days)
+  every at, run in runs {
+    debts.check(run.debts, debts_after(runs[..at]), run.days, days[..at])
+  }
 }

@@ -101,3 +101,8 @@ test "a negative amount for a day, or any other top-up than the minimum called f
 test "a late ticket that isn't set against its day's top-up" {
   expect_refused(two_runs(), `"top_up":-28.00`, each(`"top_up":0.00`, `"top_up":-48.00`))
 }
+
+test "a debt that no correction explains" {
+  debt = each(`"added":5.00`, `"before":5.00,"recovered":5.00`, `"recovered":-5.00`, "")
+  expect_refused(two_runs(), `"debts":[]}]`, `"debts":[[101,{` + debt + "}]]}]")
+}

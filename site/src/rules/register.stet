@@ -7,6 +7,7 @@ import ./bundle {
   Bundle, Label, Ruling, is_disputed_from, is_settled_from, is_withdrawn_from, obeys,
 }
 import ./cleared { ClearedWork }
+import ./debts { Debts }
 import ./earnings
 import ./lines { Line }
 import ./progress
@@ -29,9 +30,12 @@ pub HandIn is Json { is_saved = true }
 
 // One payday. The claims that it paid carry its number, which is its place in the list, from 1.
 // `held` is what it left out, as that stood then, so that its slips never change.
-pub data Run { paid_on: Date, through: Date, days: DayPays, held: List<Line> }
+pub data Run { paid_on: Date, through: Date, days: DayPays, held: List<Line>, debts: Debts = Map() }
 
-pub fn Run.total(self) -> Taka { @days.values().sum(it => it.total()) }
+// The cash that was handed over.
+pub fn Run.total(self) -> Taka {
+  @days.values().sum(it => it.total()) + @debts.values().sum(it => it.growth())
+}
 
 pub const repeat_reason = "Same worker, day and pieces as an earlier claim"
 
@@ -72,9 +76,11 @@ pub type Register {
 
   // What each run recorded as a day's earnings is the pieces that it paid for, times their rates.
   claim audit.earnings_match(@bundles, @runs, @cleared_runs)
-  // Its top-ups are what the minimum called for, so no day's pay is negative.
+  // Its top-ups are what the minimum called for.
   claim audit.top_ups_match(@runs.map(it => it.days))
-  // A reader can't run those two, so it runs this, which is proved to say the same.
+  // Its debts follow from its days, and from the debts of the run before.
+  claim audit.debts_match(@runs)
+  // A reader can't run those three, so it runs this, which is proved to say the same.
   claim audit.find_fault(@bundles, @runs, @cleared_runs) is none
 
   // The number of a bundle that was cleared out never comes back, so its tickets can't be paid
@@ -528,14 +534,16 @@ pub fn Register.pay(edit self, through: Date, today: Date) {
     )
   }
 
-  days = earnings.days_to_pay(@bundles, @present, @runs.map(it => it.days), @minimums, through, run)
+  earlier = @runs.map(it => it.days)
+  days = earnings.days_to_pay(@bundles, @present, earlier, @minimums, through, run)
   prove every shift, _ in days { @workers.has(shift.worker) } by {
     worker_is_known(@bundles, @present, @workers, @last_id, run, shift)
   }
 
   held =
     lines.of_bundles(@bundles, @styles).filter(it => it.status != :paid and it.entry.day <= through)
-  @runs.push(Run { paid_on: today, through, days, held })
+  owed = debts.work_out(audit.debts_after(@runs), days, earlier)
+  @runs.push(Run { paid_on: today, through, days, held, debts: owed })
 }
 
 fn pay_bundles(
@@ -636,6 +644,12 @@ pub fn Register.lines(self) -> List<Line> {
 pub fn Register.earned_on(self, shift: Shift, own: [Line]) -> Taka {
   @runs.sum(run => wages.earned_in(run.days, shift))
     + own.filter(it => it.status == :due).sum(it => it.amount())
+}
+
+pub fn Register.owed_by(self, worker: Number) -> Taka {
+  claim result.units == debts.owed_in(audit.debts_after(@runs), worker)
+
+  debts.debt_in(audit.debts_after(@runs), worker).still_owed()
 }
 
 // Making room

@@ -1,0 +1,157 @@
+// What's taken back from a paid day becomes the worker's debt, and is recovered from her later pay.
+import ./units { Number, Taka }
+import ./wages { DayPay, DayPays, Shift }
+
+// What one pay run does to a worker's debt.
+pub data Debt { before: Taka = 0, added: Taka = 0, recovered: Taka = 0 }
+
+// A run lists everyone who owed anything before it, or has anything taken back.
+pub type Debts = Map<Number, Debt>
+
+pub fn Debt.still_owed(self) -> Taka { @before + @added - @recovered }
+
+// How much more is handed over than the run's days come to. What's added isn't taken in cash.
+pub fn Debt.growth(self) -> Taka { @added - @recovered }
+
+pub spec fn Debt.poisha(self) -> Int { @added.units - @recovered.units }
+
+pub fn debt_in(debts: Debts, worker: Number) -> Debt { debts.get(worker) else Debt {} }
+
+pub spec fn owed_in(debts: Debts, worker: Number) -> Int {
+  debt_in(debts, worker).before.units + debt_in(debts, worker).poisha()
+}
+
+// What the run's days come to for one worker, in poisha.
+pub spec fn paid_to(days: DayPays, worker: Number) -> Int {
+  days.entry_list().sum(it => if it.key.worker == worker { it.value.poisha() } else { 0 })
+}
+
+pub spec fn taken_back(days: DayPays, worker: Number) -> Int {
+  days.entry_list().sum(it => if it.key.worker == worker { max(0, -it.value.poisha()) } else { 0 })
+}
+
+// The part of the run's pay that takes a day above its minimum.
+pub spec fn above_minimums(days: DayPays, earlier: [DayPays], worker: Number) -> Int {
+  days.entry_list()
+    .sum(it => if it.key.worker == worker { above_minimum(it.key, it.value, earlier) } else { 0 })
+}
+
+pub spec fn above_minimum(shift: Shift, pay: DayPay, earlier: [DayPays]) -> Int {
+  before = wages.all_paid(earlier, shift)
+  max(0, before + pay.poisha() - max(before, pay.minimum.units))
+}
+
+// The rule for one run, where `previous` is the debts of the run before it.
+pub spec fn are_due(debts: Debts, previous: Debts, days: DayPays, earlier: [DayPays]) -> Bool {
+  every worker: Number {
+    (before, added) = (owed_in(previous, worker), taken_back(days, worker))
+    debts.has(worker) == (before != 0 or added != 0)
+      and is_due(debt_in(debts, worker), worker, previous, days, earlier)
+  }
+}
+
+spec fn is_due(
+  debt: Debt,
+  worker: Number,
+  previous: Debts,
+  days: DayPays,
+  earlier: [DayPays],
+) -> Bool {
+  (before, added) = (owed_in(previous, worker), taken_back(days, worker))
+  debt.before.units == before
+    and debt.added.units == added
+    and debt.recovered.units == min(before + added, above_minimums(days, earlier, worker))
+}
+
+pub fn work_out(previous: Debts, days: DayPays, earlier: [DayPays]) -> Debts {
+  claim are_due(result, previous, days, earlier)
+
+  var debts = Debts()
+  owing = debtors(previous, days)
+  for worker in owing {
+    invariant every other: Number {
+      debts.has(other) == (owing.has(other) and not _rest.has(other))
+    }
+
+    invariant every other, debt in debts { is_due(debt, other, previous, days, earlier) }
+
+    (before, added, recovered) = figures(worker, previous, days, earlier)
+    debts[worker] = Debt {
+      before: Taka.units(Int(before)),
+      added: Taka.units(Int(added)),
+      recovered: Taka.units(Int(recovered)),
+    }
+  }
+
+  debts
+}
+
+// This is for a run as it was read, where any amount may be out of all proportion.
+pub fn check(debts: Debts, previous: Debts, days: DayPays, earlier: [DayPays]) -> Bool {
+  claim result == are_due(debts, previous, days, earlier)
+
+  owing = debtors(previous, days)
+  owing.all(worker => debts.has(worker)) and debts.all((worker, debt) => {
+    (before, added, recovered) = figures(worker, previous, days, earlier)
+    owing.has(worker)
+      and debt.before.units == before
+      and debt.added.units == added
+      and debt.recovered.units == recovered
+  })
+}
+
+fn debtors(previous: Debts, days: DayPays) -> Set<Number> {
+  claim every worker: Number {
+    result.has(worker) == (owed_in(previous, worker) != 0 or taken_back(days, worker) != 0)
+  }
+
+  var found = Set<Number>()
+  for worker, _ in previous {
+    if wide_owed(previous, worker) != 0 { found.add(worker) }
+  }
+
+  for shift, pay in days {
+    if wide_total(pay) < 0 { found.add(shift.worker) }
+  }
+
+  found
+}
+
+// What she owed before, and what's added and recovered. They're wide, so that none can overflow.
+fn figures(
+  worker: Number,
+  previous: Debts,
+  days: DayPays,
+  earlier: [DayPays],
+) -> (i128, i128, i128) {
+  claim result.0 == owed_in(previous, worker) and result.1 == taken_back(days, worker)
+  claim result.2 == min(result.0 + result.1, above_minimums(days, earlier, worker))
+
+  var added: i128 = 0, spare: i128 = 0
+  for shift, pay in days {
+    if shift.worker != worker { continue }
+    added += max(0, -wide_total(pay))
+    spare += wide_above_minimum(shift, pay, earlier)
+  }
+
+  before = wide_owed(previous, worker)
+  (before, added, min(before + added, spare))
+}
+
+fn wide_above_minimum(shift: Shift, pay: DayPay, earlier: [DayPays]) -> i128 {
+  claim result == above_minimum(shift, pay, earlier)
+
+  var before: i128 = 0
+  for run in earlier {
+    if run.get(shift) is some(paid) { before += wide_total(paid) }
+  }
+
+  max(0, before + wide_total(pay) - max(before, pay.minimum.units))
+}
+
+fn wide_total(pay: DayPay) -> i128 { i128(pay.earned.units) + pay.top_up.units }
+
+fn wide_owed(debts: Debts, worker: Number) -> i128 {
+  debt = debt_in(debts, worker)
+  i128(debt.before.units) + debt.added.units - debt.recovered.units
+}
