@@ -5,6 +5,7 @@ import ./bundle { Bundle }
 import ./debts { Debts }
 import ./earnings
 import ./register { Run }
+import ./ticket { Entry }
 import ./units { Number, Taka }
 import ./wages { DayPays, Shift }
 
@@ -34,12 +35,9 @@ pub spec fn earnings_match(bundles: Map<Number, Bundle>, runs: [Run], cleared: I
   }
 }
 
-// Takes each claim's pay off what its run recorded, and sees what's left.
 fn check_earnings(bundles: Map<Number, Bundle>, runs: [Run], cleared: Int) -> Bool {
   claim result == earnings_match(bundles, runs, cleared)
 
-  if runs.any(run => run.days.any((_, pay) => pay.earned < 0)) { return false }
-  var left = runs.map(it => it.days)
   entries = earnings.entries_of(bundles)
   prove every run: Int, shift: Shift {
     entries.sum(it => it.earned(run, shift)) == earnings.earned(bundles, run, shift)
@@ -47,27 +45,71 @@ fn check_earnings(bundles: Map<Number, Bundle>, runs: [Run], cleared: Int) -> Bo
     earnings.sum_by_bundles(bundles.values(), run, shift)
   }
 
-  for done, entry in entries {
-    invariant left.size == runs.size
-    invariant every at in 0..runs.size {
+  totals = add_up(postings_of(entries), runs.size)
+  every at, run in runs { check_run(totals[at], run.days, at < cleared) }
+}
+
+fn check_run(claimed: Map<Shift, i128>, days: DayPays, is_cleared: Bool) -> Bool {
+  claim result == every shift: Shift { agrees(claimed, days, shift, is_cleared) }
+
+  claimed.all((shift, _) => agrees(claimed, days, shift, is_cleared))
+    and days.all((shift, _) => agrees(claimed, days, shift, is_cleared))
+}
+
+fn agrees(claimed: Map<Shift, i128>, days: DayPays, shift: Shift, is_cleared: Bool) -> Bool {
+  (total, recorded) = (claimed.get(shift) else 0, wages.earned_in(days, shift).units)
+  total == recorded or (is_cleared and total < recorded)
+}
+
+// One payment or amendment of a claim.
+data Posting { run: Int, shift: Shift, amount: Taka }
+
+spec fn posted(postings: [Posting], run: Int, shift: Shift) -> Int {
+  postings.sum(it => if it.run == run and it.shift == shift { it.amount.units } else { 0 })
+}
+
+fn postings_of(entries: [Entry]) -> List<Posting> {
+  claim every run: Int, shift: Shift {
+    posted(result, run, shift) == entries.sum(it => it.earned(run, shift))
+  }
+
+  entries.flat_map(entry_postings)
+}
+
+fn entry_postings(entry: Entry) -> List<Posting> {
+  claim every run: Int, shift: Shift { posted(result, run, shift) == entry.earned(run, shift) }
+
+  paid = entry.payment else return []
+  shift = entry.shift()
+  [Posting { run: paid.run, shift, amount: Taka(paid.rate) * entry.first_pieces() }]
+    + paid.amendments.map(it => Posting { run: it.run, shift, amount: it.difference() })
+}
+
+// Each run's totals in poisha. The register has its own claim against a run that doesn't exist.
+fn add_up(postings: [Posting], runs: Size) -> List<Map<Shift, i128>> {
+  claim result.size == runs
+  claim every at in 0..runs {
+    every shift: Shift {
+      (result[at].get(shift) else 0) == posted(postings, at + 1, shift)
+    }
+  }
+
+  var totals = List.filled(runs, Map<Shift, i128>())
+  for done, posting in postings {
+    invariant totals.size == runs
+    invariant every at in 0..runs {
       every shift: Shift {
-        wages.earned_in(left[at], shift) >= 0
-          and wages.earned_in(left[at], shift).units
-            == wages.earned_in(runs[at].days, shift).units
-              - entries[..done].sum(it => it.earned(at + 1, shift))
+        total = totals[at].get(shift) else 0
+        total == posted(postings[..done], at + 1, shift)
+          and -done * (1 << 64) <= total <= done * (1 << 64)
       }
     }
 
-    paid = entry.payment else continue
-    if not 1 <= paid.run <= runs.size { continue }  // The register has its own claim against this.
-    amount = entry.pay_in(paid.run)
-    prove entries[..done].sum(it => it.earned(paid.run, entry.shift())) + amount.units
-      <= entries.sum(it => it.earned(paid.run, entry.shift()))
-    if wages.earned_in(left[paid.run - 1], entry.shift()) < amount { return false }
-    if edit left[paid.run - 1].get(entry.shift()) is some(pay) { pay.earned -= amount }
+    if not 1 <= posting.run <= runs { continue }
+    totals[posting.run - 1].get_or_insert(posting.shift, 0) += posting.amount.units
   }
 
-  every at in 0..left.size { at < cleared or left[at].all((_, pay) => pay.earned == 0) }
+  totals
 }
 
 // Each run brought each of its days to the earnings so far, or to the highest minimum recorded.

@@ -1,9 +1,11 @@
 // A bundle of cut pieces, and the claims on its tickets.
 import json { Json }
 import time { Date }
+import unicode
+import ./amendment { Correction }
 import ./refusal { Refusal }
 import ./style { Style, Work }
-import ./ticket { Entry, Ticket }
+import ./ticket { Entry, Payment, Ticket }
 import ./units { Number, Pieces }
 import ./wages { Shift }
 
@@ -16,11 +18,13 @@ pub type Bundle {
   // These are kept by their operations' numbers. A ticket that's untouched may be missing.
   pub readonly tickets: Map<Number, Ticket> = Map(),
 }
-  // The pieces paid for an operation never exceed the pieces in the bundle.
+  // The pieces paid for an operation, less those corrected away, never exceed the pieces in the
+  // bundle.
   claim every _, ticket in @tickets { ticket.paid() <= @label.pieces }
   // A ticket and an id name just one claim.
   claim every _, ticket in @tickets { ticket.has_distinct_ids() }
-  // What has been paid stays as it is, unless a run is paid or canceled.
+  claim every _, ticket in @tickets { ticket.has_sound_histories() }
+  // What each run paid stays as it is, unless a run is paid or canceled.
   claim every method except [pay, unpay] {
     (old self).keeps_payments(self)
       and every run: Int, shift: Shift { @earned(run, shift) == (old self).earned(run, shift) }
@@ -56,8 +60,6 @@ pub spec fn Bundle.has_entry(self, entry: Entry) -> Bool {
 pub spec fn Bundle.all_entries(self) -> [Entry] { @tickets.values().flat_map(it => it.entries) }
 
 pub spec fn Bundle.earned(self, run: Int, shift: Shift) -> Int {
-  claim result >= 0
-
   @tickets.values().sum(ticket => ticket.earned(run, shift))
 }
 
@@ -70,7 +72,7 @@ pub spec fn Bundle.earns_same_but_in(self, now: Bundle, run: Int) -> Bool {
 pub spec fn Bundle.keeps_payments(self, now: Bundle) -> Bool {
   every operation, ticket in @tickets {
     every entry in ticket.entries {
-      entry.payment is none or now.ticket(operation).entries.has(entry)
+      entry.payment is none or any it in now.ticket(operation).entries { entry.lives_on_as(it) }
     }
   }
 }
@@ -172,7 +174,7 @@ pub fn Bundle.settle(edit self, operation: Number, rulings: [Ruling]) {
     invariant obeys(ticket, rulings[..done])
 
     at = position_of_unpaid(ticket, ruling.id)
-    entry = ticket.entries[at]
+    entry = copy ticket.entries[at]
     if not 0 <= ruling.allowed <= entry.claimed { fail Refusal.more_than_claimed }
     if ruling.allowed == entry.allowed { continue }
     @label.check_fit(entry.work, entry.day, ruling.allowed)
@@ -220,6 +222,100 @@ fn position_of_unpaid(ticket: Ticket, id: Int) -> Size {
   at
 }
 
+// Lowers a paid claim to `pieces`.
+pub fn Bundle.correct(edit self, operation: Number, id: Int, pieces: Int, reason: Str) {
+  claim succeeds == can_correct((old self).ticket(operation), id, pieces, reason)
+  claim if fails { identical(self, old self) }
+  claim (old self).differs_only_in(self, operation)
+  claim if succeeds {
+    is_corrected_from((old self).ticket(operation), @ticket(operation), id, pieces, reason)
+  }
+
+  edit ticket = @tickets.get(operation) else fail Refusal.gone
+  at = ticket.entries.find_where(it => it.id == id) else fail Refusal.gone
+  entry = copy ticket.entries[at]
+  paid = entry.payment else fail Refusal.not_paid
+  if not 0 <= pieces < entry.allowed { fail Refusal.not_fewer }
+  if unicode.trim(reason).is_empty() { fail Refusal.no_reason }
+  waiting = paid.waiting + [Correction { was: entry.allowed, now: pieces, reason }]
+  ticket.entries[at] = Entry { ..entry, allowed: pieces, payment: Payment { ..paid, waiting } }
+}
+
+pub spec fn can_correct(ticket: Ticket, id: Int, pieces: Int, reason: Str) -> Bool {
+  not unicode.trim(reason).is_empty() and any entry in ticket.entries {
+    entry.id == id and entry.payment is not none and 0 <= pieces < entry.allowed
+  }
+}
+
+pub spec fn is_corrected_from(was: Ticket, now: Ticket, id: Int, pieces: Int, reason: Str) -> Bool {
+  now.written_off == was.written_off
+    and now.entries.size == was.entries.size
+    and every at, before in was.entries {
+      entry = now.entries[at]
+      if before.id == id {
+        entry.payment?.waiting.last() is some(made)
+          and made.now == pieces
+          and made.reason == reason
+          and differs_by(before, entry, made)
+      } else {
+        entry == before
+      }
+    }
+}
+
+// `lower` is just `higher` with one more correction waiting.
+spec fn differs_by(higher: Entry, lower: Entry, correction: Correction) -> Bool {
+  (some(paid), some(corrected)) = (higher.payment, lower.payment) else return false
+  (higher.allowed, lower.allowed) == (Int(correction.was), Int(correction.now))
+    and corrected.waiting == paid.waiting + [correction]
+    and corrected == Payment { ..paid, waiting: corrected.waiting }
+    and lower.allowed <= higher.claimed
+    and lower == Entry { ..higher, allowed: lower.allowed, payment: corrected }
+}
+
+// Only a claim's latest correction can be withdrawn, since each starts from the one before.
+pub fn Bundle.withdraw_correction(edit self, operation: Number, id: Int, correction: Correction) {
+  claim succeeds == can_withdraw((old self).ticket(operation), id, correction, @label.pieces)
+  claim if fails { identical(self, old self) }
+  claim (old self).differs_only_in(self, operation)
+  claim if succeeds {
+    is_corrected_from(
+      @ticket(operation),
+      (old self).ticket(operation),
+      id,
+      correction.now,
+      correction.reason,
+    )
+  }
+
+  edit ticket = @tickets.get(operation) else fail Refusal.gone
+  at = ticket.entries.find_where(it => it.id == id) else fail Refusal.gone
+  entry = copy ticket.entries[at]
+  paid = entry.payment else fail Refusal.not_waiting
+  if paid.waiting.last() != correction { fail Refusal.not_waiting }
+  others = if entry.work == :sewing { ticket.paid() - entry.allowed } else { 0 }
+  if others + correction.was > @label.pieces { fail Refusal.would_overpay }
+  waiting = paid.waiting[..paid.waiting.size - 1]
+  ticket.entries[at] = Entry {
+    ..entry,
+    allowed: correction.was,
+    payment: Payment { ..paid, waiting },
+  }
+}
+
+pub spec fn can_withdraw(ticket: Ticket, id: Int, correction: Correction, size: Pieces) -> Bool {
+  any entry in ticket.entries {
+    entry.id == id
+      and entry.payment?.waiting.last() == correction
+      and size
+        >= if entry.work == :sewing {
+          ticket.paid() + correction.was - correction.now
+        } else {
+          correction.was
+        }
+  }
+}
+
 pub fn Bundle.write_off(edit self, operation: Number, pieces: Size) {
   @tickets.get_or_insert(operation, Ticket {}).written_off = pieces
 }
@@ -248,7 +344,10 @@ pub spec fn Bundle.pays_into(self, now: Bundle, style: Style, through: Date, run
 
 pub fn Bundle.unpay(edit self, run: Int) {
   claim (old self).unpays_into(self, run)
-  claim (old self).earns_same_but_in(self, run)
+  claim if every _, ticket in old @tickets { ticket.has_runs_up_to(run) } {
+    (old self).earns_same_but_in(self, run)
+  }
+
   claim every style: Style {
     if (old self).was_paid_by(style) { @was_paid_by(style) }
   }

@@ -6,10 +6,8 @@ import ./ticket { Entry, Ticket }
 import ./units { Number, Price }
 import ./wages { DayPays, Earning, Shift }
 
-// Pieces times rates, in poisha, for all of a shift's claims that one run paid.
+// In poisha, for all of a shift's claims that one run paid or amended.
 pub spec fn earned(bundles: Map<Number, Bundle>, run: Int, shift: Shift) -> Int {
-  claim result >= 0
-
   bundles.values().sum(bundle => bundle.earned(run, shift))
 }
 
@@ -58,14 +56,25 @@ pub fn days_to_pay(
     wages.earned_in(result, shift).units == earned(bundles, run, shift)
   }
 
-  claim every shift, _ in result { is_worked(bundles, present, shift) }
+  claim every shift, _ in result {
+    is_worked(bundles, present, shift) or is_amended(bundles, run, shift)
+  }
+
   claim every shift, pay in result {
-    pay.minimum == (minimums.on(shift.day) else 0) and wages.is_topped_up(shift, earlier, pay)
+    is_emptied = not is_worked(bundles, present, shift)
+    pay.minimum.units == wages.minimum_for(shift, earlier, minimums, is_emptied)
+      and wages.is_topped_up(shift, earlier, pay)
   }
 
   claim every shift: Shift {
-    if shift.day <= through and is_worked(bundles, present, shift) {
-      wages.is_paid_in_full(shift, earlier, result, (minimums.on(shift.day) else 0).units)
+    is_emptied = not is_worked(bundles, present, shift)
+    if (shift.day <= through and not is_emptied) or is_amended(bundles, run, shift) {
+      wages.is_paid_in_full(
+        shift,
+        earlier,
+        result,
+        wages.minimum_for(shift, earlier, minimums, is_emptied),
+      )
     }
   }
 
@@ -76,7 +85,8 @@ pub fn days_to_pay(
     sum_by_bundles(bundles.values(), run, shift)
   }
 
-  wages.pay_days(up_to(entries, present, through, run), earlier, minimums)
+  emptied = emptied_days(entries, present, run)
+  wages.pay_days(up_to(entries, present, through, run), earlier, minimums, emptied: emptied)
 }
 
 // A day is worked if it's ticked, or has a claim that's allowed any pieces, even one that's held.
@@ -88,19 +98,54 @@ pub spec fn is_worked(bundles: Map<Number, Bundle>, present: Set<Shift>, shift: 
   }
 }
 
-pub spec fn is_paid_up_to(bundle: Bundle, run: Int, through: Date) -> Bool {
-  every _, ticket in bundle.tickets {
-    every entry in ticket.entries { entry.payment?.run != run or entry.day <= through }
+pub spec fn is_amended(bundles: Map<Number, Bundle>, run: Int, shift: Shift) -> Bool {
+  any entry: Entry {
+    (any _, bundle in bundles { bundle.has_entry(entry) })
+      and entry.shift() == shift
+      and entry.is_amended_in(run)
   }
 }
 
-// An earning for each claim that isn't rejected, and for each tick, up to the day `through`.
+pub spec fn is_paid_up_to(bundle: Bundle, run: Int, through: Date) -> Bool {
+  every _, ticket in bundle.tickets {
+    every entry in ticket.entries { is_paid_in_time(entry, run, through) }
+  }
+}
+
+pub spec fn is_paid_in_time(entry: Entry, run: Int, through: Date) -> Bool {
+  entry.payment?.run != run or (entry.day <= through and entry.first_pieces() == entry.allowed)
+}
+
+// The days that this run's corrections have left with no pieces, unless they're ticked.
+fn emptied_days(entries: [Entry], present: Set<Shift>, run: Int) -> Set<Shift> {
+  claim every shift: Shift {
+    result.has(shift)
+      == (entries.any(it => it.shift() == shift and it.is_amended_in(run))
+        and not present.has(shift)
+        and not entries.any(it => it.shift() == shift and it.allowed > 0))
+  }
+
+  var found = Set<Shift>()
+  for entry in entries {
+    if entry.is_amended_in(run) and not present.has(entry.shift()) { found.add(entry.shift()) }
+  }
+
+  for entry in entries {
+    if not entry.is_rejected() { found.swap_remove(entry.shift()) }
+  }
+
+  found
+}
+
+// An earning for each claim that isn't rejected, and for each tick, up to the day `through`, and
+// for each claim that the run amends.
 fn up_to(entries: [Entry], present: Set<Shift>, through: Date, run: Int) -> List<Earning> {
-  proved require every entry in entries { entry.payment?.run != run or entry.day <= through }
+  proved require every entry in entries { is_paid_in_time(entry, run, through) }
   claim every shift: Shift {
     result.any(it => it.shift == shift)
-      == (shift.day <= through
-        and (present.has(shift) or entries.any(it => it.shift() == shift and it.allowed > 0)))
+      == (entries.any(it => it.shift() == shift and it.is_amended_in(run))
+        or (shift.day <= through
+          and (present.has(shift) or entries.any(it => it.shift() == shift and it.allowed > 0))))
   }
 
   claim every shift: Shift {
@@ -109,7 +154,7 @@ fn up_to(entries: [Entry], present: Set<Shift>, through: Date, run: Int) -> List
 
   var found = List<Earning>()
   for entry in entries {
-    if entry.day > through or entry.is_rejected() { continue }
+    if (entry.day > through or entry.is_rejected()) and not entry.is_amended_in(run) { continue }
     found.push(Earning { shift: entry.shift(), amount: entry.pay_in(run) })
   }
 

@@ -3,6 +3,7 @@ import time { Date }
 import ./bundle { Label }
 import ./register { HandIn, Register, TicketId, Worker }
 import ./style { Rate, Style, Work }
+import ./ticket { Entry }
 import ./units { Number, Pieces }
 
 pub fn march(day: Int) -> Date { Date.of(2027, 3, day) else panic("March has no such day") }
@@ -43,4 +44,22 @@ pub fn hand_in(
   work: Work = :sewing,
 ) {
   register.hand_in(HandIn { ticket, worker, work, day: march(day), pieces }, march(20))
+}
+
+// The first claim on the ticket by that worker, for that kind of work.
+pub fn claim_of(register: Register, worker: Number, on: TicketId, work: Work = :sewing) -> Entry {
+  entries = register.bundles[on.bundle].ticket(on.operation).entries
+  entries.first_where(it => it.worker == worker and it.work == work)
+    else panic("she has no such claim")
+}
+
+// Corrects one of Amena's claims.
+pub fn correct(
+  edit register: Register,
+  on: TicketId,
+  pieces: Int,
+  work: Work = :sewing,
+  reason: Str = "Miscounted",
+) {
+  register.correct(on, claim_of(register, amena, on, work: work).id, pieces, reason)
 }

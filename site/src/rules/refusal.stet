@@ -19,6 +19,12 @@ pub type Refusal =
   | changes_paid_rate
   | in_future
   | changed_meanwhile
+  | not_paid
+  | not_fewer
+  | no_reason
+  | same_worker
+  | not_waiting
+  | would_overpay
 
 pub table explain(refusal: Refusal) -> Text {
   :gone                  => "That is no longer in the register."
@@ -39,4 +45,10 @@ pub table explain(refusal: Refusal) -> Text {
   :changes_paid_rate     => "That would change the rate of work that has been paid. Start a new rate on a later day."
   :in_future             => "That day hasn't come yet."
   :changed_meanwhile     => "The figures have just changed in another tab. Look them over, and try again."
+  :not_paid              => "That claim hasn't been paid, so it can be settled as usual."
+  :not_fewer             => "A correction has to leave fewer pieces than the claim has now, and can leave 0."
+  :no_reason             => "Give a reason for the correction."
+  :same_worker           => "Name another worker than the one who was paid."
+  :not_waiting           => "That correction is no longer waiting, so it can't be withdrawn."
+  :would_overpay         => "More pieces would then stand paid than the bundle has."
 }

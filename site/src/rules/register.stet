@@ -2,9 +2,11 @@
 import json { Json }
 import time { Date }
 import unicode
+import ./amendment { Correction }
 import ./audit
 import ./bundle {
-  Bundle, Label, Ruling, is_disputed_from, is_settled_from, is_withdrawn_from, obeys,
+  Bundle, Label, Ruling, can_correct, can_withdraw, is_corrected_from, is_disputed_from,
+  is_settled_from, is_withdrawn_from, obeys,
 }
 import ./cleared { ClearedWork }
 import ./debts { Debts }
@@ -61,7 +63,7 @@ pub type Register {
   }
 
   // Every claim is for an operation of its bundle's style, by a worker who's in the register. Its
-  // id has been given out, and the run that paid it exists.
+  // id has been given out, and the runs that paid and amended it exist.
   claim every _, bundle in @bundles { bundle.fits(@styles[bundle.style]) }
   // allow(slow-guard): It looks at each claim once.
   claim every _, bundle in @bundles { is_known(bundle, @workers, @last_id, @runs.size) }
@@ -74,7 +76,8 @@ pub type Register {
   claim every id, _ in @styles { id <= @last_id }
   claim 0 <= @cleared_runs <= @runs.size
 
-  // What each run recorded as a day's earnings is the pieces that it paid for, times their rates.
+  // What each run recorded as a day's earnings is the pieces that it paid for, times their rates,
+  // and the differences that its amendments made.
   claim audit.earnings_match(@bundles, @runs, @cleared_runs)
   // Its top-ups are what the minimum called for.
   claim audit.top_ups_match(@runs.map(it => it.days))
@@ -102,11 +105,21 @@ pub type Register {
       if (old @styles).get(id) is some(was) { cleared.keeps_rates(@cleared_work, id, was, now) }
     }
   }
-  // A claim that has been paid stays just as it is, unless its run is canceled or its bundle
+  // What a run paid for a claim stays just as it is, unless that run is canceled or the bundle
   // retired.
   claim every method except [cancel_run] { keeps_payments(old self, self) }
   // The methods that do change tickets each claim just how, and no other touches one.
-  claim every method except [hand_in, withdraw, dispute, settle, write_off, pay, cancel_run] {
+  claim every method except [
+    hand_in,
+    withdraw,
+    dispute,
+    settle,
+    write_off,
+    correct,
+    withdraw_correction,
+    pay,
+    cancel_run,
+  ] {
     every number, bundle in @bundles {
       bundle.tickets == ((old @bundles).get(number)?.tickets else Map<Number, Ticket>())
     }
@@ -137,9 +150,7 @@ pub Register is Json
 
 fn is_known(bundle: Bundle, workers: Map<Number, Worker>, last_id: Int, runs: Int) -> Bool {
   bundle.tickets.all((_, ticket) => ticket.entries.all(entry => {
-    workers.has(entry.worker)
-      and entry.id <= last_id
-      and (if entry.payment is some(paid) { 1 <= paid.run <= runs } else { true })
+    workers.has(entry.worker) and entry.id <= last_id and entry.has_runs_up_to(runs)
   }))
 }
 
@@ -184,13 +195,6 @@ spec fn has_same_other_tickets(was: Register, now: Register, id: TicketId) -> Bo
 
 spec fn changes_only_ticket(was: Register, now: Register, id: TicketId) -> Bool {
   identical(now, Register { ..was, bundles: now.bundles }) and has_same_other_tickets(was, now, id)
-}
-
-// This says what's at stake without the rule, so that a slip in the rule would be noticed.
-pub proof fn no_pay_is_negative(register: Register) {
-  claim every run in register.runs {
-    every _, pay in run.days { pay.earned >= 0 and pay.earned.units + pay.top_up.units >= 0 }
-  }
 }
 
 pub fn Register.new() -> Register { Register {} }
@@ -460,13 +464,82 @@ pub fn Register.write_off(edit self, ticket: TicketId, pieces: Size) {
   bundle.write_off(ticket.operation, pieces)
 }
 
+// Corrections
+
+pub fn Register.correct(edit self, ticket: TicketId, id: Int, pieces: Int, reason: Str) {
+  claim succeeds == can_correct(ticket_in(old self, ticket), id, pieces, reason)
+  claim if fails {
+    self == old self
+  } else {
+    changes_only_ticket(old self, self, ticket)
+      and is_corrected_from(
+        ticket_in(old self, ticket),
+        ticket_in(self, ticket),
+        id,
+        pieces,
+        reason,
+      )
+  }
+
+  edit bundle = @bundles.get(ticket.bundle) else fail Refusal.gone
+  bundle.correct(ticket.operation, id, pieces, reason)
+}
+
+// Corrects a claim, and enters the pieces that it loses for the worker who really did them.
+pub fn correct_in_favor_of(
+  edit register: Register,
+  worker: Number,
+  ticket: TicketId,
+  id: Int,
+  pieces: Int,
+  reason: Str,
+  today: Date,
+) {
+  claim if fails { identical(register, old register) }
+
+  bundle = register.bundles.get(ticket.bundle) else fail Refusal.gone
+  entry =
+    bundle.ticket(ticket.operation).entries.first_where(it => it.id == id) else fail Refusal.gone
+  if worker == entry.worker { fail Refusal.same_worker }
+
+  var corrected = copy register
+  corrected.correct(ticket, id, pieces, reason)
+  corrected.hand_in(
+    HandIn { ticket, worker, work: entry.work, day: entry.day, pieces: entry.allowed - pieces },
+    today,
+  )
+  register = corrected
+}
+
+pub fn Register.withdraw_correction(edit self, ticket: TicketId, id: Int, correction: Correction) {
+  claim succeeds
+    == ((old @bundles).get(ticket.bundle) is some(bundle)
+      and can_withdraw(bundle.ticket(ticket.operation), id, correction, bundle.label.pieces))
+  claim if fails {
+    self == old self
+  } else {
+    changes_only_ticket(old self, self, ticket)
+      and is_corrected_from(
+        ticket_in(self, ticket),
+        ticket_in(old self, ticket),
+        id,
+        correction.now,
+        correction.reason,
+      )
+  }
+
+  edit bundle = @bundles.get(ticket.bundle) else fail Refusal.gone
+  bundle.withdraw_correction(ticket.operation, id, correction)
+}
+
 // Pay runs
 
 pub fn Register.set_minimum(edit self, from: Date, minimum: Price) { @minimums.set(from, minimum) }
 
 pub fn Register.remove_minimum(edit self, from: Date) { @minimums.remove(from) }
 
-// Pays all that's due for work up to the day `through`, however long ago it was done.
+// Pays all that's due for work up to the day `through`, however long ago it was done, and takes in
+// every correction and all arrears.
 pub fn Register.pay(edit self, through: Date, today: Date) {
   claim succeeds == (through <= today)
   claim if fails { identical(self, old self) }
@@ -488,7 +561,7 @@ pub fn Register.pay(edit self, through: Date, today: Date) {
     }
   }
 
-  // What it records as a day's earnings is the pieces that it paid for, times their rates.
+  // What it records as a day's earnings is what it paid and amended on that day's claims.
   claim if succeeds {
     every shift: Shift {
       wages.earned_in(@runs[@runs.size - 1].days, shift).units
@@ -499,7 +572,12 @@ pub fn Register.pay(edit self, through: Date, today: Date) {
   // Each top-up is to the minimum of its own day.
   claim if succeeds {
     every shift, pay in @runs[@runs.size - 1].days {
-      pay.minimum == (@minimums.on(shift.day) else 0)
+      pay.minimum.units == wages.minimum_for(
+        shift,
+        (old @runs).map(it => it.days),
+        @minimums,
+        not is_day_worked(self, shift),
+      )
     }
   }
 
@@ -510,9 +588,12 @@ pub fn Register.pay(edit self, through: Date, today: Date) {
     }) and (every shift in @present { shift.day > through or has_minimum(self, shift) })
   }
 
-  // Nothing is paid for any other day, or taken back from it.
+  // Nothing is paid for any other day, and only a correction takes anything back from one.
   claim if succeeds {
-    every shift, _ in @runs[@runs.size - 1].days { is_day_worked(self, shift) }
+    every shift, pay in @runs[@runs.size - 1].days {
+      is_day_worked(self, shift)
+        or (earnings.is_amended(@bundles, @runs.size, shift) and pay.poisha() <= 0)
+    }
   }
 
   if through > today { fail Refusal.in_future }

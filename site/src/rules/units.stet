@@ -8,5 +8,8 @@ pub type Price = Taka where 0 <= it <= 100_000, "Enter an amount from 0 to 100,0
 
 pub type Pieces = Int where 1 <= it <= 9999, "Enter from 1 to 9,999 pieces."
 
+// What's left of a claim, which may be nothing.
+pub type Count = Int where 0 <= it <= 9999
+
 // A worker's card number, a bundle's number or an operation's number.
 pub type Number = Int where 1 <= it <= 999_999, "Enter a number from 1 to 999,999."
