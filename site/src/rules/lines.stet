@@ -1,9 +1,10 @@
 // A line is a claim as it's listed or put on a slip: with its ticket, its rate and how it stands.
+import ./amendment { Amendment }
 import ./bundle { Bundle }
 import ./earnings
 import ./register { TicketId }
-import ./style { Style }
-import ./ticket { Entry, Ticket }
+import ./style { Style, Work }
+import ./ticket { Entry, Payment, Ticket }
 import ./units { Number, Pieces, Price, Taka }
 
 pub table Status | label: Str {
@@ -14,22 +15,55 @@ pub table Status | label: Str {
   no_rate        | "No rate"
 }
 
-pub data Line { bundle: Number, operation: Number, entry: Entry, rate: Price?, status: Status }
+pub data Line {
+  bundle: Number,
+  operation: Number,
+  entry: Entry,
+  rate: Price?,
+  status: Status,
+  // Only a slip's line has this, if its run amended a claim that an earlier one had paid.
+  amendment: Amendment? = none,
+}
 
 pub fn Line.ticket(self) -> TicketId { TicketId { bundle: @bundle, operation: @operation } }
 
-// What the line has paid, or will pay as it stands.
+// What the claim comes to as it stands, or else the difference that the amendment made.
 pub fn Line.amount(self) -> Taka {
   claim result.units == @poisha()
 
-  Taka(@rate else 0) * @entry.allowed
+  @amendment?.difference() else (Taka(@rate else 0) * @entry.allowed)
 }
 
 pub spec fn Line.poisha(self) -> Int {
+  if @amendment is some(it) { return it.difference().units }
   if @rate is some(rate) { @entry.allowed * rate.units } else { 0 }
 }
 
 pub fn Line.is_held(self) -> Bool { @status is :overclaimed | :disputed | :no_rate }
+
+pub fn Line.is_pay_for(self, work: Work) -> Bool { @amendment is none and @entry.work == work }
+
+// The line that this claim has on the run's slip, if any. Nothing that happens later changes it.
+pub fn Line.on_slip_of(self, run: Int) -> Line? {
+  claim (result is not none) == (@entry.payment?.run == run or @entry.is_amended_in(run))
+  claim if result is some(line) and @entry.payment is some(paid) {
+    line.ticket() == @ticket()
+      and line.entry.was_first_paid_like(@entry)
+      and line.entry.allowed == @entry.first_pieces()
+      and line.rate == paid.rate
+      and line.amendment == paid.amendments.first_where(it => it.run == run)
+  }
+
+  paid = try @entry.payment
+  if paid.run != run and not @entry.is_amended_in(run) { return none }
+  payment = Payment { run: paid.run, rate: paid.rate }
+  Line {
+    ..self,
+    entry: Entry { ..@entry, allowed: @entry.first_pieces(), payment },
+    rate: paid.rate,
+    amendment: paid.amendments.first_where(it => it.run == run),
+  }
+}
 
 // There's a line for every claim, and each line is a claim's own.
 pub spec fn are_lines_of(

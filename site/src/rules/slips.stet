@@ -1,5 +1,6 @@
 // Sets a pay run out as one itemized slip for each worker.
 import time { Date }
+import ./debts { Debt, Debts, paid_to }
 import ./earnings
 import ./groups
 import ./lines { Line }
@@ -12,7 +13,7 @@ part proofs/slips
 
 pub data SlipDay { key day: Date, worker: Number, lines: List<Line>, minimum: Price, top_up: Taka }
 
-pub data Slip { key worker: Number, days: List<SlipDay>, held: List<Line> }
+pub data Slip { key worker: Number, days: List<SlipDay>, held: List<Line>, debt: Debt }
 
 pub fn SlipDay.total(self) -> Taka {
   claim result.units == @poisha()
@@ -23,7 +24,14 @@ pub fn SlipDay.total(self) -> Taka {
 pub fn Slip.pay_for(self, work: Work) -> Taka {
   claim result.units == @days.sum(day => day.poisha_for(work))
 
-  @days.sum(day => day.lines.filter(it => it.entry.work == work).sum(it => it.amount()))
+  @days.sum(day => day.lines.filter(it => it.is_pay_for(work)).sum(it => it.amount()))
+}
+
+// Arrears count here too.
+pub fn Slip.corrections(self) -> Taka {
+  claim result.units == @days.sum(day => day.poisha_amended())
+
+  @days.sum(day => day.lines.filter(it => it.amendment is not none).sum(it => it.amount()))
 }
 
 pub fn Slip.top_up(self) -> Taka {
@@ -32,21 +40,28 @@ pub fn Slip.top_up(self) -> Taka {
   @days.sum(day => day.top_up)
 }
 
+// The cash that's handed over.
 pub fn Slip.total(self) -> Taka {
-  claim result.units == @poisha()
+  claim result.units == @poisha() + @debt.poisha()
   claim result.units
     == @days.sum(day => day.poisha_for(:sewing))
       + @days.sum(day => day.poisha_for(:repair))
+      + @days.sum(day => day.poisha_amended())
       + @days.sum(day => day.top_up.units)
+      + @debt.poisha()
 
-  @days.sum(day => day.total())
+  @days.sum(day => day.total()) + @debt.growth()
 }
 
 // These are the same totals in poisha, where they can't overflow.
 pub spec fn SlipDay.poisha(self) -> Int { @lines.sum(line => line.poisha()) + @top_up.units }
 
 pub spec fn SlipDay.poisha_for(self, work: Work) -> Int {
-  @lines.sum(line => if line.entry.work == work { line.poisha() } else { 0 })
+  @lines.sum(line => if line.is_pay_for(work) { line.poisha() } else { 0 })
+}
+
+pub spec fn SlipDay.poisha_amended(self) -> Int {
+  @lines.sum(line => if line.amendment is not none { line.poisha() } else { 0 })
 }
 
 pub spec fn Slip.poisha(self) -> Int { @days.sum(day => day.poisha()) }
@@ -58,35 +73,38 @@ pub fn Slip.held_amount(self) -> Taka { @held.sum(line => line.amount()) }
 pub fn of_run(register: Register, number: Int) -> List<Slip> {
   claim every at in 1..result.size { result[at - 1].worker < result[at].worker }
   claim if register.runs.get(number - 1) is some(run) {
-    are_itemized(result, register.lines().filter(it => it.entry.payment?.run == number), run)
-      and (number <= register.cleared_runs or come_to(result, run.days))
+    are_itemized(result, register.lines().filter_map(it => it.on_slip_of(number)), run)
+      and (number <= register.cleared_runs or come_to(result, run))
   } else {
     result.is_empty()
   }
 
   run = register.runs.get(number - 1) else return []
   all = register.lines()
-  paid = all.filter(it => it.entry.payment?.run == number)
+  paid = all.filter_map(it => it.on_slip_of(number))
   prove every shift: Shift {
     lines_for(paid, shift).sum(it => it.poisha())
       == earnings.earned(register.bundles, number, shift)
   } by {
-    lines_come_to_earned(all, number, shift)
+    lines_come_to_earned(all, number, shift, register.runs.size)
     earnings.sum_by_bundles(register.bundles.values(), number, shift)
   }
 
   set_out(paid, run)
 }
 
-// Each day on a slip has just the claims that the run paid its worker for that day, and the top-up
-// that it recorded. No such day is left out, and nor is anything that was held.
+// Each day on a slip has just the claims that the run paid or amended for its worker on that day,
+// and the top-up that it recorded. No such day is left out, and nor is anything that was held, or
+// any debt.
 spec fn are_itemized(slips: [Slip], paid: [Line], run: Run) -> Bool {
   (every slip in slips {
     is_permutation(slip.held, run.held.filter(it => it.entry.worker == slip.worker))
+      and slip.debt == debts.debt_in(run.debts, slip.worker)
       and every day in slip.days { day.worker == slip.worker and is_day_of(day, paid, run.days) }
   })
     and (every line in paid { has_day(slips, line.entry.shift()) })
     and (every shift, _ in run.days { has_day(slips, shift) })
+    and (every worker, _ in run.debts { slips.any(it => it.worker == worker) })
     and every line in run.held { slips.any(it => it.worker == line.entry.worker) }
 }
 
@@ -98,22 +116,25 @@ spec fn has_day(slips: [Slip], shift: Shift) -> Bool {
 
 // Each day's lines come to the earnings that the run recorded, each slip to what it recorded for
 // that worker, and the slips together to all that it paid.
-spec fn come_to(slips: [Slip], recorded: DayPays) -> Bool {
-  slips.sum(it => it.poisha()) == paid_out(recorded) and every slip in slips {
-    slip.poisha() == paid_to(recorded, slip.worker) and every day in slip.days {
-      day.lines.sum(it => it.poisha())
-        == wages.earned_in(recorded, Shift { worker: slip.worker, day: day.day }).units
+spec fn come_to(slips: [Slip], run: Run) -> Bool {
+  recorded = run.days
+  slips.sum(it => it.poisha()) == paid_out(recorded)
+    and slips.sum(it => it.debt.poisha()) == run.debts.values().sum(it => it.poisha())
+    and every slip in slips {
+      slip.poisha() == paid_to(recorded, slip.worker) and every day in slip.days {
+        day.lines.sum(it => it.poisha())
+          == wages.earned_in(recorded, Shift { worker: slip.worker, day: day.day }).units
+      }
     }
-  }
 }
 
 fn set_out(paid: [Line], run: Run) -> List<Slip> {
   claim every at in 1..result.size { result[at - 1].worker < result[at].worker }
   claim are_itemized(result, paid, run)
-  claim if adds_up(paid, run.days) { come_to(result, run.days) }
+  claim if adds_up(paid, run.days) { come_to(result, run) }
 
   days = days_of(paid, run.days)
-  found = by_worker(days, run.held)
+  found = by_worker(days, run.held, run.debts)
   prove every slip in found {
     every day in slip.days { day.worker == slip.worker and days.has(day) }
   }
@@ -152,14 +173,6 @@ fn with_days_of(paid: [Line], recorded: DayPays) -> DayPays {
   }
 
   days
-}
-
-pub spec fn paid_to(days: DayPays, worker: Number) -> Int {
-  days.entry_list().sum(it => if it.key.worker == worker {
-    it.value.earned.units + it.value.top_up.units
-  } else {
-    0
-  })
 }
 
 pub spec fn paid_out(days: DayPays) -> Int {
@@ -241,15 +254,18 @@ fn day_of(shift: Shift, own: [Line], pay: DayPay) -> SlipDay {
   }
 }
 
-fn by_worker(days: [SlipDay], held: [Line]) -> List<Slip> {
+fn by_worker(days: [SlipDay], held: [Line], owed: Debts) -> List<Slip> {
   claim every slip in result {
     is_permutation(slip.days, days.filter(it => it.worker == slip.worker))
       and is_permutation(slip.held, held.filter(it => it.entry.worker == slip.worker))
+      and slip.debt == debts.debt_in(owed, slip.worker)
   }
 
   claim every worker: Number {
     result.any(it => it.worker == worker)
-      == (days.any(it => it.worker == worker) or held.any(it => it.entry.worker == worker))
+      == (days.any(it => it.worker == worker)
+        or held.any(it => it.entry.worker == worker)
+        or owed.has(worker))
   }
 
   claim every at in 1..result.size { result[at - 1].worker < result[at].worker }
@@ -260,8 +276,15 @@ fn by_worker(days: [SlipDay], held: [Line]) -> List<Slip> {
   claim result.sum(it => it.poisha()) == days.sum(it => it.poisha())
 
   held_from = held.group_by(it => it.entry.worker)
-  worked = groups.of(days, held_from.keys(), it => it.worker)
-  found = worked.map((worker, own) => slip_of(worker, own, held_from.get(worker) else []))
+  worked = groups.of(days, held_from.keys() + owed.keys(), it => it.worker)
+  found = worked.map(
+    (worker, own) => slip_of(
+      worker,
+      own,
+      held_from.get(worker) else [],
+      debts.debt_in(owed, worker),
+    )
+  )
   prove every slip in found {
     worked.has(slip.worker)
       and is_permutation(slip.days, days.filter(it => it.worker == slip.worker))
@@ -279,8 +302,9 @@ fn by_worker(days: [SlipDay], held: [Line]) -> List<Slip> {
   found.sorted_by(it => it.worker)
 }
 
-fn slip_of(worker: Number, days: [SlipDay], held: [Line]) -> Slip {
+fn slip_of(worker: Number, days: [SlipDay], held: [Line], debt: Debt) -> Slip {
   claim result.worker == worker
+    and result.debt == debt
     and is_permutation(result.days, days)
     and is_permutation(result.held, held)
   claim result.poisha() == days.sum(it => it.poisha())
@@ -289,6 +313,7 @@ fn slip_of(worker: Number, days: [SlipDay], held: [Line]) -> Slip {
     worker,
     days: days.sorted_by(it => it.day),
     held: held.sorted_by(it => (it.entry.day, it.entry.id)),
+    debt,
   }
 }
 

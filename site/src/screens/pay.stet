@@ -66,8 +66,7 @@ fn agrees_to_pay(seen: [Slip]) -> Bool {
 
   total = words.taka(seen.sum(it => it.total()))
   workers = seen.count(it => not it.days.is_empty()).with_noun("worker", "workers")
-  detail =
-    "This locks the tickets that it pays, and their rates. Held tickets wait for a later run."
+  detail = "After this, a ticket that it pays can only be lowered by a correction, and its rate only raised. Held tickets wait for a later run."
   await dialog.confirm("Pay {total} to {workers}?", detail: detail, accept: "Pay")
 }
 

@@ -1,6 +1,8 @@
 import test_tabs { BrowserTab, css, open_tab }
 import ../office { draft, open_with, paid_runs, record_as_paid, saved_register, table_rows }
-import ../rules/helpers { amena, bilkis, hand_in, march, shirt, shirt_id, ticket, workshop }
+import ../rules/helpers {
+  amena, bilkis, correct, hand_in, march, shirt, shirt_id, ticket, workshop,
+}
 import ../rules/register { Register }
 import ../rules/style { Rate }
 
@@ -28,16 +30,17 @@ fn slip_rows(tab: BrowserTab) -> List<Text> { tab.texts(css(".slip tbody tr")) }
 test "the draft adds up each worker's sewing, repairs, top-ups and held tickets" {
   tab = open_with(busy_week(), "/pay")
   expect table_rows(tab) == [
-    "101 | Amena | 176.00 | 6.00 | 28.00 | 210.00 | 48.00",
-    "102 | Bilkis | 28.00 | – | 72.00 | 100.00 | 40.00",
+    "101 | Amena | 176.00 | 6.00 | 28.00 | – | – | 210.00 | – | 48.00",
+    "102 | Bilkis | 28.00 | – | 72.00 | – | – | 100.00 | – | 40.00",
   ]
   expect tab.texts(css(".stats dd")) == ["Tk 310.00", "204.00", "6.00", "100.00", "88.00"]
   tab.click("Download CSV")
-  expect tab.downloads()[0].text().lines()[1] == "101,Amena,176.00,6.00,28.00,210.00,48.00"
+  expect tab.downloads()[0].text().lines()[1]
+    == "101,Amena,176.00,6.00,28.00,210.00,48.00,0.00,0.00,0.00"
 
   tab.type("Work up to", "2027-03-05")
   tab.press("enter")
-  expect table_rows(tab) == ["101 | Amena | 72.00 | – | 28.00 | 100.00 | 48.00"]
+  expect table_rows(tab) == ["101 | Amena | 72.00 | – | 28.00 | – | – | 100.00 | – | 48.00"]
   tab.click("Amena")
   expect tab.texts(css(".total dd")) == ["Tk 100.00"]
 }
@@ -153,4 +156,40 @@ test "a minimum that's raised for a day that was paid puts the difference on the
   tab = open_with(register, "/pay?show=102")
   expect slip_rows(tab)
     == ["Sun 7 Mar 2027 15.00", "Top-up to the daily minimum of Tk 115.00 15.00"]
+}
+
+test "a correction has its line on the next slip, and the debt is in the table and the CSV" {
+  var register = workshop()
+  register.set_minimum(march(1), 100)
+  for operation in 1..=3 { hand_in(edit register, amena, ticket(1, operation)) }
+  register.pay(march(5), march(5))
+  correct(edit register, ticket(1, 3), 12)
+  correct(edit register, ticket(1, 3), 0, reason: "Wrong worker")
+  for operation in [1, 3] { hand_in(edit register, amena, ticket(2, operation), day: 6) }
+
+  tab = open_with(register, "/pay")
+  record_as_paid(tab)
+  expect table_rows(tab)
+    == ["101 | Amena | 120.00 | – | 16.00 | −72.00 | 20.00 | 100.00 | 36.00 | –"]
+  expect tab.texts(css(".stats dd"))
+    == ["Tk 100.00", "120.00", "0.00", "16.00", "0.00", "−72.00", "20.00", "36.00"]
+  tab.click("Download CSV")
+  expect tab.downloads()[0].text().lines() == [
+    "card,name,sewing,repairs,top_up,total,held,corrections,recovered,still_owed",
+    `"101","Amena","120.00","0.00","16.00","100.00","0.00","-72.00","20.00","36.00"`,
+  ]
+
+  tab.click("Amena")
+  expect slip_rows(tab)[..3] == [
+    "Fri 5 Mar 2027 −56.00",
+    "1-03 Attach collar, paid in run 1 Miscounted Wrong worker 24 → 0 3.00 −72.00",
+    "Not taken back, since the day keeps its minimum 16.00",
+  ]
+  expect tab.texts(css(".totals div"))[3..]
+    == ["Corrections −72.00", "Added to debt 56.00", "Recovered −20.00", "Total Tk 100.00"]
+  expect tab.texts(css(".debt dl div"))
+    == ["Owed before 0.00", "Added 56.00", "Recovered 20.00", "Still owed 36.00"]
+  expect paid_runs(tab) == ["Tk 156.00", "Tk 100.00"]
+  expect table_rows(tab) == ["101 | Amena | – | – | – | – | – | 0.00 | 36.00 | –"]
+  expect tab.is_disabled("Record as paid")
 }

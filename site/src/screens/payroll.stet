@@ -19,6 +19,9 @@ data Row {
   top_up: Taka,
   total: Taka,
   held: Taka,
+  corrections: Taka,
+  recovered: Taka,
+  still_owed: Taka,
 }
 
 Row is fields.Fields
@@ -33,6 +36,9 @@ fn row_of(slip: Slip) -> Row {
     top_up: slip.top_up(),
     total: slip.total(),
     held: slip.held_amount(),
+    corrections: slip.corrections(),
+    recovered: slip.debt.recovered,
+    still_owed: slip.debt.still_owed(),
   }
 }
 
@@ -70,7 +76,10 @@ view Summary(rows: List<Row>, file_name: Str) {
     column("sewing", "Sewing"),
     column("repairs", "Repairs"),
     column("top_up", "Top-ups"),
+    column("corrections", "Corrections"),
+    column("recovered", "Recovered"),
     column("total", "Total"),
+    column("still_owed", "Still owed"),
     column("held", "Held back"),
   ]
   live table = data_table.table(rows, row => "{row.card}", @columns, default_sort: "card")
@@ -81,6 +90,11 @@ view Summary(rows: List<Row>, file_name: Str) {
     <div><dt>"Repairs"</dt><dd>{words.amount(rows.sum(it => it.repairs))}</dd></div>
     <div><dt>"Top-ups"</dt><dd>{words.amount(rows.sum(it => it.top_up))}</dd></div>
     <div><dt>"Held back"</dt><dd>{words.amount(rows.sum(it => it.held))}</dd></div>
+    if rows.any(it => it.corrections != 0 or it.recovered != 0 or it.still_owed != 0) {
+      <div><dt>"Corrections"</dt><dd>{words.amount(rows.sum(it => it.corrections))}</dd></div>
+      <div><dt>"Recovered"</dt><dd>{words.amount(rows.sum(it => it.recovered))}</dd></div>
+      <div><dt>"Still owed"</dt><dd>{words.amount(rows.sum(it => it.still_owed))}</dd></div>
+    }
   </dl>
   <DataTable table={@table} label="Wages" empty="Nothing is owed for work up to this day.">
     view cell(row, field) {
@@ -90,6 +104,9 @@ view Summary(rows: List<Row>, file_name: Str) {
         "sewing" => <Amount money={row.sewing}/>
         "repairs" => <Amount money={row.repairs}/>
         "top_up" => <Amount money={row.top_up}/>
+        "corrections" => <Amount money={row.corrections}/>
+        "recovered" => <Amount money={row.recovered}/>
+        "still_owed" => <Amount money={row.still_owed}/>
         "total" => <strong>{words.amount(row.total)}</strong>
         else => <span class.danger={row.held > 0}><Amount money={row.held}/></span>
       }

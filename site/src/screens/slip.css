@@ -15,6 +15,7 @@ header { display: flex; flex-wrap: wrap; gap: 0.5rem 2rem; justify-content: spac
 table { width: 100%; font-size: 0.9rem; }
 th, td { height: auto; padding: 0.2rem 0.4rem; border: 0; }
 td.code { font-weight: 400; }
+td q { display: block; color: var(--muted-foreground); overflow-wrap: anywhere; }
 
 .day th {
   padding-top: 0.5rem;
@@ -40,15 +41,17 @@ tbody tr:last-child td { padding-bottom: 0.5rem; }
 .total { margin-top: 0.3rem; padding-top: 0.4rem; border-top: 3px double; }
 .total > * { color: inherit; font: 700 1.35rem var(--font-heading); }
 
-.held {
+.held, .debt {
   padding: 0.6rem 0.9rem;
   border: 1px dashed var(--alarm);
   border-radius: 4px;
   font-size: 0.875rem;
 }
 
-.held h3 { color: var(--alarm); font-size: inherit; }
+.held h3, .debt h3 { color: var(--alarm); font-size: inherit; }
 .held ul { margin: 0.2rem 0 0; padding: 0; list-style: none; }
+.debt dl { display: flex; flex-wrap: wrap; gap: 0.25rem 2rem; margin: 0.2rem 0 0; }
+.debt dd { margin: 0; font-variant-numeric: tabular-nums; }
 
 footer {
   display: flex;

@@ -1,5 +1,7 @@
 // A worker's pay slip, as it's printed and handed to her.
 import ../book
+import ../rules/amendment { Amendment }
+import ../rules/debts { Debt }
 import ../rules/lines { Line }
 import ../rules/slips { Slip, SlipDay }
 import ../words
@@ -31,8 +33,18 @@ pub view PaySlip(slip: Slip, heading: Str) {
       <div><dt>"Sewing"</dt><dd>{words.amount(slip.pay_for(:sewing))}</dd></div>
       <div><dt>"Repairs"</dt><dd>{words.amount(slip.pay_for(:repair))}</dd></div>
       <div><dt>"Top-ups"</dt><dd>{words.amount(slip.top_up())}</dd></div>
+      if slip.days.any(day => day.lines.any(it => it.amendment is not none)) {
+        <div><dt>"Corrections"</dt><dd>{words.amount(slip.corrections())}</dd></div>
+      }
+      if slip.debt.added > 0 {
+        <div><dt>"Added to debt"</dt><dd>{words.amount(slip.debt.added)}</dd></div>
+      }
+      if slip.debt.recovered > 0 {
+        <div><dt>"Recovered"</dt><dd>{words.amount(-slip.debt.recovered)}</dd></div>
+      }
       <div class="total"><dt>"Total"</dt><dd>{words.taka(slip.total())}</dd></div>
     </dl>
+    if slip.debt.before + slip.debt.added > 0 { <Owing debt={slip.debt}/> }
     if not slip.held.is_empty() {
       <div class="held">
         <h3>"Held back until settled, and not in the total"</h3>
@@ -45,6 +57,18 @@ pub view PaySlip(slip: Slip, heading: Str) {
   </article>
 }
 
+view Owing(debt: Debt) {
+  <div class="debt">
+    <h3>"Debt, which is recovered only from pay above the daily minimum"</h3>
+    <dl>
+      <div><dt>"Owed before"</dt><dd>{words.amount(debt.before)}</dd></div>
+      <div><dt>"Added"</dt><dd>{words.amount(debt.added)}</dd></div>
+      <div><dt>"Recovered"</dt><dd>{words.amount(debt.recovered)}</dd></div>
+      <div><dt>"Still owed"</dt><dd>{words.amount(debt.still_owed())}</dd></div>
+    </dl>
+  </div>
+}
+
 view Day(day: SlipDay) {
   <tbody>
     <tr class="day">
@@ -52,6 +76,10 @@ view Day(day: SlipDay) {
       <th class="number">{words.amount(day.total())}</th>
     </tr>
     for line in day.lines key line.entry.id {
+      if line.amendment is some(amendment) {
+        <Amended line={line} amendment={amendment}/>
+        continue
+      }
       <tr>
         <td class="code">{words.ticket(line.ticket())}</td>
         <td>
@@ -66,8 +94,10 @@ view Day(day: SlipDay) {
     if day.top_up != 0 {
       <tr class="top-up">
         <td colspan="4">
-          if day.top_up > 0 {
+          if day.top_up > 0 and day.total() > 0 {
             "Top-up to the daily minimum of {words.taka(day.minimum)}"
+          } else if day.top_up > 0 {
+            "Not taken back, since the day keeps its minimum"
           } else {
             "Less what this day was already paid as a top-up"
           }
@@ -77,6 +107,24 @@ view Day(day: SlipDay) {
     }
   </tbody>
 }
+
+view Amended(line: Line, amendment: Amendment) {
+  paid = line.entry.payment else return
+  (was, now) = (amendment.was, amendment.now)
+
+  <tr>
+    <td class="code">{words.ticket(line.ticket())}</td>
+    <td>
+      "{words.work(book.current, line)}, paid in run {paid.run}"
+      for at, correction in amendment.corrections key at { <q>{correction.reason}</q> }
+    </td>
+    <td class="number">{from_to("{was.pieces}", "{now.pieces}")}</td>
+    <td class="number">{from_to(words.amount(was.rate), words.amount(now.rate))}</td>
+    <td class="number">{words.amount(line.amount())}</td>
+  </tr>
+}
+
+fn from_to(was: Str, now: Str) -> Text { if was == now { was } else { "{was} → {now}" } }
 
 fn describe_held(line: Line) -> Text {
   work = "{words.ticket(line.ticket())} {words.work(book.current, line)}"

@@ -20,13 +20,13 @@ proof fn sum_for_worker(days: [SlipDay], recorded: [MapEntry<Shift, DayPay>], wo
   }
 }
 
-proof fn lines_come_to_earned(all: [Line], run: Int, shift: Shift) {
-  require every line in all {
-    if line.entry.payment is some(paid) { line.rate == paid.rate }
-  }
+proof fn lines_come_to_earned(all: [Line], run: Int, shift: Shift, latest: Int) {
+  require every line in all { line.entry.has_runs_up_to(latest) }
 
-  claim lines_for(all.filter(it => it.entry.payment?.run == run), shift).sum(it => it.poisha())
+  claim lines_for(all.filter_map(it => it.on_slip_of(run)), shift).sum(it => it.poisha())
     == all.map(it => it.entry).sum(it => it.earned(run, shift))
 
-  if all.size > 0 { lines_come_to_earned(all[..all.size - 1], run, shift) }
+  if all.size > 0 {
+    lines_come_to_earned(all[..all.size - 1], run, shift, latest)
+  }
 }
