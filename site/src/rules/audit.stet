@@ -11,32 +11,47 @@ import ./wages { DayPays, Shift }
 
 pub type Fault = earnings | top_up | debt
 
-pub fn find_fault(bundles: Map<Number, Bundle>, runs: [Run], cleared: Int) -> Fault? {
+pub fn find_fault(
+  bundles: Map<Number, Bundle>,
+  runs: [Run],
+  cleared: Int,
+  amended: Set<Shift>,
+) -> Fault? {
   claim (result is none)
-    == (earnings_match(bundles, runs, cleared)
+    == (earnings_match(bundles, runs, cleared, amended)
       and top_ups_match(runs.map(it => it.days))
       and debts_match(runs))
 
-  if not check_earnings(bundles, runs, cleared) { return :earnings }
+  if not check_earnings(bundles, runs, cleared, amended) { return :earnings }
   if not check_top_ups(runs.map(it => it.days)) { return :top_up }
   if not check_debts(runs) { return :debt }
   none
 }
 
 // What a run recorded for a day is what the claims that it paid come to. The first `cleared` runs
-// may have paid claims that are no longer there.
-pub spec fn earnings_match(bundles: Map<Number, Bundle>, runs: [Run], cleared: Int) -> Bool {
+// may have paid claims that are no longer there, and on the `amended` days may have lowered some.
+pub spec fn earnings_match(
+  bundles: Map<Number, Bundle>,
+  runs: [Run],
+  cleared: Int,
+  amended: Set<Shift>,
+) -> Bool {
   every at, run in runs {
     every shift: Shift {
       claimed = earnings.earned(bundles, at + 1, shift)
       recorded = wages.earned_in(run.days, shift).units
-      claimed == recorded or (at < cleared and claimed < recorded)
+      claimed == recorded or (at < cleared and (claimed < recorded or amended.has(shift)))
     }
   }
 }
 
-fn check_earnings(bundles: Map<Number, Bundle>, runs: [Run], cleared: Int) -> Bool {
-  claim result == earnings_match(bundles, runs, cleared)
+fn check_earnings(
+  bundles: Map<Number, Bundle>,
+  runs: [Run],
+  cleared: Int,
+  amended: Set<Shift>,
+) -> Bool {
+  claim result == earnings_match(bundles, runs, cleared, amended)
 
   entries = earnings.entries_of(bundles)
   prove every run: Int, shift: Shift {
@@ -46,19 +61,30 @@ fn check_earnings(bundles: Map<Number, Bundle>, runs: [Run], cleared: Int) -> Bo
   }
 
   totals = add_up(postings_of(entries), runs.size)
-  every at, run in runs { check_run(totals[at], run.days, at < cleared) }
+  every at, run in runs { check_run(totals[at], run.days, at < cleared, amended) }
 }
 
-fn check_run(claimed: Map<Shift, i128>, days: DayPays, is_cleared: Bool) -> Bool {
-  claim result == every shift: Shift { agrees(claimed, days, shift, is_cleared) }
+fn check_run(
+  claimed: Map<Shift, i128>,
+  days: DayPays,
+  is_cleared: Bool,
+  amended: Set<Shift>,
+) -> Bool {
+  claim result == every shift: Shift { agrees(claimed, days, shift, is_cleared, amended) }
 
-  claimed.all((shift, _) => agrees(claimed, days, shift, is_cleared))
-    and days.all((shift, _) => agrees(claimed, days, shift, is_cleared))
+  claimed.all((shift, _) => agrees(claimed, days, shift, is_cleared, amended))
+    and days.all((shift, _) => agrees(claimed, days, shift, is_cleared, amended))
 }
 
-fn agrees(claimed: Map<Shift, i128>, days: DayPays, shift: Shift, is_cleared: Bool) -> Bool {
+fn agrees(
+  claimed: Map<Shift, i128>,
+  days: DayPays,
+  shift: Shift,
+  is_cleared: Bool,
+  amended: Set<Shift>,
+) -> Bool {
   (total, recorded) = (claimed.get(shift) else 0, wages.earned_in(days, shift).units)
-  total == recorded or (is_cleared and total < recorded)
+  total == recorded or (is_cleared and (total < recorded or amended.has(shift)))
 }
 
 // One payment or amendment of a claim.

@@ -1,4 +1,5 @@
 // Corrections after payday, as the register's runs record them.
+import json
 import ./amendment { Correction }
 import ./bundle { Label }
 import ./helpers { amena, bilkis, claim_of, correct, hand_in, march, ticket, workshop }
@@ -96,4 +97,23 @@ test "a day with no pieces left is topped up to a new minimum only once it's tic
   expect pay(edit register) == (0, 0) and pay(edit register) == (0, 0)
   register.mark_present(Shift { worker: amena, day: march(5) }, march(20))
   expect pay(edit register) == (52, 0)
+}
+
+test "a bundle is kept until a run after the one that takes its correction in, and the debt stays" {
+  var register = workshop()
+  for operation in 1..=4 { hand_in(edit register, amena, ticket(1, operation)) }
+  hand_in(edit register, amena, ticket(1, 1), pieces: 10, work: :repair)
+  for _ in 0..2 { pay(edit register) }
+  expect register.old_bundles() == [1]
+  correct(edit register, ticket(1, 1), 0, work: :repair)
+  for _ in 0..2 {
+    expect register.old_bundles().is_empty()
+    pay(edit register)
+  }
+
+  register.clear_out()
+  expect not register.bundles.has(1) and register.owed_by(amena) == 5
+  expect json.try_decode<Register>(json.encode(register)) == register
+  register.cancel_run(4)
+  expect register.cancel_run(3) fails :gone
 }

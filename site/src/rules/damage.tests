@@ -1,6 +1,6 @@
 // A backup and the browser's own copy are read in the same way, and refused if they're damaged.
 import json
-import ./helpers { amena, bilkis, hand_in, march, ticket, workshop }
+import ./helpers { amena, bilkis, correct, hand_in, march, ticket, workshop }
 import ./register { Register, Worker }
 import ./wages { Shift }
 
@@ -105,4 +105,25 @@ test "a late ticket that isn't set against its day's top-up" {
 test "a debt that no correction explains" {
   debt = each(`"added":5.00`, `"before":5.00,"recovered":5.00`, `"recovered":-5.00`, "")
   expect_refused(two_runs(), `"debts":[]}]`, `"debts":[[101,{` + debt + "}]]}]")
+}
+
+test "a correction or a debt that doesn't add up" {
+  var register = two_runs()
+  correct(edit register, ticket(1, 3), 20)
+  register.pay(march(5), march(20))
+  correct(edit register, ticket(1, 3), 18)
+  (sound, damaged) = each(
+    (`"was":20,"now":18`, `"was":21,"now":18`),
+    (`"was":24,"now":20`, `"was":23,"now":20`),
+    (`"allowed":18`, `"allowed":19`),
+    (`"run":3`, `"run":2`),
+    (`"run":3`, `"run":4`),
+    (`"now":{"pieces":20,"rate":3.00}`, `"now":{"pieces":20,"rate":2.00}`),
+    (`"earned":-12.00`, `"earned":-11.00`),
+    (`"added":12.00`, `"added":2.00`),
+    (`"recovered":0.00`, `"recovered":12.00`),
+    (`"before":0.00`, `"before":92233720368547758.07`),
+    (`[[101,{"before":0.00,"added":12.00,"recovered":0.00}]]`, "[]"),
+  )
+  expect_refused(register, sound, damaged)
 }

@@ -51,7 +51,7 @@ pub fn Line.on_slip_of(self, run: Int) -> Line? {
       and line.entry.was_first_paid_like(@entry)
       and line.entry.allowed == @entry.first_pieces()
       and line.rate == paid.rate
-      and line.amendment == paid.amendments.first_where(it => it.run == run)
+      and line.amendment == @entry.amendment_in(run)
   }
 
   paid = try @entry.payment
@@ -61,7 +61,7 @@ pub fn Line.on_slip_of(self, run: Int) -> Line? {
     ..self,
     entry: Entry { ..@entry, allowed: @entry.first_pieces(), payment },
     rate: paid.rate,
-    amendment: paid.amendments.first_where(it => it.run == run),
+    amendment: @entry.amendment_in(run),
   }
 }
 

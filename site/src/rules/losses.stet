@@ -15,7 +15,7 @@ pub fn lost_runs(was: Register, now: Register) -> List<Int> {
     every number, bundle in was.bundles {
       every operation, ticket in bundle.tickets {
         every entry in ticket.entries {
-          entry.payment is none or keeps_claim(now, number, operation, entry)
+          if entry.payment is some(paid) { keeps_claim(now, number, operation, entry, paid.run) }
         }
       }
     }
@@ -36,9 +36,9 @@ pub fn lost_runs(was: Register, now: Register) -> List<Int> {
       every entry in ticket.entries {
         if entry.payment is some(paid) {
           1 <= paid.run <= was.runs.size
-            and (keeps_claim(now, number, operation, entry)
+            and (keeps_claim(now, number, operation, entry, paid.run)
               or lacks_claim(now, number, bundle, paid.run))
-            and (keeps_claim(now, number, operation, entry) or lost.has(paid.run))
+            and (keeps_claim(now, number, operation, entry, paid.run) or lost.has(paid.run))
         }
       }
     }
@@ -72,19 +72,33 @@ spec fn lacks_entry(
   run: Int,
 ) -> Bool {
   any entry in entries {
-    entry.payment?.run == run and not keeps_claim(register, number, operation, entry)
+    (entry.payment?.run == run or entry.is_amended_in(run))
+      and not keeps_claim(register, number, operation, entry, run)
   }
 }
 
 // Clearing out loses no run, since its record stays and its tickets are refused.
-fn keeps_claim(register: Register, number: Number, operation: Number, entry: Entry) -> Bool {
+fn keeps_claim(
+  register: Register,
+  number: Number,
+  operation: Number,
+  entry: Entry,
+  run: Int,
+) -> Bool {
   claim result
     == (register.was_cleared_out(number) or any other, it in register.bundles {
-      other == number and it.tickets.get(operation) is some(ticket) and ticket.entries.has(entry)
+      other == number
+        and it.tickets.get(operation) is some(ticket)
+        and ticket.entries.any(kept => is_alike_in(kept, entry, run))
     })
 
   bundle = register.bundles.get(number) else return register.was_cleared_out(number)
-  bundle.ticket(operation).entries.has(entry)
+  bundle.ticket(operation).entries.any(it => is_alike_in(it, entry, run))
+}
+
+// What's still waiting makes no difference to a run, and nor does what a later one took in.
+fn is_alike_in(entry: Entry, other: Entry, run: Int) -> Bool {
+  entry.was_first_paid_like(other) and entry.amendment_in(run) == other.amendment_in(run)
 }
 
 fn runs_with_claims_missing(from: Register, other: Register) -> Set<Int> {
@@ -126,8 +140,9 @@ fn note_missing(edit runs: Set<Int>, other: Register, number: Number, bundle: Bu
           == (earlier.has(run) or lacks_entry(other, number, operation, ticket.entries[..at], run))
       }
 
-      paid = entry.payment else continue
-      if not keeps_claim(other, number, operation, entry) { runs.add(paid.run) }
+      for run in entry.runs() {
+        if not keeps_claim(other, number, operation, entry, run) { runs.add(run) }
+      }
     }
   }
 }

@@ -54,6 +54,8 @@ pub type Register {
   retired: Set<Number> = Set(),
   pub readonly cleared_runs: Int = 0,
   cleared_work: ClearedWork = Map(),
+  // The days whose cleared claims had been amended, so that a run may have paid less for them.
+  cleared_amended: Set<Shift> = Set(),
   last_id: Int = 0,
   highest_removed: Number? = none,
 }
@@ -78,13 +80,13 @@ pub type Register {
 
   // What each run recorded as a day's earnings is the pieces that it paid for, times their rates,
   // and the differences that its amendments made.
-  claim audit.earnings_match(@bundles, @runs, @cleared_runs)
+  claim audit.earnings_match(@bundles, @runs, @cleared_runs, @cleared_amended)
   // Its top-ups are what the minimum called for.
   claim audit.top_ups_match(@runs.map(it => it.days))
   // Its debts follow from its days, and from the debts of the run before.
   claim audit.debts_match(@runs)
   // A reader can't run those three, so it runs this, which is proved to say the same.
-  claim audit.find_fault(@bundles, @runs, @cleared_runs) is none
+  claim audit.find_fault(@bundles, @runs, @cleared_runs, @cleared_amended) is none
 
   // The number of a bundle that was cleared out never comes back, so its tickets can't be paid
   // again.
@@ -735,7 +737,8 @@ pub fn Register.owed_by(self, worker: Number) -> Taka {
 
 // Making room
 
-// The bundles that are finished, and were paid in full before the latest run.
+// The bundles that are finished, and were paid in full before the latest run, with every correction
+// and all arrears.
 pub fn Register.old_bundles(self) -> List<Number> {
   claim every number: Number { result.has(number) == is_old(self, number) }
 
@@ -750,7 +753,11 @@ fn can_be_cleared(bundle: Bundle, style: Style, latest_run: Int) -> Bool {
 
   bundle.has_entries()
     and progress.steps(bundle, style).all(it => it.state == :done)
-    and bundle.entries().all(it => it.payment is some(paid) and paid.run < latest_run)
+    and bundle.tickets.all((operation, ticket) => ticket.entries.all(it => {
+      it.payment is not none
+        and it.last_run() < latest_run
+        and it.waiting_for(latest_run, style.rate(operation, it.work, it.day)) is none
+    }))
 }
 
 spec fn is_old(register: Register, number: Number) -> Bool {
@@ -761,8 +768,12 @@ spec fn is_old(register: Register, number: Number) -> Bool {
 spec fn is_finished_before(bundle: Bundle, style: Style, run: Int) -> Bool {
   bundle.has_entries()
     and (every at in 0..style.operations.size { progress.is_done(bundle, style, at) })
-    and every _, ticket in bundle.tickets {
-      every entry in ticket.entries { entry.payment is some(paid) and paid.run < run }
+    and every operation, ticket in bundle.tickets {
+      every entry in ticket.entries {
+        entry.payment is not none
+          and entry.last_run() < run
+          and entry.stands_paid_at(style.rate(operation, entry.work, entry.day))
+      }
     }
 }
 
@@ -834,15 +845,27 @@ fn Register.retire(edit self, number: Number) {
           or entries[..at].any(it => it.shift() == shift and it.allowed > 0))
     }
 
-    invariant every done in entries[..at] { (done.payment?.run else 0) <= @cleared_runs }
+    invariant every done in entries[..at] { done.last_run() <= @cleared_runs }
+    invariant every shift: Shift {
+      @cleared_amended.has(shift)
+        == ((old @cleared_amended).has(shift)
+          or entries[..at].any(it => it.shift() == shift and it.is_amended()))
+    }
 
     if not entry.is_rejected() { @present.add(entry.shift()) }
-    @cleared_runs = max(@cleared_runs, entry.payment?.run else 0)
+    if entry.is_amended() { @cleared_amended.add(entry.shift()) }
+    @cleared_runs = max(@cleared_runs, entry.last_run())
   }
 
   prove every run: Int, shift: Shift {
     if run > @cleared_runs { bundle.earned(run, shift) == 0 }
   } by {
     earns_nothing_in(bundle, run, shift)
+  }
+
+  prove every run: Int, shift: Shift {
+    if not @cleared_amended.has(shift) { bundle.earned(run, shift) >= 0 }
+  } by {
+    earns_no_less_than_nothing(bundle, run, shift)
   }
 }

@@ -87,8 +87,29 @@ pub fn Entry.has_runs_up_to(self, latest: Int) -> Bool {
   }
 }
 
+// The last run that paid or amended it, or 0 if there's none.
+pub fn Entry.last_run(self) -> Int {
+  paid = @payment else return 0
+  paid.amendments.last()?.run else paid.run
+}
+
+pub fn Entry.is_amended(self) -> Bool { @payment is some(paid) and not paid.amendments.is_empty() }
+
 pub fn Entry.is_amended_in(self, run: Int) -> Bool {
   @payment is some(paid) and paid.amendments.any(it => it.run == run)
+}
+
+pub fn Entry.amendment_in(self, run: Int) -> Amendment? {
+  (try @payment).amendments.first_where(it => it.run == run)
+}
+
+pub fn Entry.runs(self) -> List<Int> {
+  claim every run: Int {
+    result.has(run) == (@payment?.run == run or @is_amended_in(run))
+  }
+
+  paid = @payment else return []
+  [paid.run] + paid.amendments.map(it => it.run)
 }
 
 // What the run numbered `run` would take in, if it were the next. `rate` is the one in force on the
@@ -115,6 +136,12 @@ pub fn Entry.waiting_for(self, run: Int, rate: Price?) -> Amendment? {
     now: Terms { pieces: @allowed, rate: in_force },
     corrections: paid.waiting,
   }
+}
+
+// Nothing is waiting: the pieces that it has now were last paid at this rate.
+pub spec fn Entry.stands_paid_at(self, rate: Price?) -> Bool {
+  paid = @payment else return false
+  paid.waiting.is_empty() and (@allowed == 0 or rate == paid.last_rate())
 }
 
 // What the entry earned toward this shift in this run, in poisha: its pieces times their rate, or

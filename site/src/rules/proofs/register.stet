@@ -52,8 +52,16 @@ proof fn worker_is_known(
 
 proof fn earns_nothing_in(bundle: Bundle, run: Int, shift: Shift) {
   require every _, ticket in bundle.tickets {
-    every entry in ticket.entries { entry.payment?.run != run }
+    every entry in ticket.entries { entry.payment?.run != run and not entry.is_amended_in(run) }
   }
 
   claim bundle.earned(run, shift) == 0
+}
+
+proof fn earns_no_less_than_nothing(bundle: Bundle, run: Int, shift: Shift) {
+  require every _, ticket in bundle.tickets {
+    every entry in ticket.entries { entry.shift() != shift or not entry.is_amended() }
+  }
+
+  claim bundle.earned(run, shift) >= 0
 }
