@@ -7,7 +7,7 @@ import extra/undo
 import widgets/toasts
 import ./rules/findings
 import ./rules/refusal { Refusal }
-import ./rules/register { HandIn, Register, Run }
+import ./rules/register { HandIn, Raise, Register, Run }
 import ./rules/slips { Slip }
 import ./rules/style { Style }
 import ./store { Saved }
@@ -120,12 +120,26 @@ task note_scans {
   _ = Storage.set(:session, scans_key, json.encode(@stored.scans_in_flight))
 }
 
-pub fn change_style(what: Str, id: Int, make_change: later live fn(edit Style) fails Refusal) {
+// It can raise paid claims only by just what the clerk has agreed to.
+pub fn change_style(what: Str, id: Int, make_change: later live fn(edit Style) fails Refusal, agreed: Raise = Raise {}) {
   change(what, register => {
-    var style = copy (register.styles.get(id) else fail Refusal.gone)
-    make_change(edit style)
-    register.revise_style(id, style)
+    if revise_style(edit register, id, make_change) != agreed { fail Refusal.changed_meanwhile }
   })
+}
+
+// What that change would raise. This fails if it would be refused.
+pub fn raise_by(id: Int, make_change: fn(edit Style) fails Refusal) -> Raise {
+  var raise = Raise {}
+  _ = changed(@stored.value, register => raise = revise_style(edit register, id, make_change))
+  raise
+}
+
+fn revise_style(edit register: Register, id: Int, make_change: fn(edit Style) fails Refusal) -> Raise {
+  var style = copy (register.styles.get(id) else fail Refusal.gone)
+  make_change(edit style)
+  raise = register.raise_by(id, style)
+  register.revise_style(id, style)
+  raise
 }
 
 // Nothing is paid unless it's exactly what the clerk was shown.

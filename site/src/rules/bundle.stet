@@ -322,7 +322,7 @@ pub fn Bundle.write_off(edit self, operation: Number, pieces: Size) {
 
 pub fn Bundle.pay(edit self, style: Style, through: Date, run: Int) {
   claim (old self).pays_into(self, style, through, run)
-  claim if (old self).was_paid_by(style) { @was_paid_by(style) }
+  claim if (old self).is_covered_by(style) { @is_covered_by(style) }
   claim if (old self).fits(style) { @fits(style) }
   claim (old self).keeps_payments(self)
   claim (old self).earns_same_but_in(self, run)
@@ -349,7 +349,7 @@ pub fn Bundle.unpay(edit self, run: Int) {
   }
 
   claim every style: Style {
-    if (old self).was_paid_by(style) { @was_paid_by(style) }
+    if (old self).is_covered_by(style) { @is_covered_by(style) }
   }
 
   for _, edit ticket in @tickets { ticket.unpay(run) }
@@ -364,8 +364,8 @@ pub spec fn Bundle.unpays_into(self, now: Bundle, run: Int) -> Bool {
     }
 }
 
-pub fn Bundle.was_paid_by(self, style: Style) -> Bool {
-  @tickets.all((operation, ticket) => ticket.was_paid_by(style, operation))
+pub fn Bundle.is_covered_by(self, style: Style) -> Bool {
+  @tickets.all((operation, ticket) => ticket.is_covered_by(style, operation))
 }
 
 // Whether the style has every operation that has been claimed.

@@ -2,10 +2,12 @@
 import json
 import ./amendment { Correction }
 import ./bundle { Label }
-import ./helpers { amena, bilkis, claim_of, correct, hand_in, march, ticket, workshop }
-import ./register { Register, correct_in_favor_of }
+import ./helpers {
+  amena, bilkis, claim_of, correct, hand_in, march, shirt, shirt_id, ticket, workshop,
+}
+import ./register { Raise, Register, correct_in_favor_of }
 import ./style { Work }
-import ./units { Pieces, Taka }
+import ./units { Pieces, Price, Taka }
 import ./wages { Shift }
 
 // Returns the cash that the run hands over, and what Amena owes after it.
@@ -116,4 +118,33 @@ test "a bundle is kept until a run after the one that takes its correction in, a
   expect json.try_decode<Register>(json.encode(register)) == register
   register.cancel_run(4)
   expect register.cancel_run(3) fails :gone
+}
+
+// Sets the rate of a collar from March 1, and returns what the clerk would be asked about.
+fn set_rate(edit register: Register, rate: Price) -> ignorable Raise {
+  var style = shirt()
+  style.enter_rate(1, march(1), rate, none)
+  raise = register.raise_by(shirt_id, style)
+  register.revise_style(shirt_id, style)
+  raise
+}
+
+test "arrears are paid though another claim holds the ticket, and wait again if that's canceled" {
+  var register = paid_once()
+  hand_in(edit register, bilkis, ticket(1, 1))
+  expect set_rate(edit register, 2.50) == Raise { claims: 1, difference: 12 }
+  expect pay(edit register, through: 1) == (12, 0) and pay(edit register) == (0, 0)
+  expect set_rate(edit register, 2.25) fails :changes_paid_rate
+  for run in [3, 2] { register.cancel_run(run) }
+  expect set_rate(edit register, 2.25) == Raise {}
+  expect set_rate(edit register, 2.30) == Raise { claims: 1, difference: 1.20 }
+  expect pay(edit register) == (7.20, 0)
+}
+
+test "a claim with no pieces left has no arrears" {
+  var register = paid_once()
+  correct(edit register, ticket(1, 1), 0)
+  pay(edit register)
+  expect set_rate(edit register, 3) == Raise {}
+  expect pay(edit register) == (0, 48) and not register.entries()[0].is_amended_in(3)
 }

@@ -4,7 +4,7 @@ import ./bundle { Label, Ruling }
 import ./findings
 import ./helpers { march, shirt_id, ticket, workshop }
 import ./progress
-import ./register { HandIn, Register }
+import ./register { HandIn, Raise, Register }
 import ./slips { Slip }
 import ./style { Rate, Work }
 import ./units { Price, Taka }
@@ -32,6 +32,7 @@ type Step =
   | resize(bundle: Few, sixes: Sixes)
   | write_off(bundle: Few, operation: Few, sixes: Sixes?)
   | set_rate(operation: Few, from: Day, poisha: u8)
+  | raise(which: u8, poisha: u8)
   | set_minimum(from: Day, taka: u8)
   | present(Card, Day)
   | absent(Card, Day)
@@ -44,12 +45,17 @@ data Row {
   id: Int,
   pieces: Int,
   is_disputed: Bool,
-  // The run that paid it, and how much.
-  run: Int? = none,
-  earned: Int = 0,
+  // What it stood paid at after the run that paid it, and after each one that changed that.
+  paid: List<Paid> = [],
 }
 
-fn Row.is_paid(self) -> Bool { @run is not none }
+data Paid { run: Int, pieces: Int, rate: Int }
+
+fn Row.is_paid(self) -> Bool { not @paid.is_empty() }
+
+fn Row.last(self) -> Paid { @paid.last() else Paid { run: 0, pieces: 0, rate: 0 } }
+
+fn Row.earned(self) -> Int { @last().pieces * @last().rate }
 
 // Its money is in poisha. The later of two settings for one day wins.
 data Model {
@@ -68,7 +74,7 @@ data Model {
 fn Model.rate(self, made: Claim) -> Int {
   for day in reverse 1..=made.day {
     set = @rates.last_where(it => it.0 == made.operation and it.1 == day) else continue
-    return if made.work == :sewing { set.2 } else { 10 }
+    return if made.work == :sewing { set.2 } else { set.2 / 2 }
   }
 
   match (made.operation, made.work) {
@@ -121,22 +127,29 @@ fn Model.is_held(self, row: Row) -> Bool {
 
 fn Model.is_cleared(self, bundle: Int) -> Bool { @cleared.any(it => it.made.bundle == bundle) }
 
+fn Model.is_waiting(self, row: Row) -> Bool {
+  row.is_paid() and row.pieces * @rate(row.made) != row.earned()
+}
+
 // Returns what each worker is handed for each day.
 fn Model.pay(edit self, through: Int) -> Map<(Int, Int), Int> {
+  touched = @rows.filter(it => @is_waiting(it)).map(it => (Int(it.made.card), Int(it.made.day)))
   for at in 0..@rows.size {
-    row = @rows[at]
-    if row.made.day <= through and not @is_held(row) and not row.is_paid() {
-      @rows[at] = Row { ..row, run: @runs.size + 1, earned: row.pieces * @rate(row.made) }
+    row = copy @rows[at]
+    if @is_waiting(row) or (row.made.day <= through and not @is_held(row) and not row.is_paid()) {
+      paid = Paid { run: @runs.size + 1, pieces: row.pieces, rate: @rate(row.made) }
+      @rows[at].paid.push(paid)
     }
   }
 
   var handed = Map<(Int, Int), Int>()
   for card in 101..=102 {
-    for day in 1..=through {
+    for day in 1..=5 {
+      if day > through and not touched.has((card, day)) { continue }
       rows = @rows.filter(it => it.made.card == card and it.made.day == day)
       gone = @cleared.filter(it => it.made.card == card and it.made.day == day)
       if rows.all(it => it.pieces == 0) and not @present.has((card, day)) { continue }
-      due = max((rows + gone).sum(it => it.earned), @minimum(day)) - @paid(card, day)
+      due = max((rows + gone).sum(it => it.earned()), @minimum(day)) - @paid(card, day)
       if due > 0 { handed[(card, day)] = due }
     }
   }
@@ -150,7 +163,8 @@ fn Model.paid(self, card: Int, day: Int) -> Int { @runs.sum(run => run.get((card
 fn handed_over(paid: [Slip]) -> Map<(Int, Int), Int> {
   var handed = Map<(Int, Int), Int>()
   for slip in paid {
-    expect slip.total() == slip.pay_for(:sewing) + slip.pay_for(:repair) + slip.top_up()
+    expect slip.total()
+      == slip.pay_for(:sewing) + slip.pay_for(:repair) + slip.top_up() + slip.corrections()
     for day in slip.days {
       if day.total() != 0 { handed[(slip.worker, day.day.day)] = day.total().units }
     }
@@ -159,14 +173,24 @@ fn handed_over(paid: [Slip]) -> Map<(Int, Int), Int> {
   handed
 }
 
-fn set_rate(edit register: Register, edit model: Model, operation: Few, from: Day, poisha: u8) {
+fn set_rate(edit register: Register, edit model: Model, operation: Int, from: Day, poisha: Int) {
   var style = copy register.styles[shirt_id], changed = copy model
-  style.set_rate(operation, march(from), Rate { sewing: Taka.units(poisha), repair: 0.10 })
+  style.set_rate(operation, march(from), Rate {
+    sewing: Taka.units(poisha),
+    repair: Taka.units(poisha / 2),
+  })
+
   changed.rates.push((operation, from, poisha))
-  paid = model.rows.filter(it => it.is_paid()) + model.cleared
-  if paid.any(it => model.rate(it.made) != changed.rate(it.made)) {
+  if model.rows.any(it => it.is_paid() and changed.rate(it.made) < it.last().rate)
+      or model.cleared.any(it => model.rate(it.made) != changed.rate(it.made)) {
     expect register.revise_style(shirt_id, style) fails :changes_paid_rate
   } else {
+    gains = model.rows
+      .filter(it => it.is_paid())
+      .map(it => it.pieces * (changed.rate(it.made) - model.rate(it.made)))
+      .filter(it => it > 0)
+    expect register.raise_by(shirt_id, style)
+      == Raise { claims: gains.size, difference: Taka.units(gains.sum()) }
     register.revise_style(shirt_id, style)
     model = changed
   }
@@ -280,16 +304,14 @@ fn pay(edit register: Register, edit model: Model, through: Day) {
 }
 
 fn cancel(edit register: Register, edit model: Model, run: Int) {
-  if run < 1 or run < model.runs.size or model.cleared.any(it => it.run == run) {
+  if run < 1 or run < model.runs.size or model.cleared.any(it => it.last().run == run) {
     expect register.cancel_run(run) fails :gone
     return
   }
 
   register.cancel_run(run)
   _ = model.runs.pop()
-  for edit row in model.rows {
-    if row.run == run { row = Row { ..row, run: none, earned: 0 } }
-  }
+  for edit row in model.rows { row.paid.retain(it => it.run != run) }
 }
 
 fn clear_out(edit register: Register, edit model: Model) {
@@ -297,7 +319,9 @@ fn clear_out(edit register: Register, edit model: Model) {
   for bundle in 1..=2 {
     rows = model.rows.filter(it => it.made.bundle == bundle)
     is_finished = [1, 2, 3, 4].all(step => model.taken(bundle, step) == model.size(bundle))
-    if is_finished and rows.all(it => it.run is some(run) and run < model.runs.size) {
+    is_paid_up =
+      rows.all(it => it.is_paid() and not model.is_waiting(it) and it.last().run < model.runs.size)
+    if is_finished and is_paid_up {
       for row in rows {
         if row.pieces > 0 { model.present.push((row.made.card, row.made.day)) }
       }
@@ -309,7 +333,7 @@ fn clear_out(edit register: Register, edit model: Model) {
     expect register.bundles.has(bundle) != model.is_cleared(bundle)
   }
 
-  expect register.cleared_runs == (model.cleared.map(it => it.run else 0).max() else 0)
+  expect register.cleared_runs == (model.cleared.map(it => it.last().run).max() else 0)
 }
 
 fn Model.pick(self, which: u8) -> Size? {
@@ -339,6 +363,11 @@ fn take_step(edit register: Register, edit model: Model, step: Step) {
     }
     :set_rate(operation, from, poisha) =>
       set_rate(edit register, edit model, operation, from, poisha)
+    :raise(which, poisha) => if model.pick(which) is some(at) {
+      made = model.rows[at].made
+      rate = model.rate(Claim { ..made, work: :sewing }) + poisha
+      set_rate(edit register, edit model, made.operation, made.day, rate)
+    }
     :set_minimum(from, taka) => {
       register.set_minimum(march(from), Taka.units(Int(taka) * 100))
       model.minimums.push((from, Int(taka) * 100))
@@ -357,7 +386,7 @@ fn take_step(edit register: Register, edit model: Model, step: Step) {
 fn expect_same_claims(register: Register, model: Model) {
   entries = register.entries().sorted_by(it => it.id)
   expect entries.map(it => (it.id, it.allowed, it.dispute is not none, it.payment?.run))
-    == model.rows.map(it => (it.id, it.pieces, it.is_disputed, it.run))
+    == model.rows.map(it => (it.id, it.pieces, it.is_disputed, it.paid.first()?.run))
 }
 
 fn expect_same_findings(register: Register, model: Model) {
@@ -400,7 +429,7 @@ fn follow(steps: [Step]) {
 
   var sewn = Map<(Int, Int), Int>()
   for line in printed.flat_map(run => run.flat_map(it => it.days.flat_map(day => day.lines))) {
-    if line.entry.work == :repair { continue }
+    if not line.is_pay_for(:sewing) { continue }
     sewn.get_or_insert((line.bundle, line.operation), 0) += line.entry.allowed
   }
 

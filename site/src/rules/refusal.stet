@@ -42,7 +42,7 @@ pub table explain(refusal: Refusal) -> Text {
   :bundle_number_taken   => "One of those bundle numbers has already been used."
   :out_of_bundle_numbers => "Bundle numbers stop at 999,999."
   :in_use                => "That can't be removed, because other records refer to it."
-  :changes_paid_rate     => "That would change the rate of work that has been paid. Start a new rate on a later day."
+  :changes_paid_rate     => "That would change the rate of work that has been paid. That can only go up, and not once its bundle is cleared out. Start a new rate on a later day."
   :in_future             => "That day hasn't come yet."
   :changed_meanwhile     => "The figures have just changed in another tab. Look them over, and try again."
   :not_paid              => "That claim hasn't been paid, so it can be settled as usual."

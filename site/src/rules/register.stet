@@ -59,9 +59,9 @@ pub type Register {
   last_id: Int = 0,
   highest_removed: Number? = none,
 }
-  // Whatever has been paid got the rate that's in force on the day when it was done.
+  // Nothing has been paid more than the rate that's in force on the day when it was done.
   claim every _, bundle in @bundles {
-    @styles.has(bundle.style) and bundle.was_paid_by(@styles[bundle.style])
+    @styles.has(bundle.style) and bundle.is_covered_by(@styles[bundle.style])
   }
 
   // Every claim is for an operation of its bundle's style, by a worker who's in the register. Its
@@ -264,18 +264,37 @@ pub fn Register.add_style(edit self, style: Style) -> ignorable Int {
   id
 }
 
-// Every change to a style comes through here, so none can alter what has been paid or lose a claim.
+// Every change to a style comes through here, so none can lower what has been paid or lose a claim.
 pub fn Register.revise_style(edit self, id: Int, style: Style) {
+  claim if succeeds { identical(@styles[id], style) } else { identical(self, old self) }
+
   if not @styles.has(id) { fail Refusal.gone }
   @check_code(id, style.code)
   bundles = @bundles.values().filter(it => it.style == id)
   if not bundles.all(it => it.fits(style)) { fail Refusal.in_use }
-  if not bundles.all(it => it.was_paid_by(style)) { fail Refusal.changes_paid_rate }
+  if not bundles.all(it => it.is_covered_by(style)) { fail Refusal.changes_paid_rate }
   if not cleared.keeps_rates(@cleared_work, id, @styles[id], style) {
     fail Refusal.changes_paid_rate
   }
 
   @styles[id] = style
+}
+
+// The paid claims that a change to a style would raise, and by how much before top-ups.
+pub data Raise { claims: Int = 0, difference: Taka = 0 }
+
+pub fn Register.raise_by(self, id: Int, style: Style) -> Raise {
+  var raise = Raise {}
+  for line in @lines() {
+    if line.status != :paid or @bundles[line.bundle].style != id { continue }
+    (some(was), some(now)) =
+      (line.rate, style.rate(line.operation, line.entry.work, line.entry.day)) else continue
+    if now <= was or line.entry.is_rejected() { continue }
+    raise.claims += 1
+    raise.difference += (Taka(now) - was) * line.entry.allowed
+  }
+
+  raise
 }
 
 fn Register.check_code(self, id: Int, code: Str) {
@@ -637,7 +656,7 @@ fn pay_bundles(
 ) {
   proved require every _, bundle in bundles {
     styles.has(bundle.style)
-      and bundle.was_paid_by(styles[bundle.style])
+      and bundle.is_covered_by(styles[bundle.style])
       and bundle.fits(styles[bundle.style])
   }
 
@@ -650,7 +669,7 @@ fn pay_bundles(
   claim every number, bundle in bundles {
     (old bundles).has(number)
       and styles.has(bundle.style)
-      and bundle.was_paid_by(styles[bundle.style])
+      and bundle.is_covered_by(styles[bundle.style])
       and bundle.fits(styles[bundle.style])
   }
 
@@ -713,11 +732,6 @@ pub fn canceling_undoes_paying(register: Register, through: Date) -> Bool {
 pub fn Register.lines(self) -> List<Line> {
   claim lines.are_lines_of(@bundles, @styles, result)
   claim result.map(it => it.entry) == earnings.all_entries(@bundles.values())
-
-  // A paid line shows the rate that it was paid at.
-  claim every line in result {
-    if line.entry.payment is some(paid) { line.rate == paid.rate }
-  }
 
   lines.of_bundles(@bundles, @styles)
 }

@@ -71,7 +71,7 @@ test "a run tops up a disputed day and an idle one, and the next pays only what'
   expect totals(register) == [(101, 5, 22)]
 }
 
-test "a rate can't change under paid work until its run is canceled" {
+test "a rate can't be lowered under paid work until its run is canceled" {
   var register = workshop()
   hand_in(edit register, amena, ticket(1, 3), day: 5)
   before = copy register
@@ -79,16 +79,18 @@ test "a rate can't change under paid work until its run is canceled" {
   var raised = shirt()
   raised.set_rate(3, march(6), Rate { sewing: 4, repair: 1 })
   register.revise_style(shirt_id, raised)
-  raised.set_rate(3, march(5), Rate { sewing: 4, repair: 1 })
-  expect register.revise_style(shirt_id, raised) fails :changes_paid_rate
+  var lowered = copy raised, unpriced = copy raised
+  lowered.set_rate(3, march(5), Rate { sewing: 2.99, repair: 1 })
+  unpriced.remove_rate(3, march(1))
+  expect register.revise_style(shirt_id, each(lowered, unpriced)) fails :changes_paid_rate
 
   expect register.cancel_run(2) fails :gone
   register.cancel_run(1)
   expect register.bundles == before.bundles and register.runs.is_empty()
-  register.revise_style(shirt_id, raised)
+  register.revise_style(shirt_id, lowered)
   expect register.pay(march(21), march(20)) fails :in_future
   register.pay(march(5), march(20))
-  expect totals(register) == [(101, 5, 96)]
+  expect totals(register) == [(101, 5, 71.76)]
 }
 
 test "clearing out takes only finished, paid bundles, and changes nothing that's paid afterward" {

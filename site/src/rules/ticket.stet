@@ -349,10 +349,14 @@ pub spec fn Ticket.has_runs_up_to(self, latest: Int) -> Bool {
   every entry in @entries { entry.has_runs_up_to(latest) }
 }
 
-// Whether all that has been paid got the rate that the style gives for the day of the work.
-pub fn Ticket.was_paid_by(self, style: Style, operation: Int) -> Bool {
-  @entries.all(entry => {
-    paid = entry.payment else return true
-    style.rate(operation, entry.work, entry.day) == paid.rate
-  })
+// Whether the style gives each paid claim, for the day of its work, at least every rate that it has
+// been paid.
+pub fn Ticket.is_covered_by(self, style: Style, operation: Int) -> Bool {
+  @entries.all(entry => entry.is_covered_by(style.rate(operation, entry.work, entry.day)))
+}
+
+pub fn Entry.is_covered_by(self, rate: Price?) -> Bool {
+  paid = @payment else return true
+  in_force = rate else return false
+  paid.rate <= in_force and paid.amendments.all(it => it.now.rate <= in_force)
 }

@@ -5,8 +5,10 @@ import form_state
 import icons { Icon }
 import router
 import time { Date }
+import widgets/dialog
 import ../book
 import ../parts/modal { FormButtons, Modal, Name }
+import ../rules/refusal { Refusal }
 import ../rules/style { Operation, Rate, Style }
 import ../rules/units { Number, Price }
 import ../words
@@ -133,15 +135,28 @@ pub view EditOperation(id: Int, style: Style, operation: Operation, on.close) {
   </Modal>
 }
 
+// Returns false if it would raise paid claims, and the clerk says no.
+fn change_rates(what: Text, id: Int, make_change: later live fn(edit Style) fails Refusal) -> Bool {
+  raise = book.raise_by(id, make_change)
+  if raise.claims > 0 {
+    claims = raise.claims.with_noun("paid claim", "paid claims")
+    question = "Raise {claims} by {words.taka(raise.difference)}?"
+    detail = "That's the difference before top-ups. The next run pays it as arrears, and after that the rate can't be lowered again for those days."
+    if not await dialog.confirm(question, detail: detail, accept: "Raise") { return false }
+  }
+
+  book.change_style(what, id, make_change, agreed: raise)
+  true
+}
+
 pub view Rates(id: Int, operation: Operation, on.close) {
   fn set(sewing: Price, repair: Price?, from: Date) {
     number = operation.number
-    book.change_style("setting a rate", id, it => it.enter_rate(number, from, sewing, repair))
-    on.close()
+    if await change_rates("setting a rate", id, it => it.enter_rate(number, from, sewing, repair)) { await on.close() }
   }
 
   fn remove(number: Int, from: Date) {
-    book.change_style("removing a rate", id, it => it.remove_rate(number, from))
+    _ = await change_rates("removing a rate", id, it => it.remove_rate(number, from))
   }
 
   <Modal title="Rates for {operation.name}" on.close={on.close()}>
@@ -158,7 +173,7 @@ pub view Rates(id: Int, operation: Operation, on.close) {
           <button
             class="ghost icon"
             aria-label="Remove the rate from {words.full_day(from)}"
-            on.click={remove(operation.number, from)}
+            on.click={await remove(operation.number, from)}
           >
             <Icon name={icons.trash_2}/>
           </button>
@@ -166,7 +181,7 @@ pub view Rates(id: Int, operation: Operation, on.close) {
       }
     </ul>
     // allow(unchecked-edit): The date is only a suggestion.
-    <form on.submit={set(form)}>
+    <form on.submit={await set(form)}>
       <div class="pair"><RateFields from={book.today} if_blank="Unchanged"/></div>
       <p class="muted">
         "Leave the repair rate blank to keep the one that's in force on that day. If there's none, a repair pays the same as a piece."
