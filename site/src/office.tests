@@ -60,3 +60,20 @@ pub fn table_rows(tab: BrowserTab, table: Str = "main") -> List<Text> {
   columns = tab.count(css("{table} thead th"))
   tab.texts(css("{table} tbody td")).chunks(columns).map(cells => cells.join(" | "))
 }
+
+// Opens the ticket from its bundle, corrects one of Amena's claims, and leaves the dialog open.
+pub fn enter_correction(tab: BrowserTab, number: Str, pieces: Str, reason: Str = "Miscounted", work: Str = "claim", naming: Str = "") {
+  open_ticket(tab, number)
+  tab.click("Correct Amena's {work}")
+  tab.type("Pieces that she really did", pieces)
+  tab.type("Reason", reason)
+  if naming != "" { tab.type("Who did the rest", naming) }
+  tab.click("Correct")
+}
+
+pub fn open_ticket(tab: BrowserTab, number: Str) {
+  bundle = number.cut('-').0
+  tab.click(css("nav a", text: "Bundles"))
+  tab.click(css(".row-link", text: bundle))
+  tab.click("Open {number}")
+}

@@ -4,6 +4,7 @@ import icons { Icon }
 import widgets/menus { Menu, MenuItem }
 import widgets/toasts
 import ../book
+import ../rules/amendment { Correction }
 import ../rules/bundle { Ruling }
 import ../rules/lines { Line }
 import ../rules/register { TicketId }
@@ -11,7 +12,7 @@ import ../words
 import ./modal { FormButtons }
 import ./shares { Shares }
 
-pub view ClaimsForm(id: TicketId, size: Int, written_off: Int, on.close) {
+pub view ClaimsForm(id: TicketId, size: Int, written_off: Int, on.correct: Int, on.close) {
   // What has been typed for each claim that the clerk has touched, by its id.
   var typed = Map<Int, Text>()
 
@@ -66,6 +67,7 @@ pub view ClaimsForm(id: TicketId, size: Int, written_off: Int, on.close) {
           can_favor={line.status == :overclaimed}
           on.input={@typed[line.entry.id] = value}
           on.favor={favor(line)}
+          on.correct={on.correct(line.entry.id)}
         />
       }
     </ul>
@@ -77,7 +79,7 @@ pub view ClaimsForm(id: TicketId, size: Int, written_off: Int, on.close) {
   </form>
 }
 
-view Claim(line: Line, text: Str, can_favor: Bool, on.input: Text, on.favor) {
+view Claim(line: Line, text: Str, can_favor: Bool, on.input: Text, on.favor, on.correct) {
   var reason: Text? = none
 
   fn dispute(why: Text?) {
@@ -113,6 +115,16 @@ view Claim(line: Line, text: Str, can_favor: Bool, on.input: Text, on.favor) {
     <span class="stamp" data-state={line.status}>{line.status.label}</span>
     if line.status == :paid {
       <span class="fixed">"{line.entry.allowed}"</span>
+      <button
+        type="button"
+        class="ghost icon"
+        aria-label="Correct {name}'s {if line.entry.work == :repair { "repair" } else { "claim" }}"
+        disabled={line.entry.is_rejected()}
+        on.click={on.correct()}
+      >
+        <Icon name={icons.pencil}/>
+      </button>
+      <Corrections line={line}/>
     } else {
       <input
         aria-label="Pieces allowed to {name}"
@@ -155,4 +167,41 @@ view Claim(line: Line, text: Str, can_favor: Bool, on.input: Text, on.favor) {
       </p>
     }
   </li>
+}
+
+view Corrections(line: Line) {
+  fn withdraw(correction: Correction) {
+    (ticket, id) = (line.ticket(), line.entry.id)
+    book.change("withdrawing a correction", it => it.withdraw_correction(ticket, id, correction))
+  }
+
+  paid = line.entry.payment else return
+
+  for amendment in paid.amendments key amendment.run {
+    for at, correction in amendment.corrections key at {
+      <p class="aside history">"{describe(correction)} (run {amendment.run})"</p>
+    }
+    if amendment.now.rate != amendment.was.rate {
+      <p class="aside history">
+        "Raised from {words.taka(amendment.was.rate)} to {words.amount(amendment.now.rate)} (run {amendment.run})"
+      </p>
+    }
+  }
+  for at, correction in paid.waiting key at {
+    <p class="aside history">
+      <span>"{describe(correction)} (waiting for the next run)"</span>
+      if at == paid.waiting.size - 1 {
+        <button type="button" class="small" on.click={withdraw(correction)}>"Withdraw"</button>
+      }
+    </p>
+  }
+  if line.rate is some(rate) and rate != paid.last_rate() and not line.entry.is_rejected() {
+    <p class="aside history">
+      "Raised from {words.taka(paid.last_rate())} to {words.amount(rate)} (waiting for the next run)"
+    </p>
+  }
+}
+
+fn describe(correction: Correction) -> Text {
+  "Corrected from {correction.was} to {correction.now}: {correction.reason}"
 }

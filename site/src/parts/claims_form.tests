@@ -1,5 +1,5 @@
 import test_tabs { BrowserTab, css, open_tab }
-import ../office { open_with }
+import ../office { enter_correction, open_with, record_as_paid }
 import ../rules/helpers { amena, bilkis, hand_in, march, ticket, workshop }
 
 with test_tabs
@@ -82,4 +82,46 @@ test "a claim that arrives from another tab is counted before a settlement is sa
   desk.press("enter")
   tab.click("Settle")
   expect tab.is_visible("25 of 24 pieces, which is 1 too many") and stamps(tab).size == 3
+}
+
+fn history(tab: BrowserTab) -> List<Text> { tab.texts(css("dialog .history")) }
+
+test "a ticket shows its corrections, and only the latest one that waits can be withdrawn" {
+  var register = workshop()
+  hand_in(edit register, amena, ticket(1, 1))
+  hand_in(edit register, amena, ticket(1, 3))
+  register.pay(march(5), march(5))
+  tab = open_with(register, "/")
+  enter_correction(tab, "1-01", "20", reason: "Four were uncut")
+  tab.click("Close")
+  tab.visit("/checks")
+  expect tab.is_visible("4 missing")
+  tab.visit("/pay")
+  record_as_paid(tab)
+  enter_correction(tab, "1-01", "18")
+  tab.click("Close")
+  enter_correction(tab, "1-01", "12", reason: "Shared", naming: "102 Bilkis")
+  expect history(tab) == [
+    "Corrected from 24 to 20: Four were uncut (run 2)",
+    "Corrected from 20 to 18: Miscounted (waiting for the next run)",
+    "Corrected from 18 to 12: Shared (waiting for the next run) Withdraw",
+  ]
+
+  for _ in 0..2 { tab.click("Withdraw") }
+  expect history(tab).size == 1 and stamps(tab) == ["Paid", "Overclaimed"]
+  tab.click("Cancel")
+  expect on_the_ticket(tab)[..2]
+    == ["Amena 20 on 5 Mar, paid, corrected from 24", "Bilkis 6 on 5 Mar"]
+}
+
+test "a correction is refused if another tab has canceled the claim's run" {
+  tab = open_overclaim(first_is_paid: true)
+  tab.click("Correct Amena's claim")
+  tab.type("Pieces that she really did", "4")
+  tab.type("Reason", "Shared")
+  other = open_tab("/pay/1")
+  other.click("Cancel this run")
+  other.click("Cancel the run")
+  tab.click("Correct")
+  expect tab.is_visible("That claim hasn't been paid, so it can be settled as usual.")
 }

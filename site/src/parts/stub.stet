@@ -37,6 +37,7 @@ pub view Claimants(id: TicketId) {
         </span>
         <span>
           "{entry.allowed} on {words.day(entry.day)}" if entry.payment is not none { ", paid" }
+          if entry.allowed != entry.first_pieces() { ", corrected from {entry.first_pieces()}" }
         </span>
       </li>
     }

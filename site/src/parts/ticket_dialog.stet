@@ -3,11 +3,15 @@ import ../book
 import ../rules/register { TicketId }
 import ../words
 import ./claims_form { ClaimsForm }
+import ./correction_form { CorrectionForm }
 import ./modal { Modal }
 
 var shown: TicketId? = none
 
-pub fn open(id: TicketId) { @shown = id }
+// The id of the claim whose correction is being entered.
+var correcting: Int? = none
+
+pub fn open(id: TicketId) { (@shown, @correcting) = (id, none) }
 
 fn restore(id: TicketId) {
   book.change("taking back a write-off", it => it.write_off(id, 0))
@@ -33,13 +37,11 @@ pub view TicketDialog() {
           <button class="small" on.click={restore(id)}>"Take back the write-off"</button>
         </p>
       }
-      <ClaimsForm
-        key={id}
-        id={id}
-        size={bundle.label.pieces}
-        written_off={written_off}
-        on.close={@shown = none}
-      />
+      if @correcting is some(chosen) and book.lines.first_where(it => it.entry.id == chosen and it.ticket() == id) is some(line) {
+        <CorrectionForm key={chosen} line={line} on.close={@correcting = none}/>
+      } else {
+        <ClaimsForm key={id} id={id} size={bundle.label.pieces} written_off={written_off} on.correct={@correcting = value} on.close={@shown = none}/>
+      }
     </Modal>
   }
 }
