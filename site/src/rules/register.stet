@@ -737,10 +737,12 @@ pub fn Register.lines(self) -> List<Line> {
 }
 
 // What a day has earned, leaving out what's held. `own` is that day's lines. What has been paid is
-// taken from the runs, since its claims may have been cleared out.
+// taken from the runs, since its claims may have been cleared out. Corrections and arrears count
+// while they wait.
 pub fn Register.earned_on(self, shift: Shift, own: [Line]) -> Taka {
   @runs.sum(run => wages.earned_in(run.days, shift))
     + own.filter(it => it.status == :due).sum(it => it.amount())
+    + own.sum(it => it.entry.waiting_for(@runs.size + 1, it.rate)?.difference() else 0)
 }
 
 pub fn Register.owed_by(self, worker: Number) -> Taka {

@@ -6,13 +6,13 @@ import extra/data_table { DataTable, column }
 import ../book
 import ../frame { Frame }
 import ../rules/lines { Line }
-import ../rules/units { Number }
+import ../rules/units { Number, Taka }
 import ../rules/wages { Shift }
 import ../words
 import ./desk
 import ./worker_forms { AddWorker, EditWorker }
 
-data Row { card: Number, name: Text, line: Text }
+data Row { card: Number, name: Text, line: Text, owes: Taka }
 Row is fields.Fields
 
 fn days_after(day: Date, count: Int) -> Date { day.plus_days(count) else day }
@@ -24,18 +24,24 @@ pub view Workers() at "/workers" in Frame {
 
   live last_day = days_after(book.today, -7 * @weeks_back)
   live days = days_after(@last_day, -6).through(@last_day)
-  live allowed =
-    book.lines.filter(it => not it.entry.is_rejected()).group_by(it => it.entry.shift())
+  live by_day = book.lines.group_by(it => it.entry.shift())
 
   live columns = [
     column("card", "Card"),
     column("name", "Worker", cell_class: "card-top"),
     column("line", "Line", filter: true),
   ]
+    + [column("owes", "Owes")].filter(_ => @rows.any(it => it.owes > 0))
     + @days.map(
       day => column("{day}", "{words.weekday(day)} {day.day}", numeric: true, has_data: false)
     )
-  live rows = book.current.workers.map((card, it) => Row { card, name: it.name, line: it.line })
+  live rows = book.current.workers.map((card, it) => Row {
+    card,
+    name: it.name,
+    line: it.line,
+    owes: book.current.owed_by(card),
+  })
+
   live table = data_table.table(@rows, row => "{row.card}", @columns, default_sort: "card")
 
   <title>"Workers · Piecework"</title>
@@ -56,11 +62,13 @@ pub view Workers() at "/workers" in Frame {
     view cell(row, field) {
       if Date.parse(field) is some(day) {
         shift = Shift { worker: row.card, day }
-        <Day shift={shift} allowed={@allowed.get(shift) else []}/>
+        <Day shift={shift} own={@by_day.get(shift) else []}/>
       } else if field == "name" {
         <button class="link" on.click={@editing = row.card}>{row.name}</button>
       } else if field == "card" {
         "{row.card}"
+      } else if field == "owes" {
+        if row.owes > 0 { <span class="danger owes">{words.amount(row.owes)}</span> }
       } else {
         {row.line}
       }
@@ -86,11 +94,11 @@ pub view Workers() at "/workers" in Frame {
   }
 }
 
-view Day(shift: Shift, allowed: [Line]) {
-  amount = book.current.earned_on(shift, allowed)
+view Day(shift: Shift, own: [Line]) {
+  amount = book.current.earned_on(shift, own)
   when = "{words.worker(book.current, shift.worker)} on {words.day(shift.day)}"
 
-  if amount > 0 or not allowed.is_empty() {
+  if amount > 0 or own.any(it => not it.entry.is_rejected()) {
     is_short = amount < (book.current.minimums.on(shift.day) else 0)
     <button
       class="plain earned"

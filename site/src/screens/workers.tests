@@ -1,6 +1,8 @@
 import test_tabs { BrowserTab, css }
 import ../office { open_with, record_as_paid, table_rows }
-import ../rules/helpers { amena, bilkis, hand_in, march, ticket, workshop }
+import ../rules/helpers {
+  amena, bilkis, correct, hand_in, march, shirt, shirt_id, ticket, workshop,
+}
 import ../rules/register { Register }
 import ../rules/style { Work }
 import ../rules/units { Number }
@@ -80,8 +82,10 @@ fn reject_bilkis(tab: BrowserTab) {
 test "a day with only a rejected claim gets the minimum only once it's ticked" {
   tab = open_with(claimed_twice(), "/")
   reject_bilkis(tab)
-  expect table_rows(tab)
-    == ["101 | Amena | 48.00 | – | 432.00 | – | – | 480.00 | – | –", "102 | Bilkis | – | – | – | – | – | 0.00 | – | –"]
+  expect table_rows(tab) == [
+    "101 | Amena | 48.00 | – | 432.00 | – | – | 480.00 | – | –",
+    "102 | Bilkis | – | – | – | – | – | 0.00 | – | –",
+  ]
   tab.click("Bilkis")
   expect tab.texts(css(".slip tbody tr"))
     == ["Sat 6 Mar 2027 0.00", "1-01 Make collar, 24 claimed 0 2.00 0.00"]
@@ -109,8 +113,10 @@ test "a day that was topped up before its claim was rejected keeps that, and get
   tab.type("In force from", "2027-03-01")
   tab.click("Set minimum")
   record_as_paid(tab)
-  expect table_rows(tab)
-    == ["101 | Amena | 48.00 | – | −28.00 | – | – | 20.00 | – | –", "102 | Bilkis | – | – | – | – | – | 0.00 | – | –"]
+  expect table_rows(tab) == [
+    "101 | Amena | 48.00 | – | −28.00 | – | – | 20.00 | – | –",
+    "102 | Bilkis | – | – | – | – | – | 0.00 | – | –",
+  ]
   tab.visit("/pay/1?show=all")
   expect tab.texts(css(".slip")) == first_slips and first_slips.size == 2
 }
@@ -127,6 +133,31 @@ test "a day's earnings still count the bundles that were cleared out" {
   tab.click("Tk 234.00, Amena on 18 Mar")
   expect tab.texts(css(".earned, .shortfall")) == ["Tk 234.00", "The Tk 200.00 minimum is met."]
   expect tab.is_visible("Tk 186.00 was paid for bundles that have been cleared out.")
+}
+
+test "a day's earnings follow corrections and raises at once, and a debt shows after the run" {
+  var register = workshop(), style = shirt()
+  for (operation, day) in [(1, 18), (2, 18), (3, 19)] {
+    hand_in(edit register, amena, ticket(1, operation), day: day)
+  }
+
+  register.pay(march(20), march(20))
+  correct(edit register, ticket(1, 1), 10)
+  correct(edit register, ticket(1, 3), 0)
+  style.enter_rate(2, march(1), 1.75, none)
+  register.revise_style(shirt_id, style)
+
+  tab = open_with(register, "/workers")
+  expect table_rows(tab)[0] == "101 | Amena |  |  |  |  |  | 62.00 |  | "
+  tab.click("Tk 62.00, Amena on 18 Mar")
+  expect tab.texts(css(".earned, .claims .number")) == ["Tk 62.00", "42.00", "20.00"]
+  expect not tab.has_text(css("main"), "cleared out")
+
+  tab.click("Pay")
+  record_as_paid(tab)
+  tab.click("Workers")
+  expect table_rows(tab)[0] == "101 | Amena |  | 94.00 |  |  |  |  | 62.00 |  | "
+  expect tab.texts(css(".owes")) == ["94.00"]
 }
 
 type Card = Number where 101 <= it <= 102
