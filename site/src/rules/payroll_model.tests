@@ -1,10 +1,11 @@
 // Runs the register beside a slow, plain model of the brief, and compares what their slips pay.
 import json
+import ./amendment { Amendment, Correction }
 import ./bundle { Label, Ruling }
 import ./findings
 import ./helpers { march, shirt_id, ticket, workshop }
 import ./progress
-import ./register { HandIn, Raise, Register }
+import ./register { HandIn, Raise, Register, correct_in_favor_of }
 import ./slips { Slip }
 import ./style { Rate, Work }
 import ./units { Price, Taka }
@@ -29,6 +30,8 @@ type Step =
   | dispute(which: u8, is_on: Bool)
   | allow(which: u8, sixes: Sixes?)
   | withdraw(which: u8)
+  | correct(which: u8, sixes: Sixes?, names: Card?)
+  | withdraw_correction(which: u8)
   | resize(bundle: Few, sixes: Sixes)
   | write_off(bundle: Few, operation: Few, sixes: Sixes?)
   | set_rate(operation: Few, from: Day, poisha: u8)
@@ -47,6 +50,8 @@ data Row {
   is_disputed: Bool,
   // What it stood paid at after the run that paid it, and after each one that changed that.
   paid: List<Paid> = [],
+  // The pieces that it had before each of its corrections.
+  earlier_pieces: List<Int> = [],
 }
 
 data Paid { run: Int, pieces: Int, rate: Int }
@@ -57,6 +62,14 @@ fn Row.last(self) -> Paid { @paid.last() else Paid { run: 0, pieces: 0, rate: 0 
 
 fn Row.earned(self) -> Int { @last().pieces * @last().rate }
 
+data Payday {
+  // What it paid or took back for each worker's day, and the minimum of each day that it changed.
+  days: Map<(Int, Int), Int> = Map(),
+  minimums: Map<(Int, Int), Int> = Map(),
+  cash: Map<Int, Int> = Map(),
+  owed: Map<Int, Int> = Map(),
+}
+
 // Its money is in poisha. The later of two settings for one day wins.
 data Model {
   rows: List<Row> = [],
@@ -65,8 +78,7 @@ data Model {
   present: List<(Int, Int)> = [],
   written_off: Map<(Int, Int), Int> = Map(),
   sizes: Map<Int, Int> = Map(),
-  // What each run handed each worker for each day.
-  runs: List<Map<(Int, Int), Int>> = [],
+  runs: List<Payday> = [],
   // The claims on bundles that were cleared out, whose pay goes on counting toward their days.
   cleared: List<Row> = [],
 }
@@ -128,11 +140,18 @@ fn Model.is_held(self, row: Row) -> Bool {
 fn Model.is_cleared(self, bundle: Int) -> Bool { @cleared.any(it => it.made.bundle == bundle) }
 
 fn Model.is_waiting(self, row: Row) -> Bool {
-  row.is_paid() and row.pieces * @rate(row.made) != row.earned()
+  row.is_paid()
+    and (row.pieces != row.last().pieces or row.pieces * @rate(row.made) != row.earned())
 }
 
-// Returns what each worker is handed for each day.
-fn Model.pay(edit self, through: Int) -> Map<(Int, Int), Int> {
+fn Model.rows_on(self, card: Int, day: Int) -> List<Row> {
+  (@rows + @cleared).filter(it => it.made.card == card and it.made.day == day)
+}
+
+fn Model.owed(self, card: Int) -> Int { @runs.last()?.owed.get(card) else 0 }
+
+fn Model.pay(edit self, through: Int) -> Payday {
+  before = copy self
   touched = @rows.filter(it => @is_waiting(it)).map(it => (Int(it.made.card), Int(it.made.day)))
   for at in 0..@rows.size {
     row = copy @rows[at]
@@ -142,29 +161,68 @@ fn Model.pay(edit self, through: Int) -> Map<(Int, Int), Int> {
     }
   }
 
-  var handed = Map<(Int, Int), Int>()
+  var payday = Payday {}
   for card in 101..=102 {
+    var owed = @owed(card), due = 0, spare = 0
     for day in 1..=5 {
-      if day > through and not touched.has((card, day)) { continue }
-      rows = @rows.filter(it => it.made.card == card and it.made.day == day)
-      gone = @cleared.filter(it => it.made.card == card and it.made.day == day)
-      if rows.all(it => it.pieces == 0) and not @present.has((card, day)) { continue }
-      due = max((rows + gone).sum(it => it.earned()), @minimum(day)) - @paid(card, day)
-      if due > 0 { handed[(card, day)] = due }
+      (rows, paid) = (@rows_on(card, day), @paid(card, day))
+      is_worked = @present.has((card, day))
+        or rows.any(it => it.pieces > 0 and not @is_cleared(it.made.bundle))
+      if not touched.has((card, day)) and (day > through or not is_worked) { continue }
+      minimum =
+        max(@kept(card, day), if is_worked { @minimum(day) } else { min(@minimum(day), paid) })
+      earned = rows.sum(it => it.earned())
+      change = max(earned, minimum) - paid
+      if change != 0 { payday.days[(card, day)] = change }
+      if change != 0 or earned != before.rows_on(card, day).sum(it => it.earned()) {
+        payday.minimums[(card, day)] = minimum
+      }
+
+      if change < 0 { owed -= change } else { due += change }
+      spare += max(0, earned - max(paid, minimum))
     }
+
+    payday.cash[card] = due - min(owed, spare)
+    payday.owed[card] = owed - min(owed, spare)
   }
 
-  @runs.push(handed)
-  handed
+  @runs.push(payday)
+  payday
 }
 
-fn Model.paid(self, card: Int, day: Int) -> Int { @runs.sum(run => run.get((card, day)) else 0) }
+fn Model.paid(self, card: Int, day: Int) -> Int {
+  @runs.sum(run => run.days.get((card, day)) else 0)
+}
+
+fn Model.kept(self, card: Int, day: Int) -> Int {
+  @runs.filter_map(run => run.minimums.get((card, day))).max() else 0
+}
+
+// Each one's claim, the run that first paid it, and its old and new pieces and rate.
+fn amendments_on(paid: [Slip]) -> List<(Int, Int, (Int, Int, Int, Int))> {
+  all = paid.flat_map(slip => slip.days.flat_map(day => day.lines))
+  all
+    .filter_map(line => {
+      Amendment { was, now, .. } = try line.amendment
+      (
+        line.entry.id,
+        try line.entry.payment?.run,
+        (Int(was.pieces), was.rate.units, Int(now.pieces), now.rate.units),
+      )
+    })
+    .sorted()
+}
 
 fn handed_over(paid: [Slip]) -> Map<(Int, Int), Int> {
   var handed = Map<(Int, Int), Int>()
   for slip in paid {
     expect slip.total()
-      == slip.pay_for(:sewing) + slip.pay_for(:repair) + slip.top_up() + slip.corrections()
+      == slip.pay_for(:sewing)
+        + slip.pay_for(:repair)
+        + slip.top_up()
+        + slip.corrections()
+        + slip.debt.added
+        - slip.debt.recovered
     for day in slip.days {
       if day.total() != 0 { handed[(slip.worker, day.day.day)] = day.total().units }
     }
@@ -205,9 +263,14 @@ fn hand_in(edit register: Register, edit model: Model, made: Claim) {
     expect register.hand_in(handed, march(20)) fails :repair_too_large
   } else {
     register.hand_in(handed, march(20))
-    id = register.entries().map(it => it.id).max() else 0
-    model.rows.push(Row { made, id, pieces, is_disputed: model.rows.any(it => it.made == made) })
+    enter(edit model, register, made)
   }
+}
+
+fn enter(edit model: Model, register: Register, made: Claim) {
+  id = register.entries().map(it => it.id).max() else 0
+  is_disputed = model.rows.any(it => it.made == made)
+  model.rows.push(Row { made, id, pieces: made.sixes * 6, is_disputed })
 }
 
 // Claims all that's left of the bundle, which few histories would do by chance.
@@ -264,6 +327,44 @@ fn withdraw(edit register: Register, edit model: Model, at: Size) {
   }
 }
 
+fn correct(edit register: Register, edit model: Model, at: Size, pieces: Int, names: Card?) {
+  row = copy model.rows[at]
+  on = ticket(row.made.bundle, row.made.operation)
+  if not row.is_paid() {
+    expect register.correct(on, row.id, pieces, "Why") fails :not_paid
+    return
+  } else if pieces >= row.pieces {
+    expect register.correct(on, row.id, pieces, "Why") fails :not_fewer
+    return
+  }
+
+  model.rows[at] = Row { ..row, pieces, earlier_pieces: row.earlier_pieces + [row.pieces] }
+  if names is some(card) and card != row.made.card {
+    correct_in_favor_of(edit register, card, on, row.id, pieces, "Why", march(20))
+    enter(edit model, register, Claim { ..row.made, card, sixes: (row.pieces - pieces) / 6 })
+  } else {
+    register.correct(on, row.id, pieces, "Why")
+  }
+}
+
+fn withdraw_correction(edit register: Register, edit model: Model, at: Size) {
+  var restored = copy model
+  row = model.rows[at]
+  was = restored.rows[at].earlier_pieces.pop() else return
+  restored.rows[at].pieces = was
+  on = ticket(row.made.bundle, row.made.operation)
+  correction = Correction { was, now: row.pieces, reason: "Why" }
+  sewn = restored.sewing(on.bundle, on.operation).filter(it => it.is_paid()).sum(it => it.pieces)
+  if row.pieces == row.last().pieces {
+    expect register.withdraw_correction(on, row.id, correction) fails :not_waiting
+  } else if max(was, sewn) > model.size(on.bundle) {
+    expect register.withdraw_correction(on, row.id, correction) fails :would_overpay
+  } else {
+    register.withdraw_correction(on, row.id, correction)
+    model = restored
+  }
+}
+
 fn resize(edit register: Register, edit model: Model, bundle: Few, pieces: Int) {
   label = Label { pieces, cut_on: march(1) }
   paid = [1, 2, 3, 4].map(
@@ -284,7 +385,7 @@ fn resize(edit register: Register, edit model: Model, bundle: Few, pieces: Int) 
 
 fn mark_absent(edit register: Register, edit model: Model, card: Card, day: Day) {
   shift = Shift { worker: card, day: march(day) }
-  if model.paid(card, day) > 0 {
+  if model.runs.any(it => it.minimums.has((card, day))) {
     expect register.mark_absent(shift) fails :already_paid
   } else {
     register.mark_absent(shift)
@@ -294,9 +395,22 @@ fn mark_absent(edit register: Register, edit model: Model, card: Card, day: Day)
 
 fn pay(edit register: Register, edit model: Model, through: Day) {
   expect_same_findings(register, model)
+  expect_same_earnings(register, model)
   register.pay(march(through), march(20))
   paid = slips.of_run(register, register.runs.size)
-  expect handed_over(paid) == model.pay(through)
+  payday = model.pay(through)
+  expect handed_over(paid) == payday.days
+  for card in 101..=102 {
+    slip = paid.first_where(it => it.worker == card)
+    expect (slip?.total() else 0).units == payday.cash[card]
+    expect (slip?.debt.still_owed() else 0).units == payday.owed[card]
+  }
+
+  amended = model.rows.filter(it => it.paid.size > 1 and it.last().run == model.runs.size)
+  expect amendments_on(paid) == amended.map(it => {
+    (was, now) = (it.paid[it.paid.size - 2], it.last())
+    (it.id, it.paid[0].run, (was.pieces, was.rate, now.pieces, now.rate))
+  })
 
   held = model.rows.filter(it => model.is_held(it) and it.made.day <= through)
   expect paid.flat_map(slip => slip.held.map(it => (Int(slip.worker), it.entry.id))).sorted()
@@ -311,7 +425,10 @@ fn cancel(edit register: Register, edit model: Model, run: Int) {
 
   register.cancel_run(run)
   _ = model.runs.pop()
-  for edit row in model.rows { row.paid.retain(it => it.run != run) }
+  for edit row in model.rows {
+    row.paid.retain(it => it.run != run)
+    if not row.is_paid() { row.earlier_pieces = [] }
+  }
 }
 
 fn clear_out(edit register: Register, edit model: Model) {
@@ -353,6 +470,12 @@ fn take_step(edit register: Register, edit model: Model, step: Step) {
       allow(edit register, edit model, at, (sixes else 0) * 6)
     }
     :withdraw(which) => if model.pick(which) is some(at) { withdraw(edit register, edit model, at) }
+    :correct(which, sixes, names) => if model.pick(which) is some(at) {
+      correct(edit register, edit model, at, (sixes else 0) * 6, names)
+    }
+    :withdraw_correction(which) => if model.pick(which) is some(at) {
+      withdraw_correction(edit register, edit model, at)
+    }
     :resize(bundle, sixes) => resize(edit register, edit model, bundle, sixes * 6)
     :write_off(bundle, operation, sixes) => if model.is_cleared(bundle) {
       expect register.write_off(ticket(bundle, operation), 0) fails :gone
@@ -389,6 +512,21 @@ fn expect_same_claims(register: Register, model: Model) {
     == model.rows.map(it => (it.id, it.pieces, it.is_disputed, it.paid.first()?.run))
 }
 
+// What Workers shows.
+fn expect_same_earnings(register: Register, model: Model) {
+  all = register.lines()
+  for card in 101..=102 {
+    expect register.owed_by(card).units == model.owed(card)
+    for day in 2..=5 {
+      shift = Shift { worker: card, day: march(day) }
+      expect register.earned_on(shift, all.filter(it => it.entry.shift() == shift)).units
+        == model.rows_on(card, day)
+          .filter(it => not model.is_held(it))
+          .sum(it => it.pieces * model.rate(it.made))
+    }
+  }
+}
+
 fn expect_same_findings(register: Register, model: Model) {
   tickets = [1, 2]
     .filter(bundle => not model.is_cleared(bundle))
@@ -420,8 +558,7 @@ fn follow(steps: [Step]) {
   expect_same_findings(register, model)
   expect register.runs.size == printed.size
   for at, first_print in printed {
-    expect register.runs[at].days.values().sum(it => it.total())
-      == first_print.sum(it => it.total())
+    expect register.runs[at].total() == first_print.sum(it => it.total())
     if at >= register.cleared_runs { expect slips.of_run(register, at + 1) == first_print }
   }
 
@@ -429,11 +566,23 @@ fn follow(steps: [Step]) {
 
   var sewn = Map<(Int, Int), Int>()
   for line in printed.flat_map(run => run.flat_map(it => it.days.flat_map(day => day.lines))) {
-    if not line.is_pay_for(:sewing) { continue }
-    sewn.get_or_insert((line.bundle, line.operation), 0) += line.entry.allowed
+    if line.entry.work == :repair { continue }
+    sewn.get_or_insert((line.bundle, line.operation), 0) += if line.amendment is some(it) {
+      it.now.pieces - it.was.pieces
+    } else {
+      line.entry.allowed
+    }
   }
 
   expect sewn.all((on, pieces) => pieces <= model.size(on.0))
+
+  for card in 101..=102 {
+    own = printed.flat_map(run => run.filter(it => it.worker == card))
+    expect own.all(it => it.total() >= 0 and it.debt.still_owed() >= 0)
+    expect (own.sum(it => it.total()) - register.owed_by(card)).units == [2, 3, 4, 5].sum(
+      day => max(model.rows_on(card, day).sum(it => it.earned()), model.kept(card, day))
+    )
+  }
 }
 
 test "the slips pay what a plain model does, and never change afterward" (
@@ -452,6 +601,36 @@ test "so they do when a bundle is finished, paid and cleared out partway" (
 ) {
   set_time_limit(120s)
   follow(before + [Step.finish(1, card, day), :pay(5), :pay(5), :clear_out] + after)
+}
+
+// Few histories would pay a claim, correct it and pay again by chance.
+type Afterward =
+  | correct(u8, Sixes?, Card?)
+  | withdraw(u8)
+  | raise(u8, u8)
+  | pay(Day)
+  | cancel
+  | other(Step)
+
+test "so they do when paid claims are corrected and raised" (
+  minimum: u8,
+  claims: List<Claim>,
+  steps: List<Afterward>,
+) {
+  set_time_limit(120s)
+  paid = [Step.set_minimum(2, minimum / 4), :finish(1, 101, 3)]
+    + claims.map(it => Step.hand_in_any(it))
+    + [Step.pay(5)]
+  later = steps.map(step => match step {
+    :correct(which, sixes, names) => Step.correct(which, sixes, names)
+    :withdraw(which) => :withdraw_correction(which)
+    :raise(which, poisha) => :raise(which, poisha)
+    :pay(through) => :pay(through)
+    :cancel => :cancel(1)
+    :other(other) => other
+  })
+
+  follow(paid + later + [Step.pay(2), :pay(2), :clear_out, :finish(2, 101, 4)])
 }
 
 test "a cleared claim leaves a tick, which can be taken off if its day was paid nothing" {
