@@ -1,5 +1,7 @@
 import test_tabs { BrowserTab, css, open_tab }
-import ./office { claim_whole, draft, open_with, paid_runs, table_rows }
+import ./office {
+  claim_whole, draft, enter_correction, open_with, paid_runs, record_as_paid, table_rows,
+}
 import ./rules/helpers { workshop }
 
 with test_tabs
@@ -84,4 +86,13 @@ test "a file that has gone missing isn't passed off as the sample" {
   tab.store_file(key, none)
   tab.reload()
   expect tab.is_visible("Download the damaged copy")
+}
+
+test "an earlier version's claims can be corrected" {
+  tab = open_earlier()
+  enter_correction(tab, "1-01", "20")
+  for button in ["Close", "Pay"] { tab.click(button) }
+  record_as_paid(tab)
+  tab.reload()
+  expect table_rows(tab) == ["101 | Amena | – | – | – | −8.00 | – | 0.00 | 8.00 | –"]
 }
