@@ -8,19 +8,21 @@ import { until, withSite } from "./parts/chromium.mjs"
 const range = (first, count) => Array.from({ length: count }, (_, at) => first + at)
 const cards = range(101, 100), operations = range(1, 20), firstSpare = 100_001
 
-// 100 workers each sew 20 tickets a day, of 24 pieces at Tk 1.25, on 26 days a month. Three years
-// have been paid and cleared out, last month has been paid, and this month hasn't.
-function largeRegister() {
-  const months = range(0, 38).map(month =>
+// 100 workers each sew 20 tickets a day, of 24 pieces at Tk 1.25, on 26 days a month. The old months
+// have been paid and cleared out, the next has been paid, and any after that haven't. It's laid out
+// as the version before corrections saved it.
+function largeRegister({ oldMonths, unpaidMonths }) {
+  const months = range(0, oldMonths + 1 + unpaidMonths).map(month =>
     range(1, 26).map(day => new Date(Date.UTC(2022, month, day)).toISOString().slice(0, 10)))
   const shiftsIn = days => days.flatMap(day => cards.map(worker => ({ worker, day })))
-  const oldDays = months.slice(0, 36).flat(), cleared = shiftsIn(oldDays)
+  const oldDays = months.slice(0, oldMonths).flat(), cleared = shiftsIn(oldDays)
   const bundle = (cut_on, tickets) => ({ style: 1, label: { pieces: 24, cut_on }, tickets })
-  const from = value => ({ changes: { [oldDays[0]]: value } })
+  const from = value => ({ changes: { [months[0][0]]: value } })
 
   let last_id = 1
-  const sewn = shiftsIn(months.slice(36).flat()).map((shift, at) => {
-    const payment = months[36].includes(shift.day) ? { run: 37, rate: 1.25 } : undefined
+  const sewn = shiftsIn(months.slice(oldMonths).flat()).map((shift, at) => {
+    const isPaid = months[oldMonths].includes(shift.day)
+    const payment = isPaid ? { run: oldMonths + 1, rate: 1.25 } : undefined
     const entry = { ...shift, work: "sewing", claimed: 24, allowed: 24, payment }
     const tickets = operations.map(number => [number, { entries: [{ id: ++last_id, ...entry }] }])
     return [cleared.length + at + 1, bundle(shift.day, tickets)]
@@ -35,17 +37,17 @@ function largeRegister() {
       operations: operations.map(number =>
         ({ number, name: `Step ${number}`, rates: from({ sewing: 1.25, repair: 0.5 }) })),
     }]],
-    bundles: [...sewn, ...range(firstSpare, 30).map(it => [it, bundle(oldDays[0], [])])],
+    bundles: [...sewn, ...range(firstSpare, 30).map(it => [it, bundle(months[0][0], [])])],
     minimums: from(480),
     present: cleared,
-    runs: months.slice(0, 37).map(days => ({
+    runs: months.slice(0, oldMonths + 1).map(days => ({
       paid_on: days.at(-1),
       through: days.at(-1),
       days: shiftsIn(days).map(shift => [shift, { minimum: 480, earned: 600, top_up: 0 }]),
       held: [],
     })),
     retired: range(1, cleared.length),
-    cleared_runs: 36,
+    cleared_runs: oldMonths,
     cleared_work: operations.map(operation => [{ style: 1, operation, work: "sewing" }, oldDays]),
     last_id,
   }
@@ -95,7 +97,8 @@ async function seeEntered(tab, tickets) {
 }
 
 await withSite(process.env.SITE, async (startBrowser, folder) => {
-  fs.writeFileSync(`${folder}/large.json`, JSON.stringify({ register: largeRegister() }))
+  const register = largeRegister({ oldMonths: 36, unpaidMonths: 1 })
+  fs.writeFileSync(`${folder}/large.json`, JSON.stringify({ register }))
   const office = await startBrowser(), tab = await restore(office, `${folder}/large.json`)
   await timed("Opening", () => tab.visit("/", "Latest tickets"))
   assert.deepEqual(await tab.texts(".notice"), [])
@@ -129,4 +132,41 @@ await withSite(process.env.SITE, async (startBrowser, folder) => {
   for (const it of tabs) await seeEntered(it, all)
   await openDesk(tab)
   await seeEntered(tab, all)
+})
+
+// Case 8 of "Corrections after payday": a raise over a whole month that has been paid.
+await withSite(process.env.SITE, async (startBrowser, folder) => {
+  const register = largeRegister({ oldMonths: 0, unpaidMonths: 0 })
+  fs.writeFileSync(`${folder}/month.json`, JSON.stringify({ register }))
+  const tab = await restore(await startBrowser(), `${folder}/month.json`)
+  const slipsOfRun = async run => {
+    await tab.visit(`/pay/${run}?show=all`, "Worker 200")
+    return tab.texts(".slip")
+  }
+
+  const firstSlips = await slipsOfRun(1)
+  assert.deepEqual(await tab.texts(".slip .total dd"), cards.map(() => "Tk 15,600.00"))
+
+  await tab.visit("/styles/1", "Step 20")
+  await tab.click("[aria-label='Rates for Step 1']")
+  await tab.see("Set rate")
+  await tab.fill("dialog [name=sewing]", "1.30")
+  await tab.fill("dialog [name=from]", "2022-01-01")
+  await timed("Asking about a raise", async () => {
+    await tab.click("button", "Set rate")
+    await tab.see("Raise 2,600 paid claims by Tk 3,120.00?")
+  })
+
+  await timed("Raising", () => tab.click("dialog button", "Raise").then(() => tab.see("Tk 25.05")))
+  await timed("The draft", () => tab.click("nav a", "Pay").then(() => tab.see("Next pay run")))
+  await tab.click("button", "Record as paid")
+  await tab.see("Pay Tk 3,120.00 to 100 workers?")
+  await timed("Recording", async () => {
+    await tab.click("dialog button", "Pay")
+    await tab.see("Cancel this run")
+  })
+
+  await slipsOfRun(2)
+  assert.deepEqual(await tab.texts(".slip .total dd"), cards.map(() => "Tk 31.20"))
+  assert.deepEqual(await slipsOfRun(1), firstSlips)
 })

@@ -122,6 +122,11 @@ function tabOf(origin, send) {
         await send("Input.dispatchMouseEvent", { type, ...point, button: "left", clickCount: 1 })
       }
     },
+    fill: (css, text) => run((css, text) => {
+      const field = document.querySelector(css)
+      field.value = text
+      field.dispatchEvent(new Event("input", { bubbles: true }))
+    }, css, text),
     // Each line ends with Enter, and no key waits for the one before it.
     type: lines => Promise.all(lines.flatMap(line => [...line, "Enter"]).flatMap(key => {
       const press = key === "Enter" ? { text: "\r", windowsVirtualKeyCode: 13 } : { text: key }
