@@ -121,7 +121,12 @@ task note_scans {
 }
 
 // It can raise paid claims only by just what the clerk has agreed to.
-pub fn change_style(what: Str, id: Int, make_change: later live fn(edit Style) fails Refusal, agreed: Raise = Raise {}) {
+pub fn change_style(
+  what: Str,
+  id: Int,
+  make_change: later live fn(edit Style) fails Refusal,
+  agreed: Raise = Raise {},
+) {
   change(what, register => {
     if revise_style(edit register, id, make_change) != agreed { fail Refusal.changed_meanwhile }
   })
@@ -134,7 +139,11 @@ pub fn raise_by(id: Int, make_change: fn(edit Style) fails Refusal) -> Raise {
   raise
 }
 
-fn revise_style(edit register: Register, id: Int, make_change: fn(edit Style) fails Refusal) -> Raise {
+fn revise_style(
+  edit register: Register,
+  id: Int,
+  make_change: fn(edit Style) fails Refusal,
+) -> Raise {
   var style = copy (register.styles.get(id) else fail Refusal.gone)
   make_change(edit style)
   raise = register.raise_by(id, style)

@@ -62,7 +62,14 @@ pub fn table_rows(tab: BrowserTab, table: Str = "main") -> List<Text> {
 }
 
 // Opens the ticket from its bundle, corrects one of Amena's claims, and leaves the dialog open.
-pub fn enter_correction(tab: BrowserTab, number: Str, pieces: Str, reason: Str = "Miscounted", work: Str = "claim", naming: Str = "") {
+pub fn enter_correction(
+  tab: BrowserTab,
+  number: Str,
+  pieces: Str,
+  reason: Str = "Miscounted",
+  work: Str = "claim",
+  naming: Str = "",
+) {
   open_ticket(tab, number)
   tab.click("Correct Amena's {work}")
   tab.type("Pieces that she really did", pieces)

@@ -18,7 +18,10 @@ pub view CorrectionForm(line: Line, on.close) {
       it.correct(ticket, id, left, why)
     })
 
-    toasts.show("Corrected ticket {words.ticket(ticket)}. The next run takes it in.", kind: :success)
+    toasts.show(
+      "Corrected ticket {words.ticket(ticket)}. The next run takes it in.",
+      kind: :success,
+    )
     on.close()
   }
 
@@ -30,8 +33,13 @@ pub view CorrectionForm(line: Line, on.close) {
       "{name}'s {work} of {words.day(line.entry.day)} stands at {words.pieces(line.entry.allowed)}. "
       "What's taken back becomes her debt."
     </p>
-    <label>"Pieces that she really did" <input name="pieces" inputmode="numeric" autocomplete="off" autofocus/></label>
-    <label>"Reason" <input name="reason" autocomplete="off" placeholder="It goes on her slip"/></label>
+    <label>
+      "Pieces that she really did"
+      <input name="pieces" inputmode="numeric" autocomplete="off" autofocus/>
+    </label>
+    <label>
+      "Reason" <input name="reason" autocomplete="off" placeholder="It goes on her slip"/>
+    </label>
     <label>
       "Who did the rest"
       <select name="worker" aria-label="Who did the rest">

@@ -37,10 +37,19 @@ pub view TicketDialog() {
           <button class="small" on.click={restore(id)}>"Take back the write-off"</button>
         </p>
       }
-      if @correcting is some(chosen) and book.lines.first_where(it => it.entry.id == chosen and it.ticket() == id) is some(line) {
+      if @correcting is some(chosen)
+          and book.lines.first_where(it => it.entry.id == chosen and it.ticket() == id)
+            is some(line) {
         <CorrectionForm key={chosen} line={line} on.close={@correcting = none}/>
       } else {
-        <ClaimsForm key={id} id={id} size={bundle.label.pieces} written_off={written_off} on.correct={@correcting = value} on.close={@shown = none}/>
+        <ClaimsForm
+          key={id}
+          id={id}
+          size={bundle.label.pieces}
+          written_off={written_off}
+          on.correct={@correcting = value}
+          on.close={@shown = none}
+        />
       }
     </Modal>
   }

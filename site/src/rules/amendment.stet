@@ -32,3 +32,13 @@ pub fn lead_down_to(corrections: [Correction], pieces: Count, claimed: Pieces) -
       and it.now == if at + 1 < corrections.size { corrections[at + 1].was } else { pieces }
   }
 }
+
+pub proof fn differences_add_up(amendments: [Amendment]) {
+  require amendments.size > 0
+  require every at in 1..amendments.size { amendments[at].was == amendments[at - 1].now }
+
+  claim amendments.sum(it => it.difference().units)
+    == amendments[amendments.size - 1].now.amount().units - amendments[0].was.amount().units
+
+  if amendments.size > 1 { differences_add_up(amendments[..amendments.size - 1]) }
+}

@@ -147,6 +147,16 @@ pub spec fn top_ups_match(runs: [DayPays]) -> Bool {
   }
 }
 
+// So a day has always been paid just its earnings or that minimum, whichever is more.
+pub proof fn day_comes_to(runs: [DayPays], shift: Shift) {
+  require top_ups_match(runs)
+
+  claim wages.all_paid(runs, shift)
+    == max(wages.all_earned(runs, shift), wages.kept_minimum(runs, shift))
+
+  if runs.size > 0 { day_comes_to(runs[..runs.size - 1], shift) }
+}
+
 // A shift's totals in poisha. They're wide, so that no damaged amount can overflow them.
 data Totals { earned: i128 = 0, paid: i128 = 0, minimum: Int = 0 }
 

@@ -224,6 +224,10 @@ fn position_of_unpaid(ticket: Ticket, id: Int) -> Size {
 
 // Lowers a paid claim to `pieces`.
 pub fn Bundle.correct(edit self, operation: Number, id: Int, pieces: Int, reason: Str) {
+  claim every style: Style {
+    if (old self).is_covered_by(style) { @is_covered_by(style) }
+  }
+
   claim succeeds == can_correct((old self).ticket(operation), id, pieces, reason)
   claim if fails { identical(self, old self) }
   claim (old self).differs_only_in(self, operation)
@@ -275,6 +279,10 @@ spec fn differs_by(higher: Entry, lower: Entry, correction: Correction) -> Bool 
 
 // Only a claim's latest correction can be withdrawn, since each starts from the one before.
 pub fn Bundle.withdraw_correction(edit self, operation: Number, id: Int, correction: Correction) {
+  claim every style: Style {
+    if (old self).is_covered_by(style) { @is_covered_by(style) }
+  }
+
   claim succeeds == can_withdraw((old self).ticket(operation), id, correction, @label.pieces)
   claim if fails { identical(self, old self) }
   claim (old self).differs_only_in(self, operation)

@@ -26,6 +26,11 @@ pub spec fn paid_to(days: DayPays, worker: Number) -> Int {
   days.entry_list().sum(it => if it.key.worker == worker { it.value.poisha() } else { 0 })
 }
 
+// This is her slip's total.
+pub spec fn cash_for(worker: Number, days: DayPays, debts: Debts) -> Int {
+  paid_to(days, worker) + debt_in(debts, worker).poisha()
+}
+
 pub spec fn taken_back(days: DayPays, worker: Number) -> Int {
   days.entry_list().sum(it => if it.key.worker == worker { max(0, -it.value.poisha()) } else { 0 })
 }
@@ -39,6 +44,21 @@ pub spec fn above_minimums(days: DayPays, earlier: [DayPays], worker: Number) ->
 pub spec fn above_minimum(shift: Shift, pay: DayPay, earlier: [DayPays]) -> Int {
   before = wages.all_paid(earlier, shift)
   max(0, before + pay.poisha() - max(before, pay.minimum.units))
+}
+
+// And the part that brings a day up to it.
+pub spec fn up_to_minimums(days: DayPays, earlier: [DayPays], worker: Number) -> Int {
+  days.entry_list()
+    .sum(it => if it.key.worker == worker { up_to_minimum(it.key, it.value, earlier) } else { 0 })
+}
+
+pub spec fn up_to_minimum(shift: Shift, pay: DayPay, earlier: [DayPays]) -> Int {
+  max(0, min(pay.poisha(), pay.minimum.units - wages.all_paid(earlier, shift)))
+}
+
+pub proof fn pay_splits(days: DayPays, earlier: [DayPays], worker: Number) {
+  claim paid_to(days, worker) + taken_back(days, worker)
+    == up_to_minimums(days, earlier, worker) + above_minimums(days, earlier, worker)
 }
 
 // The rule for one run, where `previous` is the debts of the run before it.
@@ -129,6 +149,8 @@ fn figures(
 
   var added: i128 = 0, spare: i128 = 0
   for shift, pay in days {
+    invariant 0 <= spare <= (days.size - _rest.size()) * (1 << 64)
+
     if shift.worker != worker { continue }
     added += max(0, -wide_total(pay))
     spare += wide_above_minimum(shift, pay, earlier)
@@ -139,7 +161,7 @@ fn figures(
 }
 
 fn wide_above_minimum(shift: Shift, pay: DayPay, earlier: [DayPays]) -> i128 {
-  claim result == above_minimum(shift, pay, earlier)
+  claim result == above_minimum(shift, pay, earlier) and 0 <= result <= 1 << 64
 
   var before: i128 = 0
   for run in earlier {

@@ -64,6 +64,7 @@ pub fn days_to_pay(
     is_emptied = not is_worked(bundles, present, shift)
     pay.minimum.units == wages.minimum_for(shift, earlier, minimums, is_emptied)
       and wages.is_topped_up(shift, earlier, pay)
+      and (not is_emptied or pay.earned <= 0)
   }
 
   claim every shift: Shift {
@@ -83,6 +84,12 @@ pub fn days_to_pay(
     entries.sum(it => it.earned(run, shift)) == earned(bundles, run, shift)
   } by {
     sum_by_bundles(bundles.values(), run, shift)
+  }
+
+  prove every shift: Shift {
+    if not is_worked(bundles, present, shift) { entries.sum(it => it.earned(run, shift)) <= 0 }
+  } by {
+    sum_le(entries, it => it.earned(run, shift), _ => 0)
   }
 
   emptied = emptied_days(entries, present, run)
@@ -112,8 +119,10 @@ pub spec fn is_paid_up_to(bundle: Bundle, run: Int, through: Date) -> Bool {
   }
 }
 
+// The run paid it only up to the day `through`, and nothing if it has no pieces.
 pub spec fn is_paid_in_time(entry: Entry, run: Int, through: Date) -> Bool {
-  entry.payment?.run != run or (entry.day <= through and entry.first_pieces() == entry.allowed)
+  (entry.payment?.run != run or (entry.day <= through and entry.first_pieces() == entry.allowed))
+    and (entry.allowed > 0 or entry.earned(run, entry.shift()) <= 0)
 }
 
 // The days that this run's corrections have left with no pieces, unless they're ticked.

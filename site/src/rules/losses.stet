@@ -35,16 +35,42 @@ pub fn lost_runs(was: Register, now: Register) -> List<Int> {
     every operation, ticket in bundle.tickets {
       every entry in ticket.entries {
         if entry.payment is some(paid) {
-          1 <= paid.run <= was.runs.size
-            and (keeps_claim(now, number, operation, entry, paid.run)
-              or lacks_claim(now, number, bundle, paid.run))
-            and (keeps_claim(now, number, operation, entry, paid.run) or lost.has(paid.run))
+          keeps_claim(now, number, operation, entry, paid.run) or lost.has(paid.run)
         }
+      }
+    }
+  } by {
+    unkept_claims_lose_runs(was, now, number, bundle)
+  }
+
+  lost
+}
+
+proof fn unkept_claims_lose_runs(was: Register, now: Register, number: Number, bundle: Bundle) {
+  require was.bundles.has(number) and identical(was.bundles[number], bundle)
+
+  claim every operation, ticket in bundle.tickets {
+    every entry in ticket.entries {
+      if entry.payment is some(paid) {
+        1 <= paid.run <= was.runs.size
+          and (keeps_claim(now, number, operation, entry, paid.run)
+            or has_claim_missing(was, now, paid.run))
       }
     }
   }
 
-  lost
+  prove every _, ticket in bundle.tickets {
+    every entry in ticket.entries { entry.has_runs_up_to(was.runs.size) }
+  }
+
+  prove every operation, ticket in bundle.tickets {
+    every entry in ticket.entries {
+      if entry.payment is some(paid) {
+        keeps_claim(now, number, operation, entry, paid.run)
+          or lacks_claim(now, number, bundle, paid.run)
+      }
+    }
+  }
 }
 
 // Two runs can have the same record and yet have paid different tickets, so the claims count too.
@@ -140,7 +166,15 @@ fn note_missing(edit runs: Set<Int>, other: Register, number: Number, bundle: Bu
           == (earlier.has(run) or lacks_entry(other, number, operation, ticket.entries[..at], run))
       }
 
-      for run in entry.runs() {
+      spec so_far = runs
+      own = entry.runs()
+      for next, run in own {
+        invariant every it: Int {
+          runs.has(it)
+            == (so_far.has(it)
+              or (own[..next].has(it) and not keeps_claim(other, number, operation, entry, it)))
+        }
+
         if not keeps_claim(other, number, operation, entry, run) { runs.add(run) }
       }
     }

@@ -15,6 +15,7 @@ import ./lines { Line }
 import ./progress
 import ./refusal { Refusal }
 import ./schedule { Schedule }
+import ./slips
 import ./style { Style, Work }
 import ./ticket { Entry, Ticket }
 import ./units { Number, Pieces, Price, Taka }
@@ -36,6 +37,8 @@ pub data Run { paid_on: Date, through: Date, days: DayPays, held: List<Line>, de
 
 // The cash that was handed over.
 pub fn Run.total(self) -> Taka {
+  claim result.units == slips.paid_out(@days) + @debts.values().sum(it => it.poisha())
+
   @days.values().sum(it => it.total()) + @debts.values().sum(it => it.growth())
 }
 
@@ -199,6 +202,51 @@ spec fn changes_only_ticket(was: Register, now: Register, id: TicketId) -> Bool 
   identical(now, Register { ..was, bundles: now.bundles }) and has_same_other_tickets(was, now, id)
 }
 
+// These say what's at stake without the rules, so that a slip in those would be noticed.
+
+// The cash handed to a worker, less what she still owes, is what her paid days come to.
+pub proof fn cash_adds_up(register: Register, worker: Number) {
+  claim register.runs.sum(run => debts.cash_for(worker, run.days, run.debts))
+      - debts.owed_in(audit.debts_after(register.runs), worker)
+    == register.runs.sum(run => debts.paid_to(run.days, worker))
+
+  debts_add_up(register.runs, worker)
+}
+
+// A paid day comes to its earnings, or to the highest minimum that it was paid under.
+pub proof fn day_adds_up(register: Register, shift: Shift) {
+  spec days = register.runs.map(it => it.days)
+  claim wages.all_paid(days, shift)
+    == max(wages.all_earned(days, shift), wages.kept_minimum(days, shift))
+
+  audit.day_comes_to(days, shift)
+}
+
+// Nothing is taken back from a day unless its earnings have fallen.
+pub proof fn only_lost_earnings_are_taken_back(register: Register, at: Size, shift: Shift) {
+  require at < register.runs.size
+
+  claim if register.runs[at].days.get(shift) is some(pay) {
+    pay.poisha() >= min(0, pay.earned.units)
+  }
+
+  audit.day_comes_to(register.runs.map(it => it.days)[..at], shift)
+}
+
+// No debt or slip is negative, and she's handed all that brings her days up to their minimums.
+pub proof fn minimums_are_handed_over(register: Register, at: Size, worker: Number) {
+  require at < register.runs.size
+
+  spec run = register.runs[at]
+  spec earlier = register.runs.map(it => it.days)[..at]
+  claim debts.owed_in(run.debts, worker) >= 0 and debts.debt_in(run.debts, worker).recovered >= 0
+  claim debts.cash_for(worker, run.days, run.debts)
+    >= debts.up_to_minimums(run.days, earlier, worker)
+    >= 0
+
+  debts.pay_splits(run.days, earlier, worker)
+}
+
 pub fn Register.new() -> Register { Register {} }
 
 fn Register.new_id(edit self) -> Int {
@@ -360,7 +408,11 @@ pub fn Register.relabel(edit self, number: Number, label: Label) {
 
 pub fn Register.remove_bundle(edit self, number: Number) {
   if @bundles.get(number)?.has_entries() == true { fail Refusal.in_use }
-  if @bundles.swap_remove(number) is none { return }
+  bundle = @bundles.swap_remove(number) else return
+  prove every run: Int, shift: Shift { bundle.earned(run, shift) == 0 } by {
+    earns_nothing_in(bundle, run, shift)
+  }
+
   @highest_removed = max(number, @highest_removed else number)
 }
 
@@ -504,6 +556,17 @@ pub fn Register.correct(edit self, ticket: TicketId, id: Int, pieces: Int, reaso
 
   edit bundle = @bundles.get(ticket.bundle) else fail Refusal.gone
   bundle.correct(ticket.operation, id, pieces, reason)
+  proof correcting_keeps_known(
+    (old @bundles)[ticket.bundle],
+    bundle,
+    ticket.operation,
+    id,
+    pieces,
+    reason,
+    @runs.size,
+    @workers,
+    @last_id,
+  )
 }
 
 // Corrects a claim, and enters the pieces that it loses for the worker who really did them.
@@ -551,6 +614,17 @@ pub fn Register.withdraw_correction(edit self, ticket: TicketId, id: Int, correc
 
   edit bundle = @bundles.get(ticket.bundle) else fail Refusal.gone
   bundle.withdraw_correction(ticket.operation, id, correction)
+  proof correcting_keeps_known(
+    (old @bundles)[ticket.bundle],
+    bundle,
+    ticket.operation,
+    id,
+    correction.now,
+    correction.reason,
+    @runs.size,
+    @workers,
+    @last_id,
+  )
 }
 
 // Pay runs
@@ -580,6 +654,11 @@ pub fn Register.pay(edit self, through: Date, today: Date) {
       @bundles.has(number)
         and was.pays_into(@bundles[number], @styles[was.style], through, @runs.size)
     }
+  }
+
+  // No correction or arrears are left waiting.
+  claim if succeeds {
+    every _, bundle in @bundles { stands_paid(bundle, @styles[bundle.style]) }
   }
 
   // What it records as a day's earnings is what it paid and amended on that day's claims.
@@ -636,10 +715,26 @@ pub fn Register.pay(edit self, through: Date, today: Date) {
     )
   }
 
+  prove every number, bundle in @bundles { stands_paid(bundle, @styles[bundle.style]) } by {
+    paying_leaves_nothing_waiting(
+      (old @bundles)[number],
+      bundle,
+      @styles[bundle.style],
+      through,
+      run,
+    )
+  }
+
   earlier = @runs.map(it => it.days)
   days = earnings.days_to_pay(@bundles, @present, earlier, @minimums, through, run)
   prove every shift, _ in days { @workers.has(shift.worker) } by {
     worker_is_known(@bundles, @present, @workers, @last_id, run, shift)
+  }
+
+  prove every shift, pay in days {
+    pay.earned > 0 or earnings.is_worked(@bundles, @present, shift) or pay.poisha() <= 0
+  } by {
+    audit.day_comes_to(earlier, shift)
   }
 
   held =
@@ -681,6 +776,14 @@ fn pay_bundles(
   for _, edit bundle in bundles { bundle.pay(styles[bundle.style], through, run) }
 }
 
+spec fn stands_paid(bundle: Bundle, style: Style) -> Bool {
+  every operation, ticket in bundle.tickets {
+    every entry in ticket.entries {
+      entry.payment is none or entry.stands_paid_at(style.rate(operation, entry.work, entry.day))
+    }
+  }
+}
+
 spec fn has_minimum(register: Register, shift: Shift) -> Bool {
   wages.all_paid(register.runs.map(it => it.days), shift)
     >= (register.minimums.on(shift.day) else 0).units
@@ -703,6 +806,9 @@ pub fn Register.cancel_run(edit self, run: Int) {
 
   if run <= @cleared_runs or run != @runs.size or @runs.pop() is none { fail Refusal.gone }
   for _, edit bundle in @bundles { bundle.unpay(run) }
+  prove every number, bundle in @bundles { is_known(bundle, @workers, @last_id, @runs.size) } by {
+    unpaying_keeps_known((old @bundles)[number], bundle, @runs.size, @workers, @last_id)
+  }
 }
 
 // A run that's canceled at once leaves no trace.
@@ -732,6 +838,9 @@ pub fn canceling_undoes_paying(register: Register, through: Date) -> Bool {
 pub fn Register.lines(self) -> List<Line> {
   claim lines.are_lines_of(@bundles, @styles, result)
   claim result.map(it => it.entry) == earnings.all_entries(@bundles.values())
+  claim every line in result {
+    line.entry.has_sound_history() and line.entry.has_runs_up_to(@runs.size)
+  }
 
   lines.of_bundles(@bundles, @styles)
 }
@@ -770,9 +879,7 @@ fn can_be_cleared(bundle: Bundle, style: Style, latest_run: Int) -> Bool {
   bundle.has_entries()
     and progress.steps(bundle, style).all(it => it.state == :done)
     and bundle.tickets.all((operation, ticket) => ticket.entries.all(it => {
-      it.payment is not none
-        and it.last_run() < latest_run
-        and it.waiting_for(latest_run, style.rate(operation, it.work, it.day)) is none
+      it.stands_paid_at(style.rate(operation, it.work, it.day)) and it.last_run() < latest_run
     }))
 }
 
@@ -854,6 +961,10 @@ fn Register.retire(edit self, number: Number) {
     has_entry(old self, entry) == (has_entry(self, entry) or entries.has(entry))
   }
 
+  prove every entry in entries {
+    @workers.has(entry.worker) and entry.has_runs_up_to(@runs.size)
+  }
+
   for at, entry in entries {
     invariant every shift: Shift {
       @present.has(shift)
@@ -873,6 +984,13 @@ fn Register.retire(edit self, number: Number) {
     @cleared_runs = max(@cleared_runs, entry.last_run())
   }
 
+  prove every shift: Shift {
+    earnings.is_worked(@bundles, @present, shift)
+      == earnings.is_worked(old @bundles, old @present, shift)
+  } by {
+    ticks_stand_for_claims(old @bundles, old @present, @bundles, @present, entries, shift)
+  }
+
   prove every run: Int, shift: Shift {
     if run > @cleared_runs { bundle.earned(run, shift) == 0 }
   } by {
@@ -884,4 +1002,11 @@ fn Register.retire(edit self, number: Number) {
   } by {
     earns_no_less_than_nothing(bundle, run, shift)
   }
+
+  prove every run: Int, shift: Shift {
+    earnings.earned(old @bundles, run, shift)
+      == earnings.earned(@bundles, run, shift) + bundle.earned(run, shift)
+  }
+
+  prove audit.earnings_match(@bundles, @runs, @cleared_runs, @cleared_amended)
 }

@@ -1,11 +1,13 @@
 // Sets a pay run out as one itemized slip for each worker.
 import time { Date }
+import ./amendment { Amendment }
 import ./debts { Debt, Debts, paid_to }
 import ./earnings
 import ./groups
 import ./lines { Line }
 import ./register { Register, Run }
 import ./style { Work }
+import ./ticket
 import ./units { Number, Price, Taka }
 import ./wages { DayPay, DayPays, Shift }
 
@@ -121,10 +123,12 @@ spec fn come_to(slips: [Slip], run: Run) -> Bool {
   slips.sum(it => it.poisha()) == paid_out(recorded)
     and slips.sum(it => it.debt.poisha()) == run.debts.values().sum(it => it.poisha())
     and every slip in slips {
-      slip.poisha() == paid_to(recorded, slip.worker) and every day in slip.days {
-        day.lines.sum(it => it.poisha())
-          == wages.earned_in(recorded, Shift { worker: slip.worker, day: day.day }).units
-      }
+      slip.poisha() == paid_to(recorded, slip.worker)
+        and slip.poisha() + slip.debt.poisha() == debts.cash_for(slip.worker, recorded, run.debts)
+        and every day in slip.days {
+          day.lines.sum(it => it.poisha())
+            == wages.earned_in(recorded, Shift { worker: slip.worker, day: day.day }).units
+        }
     }
 }
 
@@ -274,6 +278,7 @@ fn by_worker(days: [SlipDay], held: [Line], owed: Debts) -> List<Slip> {
   }
 
   claim result.sum(it => it.poisha()) == days.sum(it => it.poisha())
+  claim result.sum(it => it.debt.poisha()) == owed.values().sum(it => it.poisha())
 
   held_from = held.group_by(it => it.entry.worker)
   worked = groups.of(days, held_from.keys() + owed.keys(), it => it.worker)
@@ -289,6 +294,7 @@ fn by_worker(days: [SlipDay], held: [Line], owed: Debts) -> List<Slip> {
     worked.has(slip.worker)
       and is_permutation(slip.days, days.filter(it => it.worker == slip.worker))
       and is_permutation(slip.held, held.filter(it => it.entry.worker == slip.worker))
+      and slip.debt == debts.debt_in(owed, slip.worker)
   }
 
   prove every worker, _ in worked { found.any(it => it.worker == worker) }
@@ -299,6 +305,11 @@ fn by_worker(days: [SlipDay], held: [Line], owed: Debts) -> List<Slip> {
   proof sum_by_groups(days, it => it.worker, worked, it => it.poisha())
   prove found.sum(it => it.poisha())
     == worked.entry_list().sum(group => group.value.sum(it => it.poisha()))
+  prove found.sum(it => it.debt.poisha()) == owed.values().sum(it => it.poisha()) by {
+    sum_of_debts(found, owed.entry_list())
+    sum_same(found, slip => debt_if_listed(slip, owed.entry_list()), it => it.debt.poisha())
+  }
+
   found.sorted_by(it => it.worker)
 }
 

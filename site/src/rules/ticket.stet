@@ -89,6 +89,10 @@ pub fn Entry.has_runs_up_to(self, latest: Int) -> Bool {
 
 // The last run that paid or amended it, or 0 if there's none.
 pub fn Entry.last_run(self) -> Int {
+  claim every latest: Int, run: Int {
+    if @has_runs_up_to(latest) and run > result { @payment?.run != run and not @is_amended_in(run) }
+  }
+
   paid = @payment else return 0
   paid.amendments.last()?.run else paid.run
 }
@@ -139,9 +143,22 @@ pub fn Entry.waiting_for(self, run: Int, rate: Price?) -> Amendment? {
 }
 
 // Nothing is waiting: the pieces that it has now were last paid at this rate.
-pub spec fn Entry.stands_paid_at(self, rate: Price?) -> Bool {
+pub fn Entry.stands_paid_at(self, rate: Price?) -> Bool {
   paid = @payment else return false
   paid.waiting.is_empty() and (@allowed == 0 or rate == paid.last_rate())
+}
+
+// So all that the runs have paid for it comes to just those pieces, at that rate.
+pub proof fn payments_add_up(entry: Entry, rate: Price) {
+  require entry.has_sound_history() and entry.stands_paid_at(rate)
+
+  claim entry.payment is some(paid)
+    and entry.first_pieces() * paid.rate.units + paid.amendments.sum(it => it.difference().units)
+      == entry.allowed * rate.units
+
+  if entry.payment is some(paid) and paid.amendments.size > 0 {
+    amendment.differences_add_up(paid.amendments)
+  }
 }
 
 // What the entry earned toward this shift in this run, in poisha: its pieces times their rate, or

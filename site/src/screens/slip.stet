@@ -124,7 +124,9 @@ view Amended(line: Line, amendment: Amendment) {
   </tr>
 }
 
-fn from_to(was: Str, now: Str) -> Text { if was == now { was } else { "{was} → {now}" } }
+fn from_to(was: Str, now: Str) -> Text {
+  if was == now { was } else { "{was} → {now}" }
+}
 
 fn describe_held(line: Line) -> Text {
   work = "{words.ticket(line.ticket())} {words.work(book.current, line)}"

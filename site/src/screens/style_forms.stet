@@ -152,7 +152,9 @@ fn change_rates(what: Text, id: Int, make_change: later live fn(edit Style) fail
 pub view Rates(id: Int, operation: Operation, on.close) {
   fn set(sewing: Price, repair: Price?, from: Date) {
     number = operation.number
-    if await change_rates("setting a rate", id, it => it.enter_rate(number, from, sewing, repair)) { await on.close() }
+    if await change_rates("setting a rate", id, it => it.enter_rate(number, from, sewing, repair)) {
+      await on.close()
+    }
   }
 
   fn remove(number: Int, from: Date) {

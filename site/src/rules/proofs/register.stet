@@ -17,6 +17,30 @@ proof fn paying_keeps_known(
   claim earnings.is_paid_up_to(now, runs + 1, through)
 }
 
+proof fn paying_leaves_nothing_waiting(
+  was: Bundle,
+  now: Bundle,
+  style: Style,
+  through: Date,
+  run: Int,
+) {
+  require was.pays_into(now, style, through, run) and was.is_covered_by(style)
+
+  claim stands_paid(now, style)
+}
+
+proof fn unpaying_keeps_known(
+  was: Bundle,
+  now: Bundle,
+  runs: Size,
+  workers: Map<Number, Worker>,
+  last_id: Int,
+) {
+  require was.unpays_into(now, runs + 1) and is_known(was, workers, last_id, runs + 1)
+
+  claim is_known(now, workers, last_id, runs)
+}
+
 proof fn unpaying_restores(
   was: Bundle,
   paid: Bundle,
@@ -45,7 +69,7 @@ proof fn worker_is_known(
 ) {
   require every _, bundle in bundles { is_known(bundle, workers, last_id, runs) }
   require every it in present { workers.has(it.worker) }
-  require earnings.is_worked(bundles, present, shift)
+  require earnings.is_worked(bundles, present, shift) or earnings.is_amended(bundles, runs, shift)
 
   claim workers.has(shift.worker)
 }
@@ -64,4 +88,60 @@ proof fn earns_no_less_than_nothing(bundle: Bundle, run: Int, shift: Shift) {
   }
 
   claim bundle.earned(run, shift) >= 0
+}
+
+proof fn debts_add_up(runs: [Run], worker: Number) {
+  require audit.debts_match(runs)
+
+  claim runs.sum(run => debts.cash_for(worker, run.days, run.debts))
+      - debts.owed_in(audit.debts_after(runs), worker)
+    == runs.sum(run => debts.paid_to(run.days, worker))
+
+  if runs.size > 0 { debts_add_up(runs[..runs.size - 1], worker) }
+}
+
+// This covers withdrawing a correction too.
+proof fn correcting_keeps_known(
+  was: Bundle,
+  now: Bundle,
+  operation: Number,
+  id: Int,
+  pieces: Int,
+  reason: Str,
+  runs: Int,
+  workers: Map<Number, Worker>,
+  last_id: Int,
+) {
+  require is_known(was, workers, last_id, runs) and was.differs_only_in(now, operation)
+  require is_corrected_from(was.ticket(operation), now.ticket(operation), id, pieces, reason)
+    or is_corrected_from(now.ticket(operation), was.ticket(operation), id, pieces, reason)
+
+  claim is_known(now, workers, last_id, runs)
+
+  prove every at, entry in now.ticket(operation).entries {
+    before = was.ticket(operation).entries[at]
+    entry.worker == before.worker
+      and entry.id == before.id
+      and before.has_runs_up_to(runs)
+      and entry.has_runs_up_to(runs)
+  }
+}
+
+proof fn ticks_stand_for_claims(
+  was: Map<Number, Bundle>,
+  was_present: Set<Shift>,
+  now: Map<Number, Bundle>,
+  present: Set<Shift>,
+  gone: [Entry],
+  shift: Shift,
+) {
+  require every entry: Entry {
+    (any _, bundle in was { bundle.has_entry(entry) })
+      == ((any _, bundle in now { bundle.has_entry(entry) }) or gone.has(entry))
+  }
+
+  require present.has(shift)
+    == (was_present.has(shift) or gone.any(it => it.shift() == shift and it.allowed > 0))
+
+  claim earnings.is_worked(now, present, shift) == earnings.is_worked(was, was_present, shift)
 }
