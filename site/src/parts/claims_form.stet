@@ -119,6 +119,7 @@ view Claim(line: Line, text: Str, can_favor: Bool, on.input: Text, on.favor, on.
         type="button"
         class="ghost icon"
         aria-label="Correct {name}'s {if line.entry.work == :repair { "repair" } else { "claim" }}"
+        data-tip="Correct"
         disabled={line.entry.is_rejected()}
         on.click={on.correct()}
       >

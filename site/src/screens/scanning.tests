@@ -195,6 +195,32 @@ test "every scan is listed, wherever the clerk left off in a dialog" {
   expect tab.texts(css(".refused .code")) == ["2-02", "2-01"]
 }
 
+test "so it is wherever she left off in a correction" {
+  set_time_limit(120s)
+  var register = workshop()
+  hand_in(edit register, amena, ticket(1, 1))
+  register.pay(march(5), march(5))
+  tab = open_with(register, "/")
+
+  // This moves the test to Chromium, whose focus is the real one.
+  _ = tab.bounding_box(css("main"))
+  for button in ["1-01", "Correct Amena's claim"] { tab.click(button) }
+  way = each("opened", "canceled", "corrected", "withdrawn")
+  if way == "canceled" { tab.click("Cancel") }
+  if way is "corrected" | "withdrawn" {
+    tab.type("Pieces that she really did", "20")
+    tab.type("Reason", "Miscounted")
+    tab.click("Correct")
+  }
+
+  if way == "withdrawn" { tab.click("Withdraw") }
+  before = saved_register(tab)
+  for number in ["2-01", "2-02"] { scan(tab, number) }
+  expect saved_register(tab) == before
+  tab.press("escape")
+  expect tab.texts(css(".refused .code")) == ["2-02", "2-01"]
+}
+
 test "what's typed into a dialog isn't taken for a scan" {
   tab = open_ticket_at_desk()
   for button in ["More for Amena", "Dispute…"] { tab.click(button) }
