@@ -333,13 +333,20 @@ pub data Raise { claims: Int = 0, difference: Taka = 0 }
 
 pub fn Register.raise_by(self, id: Int, style: Style) -> Raise {
   var raise = Raise {}
-  for line in @lines() {
-    if line.status != :paid or @bundles[line.bundle].style != id { continue }
-    (some(was), some(now)) =
-      (line.rate, style.rate(line.operation, line.entry.work, line.entry.day)) else continue
-    if now <= was or line.entry.is_rejected() { continue }
-    raise.claims += 1
-    raise.difference += (Taka(now) - was) * line.entry.allowed
+  present = @styles.get(id) else return raise
+  for operation in present.operations {
+    if style.operation(operation.number)?.rates == operation.rates { continue }
+    for _, bundle in @bundles {
+      if bundle.style != id { continue }
+      for entry in bundle.ticket(operation.number).entries {
+        if entry.payment is none or entry.is_rejected() { continue }
+        was = present.rate(operation.number, entry.work, entry.day) else continue
+        now = style.rate(operation.number, entry.work, entry.day) else continue
+        if now <= was { continue }
+        raise.claims += 1
+        raise.difference += (Taka(now) - was) * entry.allowed
+      }
+    }
   }
 
   raise
