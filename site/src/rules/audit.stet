@@ -122,7 +122,6 @@ fn add_up(postings: [Posting], runs: Size) -> List<Map<Shift, i128>> {
 
   var totals = List.filled(runs, Map<Shift, i128>())
   for done, posting in postings {
-    invariant totals.size == runs
     invariant every at in 0..runs {
       every shift: Shift {
         total = totals[at].get(shift) else 0

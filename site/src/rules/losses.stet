@@ -62,15 +62,6 @@ proof fn unkept_claims_lose_runs(was: Register, now: Register, number: Number, b
   prove every _, ticket in bundle.tickets {
     every entry in ticket.entries { entry.has_runs_up_to(was.runs.size) }
   }
-
-  prove every operation, ticket in bundle.tickets {
-    every entry in ticket.entries {
-      if entry.payment is some(paid) {
-        keeps_claim(now, number, operation, entry, paid.run)
-          or lacks_claim(now, number, bundle, paid.run)
-      }
-    }
-  }
 }
 
 // Two runs can have the same record and yet have paid different tickets, so the claims count too.

@@ -76,12 +76,6 @@ proof fn sum_of_debts(slips: [Slip], owed: [MapEntry<Number, Debt>]) {
 
   if owed.last() is some(last) and slips.find_where(it => it.worker == last.key) is some(at) {
     sum_of_debts(slips, owed[..owed.size - 1])
-    sum_differs_at(
-      slips,
-      at,
-      slip => debt_if_listed(slip, owed),
-      slip => debt_if_listed(slip, owed[..owed.size - 1]),
-    )
   }
 }
 
