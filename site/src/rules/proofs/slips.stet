@@ -76,6 +76,14 @@ proof fn sum_of_debts(slips: [Slip], owed: [MapEntry<Number, Debt>]) {
 
   if owed.last() is some(last) and slips.find_where(it => it.worker == last.key) is some(at) {
     sum_of_debts(slips, owed[..owed.size - 1])
+
+    // Listing the last debt adds it to its own slip, and to no other.
+    sum_differs_at(
+      slips,
+      at,
+      slip => debt_if_listed(slip, owed),
+      slip => debt_if_listed(slip, owed[..owed.size - 1]),
+    )
   }
 }
 
