@@ -1,6 +1,8 @@
 // A backup and the browser's own copy are read in the same way, and refused if they're damaged.
 import json
-import ./helpers { amena, bilkis, correct, hand_in, march, ticket, workshop }
+import ./helpers {
+  amena, bilkis, correct, hand_in, let_off, march, owing_48, repay, ticket, workshop,
+}
 import ./register { Register, Worker }
 import ./wages { Shift }
 
@@ -123,7 +125,34 @@ test "a correction or a debt that doesn't add up" {
     (`"added":12.00`, `"added":2.00`),
     (`"recovered":0.00`, `"recovered":12.00`),
     (`"before":0.00`, `"before":92233720368547758.07`),
-    (`[[101,{"before":0.00,"added":12.00,"recovered":0.00}]]`, "[]"),
+    (`[[101,{"before":0.00,"reductions":[],"added":12.00,"recovered":0.00}]]`, "[]"),
   )
   expect_refused(register, sound, damaged)
+}
+
+test "more repaid or let off than was owed, a negative amount, or no reason for letting off" {
+  var register = owing_48()
+  repay(edit register, 10)
+  let_off(edit register, 8.50)
+  if each("waiting", "recorded") == "recorded" { register.pay(march(20), march(20)) }
+  (sound, damaged) = each(
+    (`"amount":10.00`, `"amount":39.51`),
+    (`"amount":10.00`, `"amount":0.00`),
+    (`"amount":10.00`, `"amount":-10.00`),
+    (`"amount":10.00`, `"amount":92233720368547758.07`),
+    (`"reason":"Illness"`, `"reason":" "`),
+  )
+  expect_refused(register, sound, damaged)
+}
+
+test "a repayment by someone who owed nothing, or that the next run's debt doesn't follow from" {
+  var register = owing_48()
+  repay(edit register, 10)
+  expect_refused(
+    register,
+    `"reductions":[[101,`,
+    each(`"reductions":[[102,`, `"reductions":[[109,`),
+  )
+  for _ in 0..2 { register.pay(march(20), march(20)) }
+  expect_refused(register, `"amount":10.00`, `"amount":11.00`)
 }

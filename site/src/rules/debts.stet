@@ -1,14 +1,27 @@
 // What's taken back from a paid day becomes the worker's debt, and is recovered from her later pay.
+import ./reduction { Kind, Reduction, Waiting }
 import ./units { Number, Taka }
 import ./wages { DayPay, DayPays, Shift }
 
-// What one pay run does to a worker's debt.
-pub data Debt { before: Taka = 0, added: Taka = 0, recovered: Taka = 0 }
+// What one pay run does to a worker's debt. `before` is what the previous run left, and
+// `reductions` is what she has repaid or been let off since.
+pub data Debt {
+  before: Taka = 0,
+  reductions: List<Reduction> = [],
+  added: Taka = 0,
+  recovered: Taka = 0,
+}
 
 // A run lists everyone who owed anything before it, or has anything taken back.
 pub type Debts = Map<Number, Debt>
 
-pub fn Debt.still_owed(self) -> Taka { @before + @added - @recovered }
+pub fn Debt.still_owed(self) -> Taka {
+  @before - reduction.total(@reductions) + @added - @recovered
+}
+
+pub fn Debt.reduced_by(self, kind: Kind) -> Taka {
+  reduction.total(@reductions.filter(it => it.kind == kind))
+}
 
 // How much more is handed over than the run's days come to. What's added isn't taken in cash.
 pub fn Debt.growth(self) -> Taka { @added - @recovered }
@@ -18,7 +31,33 @@ pub spec fn Debt.poisha(self) -> Int { @added.units - @recovered.units }
 pub fn debt_in(debts: Debts, worker: Number) -> Debt { debts.get(worker) else Debt {} }
 
 pub spec fn owed_in(debts: Debts, worker: Number) -> Int {
-  debt_in(debts, worker).before.units + debt_in(debts, worker).poisha()
+  debt_in(debts, worker).before.units - reduced_in(debts, worker) + debt_in(debts, worker).poisha()
+}
+
+pub spec fn reduced_in(debts: Debts, worker: Number) -> Int {
+  reduction.poisha(debt_in(debts, worker).reductions)
+}
+
+// Nobody has repaid or been let off more than she owed. Someone who has nothing waiting isn't
+// listed.
+pub fn can_bear(debts: Debts, waiting: Waiting) -> Bool {
+  waiting.all((worker, own) => not own.is_empty() and reduction.fit(own, wide_owed(debts, worker)))
+}
+
+// What waits once the run that has these debts is canceled.
+pub fn put_back(debts: Debts, waiting: Waiting) -> Waiting {
+  claim every worker: Number {
+    reduction.of_worker(result, worker)
+      == debt_in(debts, worker).reductions + reduction.of_worker(waiting, worker)
+  }
+
+  var all = copy waiting
+  for worker, debt in debts {
+    if debt.reductions.is_empty() { continue }
+    all[worker] = debt.reductions + reduction.of_worker(waiting, worker)
+  }
+
+  all
 }
 
 // What the run's days come to for one worker, in poisha.
@@ -78,13 +117,19 @@ spec fn is_due(
   earlier: [DayPays],
 ) -> Bool {
   (before, added) = (owed_in(previous, worker), taken_back(days, worker))
+  left = before - reduction.poisha(debt.reductions)
   debt.before.units == before
+    and debt.reductions.all(it => it.amount > 0 and not it.lacks_reason())
+    and left >= 0
     and debt.added.units == added
-    and debt.recovered.units == min(before + added, above_minimums(days, earlier, worker))
+    and debt.recovered.units == min(left + added, above_minimums(days, earlier, worker))
 }
 
-pub fn work_out(previous: Debts, days: DayPays, earlier: [DayPays]) -> Debts {
+pub fn work_out(previous: Debts, waiting: Waiting, days: DayPays, earlier: [DayPays]) -> Debts {
   claim are_due(result, previous, days, earlier)
+  claim every worker: Number {
+    debt_in(result, worker).reductions == reduction.of_worker(waiting, worker)
+  }
 
   var debts = Debts()
   owing = debtors(previous, days)
@@ -95,9 +140,11 @@ pub fn work_out(previous: Debts, days: DayPays, earlier: [DayPays]) -> Debts {
 
     invariant every other, debt in debts { is_due(debt, other, previous, days, earlier) }
 
-    (before, added, recovered) = figures(worker, previous, days, earlier)
+    reductions = reduction.of_worker(waiting, worker)
+    (before, added, recovered) = figures(worker, previous, reductions, days, earlier)
     debts[worker] = Debt {
       before: Taka.units(Int(before)),
+      reductions,
       added: Taka.units(Int(added)),
       recovered: Taka.units(Int(recovered)),
     }
@@ -112,9 +159,10 @@ pub fn check(debts: Debts, previous: Debts, days: DayPays, earlier: [DayPays]) -
 
   owing = debtors(previous, days)
   owing.all(worker => debts.has(worker)) and debts.all((worker, debt) => {
-    (before, added, recovered) = figures(worker, previous, days, earlier)
+    (before, added, recovered) = figures(worker, previous, debt.reductions, days, earlier)
     owing.has(worker)
       and debt.before.units == before
+      and reduction.fit(debt.reductions, before)
       and debt.added.units == added
       and debt.recovered.units == recovered
   })
@@ -141,11 +189,15 @@ fn debtors(previous: Debts, days: DayPays) -> Set<Number> {
 fn figures(
   worker: Number,
   previous: Debts,
+  reductions: [Reduction],
   days: DayPays,
   earlier: [DayPays],
 ) -> (i128, i128, i128) {
   claim result.0 == owed_in(previous, worker) and result.1 == taken_back(days, worker)
-  claim result.2 == min(result.0 + result.1, above_minimums(days, earlier, worker))
+  claim result.2 == min(
+    result.0 - reduction.poisha(reductions) + result.1,
+    above_minimums(days, earlier, worker),
+  )
 
   var added: i128 = 0, spare: i128 = 0
   for shift, pay in days {
@@ -157,7 +209,7 @@ fn figures(
   }
 
   before = wide_owed(previous, worker)
-  (before, added, min(before + added, spare))
+  (before, added, min(before - reduction.wide_total(reductions) + added, spare))
 }
 
 fn wide_above_minimum(shift: Shift, pay: DayPay, earlier: [DayPays]) -> i128 {
@@ -175,5 +227,8 @@ fn wide_total(pay: DayPay) -> i128 { i128(pay.earned.units) + pay.top_up.units }
 
 fn wide_owed(debts: Debts, worker: Number) -> i128 {
   debt = debt_in(debts, worker)
-  i128(debt.before.units) + debt.added.units - debt.recovered.units
+  i128(debt.before.units)
+    - reduction.wide_total(debt.reductions)
+    + debt.added.units
+    - debt.recovered.units
 }

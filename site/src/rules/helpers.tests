@@ -4,7 +4,7 @@ import ./bundle { Label }
 import ./register { HandIn, Register, TicketId, Worker }
 import ./style { Rate, Style, Work }
 import ./ticket { Entry }
-import ./units { Number, Pieces }
+import ./units { Number, Pieces, Taka }
 
 pub fn march(day: Int) -> Date { Date.of(2027, 3, day) else panic("March has no such day") }
 
@@ -62,4 +62,22 @@ pub fn correct(
   reason: Str = "Miscounted",
 ) {
   register.correct(on, claim_of(register, amena, on, work: work).id, pieces, reason)
+}
+
+// Amena claimed 1-01, run 1 paid it, it was corrected to 0, and run 2 took that in.
+pub fn owing_48() -> Register {
+  var register = workshop()
+  hand_in(edit register, amena, ticket(1, 1), day: 10)
+  register.pay(march(20), march(20))
+  correct(edit register, ticket(1, 1), 0)
+  register.pay(march(20), march(20))
+  register
+}
+
+pub fn repay(edit register: Register, amount: Taka, worker: Number = amena) {
+  register.reduce_debt(worker, :repaid, amount, "", march(20))
+}
+
+pub fn let_off(edit register: Register, amount: Taka, reason: Str = "Illness") {
+  register.reduce_debt(amena, :let_off, amount, reason, march(20))
 }

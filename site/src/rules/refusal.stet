@@ -25,6 +25,10 @@ pub type Refusal =
   | same_worker
   | not_waiting
   | would_overpay
+  | not_owed
+  | no_reason_to_let_off
+  | already_on_slip
+  | debt_reduced(worker: Int)
 
 pub table explain(refusal: Refusal) -> Text {
   :gone                  => "That is no longer in the register."
@@ -51,4 +55,8 @@ pub table explain(refusal: Refusal) -> Text {
   :same_worker           => "Name another worker than the one who was paid."
   :not_waiting           => "That correction is no longer waiting, so it can't be withdrawn."
   :would_overpay         => "More pieces would then stand paid than the bundle has."
+  :not_owed              => "Enter an amount from Tk 0.01 up to what she owes."
+  :no_reason_to_let_off  => "Give a reason for letting her off."
+  :already_on_slip       => "That entry is on a recorded slip, or has already been removed."
+  :debt_reduced(worker)  => "Without this run, card {worker} would have repaid or been let off more than she owed. Remove her entry in Workers first."
 }

@@ -13,6 +13,7 @@ import ./debts { Debts }
 import ./earnings
 import ./lines { Line }
 import ./progress
+import ./reduction { Kind, Reduction, Waiting }
 import ./refusal { Refusal }
 import ./schedule { Schedule }
 import ./slips
@@ -53,6 +54,8 @@ pub type Register {
   // Days on which someone came to work, which matters when she had no ticket to hand in.
   pub readonly present: Set<Shift> = Set(),
   pub readonly runs: List<Run> = [],
+  // What has been repaid or let off since the latest run. The next one takes these into its debts.
+  pub readonly reductions: Waiting = Map(),
   // Bundles that were cleared out to make room, and how many of the runs lost their slips by that.
   retired: Set<Number> = Set(),
   pub readonly cleared_runs: Int = 0,
@@ -90,6 +93,7 @@ pub type Register {
   claim audit.debts_match(@runs)
   // A reader can't run those three, so it runs this, which is proved to say the same.
   claim audit.find_fault(@bundles, @runs, @cleared_runs, @cleared_amended) is none
+  claim debts.can_bear(audit.debts_after(@runs), @reductions)
 
   // The number of a bundle that was cleared out never comes back, so its tickets can't be paid
   // again.
@@ -131,6 +135,10 @@ pub type Register {
   }
   // A run's record never changes, and only clearing out retires a bundle.
   claim every method except [pay, cancel_run] { identical(@runs, old @runs) }
+  // Nothing else touches what has been repaid or let off.
+  claim every method except [reduce_debt, remove_reduction, pay, cancel_run] {
+    identical(@reductions, old @reductions)
+  }
   claim every method except [clear_out, retire] {
     identical(@retired, old @retired) and @cleared_runs == old @cleared_runs
   }
@@ -204,10 +212,12 @@ spec fn changes_only_ticket(was: Register, now: Register, id: TicketId) -> Bool 
 
 // These say what's at stake without the rules, so that a slip in those would be noticed.
 
-// The cash handed to a worker, less what she still owes, is what her paid days come to.
+// The cash handed to a worker, less what she has repaid, has been let off and still owes, is what
+// her paid days come to.
 pub proof fn cash_adds_up(register: Register, worker: Number) {
   claim register.runs.sum(run => debts.cash_for(worker, run.days, run.debts))
-      - debts.owed_in(audit.debts_after(register.runs), worker)
+      - reduction.poisha(all_reductions(register, worker))
+      - owed_now(register, worker)
     == register.runs.sum(run => debts.paid_to(run.days, worker))
 
   debts_add_up(register.runs, worker)
@@ -634,6 +644,76 @@ pub fn Register.withdraw_correction(edit self, ticket: TicketId, id: Int, correc
   )
 }
 
+// Debts
+
+spec fn owed_now(register: Register, worker: Number) -> Int {
+  debts.owed_in(audit.debts_after(register.runs), worker)
+    - reduction.poisha(reduction.of_worker(register.reductions, worker))
+}
+
+pub fn Register.owed_by(self, worker: Number) -> Taka {
+  claim result.units == owed_now(self, worker) and result >= 0
+
+  debts.debt_in(audit.debts_after(@runs), worker).still_owed()
+    - reduction.total(reduction.of_worker(@reductions, worker))
+}
+
+spec fn all_reductions(register: Register, worker: Number) -> [Reduction] {
+  register.runs.flat_map(run => debts.debt_in(run.debts, worker).reductions)
+    + reduction.of_worker(register.reductions, worker)
+}
+
+spec fn changes_only_reductions(was: Register, now: Register, worker: Number) -> Bool {
+  identical(now, Register { ..was, reductions: now.reductions }) and every other: Number {
+    other == worker or now.reductions.get(other) == was.reductions.get(other)
+  }
+}
+
+pub fn Register.reduce_debt(
+  edit self,
+  worker: Number,
+  kind: Kind,
+  amount: Taka,
+  reason: Str,
+  today: Date,
+) {
+  claim succeeds
+    == (1 <= amount.units <= owed_now(old self, worker)
+      and (kind == :repaid or not unicode.trim(reason).is_empty()))
+  claim if fails {
+    identical(self, old self)
+  } else {
+    changes_only_reductions(old self, self, worker)
+      and @reductions[worker]
+        == reduction.of_worker(old @reductions, worker)
+          + [Reduction { kind, day: today, amount, reason }]
+      and owed_now(self, worker) == owed_now(old self, worker) - amount.units
+  }
+
+  made = Reduction { kind, day: today, amount, reason }
+  if not 0 < amount <= @owed_by(worker) { fail Refusal.not_owed }
+  if made.lacks_reason() { fail Refusal.no_reason_to_let_off }
+  @reductions.get_or_insert(worker, []).push(made)
+}
+
+// `at` is its place among those of hers that are waiting.
+pub fn Register.remove_reduction(edit self, worker: Number, at: Int, seen: Reduction) {
+  spec was = reduction.of_worker(old @reductions, worker)
+  claim succeeds == (was.get(at) == seen)
+  claim if fails {
+    identical(self, old self)
+  } else {
+    changes_only_reductions(old self, self, worker)
+      and reduction.of_worker(@reductions, worker) == was[..at] + was[at + 1..]
+      and owed_now(self, worker) == owed_now(old self, worker) + seen.amount.units
+  }
+
+  var own = reduction.of_worker(@reductions, worker)
+  if own.get(at) != seen { fail Refusal.already_on_slip }
+  _ = own.remove(at)
+  if own.is_empty() { @reductions.swap_remove(worker) } else { @reductions[worker] = own }
+}
+
 // Pay runs
 
 pub fn Register.set_minimum(edit self, from: Date, minimum: Price) { @minimums.set(from, minimum) }
@@ -641,13 +721,19 @@ pub fn Register.set_minimum(edit self, from: Date, minimum: Price) { @minimums.s
 pub fn Register.remove_minimum(edit self, from: Date) { @minimums.remove(from) }
 
 // Pays all that's due for work up to the day `through`, however long ago it was done, and takes in
-// every correction and all arrears.
+// every correction, all arrears, and all that has been repaid or let off.
 pub fn Register.pay(edit self, through: Date, today: Date) {
   claim succeeds == (through <= today)
   claim if fails { identical(self, old self) }
 
-  // It adds one run, and changes nothing but that and the claims' payments.
-  claim identical(self, Register { ..old self, bundles: @bundles, runs: @runs })
+  // It adds one run, and changes nothing but that, the claims' payments and the waiting reductions.
+  claim identical(self, Register {
+    ..old self,
+    bundles: @bundles,
+    runs: @runs,
+    reductions: @reductions,
+  })
+
   claim if succeeds {
     identical(@runs, old @runs + [@runs[@runs.size - 1]])
       and @runs[@runs.size - 1].through == through
@@ -666,6 +752,14 @@ pub fn Register.pay(edit self, through: Date, today: Date) {
   // No correction or arrears are left waiting.
   claim if succeeds {
     every _, bundle in @bundles { stands_paid(bundle, @styles[bundle.style]) }
+  }
+
+  // Each worker's reductions go into its record just as they were entered.
+  claim if succeeds {
+    @reductions.is_empty() and every worker: Number {
+      debts.debt_in(@runs[@runs.size - 1].debts, worker).reductions
+        == reduction.of_worker(old @reductions, worker)
+    }
   }
 
   // What it records as a day's earnings is what it paid and amended on that day's claims.
@@ -746,7 +840,8 @@ pub fn Register.pay(edit self, through: Date, today: Date) {
 
   held =
     lines.of_bundles(@bundles, @styles).filter(it => it.status != :paid and it.entry.day <= through)
-  owed = debts.work_out(audit.debts_after(@runs), days, earlier)
+  owed = debts.work_out(audit.debts_after(@runs), @reductions, days, earlier)
+  @reductions = Map()
   @runs.push(Run { paid_on: today, through, days, held, debts: owed })
 }
 
@@ -796,13 +891,34 @@ spec fn has_minimum(register: Register, shift: Shift) -> Bool {
     >= (register.minimums.on(shift.day) else 0).units
 }
 
-// Only the latest run can be canceled, since each one counts on those before it.
+// Only the latest run can be canceled, since each one counts on those before it. Nor can it be
+// while a debt that it added has been repaid or let off, which would leave less than nothing owed.
 pub fn Register.cancel_run(edit self, run: Int) {
-  claim succeeds == (run == (old @runs).size and run > old @cleared_runs)
+  claim succeeds
+    == (run == (old @runs).size and run > old @cleared_runs and every worker: Number {
+      debts.reduced_in((old @runs)[run - 1].debts, worker)
+          + reduction.poisha(reduction.of_worker(old @reductions, worker))
+        <= debts.debt_in((old @runs)[run - 1].debts, worker).before.units
+    })
+
   claim if fails { identical(self, old self) }
 
-  // It takes back that run and its payments, and nothing else changes.
-  claim identical(self, Register { ..old self, bundles: @bundles, runs: @runs })
+  // It takes back that run and its payments, its reductions wait again, and nothing else changes.
+  claim identical(self, Register {
+    ..old self,
+    bundles: @bundles,
+    runs: @runs,
+    reductions: @reductions,
+  })
+
+  claim if succeeds {
+    every worker: Number {
+      reduction.of_worker(@reductions, worker)
+        == debts.debt_in((old @runs)[run - 1].debts, worker).reductions
+          + reduction.of_worker(old @reductions, worker)
+    }
+  }
+
   claim if succeeds { identical(@runs, (old @runs)[..run - 1]) }
   claim every number, _ in @bundles { (old @bundles).has(number) }
   claim if succeeds {
@@ -811,7 +927,17 @@ pub fn Register.cancel_run(edit self, run: Int) {
     }
   }
 
-  if run <= @cleared_runs or run != @runs.size or @runs.pop() is none { fail Refusal.gone }
+  if run <= @cleared_runs or run != @runs.size { fail Refusal.gone }
+  owed = @runs[run - 1].debts
+  waiting = debts.put_back(owed, @reductions)
+  for worker, own in waiting {
+    if reduction.total(own) > debts.debt_in(owed, worker).before {
+      fail Refusal.debt_reduced(worker)
+    }
+  }
+
+  @reductions = waiting
+  @runs.truncate(run - 1)
   for _, edit bundle in @bundles { bundle.unpay(run) }
   prove every number, bundle in @bundles { is_known(bundle, @workers, @last_id, @runs.size) } by {
     unpaying_keeps_known((old @bundles)[number], bundle, @runs.size, @workers, @last_id)
@@ -859,12 +985,6 @@ pub fn Register.earned_on(self, shift: Shift, own: [Line]) -> Taka {
   @runs.sum(run => wages.earned_in(run.days, shift))
     + own.filter(it => it.status == :due).sum(it => it.amount())
     + own.sum(it => it.entry.waiting_for(@runs.size + 1, it.rate)?.difference() else 0)
-}
-
-pub fn Register.owed_by(self, worker: Number) -> Taka {
-  claim result.units == debts.owed_in(audit.debts_after(@runs), worker)
-
-  debts.debt_in(audit.debts_after(@runs), worker).still_owed()
 }
 
 // Making room

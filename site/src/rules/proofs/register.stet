@@ -94,6 +94,7 @@ proof fn debts_add_up(runs: [Run], worker: Number) {
   require audit.debts_match(runs)
 
   claim runs.sum(run => debts.cash_for(worker, run.days, run.debts))
+      - reduction.poisha(runs.flat_map(run => debts.debt_in(run.debts, worker).reductions))
       - debts.owed_in(audit.debts_after(runs), worker)
     == runs.sum(run => debts.paid_to(run.days, worker))
 
