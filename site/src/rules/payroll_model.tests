@@ -5,6 +5,7 @@ import ./bundle { Label, Ruling }
 import ./findings
 import ./helpers { march, shirt_id, ticket, workshop }
 import ./progress
+import ./reduction { Kind, Reduction }
 import ./register { HandIn, Raise, Register, correct_in_favor_of }
 import ./slips { Slip }
 import ./style { Rate, Work }
@@ -23,6 +24,8 @@ data Claim { card: Card, bundle: Few, operation: Operation, day: Day, sixes: Six
 // Most claims are on the first two operations, so that they meet.
 type EarlyClaim = Claim where it.operation <= 2
 
+type Amount = taka(u8) | quarters_owed(Sixes) | just_too_much
+
 type Step =
   | hand_in(EarlyClaim)
   | hand_in_any(Claim)
@@ -39,6 +42,8 @@ type Step =
   | set_minimum(from: Day, taka: u8)
   | present(Card, Day)
   | absent(Card, Day)
+  | reduce(Card, Kind, Amount)
+  | remove_reduction(which: u8)
   | pay(through: Day)
   | cancel(runs_back: Few)
   | clear_out
@@ -62,6 +67,13 @@ fn Row.last(self) -> Paid { @paid.last() else Paid { run: 0, pieces: 0, rate: 0 
 
 fn Row.earned(self) -> Int { @last().pieces * @last().rate }
 
+// An amount that was repaid or let off, and the run that shows it.
+data Relief { card: Int, kind: Kind, poisha: Int, run: Int? = none }
+
+fn Relief.entered(self) -> Reduction {
+  Reduction { kind: @kind, day: march(20), amount: Taka.units(@poisha), reason: "Why" }
+}
+
 data Payday {
   // What it paid or took back for each worker's day, and the minimum of each day that it changed.
   days: Map<(Int, Int), Int> = Map(),
@@ -79,6 +91,7 @@ data Model {
   written_off: Map<(Int, Int), Int> = Map(),
   sizes: Map<Int, Int> = Map(),
   runs: List<Payday> = [],
+  reliefs: List<Relief> = [],
   // The claims on bundles that were cleared out, whose pay goes on counting toward their days.
   cleared: List<Row> = [],
 }
@@ -148,7 +161,13 @@ fn Model.rows_on(self, card: Int, day: Int) -> List<Row> {
   (@rows + @cleared).filter(it => it.made.card == card and it.made.day == day)
 }
 
-fn Model.owed(self, card: Int) -> Int { @runs.last()?.owed.get(card) else 0 }
+fn Model.reliefs_in(self, run: Int?, card: Int) -> List<Relief> {
+  @reliefs.filter(it => it.card == card and it.run == run)
+}
+
+fn Model.owed(self, card: Int) -> Int {
+  (@runs.last()?.owed.get(card) else 0) - @reliefs_in(none, card).sum(it => it.poisha)
+}
 
 fn Model.pay(edit self, through: Int) -> Payday {
   before = copy self
@@ -187,6 +206,7 @@ fn Model.pay(edit self, through: Int) -> Payday {
   }
 
   @runs.push(payday)
+  for edit relief in @reliefs { relief.run = relief.run else @runs.size }
   payday
 }
 
@@ -393,6 +413,33 @@ fn mark_absent(edit register: Register, edit model: Model, card: Card, day: Day)
   }
 }
 
+fn reduce(edit register: Register, edit model: Model, card: Card, kind: Kind, amount: Amount) {
+  poisha = match amount {
+    :taka(taka) => Int(taka) * 100
+    :quarters_owed(quarters) => model.owed(card) * quarters / 4
+    :just_too_much => model.owed(card) + 1
+  }
+
+  if 1 <= poisha <= model.owed(card) {
+    register.reduce_debt(card, kind, Taka.units(poisha), "Why", march(20))
+    model.reliefs.push(Relief { card, kind, poisha })
+  } else {
+    expect register.reduce_debt(card, kind, Taka.units(poisha), "Why", march(20)) fails :not_owed
+  }
+}
+
+fn remove_reduction(edit register: Register, edit model: Model, at: Size) {
+  relief = copy model.reliefs[at]
+  (card, waiting) = (relief.card, model.reliefs_in(none, relief.card))
+  if relief.run is none {
+    place = model.reliefs[..at].count(it => it.card == card and it.run is none)
+    register.remove_reduction(card, place, relief.entered())
+    _ = model.reliefs.remove(at)
+  } else if waiting.first()?.entered() != relief.entered() {
+    expect register.remove_reduction(card, 0, relief.entered()) fails :already_on_slip
+  }
+}
+
 fn pay(edit register: Register, edit model: Model, through: Day) {
   expect_same_findings(register, model)
   expect_same_earnings(register, model)
@@ -404,6 +451,10 @@ fn pay(edit register: Register, edit model: Model, through: Day) {
     slip = paid.first_where(it => it.worker == card)
     expect (slip?.total() else 0).units == payday.cash[card]
     expect (slip?.debt.still_owed() else 0).units == payday.owed[card]
+    expect (slip?.debt.before else 0).units
+      == (model.runs.get(model.runs.size - 2)?.owed.get(card) else 0)
+    expect (slip?.debt.reductions else [])
+      == model.reliefs_in(model.runs.size, card).map(it => it.entered())
   }
 
   amended = model.rows.filter(it => it.paid.size > 1 and it.last().run == model.runs.size)
@@ -423,8 +474,19 @@ fn cancel(edit register: Register, edit model: Model, run: Int) {
     return
   }
 
+  var canceled = copy model
+  _ = canceled.runs.pop()
+  for edit relief in canceled.reliefs {
+    if relief.run == run { relief.run = none }
+  }
+
+  if canceled.owed(101) < 0 or canceled.owed(102) < 0 {
+    expect register.cancel_run(run) fails :debt_reduced(_)
+    return
+  }
+
   register.cancel_run(run)
-  _ = model.runs.pop()
+  model = canceled
   for edit row in model.rows {
     row.paid.retain(it => it.run != run)
     if not row.is_paid() { row.earlier_pieces = [] }
@@ -500,6 +562,10 @@ fn take_step(edit register: Register, edit model: Model, step: Step) {
       model.present.push((card, day))
     }
     :absent(card, day) => mark_absent(edit register, edit model, card, day)
+    :reduce(card, kind, amount) => reduce(edit register, edit model, card, kind, amount)
+    :remove_reduction(which) => if not model.reliefs.is_empty() {
+      remove_reduction(edit register, edit model, Int(which) % model.reliefs.size)
+    }
     :cancel(runs_back) => cancel(edit register, edit model, model.runs.size + 1 - runs_back)
     :clear_out => clear_out(edit register, edit model)
     :pay(through) => pay(edit register, edit model, through)
@@ -579,9 +645,11 @@ fn follow(steps: [Step]) {
   for card in 101..=102 {
     own = printed.flat_map(run => run.filter(it => it.worker == card))
     expect own.all(it => it.total() >= 0 and it.debt.still_owed() >= 0)
-    expect (own.sum(it => it.total()) - register.owed_by(card)).units == [2, 3, 4, 5].sum(
-      day => max(model.rows_on(card, day).sum(it => it.earned()), model.kept(card, day))
-    )
+    relieved = model.reliefs.filter(it => it.card == card).sum(it => it.poisha)
+    expect (own.sum(it => it.total()) - register.owed_by(card)).units - relieved
+      == [2, 3, 4, 5].sum(
+        day => max(model.rows_on(card, day).sum(it => it.earned()), model.kept(card, day))
+      )
   }
 }
 
@@ -631,6 +699,38 @@ test "so they do when paid claims are corrected and raised" (
   })
 
   follow(paid + later + [Step.pay(2), :pay(2), :clear_out, :finish(2, 101, 4)])
+}
+
+// Fewer still would leave a debt, and then enter something against it.
+type InDebt =
+  | reduce(Card, Kind, Amount)
+  | remove(u8)
+  | correct(u8)
+  | pay(Day)
+  | cancel
+  | other(Step)
+
+test "so they do when debts are repaid and let off" (minimum: u8, steps: List<InDebt>) {
+  set_time_limit(120s)
+  owing = [
+    Step.set_minimum(2, minimum / 4),
+    :finish(1, 101, 3),
+    :finish(2, 102, 4),
+    :pay(5),
+    :correct(2, 1, none),
+    :correct(4, none, none),
+    :pay(5),
+  ]
+  later = steps.map(step => match step {
+    :reduce(card, kind, amount) => Step.reduce(card, kind, amount)
+    :remove(which) => :remove_reduction(which)
+    :correct(which) => :correct(which, none, none)
+    :pay(through) => :pay(through)
+    :cancel => :cancel(1)
+    :other(other) => other
+  })
+
+  follow(owing + later + [Step.finish(1, 102, 5), :finish(2, 101, 5), :pay(5), :pay(5), :clear_out])
 }
 
 test "a cleared claim leaves a tick, which can be taken off if its day was paid nothing" {
