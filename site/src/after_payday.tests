@@ -40,7 +40,7 @@ fn enter(
 fn cash(tab: BrowserTab) -> List<Text> {
   table_rows(tab).map(row => {
     cells = row.split_text(" | ").list()
-    [1, 6, 7, 8].map(at => cells[at]).join(" | ")
+    [1, 7, 8, 11].map(at => cells[at]).join(" | ")
   })
 }
 
@@ -146,7 +146,7 @@ test "3: only pay above the minimum is taken back, or recovered" {
   enter(tab, "101", ["2-01", "2-03"], day: 11)
   enter(tab, "101", ["2-04"], day: 12)
   expect pay(tab)[0] == "Amena | 20.00 | 200.00 | 36.00"
-  expect table_rows(tab)[1] == "102 | Bilkis | 72.00 | – | 28.00 | – | – | 100.00 | – | –"
+  expect table_rows(tab)[1] == "102 | Bilkis | 72.00 | – | 28.00 | – | – | – | 100.00 | – | – | – | –"
   tab.click("Amena")
   expect tab.texts(css(".debt dd")) == ["0.00", "56.00", "20.00", "36.00"]
 }

@@ -47,9 +47,9 @@ fn open_earlier() -> BrowserTab {
 fn expect_both_runs(tab: BrowserTab) {
   expect paid_runs(tab) == ["Tk 48.00", "Tk 36.00"]
   tab.click("Pay run 1")
-  expect table_rows(tab) == ["101 | Amena | 48.00 | – | – | – | – | 48.00 | – | –"]
+  expect table_rows(tab) == ["101 | Amena | 48.00 | – | – | – | – | – | 48.00 | – | – | – | –"]
   for link in ["Pay", "Pay run 2"] { tab.click(link) }
-  expect table_rows(tab) == ["102 | Bilkis | 36.00 | – | – | – | – | 36.00 | – | –"]
+  expect table_rows(tab) == ["102 | Bilkis | 36.00 | – | – | – | – | – | 36.00 | – | – | – | –"]
 }
 
 test "an earlier version's register carries over by itself, in every tab" {
@@ -94,5 +94,5 @@ test "an earlier version's claims can be corrected" {
   for button in ["Close", "Pay"] { tab.click(button) }
   record_as_paid(tab)
   tab.reload()
-  expect table_rows(tab) == ["101 | Amena | – | – | – | −8.00 | – | 0.00 | 8.00 | –"]
+  expect table_rows(tab) == ["101 | Amena | – | – | – | −8.00 | 8.00 | – | 0.00 | – | – | 8.00 | –"]
 }

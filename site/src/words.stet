@@ -2,6 +2,7 @@
 import time { Date }
 import ./rules/bundle { Label }
 import ./rules/lines { Line }
+import ./rules/reduction { Reduction }
 import ./rules/register { Register, TicketId }
 import ./rules/style { Style }
 import ./rules/units { Number, Taka }
@@ -57,6 +58,11 @@ pub fn why_held(line: Line) -> Text {
     :no_rate => "there's no rate for that day"
     else => line.entry.dispute else ""
   }
+}
+
+pub fn reduction(made: Reduction) -> Text {
+  what = "{made.kind.label} on {full_day(made.day)}: {taka(made.amount)}"
+  if made.reason.is_empty() { what } else { "{what} ({made.reason})" }
 }
 
 pub fn size_and_color(label: Label) -> Text {

@@ -259,8 +259,8 @@ test "an old register that paid written-off pieces keeps its slips, and Checks l
 
   tab.visit("/pay/1")
   expect table_rows(tab) == [
-    "101 | Amena | 48.00 | – | – | – | – | 48.00 | – | –",
-    "102 | Bilkis | – | – | 480.00 | – | – | 480.00 | – | –",
+    "101 | Amena | 48.00 | – | – | – | – | – | 48.00 | – | – | – | –",
+    "102 | Bilkis | – | – | 480.00 | – | – | – | 480.00 | – | – | – | –",
   ]
   tab.visit("/pay")
   expect tab.is_visible("Nothing is owed for work up to this day.")

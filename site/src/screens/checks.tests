@@ -101,15 +101,15 @@ test "a ticket that was written off is held when it's handed in, until that's ta
   tab.click("Pay")
   record_as_paid(tab)
   expect table_rows(tab) == [
-    "101 | Amena | 72.00 | – | – | – | – | 72.00 | – | –",
-    "102 | Bilkis | – | – | – | – | – | 0.00 | – | 48.00",
+    "101 | Amena | 72.00 | – | – | – | – | – | 72.00 | – | – | – | –",
+    "102 | Bilkis | – | – | – | – | – | – | 0.00 | – | – | – | 48.00",
   ]
   tab.visit("/checks")
   tab.click("Settle 1-01")
   tab.click("Take back the write-off")
   tab.visit("/pay")
   record_as_paid(tab)
-  expect table_rows(tab) == ["102 | Bilkis | 48.00 | – | – | – | – | 48.00 | – | –"]
+  expect table_rows(tab) == ["102 | Bilkis | 48.00 | – | – | – | – | – | 48.00 | – | – | – | –"]
 }
 
 test "sewing is settled within what a write-off leaves, and a repair doesn't wait for that" {

@@ -1,7 +1,8 @@
 import test_tabs { BrowserTab, css, open_tab }
 import ../office { draft, open_with, paid_runs, record_as_paid, saved_register, table_rows }
 import ../rules/helpers {
-  amena, bilkis, correct, hand_in, march, shirt, shirt_id, ticket, workshop,
+  amena, bilkis, correct, hand_in, let_off, march, owing_48, repay, shirt, shirt_id, ticket,
+  workshop,
 }
 import ../rules/register { Register }
 import ../rules/style { Rate }
@@ -30,17 +31,18 @@ fn slip_rows(tab: BrowserTab) -> List<Text> { tab.texts(css(".slip tbody tr")) }
 test "the draft adds up each worker's sewing, repairs, top-ups and held tickets" {
   tab = open_with(busy_week(), "/pay")
   expect table_rows(tab) == [
-    "101 | Amena | 176.00 | 6.00 | 28.00 | – | – | 210.00 | – | 48.00",
-    "102 | Bilkis | 28.00 | – | 72.00 | – | – | 100.00 | – | 40.00",
+    "101 | Amena | 176.00 | 6.00 | 28.00 | – | – | – | 210.00 | – | – | – | 48.00",
+    "102 | Bilkis | 28.00 | – | 72.00 | – | – | – | 100.00 | – | – | – | 40.00",
   ]
   expect tab.texts(css(".stats dd")) == ["Tk 310.00", "204.00", "6.00", "100.00", "88.00"]
   tab.click("Download CSV")
   expect tab.downloads()[0].text().lines()[1]
-    == "101,Amena,176.00,6.00,28.00,210.00,48.00,0.00,0.00,0.00"
+    == "101,Amena,176.00,6.00,28.00,210.00,48.00,0.00,0.00,0.00,0.00,0.00,0.00"
 
   tab.type("Work up to", "2027-03-05")
   tab.press("enter")
-  expect table_rows(tab) == ["101 | Amena | 72.00 | – | 28.00 | – | – | 100.00 | – | 48.00"]
+  expect table_rows(tab)
+    == ["101 | Amena | 72.00 | – | 28.00 | – | – | – | 100.00 | – | – | – | 48.00"]
   tab.click("Amena")
   expect tab.texts(css(".total dd")) == ["Tk 100.00"]
 }
@@ -170,13 +172,15 @@ test "a correction has its line on the next slip, and the debt is in the table a
   tab = open_with(register, "/pay")
   record_as_paid(tab)
   expect table_rows(tab)
-    == ["101 | Amena | 120.00 | – | 16.00 | −72.00 | 20.00 | 100.00 | 36.00 | –"]
-  expect tab.texts(css(".stats dd"))
-    == ["Tk 100.00", "120.00", "0.00", "16.00", "0.00", "−72.00", "20.00", "36.00"]
+    == ["101 | Amena | 120.00 | – | 16.00 | −72.00 | 56.00 | 20.00 | 100.00 | – | – | 36.00 | –"]
+  expect tab.texts(css(".stats dd")) == [
+    "Tk 100.00", "120.00", "0.00", "16.00", "0.00", "−72.00", "56.00", "20.00", "0.00", "0.00",
+    "36.00",
+  ]
   tab.click("Download CSV")
   expect tab.downloads()[0].text().lines() == [
-    "card,name,sewing,repairs,top_up,total,held,corrections,recovered,still_owed",
-    `"101","Amena","120.00","0.00","16.00","100.00","0.00","-72.00","20.00","36.00"`,
+    "card,name,sewing,repairs,top_up,total,held,corrections,recovered,still_owed,added_to_debt,repaid,let_off",
+    `"101","Amena","120.00","0.00","16.00","100.00","0.00","-72.00","20.00","36.00","56.00","0.00","0.00"`,
   ]
 
   tab.click("Amena")
@@ -190,6 +194,54 @@ test "a correction has its line on the next slip, and the debt is in the table a
   expect tab.texts(css(".debt dl div"))
     == ["Owed before 0.00", "Added 56.00", "Recovered 20.00", "Still owed 36.00"]
   expect paid_runs(tab) == ["Tk 156.00", "Tk 100.00"]
-  expect table_rows(tab) == ["101 | Amena | – | – | – | – | – | 0.00 | 36.00 | –"]
+  expect table_rows(tab) == ["101 | Amena | – | – | – | – | – | – | 0.00 | – | – | 36.00 | –"]
   expect tab.is_disabled("Record as paid")
+}
+
+test "what was repaid and let off is in the table, the totals, the CSV and the slip, but no total" {
+  var register = owing_48()
+  register.reduce_debt(amena, :repaid, 10, "By her sister", march(19))
+  let_off(edit register, 8.50)
+  repay(edit register, 2)
+  hand_in(edit register, amena, ticket(1, 2), pieces: 4)
+
+  tab = open_with(register, "/pay")
+  record_as_paid(tab)
+  expect tab.texts(css("main thead th"))[2..].join(", ")
+    == "Sewing, Repairs, Top-ups, Corrections, Added to debt, Recovered, Total, Repaid, Let off, Still owed, Held back"
+  expect table_rows(tab)
+    == ["101 | Amena | 6.00 | – | – | – | – | 6.00 | 0.00 | 12.00 | 8.50 | 21.50 | –"]
+  expect tab.texts(css(".stats div"))[5..] == [
+    "Corrections 0.00", "Added to debt 0.00", "Recovered 6.00", "Repaid 12.00", "Let off 8.50",
+    "Still owed 21.50",
+  ]
+  tab.click("Download CSV")
+  expect tab.downloads()[0].text().lines()[1]
+    == "101,Amena,6.00,0.00,0.00,0.00,0.00,0.00,6.00,21.50,0.00,12.00,8.50"
+
+  tab.click("Amena")
+  expect tab.texts(css(".debt dl div")) == [
+    "Owed before 48.00",
+    "Repaid in cash 12.00",
+    "Let off 8.50",
+    "Added 0.00",
+    "Recovered 6.00",
+    "Still owed 21.50",
+  ]
+  expect tab.texts(css(".debt li")) == [
+    "Repaid in cash on 19 Mar 2027: Tk 10.00 (By her sister)",
+    "Let off on 20 Mar 2027: Tk 8.50 (Illness)",
+    "Repaid in cash on 20 Mar 2027: Tk 2.00",
+  ]
+  expect tab.texts(css(".total dd")) == ["Tk 0.00"]
+  expect paid_runs(tab) == ["Tk 48.00", "Tk 0.00", "Tk 0.00"]
+}
+
+test "the last column of a run's table is in sight on a laptop, and on paper" {
+  tab = open_tab("/pay/1")
+  (width, is_printing) = each((1280, false), (720, true))
+  tab.resize(width, 800)
+  tab.set_printing(is_printing)
+  last = tab.bounding_box(css("main th", text: "Held back"))
+  expect last.x + last.width <= F64(width)
 }

@@ -22,6 +22,9 @@ data Row {
   corrections: Taka,
   recovered: Taka,
   still_owed: Taka,
+  added_to_debt: Taka,
+  repaid: Taka,
+  let_off: Taka,
 }
 
 Row is fields.Fields
@@ -39,7 +42,14 @@ fn row_of(slip: Slip) -> Row {
     corrections: slip.corrections(),
     recovered: slip.debt.recovered,
     still_owed: slip.debt.still_owed(),
+    added_to_debt: slip.debt.added,
+    repaid: slip.debt.reduced_by(:repaid),
+    let_off: slip.debt.reduced_by(:let_off),
   }
+}
+
+fn Row.has_corrections_or_debt(self) -> Bool {
+  [@corrections, @added_to_debt, @recovered, @repaid, @let_off, @still_owed].any(it => it != 0)
 }
 
 fn download(rows: [Row], name: Str) {
@@ -77,8 +87,11 @@ view Summary(rows: List<Row>, file_name: Str) {
     column("repairs", "Repairs"),
     column("top_up", "Top-ups"),
     column("corrections", "Corrections"),
+    column("added_to_debt", "Added to debt"),
     column("recovered", "Recovered"),
     column("total", "Total"),
+    column("repaid", "Repaid"),
+    column("let_off", "Let off"),
     column("still_owed", "Still owed"),
     column("held", "Held back"),
   ]
@@ -90,13 +103,16 @@ view Summary(rows: List<Row>, file_name: Str) {
     <div><dt>"Repairs"</dt><dd>{words.amount(rows.sum(it => it.repairs))}</dd></div>
     <div><dt>"Top-ups"</dt><dd>{words.amount(rows.sum(it => it.top_up))}</dd></div>
     <div><dt>"Held back"</dt><dd>{words.amount(rows.sum(it => it.held))}</dd></div>
-    if rows.any(it => it.corrections != 0 or it.recovered != 0 or it.still_owed != 0) {
+    if rows.any(it => it.has_corrections_or_debt()) {
       <div><dt>"Corrections"</dt><dd>{words.amount(rows.sum(it => it.corrections))}</dd></div>
+      <div><dt>"Added to debt"</dt><dd>{words.amount(rows.sum(it => it.added_to_debt))}</dd></div>
       <div><dt>"Recovered"</dt><dd>{words.amount(rows.sum(it => it.recovered))}</dd></div>
+      <div><dt>"Repaid"</dt><dd>{words.amount(rows.sum(it => it.repaid))}</dd></div>
+      <div><dt>"Let off"</dt><dd>{words.amount(rows.sum(it => it.let_off))}</dd></div>
       <div><dt>"Still owed"</dt><dd>{words.amount(rows.sum(it => it.still_owed))}</dd></div>
     }
   </dl>
-  <DataTable table={@table} label="Wages" empty="Nothing is owed for work up to this day.">
+  <DataTable table={@table} label="Wages" class="wages" empty="Nothing is owed for work up to this day.">
     view cell(row, field) {
       match field {
         "card" => "{row.card}"
@@ -105,7 +121,10 @@ view Summary(rows: List<Row>, file_name: Str) {
         "repairs" => <Amount money={row.repairs}/>
         "top_up" => <Amount money={row.top_up}/>
         "corrections" => <Amount money={row.corrections}/>
+        "added_to_debt" => <Amount money={row.added_to_debt}/>
         "recovered" => <Amount money={row.recovered}/>
+        "repaid" => <Amount money={row.repaid}/>
+        "let_off" => <Amount money={row.let_off}/>
         "still_owed" => <Amount money={row.still_owed}/>
         "total" => <strong>{words.amount(row.total)}</strong>
         else => <span class.danger={row.held > 0}><Amount money={row.held}/></span>

@@ -49,8 +49,9 @@ tbody tr:last-child td { padding-bottom: 0.5rem; }
 }
 
 .held h3, .debt h3 { color: var(--alarm); font-size: inherit; }
-.held ul { margin: 0.2rem 0 0; padding: 0; list-style: none; }
+.held ul, .debt ul { margin: 0.2rem 0 0; padding: 0; list-style: none; }
 .debt dl { display: flex; flex-wrap: wrap; gap: 0.25rem 2rem; margin: 0.2rem 0 0; }
+.debt li { overflow-wrap: anywhere; }
 .debt dd { margin: 0; font-variant-numeric: tabular-nums; }
 
 footer {

@@ -3,6 +3,7 @@ import ../book
 import ../rules/amendment { Amendment }
 import ../rules/debts { Debt }
 import ../rules/lines { Line }
+import ../rules/reduction { Kind }
 import ../rules/slips { Slip, SlipDay }
 import ../words
 
@@ -62,10 +63,19 @@ view Owing(debt: Debt) {
     <h3>"Debt, which is recovered only from pay above the daily minimum"</h3>
     <dl>
       <div><dt>"Owed before"</dt><dd>{words.amount(debt.before)}</dd></div>
+      for kind in Kind.all {
+        amount = debt.reduced_by(kind)
+        if amount > 0 { <div><dt>{kind.label}</dt><dd>{words.amount(amount)}</dd></div> }
+      }
       <div><dt>"Added"</dt><dd>{words.amount(debt.added)}</dd></div>
       <div><dt>"Recovered"</dt><dd>{words.amount(debt.recovered)}</dd></div>
       <div><dt>"Still owed"</dt><dd>{words.amount(debt.still_owed())}</dd></div>
     </dl>
+    if not debt.reductions.is_empty() {
+      <ul>
+        for at, made in debt.reductions key at { <li>{words.reduction(made)}</li> }
+      </ul>
+    }
   </div>
 }
 

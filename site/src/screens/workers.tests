@@ -34,7 +34,7 @@ test "a day that's ticked is paid at the minimum, and can't be unticked once it 
   tab.click("Present: Bilkis on 18 Mar")
   tab.click("Present: Amena on 18 Mar")
   tab.click("Pay")
-  expect table_rows(tab) == ["102 | Bilkis | – | – | 100.00 | – | – | 100.00 | – | –"]
+  expect table_rows(tab) == ["102 | Bilkis | – | – | 100.00 | – | – | – | 100.00 | – | – | – | –"]
   tab.click("Record as paid")
   tab.click(css("dialog button", text: "Pay"))
   tab.click("Workers")
@@ -83,8 +83,8 @@ test "a day with only a rejected claim gets the minimum only once it's ticked" {
   tab = open_with(claimed_twice(), "/")
   reject_bilkis(tab)
   expect table_rows(tab) == [
-    "101 | Amena | 48.00 | – | 432.00 | – | – | 480.00 | – | –",
-    "102 | Bilkis | – | – | – | – | – | 0.00 | – | –",
+    "101 | Amena | 48.00 | – | 432.00 | – | – | – | 480.00 | – | – | – | –",
+    "102 | Bilkis | – | – | – | – | – | – | 0.00 | – | – | – | –",
   ]
   tab.click("Bilkis")
   expect tab.texts(css(".slip tbody tr"))
@@ -94,15 +94,15 @@ test "a day with only a rejected claim gets the minimum only once it's ticked" {
   for _ in 0..2 { tab.click("Earlier week") }
   tab.click("Present: Bilkis on 6 Mar")
   tab.click("Pay")
-  expect table_rows(tab)[1] == "102 | Bilkis | – | – | 480.00 | – | – | 480.00 | – | –"
+  expect table_rows(tab)[1] == "102 | Bilkis | – | – | 480.00 | – | – | – | 480.00 | – | – | – | –"
 }
 
 test "a day that was topped up before its claim was rejected keeps that, and gets no more" {
   tab = open_with(claimed_twice(), "/pay")
   record_as_paid(tab)
   expect table_rows(tab) == [
-    "101 | Amena | – | – | 480.00 | – | – | 480.00 | – | 48.00",
-    "102 | Bilkis | – | – | 480.00 | – | – | 480.00 | – | 48.00",
+    "101 | Amena | – | – | 480.00 | – | – | – | 480.00 | – | – | – | 48.00",
+    "102 | Bilkis | – | – | 480.00 | – | – | – | 480.00 | – | – | – | 48.00",
   ]
   tab.click("All slips")
   first_slips = tab.texts(css(".slip"))
@@ -114,8 +114,8 @@ test "a day that was topped up before its claim was rejected keeps that, and get
   tab.click("Set minimum")
   record_as_paid(tab)
   expect table_rows(tab) == [
-    "101 | Amena | 48.00 | – | −28.00 | – | – | 20.00 | – | –",
-    "102 | Bilkis | – | – | – | – | – | 0.00 | – | –",
+    "101 | Amena | 48.00 | – | −28.00 | – | – | – | 20.00 | – | – | – | –",
+    "102 | Bilkis | – | – | – | – | – | – | 0.00 | – | – | – | –",
   ]
   tab.visit("/pay/1?show=all")
   expect tab.texts(css(".slip")) == first_slips and first_slips.size == 2
