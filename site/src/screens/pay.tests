@@ -245,3 +245,19 @@ test "the last column of a run's table is in sight on a laptop, and on paper" {
   last = tab.bounding_box(css("main th", text: "Held back"))
   expect last.x + last.width <= F64(width)
 }
+
+test "a printed slip keeps the old and new pieces and rate on one line, beside a long reason" {
+  var register = workshop(), style = shirt()
+  hand_in(edit register, amena, ticket(1, 4))
+  register.pay(march(5), march(5))
+  correct(edit register, ticket(1, 4), 12, reason: "Another worker sewed half of them. ".repeat(5))
+  style.set_rate(4, march(1), Rate { sewing: 1.50, repair: 0.25 })
+  register.revise_style(shirt_id, style)
+
+  tab = open_with(register, "/pay?show=101")
+  tab.resize(each(500, 720), 900)
+  tab.set_printing(true)
+  expect tab.texts(css(".from-to")) == ["24 → 12", "1.25 → 1.50"]
+  expect tab.bounding_boxes(css(".from-to")).all(it => it.height < 24)
+  expect not tab.overflows_horizontally(css(".slip"))
+}

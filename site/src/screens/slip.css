@@ -64,6 +64,11 @@ footer {
 
 footer span { flex: 1; padding-top: 0.2rem; border-top: 1px solid; }
 
+/* A phone's screen has no room for this. */
+@media print, (min-width: 34rem) {
+  .from-to { white-space: nowrap; }
+}
+
 @media print {
   .slip { display: block; max-width: none; padding: 0; border: 0; box-shadow: none; }
   .slip > * + * { margin-top: 1rem; }

@@ -128,14 +128,14 @@ view Amended(line: Line, amendment: Amendment) {
       "{words.work(book.current, line)}, paid in run {paid.run}"
       for at, correction in amendment.corrections key at { <q>{correction.reason}</q> }
     </td>
-    <td class="number">{from_to("{was.pieces}", "{now.pieces}")}</td>
-    <td class="number">{from_to(words.amount(was.rate), words.amount(now.rate))}</td>
+    <td class="number"><FromTo was="{was.pieces}" now="{now.pieces}"/></td>
+    <td class="number"><FromTo was={words.amount(was.rate)} now={words.amount(now.rate)}/></td>
     <td class="number">{words.amount(line.amount())}</td>
   </tr>
 }
 
-fn from_to(was: Str, now: Str) -> Text {
-  if was == now { was } else { "{was} → {now}" }
+view FromTo(was: Str, now: Str) {
+  if was == now { {was} } else { <span class="from-to">"{was} → {now}"</span> }
 }
 
 fn describe_held(line: Line) -> Text {
