@@ -1,8 +1,8 @@
 // The cases of the ticket "Corrections after payday", through the page. The eighth is in test/.
 import test_tabs { BrowserTab, css, open_tab }
 import ./office {
-  draft, enter_correction, open_ticket, open_with, paid_runs, record_as_paid, restore,
-  saved_register, table_rows,
+  back_up, cancel, cash, debts, draft, enter, enter_correction, go_to, open_ticket, open_with,
+  paid_runs, pay, record_as_paid, restore, saved_register, table_rows,
 }
 import ./rules/helpers { march, workshop }
 import ./rules/units { Price }
@@ -13,51 +13,6 @@ fn start(minimum: Price? = none) -> BrowserTab {
   var register = workshop()
   if minimum is some(amount) { register.set_minimum(march(1), amount) }
   open_with(register, "/")
-}
-
-fn go_to(tab: BrowserTab, screen: Str) { tab.click(css("nav a", text: screen)) }
-
-fn enter(
-  tab: BrowserTab,
-  card: Str,
-  numbers: [Str],
-  day: Int = 10,
-  pieces: Str = "",
-  work: Str = "Sewing",
-) {
-  go_to(tab, "Desk")
-  tab.type("Worker", card)
-  tab.type("Day of the work", "{march(day)}")
-  for number in numbers {
-    tab.click(work)
-    tab.type("Pieces", pieces)
-    tab.type("Ticket", number)
-    tab.press("enter")
-  }
-}
-
-// Each row's worker, what's recovered from her, her total, and what she still owes.
-fn cash(tab: BrowserTab) -> List<Text> {
-  table_rows(tab).map(row => {
-    cells = row.split_text(" | ").list()
-    [1, 7, 8, 11].map(at => cells[at]).join(" | ")
-  })
-}
-
-fn pay(tab: BrowserTab) -> List<Text> {
-  go_to(tab, "Pay")
-  record_as_paid(tab)
-  cash(tab)
-}
-
-fn cancel(tab: BrowserTab, run: Int) {
-  go_to(tab, "Pay")
-  for button in ["Pay run {run}", "Cancel this run", "Cancel the run"] { tab.click(button) }
-}
-
-fn debts(tab: BrowserTab) -> List<Text> {
-  go_to(tab, "Workers")
-  tab.texts(css(".owes"))
 }
 
 fn correct(tab: BrowserTab, number: Str, pieces: Str, work: Str = "claim", naming: Str = "") {
@@ -146,7 +101,8 @@ test "3: only pay above the minimum is taken back, or recovered" {
   enter(tab, "101", ["2-01", "2-03"], day: 11)
   enter(tab, "101", ["2-04"], day: 12)
   expect pay(tab)[0] == "Amena | 20.00 | 200.00 | 36.00"
-  expect table_rows(tab)[1] == "102 | Bilkis | 72.00 | – | 28.00 | – | – | – | 100.00 | – | – | – | –"
+  expect table_rows(tab)[1]
+    == "102 | Bilkis | 72.00 | – | 28.00 | – | – | – | 100.00 | – | – | – | –"
   tab.click("Amena")
   expect tab.texts(css(".debt dd")) == ["0.00", "56.00", "20.00", "36.00"]
 }
@@ -236,11 +192,6 @@ test "5: arrears are on the corrected pieces, and recover a debt" {
   ]
   tab.click("Close")
   expect pay(tab) == ["Amena | 12.90 | 1.50 | –", "Bilkis | – | 4.80 | –"]
-}
-
-fn back_up(tab: BrowserTab) -> Text {
-  for button in ["Backup", "Download a backup", "Close"] { tab.click(button) }
-  tab.downloads().last()?.text() else panic("nothing was downloaded")
 }
 
 fn pieces_on_ticket(tab: BrowserTab) -> Int { saved_register(tab).entries()[0].allowed }

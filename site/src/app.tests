@@ -57,7 +57,8 @@ test "a clerk goes from an empty register to a pay slip" {
   tab.type("Ticket", "1-1")
   tab.click("Enter ticket")
   tab.click("Pay")
-  expect table_rows(tab) == ["101 | Amena | 112.50 | – | 367.50 | – | – | – | 480.00 | – | – | – | –"]
+  expect table_rows(tab)
+    == ["101 | Amena | 112.50 | – | 367.50 | – | – | – | 480.00 | – | – | – | –"]
 }
 
 test "an address that leads nowhere says so" {

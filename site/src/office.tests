@@ -84,3 +84,53 @@ pub fn open_ticket(tab: BrowserTab, number: Str) {
   tab.click(css(".row-link", text: bundle))
   tab.click("Open {number}")
 }
+
+pub fn go_to(tab: BrowserTab, screen: Str) { tab.click(css("nav a", text: screen)) }
+
+pub fn enter(
+  tab: BrowserTab,
+  card: Str,
+  numbers: [Str],
+  day: Int = 10,
+  pieces: Str = "",
+  work: Str = "Sewing",
+) {
+  go_to(tab, "Desk")
+  tab.type("Worker", card)
+  tab.type("Day of the work", "{march(day)}")
+  for number in numbers {
+    tab.click(work)
+    tab.type("Pieces", pieces)
+    tab.type("Ticket", number)
+    tab.press("enter")
+  }
+}
+
+// Each row's worker, what's recovered from her, her total, and what she still owes.
+pub fn cash(tab: BrowserTab) -> List<Text> {
+  table_rows(tab).map(row => {
+    cells = row.split_text(" | ").list()
+    [1, 7, 8, 11].map(at => cells[at]).join(" | ")
+  })
+}
+
+pub fn pay(tab: BrowserTab) -> List<Text> {
+  go_to(tab, "Pay")
+  record_as_paid(tab)
+  cash(tab)
+}
+
+pub fn cancel(tab: BrowserTab, run: Int) {
+  go_to(tab, "Pay")
+  for button in ["Pay run {run}", "Cancel this run", "Cancel the run"] { tab.click(button) }
+}
+
+pub fn debts(tab: BrowserTab) -> List<Text> {
+  go_to(tab, "Workers")
+  tab.texts(css(".owes"))
+}
+
+pub fn back_up(tab: BrowserTab) -> Text {
+  for button in ["Backup", "Download a backup", "Close"] { tab.click(button) }
+  tab.downloads().last()?.text() else panic("nothing was downloaded")
+}

@@ -663,6 +663,10 @@ spec fn all_reductions(register: Register, worker: Number) -> [Reduction] {
     + reduction.of_worker(register.reductions, worker)
 }
 
+pub fn Register.has_reductions(self, worker: Number) -> Bool {
+  @reductions.has(worker) or @runs.any(run => run.debts.get(worker)?.reductions.is_empty() == false)
+}
+
 spec fn changes_only_reductions(was: Register, now: Register, worker: Number) -> Bool {
   identical(now, Register { ..was, reductions: now.reductions }) and every other: Number {
     other == worker or now.reductions.get(other) == was.reductions.get(other)

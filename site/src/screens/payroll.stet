@@ -112,7 +112,12 @@ view Summary(rows: List<Row>, file_name: Str) {
       <div><dt>"Still owed"</dt><dd>{words.amount(rows.sum(it => it.still_owed))}</dd></div>
     }
   </dl>
-  <DataTable table={@table} label="Wages" class="wages" empty="Nothing is owed for work up to this day.">
+  <DataTable
+    table={@table}
+    label="Wages"
+    class="wages"
+    empty="Nothing is owed for work up to this day."
+  >
     view cell(row, field) {
       match field {
         "card" => "{row.card}"

@@ -65,7 +65,9 @@ view Owing(debt: Debt) {
       <div><dt>"Owed before"</dt><dd>{words.amount(debt.before)}</dd></div>
       for kind in Kind.all {
         amount = debt.reduced_by(kind)
-        if amount > 0 { <div><dt>{kind.label}</dt><dd>{words.amount(amount)}</dd></div> }
+        if amount > 0 {
+          <div><dt>{kind.label}</dt><dd>{words.amount(amount)}</dd></div>
+        }
       }
       <div><dt>"Added"</dt><dd>{words.amount(debt.added)}</dd></div>
       <div><dt>"Recovered"</dt><dd>{words.amount(debt.recovered)}</dd></div>

@@ -9,10 +9,11 @@ import ../rules/lines { Line }
 import ../rules/units { Number, Taka }
 import ../rules/wages { Shift }
 import ../words
+import ./debt_form { DebtForm }
 import ./desk
 import ./worker_forms { AddWorker, EditWorker }
 
-data Row { card: Number, name: Text, line: Text, owes: Taka }
+data Row { card: Number, name: Text, line: Text, owes: Taka, has_debt_to_show: Bool }
 Row is fields.Fields
 
 fn days_after(day: Date, count: Int) -> Date { day.plus_days(count) else day }
@@ -21,6 +22,7 @@ pub view Workers() at "/workers" in Frame {
   var weeks_back = 0
   var is_adding = false
   var editing: Number? = none
+  var debtor: Number? = none
 
   live last_day = days_after(book.today, -7 * @weeks_back)
   live days = days_after(@last_day, -6).through(@last_day)
@@ -31,7 +33,7 @@ pub view Workers() at "/workers" in Frame {
     column("name", "Worker", cell_class: "card-top"),
     column("line", "Line", filter: true),
   ]
-    + [column("owes", "Owes")].filter(_ => @rows.any(it => it.owes > 0))
+    + [column("owes", "Owes")].filter(_ => @has_debts)
     + @days.map(
       day => column("{day}", "{words.weekday(day)} {day.day}", numeric: true, has_data: false)
     )
@@ -40,7 +42,10 @@ pub view Workers() at "/workers" in Frame {
     name: it.name,
     line: it.line,
     owes: book.current.owed_by(card),
+    has_debt_to_show: book.current.owed_by(card) > 0 or book.current.has_reductions(card),
   })
+
+  live has_debts = @rows.any(it => it.has_debt_to_show)
 
   live table = data_table.table(@rows, row => "{row.card}", @columns, default_sort: "card")
 
@@ -52,6 +57,7 @@ pub view Workers() at "/workers" in Frame {
         "Each day's earnings in taka, "
         <span class="short">"shaded"</span>
         " if under the minimum. Tick a day with no tickets, or only rejected ones, if the worker came in, and it's paid at the minimum."
+        if @has_debts { " Choose what she owes to enter a repayment, or let it off." }
       </p>
     </hgroup>
     <button class="primary" on.click={@is_adding = true}>
@@ -68,7 +74,18 @@ pub view Workers() at "/workers" in Frame {
       } else if field == "card" {
         "{row.card}"
       } else if field == "owes" {
-        if row.owes > 0 { <span class="danger owes">{words.amount(row.owes)}</span> }
+        if not row.has_debt_to_show { return }
+        <button
+          class="link"
+          aria-label="{row.name} owes {words.taka(row.owes)}"
+          on.click={@debtor = row.card}
+        >
+          if row.owes > 0 {
+            <span class="danger owes">{words.amount(row.owes)}</span>
+          } else {
+            "0.00"
+          }
+        </button>
       } else {
         {row.line}
       }
@@ -92,6 +109,7 @@ pub view Workers() at "/workers" in Frame {
   if @editing is some(card) and book.current.workers.get(card) is some(worker) {
     <EditWorker card={card} worker={worker} on.close={@editing = none}/>
   }
+  if @debtor is some(card) { <DebtForm card={card} on.close={@debtor = none}/> }
 }
 
 view Day(shift: Shift, own: [Line]) {

@@ -1,0 +1,1 @@
+li > div { white-space: normal; overflow-wrap: anywhere; }
