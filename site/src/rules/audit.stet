@@ -4,6 +4,7 @@
 import ./bundle { Bundle }
 import ./debts { Debts }
 import ./earnings
+import ./reduction { Waiting }
 import ./register { Run }
 import ./ticket { Entry }
 import ./units { Number, Taka }
@@ -16,15 +17,17 @@ pub fn find_fault(
   runs: [Run],
   cleared: Int,
   amended: Set<Shift>,
+  waiting: Waiting,
 ) -> Fault? {
   claim (result is none)
     == (earnings_match(bundles, runs, cleared, amended)
       and top_ups_match(runs.map(it => it.days))
-      and debts_match(runs))
+      and debts_match(runs)
+      and debts.can_bear(debts_after(runs), waiting))
 
   if not check_earnings(bundles, runs, cleared, amended) { return :earnings }
   if not check_top_ups(runs.map(it => it.days)) { return :top_up }
-  if not check_debts(runs) { return :debt }
+  if not check_debts(runs) or not debts.check_waiting(debts_after(runs), waiting) { return :debt }
   none
 }
 

@@ -40,8 +40,18 @@ pub spec fn reduced_in(debts: Debts, worker: Number) -> Int {
 
 // Nobody has repaid or been let off more than she owed. Someone who has nothing waiting isn't
 // listed.
-pub fn can_bear(debts: Debts, waiting: Waiting) -> Bool {
-  waiting.all((worker, own) => not own.is_empty() and reduction.fit(own, wide_owed(debts, worker)))
+pub spec fn can_bear(debts: Debts, waiting: Waiting) -> Bool {
+  every worker: Number {
+    if waiting.get(worker) is some(own) {
+      own.size > 0 and reduction.are_sound(own) and reduction.poisha(own) <= owed_in(debts, worker)
+    }
+  }
+}
+
+pub fn check_waiting(debts: Debts, waiting: Waiting) -> Bool {
+  claim result == can_bear(debts, waiting)
+
+  waiting.all((worker, own) => own.size > 0 and reduction.fit(own, wide_owed(debts, worker)))
 }
 
 // What waits once the run that has these debts is canceled.
@@ -49,6 +59,10 @@ pub fn put_back(debts: Debts, waiting: Waiting) -> Waiting {
   claim every worker: Number {
     reduction.of_worker(result, worker)
       == debt_in(debts, worker).reductions + reduction.of_worker(waiting, worker)
+  }
+
+  claim every worker: Number {
+    result.has(worker) == (waiting.has(worker) or debt_in(debts, worker).reductions.size > 0)
   }
 
   var all = copy waiting
@@ -119,13 +133,35 @@ spec fn is_due(
   (before, added) = (owed_in(previous, worker), taken_back(days, worker))
   left = before - reduction.poisha(debt.reductions)
   debt.before.units == before
-    and debt.reductions.all(it => it.amount > 0 and not it.lacks_reason())
+    and reduction.are_sound(debt.reductions)
     and left >= 0
     and debt.added.units == added
     and debt.recovered.units == min(left + added, above_minimums(days, earlier, worker))
 }
 
+spec fn none_is_negative(debts: Debts) -> Bool {
+  every worker, _ in debts { owed_in(debts, worker) >= 0 }
+}
+
+// What a run does to one worker's debt doesn't depend on anyone else's reductions.
+pub proof fn others_make_no_difference(
+  previous: Debts,
+  one: Waiting,
+  another: Waiting,
+  days: DayPays,
+  earlier: [DayPays],
+  worker: Number,
+) {
+  require can_bear(previous, one) and can_bear(previous, another) and none_is_negative(previous)
+  require one.get(worker) == another.get(worker)
+
+  claim work_out(previous, one, days, earlier).get(worker)
+    == work_out(previous, another, days, earlier).get(worker)
+}
+
 pub fn work_out(previous: Debts, waiting: Waiting, days: DayPays, earlier: [DayPays]) -> Debts {
+  proved require can_bear(previous, waiting) and none_is_negative(previous)
+
   claim are_due(result, previous, days, earlier)
   claim every worker: Number {
     debt_in(result, worker).reductions == reduction.of_worker(waiting, worker)

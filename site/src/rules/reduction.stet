@@ -28,7 +28,7 @@ pub spec fn poisha(reductions: [Reduction]) -> Int { reductions.sum(it => it.amo
 
 // So is this, for a register as it was read.
 pub fn wide_total(reductions: [Reduction]) -> i128 {
-  claim result == poisha(reductions)
+  claim result == poisha(reductions) and -(1 << 120) <= result <= 1 << 120
 
   reductions.sum(it => i128(it.amount.units))
 }
@@ -37,7 +37,11 @@ pub fn Reduction.lacks_reason(self) -> Bool {
   @kind == :let_off and unicode.trim(@reason).is_empty()
 }
 
+pub fn are_sound(reductions: [Reduction]) -> Bool {
+  reductions.all(it => it.amount > 0 and not it.lacks_reason())
+}
+
 // Whether they could all be entered against a debt of `owed` poisha.
 pub fn fit(reductions: [Reduction], owed: i128) -> Bool {
-  reductions.all(it => it.amount > 0 and not it.lacks_reason()) and wide_total(reductions) <= owed
+  are_sound(reductions) and wide_total(reductions) <= owed
 }

@@ -91,9 +91,10 @@ pub type Register {
   claim audit.top_ups_match(@runs.map(it => it.days))
   // Its debts follow from its days, and from the debts of the run before.
   claim audit.debts_match(@runs)
-  // A reader can't run those three, so it runs this, which is proved to say the same.
-  claim audit.find_fault(@bundles, @runs, @cleared_runs, @cleared_amended) is none
+  // No more has been repaid or let off since than the latest run left owed.
   claim debts.can_bear(audit.debts_after(@runs), @reductions)
+  // A reader can't run those four, so it runs this, which is proved to say the same.
+  claim audit.find_fault(@bundles, @runs, @cleared_runs, @cleared_amended, @reductions) is none
 
   // The number of a bundle that was cleared out never comes back, so its tickets can't be paid
   // again.
@@ -667,7 +668,7 @@ pub fn Register.has_reductions(self, worker: Number) -> Bool {
   @reductions.has(worker) or @runs.any(run => run.debts.get(worker)?.reductions.is_empty() == false)
 }
 
-spec fn changes_only_reductions(was: Register, now: Register, worker: Number) -> Bool {
+pub spec fn changes_only_reductions(was: Register, now: Register, worker: Number) -> Bool {
   identical(now, Register { ..was, reductions: now.reductions }) and every other: Number {
     other == worker or now.reductions.get(other) == was.reductions.get(other)
   }
@@ -847,6 +848,10 @@ pub fn Register.pay(edit self, through: Date, today: Date) {
   owed = debts.work_out(audit.debts_after(@runs), @reductions, days, earlier)
   @reductions = Map()
   @runs.push(Run { paid_on: today, through, days, held, debts: owed })
+  prove identical(@runs.map(it => it.days), earlier + [@runs[run - 1].days])
+  prove every shift: Shift {
+    shift.day > through or not is_day_worked(self, shift) or has_minimum(self, shift)
+  }
 }
 
 fn pay_bundles(
@@ -967,6 +972,10 @@ pub fn canceling_undoes_paying(register: Register, through: Date) -> Bool {
       register.workers,
       register.last_id,
     )
+  }
+
+  prove every worker: Number {
+    trial.reductions.get(worker) == register.reductions.get(worker)
   }
 
   trial == register

@@ -5,7 +5,7 @@ import ./debts { Debt, Debts, paid_to }
 import ./earnings
 import ./groups
 import ./lines { Line }
-import ./register { Register, Run }
+import ./register { Register, Run, changes_only_reductions }
 import ./style { Work }
 import ./ticket
 import ./units { Number, Price, Taka }
@@ -93,6 +93,14 @@ pub fn of_run(register: Register, number: Int) -> List<Slip> {
   }
 
   set_out(paid, run)
+}
+
+// Entering or removing a worker's repayment changes no recorded slip, and nobody else's debt.
+pub proof fn reducing_changes_no_slip(was: Register, now: Register, worker: Number, number: Int) {
+  require changes_only_reductions(was, now, worker)
+
+  claim of_run(now, number) == of_run(was, number)
+  claim every other: Number { other == worker or now.owed_by(other) == was.owed_by(other) }
 }
 
 // Each day on a slip has just the claims that the run paid or amended for its worker on that day,
@@ -282,6 +290,10 @@ fn by_worker(days: [SlipDay], held: [Line], owed: Debts) -> List<Slip> {
 
   held_from = held.group_by(it => it.entry.worker)
   worked = groups.of(days, held_from.keys() + owed.keys(), it => it.worker)
+  prove every worker, _ in worked {
+    days.any(it => it.worker == worker) or held_from.has(worker) or owed.has(worker)
+  }
+
   found = worked.map(
     (worker, own) => slip_of(
       worker,
