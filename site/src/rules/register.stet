@@ -1101,6 +1101,7 @@ fn Register.retire(edit self, number: Number) {
     has_entry(old self, entry) == (has_entry(self, entry) or entries.has(entry))
   }
 
+  prove is_known(bundle, @workers, @last_id, @runs.size)
   prove every entry in entries {
     @workers.has(entry.worker) and entry.has_runs_up_to(@runs.size)
   }
