@@ -49,3 +49,44 @@ README.md names or allows each of these. I saw each happen, and each could hurt 
 11. **A removed bundle's ticket counts for a new one that's given its number.** 3-01, of 24 pieces, earned Tk 80.00 on a new bundle 3 of 40.
 12. **Leaving during a save loses the change.** On 104,000 claims, a worker who had just been added was gone after the page was loaded again, with a yes to the browser's question.
 13. **Checks is slow with thousands of gaps.** A new operation, put before the last step of 5,200 finished bundles, made Checks take 14 s to open. Each gap is written off by itself, at 2 to 3 s each.
+
+## 9 January 2027, a second review, at aadba0b
+
+The code is the same as in the review above, so its bugs stand, and I looked elsewhere. In Chromium I tried where each dialog puts the focus, scans away from the desk, Bengali digits and names, Bengali and German number formats, "Work up to", a change of day, one form open in two tabs, leaving while a run or a restore is being saved, storage that's full or wiped, and printing tickets and the table. I also tried 2,000 workers, three years of daily runs, and a minimum backdated over three years, and no step took 10 s. The random histories in `payroll_model.tests` pass as the page's JavaScript too. I found no fault in the arithmetic. I couldn't try a browser that writes the day first.
+
+The cases use the same register as above.
+
+### Bugs, worst first
+
+**1. Opening an operation's rates, and typing a new one, deletes the latest rate.**
+
+- Input: Make collar has a second rate, Tk 2.50 from 1 January, and Amena has claimed 1-01 on 5 January. In Styles, click that rate, type `3.00` and press Enter, as one does for the minimum or a repayment. Close the dialog, and record the run.
+- Right answer: the rate is 3.00 from today, or nothing changes. Either way she's paid Tk 60.00, at the rate of her day.
+- What it did: the 2.50 rate was removed, with no question or message, and she was paid Tk 48.00. The dialog opens with the focus on that rate's Remove button, and nothing shows that it's there.
+- A repayment goes the same way. Amena owes 48.00 and repays all of it. Click her 0.00 in Workers to see her entries, and press Enter. The repayment was removed, and she owed 48.00 again.
+
+**2. Away from the desk, a scan isn't listed, and presses whatever has the focus. After Undo, each one erases a claim.**
+
+- Input: scan 1-01, 1-02, 1-03, 1-04 and 2-01 for Amena. Open Workers, and click Undo once to take back 2-01. Scan 3-01, 3-02 and 3-03 there. Then go to the desk, and scan those three again.
+- Right answer: she still has all four claims on bundle 1, and the three stray scans are listed as refused. README.md says that every scan is entered or listed, and other screens aren't among its exceptions.
+- What it did: 1-04, 1-03 and 1-02 were undone, which is Tk 138.00, with only a passing toast for each. No scan was listed. After the scans at the desk, Redo couldn't bring the claims back.
+- README.md also says that a scan into a ticket's dialog is listed. With that dialog opened by Settle in Checks, 2-01 and 2-02 weren't, and the page went to bundle 1.
+
+**3. With a Bengali keyboard, a scan into a dialog is listed without its number.**
+
+- Input: at the desk, choose Amena, open Backup, and scan `২-০১` and `২-০২`. The desk itself enters tickets that come in those digits.
+- Right answer: both are listed by their numbers, so that the clerk can find the tickets again.
+- What it did: each was listed as just "-". So was one that was scanned into a ticket's dialog. That dialog also refused `১২` as the pieces allowed, saying "Enter a whole number of pieces for each claim."
+
+### For the owner to decide
+
+I saw each of these, and each could hurt someone.
+
+1. **If the browser's data is cleared, an open tab throws away the last copy.** The tab had a register with a paid run. It changed to the sample, with only the usual "made-up factory" notice, and offered no download or Undo. Chromium also reported the storage as not persistent, so it may clear that by itself when the disk is short.
+2. **Unpaid work isn't downloaded before it's replaced.** With claims but no run yet, as in a factory's first month, "Load the sample" and a yes downloaded nothing. After a reload, Undo couldn't bring the claims back.
+3. **A "Work up to" that's in the future becomes today, without a word.** Typing `1231` for 31 December leaves the year at 2027. Clicking "Record as paid" then put the field back to 9 January, and the run paid Tk 186.00 where 84.00 was meant. The question gives the total, but not the day.
+4. **Undo gives an operation's number out again.** 05 Label (Tk 0.25) was added and undone, and Zip (5.00) then became 05. So a ticket printed for Label, 1-05, earned Tk 120.00 in place of being refused. Bundles' numbers are guarded against this.
+5. **Pieces and Repair carry over to the next worker.** They were set to a repair of 5 for Amena, and nothing was scanned. Bilkis was chosen, and her 1-01 was entered as a repair for 2.50, in place of sewing for 48.00.
+6. **A whole name can choose someone else too,** as a card does in bug 2 of the first review. With 106 Sabina and 107 Bina, `Bina` and Enter chose Sabina.
+7. **For up to a minute after the day changes, the desk still dates work yesterday.** I moved the clock on a day, as when a laptop wakes. A worker was then chosen, and her scan was dated 9 January, on the 10th.
+8. **A printed table doesn't say which run it is, or that it's a draft.** It also has only the rows of the page that's showing, which was 25 of 100 under totals for all of them.
