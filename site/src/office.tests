@@ -20,10 +20,24 @@ pub fn saved_register(tab: BrowserTab) -> Register {
   json.decode<Saved>(tab.stored_file(shelf.key)?.text() else panic("nothing is saved")).register
 }
 
+pub fn press_keys(tab: BrowserTab, keys: Str) {
+  for key in keys.chars { tab.press("{key}") }
+}
+
 // A scanner presses its keys wherever the focus is, and clears nothing first.
 pub fn scan(tab: BrowserTab, number: Str) {
-  for key in number.chars { tab.press("{key}") }
+  press_keys(tab, number)
   tab.press("enter")
+}
+
+// The numbers of the refused scans that the desk shows, newest first.
+pub fn listed(tab: BrowserTab) -> List<Text> { tab.texts(css(".refused .code")) }
+
+// This moves the test to Chromium, which writes the month first.
+pub fn click_month(tab: BrowserTab) {
+  tab.point_at("Day of the work", 20.0, 18.0)
+  tab.pointer_down()
+  tab.pointer_up()
 }
 
 pub fn claim_whole(tab: BrowserTab, card: Str, number: Str) {
