@@ -1,7 +1,7 @@
 // A clerk who's scanning a stack of tickets doesn't look at the screen, or touch a key between
 // them.
 import test_tabs { BrowserTab, css }
-import ../office { open_with, saved_register, scan }
+import ../office { click_month, listed, open_with, press_keys, saved_register, scan }
 import ../rules/bundle { Label }
 import ../rules/helpers { amena, hand_in, march, shirt_id, ticket, workshop }
 import ../rules/style { Work }
@@ -131,14 +131,13 @@ test "a scan that lands in the day doesn't enter the ticket that was typed, on s
 
 // The scan is entered as itself or listed, and nothing else is entered or drops out of view.
 fn expect_accounted_for(tab: BrowserTab, scanned: Str, earlier: [Text] = []) {
-  listed = tab.texts(css(".refused .code"))
-  if listed.any(it => it.contains(scanned)) {
+  if listed(tab).any(it => it.contains(scanned)) {
     expect entered(tab) == []
   } else {
     expect entered(tab) == ["{scanned} 101 2027-03-20 sewing 24"]
   }
 
-  expect earlier.all(number => listed.any(it => it.contains(number)))
+  expect earlier.all(number => listed(tab).any(it => it.contains(number)))
 }
 
 test "a scan is accounted for wherever the focus is, and so is a ticket that was typed before it" {
@@ -151,6 +150,33 @@ test "a scan is accounted for wherever the focus is, and so is a ticket that was
   )
   scan(tab, "3-02")
   expect_accounted_for(tab, "3-02", earlier: if typed.is_empty() { [] } else { [typed] })
+}
+
+// Whole days and parts of them, some of which look like a day once a scan is added.
+const typed_in_day = ["", "0", "03-", "0305", "03-05", "03-05-2", "03052027", "03-05-2027", "2027-"]
+
+test "whatever has been typed in the day, and wherever the focus is in it, no scan is lost" {
+  set_time_limit(300s)
+  (tab, typed) = (open_for_amena(), each(typed_in_day))
+  for tabs in 0..4 {
+    click_month(tab)
+    press_keys(tab, typed)
+    for _ in 0..tabs { tab.press("tab") }
+    (shown, claims, refusals) = (tab.value("Day of the work"), entered(tab), listed(tab).size)
+    is_in_day = not ["Ticket", "Pieces", "Sewing"].any(it => tab.is_focused(it))
+    scan(tab, "3-02")
+    if listed(tab).size > refusals {
+      expect listed(tab)[0].ends_with("3-02") and entered(tab) == claims
+      expect tab.value("Day of the work") == if is_in_day { "" } else { shown }
+    } else {
+      expect entered(tab) == claims + ["3-02 101 {shown} sewing 24"]
+    }
+
+    expect tab.is_focused("Ticket")
+    if not is_in_day { tab.type("Pieces", "") }
+    tab.type("Day of the work", "2027-03-20")
+    tab.focus("Ticket")
+  }
 }
 
 // Amena's repair is the only claim, and its ticket is open.
