@@ -88,6 +88,9 @@ view TicketForm() {
   // A date field doesn't keep what's typed into it, so this does, while that has the focus.
   var keys_in_day = ""
 
+  // What a scan leaves in that field may be no day already, so it's blanked by drawing a new one.
+  var times_blanked = 0
+
   live ticket = known_ticket(@typed_ticket)
 
   // A blank count means the whole bundle, and never just what's left of it, which would hide an
@@ -132,7 +135,7 @@ view TicketForm() {
       :pieces if @typed_pieces.has('-') => (@typed_pieces, "That was scanned into Pieces.")
       :worker if @worker is none and @typed_worker.has('-') =>
         (@typed_worker, "That was scanned into Worker.")
-      :day if @keys_in_day.bytes.count(it => it == '-') == 1 =>
+      :day if @keys_in_day.has('-') and not desk_words.is_just_the_day(@keys_in_day, @day) =>
         (@keys_in_day, "That was scanned into the day, which has to be entered again.")
       else => none
     }
@@ -149,7 +152,7 @@ view TicketForm() {
       }
 
       desk_refusals.add(number, why)
-      if field == :day { @day = none }
+      if field == :day { (@day, @keys_in_day, @times_blanked) = (none, "", @times_blanked + 1) }
     } else {
       _ = enter() catch why {
         if typed.is_empty() { fail why }
@@ -158,6 +161,19 @@ view TicketForm() {
     }
 
     @typed_ticket = ""
+  }
+
+  // The field's last stop is its calendar's button, where Enter would open the calendar.
+  fn press_in_day(event: KeyEvent) {
+    if event.key.char_count() == 1 and not event.ctrl and not event.meta {
+      @keys_in_day += event.key
+    } else if event.key == "Enter" and not @keys_in_day.is_blank() {
+      event.prevent_default()
+      Window.click_match("#enter-ticket", 0)
+    } else if event.key == "Tab" and not event.shift and desk_words.ends_a_day(@keys_in_day, @day) {
+      event.prevent_default()
+      Window.focus("ticket")
+    }
   }
 
   live filled_in: HandIn? = read_form() catch _ { none }
@@ -170,10 +186,11 @@ view TicketForm() {
         "Day of the work"
         <input
           type="date"
+          key={@times_blanked}
           max="{book.today}"
           value={edit @day}
           on.focus={@last_field = :day}
-          on.keydown={if event.key.char_count() == 1 { @keys_in_day += event.key }}
+          on.keydown={press_in_day(event)}
           on.blur={@keys_in_day = ""}
         />
       </label>
@@ -208,7 +225,9 @@ view TicketForm() {
           "Repair"
         </button>
       </div>
-      <button class="primary end">"Enter ticket" <Icon name={icons.corner_down_left}/></button>
+      <button id="enter-ticket" class="primary end">
+        "Enter ticket" <Icon name={icons.corner_down_left}/>
+      </button>
     </div>
     <RefusedScans worker={@worker}/>
     <Preview ticket={@ticket} handed={@filled_in}/>

@@ -1,5 +1,6 @@
 // Reads what the clerk types at the desk, and says what entering it would do.
 import text_search
+import time { Date }
 import ../rules/refusal
 import ../rules/register { HandIn, Register, TicketId }
 import ../rules/units { Number, Pieces, Taka }
@@ -15,11 +16,33 @@ fn with_plain_digits(typed: Str) -> Text {
 
 fn read_number(typed: Str) -> Number? { Number.of(try typed.parse_digits(10)) }
 
-// The dash may be any sign that's on a number pad, or a space.
-pub fn read_ticket(typed: Str) -> TicketId? {
+// The dash between them may be any sign that's on a number pad, or a space.
+fn read_numbers(typed: Str) -> List<Number?> {
   spaced = with_plain_digits(typed).replace("-", " ").replace("/", " ").replace(".", " ")
-  [bundle, operation] = spaced.words().list() else return none
-  TicketId { bundle: try read_number(bundle), operation: try read_number(operation) }
+  spaced.words().list().map(it => read_number(it))
+}
+
+pub fn read_ticket(typed: Str) -> TicketId? {
+  [bundle, operation] = read_numbers(typed) else return none
+  TicketId { bundle: try bundle, operation: try operation }
+}
+
+// Whether the keys are the day that the field made of them, and no more, in any browser's order. A
+// short year could be the end of a scan.
+pub fn is_just_the_day(keys: Str, shown: Date?) -> Bool {
+  date = shown else return false
+  [some(first), some(second), some(third)] = read_numbers(keys) else return false
+  (year, month, day) = (date.year, date.month, date.day)
+  year >= 1000
+    and [(month, day, year), (day, month, year), (year, month, day)].has((first, second, third))
+}
+
+// Whether the keys have reached the last part of a date. Four digits are a year, or they fill the
+// two parts that come before it.
+pub fn ends_a_day(keys: Str, shown: Date?) -> Bool {
+  plain = with_plain_digits(keys)
+  is_just_the_day(keys, shown)
+    or (plain.size >= 4 and plain.bytes[plain.size - 4..].all(it => it.is_digit()))
 }
 
 pub fn why_no_ticket(register: Register, typed: Str) -> Text {
@@ -96,6 +119,21 @@ test "a ticket number reads however it's typed, but two run together don't" {
   for typed in ["", "1014", "1014-", "1014-0", "1014-061015-02", "a-1"] {
     expect read_ticket(typed) is none
   }
+}
+
+test "a day may be typed in any order, but not in part or with a scan on its end" {
+  shown = Date.of(2027, 3, 5)
+  for keys in ["03-05-2027", "5-3-2027", "2027-03-05", "3/5-2027", "০৫-০৩-২০২৭"] {
+    expect is_just_the_day(keys, shown) and ends_a_day(keys, shown)
+  }
+
+  for keys in ["", "03-05", "03-05-20271-01", "03-051-02", "2027-03"] {
+    expect not is_just_the_day(keys, shown) and not ends_a_day(keys, shown)
+  }
+
+  expect not is_just_the_day("03-06-2027", shown)
+  expect not is_just_the_day("03-5-02", Date.of(2, 3, 5))
+  expect not is_just_the_day("02-30-2027", none)
 }
 
 test "a count of pieces is a whole number from 1 to 9,999" {

@@ -179,6 +179,26 @@ test "whatever has been typed in the day, and wherever the focus is in it, no sc
   }
 }
 
+test "one Tab leaves a whole day, and the keyboard still reaches its parts and its calendar" {
+  tab = open_for_amena()
+  for day in ["03-05-2027", "352027", "0305", "0305202603052027"] {
+    click_month(tab)
+    press_keys(tab, day)
+    tab.press("tab")
+    expect tab.is_focused("Ticket")
+  }
+
+  click_month(tab)
+  for part in ["1", "2", "2027"] {
+    press_keys(tab, part)
+    tab.press("tab")
+  }
+
+  expect tab.value("Day of the work") == "2027-01-02" and tab.is_focused("Ticket")
+  for key in ["shift+tab", "enter"] { tab.press(key) }
+  expect tab.count(css("[type=date]:open")) == 1
+}
+
 // Amena's repair is the only claim, and its ticket is open.
 fn open_ticket_at_desk() -> BrowserTab {
   var register = workshop()
