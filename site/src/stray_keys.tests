@@ -1,8 +1,9 @@
 // The cases of the ticket "Keys that lose scans, remove records or choose the wrong worker, and an
 // erased repayment", through the page.
-import test_tabs { BrowserTab }
-import ./office { click_month, draft, listed, open_with, press_keys, saved_register, scan }
-import ./rules/helpers { workshop }
+import test_tabs { BrowserTab, css }
+import ./office { click_month, debts, draft, listed, open_with, press_keys, saved_register, scan }
+import ./rules/helpers { amena, hand_in, march, owing_48, repay, shirt, shirt_id, ticket, workshop }
+import ./rules/style { Rate }
 
 with test_tabs
 
@@ -49,4 +50,43 @@ test "2: a scan straight after a day with dashes is listed, and so is part of a 
   }
 
   expect listed(tab).size == 3 and days_entered(tab) == []
+}
+
+// Opens Make collar's rates, and returns each of them, newest first.
+fn open_rates(tab: BrowserTab) -> List<Text> {
+  tab.visit("/styles/1")
+  tab.click("Rates for Make collar")
+  tab.texts(css("dialog li div"))
+}
+
+test "3: rates open ready for a new one, and Remove still works from the keyboard" {
+  var register = workshop(), style = shirt()
+  style.set_rate(1, march(4), Rate { sewing: 2.50, repair: 0.50 })
+  register.revise_style(shirt_id, style)
+  hand_in(edit register, amena, ticket(1, 1), day: 5)
+  tab = open_with(register, "/styles/1")
+  expect not tab.is_focused("Taka a piece")
+  earlier = open_rates(tab)
+  scan(tab, "3.00")
+  expect open_rates(tab) == [
+    "Tk 3.00 a piece, 0.50 a repair From 20 Mar 2027",
+    "Tk 2.50 a piece, 0.50 a repair From 4 Mar 2027",
+    "Tk 2.00 a piece, 0.50 a repair From 1 Mar 2027",
+  ]
+
+  for _ in 0..3 { tab.press("shift+tab") }
+  expect tab.is_focused("Remove the rate from 20 Mar 2027")
+  tab.press("enter")
+  expect open_rates(tab) == earlier
+  tab.press("escape")
+  expect draft(tab) == "Tk 60.00"
+}
+
+test "4: Enter in a debt that has been repaid removes nothing" {
+  var register = owing_48()
+  repay(edit register, 48)
+  tab = open_with(register, "/workers")
+  tab.click("Amena owes Tk 0.00")
+  tab.press("enter")
+  expect saved_register(tab) == register and debts(tab) == []
 }
