@@ -10,9 +10,13 @@ import ./store { Saved }
 pub fn open_with(register: Register, address: Str) -> BrowserTab {
   _ = tasks.sleep(march(20).start_of_day() + 9h - Clock.now())
   tab = open_tab("/nowhere")
-  tab.store_file(shelf.key, json.encode(Saved { register }).bytes)
+  put_on_shelf(tab, register)
   tab.visit(address)
   tab
+}
+
+pub fn put_on_shelf(tab: BrowserTab, register: Register) {
+  tab.store_file(shelf.key, json.encode(Saved { register }).bytes)
 }
 
 // What a reload would find.
