@@ -43,7 +43,7 @@ pub view DebtForm(card: Number, on.close) {
         <FormButtons accept="Enter" on.cancel={on.close()}/>
       </form>
     } else {
-      <footer><button on.click={on.close()}>"Close"</button></footer>
+      <footer><button autofocus on.click={on.close()}>"Close"</button></footer>
     }
   </Modal>
 }

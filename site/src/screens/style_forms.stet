@@ -80,8 +80,11 @@ pub view AddOperation(id: Int) {
   </section>
 }
 
-view RateFields(from: Date, if_blank: Str) {
-  <label>"Taka a piece" <input name="sewing" inputmode="decimal" autocomplete="off"/></label>
+view RateFields(from: Date, if_blank: Str, takes_focus: Bool = false) {
+  <label>
+    "Taka a piece"
+    <input name="sewing" inputmode="decimal" autocomplete="off" autofocus={takes_focus}/>
+  </label>
   <label>
     "Taka a repair"
     <input name="repair" inputmode="decimal" autocomplete="off" placeholder={if_blank}/>
@@ -184,7 +187,9 @@ pub view Rates(id: Int, operation: Operation, on.close) {
     </ul>
     // allow(unchecked-edit): The date is only a suggestion.
     <form on.submit={await set(form)}>
-      <div class="pair"><RateFields from={book.today} if_blank="Unchanged"/></div>
+      <div class="pair">
+        <RateFields from={book.today} if_blank="Unchanged" takes_focus={true}/>
+      </div>
       <p class="muted">
         "Leave the repair rate blank to keep the one that's in force on that day. If there's none, a repair pays the same as a piece."
       </p>
