@@ -37,6 +37,9 @@ pub fn scan(tab: BrowserTab, number: Str) {
 // The numbers of the refused scans that the desk shows, newest first.
 pub fn listed(tab: BrowserTab) -> List<Text> { tab.texts(css(".refused .code")) }
 
+// What another screen, or a dialog, says of the scans that landed on it.
+pub fn notices(tab: BrowserTab) -> List<Text> { tab.texts(css(".stray")) }
+
 // This moves the test to Chromium, which writes the month first.
 pub fn click_month(tab: BrowserTab) {
   tab.point_at("Day of the work", 20.0, 18.0)

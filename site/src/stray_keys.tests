@@ -1,8 +1,12 @@
 // The cases of the ticket "Keys that lose scans, remove records or choose the wrong worker, and an
 // erased repayment", through the page.
 import test_tabs { BrowserTab, css }
-import ./office { click_month, debts, draft, listed, open_with, press_keys, saved_register, scan }
-import ./rules/helpers { amena, hand_in, march, owing_48, repay, shirt, shirt_id, ticket, workshop }
+import ./office {
+  click_month, debts, draft, go_to, listed, notices, open_with, press_keys, saved_register, scan,
+}
+import ./rules/helpers {
+  amena, bilkis, hand_in, march, owing_48, repay, shirt, shirt_id, ticket, workshop,
+}
 import ./rules/style { Rate }
 
 with test_tabs
@@ -89,4 +93,48 @@ test "4: Enter in a debt that has been repaid removes nothing" {
   tab.click("Amena owes Tk 0.00")
   tab.press("enter")
   expect saved_register(tab) == register and debts(tab) == []
+}
+
+test "5: scans away from the desk press neither Undo nor a tick box, and are listed" {
+  tab = open_for_amena()
+  for number in ["1-01", "1-02", "1-03", "1-04", "2-01"] { scan(tab, number) }
+  go_to(tab, "Workers")
+  tab.click("Undo")
+  for number in ["3-01", "3-02", "3-03"] { scan(tab, number) }
+  expect days_entered(tab).size == 4
+  expect notices(tab) == ["3 scans were not entered. They're listed at the desk: 3-03, 3-02, 3-01."]
+  go_to(tab, "Desk")
+  expect listed(tab) == ["3-03", "3-02", "3-01"] and notices(tab) == []
+  expect draft(tab) == "Tk 186.00"
+  tab.click("Redo")
+  expect draft(tab) == "Tk 234.00"
+
+  go_to(tab, "Workers")
+  tab.click("Present: Bilkis on 19 Mar")
+  scan(tab, "2-02")
+  expect tab.is_checked("Present: Bilkis on 19 Mar")
+  expect notices(tab) == ["1 scan was not entered. It's listed at the desk: 2-02."]
+  go_to(tab, "Desk")
+  expect listed(tab) == ["2-02", "3-03", "3-02", "3-01"]
+}
+
+test "6: scans into a ticket's dialog in Checks are listed, and a size can still be 8-10" {
+  var register = workshop()
+  for worker in [amena, bilkis] { hand_in(edit register, worker, ticket(1, 1)) }
+  tab = open_with(register, "/checks")
+  tab.click("Settle 1-01")
+  for number in ["2-01", "2-02"] { scan(tab, number) }
+  expect tab.address() == "/checks" and saved_register(tab) == register
+  expect ["Amena", "Bilkis"].all(name => tab.value("Pieces allowed to {name}") == "24")
+  expect tab.has_text(css("dialog"), "2 scans were not entered.")
+  tab.press("escape")
+
+  go_to(tab, "Bundles")
+  tab.click("Add bundles")
+  tab.type("Pieces in a bundle", "24")
+  tab.focus("Size")
+  scan(tab, "8-10")
+  expect saved_register(tab).bundles[4].label.size == "8-10"
+  go_to(tab, "Desk")
+  expect listed(tab) == ["2-02", "2-01"]
 }
