@@ -1,31 +1,9 @@
 import test_tabs { BrowserTab, css }
 import ../office { open_with, put_on_shelf, saved_register }
-import ../rules/helpers {
-  amena, bilkis, claim_of, correct, hand_in, march, owing_48, repay, shirt, shirt_id, ticket,
-}
-import ../rules/register { Register }
-import ../rules/style { Rate }
+import ../rules/helpers { crowded }
 import ../rules/units { Taka }
 
 with test_tabs
-
-// It has one of everything that a dialog can remove, withdraw or release.
-fn crowded(repaid: Taka) -> Register {
-  var register = owing_48(), style = shirt()
-  style.set_rate(1, march(15), Rate { sewing: 2.50, repair: 0.50 })
-  register.revise_style(shirt_id, style)
-  for operation in 1..=4 { hand_in(edit register, bilkis, ticket(3, operation)) }
-  register.pay(march(20), march(20))
-  hand_in(edit register, amena, ticket(1, 2), day: 6)
-  register.set_minimum(march(6), 100)
-  register.pay(march(20), march(20))
-  correct(edit register, ticket(1, 2), 20)
-  repay(edit register, repaid)
-  hand_in(edit register, bilkis, ticket(1, 3))
-  register.dispute(ticket(1, 3), claim_of(register, bilkis, ticket(1, 3)).id, "Short")
-  register.write_off(ticket(1, 2), 4)
-  register
-}
 
 // The name of each button that Tab reaches, within that part of the page.
 fn buttons_in(tab: BrowserTab, part: Str) -> List<Text> {

@@ -81,3 +81,21 @@ pub fn repay(edit register: Register, amount: Taka, worker: Number = amena) {
 pub fn let_off(edit register: Register, amount: Taka, reason: Str = "Illness") {
   register.reduce_debt(amena, :let_off, amount, reason, march(20))
 }
+
+// It has one of everything that the page can remove, withdraw or release.
+pub fn crowded(repaid: Taka) -> Register {
+  var register = owing_48(), style = shirt()
+  style.set_rate(1, march(15), Rate { sewing: 2.50, repair: 0.50 })
+  register.revise_style(shirt_id, style)
+  for operation in 1..=4 { hand_in(edit register, bilkis, ticket(3, operation)) }
+  register.pay(march(20), march(20))
+  hand_in(edit register, amena, ticket(1, 2), day: 6)
+  register.set_minimum(march(6), 100)
+  register.pay(march(20), march(20))
+  correct(edit register, ticket(1, 2), 20)
+  repay(edit register, repaid)
+  hand_in(edit register, bilkis, ticket(1, 3))
+  register.dispute(ticket(1, 3), claim_of(register, bilkis, ticket(1, 3)).id, "Short")
+  register.write_off(ticket(1, 2), 4)
+  register
+}
