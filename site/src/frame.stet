@@ -6,6 +6,8 @@ import widgets/toasts
 import widgets/tooltips
 import ./book
 import ./parts/backup { BackupButton, Notices }
+import ./parts/desk_refusals { StrayScans }
+import ./parts/stray_scans
 import ./parts/ticket_dialog { TicketDialog }
 
 // A scanner types wherever the focus is. On a button, its number would be lost and its Enter would
@@ -17,7 +19,9 @@ fn catch_scan(event: KeyEvent) {
 }
 
 pub view Frame(children: view()) {
-  <div class="shell side" on.keydown={catch_scan(event)}>
+  live is_at_desk = book.is_open and router.segments().is_empty()
+
+  <div class="shell side" on.mount={stray_scans.listen()} on.keydown={catch_scan(event)}>
     <header>
       <a class="brand" href="/"><Icon name={icons.tickets}/>"Piecework"</a>
       <nav>
@@ -54,6 +58,7 @@ pub view Frame(children: view()) {
       </div>
     </header>
     <main class="flow">
+      if not @is_at_desk { <StrayScans after={desk_refusals.last_shown}/> }
       if book.is_open {
         <Notices/>
         children()

@@ -22,6 +22,14 @@ pub fn amount(money: Taka) -> Text {
 
 pub fn taka(money: Taka) -> Text { "Tk {amount(money)}" }
 
+const bengali_digits = ["০", "১", "২", "৩", "৪", "৫", "৬", "৭", "৮", "৯"]
+
+pub fn with_plain_digits(typed: Str) -> Text {
+  var plain: Text = typed
+  for digit, bengali in bengali_digits { plain = plain.replace(bengali, "{digit}") }
+  plain
+}
+
 pub fn weekday(date: Date) -> Str {
   ["Mon", "Tue", "Wed", "Thu", "Fri", "Sat", "Sun"][date.weekday() - 1]
 }

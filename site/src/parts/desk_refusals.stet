@@ -7,8 +7,11 @@ data Refused { key id: Int, number: Text, reason: Text }
 
 // The newest is first.
 var refused: List<Refused> = []
-var last_id = 0
+pub var last_id = 0
 var last_worker: Number? = none
+
+// Those after this one were scanned away from the desk, which hasn't shown them yet.
+pub var last_shown = 0
 
 pub fn add(number: Str, reason: Str) {
   @last_id += 1
@@ -18,7 +21,7 @@ pub fn add(number: Str, reason: Str) {
 fn is_another(card: Number) -> Bool { @last_worker is some(last) and last != card }
 
 pub fn note_worker(card: Number) {
-  if is_another(card) { @refused.clear() }
+  if is_another(card) { @refused.retain(it => it.id > @last_shown) }
   @last_worker = card
 }
 
@@ -34,6 +37,12 @@ fn dismiss_all() {
 
 // They're only hidden while another worker's number is being typed.
 pub view RefusedScans(worker: Number?) {
+  task note_shown {
+    restart on @last_id
+
+    @last_shown = @last_id
+  }
+
   if @refused.is_empty() or (worker is some(card) and is_another(card)) { return }
   <div class="refused" role="alert" aria-atomic="false">
     <div class="row">
@@ -61,4 +70,20 @@ pub view RefusedScans(worker: Number?) {
       }
     </ul>
   </div>
+}
+
+// Says, where the desk's list can't be seen, that the scans after that one have been refused.
+pub view StrayScans(after: Int) {
+  live numbers = @refused.filter(it => it.id > after).map(it => it.number)
+
+  if @numbers.is_empty() { return }
+
+  latest = @numbers[..min(@numbers.size, 5)].join(", ")
+
+  <p class="alert danger stray screen-only" role="alert">
+    "{@numbers.size.with_noun("scan was", "scans were")} not entered. "
+    if @numbers.size == 1 { "It's" } else { "They're" }
+    " listed at the desk: {latest}"
+    if @numbers.size > 5 { " and {@numbers.size - 5} more." } else { "." }
+  </p>
 }

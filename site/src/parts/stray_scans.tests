@@ -1,6 +1,7 @@
 import test_tabs { BrowserTab, css }
 import ../office { go_to, listed, notices, open_with, saved_register, scan }
-import ../rules/helpers { crowded }
+import ../rules/helpers { bilkis, claim_of, crowded, ticket, workshop }
+import ../rules/register { Register }
 
 with test_tabs
 
@@ -59,4 +60,79 @@ test "on every screen, wherever Tab stops, a scan presses nothing and is listed"
   for _ in 0..2 { tab.press("escape") }
   go_to(tab, "Desk")
   expect listed(tab) == scanned
+}
+
+test "a scan with the focus on nothing is listed once, even in Bengali digits" {
+  tab = open_with(workshop(), "/workers")
+  for number in ["1-01", "২-০১", "3"] { scan(tab, number) }
+  go_to(tab, "Desk")
+  expect listed(tab) == ["3", "২-০১", "1-01"]
+}
+
+test "so is one on an Undo that has just run out" {
+  tab = open_with(workshop(), "/workers")
+  _ = tab.bounding_box(css("main"))
+  for button in ["Present: Bilkis on 19 Mar", "Undo"] { tab.click(button) }
+  for bundle in 1..=7 { scan(tab, "{bundle}-01") }
+  expect notices(tab) == [
+    "7 scans were not entered. They're listed at the desk: 7-01, 6-01, 5-01, 4-01, 3-01 and 2 more.",
+  ]
+}
+
+test "a desk that isn't set up lists a scan too" {
+  tab = open_with(Register(), "/")
+  tab.focus("Describe a style")
+  scan(tab, "1-01")
+  expect tab.texts(css(".refused li")) == ["1-01 That was scanned before the desk was ready."]
+}
+
+test "the desk shows a scan from another screen, even if it's opened for another worker" {
+  tab = open_with(crowded(20), "/")
+  tab.type("Worker", "101")
+  tab.focus("Ticket")
+  scan(tab, "9-01")
+  go_to(tab, "Workers")
+  scan(tab, "2-01")
+  for _ in 0..2 { tab.click("Earlier week") }
+  tab.click(css("[aria-label$='Bilkis on 5 Mar']"))
+  expect tab.value("Worker") == "102 Bilkis" and listed(tab) == ["2-01"]
+  tab.type("Worker", "101")
+  tab.press("enter")
+  expect listed(tab) == []
+}
+
+test "a scan into a ticket's fields holds no claim, and names no worker" {
+  set_time_limit(120s)
+  register = crowded(20)
+  tab = open_with(register, "/bundles/1")
+  _ = tab.bounding_box(css("main"))
+  for button in ["Open 1-03", "Release Bilkis's claim", "More for Bilkis", "Dispute…"] {
+    tab.click(button)
+  }
+
+  scan(tab, "2-01")
+  expect claim_of(saved_register(tab), bilkis, ticket(1, 3)).dispute is none
+  tab.focus("Pieces allowed to Bilkis")
+  scan(tab, "1o2-02")
+  for button in ["Cancel", "Open 1-02", "Correct Amena's claim"] { tab.click(button) }
+  tab.focus("Who did the rest")
+  scan(tab, "1-04")
+  expect tab.value("Who did the rest") == ""
+  tab.type("Pieces that she really did", "")
+  scan(tab, "-5")
+  expect tab.is_visible("Enter a whole number of pieces.")
+  tab.press("escape")
+  go_to(tab, "Desk")
+  expect listed(tab) == ["1-04", "12-02", "2-01"]
+}
+
+test "keys that went to something else don't make the next Enter a scan" {
+  tab = open_with(workshop(), "/workers")
+  tab.focus("New worker")
+  for key in each(["ctrl+-", "ctrl+0"], ["1", "escape"], ["1", "tab"], ["x", "y"]) {
+    tab.press(key)
+  }
+
+  tab.press_in("New worker", "enter")
+  expect tab.count(css("dialog")) == 1 and notices(tab) == []
 }

@@ -25,7 +25,12 @@ pub view TicketLink(id: TicketId) {
 pub view TicketDialog() {
   if @shown is some(id) and book.current.bundles.get(id.bundle) is some(bundle) {
     written_off = bundle.ticket(id.operation).written_off
-    <Modal title="Ticket {words.ticket(id)}" is_wide={true} on.close={@shown = none}>
+    <Modal
+      title="Ticket {words.ticket(id)}"
+      is_wide={true}
+      refuses_scans={true}
+      on.close={@shown = none}
+    >
       <p class="muted">
         "{words.operation(book.current, id)}, on "
         <a href="/bundles/{id.bundle}" on.click={@shown = none}>"bundle {id.bundle}"</a>

@@ -63,6 +63,7 @@ pub view Desk() at "/" in Frame {
     </hgroup>
   </header>
   if not desk_overview.is_set_up {
+    <RefusedScans worker={none}/>
     <FirstSteps/>
   } else {
     <Overview/>
@@ -152,7 +153,9 @@ view TicketForm() {
       }
 
       desk_refusals.add(number, why)
-      if field == :day { (@day, @keys_in_day, @times_blanked) = (none, "", @times_blanked + 1) }
+      if field == :day {
+        (@day, @keys_in_day, @times_blanked) = (none, "", @times_blanked + 1)
+      }
     } else {
       _ = enter() catch why {
         if typed.is_empty() { fail why }

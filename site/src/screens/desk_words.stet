@@ -4,15 +4,7 @@ import time { Date }
 import ../rules/refusal
 import ../rules/register { HandIn, Register, TicketId }
 import ../rules/units { Number, Pieces, Taka }
-import ../words
-
-const bengali_digits = ["০", "১", "২", "৩", "৪", "৫", "৬", "৭", "৮", "৯"]
-
-fn with_plain_digits(typed: Str) -> Text {
-  var plain: Text = typed
-  for digit, bengali in bengali_digits { plain = plain.replace(bengali, "{digit}") }
-  plain
-}
+import ../words { with_plain_digits }
 
 fn read_number(typed: Str) -> Number? { Number.of(try typed.parse_digits(10)) }
 
