@@ -7,6 +7,7 @@ import ./office {
 import ./rules/helpers {
   amena, bilkis, hand_in, march, owing_48, repay, shirt, shirt_id, ticket, workshop,
 }
+import ./rules/register { Worker }
 import ./rules/style { Rate }
 
 with test_tabs
@@ -137,4 +138,35 @@ test "6: scans into a ticket's dialog in Checks are listed, and a size can still
   expect saved_register(tab).bundles[4].label.size == "8-10"
   go_to(tab, "Desk")
   expect listed(tab) == ["2-02", "2-01"]
+}
+
+test "7: a whole card number or name chooses its own worker, or nobody" {
+  var register = workshop()
+  for card in [amena, bilkis] { register.remove_worker(card) }
+  for (card, name) in [
+    (1, "Rahima 2"), (2, "Salma"), (7, "Amena"), (106, "Sabina"), (107, "Bina"), (108, "Rina"),
+    (109, "Rina"),
+  ] {
+    register.add_worker(card, Worker { name })
+  }
+
+  tab = open_with(register, "/")
+  for (typed, chosen) in [
+    ("2", "2 Salma"), ("07", "7 Amena"), ("bina", "107 Bina"), ("sab", "106 Sabina"),
+  ] {
+    choose(tab, typed)
+    expect tab.value("Worker") == chosen and tab.is_focused("Ticket")
+  }
+
+  for typed in ["10", "Rina"] {
+    choose(tab, typed)
+    scan(tab, "1-01")
+  }
+
+  expect tab.texts(css(".refused li")) == List.filled(2, "1-01 Choose a worker first.")
+  tab.type("Worker", "Rina")
+  tab.click(css("[role=option]", text: "109 Rina"))
+  scan(tab, "1-01")
+  expect saved_register(tab).lines().map(it => it.entry.worker) == [109]
+  expect tab.texts(css(".earned")) == ["Tk 48.00"]
 }
