@@ -1,7 +1,9 @@
 import test_tabs { BrowserTab, css, wait }
-import ../office { open_with }
+import ../office { listed, open_with, saved_register, scan }
 import ../rules/helpers { amena, bilkis, hand_in, march, shirt, shirt_id, ticket, workshop }
+import ../rules/register { Worker }
 import ../rules/style { Rate }
+import ../rules/units { Number }
 
 with test_tabs
 
@@ -116,4 +118,54 @@ test "an earlier day shows its own tickets, paid or not, and its own rate and mi
   expect claims(tab) == ["1-03 Attach collar 24 pieces Paid 72.00"]
   expect tab.is_visible("The Tk 72.00 minimum is met.")
   expect tab.is_visible("24 pieces at Tk 2.50 earns Tk 60.00.")
+}
+
+// Most of these cards and names are inside another. Beside each name is another way to type it.
+const cards: List<Number> = [1, 2, 7, 12, 70, 107, 700, 701, 1007, 2107]
+
+const names: List<(Text, Text)> = [
+  ("Rahima 2", "rahima 2"),
+  ("Rahima 27", " RAHIMA 27 "),
+  ("Sabina", "sABINA"),
+  ("Bina", "bina"),
+  ("Karina", "KARINA"),
+  ("Rina", "rina"),
+  ("RINA", "rina"),
+  ("Nur-Jahan", "nur-jahan"),
+  ("Nur-Jahan", "nur-jahan"),
+  ("রহিমা ২", "রহিমা ২"),
+]
+
+// Types that and Enter, scans a ticket, and returns whose it became.
+fn ticket_goes_to(tab: BrowserTab, typed: Str) -> Number? {
+  before = saved_register(tab).lines().size
+  tab.type("Worker", typed)
+  tab.press("enter")
+  scan(tab, "1-01")
+  lines = saved_register(tab).lines()
+  if lines.size > before { return lines.max_by(it => it.entry.id)?.entry.worker }
+  expect listed(tab).all(it => it == "1-01") and not listed(tab).is_empty()
+  none
+}
+
+test "whoever has which card, a ticket goes to the one worker who was typed in full, or nobody" {
+  set_time_limit(300s)
+  turn = each(0, 3, 5, 8)
+  var register = workshop()
+  for card in [amena, bilkis] { register.remove_worker(card) }
+  roster = List.filled_by(cards.size, at => (cards[at], names[(at + turn) % names.size]))
+  for (card, (name, _)) in roster { register.add_worker(card, Worker { name }) }
+  tab = open_with(register, "/")
+  for (card, (name, retyped)) in roster {
+    for typed in ["{card}", "0{card}", "0{card} {name}"] {
+      expect ticket_goes_to(tab, typed) == card
+    }
+
+    is_shared = roster.count(it => it.1.1 == retyped) > 1
+    expect ticket_goes_to(tab, retyped) == if is_shared { none } else { some(card) }
+  }
+
+  for typed in ["0", "00", "10", "21", "27", "১০", "9999999"] {
+    expect ticket_goes_to(tab, typed) is none
+  }
 }
