@@ -30,6 +30,10 @@ pub fn with_plain_digits(typed: Str) -> Text {
   plain
 }
 
+pub fn is_digits_and_dashes(typed: Str) -> Bool {
+  not typed.is_empty() and with_plain_digits(typed).bytes.all(it => it is '0'..='9' | '-')
+}
+
 pub fn weekday(date: Date) -> Str {
   ["Mon", "Tue", "Wed", "Thu", "Fri", "Sat", "Sun"][date.weekday() - 1]
 }

@@ -2,7 +2,7 @@
 // scan, this keeps its Enter from pressing anything, and lists it as refused.
 import browser
 import router
-import ../words
+import ../words { is_digits_and_dashes }
 import ./desk_refusals
 
 // What has been typed since the last click, Tab, Escape or Enter.
@@ -29,10 +29,6 @@ fn landing_of(event: KeyboardEvent, target: Element) -> Landing {
   if not event.in_text_field or target.matches(":focus-within:not(:focus)") { return :no_field }
   if not target.matches("[data-refuses-scans] *") { return :ignored }
   if target.matches("select, [inputmode=numeric]") { :figure } else { :reason }
-}
-
-fn is_digits_and_dashes(typed: Str) -> Bool {
-  not typed.is_empty() and words.with_plain_digits(typed).bytes.all(it => it is '0'..='9' | '-')
 }
 
 // A field is meant for typing, so only a dash gives a scan away there, and not a minus sign.

@@ -22,7 +22,10 @@ import ./desk_words
 var typed_worker = ""
 var day: Date? = book.today
 
-live worker = desk_words.read_worker(book.current, @typed_worker)
+live whole_matches = desk_words.whole_matches(book.current, @typed_worker)
+
+// She's chosen by what only she has, or by picking her from the list. Nothing is guessed.
+live worker: Number? = if @whole_matches is some([card]) { card } else { none }
 
 // A desk that was left open overnight mustn't date the morning's tickets yesterday.
 task start_each_day_afresh {
@@ -134,7 +137,7 @@ view TicketForm() {
   fn stray_scan() -> (Text, Text)? {
     match @last_field {
       :pieces if @typed_pieces.has('-') => (@typed_pieces, "That was scanned into Pieces.")
-      :worker if @worker is none and @typed_worker.has('-') =>
+      :worker if (@whole_matches else []).is_empty() and @typed_worker.has('-') =>
         (@typed_worker, "That was scanned into Worker.")
       :day if @keys_in_day.has('-') and not desk_words.is_just_the_day(@keys_in_day, @day) =>
         (@keys_in_day, "That was scanned into the day, which has to be entered again.")
@@ -243,6 +246,9 @@ fn known_ticket(typed: Str) -> TicketId? {
 }
 
 view WorkerField(on.focus) {
+  // Enter alone then picks nobody from the list.
+  live is_in_doubt = @whole_matches is not none and @worker is none
+
   fn pick(card: Number) {
     choose_worker(card)
     Window.focus("ticket")
@@ -254,7 +260,7 @@ view WorkerField(on.focus) {
       placeholder="Card or name"
       text={@typed_worker}
       options={desk_words.matching_workers(book.current, @typed_worker)}
-      mode={:auto_highlight}
+      mode={if @is_in_doubt { :suggest } else { :auto_highlight }}
       on.input={@typed_worker = value}
       on.pick={pick(value)}
     >

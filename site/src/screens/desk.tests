@@ -136,15 +136,18 @@ const names: List<(Text, Text)> = [
   ("রহিমা ২", "রহিমা ২"),
 ]
 
-// Types that and Enter, scans a ticket, and returns whose it became.
+// Types that and Enter, scans a ticket, and returns whose it became before it's undone.
 fn ticket_goes_to(tab: BrowserTab, typed: Str) -> Number? {
-  before = saved_register(tab).lines().size
   tab.type("Worker", typed)
   tab.press("enter")
   scan(tab, "1-01")
-  lines = saved_register(tab).lines()
-  if lines.size > before { return lines.max_by(it => it.entry.id)?.entry.worker }
-  expect listed(tab).all(it => it == "1-01") and not listed(tab).is_empty()
+  if saved_register(tab).lines() is [line] {
+    tab.click("Undo")
+    return line.entry.worker
+  }
+
+  expect listed(tab) == ["1-01"]
+  tab.click("Dismiss 1-01")
   none
 }
 
@@ -168,4 +171,25 @@ test "whoever has which card, a ticket goes to the one worker who was typed in f
   for typed in ["0", "00", "10", "21", "27", "১০", "9999999"] {
     expect ticket_goes_to(tab, typed) is none
   }
+}
+
+test "the arrows pick anyone in the list, and a whole name needs no Enter" {
+  var register = workshop()
+  for (card, name) in [
+    (103, "Karina"), (104, "Rina"), (105, "Rina"), (106, "Sabina"), (107, "Bina"),
+  ] {
+    register.add_worker(card, Worker { name })
+  }
+
+  tab = open_with(register, "/")
+  for (typed, chosen) in [("Rina", "104 Rina"), ("10", "101 Amena"), ("Bina", "106 Sabina")] {
+    tab.type("Worker", typed)
+    for key in ["down", "enter"] { tab.press(key) }
+    expect tab.value("Worker") == chosen
+  }
+
+  tab.type("Worker", "bina")
+  tab.focus("Ticket")
+  scan(tab, "1-01")
+  expect saved_register(tab).lines().map(it => it.entry.worker) == [107]
 }

@@ -1,6 +1,7 @@
 // Reads what the clerk types at the desk, and says what entering it would do.
 import text_search
 import time { Date }
+import unicode
 import ../rules/refusal
 import ../rules/register { HandIn, Register, TicketId }
 import ../rules/units { Number, Pieces, Taka }
@@ -58,20 +59,30 @@ pub fn card_and_name(register: Register, card: Number) -> Text {
   "{card} {words.worker(register, card)}"
 }
 
-// A worker is chosen by her whole card number, or by picking her from the list. Nothing is guessed.
-pub fn read_worker(register: Register, typed: Str) -> Number? {
-  card = try read_number(with_plain_digits(typed.trim().cut(' ').0))
-  is_whole = not typed.trim().has(' ') or typed.trim() == card_and_name(register, card)
-  if register.workers.has(card) and is_whole { card } else { none }
+fn name_key(name: Str) -> Text { unicode.name_key(with_plain_digits(name)) }
+
+// Everyone whose whole card number or name that is, or both, as the list writes them. A number is
+// only ever a card. This is none for anything else, which may be part of a name.
+pub fn whole_matches(register: Register, typed: Str) -> List<Number>? {
+  wanted = name_key(typed)
+  (first, rest) = wanted.cut(' ')
+  if read_number(first) is some(card) and register.workers.get(card) is some(worker) {
+    if rest is none or rest == name_key(worker.name)[..] { return [card] }
+  }
+
+  if words.is_digits_and_dashes(wanted) { return [] }
+  named = register.workers.keys().filter(card => name_key(register.workers[card].name) == wanted)
+  if named.is_empty() { none } else { named.sorted() }
 }
 
-// Card numbers sort by value, so one that has been typed in full comes before those that contain
-// it.
+// Whole matches come before those that only contain what was typed.
 pub fn matching_workers(register: Register, typed: Str) -> List<Number> {
-  wanted = with_plain_digits(typed.trim())
-  found = register.workers.keys()
-    .filter(card => text_search.contains(card_and_name(register, card), wanted))
-  found.sorted()[..min(found.size, 50)]
+  (whole, wanted) = (whole_matches(register, typed) else [], with_plain_digits(typed.trim()))
+  partial = register.workers.keys().filter(
+    card => not whole.has(card) and text_search.contains(card_and_name(register, card), wanted)
+  )
+  found = whole + partial.sorted()
+  found[..min(found.size, 50)]
 }
 
 pub data Forecast { text: Text, is_warning: Bool }
