@@ -1,5 +1,5 @@
 // What the page tests share. They all take place on the morning of March 20.
-import json
+import json { Json }
 import tasks
 import test_tabs { BrowserTab, css, open_tab }
 import ./rules/helpers { march }
@@ -23,6 +23,11 @@ pub fn put_on_shelf(tab: BrowserTab, register: Register) {
 pub fn saved_register(tab: BrowserTab) -> Register {
   json.decode<Saved>(tab.stored_file(shelf.key)?.text() else panic("nothing is saved")).register
 }
+
+// What every earlier version reads of a file. It skips any other field, and refuses a file that
+// lacks this one.
+pub data EarlierLayout { register: json.Tree }
+pub EarlierLayout is Json
 
 pub fn press_keys(tab: BrowserTab, keys: Str) {
   for key in keys.chars { tab.press("{key}") }

@@ -1,8 +1,9 @@
 // The cases of the ticket "Debts that are repaid in cash, or let off", through the page.
+import json
 import test_tabs { BrowserTab, css, open_tab }
 import ./office {
-  back_up, cancel, debts, enter, enter_correction, go_to, open_with, paid_runs, pay, record_as_paid,
-  restore, saved_register, table_rows,
+  EarlierLayout, back_up, cancel, debts, enter, enter_correction, go_to, open_with, paid_runs, pay,
+  record_as_paid, restore, saved_register, table_rows,
 }
 import ./rules/helpers { march, owing_48, workshop }
 import ./shelf
@@ -215,6 +216,38 @@ test "7: an earlier version's debt can be repaid" {
   repay(tab, "48.00")
   enter(tab, "101", ["1-02"], day: 11)
   expect pay(tab) == ["Amena | – | 36.00 | –"]
+}
+
+test "an earlier version can't open a register that has a repayment, or its backup" {
+  set_time_limit(2m)
+  tab = open_with(owing_48(), "/")
+  expect json.try_decode<EarlierLayout>(back_up(tab)) is not none
+  repay(tab, "20.00")
+  for file in [tab.stored_file(shelf.key)?.text() else panic("nothing is saved"), back_up(tab)] {
+    expect json.try_decode<EarlierLayout>(file) is none
+  }
+
+  tab.reload()
+  expect debts(tab) == ["28.00"]
+}
+
+test "a repayment still counts if the first version that had them saved it" {
+  set_time_limit(2m)
+  waiting = `"reductions":[[101,[{"kind":"repaid","day":"2027-03-20","amount":20.00,"reason":""}]]]`
+  file = earlier_file
+    .replace(`"retired"`, waiting + `,"retired"`)
+    .replace(`"added"`, `"reductions":[],"added"`)
+  tab = open_with(workshop(), "/")
+  if each(true, false) {
+    tab.store_file(shelf.key, file.bytes)
+  } else {
+    tab.click("Backup")
+    restore(tab, file)
+    tab.click("Replace")
+  }
+
+  expect debts(tab) == ["28.00"]
+  expect entries(tab) == (["Repaid in cash on 20 Mar 2027: Tk 20.00 Waiting for the next run"], 1)
 }
 
 test "the run that made a debt is canceled only once the repayment has been removed" {
