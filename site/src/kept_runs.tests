@@ -1,8 +1,7 @@
 // A run that was shown as paid is still there after a reload, unless the clerk canceled it, or
 // agreed to lose it and it was downloaded first.
-import json
 import test_tabs { BrowserTab, css, open_tab, role }
-import ./office { claim_whole, draft, open_with, paid_runs, record_as_paid, restore }
+import ./office { claim_whole, draft, open_with, paid_runs, read_file, record_as_paid, restore }
 import ./rules/helpers { amena, hand_in, march, ticket, workshop }
 import ./rules/register { Register }
 import ./rules/slips { Slip }
@@ -179,7 +178,7 @@ fn after_runs(collars: [Collar]) -> Register {
 
 // The slips of each run in a backup, unless it's the sample.
 fn runs_in(backup: Str) -> List<List<Slip>> {
-  saved = json.decode<Saved>(backup)
+  saved = read_file(backup)
   if saved.is_sample { return [] }
   List.filled_by(saved.register.runs.size, at => slips.of_run(saved.register, at + 1))
 }
@@ -201,7 +200,7 @@ fn take_step(tab: BrowserTab, step: Step) -> Text {
     else => {
       tab.click("Backup")
       match step {
-        :restore(collars) => restore(tab, json.encode(Saved { register: after_runs(collars) }))
+        :restore(collars) => restore(tab, store.encode(Saved { register: after_runs(collars) }))
         :empty => tab.click("Start an empty register")
         else => tab.click("Load the sample")
       }

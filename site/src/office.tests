@@ -16,13 +16,15 @@ pub fn open_with(register: Register, address: Str) -> BrowserTab {
 }
 
 pub fn put_on_shelf(tab: BrowserTab, register: Register) {
-  tab.store_file(shelf.key, json.encode(Saved { register }).bytes)
+  tab.store_file(shelf.key, store.encode(Saved { register }).bytes)
 }
 
 // What a reload would find.
 pub fn saved_register(tab: BrowserTab) -> Register {
-  json.decode<Saved>(tab.stored_file(shelf.key)?.text() else panic("nothing is saved")).register
+  read_file(tab.stored_file(shelf.key)?.text() else panic("nothing is saved")).register
 }
+
+pub fn read_file(text: Str) -> Saved { store.decode(text) else panic("it can't be read") }
 
 // What every earlier version reads of a file. It skips any other field, and refuses a file that
 // lacks this one.

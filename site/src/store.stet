@@ -7,11 +7,46 @@ import storage
 import time { Date }
 import ./rules/losses
 import ./rules/register { HandIn, Register, Run }
+import ./rules/units { Number }
 import ./sample
 import ./shelf { Kept }
 
 pub data Saved { register: Register, is_sample: Bool = false }
-pub Saved is Json { is_saved = true }
+
+// How that's laid out in the browser's file, and in a backup. Every earlier version needs
+// `register`, and those from before repayments would open it without its entries, and save it so.
+// One that has any goes under the other name, which makes them refuse it.
+data Layout {
+  register: Register? = none,
+  register_with_entries: Register? = none,
+  is_sample: Bool = false,
+}
+
+Layout is Json { is_saved = true }
+
+fn lay_out(take saved: Saved) -> Layout {
+  claim result.saved() == saved
+  claim if result.register is some(plain) {
+    every worker: Number { not plain.has_reductions(worker) }
+  }
+
+  Saved { register, is_sample } = take saved
+  has_entries = not register.reductions.is_empty()
+    or register.runs.any(run => run.debts.any((_, debt) => not debt.reductions.is_empty()))
+  if has_entries { return Layout { register_with_entries: register, is_sample } }
+  Layout { register, is_sample }
+}
+
+fn Layout.saved(self) -> Saved? {
+  match (@register, @register_with_entries) {
+    (some(register), none) | (none, some(register)) => Saved { register, is_sample: @is_sample }
+    else => none
+  }
+}
+
+pub fn encode(saved: Saved) -> Text { json.encode(lay_out(saved)) }
+
+pub fn decode(text: Str) -> Saved? { (try json.try_decode<Layout>(text)).saved() }
 
 // The runs that this has and `other` doesn't. The sample's never count.
 pub fn Saved.runs_not_in(self, other: Saved) -> List<Run> {
@@ -101,7 +136,7 @@ pub helper open(today: Date, on.outside_change) {
     found = await shelf.find()
     if found.stamp == @kept?.stamp { return }
     saved: Saved? = if found.file is some(file) {
-      json.try_decode<Saved>(await Files.read_text(file) else "")
+      decode(await Files.read_text(file) else "")
     } else {
       none
     }
@@ -120,7 +155,7 @@ pub helper open(today: Date, on.outside_change) {
   // `saved` has every change so far, but more may be made while it's being written.
   fn write(saved: Saved) -> Bool {
     (was, last) = (@kept else panic("the shelf has been read"), @last_change)
-    @kept = await shelf.replace(was, json.encode(saved)) else return false
+    @kept = await shelf.replace(was, encode(saved)) else return false
     @unsaved.retain(it => it.number > last)
     true
   }

@@ -65,9 +65,9 @@ test "an earlier version refuses a file just if it would lose something, and thi
   }
 
   saved = Saved { register, is_sample }
-  file = json.encode(saved)
+  file = encode(saved)
   is_refused = json.try_decode<EarlierLayout>(file) is none
   skipped = skipped_fields(json.parse(json.encode(register)).root())
   expect is_refused == not skipped.is_empty()
-  expect json.try_decode<Saved>(file) == saved
+  expect decode(file) == saved
 }

@@ -2,7 +2,6 @@
 import browser
 import calls
 import icons { Icon }
-import json
 import router
 import uploads { FileButton }
 import widgets/dialog
@@ -16,7 +15,7 @@ import ../words
 import ./modal { Modal }
 
 pub fn download() {
-  text = json.encode(Saved { register: book.current, is_sample: book.is_sample })
+  text = store.encode(Saved { register: book.current, is_sample: book.is_sample })
   Files.download(File([text], "piecework-{book.today}.json"))
 }
 
@@ -104,7 +103,7 @@ view Backup(on.close) {
   action restore(file: File) {
     skip if running
 
-    saved = json.try_decode<Saved>(await Files.read_text(file) else "") else {
+    saved = store.decode(await Files.read_text(file) else "") else {
       @problem =
         "That file isn't a backup of a register, or it has been damaged. Nothing was changed."
       return

@@ -1,5 +1,5 @@
 import test_tabs { BrowserTab, css, open_tab, role }
-import ../office { open_with, record_as_paid, restore, scan, table_rows }
+import ../office { open_with, read_file, record_as_paid, restore, scan, table_rows }
 import ../room { Disk }
 import ../rules/bundle { Label }
 import ../rules/helpers { amena, hand_in, march, shirt_id, ticket, workshop }
@@ -85,7 +85,7 @@ test "a backup can be restored over a damaged register that takes up most of the
   tab = open_damaged("/", "x".repeat(3_000_000))
   _ = tab.bounding_box(css("main"))  // This moves the test to Chromium, whose storage has a limit.
   tab.click("Backup")
-  restore(tab, json.encode(Saved { register: workshop() }))
+  restore(tab, store.encode(Saved { register: workshop() }))
   tab.click("Replace")
   expect tab.count(css(".notice")) == 0
   expect tab.downloads().map(it => it.text().size) == [3_000_000]
@@ -125,7 +125,7 @@ test "old bundles are backed up before they're cleared out, and their run keeps 
   tab.click("Backup")
   tab.click("clear out old bundles")
   tab.click("Back up and clear out")
-  expect json.decode<Saved>(tab.downloads()[0].text()).register == register
+  expect read_file(tab.downloads()[0].text()).register == register
   tab.click("Close")
   expect tab.texts(css(".row-link")) == ["3", "2"]
   tab.click("Pay")
@@ -172,7 +172,7 @@ test "the page warns once claims are filling the storage, until old bundles are 
   }
 
   for _ in 0..2 { register.pay(march(5), march(5)) }
-  room_left = 4_000_000 - json.encode(Saved { register }).size
+  room_left = 4_000_000 - store.encode(Saved { register }).size
   register.change_worker(amena, Worker { name: "Amena", line: "x".repeat(room_left) })
   warning =
     "The register is filling this browser's storage. Open Backup, and clear out old bundles."
