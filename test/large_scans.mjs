@@ -11,7 +11,7 @@ const stack = at => range(firstSpare + at * 10, 10).map(number => `${number}-01`
 async function openDesk(tab) {
   await tab.visit("/", "Latest tickets")
   await tab.click("form input[role=combobox]")
-  await tab.type(["101"])
+  await tab.type(["worker 101"])
   await tab.see("Tk 480.00 minimum")
 }
 
@@ -37,4 +37,14 @@ await withSite(process.env.SITE, async (startBrowser, folder) => {
   for (const it of tabs) await seeEntered(it, all)
   await openDesk(tab)
   await seeEntered(tab, all)
+
+  // A stack that comes at a scanner's speed, straight after an Undo in Workers, undoes no more.
+  await tab.type([`${firstSpare}-02`])
+  await tab.click("nav a", "Workers")
+  await tab.see("New worker")
+  await tab.click("[aria-label=Undo]")
+  await timed("Ten stray scans", () => tab.type(stack(0)).then(() => tab.see("10 scans were not")))
+  await tab.click("nav a", "Desk")
+  await seeEntered(tab, all)
+  assert.deepEqual(await tab.texts(".refused .code"), stack(0).reverse())
 })
