@@ -1,8 +1,12 @@
+import json
 import test_tabs { BrowserTab, css, open_tab, role }
-import ../office { open_with, read_file, record_as_paid, restore, scan, table_rows }
+import ../office {
+  back_up, claim_whole, debts, enter, go_to, open_with, paid_runs, pay, read_file, record_as_paid,
+  restore, scan, table_rows,
+}
 import ../room { Disk }
 import ../rules/bundle { Label }
-import ../rules/helpers { amena, hand_in, march, shirt_id, ticket, workshop }
+import ../rules/helpers { amena, hand_in, march, owing_48, shirt_id, ticket, workshop }
 import ../rules/register { Worker }
 import ../rules/style { Style }
 import ../rules/wages { Shift }
@@ -270,4 +274,62 @@ test "an old register that paid written-off pieces keeps its slips, and Checks l
   tab.click("Settle 1-01")
   tab.click("Take back the write-off")
   expect tab.is_visible("Every ticket adds up")
+}
+
+test "a backup notes what was cleared out, and its tickets are still refused once it's restored" {
+  tab = open_with(workshop(), "/")
+  enter(tab, "101", ["1-01", "1-02", "1-03", "1-04"])
+  _ = pay(tab)
+  enter(tab, "102", ["2-01"])
+  _ = pay(tab)
+  for button in ["Backup", "clear out old bundles", "Back up and clear out", "Close"] {
+    tab.click(button)
+  }
+
+  backup = back_up(tab)
+  expect backup.contains(`"retired":[1],"cleared_runs":1,`)
+
+  home = open_tab("/", browser: "home")
+  for button in ["Start my own register", "Replace", "Backup"] { home.click(button) }
+  restore(home, backup)
+  home.click("Replace")
+  expect paid_runs(home) == ["Tk 186.00", "Tk 48.00"]
+  claim_whole(home, "101", "1-01")
+  expect home.texts(css(".refused li"))
+    == ["1-01 Bundle 1 was cleared out, so nothing more can be entered on it."]
+}
+
+fn top_names(file: Str) -> List<Text> {
+  json.parse(file).root().entries().list().map(it => Text(it.name))
+}
+
+test "a backup has its register under just one name, which is the other one while there's a repayment" {
+  tab = open_with(owing_48(), "/")
+  first = back_up(tab)
+  go_to(tab, "Workers")
+  tab.click("Amena owes Tk 48.00")
+  scan(tab, "20.00")
+  second = back_up(tab)
+  expect top_names(first) == ["register", "is_sample"]
+  expect top_names(second) == ["register_with_entries", "is_sample"]
+
+  with_both = "\{\"register\":{json.encode(owing_48())},{second[1..]}"
+  expect top_names(with_both) == ["register", "register_with_entries", "is_sample"]
+  for damaged in [with_both, `{"is_sample":false}`] {
+    tab.click("Backup")
+    restore(tab, damaged)
+    expect tab.has_text(role(:alert), "or it has been damaged.") and not tab.is_visible("Replace")
+    tab.click("Close")
+    expect debts(tab) == ["28.00"]
+  }
+
+  for button in [
+    "Amena owes Tk 28.00",
+    "Remove: Repaid in cash on 20 Mar 2027: Tk 20.00",
+    "Cancel",
+  ] {
+    tab.click(button)
+  }
+
+  expect back_up(tab) == first
 }

@@ -1,5 +1,5 @@
 import test_tabs { BrowserTab, css }
-import ../office { go_to, listed, notices, open_with, saved_register, scan }
+import ../office { claim_whole, go_to, listed, notices, open_with, pay, saved_register, scan }
 import ../rules/helpers { bilkis, claim_of, crowded, ticket, workshop }
 import ../rules/register { Register }
 
@@ -135,4 +135,26 @@ test "keys that went to something else don't make the next Enter a scan" {
 
   tab.press_in("New worker", "enter")
   expect tab.count(css("dialog")) == 1 and notices(tab) == []
+}
+
+test "a scan into a dispute's reason is listed, and the claim is held only by the next Enter" {
+  tab = open_with(workshop(), "/")
+  claim_whole(tab, "101", "1-01")
+  for button in ["1-01", "More for Amena", "Dispute…"] { tab.click(button) }
+  scan(tab, "2-01")
+  expect tab.texts(css("dialog .stamp")) == ["To be paid"]
+  expect notices(tab) == ["1 scan was not entered. It's listed at the desk: 2-01."]
+
+  tab.type("Reason", "")
+  tab.press("enter")
+  expect tab.is_visible("In dispute: No reason was given")
+  tab.click("Close")
+  expect tab.texts(css(".refused li")) == ["2-01 That was scanned into a dialog."]
+
+  claim_whole(tab, "102", "1-02")
+  _ = pay(tab)
+  tab.click("Amena")
+  expect tab.texts(css(".total dd")) == ["Tk 0.00"]
+  expect tab.texts(css(".held li"))
+    == ["1-01 Make collar, 24 pieces on 20 Mar: No reason was given"]
 }

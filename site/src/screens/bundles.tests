@@ -1,5 +1,5 @@
-import test_tabs { css }
-import ../office { open_with, scan, table_rows }
+import test_tabs { BrowserTab, css }
+import ../office { claim_whole, open_with, scan, table_rows }
 import ../rules/helpers { amena, bilkis, hand_in, ticket, workshop }
 
 with test_tabs
@@ -78,4 +78,24 @@ test "the chosen bundles' tickets are printed, one for each operation" {
   tab.click("Print tickets")
   expect tab.texts(css(".stub .code"))
     == ["1-01", "1-02", "1-03", "1-04", "3-01", "3-02", "3-03", "3-04"]
+}
+
+fn add_bundles(tab: BrowserTab, first: Str, count: Str) {
+  tab.type("First bundle number", first)
+  tab.type("How many bundles", count)
+  tab.type("Pieces in a bundle", "24")
+  tab.click("Add")
+}
+
+test "at most 200 bundles are added at a time, and their numbers stop at 999,999" {
+  tab = open_with(workshop(), "/bundles")
+  tab.click("Add bundles")
+  add_bundles(tab, "20", "201")
+  expect tab.is_visible("Add from 1 to 200 bundles at a time.")
+  add_bundles(tab, "999998", "3")
+  expect tab.is_visible("Bundle numbers stop at 999,999.")
+  add_bundles(tab, "999998", "2")
+  expect tab.texts(css(".row-link")) == ["999999", "999998", "3", "2", "1"]
+  claim_whole(tab, "101", "999999-01")
+  expect tab.texts(css(".earned")) == ["Tk 48.00"]
 }

@@ -1,5 +1,5 @@
 import test_tabs { BrowserTab, css, wait }
-import ../office { listed, open_with, saved_register, scan }
+import ../office { draft, listed, open_with, saved_register, scan }
 import ../rules/helpers { amena, bilkis, hand_in, march, shirt, shirt_id, ticket, workshop }
 import ../rules/register { Worker }
 import ../rules/style { Rate }
@@ -192,4 +192,51 @@ test "the arrows pick anyone in the list, and a whole name needs no Enter" {
   tab.focus("Ticket")
   scan(tab, "1-01")
   expect saved_register(tab).lines().map(it => it.entry.worker) == [107]
+}
+
+test "the list of workers stops at 50, and has a whole match first" {
+  var register = workshop()
+  for card in [amena, bilkis] { register.remove_worker(card) }
+  register.add_worker(7, Worker { name: "Amena" })
+  register.add_worker(900, Worker { name: "Work" })
+  for card in 101..=160 { register.add_worker(card, Worker { name: "Worker {card}" }) }
+
+  tab = open_with(register, "/")
+  tab.type("Worker", "work")
+  expect tab.texts(css("[role=option]"))
+    == ["900 Work"] + List.filled_by(49, at => "{101 + at} Worker {101 + at}")
+  tab.press("enter")
+  expect tab.value("Worker") == "900 Work"
+  tab.type("Worker", "০৭")
+  tab.press("enter")
+  expect tab.value("Worker") == "7 Amena"
+}
+
+test "before a ticket is entered, the desk says what it earns, or why it will be held" {
+  var register = workshop(), style = shirt()
+  style.remove_rate(4, march(1))
+  style.set_rate(4, march(15), Rate { sewing: 1.25, repair: 0.25 })
+  register.revise_style(shirt_id, style)
+
+  tab = open_with(register, "/")
+  tab.type("Worker", "101")
+  for (number, pieces, day, said) in [
+    ("1-01", "১০", 20, "10 pieces at Tk 2.00 earns Tk 20.00."),
+    ("1-01", "10", 20, "The same claim has already been entered, so this one will be held."),
+    (
+      "1-01",
+      "",
+      20,
+      "This ticket has room for only 4 pieces. Entering it holds the ticket until you settle it.",
+    ),
+    ("1-04", "", 10, "There's no rate for that day, so this will be held until there is."),
+  ] {
+    tab.type("Day of the work", "{march(day)}")
+    tab.type("Pieces", pieces)
+    tab.type("Ticket", number)
+    expect tab.texts(css(".forecast")) == [said]
+    tab.press("enter")
+  }
+
+  expect saved_register(tab).entries().size == 4 and draft(tab) == "Tk 0.00"
 }
