@@ -1,8 +1,9 @@
 // The cases of the ticket "Corrections after payday", through the page. The eighth is in test/.
 import test_tabs { BrowserTab, css, open_tab }
 import ./office {
-  back_up, cancel, cash, debts, draft, enter, enter_correction, go_to, open_ticket, open_with,
-  paid_runs, pay, record_as_paid, restore, saved_register, table_rows,
+  back_up, cancel, cash, debts, draft, enter, enter_correction, go_to, open_rates, open_slip,
+  open_ticket, open_with, paid_runs, pay, record_as_paid, restore, saved_register, set_rate,
+  table_rows,
 }
 import ./rules/helpers { march, workshop }
 import ./rules/units { Price }
@@ -20,18 +21,6 @@ fn correct(tab: BrowserTab, number: Str, pieces: Str, work: Str = "claim", namin
   tab.click("Close")
 }
 
-fn open_rates(tab: BrowserTab, operation: Str) {
-  tab.visit("/styles/1")
-  tab.click("Rates for {operation}")
-}
-
-fn set_rate(tab: BrowserTab, rate: Str, from: Int, operation: Str = "Make collar") {
-  open_rates(tab, operation)
-  tab.type(css("dialog [name=sewing]"), rate)
-  tab.type(css("dialog [name=from]"), "{march(from)}")
-  tab.click("Set rate")
-}
-
 fn agree_to(tab: BrowserTab, question: Str) {
   expect tab.is_visible(question)
   tab.click("Raise")
@@ -39,11 +28,6 @@ fn agree_to(tab: BrowserTab, question: Str) {
 
 fn is_refused(tab: BrowserTab) -> Bool {
   tab.has_text(css("body"), "That would change the rate of work that has been paid.")
-}
-
-fn slip_rows(tab: BrowserTab, run: Int) -> List<Text> {
-  tab.visit("/pay/{run}?show=101")
-  tab.texts(css(".slip tbody tr"))
 }
 
 test "1 and 2: the wrong worker was paid, and then the runs that mend that are canceled" {
@@ -72,7 +56,7 @@ test "1 and 2: the wrong worker was paid, and then the runs that mend that are c
   enter(tab, "101", ["1-03"], day: 12)
   expect pay(tab) == ["Amena | 12.00 | 60.00 | –"]
   expect paid_runs(tab) == ["Tk 48.00", "Tk 48.00", "Tk 0.00", "Tk 60.00"]
-  expect slip_rows(tab, 1)[1] == "1-01 Make collar 24 2.00 48.00"
+  expect open_slip(tab, 1)[1] == "1-01 Make collar 24 2.00 48.00"
   expect tab.texts(css(".slip")) == first_slip
 
   cancel(tab, 4)
@@ -126,10 +110,11 @@ test "4: a raise is asked about, set against top-ups, and final once it's paid" 
   enter(tab, "101", ["2-01", "2-02"], day: 11)
   enter(tab, "102", ["3-01"], day: 5)
   expect pay(tab) == ["Amena | – | 134.00 | –", "Bilkis | – | 50.00 | –"]
-  (paid, first_slip) = (saved_register(tab), slip_rows(tab, 1))
+  (paid, first_slip) = (saved_register(tab), open_slip(tab, 1))
 
   question = "Raise 2 paid claims by Tk 24.00?"
-  set_rate(tab, "2.50", 8)
+  open_rates(tab, "Make collar")
+  set_rate(tab, "2.50", "2027-03-08")
   expect tab.is_visible(question)
   tab.press("escape")
   expect saved_register(tab) == paid
@@ -138,21 +123,23 @@ test "4: a raise is asked about, set against top-ups, and final once it's paid" 
   open_rates(tab, "Make collar")
   tab.click("Remove the rate from 8 Mar 2027")
   expect saved_register(tab) == paid
-  set_rate(tab, "2.50", 8)
+  open_rates(tab, "Make collar")
+  set_rate(tab, "2.50", "2027-03-08")
   agree_to(tab, question)
 
   expect pay(tab) == ["Amena | – | 22.00 | –"]
-  expect slip_rows(tab, 2) == [
+  expect open_slip(tab, 2) == [
     "Wed 10 Mar 2027 10.00",
     "1-01 Make collar, paid in run 1 24 2.00 → 2.50 12.00",
     "Less what this day was already paid as a top-up −2.00",
     "Thu 11 Mar 2027 12.00",
     "2-01 Make collar, paid in run 1 24 2.00 → 2.50 12.00",
   ]
-  expect slip_rows(tab, 1) == first_slip
+  expect open_slip(tab, 1) == first_slip
 
   raised = saved_register(tab)
-  set_rate(tab, "2.25", 8)
+  open_rates(tab, "Make collar")
+  set_rate(tab, "2.25", "2027-03-08")
   expect is_refused(tab)
   open_rates(tab, "Make collar")
   tab.click("Remove the rate from 8 Mar 2027")
@@ -167,7 +154,8 @@ test "5: arrears are on the corrected pieces, and recover a debt" {
   expect pay(tab) == ["Amena | – | 55.50 | –"]
   correct(tab, "1-01", "18")
   correct(tab, "1-02", "4", work: "repair")
-  set_rate(tab, "2.20", 1)
+  open_rates(tab, "Make collar")
+  set_rate(tab, "2.20", "2027-03-01")
   agree_to(tab, "Raise 1 paid claim by Tk 3.60?")
   enter(tab, "102", ["1-01"], day: 5, pieces: "6")
 
@@ -176,13 +164,14 @@ test "5: arrears are on the corrected pieces, and recover a debt" {
   tab.press("enter")
   record_as_paid(tab)
   expect cash(tab) == ["Amena | – | 0.00 | 12.90", "Bilkis | – | 13.20 | –"]
-  expect slip_rows(tab, 2) == [
+  expect open_slip(tab, 2) == [
     "Wed 10 Mar 2027 −12.90",
     "1-01 Make collar, paid in run 1 Wrong worker 24 → 18 2.00 → 2.20 −8.40",
     "1-02 Join shoulders (repair), paid in run 1 Wrong worker 10 → 4 0.75 −4.50",
   ]
 
-  set_rate(tab, "3.00", 1)
+  open_rates(tab, "Make collar")
+  set_rate(tab, "3.00", "2027-03-01")
   agree_to(tab, "Raise 2 paid claims by Tk 19.20?")
   open_ticket(tab, "1-01")
   expect tab.texts(css(".history"))[..3] == [
@@ -257,7 +246,8 @@ test "7: a debt outlasts its bundle, a reload and a move to another browser" {
   restore(home, back_up(tab))
   home.click("Replace")
   expect debts(home) == ["5.00"]
-  set_rate(home, "1.50", 1, operation: "Hem")
+  open_rates(home, "Hem")
+  set_rate(home, "1.50", "2027-03-01")
   expect is_refused(home)
   home.press("escape")
   enter(home, "101", ["3-01"], day: 11)

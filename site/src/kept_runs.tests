@@ -1,7 +1,10 @@
 // A run that was shown as paid is still there after a reload, unless the clerk canceled it, or
 // agreed to lose it and it was downloaded first.
 import test_tabs { BrowserTab, css, open_tab, role }
-import ./office { claim_whole, draft, open_with, paid_runs, read_file, record_as_paid, restore }
+import ./office {
+  back_up, cancel, claim_whole, draft, last_download, open_with, paid_runs, pay, read_file,
+  record_as_paid, restore,
+}
 import ./rules/helpers { amena, hand_in, march, ticket, workshop }
 import ./rules/register { Register }
 import ./rules/slips { Slip }
@@ -10,26 +13,6 @@ import ./store { Saved }
 import ./words
 
 with test_tabs
-
-fn last_download(tab: BrowserTab) -> Text { tab.downloads().last()?.text() else "" }
-
-fn back_up(tab: BrowserTab) -> Text {
-  for button in ["Backup", css("dialog button", text: "Download a backup"), "Close"] {
-    tab.click(button)
-  }
-
-  last_download(tab)
-}
-
-fn pay(tab: BrowserTab) {
-  _ = draft(tab)
-  record_as_paid(tab)
-}
-
-fn cancel(tab: BrowserTab, run: Int) {
-  _ = draft(tab)
-  for button in ["Pay run {run}", "Cancel this run", "Cancel the run"] { tab.click(button) }
-}
 
 test "a run is recorded, or canceled, only once that's saved" {
   tab = open_with(workshop(), "/")

@@ -47,11 +47,19 @@ pub fn listed(tab: BrowserTab) -> List<Text> { tab.texts(css(".refused .code")) 
 // What another screen, or a dialog, says of the scans that landed on it.
 pub fn notices(tab: BrowserTab) -> List<Text> { tab.texts(css(".stray")) }
 
+// The simulated browser has no layout, so asking for a size runs the whole test in Chromium.
+pub fn move_to_chromium(tab: BrowserTab) { _ = tab.bounding_box(css("main")) }
+
 // This moves the test to Chromium, which writes the month first.
 pub fn click_month(tab: BrowserTab) {
   tab.point_at("Day of the work", 20.0, 18.0)
   tab.pointer_down()
   tab.pointer_up()
+}
+
+pub fn choose_at_desk(tab: BrowserTab, worker: Str) {
+  tab.type("Worker", worker)
+  tab.press("enter")
 }
 
 pub fn claim_whole(tab: BrowserTab, card: Str, number: Str) {
@@ -62,13 +70,13 @@ pub fn claim_whole(tab: BrowserTab, card: Str, number: Str) {
 }
 
 pub fn draft(tab: BrowserTab) -> Text {
-  tab.click(css("nav a", text: "Pay"))
+  go_to(tab, "Pay")
   tab.texts(css(".stats dd"))[0]
 }
 
 // The total of each run that's shown as paid, oldest first.
 pub fn paid_runs(tab: BrowserTab) -> List<Text> {
-  tab.click(css("nav a", text: "Pay"))
+  go_to(tab, "Pay")
   tab.texts(css("[aria-label='Earlier runs'] strong")).reversed()
 }
 
@@ -108,7 +116,7 @@ pub fn enter_correction(
 
 pub fn open_ticket(tab: BrowserTab, number: Str) {
   bundle = number.cut('-').0
-  tab.click(css("nav a", text: "Bundles"))
+  go_to(tab, "Bundles")
   tab.click(css(".row-link", text: bundle))
   tab.click("Open {number}")
 }
@@ -142,7 +150,7 @@ pub fn cash(tab: BrowserTab) -> List<Text> {
   })
 }
 
-pub fn pay(tab: BrowserTab) -> List<Text> {
+pub fn pay(tab: BrowserTab) -> ignorable List<Text> {
   go_to(tab, "Pay")
   record_as_paid(tab)
   cash(tab)
@@ -158,7 +166,40 @@ pub fn debts(tab: BrowserTab) -> List<Text> {
   tab.texts(css(".owes"))
 }
 
-pub fn back_up(tab: BrowserTab) -> Text {
-  for button in ["Backup", "Download a backup", "Close"] { tab.click(button) }
+pub fn last_download(tab: BrowserTab) -> Text {
   tab.downloads().last()?.text() else panic("nothing was downloaded")
+}
+
+// A notice may have a button of the same name as the dialog's.
+pub fn back_up(tab: BrowserTab) -> Text {
+  for button in ["Backup", css("dialog button", text: "Download a backup"), "Close"] {
+    tab.click(button)
+  }
+
+  last_download(tab)
+}
+
+// The rows of the slips that are showing.
+pub fn slip_rows(tab: BrowserTab) -> List<Text> { tab.texts(css(".slip tbody tr")) }
+
+// Opens Amena's slip in a recorded run, and returns its rows, or else another part of it.
+pub fn open_slip(tab: BrowserTab, run: Int, part: Str? = none) -> List<Text> {
+  tab.visit("/pay/{run}?show=101")
+  if part is some(selector) { tab.texts(css(selector)) } else { slip_rows(tab) }
+}
+
+// The shirt's rates for one operation.
+pub fn open_rates(tab: BrowserTab, operation: Str) {
+  tab.visit("/styles/1")
+  tab.click("Rates for {operation}")
+}
+
+// Those that the dialog lists, newest first.
+pub fn rates(tab: BrowserTab) -> List<Text> { tab.texts(css("dialog li > div")) }
+
+// The dialog has to be open, and any question is left unanswered.
+pub fn set_rate(tab: BrowserTab, rate: Str, from: Str) {
+  tab.type(css("dialog [name=sewing]"), rate)
+  tab.type(css("dialog [name=from]"), from)
+  tab.click("Set rate")
 }

@@ -2,8 +2,8 @@
 import json
 import test_tabs { BrowserTab, css, open_tab }
 import ./office {
-  EarlierLayout, back_up, cancel, debts, enter, enter_correction, go_to, open_with, paid_runs, pay,
-  record_as_paid, restore, saved_register, table_rows,
+  EarlierLayout, back_up, cancel, debts, enter, enter_correction, go_to, open_slip, open_with,
+  paid_runs, pay, record_as_paid, restore, saved_register, table_rows,
 }
 import ./rules/helpers { march, owing_48, workshop }
 import ./shelf
@@ -40,11 +40,6 @@ fn entries(tab: BrowserTab) -> (List<Text>, Int) {
   listed
 }
 
-fn slip(tab: BrowserTab, run: Int, part: Str = ".slip") -> List<Text> {
-  tab.visit("/pay/{run}?show=101")
-  tab.texts(css(part))
-}
-
 const debt_lines = ".debt dl div, .debt li"
 
 test "1: an amount that isn't owed is refused, and so is letting off with no reason" {
@@ -74,16 +69,17 @@ test "1: an amount that isn't owed is refused, and so is letting off with no rea
 test "1 and 2: a repayment lowers the debt at once, and the next run recovers what's left" {
   set_time_limit(2m)
   tab = open_with(owing_48(), "/")
-  second_slip = slip(tab, 2)
+  second_slip = open_slip(tab, 2, part: ".slip")
   repay(tab, "20.00")
   expect debts(tab) == ["28.00"]
   go_to(tab, "Pay")
   expect tab.is_disabled("Record as paid")
-  expect slip(tab, 2) == second_slip and slip(tab, 2, part: debt_lines)[3] == "Still owed 48.00"
+  expect open_slip(tab, 2, part: ".slip") == second_slip
+    and open_slip(tab, 2, part: debt_lines)[3] == "Still owed 48.00"
 
   enter(tab, "101", ["1-02"], day: 11)
   expect pay(tab) == ["Amena | 28.00 | 8.00 | –"] and paid_runs(tab)[2] == "Tk 8.00"
-  expect slip(tab, 3, part: debt_lines) == [
+  expect open_slip(tab, 3, part: debt_lines) == [
     "Owed before 48.00",
     "Repaid in cash 20.00",
     "Added 0.00",
@@ -107,8 +103,9 @@ test "3: someone who's let off all of it has one last slip" {
   record_as_paid(tab)
   expect tab.texts(css(".stats dd"))[0] == "Tk 48.00"
     and tab.texts(css(".stats div")).has("Let off 48.00")
-  expect slip(tab, 3, part: ".total dd") == ["Tk 0.00"]
-  expect slip(tab, 3, part: ".debt li") == ["Let off on 20 Mar 2027: Tk 48.00 (Left the factory)"]
+  expect open_slip(tab, 3, part: ".total dd") == ["Tk 0.00"]
+  expect open_slip(tab, 3, part: ".debt li")
+    == ["Let off on 20 Mar 2027: Tk 48.00 (Left the factory)"]
 
   enter(tab, "102", ["1-02"])
   expect pay(tab) == ["Bilkis | – | 36.00 | –"]
@@ -150,7 +147,7 @@ test "5: a row adds across, and the CSV ends with what's added, repaid and let o
   expect pay(tab) == ["Amena | – | 156.00 | –"]
   enter_correction(tab, "1-03", "0")
   tab.click("Close")
-  _ = pay(tab)
+  pay(tab)
   expect table_rows(tab)
     == ["101 | Amena | – | – | 16.00 | −72.00 | 56.00 | – | 0.00 | – | – | 56.00 | –"]
 
@@ -208,9 +205,8 @@ test "7: an earlier version's debt can be repaid" {
   set_time_limit(2m)
   tab = open_with(workshop(), "/")
   tab.store_file(shelf.key, earlier_file.bytes)
-  expect slip(tab, 1, part: ".slip tbody tr")
-    == ["Wed 10 Mar 2027 48.00", "1-01 Make collar 24 2.00 48.00"]
-  expect slip(tab, 2, part: debt_lines)
+  expect open_slip(tab, 1) == ["Wed 10 Mar 2027 48.00", "1-01 Make collar 24 2.00 48.00"]
+  expect open_slip(tab, 2, part: debt_lines)
     == ["Owed before 0.00", "Added 48.00", "Recovered 0.00", "Still owed 48.00"]
   expect saved_register(tab) == owing_48()
   repay(tab, "48.00")

@@ -2,7 +2,8 @@
 // erased repayment", through the page.
 import test_tabs { BrowserTab, css }
 import ./office {
-  click_month, debts, draft, go_to, listed, notices, open_with, press_keys, saved_register, scan,
+  choose_at_desk, click_month, debts, draft, go_to, listed, notices, open_rates, open_with,
+  press_keys, rates, saved_register, scan,
 }
 import ./rules/helpers {
   amena, bilkis, hand_in, march, owing_48, repay, shirt, shirt_id, ticket, workshop,
@@ -12,17 +13,6 @@ import ./rules/style { Rate }
 
 with test_tabs
 
-fn choose(tab: BrowserTab, worker: Str) {
-  tab.type("Worker", worker)
-  tab.press("enter")
-}
-
-fn open_for_amena() -> BrowserTab {
-  tab = open_with(workshop(), "/")
-  choose(tab, "101")
-  tab
-}
-
 // The day of the month of each claim, oldest first.
 fn days_entered(tab: BrowserTab) -> List<Int> {
   saved_register(tab).lines().sorted_by(it => it.entry.id).map(it => it.entry.day.day)
@@ -30,7 +20,8 @@ fn days_entered(tab: BrowserTab) -> List<Int> {
 
 test "1: one Tab after the day reaches Ticket, and a whole day with dashes isn't a scan" {
   set_time_limit(2m)
-  tab = open_for_amena()
+  tab = open_with(workshop(), "/")
+  choose_at_desk(tab, "101")
   click_month(tab)
   press_keys(tab, "03052027")
   tab.press("tab")
@@ -46,7 +37,8 @@ test "1: one Tab after the day reaches Ticket, and a whole day with dashes isn't
 
 test "2: a scan straight after a day with dashes is listed, and so is part of a day" {
   set_time_limit(2m)
-  tab = open_for_amena()
+  tab = open_with(workshop(), "/")
+  choose_at_desk(tab, "101")
   for (day, number) in [("03-05-2027", "1-01"), ("03-05", "1-02"), ("03-06", "")] {
     click_month(tab)
     press_keys(tab, day)
@@ -57,13 +49,6 @@ test "2: a scan straight after a day with dashes is listed, and so is part of a 
   expect listed(tab).size == 3 and days_entered(tab) == []
 }
 
-// Opens Make collar's rates, and returns each of them, newest first.
-fn open_rates(tab: BrowserTab) -> List<Text> {
-  tab.visit("/styles/1")
-  tab.click("Rates for Make collar")
-  tab.texts(css("dialog li div"))
-}
-
 test "3: rates open ready for a new one, and Remove still works from the keyboard" {
   var register = workshop(), style = shirt()
   style.set_rate(1, march(4), Rate { sewing: 2.50, repair: 0.50 })
@@ -71,9 +56,11 @@ test "3: rates open ready for a new one, and Remove still works from the keyboar
   hand_in(edit register, amena, ticket(1, 1), day: 5)
   tab = open_with(register, "/styles/1")
   expect not tab.is_focused("Taka a piece")
-  earlier = open_rates(tab)
+  open_rates(tab, "Make collar")
+  earlier = rates(tab)
   scan(tab, "3.00")
-  expect open_rates(tab) == [
+  open_rates(tab, "Make collar")
+  expect rates(tab) == [
     "Tk 3.00 a piece, 0.50 a repair From 20 Mar 2027",
     "Tk 2.50 a piece, 0.50 a repair From 4 Mar 2027",
     "Tk 2.00 a piece, 0.50 a repair From 1 Mar 2027",
@@ -82,7 +69,8 @@ test "3: rates open ready for a new one, and Remove still works from the keyboar
   for _ in 0..3 { tab.press("shift+tab") }
   expect tab.is_focused("Remove the rate from 20 Mar 2027")
   tab.press("enter")
-  expect open_rates(tab) == earlier
+  open_rates(tab, "Make collar")
+  expect rates(tab) == earlier
   tab.press("escape")
   expect draft(tab) == "Tk 60.00"
 }
@@ -97,7 +85,8 @@ test "4: Enter in a debt that has been repaid removes nothing" {
 }
 
 test "5: scans away from the desk press neither Undo nor a tick box, and are listed" {
-  tab = open_for_amena()
+  tab = open_with(workshop(), "/")
+  choose_at_desk(tab, "101")
   for number in ["1-01", "1-02", "1-03", "1-04", "2-01"] { scan(tab, number) }
   go_to(tab, "Workers")
   tab.click("Undo")
@@ -154,12 +143,12 @@ test "7: a whole card number or name chooses its own worker, or nobody" {
   for (typed, chosen) in [
     ("2", "2 Salma"), ("07", "7 Amena"), ("bina", "107 Bina"), ("sab", "106 Sabina"),
   ] {
-    choose(tab, typed)
+    choose_at_desk(tab, typed)
     expect tab.value("Worker") == chosen and tab.is_focused("Ticket")
   }
 
   for typed in ["10", "Rina"] {
-    choose(tab, typed)
+    choose_at_desk(tab, typed)
     scan(tab, "1-01")
   }
 

@@ -1,8 +1,8 @@
 import json
 import test_tabs { BrowserTab, css, open_tab, role }
 import ../office {
-  back_up, claim_whole, debts, enter, go_to, open_with, paid_runs, pay, read_file, record_as_paid,
-  restore, scan, table_rows,
+  back_up, choose_at_desk, claim_whole, debts, enter, go_to, move_to_chromium, open_with, paid_runs,
+  pay, read_file, record_as_paid, restore, scan, table_rows,
 }
 import ../room { Disk }
 import ../rules/bundle { Label }
@@ -76,8 +76,7 @@ test "a register that can't be read isn't passed off as the sample" {
 
 test "a scan isn't entered in the sample that stands in for a damaged register" {
   tab = open_damaged("/", "half a register")
-  tab.type("Worker", "108")
-  tab.press("enter")
+  choose_at_desk(tab, "108")
   scan(tab, "1019-08")
   expect tab.is_visible("Download the damaged copy")
   expect tab.texts(css(".refused li"))
@@ -87,7 +86,7 @@ test "a scan isn't entered in the sample that stands in for a damaged register" 
 test "a backup can be restored over a damaged register that takes up most of the storage" {
   set_time_limit(120s)
   tab = open_damaged("/", "x".repeat(3_000_000))
-  _ = tab.bounding_box(css("main"))  // This moves the test to Chromium, whose storage has a limit.
+  move_to_chromium(tab)  // Its storage has a limit.
   tab.click("Backup")
   restore(tab, store.encode(Saved { register: workshop() }))
   tab.click("Replace")
@@ -149,8 +148,7 @@ test "the clerk is warned that a cleared bundle takes no repairs, and is told wh
   is_warned = tab.has_text(css("dialog"), "No more repairs can be entered on them.")
   for button in ["Back up and clear out", "Close", "Repair"] { tab.click(button) }
   tab.type("Pieces", "5")
-  tab.type("Worker", "101")
-  tab.press("enter")
+  choose_at_desk(tab, "101")
   for number in ["1-02", "9-01"] { scan(tab, number) }
   expect tab.texts(css(".refused li")) == [
     "9-01 There's no ticket “9-01”.",
@@ -279,9 +277,9 @@ test "an old register that paid written-off pieces keeps its slips, and Checks l
 test "a backup notes what was cleared out, and its tickets are still refused once it's restored" {
   tab = open_with(workshop(), "/")
   enter(tab, "101", ["1-01", "1-02", "1-03", "1-04"])
-  _ = pay(tab)
+  pay(tab)
   enter(tab, "102", ["2-01"])
-  _ = pay(tab)
+  pay(tab)
   for button in ["Backup", "clear out old bundles", "Back up and clear out", "Close"] {
     tab.click(button)
   }

@@ -1,5 +1,8 @@
 import test_tabs { BrowserTab, css }
-import ../office { claim_whole, go_to, listed, notices, open_with, pay, saved_register, scan }
+import ../office {
+  choose_at_desk, claim_whole, go_to, listed, move_to_chromium, notices, open_with, pay,
+  saved_register, scan,
+}
 import ../rules/helpers { bilkis, claim_of, crowded, ticket, workshop }
 import ../rules/register { Register }
 
@@ -71,7 +74,7 @@ test "a scan with the focus on nothing is listed once, even in Bengali digits" {
 
 test "so is one on an Undo that has just run out" {
   tab = open_with(workshop(), "/workers")
-  _ = tab.bounding_box(css("main"))
+  move_to_chromium(tab)  // It decides where the keys go once their button is disabled.
   for button in ["Present: Bilkis on 19 Mar", "Undo"] { tab.click(button) }
   for bundle in 1..=7 { scan(tab, "{bundle}-01") }
   expect notices(tab) == [
@@ -96,8 +99,7 @@ test "the desk shows a scan from another screen, even if it's opened for another
   for _ in 0..2 { tab.click("Earlier week") }
   tab.click(css("[aria-label$='Bilkis on 5 Mar']"))
   expect tab.value("Worker") == "102 Bilkis" and listed(tab) == ["2-01"]
-  tab.type("Worker", "101")
-  tab.press("enter")
+  choose_at_desk(tab, "101")
   expect listed(tab) == []
 }
 
@@ -105,7 +107,7 @@ test "a scan into a ticket's fields holds no claim, and names no worker" {
   set_time_limit(120s)
   register = crowded(20)
   tab = open_with(register, "/bundles/1")
-  _ = tab.bounding_box(css("main"))
+  move_to_chromium(tab)  // Its lists are picked from by the keys.
   for button in ["Open 1-03", "Release Bilkis's claim", "More for Bilkis", "Dispute…"] {
     tab.click(button)
   }
@@ -152,7 +154,7 @@ test "a scan into a dispute's reason is listed, and the claim is held only by th
   expect tab.texts(css(".refused li")) == ["2-01 That was scanned into a dialog."]
 
   claim_whole(tab, "102", "1-02")
-  _ = pay(tab)
+  pay(tab)
   tab.click("Amena")
   expect tab.texts(css(".total dd")) == ["Tk 0.00"]
   expect tab.texts(css(".held li"))

@@ -3,18 +3,12 @@ import json
 import ./amendment { Correction }
 import ./bundle { Label }
 import ./helpers {
-  amena, bilkis, claim_of, correct, hand_in, march, shirt, shirt_id, ticket, workshop,
+  amena, bilkis, claim_of, correct, hand_in, march, pay, shirt, shirt_id, ticket, workshop,
 }
 import ./register { Raise, Register, correct_in_favor_of }
 import ./style { Work }
 import ./units { Pieces, Price, Taka }
 import ./wages { Shift }
-
-// Returns the cash that the run hands over, and what Amena owes after it.
-fn pay(edit register: Register, through: Int = 20) -> ignorable (Taka, Taka) {
-  register.pay(march(through), march(20))
-  (register.runs[register.runs.size - 1].total(), register.owed_by(amena))
-}
 
 // Amena has been paid for all of ticket 1-01, on March 5.
 fn paid_once(work: Work = :sewing) -> Register {

@@ -64,6 +64,12 @@ pub fn correct(
   register.correct(on, claim_of(register, amena, on, work: work).id, pieces, reason)
 }
 
+// Returns the cash that the run hands over, and what Amena owes after it.
+pub fn pay(edit register: Register, through: Int = 20) -> ignorable (Taka, Taka) {
+  register.pay(march(through), march(20))
+  (register.runs[register.runs.size - 1].total(), register.owed_by(amena))
+}
+
 // Amena claimed 1-01, run 1 paid it, it was corrected to 0, and run 2 took that in.
 pub fn owing_48() -> Register {
   var register = workshop()

@@ -1,12 +1,5 @@
-import ./helpers { amena, bilkis, correct, hand_in, let_off, march, owing_48, repay, ticket }
+import ./helpers { amena, bilkis, correct, hand_in, let_off, march, owing_48, pay, repay, ticket }
 import ./losses
-import ./register { Register }
-
-// Returns the cash that the run hands over, and what Amena owes after it.
-fn pay(edit register: Register, through: Int = 20) -> ignorable (Taka, Taka) {
-  register.pay(march(through), march(20))
-  (register.runs[register.runs.size - 1].total(), register.owed_by(amena))
-}
 
 fn repaid(amount: Taka) -> Reduction { Reduction { kind: :repaid, day: march(20), amount } }
 

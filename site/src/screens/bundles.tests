@@ -1,5 +1,5 @@
 import test_tabs { BrowserTab, css }
-import ../office { claim_whole, open_with, scan, table_rows }
+import ../office { choose_at_desk, claim_whole, open_with, scan, table_rows }
 import ../rules/helpers { amena, bilkis, hand_in, ticket, workshop }
 
 with test_tabs
@@ -58,8 +58,7 @@ test "a removed bundle's number isn't suggested again, though it can be typed" {
   tab.type("Pieces in a bundle", "40")
   tab.click("Add")
   tab.click("Desk")
-  tab.type("Worker", "101")
-  tab.press("enter")
+  choose_at_desk(tab, "101")
   scan(tab, "3-01")
   expect tab.texts(css(".refused li")) == ["3-01 There's no ticket “3-01”."]
 

@@ -1,5 +1,5 @@
 import test_tabs { BrowserTab, css, wait }
-import ../office { draft, listed, open_with, saved_register, scan }
+import ../office { choose_at_desk, draft, listed, open_with, saved_register, scan }
 import ../rules/helpers { amena, bilkis, hand_in, march, shirt, shirt_id, ticket, workshop }
 import ../rules/register { Worker }
 import ../rules/style { Rate }
@@ -12,8 +12,7 @@ fn open_desk(worker: Str) -> BrowserTab {
   register.set_minimum(march(1), 100)
   hand_in(edit register, bilkis, ticket(2, 1), pieces: 10, day: 20)
   tab = open_with(register, "/")
-  tab.type("Worker", worker)
-  tab.press("enter")
+  choose_at_desk(tab, worker)
   tab
 }
 
@@ -138,8 +137,7 @@ const names: List<(Text, Text)> = [
 
 // Types that and Enter, scans a ticket, and returns whose it became before it's undone.
 fn ticket_goes_to(tab: BrowserTab, typed: Str) -> Number? {
-  tab.type("Worker", typed)
-  tab.press("enter")
+  choose_at_desk(tab, typed)
   scan(tab, "1-01")
   if saved_register(tab).lines() is [line] {
     tab.click("Undo")
@@ -207,8 +205,7 @@ test "the list of workers stops at 50, and has a whole match first" {
     == ["900 Work"] + List.filled_by(49, at => "{101 + at} Worker {101 + at}")
   tab.press("enter")
   expect tab.value("Worker") == "900 Work"
-  tab.type("Worker", "০৭")
-  tab.press("enter")
+  choose_at_desk(tab, "০৭")
   expect tab.value("Worker") == "7 Amena"
 }
 

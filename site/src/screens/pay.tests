@@ -1,5 +1,7 @@
 import test_tabs { BrowserTab, css, open_tab }
-import ../office { draft, open_with, paid_runs, record_as_paid, saved_register, table_rows }
+import ../office {
+  draft, open_with, paid_runs, record_as_paid, saved_register, slip_rows, table_rows,
+}
 import ../rules/helpers {
   amena, bilkis, correct, hand_in, let_off, march, owing_48, repay, shirt, shirt_id, ticket,
   workshop,
@@ -25,8 +27,6 @@ fn busy_week() -> Register {
   hand_in(edit register, bilkis, ticket(3, 1), pieces: 20, day: 7)
   register
 }
-
-fn slip_rows(tab: BrowserTab) -> List<Text> { tab.texts(css(".slip tbody tr")) }
 
 test "the draft adds up each worker's sewing, repairs, top-ups and held tickets" {
   tab = open_with(busy_week(), "/pay")

@@ -1,9 +1,12 @@
 // A clerk who's scanning a stack of tickets doesn't look at the screen, or touch a key between
 // them.
 import test_tabs { BrowserTab, css }
-import ../office { click_month, listed, open_with, press_keys, saved_register, scan }
+import ../office {
+  choose_at_desk, click_month, listed, move_to_chromium, open_with, press_keys, saved_register,
+  scan,
+}
 import ../rules/bundle { Label }
-import ../rules/helpers { amena, hand_in, march, shirt_id, ticket, workshop }
+import ../rules/helpers { amena, bilkis, hand_in, march, shirt_id, ticket, workshop }
 import ../rules/style { Work }
 import ../words
 
@@ -15,8 +18,7 @@ fn open_for_amena() -> BrowserTab {
   register.cut_bundles(11, 1, shirt_id, Label { pieces: 24, cut_on: march(1) })
   register.cut_bundles(4, 1, shirt_id, Label { pieces: 24, cut_on: march(10) })
   tab = open_with(register, "/")
-  tab.type("Worker", "101")
-  tab.press("enter")
+  choose_at_desk(tab, "101")
   tab
 }
 
@@ -60,8 +62,7 @@ test "refusals outlast another screen and the same worker, but not being dismiss
   for number in ["9-01", "9-02", "9-03"] { scan(tab, number) }
   tab.click("Bundles")
   tab.click("Desk")
-  tab.type("Worker", "101")
-  tab.press("enter")
+  choose_at_desk(tab, "101")
   tab.click("Dismiss 9-02")
   expect tab.texts(css(".refused .code")) == ["9-03", "9-01"]
   expect tab.is_visible("2 scans were not entered")
@@ -204,8 +205,7 @@ fn open_ticket_at_desk() -> BrowserTab {
   var register = workshop()
   hand_in(edit register, amena, ticket(1, 1), day: 20, work: :repair)
   tab = open_with(register, "/")
-  tab.type("Worker", "101")
-  tab.press("enter")
+  choose_at_desk(tab, "101")
   tab.click("1-01")
   tab
 }
@@ -247,9 +247,7 @@ test "so it is wherever she left off in a correction" {
   hand_in(edit register, amena, ticket(1, 1))
   register.pay(march(5), march(5))
   tab = open_with(register, "/")
-
-  // This moves the test to Chromium, whose focus is the real one.
-  _ = tab.bounding_box(css("main"))
+  move_to_chromium(tab)  // Its focus is the real one.
   for button in ["1-01", "Correct Amena's claim"] { tab.click(button) }
   way = each("opened", "canceled", "corrected", "withdrawn")
   if way == "canceled" { tab.click("Cancel") }

@@ -1,5 +1,5 @@
 import test_tabs { BrowserTab, css, open_tab }
-import ../office { open_with, record_as_paid }
+import ../office { open_with, rates, record_as_paid, set_rate }
 import ../rules/helpers { amena, hand_in, march, shirt, shirt_id, ticket, workshop }
 
 with test_tabs
@@ -10,12 +10,6 @@ fn add_operation(tab: BrowserTab, name: Str, rate: Str) {
   tab.type("Operation", name)
   tab.type("Taka a piece", rate)
   tab.press("enter")
-}
-
-fn set_rate(tab: BrowserTab, rate: Str, from: Str) {
-  tab.type(css("dialog [name=sewing]"), rate)
-  tab.type(css("dialog [name=from]"), from)
-  tab.click("Set rate")
 }
 
 test "a new style gets its operations one after another" {
@@ -97,8 +91,6 @@ test "a collar isn't taken for sewn with the shoulders, once the step that attac
   tab.visit("/styles/1")
   expect tab.is_visible("Goes into Hem")
 }
-
-fn rates(tab: BrowserTab) -> List<Text> { tab.texts(css("dialog li > div")) }
 
 test "a blank repair rate keeps the one in force, and is the sewing rate only if there's none" {
   tab = open_with(workshop(), "/styles/1")

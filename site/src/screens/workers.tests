@@ -1,5 +1,5 @@
 import test_tabs { BrowserTab, css }
-import ../office { open_with, record_as_paid, table_rows }
+import ../office { open_with, record_as_paid, slip_rows, table_rows }
 import ../rules/helpers {
   amena, bilkis, correct, hand_in, march, shirt, shirt_id, ticket, workshop,
 }
@@ -87,8 +87,7 @@ test "a day with only a rejected claim gets the minimum only once it's ticked" {
     "102 | Bilkis | – | – | – | – | – | – | 0.00 | – | – | – | –",
   ]
   tab.click("Bilkis")
-  expect tab.texts(css(".slip tbody tr"))
-    == ["Sat 6 Mar 2027 0.00", "1-01 Make collar, 24 claimed 0 2.00 0.00"]
+  expect slip_rows(tab) == ["Sat 6 Mar 2027 0.00", "1-01 Make collar, 24 claimed 0 2.00 0.00"]
 
   tab.click("Workers")
   for _ in 0..2 { tab.click("Earlier week") }
