@@ -1,5 +1,4 @@
 // What the page tests share. They all take place on the morning of March 20.
-import json { Json }
 import tasks
 import test_tabs { BrowserTab, css, open_tab }
 import ./rules/helpers { march }
@@ -25,11 +24,6 @@ pub fn saved_register(tab: BrowserTab) -> Register {
 }
 
 pub fn read_file(text: Str) -> Saved { store.decode(text) else panic("it can't be read") }
-
-// What every earlier version reads of a file. It skips any other field, and refuses a file that
-// lacks this one.
-pub data EarlierLayout { register: json.Tree }
-pub EarlierLayout is Json
 
 pub fn press_keys(tab: BrowserTab, keys: Str) {
   for key in keys.chars { tab.press("{key}") }
@@ -203,3 +197,31 @@ pub fn set_rate(tab: BrowserTab, rate: Str, from: Str) {
   tab.type(css("dialog [name=from]"), from)
   tab.click("Set rate")
 }
+
+pub fn open_debt(tab: BrowserTab) {
+  go_to(tab, "Workers")
+  tab.click(css("[aria-label^='Amena owes']"))
+}
+
+pub fn fill_in_debt(tab: BrowserTab, kind: Str, amount: Str, reason: Str = "") {
+  open_debt(tab)
+  tab.type("Taka", amount)
+  tab.type("Entered as", kind)
+  tab.type("Reason", reason)
+}
+
+pub fn enter_repayment(tab: BrowserTab, amount: Str) {
+  fill_in_debt(tab, "Repaid in cash", amount)
+  tab.click("Enter")
+}
+
+// What Workers lists as repaid by Amena or let off, and how many of those can be removed.
+pub fn reductions(tab: BrowserTab) -> (List<Text>, Int) {
+  open_debt(tab)
+  listed = (tab.texts(css("dialog li")), tab.count(css("dialog li button")))
+  tab.press("escape")
+  listed
+}
+
+// The part of a slip that's about her debt.
+pub const debt_lines = ".debt dl div, .debt li"

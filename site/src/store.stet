@@ -13,9 +13,9 @@ import ./shelf { Kept }
 
 pub data Saved { register: Register, is_sample: Bool = false }
 
-// How that's laid out in the browser's file, and in a backup. Every earlier version needs
-// `register`, and those from before repayments would open it without its entries, and save it so.
-// One that has any goes under the other name, which makes them refuse it.
+// How that's laid out in the browser's file, and in a backup. The versions before repayments would
+// open `register` without its repayments, and save it so. One that has any goes under the other
+// name, and a version from before that name refuses a file that has no `register`.
 data Layout {
   register: Register? = none,
   register_with_entries: Register? = none,

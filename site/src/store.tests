@@ -1,6 +1,6 @@
 import json
 import time { Date }
-import ./office { EarlierLayout }
+import ./earlier_versions { LayoutBeforeRepayments }
 import ./rules/helpers { amena, bilkis, crowded, hand_in, let_off, march, owing_48, repay, ticket }
 import ./rules/reduction
 import ./rules/register { Register }
@@ -53,7 +53,7 @@ fn take_step(edit register: Register, step: Step) {
   }
 }
 
-test "an earlier version refuses a file just if it would lose something, and this one reads it" (
+test "a version before repayments refuses a file just if it would lose something from it" (
   steps: List<Step>,
   is_crowded: Bool,
   is_sample: Bool,
@@ -66,7 +66,7 @@ test "an earlier version refuses a file just if it would lose something, and thi
 
   saved = Saved { register, is_sample }
   file = encode(saved)
-  is_refused = json.try_decode<EarlierLayout>(file) is none
+  is_refused = json.try_decode<LayoutBeforeRepayments>(file) is none
   skipped = skipped_fields(json.parse(json.encode(register)).root())
   expect is_refused == not skipped.is_empty()
   expect decode(file) == saved

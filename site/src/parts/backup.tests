@@ -2,7 +2,7 @@ import json
 import test_tabs { BrowserTab, css, open_tab, role }
 import ../office {
   back_up, choose_at_desk, claim_whole, debts, enter, go_to, move_to_chromium, open_with, paid_runs,
-  pay, read_file, record_as_paid, restore, scan, table_rows,
+  pay, read_file, record_as_paid, restore, scan,
 }
 import ../room { Disk }
 import ../rules/bundle { Label }
@@ -226,52 +226,6 @@ test "the page warns as the storage fills, whatever it holds" with Disk = SmallD
 
   tab = open_with(register, "/checks")
   expect tab.texts(css(".notice")) == if size < 4_000_000 { [] } else { [nothing_to_clear] }
-}
-
-// The first version saved this. Its run paid Amena for 24 pieces that had been written off, and
-// paid Bilkis the minimum for a claim that was allowed none.
-const first_version = `
-  {"register":{
-  "workers":[[101,{"name":"Amena","line":""}],[102,{"name":"Bilkis","line":""}]],
-  "styles":[[1,{"code":"SH-1","name":"Shirt","last_number":1,"operations":[{"number":1,
-    "name":"Make collar","rates":{"changes":{"2027-03-01":{"sewing":2.00,"repair":0.50}}}}]}]],
-  "bundles":[[1,{"style":1,"label":{"pieces":24,"cut_on":"2027-03-01","size":"","color":""},
-    "tickets":[[1,{"written_off":24,"entries":[
-      {"id":2,"worker":101,"work":"sewing","day":"2027-03-05","claimed":24,"allowed":24,
-        "payment":{"run":1,"rate":2.00}},
-      {"id":3,"worker":102,"work":"sewing","day":"2027-03-06","claimed":24,"allowed":0,
-        "payment":{"run":1,"rate":2.00}}]}]]}]],
-  "minimums":{"changes":{"2027-03-06":480.00}},"present":[],
-  "runs":[{"paid_on":"2027-03-06","through":"2027-03-06","held":[],"days":[
-    [{"worker":101,"day":"2027-03-05"},{"minimum":0.00,"earned":48.00,"top_up":0.00}],
-    [{"worker":102,"day":"2027-03-06"},{"minimum":480.00,"earned":0.00,"top_up":480.00}]]}],
-  "retired":[],"cleared_runs":0,"last_id":3},"is_sample":false}
-  `
-
-test "an old register that paid written-off pieces keeps its slips, and Checks lists the ticket" {
-  tab = open_with(workshop(), "/")
-  if each("saved", "restored") == "saved" {
-    tab.store_file(shelf.key, none)
-    tab.store(:unsent, shelf.key, first_version)
-  } else {
-    tab.click("Backup")
-    restore(tab, first_version)
-    tab.click("Replace")
-  }
-
-  tab.visit("/pay/1")
-  expect table_rows(tab) == [
-    "101 | Amena | 48.00 | – | – | – | – | – | 48.00 | – | – | – | –",
-    "102 | Bilkis | – | – | 480.00 | – | – | – | 480.00 | – | – | – | –",
-  ]
-  tab.visit("/pay")
-  expect tab.is_visible("Nothing is owed for work up to this day.")
-  tab.visit("/checks")
-  expect tab.texts(css("[aria-label='Claimed twice'] :is(.claimants li, .stamp)"))
-    == ["Amena 24 on 5 Mar, paid", "Bilkis 0 on 6 Mar, paid", "Written off 24", "Tk 0.00 held"]
-  tab.click("Settle 1-01")
-  tab.click("Take back the write-off")
-  expect tab.is_visible("Every ticket adds up")
 }
 
 test "a backup notes what was cleared out, and its tickets are still refused once it's restored" {
