@@ -1,5 +1,5 @@
 #!/usr/bin/env node
-// Case 8 of "Corrections after payday": a raise over a whole month that has been paid.
+// A raise over a whole month that has been paid.
 import assert from "node:assert/strict"
 import fs from "node:fs"
 import { withSite } from "./parts/chromium.mjs"

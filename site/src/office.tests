@@ -108,6 +108,11 @@ pub fn enter_correction(
   tab.click("Correct")
 }
 
+pub fn correct_and_close(tab: BrowserTab, number: Str, pieces: Str, work: Str = "claim", naming: Str = "") {
+  enter_correction(tab, number, pieces, reason: "Wrong worker", work: work, naming: naming)
+  tab.click("Close")
+}
+
 pub fn open_ticket(tab: BrowserTab, number: Str) {
   bundle = number.cut('-').0
   go_to(tab, "Bundles")
@@ -225,3 +230,7 @@ pub fn reductions(tab: BrowserTab) -> (List<Text>, Int) {
 
 // The part of a slip that's about her debt.
 pub const debt_lines = ".debt dl div, .debt li"
+
+pub fn is_rate_refused(tab: BrowserTab) -> Bool {
+  tab.has_text(css("body"), "That would change the rate of work that has been paid.")
+}

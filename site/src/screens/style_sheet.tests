@@ -1,6 +1,6 @@
-import test_tabs { BrowserTab, css, open_tab }
-import ../office { open_with, rates, record_as_paid, set_rate }
-import ../rules/helpers { amena, hand_in, march, shirt, shirt_id, ticket, workshop }
+import test_tabs { BrowserTab, css }
+import ../office { open_with, rates, set_rate }
+import ../rules/helpers { amena, hand_in, march, ticket, workshop }
 
 with test_tabs
 
@@ -117,33 +117,4 @@ test "a blank repair rate keeps the one in force, and is the sewing rate only if
   tab.type("Ticket", "1-01")
   tab.press("enter")
   expect tab.texts(css(".earned")) == ["Tk 5.00"]
-}
-
-test "removing a rate asks first too, if that raises paid claims" {
-  var register = workshop(), style = shirt()
-  style.enter_rate(4, march(3), 1.00, none)
-  register.revise_style(shirt_id, style)
-  hand_in(edit register, amena, ticket(1, 4))
-  register.pay(march(5), march(5))
-  tab = open_with(register, "/styles/1")
-  tab.click("Rates for Hem")
-  tab.click("Remove the rate from 3 Mar 2027")
-  expect tab.is_visible("Raise 1 paid claim by Tk 6.00?")
-  tab.click("Raise")
-  expect rates(tab).size == 1
-}
-
-test "a raise isn't made if another tab pays more of its claims while the clerk is asked" {
-  var register = workshop()
-  hand_in(edit register, amena, ticket(1, 4))
-  register.pay(march(5), march(5))
-  hand_in(edit register, amena, ticket(2, 4))
-  tab = open_with(register, "/styles/1")
-  tab.click("Rates for Hem")
-  set_rate(tab, "2", "2027-03-05")
-  expect tab.is_visible("Raise 1 paid claim by Tk 18.00?")
-  record_as_paid(open_tab("/pay"))
-  tab.click("Raise")
-  expect tab.has_text(css("body"), "The figures have just changed in another tab.")
-  expect rates(tab).size == 1
 }

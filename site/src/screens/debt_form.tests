@@ -1,11 +1,11 @@
-// The cases of the ticket "Debts that are repaid in cash, or let off", through the page.
+// Debts that are repaid in cash or let off, through the page.
 import test_tabs { BrowserTab, css, open_tab }
-import ./office {
-  back_up, cancel, debt_lines, debts, enter, enter_correction, enter_repayment, fill_in_debt, go_to,
-  open_debt, open_slip, open_with, paid_runs, pay, record_as_paid, reductions, restore,
-  saved_register, table_rows,
+import ../office {
+  back_up, cancel, correct_and_close, debt_lines, debts, enter, enter_correction, enter_repayment,
+  fill_in_debt, go_to, is_rate_refused, open_debt, open_rates, open_slip, open_with, paid_runs, pay,
+  record_as_paid, reductions, restore, saved_register, set_rate, table_rows,
 }
-import ./rules/helpers { march, owing_48, workshop }
+import ../rules/helpers { march, owing_48, workshop }
 
 with test_tabs
 
@@ -14,7 +14,7 @@ fn let_off(tab: BrowserTab, amount: Str, reason: Str) {
   tab.click("Enter")
 }
 
-test "1: an amount that isn't owed is refused, and so is letting off with no reason" {
+test "an amount that isn't owed is refused, and so is letting off with no reason" {
   set_time_limit(2m)
   tab = open_with(owing_48(), "/workers")
   expect tab.count(css("[aria-label*=' owes ']")) == 1
@@ -38,7 +38,7 @@ test "1: an amount that isn't owed is refused, and so is letting off with no rea
   expect debts(tab) == ["48.00"] and saved_register(tab) == owing_48()
 }
 
-test "1 and 2: a repayment lowers the debt at once, and the next run recovers what's left" {
+test "a repayment lowers the debt at once, and the next run recovers what's left" {
   set_time_limit(2m)
   tab = open_with(owing_48(), "/")
   second_slip = open_slip(tab, 2, part: ".slip")
@@ -64,7 +64,7 @@ test "1 and 2: a repayment lowers the debt at once, and the next run recovers wh
   expect tab.is_visible("She owes nothing.") and tab.count(css("dialog form")) == 0
 }
 
-test "3: someone who's let off all of it has one last slip" {
+test "someone who's let off all of it has one last slip" {
   set_time_limit(2m)
   tab = open_with(owing_48(), "/")
   let_off(tab, "48", "Left the factory")
@@ -85,7 +85,7 @@ test "3: someone who's let off all of it has one last slip" {
   expect tab.texts(css(".slip h2")) == ["Bilkis"]
 }
 
-test "4: entries are undone, redone and removed, and outlast a reload and a backup" {
+test "reductions are undone, redone and removed, and outlast a reload and a backup" {
   set_time_limit(2m)
   tab = open_with(owing_48(), "/")
   enter_repayment(tab, "10.00")
@@ -110,7 +110,7 @@ test "4: entries are undone, redone and removed, and outlast a reload and a back
     == (["Let off on 20 Mar 2027: Tk 8.50 (Illness) Waiting for the next run"], 1)
 }
 
-test "5: a row adds across, and the CSV ends with what's added, repaid and let off" {
+test "a row adds across, and the CSV ends with what's added, repaid and let off" {
   set_time_limit(2m)
   var register = workshop()
   register.set_minimum(march(1), 100)
@@ -130,7 +130,49 @@ test "5: a row adds across, and the CSV ends with what's added, repaid and let o
   expect tab.downloads()[0].text().lines()[1].ends_with(",0.00,40.00,0.00")
 }
 
-test "6: a repayment outlasts clearing out" {
+fn can_clear_out(tab: BrowserTab) -> Bool {
+  tab.click("Backup")
+  is_offered = tab.is_visible("clear out old bundles")
+  tab.click("Close")
+  is_offered
+}
+
+test "a debt outlasts its bundle, a reload and a move to another browser" {
+  set_time_limit(5m)
+  tab = open_with(workshop(), "/")
+  enter(tab, "101", ["1-01", "1-02", "1-03", "1-04"])
+  enter(tab, "101", ["1-01"], pieces: "10", work: "Repair")
+  expect pay(tab) == ["Amena | – | 191.00 | –"]
+  enter(tab, "102", ["2-01"])
+  expect pay(tab) == ["Bilkis | – | 48.00 | –"] and can_clear_out(tab)
+  correct_and_close(tab, "1-01", "0", work: "repair")
+  expect not can_clear_out(tab)
+  expect pay(tab) == ["Amena | – | 0.00 | 5.00"] and not can_clear_out(tab)
+  enter(tab, "102", ["2-02"])
+  expect pay(tab) == ["Amena | – | 0.00 | 5.00", "Bilkis | – | 36.00 | –"]
+  for button in ["Backup", "clear out old bundles", "Back up and clear out", "Close"] {
+    tab.click(button)
+  }
+
+  expect saved_register(tab).was_cleared_out(1) and debts(tab) == ["5.00"]
+  tab.reload()
+  expect debts(tab) == ["5.00"]
+
+  home = open_tab("/", browser: "home")
+  home.click("Backup")
+  restore(home, back_up(tab))
+  home.click("Replace")
+  expect debts(home) == ["5.00"]
+  open_rates(home, "Hem")
+  set_rate(home, "1.50", "2027-03-01")
+  expect is_rate_refused(home)
+  home.press("escape")
+  enter(home, "101", ["3-01"], day: 11)
+  expect pay(home) == ["Amena | 5.00 | 43.00 | –"]
+  expect paid_runs(home) == ["Tk 191.00", "Tk 48.00", "Tk 0.00", "Tk 36.00", "Tk 43.00"]
+}
+
+test "a repayment outlasts clearing out" {
   set_time_limit(2m)
   tab = open_with(workshop(), "/")
   enter(tab, "101", ["1-01", "1-02", "1-03", "1-04"])
@@ -163,7 +205,7 @@ test "the run that made a debt is canceled only once the repayment has been remo
   expect paid_runs(tab).size == 1 and debts(tab) == []
 }
 
-test "two tabs can't repay more than is owed, or record a run without the other's entry" {
+test "two tabs can't repay more than is owed, or record a run without the other's repayment" {
   set_time_limit(2m)
   (first, second) = (open_with(owing_48(), "/"), open_tab("/"))
   fill_in_debt(first, "Repaid in cash", "30")
