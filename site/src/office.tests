@@ -108,7 +108,13 @@ pub fn enter_correction(
   tab.click("Correct")
 }
 
-pub fn correct_and_close(tab: BrowserTab, number: Str, pieces: Str, work: Str = "claim", naming: Str = "") {
+pub fn correct_and_close(
+  tab: BrowserTab,
+  number: Str,
+  pieces: Str,
+  work: Str = "claim",
+  naming: Str = "",
+) {
   enter_correction(tab, number, pieces, reason: "Wrong worker", work: work, naming: naming)
   tab.click("Close")
 }

@@ -1,9 +1,9 @@
 import test_tabs { BrowserTab, css }
 import ../office {
-  choose_at_desk, claim_whole, go_to, listed, move_to_chromium, notices, open_with, pay,
+  choose_at_desk, claim_whole, draft, go_to, listed, move_to_chromium, notices, open_with, pay,
   saved_register, scan,
 }
-import ../rules/helpers { bilkis, claim_of, crowded, ticket, workshop }
+import ../rules/helpers { amena, bilkis, claim_of, crowded, hand_in, ticket, workshop }
 import ../rules/register { Register }
 
 with test_tabs
@@ -63,6 +63,51 @@ test "on every screen, wherever Tab stops, a scan presses nothing and is listed"
   for _ in 0..2 { tab.press("escape") }
   go_to(tab, "Desk")
   expect listed(tab) == scanned
+}
+
+test "scans away from the desk press neither Undo nor a tick box, and are listed" {
+  tab = open_with(workshop(), "/")
+  choose_at_desk(tab, "101")
+  for number in ["1-01", "1-02", "1-03", "1-04", "2-01"] { scan(tab, number) }
+  go_to(tab, "Workers")
+  tab.click("Undo")
+  for number in ["3-01", "3-02", "3-03"] { scan(tab, number) }
+  expect saved_register(tab).lines().size == 4
+  expect notices(tab) == ["3 scans were not entered. They're listed at the desk: 3-03, 3-02, 3-01."]
+  go_to(tab, "Desk")
+  expect listed(tab) == ["3-03", "3-02", "3-01"] and notices(tab) == []
+  expect draft(tab) == "Tk 186.00"
+  tab.click("Redo")
+  expect draft(tab) == "Tk 234.00"
+
+  go_to(tab, "Workers")
+  tab.click("Present: Bilkis on 19 Mar")
+  scan(tab, "2-02")
+  expect tab.is_checked("Present: Bilkis on 19 Mar")
+  expect notices(tab) == ["1 scan was not entered. It's listed at the desk: 2-02."]
+  go_to(tab, "Desk")
+  expect listed(tab) == ["2-02", "3-03", "3-02", "3-01"]
+}
+
+test "scans into a ticket's dialog in Checks are listed, and a size can still be 8-10" {
+  var register = workshop()
+  for worker in [amena, bilkis] { hand_in(edit register, worker, ticket(1, 1)) }
+  tab = open_with(register, "/checks")
+  tab.click("Settle 1-01")
+  for number in ["2-01", "2-02"] { scan(tab, number) }
+  expect tab.address() == "/checks" and saved_register(tab) == register
+  expect ["Amena", "Bilkis"].all(name => tab.value("Pieces allowed to {name}") == "24")
+  expect tab.has_text(css("dialog"), "2 scans were not entered.")
+  tab.press("escape")
+
+  go_to(tab, "Bundles")
+  tab.click("Add bundles")
+  tab.type("Pieces in a bundle", "24")
+  tab.focus("Size")
+  scan(tab, "8-10")
+  expect saved_register(tab).bundles[4].label.size == "8-10"
+  go_to(tab, "Desk")
+  expect listed(tab) == ["2-02", "2-01"]
 }
 
 test "a scan with the focus on nothing is listed once, even in Bengali digits" {

@@ -5,7 +5,7 @@ import ../office {
   fill_in_debt, go_to, is_rate_refused, open_debt, open_rates, open_slip, open_with, paid_runs, pay,
   record_as_paid, reductions, restore, saved_register, set_rate, table_rows,
 }
-import ../rules/helpers { march, owing_48, workshop }
+import ../rules/helpers { march, owing_48, repay, workshop }
 
 with test_tabs
 
@@ -62,6 +62,15 @@ test "a repayment lowers the debt at once, and the next run recovers what's left
   expect reductions(tab) == (["Repaid in cash on 20 Mar 2027: Tk 20.00 In run 3"], 0)
   open_debt(tab)
   expect tab.is_visible("She owes nothing.") and tab.count(css("dialog form")) == 0
+}
+
+test "Enter in a debt that has been repaid removes nothing" {
+  var register = owing_48()
+  repay(edit register, 48)
+  tab = open_with(register, "/workers")
+  tab.click("Amena owes Tk 0.00")
+  tab.press("enter")
+  expect saved_register(tab) == register and debts(tab) == []
 }
 
 test "someone who's let off all of it has one last slip" {

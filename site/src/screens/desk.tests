@@ -119,6 +119,37 @@ test "an earlier day shows its own tickets, paid or not, and its own rate and mi
   expect tab.is_visible("24 pieces at Tk 2.50 earns Tk 60.00.")
 }
 
+test "a whole card number or name chooses its own worker, or nobody" {
+  var register = workshop()
+  for card in [amena, bilkis] { register.remove_worker(card) }
+  for (card, name) in [
+    (1, "Rahima 2"), (2, "Salma"), (7, "Amena"), (106, "Sabina"), (107, "Bina"), (108, "Rina"),
+    (109, "Rina"),
+  ] {
+    register.add_worker(card, Worker { name })
+  }
+
+  tab = open_with(register, "/")
+  for (typed, chosen) in [
+    ("2", "2 Salma"), ("07", "7 Amena"), ("bina", "107 Bina"), ("sab", "106 Sabina"),
+  ] {
+    choose_at_desk(tab, typed)
+    expect tab.value("Worker") == chosen and tab.is_focused("Ticket")
+  }
+
+  for typed in ["10", "Rina"] {
+    choose_at_desk(tab, typed)
+    scan(tab, "1-01")
+  }
+
+  expect tab.texts(css(".refused li")) == List.filled(2, "1-01 Choose a worker first.")
+  tab.type("Worker", "Rina")
+  tab.click(css("[role=option]", text: "109 Rina"))
+  scan(tab, "1-01")
+  expect saved_register(tab).lines().map(it => it.entry.worker) == [109]
+  expect tab.texts(css(".earned")) == ["Tk 48.00"]
+}
+
 // Most of these cards and names are inside another. Beside each name is another way to type it.
 const cards: List<Number> = [1, 2, 7, 12, 70, 107, 700, 701, 1007, 2107]
 

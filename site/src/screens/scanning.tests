@@ -2,8 +2,8 @@
 // them.
 import test_tabs { BrowserTab, css }
 import ../office {
-  choose_at_desk, click_month, listed, move_to_chromium, open_with, press_keys, saved_register,
-  scan,
+  choose_at_desk, click_month, draft, listed, move_to_chromium, open_with, press_keys,
+  saved_register, scan,
 }
 import ../rules/bundle { Label }
 import ../rules/helpers { amena, bilkis, hand_in, march, shirt_id, ticket, workshop }
@@ -151,6 +151,40 @@ test "a scan is accounted for wherever the focus is, and so is a ticket that was
   )
   scan(tab, "3-02")
   expect_accounted_for(tab, "3-02", earlier: if typed.is_empty() { [] } else { [typed] })
+}
+
+// The day of the month of each claim, oldest first.
+fn days_entered(tab: BrowserTab) -> List<Int> {
+  saved_register(tab).lines().sorted_by(it => it.entry.id).map(it => it.entry.day.day)
+}
+
+test "one Tab after the day reaches Ticket, and a whole day with dashes isn't a scan" {
+  set_time_limit(2m)
+  tab = open_for_amena()
+  click_month(tab)
+  press_keys(tab, "03052027")
+  tab.press("tab")
+  for number in ["1-01", "1-02", "1-03", "1-04", "2-01", "2-02"] { scan(tab, number) }
+  expect days_entered(tab) == [5, 5, 5, 5, 5, 5] and draft(tab) == "Tk 270.00"
+
+  tab.click("Desk")
+  click_month(tab)
+  scan(tab, "03-06-2027")
+  scan(tab, "2-03")
+  expect listed(tab) == [] and days_entered(tab)[6..] == [6]
+}
+
+test "a scan straight after a day with dashes is listed, and so is part of a day" {
+  set_time_limit(2m)
+  tab = open_for_amena()
+  for (day, number) in [("03-05-2027", "1-01"), ("03-05", "1-02"), ("03-06", "")] {
+    click_month(tab)
+    press_keys(tab, day)
+    scan(tab, number)
+    expect listed(tab).first() == "{day}{number}" and tab.value("Day of the work") == ""
+  }
+
+  expect listed(tab).size == 3 and days_entered(tab) == []
 }
 
 // Whole days and parts of them, some of which look like a day once a scan is added.

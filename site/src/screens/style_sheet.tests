@@ -1,6 +1,7 @@
 import test_tabs { BrowserTab, css }
-import ../office { open_with, rates, set_rate }
-import ../rules/helpers { amena, hand_in, march, ticket, workshop }
+import ../office { draft, open_rates, open_with, rates, scan, set_rate }
+import ../rules/helpers { amena, hand_in, march, shirt, shirt_id, ticket, workshop }
+import ../rules/style { Rate }
 
 with test_tabs
 
@@ -62,6 +63,32 @@ test "a lower rate can't reach work that was paid, and one for next week isn't t
   tab.click("Rates for Hem")
   tab.click("Remove the rate from 6 Mar 2027")
   expect operations(tab)[3] == "04 Hem Tk 1.25 repair 0.25"
+}
+
+test "rates open ready for a new one, and Remove still works from the keyboard" {
+  var register = workshop(), style = shirt()
+  style.set_rate(1, march(4), Rate { sewing: 2.50, repair: 0.50 })
+  register.revise_style(shirt_id, style)
+  hand_in(edit register, amena, ticket(1, 1), day: 5)
+  tab = open_with(register, "/styles/1")
+  expect not tab.is_focused("Taka a piece")
+  open_rates(tab, "Make collar")
+  earlier = rates(tab)
+  scan(tab, "3.00")
+  open_rates(tab, "Make collar")
+  expect rates(tab) == [
+    "Tk 3.00 a piece, 0.50 a repair From 20 Mar 2027",
+    "Tk 2.50 a piece, 0.50 a repair From 4 Mar 2027",
+    "Tk 2.00 a piece, 0.50 a repair From 1 Mar 2027",
+  ]
+
+  for _ in 0..3 { tab.press("shift+tab") }
+  expect tab.is_focused("Remove the rate from 20 Mar 2027")
+  tab.press("enter")
+  open_rates(tab, "Make collar")
+  expect rates(tab) == earlier
+  tab.press("escape")
+  expect draft(tab) == "Tk 60.00"
 }
 
 test "the thread follows what each step goes into, as steps are changed, moved and removed" {
