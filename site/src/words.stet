@@ -22,18 +22,6 @@ pub fn amount(money: Taka) -> Text {
 
 pub fn taka(money: Taka) -> Text { "Tk {amount(money)}" }
 
-const bengali_digits = ["০", "১", "২", "৩", "৪", "৫", "৬", "৭", "৮", "৯"]
-
-pub fn with_plain_digits(typed: Str) -> Text {
-  var plain: Text = typed
-  for digit, bengali in bengali_digits { plain = plain.replace(bengali, "{digit}") }
-  plain
-}
-
-pub fn is_digits_and_dashes(typed: Str) -> Bool {
-  not typed.is_empty() and with_plain_digits(typed).bytes.all(it => it is '0'..='9' | '-')
-}
-
 pub fn weekday(date: Date) -> Str {
   ["Mon", "Tue", "Wed", "Thu", "Fri", "Sat", "Sun"][date.weekday() - 1]
 }
@@ -53,6 +41,8 @@ pub fn style(of: Style) -> Text { "{of.code} {of.name}" }
 pub fn worker(register: Register, card: Number) -> Text {
   register.workers.get(card)?.name else "Card {card}"
 }
+
+pub fn card_and_name(register: Register, card: Number) -> Text { "{card} {worker(register, card)}" }
 
 pub fn operation(register: Register, id: TicketId) -> Text {
   bundle = register.bundles.get(id.bundle) else return ""

@@ -2,7 +2,7 @@
 // scan, this keeps its Enter from pressing anything, and lists it as refused.
 import browser
 import router
-import ../words { is_digits_and_dashes }
+import ../reading { is_digits_and_dashes }
 import ./desk_refusals
 
 // What has been typed since the last click, Tab, Escape or Enter.

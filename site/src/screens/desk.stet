@@ -7,8 +7,10 @@ import widgets/combobox { Combobox }
 import widgets/toasts
 import ../book
 import ../frame { Frame }
+import ../parts/day_keys
 import ../parts/desk_refusals { RefusedScans }
 import ../parts/stub { Claimants, Stub }
+import ../reading
 import ../rules/register { HandIn, TicketId }
 import ../rules/style { Work }
 import ../rules/units { Number }
@@ -17,12 +19,13 @@ import ../words
 import ./desk_day { LatestClaims, WorkersDay }
 import ./desk_overview { FirstSteps, Overview }
 import ./desk_words
+import ./worker_search
 
 // These two last while the clerk looks at another screen.
 var typed_worker = ""
 var day: Date? = book.today
 
-live whole_matches = desk_words.whole_matches(book.current, @typed_worker)
+live whole_matches = worker_search.whole_matches(book.current, @typed_worker)
 
 // She's chosen by what only she has, or by picking her from the list. Nothing is guessed.
 live worker: Number? = if @whole_matches is some([card]) { card } else { none }
@@ -40,7 +43,7 @@ fn accept_worker() {
 }
 
 fn choose_worker(card: Number) {
-  @typed_worker = desk_words.card_and_name(book.current, card)
+  @typed_worker = words.card_and_name(book.current, card)
   accept_worker()
 }
 
@@ -110,7 +113,7 @@ view TicketForm() {
     count = if @typed_pieces.is_blank() {
       book.current.bundles[id.bundle].label.pieces
     } else {
-      desk_words.read_pieces(@typed_pieces) else fail calls.invalid("Enter from 1 to 9,999 pieces.")
+      reading.read_pieces(@typed_pieces) else fail calls.invalid("Enter from 1 to 9,999 pieces.")
     }
 
     HandIn { ticket: id, worker: card, work: @work, day: date, pieces: count }
@@ -139,7 +142,7 @@ view TicketForm() {
       :pieces if @typed_pieces.has('-') => (@typed_pieces, "That was scanned into Pieces.")
       :worker if (@whole_matches else []).is_empty() and @typed_worker.has('-') =>
         (@typed_worker, "That was scanned into Worker.")
-      :day if @keys_in_day.has('-') and not desk_words.is_just_the_day(@keys_in_day, @day) =>
+      :day if @keys_in_day.has('-') and not day_keys.is_just_the_day(@keys_in_day, @day) =>
         (@keys_in_day, "That was scanned into the day, which has to be entered again.")
       else => none
     }
@@ -176,7 +179,7 @@ view TicketForm() {
     } else if event.key == "Enter" and not @keys_in_day.is_blank() {
       event.prevent_default()
       Window.click_match("#enter-ticket", 0)
-    } else if event.key == "Tab" and not event.shift and desk_words.ends_a_day(@keys_in_day, @day) {
+    } else if event.key == "Tab" and not event.shift and day_keys.ends_a_day(@keys_in_day, @day) {
       event.prevent_default()
       Window.focus("ticket")
     }
@@ -241,7 +244,7 @@ view TicketForm() {
 }
 
 fn known_ticket(typed: Str) -> TicketId? {
-  id = try desk_words.read_ticket(typed)
+  id = try reading.read_ticket(typed)
   if book.current.has_ticket(id) { id } else { none }
 }
 
@@ -259,12 +262,12 @@ view WorkerField(on.focus) {
     <Combobox
       placeholder="Card or name"
       text={@typed_worker}
-      options={desk_words.matching_workers(book.current, @typed_worker)}
+      options={worker_search.matching_workers(book.current, @typed_worker)}
       mode={if @is_in_doubt { :suggest } else { :auto_highlight }}
       on.input={@typed_worker = value}
       on.pick={pick(value)}
     >
-      view row(card) { {desk_words.card_and_name(book.current, card)} }
+      view row(card) { {words.card_and_name(book.current, card)} }
     </Combobox>
   </label>
 }
