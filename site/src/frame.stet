@@ -6,22 +6,17 @@ import widgets/toasts
 import widgets/tooltips
 import ./book
 import ./parts/backup { BackupButton, Notices }
-import ./parts/desk_refusals { StrayScans }
-import ./parts/stray_scans
+import ./parts/stray_scans { StrayScans }
 import ./parts/ticket_dialog { TicketDialog }
-
-// A scanner types wherever the focus is. On a button, its number would be lost and its Enter would
-// press the button, so the keys go to the desk's ticket field, if that's showing.
-fn catch_scan(event: KeyEvent) {
-  is_character =
-    event.key.char_count() == 1 and event.key != " " and not event.ctrl and not event.meta
-  if is_character and not event.in_text_field { Window.focus("ticket") }
-}
 
 pub view Frame(children: view()) {
   live is_at_desk = book.is_open and router.segments().is_empty()
 
-  <div class="shell side" on.mount={stray_scans.listen()} on.keydown={catch_scan(event)}>
+  <div
+    class="shell side"
+    on.mount={stray_scans.listen()}
+    on.keydown={stray_scans.lead_to_ticket(event)}
+  >
     <header>
       <a class="brand" href="/"><Icon name={icons.tickets}/>"Piecework"</a>
       <nav>
@@ -58,7 +53,7 @@ pub view Frame(children: view()) {
       </div>
     </header>
     <main class="flow">
-      if not @is_at_desk { <StrayScans after={desk_refusals.last_shown}/> }
+      if not @is_at_desk { <StrayScans/> }
       if book.is_open {
         <Notices/>
         children()

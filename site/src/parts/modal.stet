@@ -1,7 +1,7 @@
 // The frame that the page's forms share.
 import unicode
 import widgets/dialog
-import ./desk_refusals { StrayScans }
+import ./stray_scans { StrayScansInDialog }
 
 pub type Name = Text where not unicode.trim(it).is_empty(), "Fill this in."
 
@@ -13,8 +13,6 @@ pub view Modal(
   is_wide: Bool = false,
   refuses_scans: Bool = false,
 ) {
-  var scans_before = desk_refusals.last_id
-
   <dialog.Dialog
     aria-label={title}
     class={if is_wide { "roomy" } else { "" }}
@@ -22,7 +20,7 @@ pub view Modal(
     on.close={on.close()}
   >
     <h2>{title}</h2>
-    <StrayScans after={@scans_before}/>
+    <StrayScansInDialog/>
     children()
   </dialog.Dialog>
 }

@@ -7,8 +7,8 @@ import widgets/combobox { Combobox }
 import widgets/toasts
 import ../book
 import ../frame { Frame }
-import ../parts/day_keys
-import ../parts/desk_refusals { RefusedScans }
+import ../parts/refused_scans { RefusedScans }
+import ../parts/stray_scans { DayField }
 import ../parts/stub { Claimants, Stub }
 import ../reading
 import ../rules/register { HandIn, TicketId }
@@ -30,6 +30,8 @@ live whole_matches = worker_search.whole_matches(book.current, @typed_worker)
 // She's chosen by what only she has, or by picking her from the list. Nothing is guessed.
 live worker: Number? = if @whole_matches is some([card]) { card } else { none }
 
+live unknown_worker: Text = if (@whole_matches else []).is_empty() { @typed_worker } else { "" }
+
 // A desk that was left open overnight mustn't date the morning's tickets yesterday.
 task start_each_day_afresh {
   restart on book.today
@@ -39,7 +41,7 @@ task start_each_day_afresh {
 
 // A number that's still being typed may only begin with someone's card, so it isn't yet a choice.
 fn accept_worker() {
-  if @worker is some(card) { desk_refusals.note_worker(card) }
+  if @worker is some(card) { refused_scans.note_worker(card) }
 }
 
 fn choose_worker(card: Number) {
@@ -84,20 +86,12 @@ pub view Desk() at "/" in Frame {
   }
 }
 
-type Field = worker | day | ticket | pieces
-
 view TicketForm() {
   var typed_ticket = ""
   var typed_pieces = ""
   var work = Work.sewing
-  var last_field = Field.ticket
 
-  // A date field doesn't keep what's typed into it, so this does, while that has the focus.
-  var keys_in_day = ""
-
-  // What a scan leaves in that field may be no day already, so it's blanked by drawing a new one.
-  var times_blanked = 0
-
+  live fields = stray_scans.desk_fields(on.blank_day: @day = none)
   live ticket = known_ticket(@typed_ticket)
 
   // A blank count means the whole bundle, and never just what's left of it, which would hide an
@@ -135,54 +129,20 @@ view TicketForm() {
     (@typed_pieces, @work) = ("", :sewing)
   }
 
-  // A scan lands in whichever field has the focus, and its dash gives it away there. This returns
-  // its number, and why it's refused.
-  fn stray_scan() -> (Text, Text)? {
-    match @last_field {
-      :pieces if @typed_pieces.has('-') => (@typed_pieces, "That was scanned into Pieces.")
-      :worker if (@whole_matches else []).is_empty() and @typed_worker.has('-') =>
-        (@typed_worker, "That was scanned into Worker.")
-      :day if @keys_in_day.has('-') and not day_keys.is_just_the_day(@keys_in_day, @day) =>
-        (@keys_in_day, "That was scanned into the day, which has to be entered again.")
-      else => none
-    }
-  }
-
   // Whatever becomes of a scan, the next one finds the ticket's field empty, and with the focus.
   fn submit() {
-    (stray, field, typed) = (stray_scan(), copy @last_field, copy @typed_ticket.trim())
+    typed = copy @typed_ticket.trim()
+    is_stray = @fields.refuse_stray(@unknown_worker, @day, typed, @typed_pieces)
     accept_worker()
     Window.focus("ticket")
-    if stray is some((number, why)) {
-      if not typed.is_empty() {
-        desk_refusals.add(typed, "A scan came before this was entered.")
-      }
-
-      desk_refusals.add(number, why)
-      if field == :day {
-        (@day, @keys_in_day, @times_blanked) = (none, "", @times_blanked + 1)
-      }
-    } else {
+    if not is_stray {
       _ = enter() catch why {
         if typed.is_empty() { fail why }
-        desk_refusals.add(typed, why.message)
+        refused_scans.add(typed, why.message)
       }
     }
 
     @typed_ticket = ""
-  }
-
-  // The field's last stop is its calendar's button, where Enter would open the calendar.
-  fn press_in_day(event: KeyEvent) {
-    if event.key.char_count() == 1 and not event.ctrl and not event.meta {
-      @keys_in_day += event.key
-    } else if event.key == "Enter" and not @keys_in_day.is_blank() {
-      event.prevent_default()
-      Window.click_match("#enter-ticket", 0)
-    } else if event.key == "Tab" and not event.shift and day_keys.ends_a_day(@keys_in_day, @day) {
-      event.prevent_default()
-      Window.focus("ticket")
-    }
   }
 
   live filled_in: HandIn? = read_form() catch _ { none }
@@ -190,19 +150,8 @@ view TicketForm() {
   // The browser's own checks would turn a scan down without the desk hearing of it.
   <form class="card" aria-label="Enter a ticket" novalidate on.submit={submit()}>
     <div class="fields">
-      <WorkerField on.focus={@last_field = :worker}/>
-      <label>
-        "Day of the work"
-        <input
-          type="date"
-          key={@times_blanked}
-          max="{book.today}"
-          value={edit @day}
-          on.focus={@last_field = :day}
-          on.keydown={press_in_day(event)}
-          on.blur={@keys_in_day = ""}
-        />
-      </label>
+      <WorkerField on.focus={@fields.note_focus(:worker)}/>
+      <DayField day={edit @day} fields={@fields}/>
       <label>
         "Ticket"
         <input
@@ -211,7 +160,7 @@ view TicketForm() {
           autocomplete="off"
           placeholder="Bundle-operation"
           value={edit @typed_ticket}
-          on.focus={@last_field = :ticket}
+          on.focus={@fields.note_focus(:ticket)}
         />
       </label>
       <label>
@@ -221,7 +170,7 @@ view TicketForm() {
           autocomplete="off"
           placeholder={if @work == :sewing { "Whole bundle" } else { "" }}
           value={edit @typed_pieces}
-          on.focus={@last_field = :pieces}
+          on.focus={@fields.note_focus(:pieces)}
         />
       </label>
     </div>

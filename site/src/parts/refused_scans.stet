@@ -1,4 +1,4 @@
-// The scans that the desk has refused. A clerk who's scanning looks at the tickets and not at the
+// The desk's list of refused scans. A clerk who's scanning looks at the tickets and not at the
 // screen, so each stays until she dismisses it or chooses another worker.
 import icons { Icon }
 import ../rules/units { Number }
@@ -7,11 +7,22 @@ data Refused { key id: Int, number: Text, reason: Text }
 
 // The newest is first.
 var refused: List<Refused> = []
-pub var last_id = 0
+var last_id = 0
 var last_worker: Number? = none
 
 // Those after this one were scanned away from the desk, which hasn't shown them yet.
-pub var last_shown = 0
+var last_shown = 0
+
+fn numbers_after(id: Int) -> List<Text> { @refused.filter(it => it.id > id).map(it => it.number) }
+
+pub live not_yet_shown = numbers_after(@last_shown)
+
+// The scans that have been refused since its owner appeared.
+pub helper from_now_on() {
+  var before = @last_id
+
+  pub live numbers = numbers_after(@before)
+}
 
 pub fn add(number: Str, reason: Str) {
   @last_id += 1
@@ -70,20 +81,4 @@ pub view RefusedScans(worker: Number?) {
       }
     </ul>
   </div>
-}
-
-// Says, where the desk's list can't be seen, that the scans after that one have been refused.
-pub view StrayScans(after: Int) {
-  live numbers = @refused.filter(it => it.id > after).map(it => it.number)
-
-  if @numbers.is_empty() { return }
-
-  latest = @numbers[..min(@numbers.size, 5)].join(", ")
-
-  <p class="alert danger stray screen-only" role="alert">
-    "{@numbers.size.with_noun("scan was", "scans were")} not entered. "
-    if @numbers.size == 1 { "It's" } else { "They're" }
-    " listed at the desk: {latest}"
-    if @numbers.size > 5 { " and {@numbers.size - 5} more." } else { "." }
-  </p>
 }

@@ -10,19 +10,3 @@ ul { margin: 0.25rem 0 0; padding: 0; list-style: none; }
 li { display: flex; gap: 0.75rem; align-items: center; margin: 0; overflow-wrap: anywhere; }
 .code { flex: none; min-width: 7ch; max-width: 45%; white-space: normal; }
 .reason { flex: 1; font-size: 0.875rem; }
-
-/* It stays in view, however far down the screen she was. */
-.stray {
-  position: sticky;
-  top: 0.5rem;
-  z-index: 5;
-  max-width: none;
-  border: 1px solid var(--alarm);
-  background: color-mix(in srgb, var(--alarm) 7%, var(--background));
-  overflow-wrap: anywhere;
-}
-
-/* A phone has the frame's bar along its top. */
-@media (width < 48rem) {
-  .stray:not(:global(dialog) *) { top: 3.75rem; }
-}
