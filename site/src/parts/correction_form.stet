@@ -7,6 +7,7 @@ import ../rules/register { correct_in_favor_of }
 import ../rules/units { Number }
 import ../words
 import ./modal { FormButtons }
+import ./worker_options { WorkerOptions }
 
 pub view CorrectionForm(line: Line, on.close) {
   fn correct(pieces: Text, reason: Text, worker: Number?) {
@@ -44,10 +45,7 @@ pub view CorrectionForm(line: Line, on.close) {
       "Who did the rest"
       <select name="worker" aria-label="Who did the rest">
         <option value="">"Leave them unclaimed"</option>
-        for card in book.current.workers.keys().sorted() {
-          if card == line.entry.worker { continue }
-          <option value="{card}">"{card} {words.worker(book.current, card)}"</option>
-        }
+        <WorkerOptions except={line.entry.worker}/>
       </select>
       <small>"She gets a new claim, so don't name someone who has already claimed them."</small>
     </label>

@@ -3,6 +3,7 @@ import time { Date }
 import widgets/toasts
 import ../book
 import ../parts/modal { FormButtons, Modal }
+import ../parts/worker_options { WorkerOptions }
 import ../rules/findings { Gap }
 import ../rules/register { HandIn }
 import ../rules/units { Number, Pieces }
@@ -27,9 +28,7 @@ pub view CreditForm(gap: Gap, on.close) {
         "Worker"
         <select name="worker" value={findings.usual_worker(book.current, gap.ticket)}>
           <option value="">"Choose a worker"</option>
-          for card in book.current.workers.keys().sorted() {
-            <option value="{card}">"{card} {words.worker(book.current, card)}"</option>
-          }
+          <WorkerOptions/>
         </select>
       </label>
       <div class="pair">
