@@ -149,9 +149,12 @@ pub fn enter(
 
 // Each row's worker, what's recovered from her, her total, and what she still owes.
 pub fn cash(tab: BrowserTab) -> List<Text> {
+  headings = tab.texts(css("main thead th"))
+  places = ["Worker", "Recovered", "Total", "Still owed"]
+    .map(it => headings.find(it) else panic("there's no such column"))
   table_rows(tab).map(row => {
     cells = row.split_text(" | ").list()
-    [1, 7, 8, 11].map(at => cells[at]).join(" | ")
+    places.map(at => cells[at]).join(" | ")
   })
 }
 

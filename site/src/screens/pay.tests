@@ -6,7 +6,7 @@ import ../rules/helpers {
   amena, bilkis, correct, hand_in, let_off, march, owing_48, repay, shirt, shirt_id, ticket,
   workshop,
 }
-import ../rules/register { Register }
+import ../rules/register { Register, Worker }
 import ../rules/style { Rate }
 
 with test_tabs
@@ -45,6 +45,27 @@ test "the draft adds up each worker's sewing, repairs, top-ups and held tickets"
     == ["101 | Amena | 72.00 | – | 28.00 | – | – | – | 100.00 | – | – | – | 48.00"]
   tab.click("Amena")
   expect tab.texts(css(".total dd")) == ["Tk 100.00"]
+}
+
+test "a run's table is sorted and searched by its amounts" {
+  tab = open_with(busy_week(), "/pay")
+  for (heading, order) in [("Sewing", "Bilkis, Amena"), ("Top-ups", "Amena, Bilkis")] {
+    tab.click(css("th button", text: heading))
+    expect tab.texts(css(".row-link")).join(", ") == order
+  }
+
+  tab.type(css("input[type=search]"), "176")
+  expect tab.texts(css(".row-link")) == ["Amena"]
+}
+
+test "the CSV keeps a spreadsheet from running a name, or taking it for a number" {
+  var register = busy_week()
+  register.change_worker(amena, Worker { name: "=1+1" })
+  register.change_worker(bilkis, Worker { name: "007" })
+  tab = open_with(register, "/pay")
+  tab.click("Download CSV")
+  expect tab.downloads()[0].text().lines()[1..].map(it => Text(it.split(',').list()[1]))
+    == [`"'=1+1"`, `"'007"`]
 }
 
 test "a slip has a line for each ticket, at the rate of its day" {

@@ -11,6 +11,8 @@ import ../rules/units { Taka }
 import ../words
 import ./slip { PaySlip }
 
+// These names are the CSV's headings, and this is its order. A new one goes last, so that the
+// others stay where people's spreadsheets look for them.
 data Row {
   card: Int,
   name: Text,
@@ -48,8 +50,26 @@ fn row_of(slip: Slip) -> Row {
   }
 }
 
-fn Row.has_corrections_or_debt(self) -> Bool {
-  [@corrections, @added_to_debt, @recovered, @repaid, @let_off, @still_owed].any(it => it != 0)
+// How a row's amounts are shown, in the table's order. Each has the name of its field in Row.
+table Figure    | label: Str      | is_usual: Bool {
+  sewing        | "Sewing"        | true
+  repairs       | "Repairs"       | true
+  top_up        | "Top-ups"       | true
+  corrections   | "Corrections"   | false
+  added_to_debt | "Added to debt" | false
+  recovered     | "Recovered"     | false
+  total         | "Total"         | true
+  repaid        | "Repaid"        | false
+  let_off       | "Let off"       | false
+  still_owed    | "Still owed"    | false
+  held          | "Held back"     | true
+}
+
+fn Figure.amounts_in(self, rows: [Row]) -> List<Taka> {
+  fields.map_values(rows, [@name], found => match found[0].value {
+    :decimal(poisha, _) => Taka.units(poisha)
+    else => panic("each figure is an amount")
+  })
 }
 
 fn download(rows: [Row], name: Str) {
@@ -80,38 +100,11 @@ pub view Payroll(slips: [Slip], heading: Str, file_name: Str, showing: Str) {
 fn link_to(showing: Str) -> Href { router.with_current_query("?show={showing}") }
 
 view Summary(rows: List<Row>, file_name: Str) {
-  live columns = [
-    column("card", "Card"),
-    column("name", "Worker", cell_class: "card-top"),
-    column("sewing", "Sewing"),
-    column("repairs", "Repairs"),
-    column("top_up", "Top-ups"),
-    column("corrections", "Corrections"),
-    column("added_to_debt", "Added to debt"),
-    column("recovered", "Recovered"),
-    column("total", "Total"),
-    column("repaid", "Repaid"),
-    column("let_off", "Let off"),
-    column("still_owed", "Still owed"),
-    column("held", "Held back"),
-  ]
+  live columns = [column("card", "Card"), column("name", "Worker", cell_class: "card-top")]
+    + Figure.all.map(it => column(it.name, it.label))
   live table = data_table.table(rows, row => "{row.card}", @columns, default_sort: "card")
 
-  <dl class="stats">
-    <div><dt>"Total"</dt><dd>{words.taka(rows.sum(it => it.total))}</dd></div>
-    <div><dt>"Sewing"</dt><dd>{words.amount(rows.sum(it => it.sewing))}</dd></div>
-    <div><dt>"Repairs"</dt><dd>{words.amount(rows.sum(it => it.repairs))}</dd></div>
-    <div><dt>"Top-ups"</dt><dd>{words.amount(rows.sum(it => it.top_up))}</dd></div>
-    <div><dt>"Held back"</dt><dd>{words.amount(rows.sum(it => it.held))}</dd></div>
-    if rows.any(it => it.has_corrections_or_debt()) {
-      <div><dt>"Corrections"</dt><dd>{words.amount(rows.sum(it => it.corrections))}</dd></div>
-      <div><dt>"Added to debt"</dt><dd>{words.amount(rows.sum(it => it.added_to_debt))}</dd></div>
-      <div><dt>"Recovered"</dt><dd>{words.amount(rows.sum(it => it.recovered))}</dd></div>
-      <div><dt>"Repaid"</dt><dd>{words.amount(rows.sum(it => it.repaid))}</dd></div>
-      <div><dt>"Let off"</dt><dd>{words.amount(rows.sum(it => it.let_off))}</dd></div>
-      <div><dt>"Still owed"</dt><dd>{words.amount(rows.sum(it => it.still_owed))}</dd></div>
-    }
-  </dl>
+  <Totals rows={rows}/>
   <DataTable
     table={@table}
     label="Wages"
@@ -119,20 +112,12 @@ view Summary(rows: List<Row>, file_name: Str) {
     empty="Nothing is owed for work up to this day."
   >
     view cell(row, field) {
-      match field {
-        "card" => "{row.card}"
-        "name" => <a class="row-link" href={link_to("{row.card}")}>{row.name}</a>
-        "sewing" => <Amount money={row.sewing}/>
-        "repairs" => <Amount money={row.repairs}/>
-        "top_up" => <Amount money={row.top_up}/>
-        "corrections" => <Amount money={row.corrections}/>
-        "added_to_debt" => <Amount money={row.added_to_debt}/>
-        "recovered" => <Amount money={row.recovered}/>
-        "repaid" => <Amount money={row.repaid}/>
-        "let_off" => <Amount money={row.let_off}/>
-        "still_owed" => <Amount money={row.still_owed}/>
-        "total" => <strong>{words.amount(row.total)}</strong>
-        else => <span class.danger={row.held > 0}><Amount money={row.held}/></span>
+      if Figure.from_name(field) is some(figure) {
+        <Cell figure={figure} money={figure.amounts_in([row])[0]}/>
+      } else if field == "name" {
+        <a class="row-link" href={link_to("{row.card}")}>{row.name}</a>
+      } else if field == "card" {
+        "{row.card}"
       }
     }
     view buttons() {
@@ -143,6 +128,29 @@ view Summary(rows: List<Row>, file_name: Str) {
       </button>
     }
   </DataTable>
+}
+
+// The figures that aren't usual are left out, unless some row has one of them.
+view Totals(rows: [Row]) {
+  total = Figure.total.amounts_in(rows).sum()
+  usual = Figure.all.filter(it => it.is_usual and it != :total)
+  unusual = Figure.all.filter(it => not it.is_usual)
+  has_unusual = unusual.any(figure => figure.amounts_in(rows).any(it => it != 0))
+
+  <dl class="stats">
+    <div><dt>{Figure.total.label}</dt><dd>{words.taka(total)}</dd></div>
+    for figure in if has_unusual { usual + unusual } else { usual } {
+      <div><dt>{figure.label}</dt><dd>{words.amount(figure.amounts_in(rows).sum())}</dd></div>
+    }
+  </dl>
+}
+
+view Cell(figure: Figure, money: Taka) {
+  match figure {
+    :total => <strong>{words.amount(money)}</strong>
+    :held => <span class.danger={money > 0}><Amount money={money}/></span>
+    else => <Amount money={money}/>
+  }
 }
 
 view Amount(money: Taka) {
