@@ -157,7 +157,6 @@ pub spec fn is_disputed_from(was: Ticket, now: Ticket, id: Int, reason: Text?) -
 
 // Changing what an entry is allowed ends any dispute about it.
 pub fn Bundle.settle(edit self, operation: Number, rulings: [Ruling]) {
-  claim if succeeds { @ticket(operation).sewn() <= @label.pieces }
   claim if succeeds {
     now = @ticket(operation)
     now.sewn() + now.written_off <= @label.pieces or now.sewn() == now.paid()

@@ -24,8 +24,6 @@ pub fn DayPay.total(self) -> Taka { @earned + @top_up }
 // The same total in poisha, where it can't overflow.
 pub spec fn DayPay.poisha(self) -> Int { @earned.units + @top_up.units }
 
-pub fn paid_in(run: DayPays, shift: Shift) -> Taka { run.get(shift)?.total() else 0 }
-
 pub fn earned_in(run: DayPays, shift: Shift) -> Taka { run.get(shift)?.earned else 0 }
 
 // Works out the next run. It leaves out the shifts for which there's nothing to say. `emptied` is

@@ -12,6 +12,8 @@ fn minimum_of(amount: Price) -> Schedule<Price> {
   minimums
 }
 
+fn paid_in(run: DayPays, shift: Shift) -> Taka { run.get(shift)?.total() else 0 }
+
 test "each worker's day is topped up by itself, and a good day doesn't pay for a bad one" {
   earnings = [earning(5, 300), earning(6, 900), earning(5, 100), earning(5, 0, worker: 2)]
   days = pay_days(earnings, [], minimum_of(480))
