@@ -1,5 +1,5 @@
 #!/usr/bin/env node
-// A repayment in a large register, where every worker owes and has three years of entries.
+// A repayment in a large register, where every worker owes and has three years of repayments.
 import assert from "node:assert/strict"
 import fs from "node:fs"
 import { withSite } from "./parts/chromium.mjs"
@@ -26,7 +26,7 @@ await withSite(process.env.SITE, async (startBrowser, folder) => {
   fs.writeFileSync(`${folder}/large.json`, JSON.stringify({ register: indebtedRegister() }))
   const tab = await restore(await startBrowser(), `${folder}/large.json`)
   await timed("Workers", () => tab.click("nav a", "Workers").then(() => tab.see("1,720.00")))
-  await timed("Her entries", async () => {
+  await timed("Her repayments", async () => {
     await tab.click("[aria-label^='Worker 101 owes']")
     await tab.see("She owes Tk 1,720.00.")
   })

@@ -150,8 +150,9 @@ pub fn enter(
 // Each row's worker, what's recovered from her, her total, and what she still owes.
 pub fn cash(tab: BrowserTab) -> List<Text> {
   headings = tab.texts(css("main thead th"))
-  places = ["Worker", "Recovered", "Total", "Still owed"]
-    .map(it => headings.find(it) else panic("there's no such column"))
+  places = ["Worker", "Recovered", "Total", "Still owed"].map(
+    it => headings.find(it) else panic("there's no such column")
+  )
   table_rows(tab).map(row => {
     cells = row.split_text(" | ").list()
     places.map(at => cells[at]).join(" | ")

@@ -14,15 +14,18 @@ import ./shelf { Kept }
 pub data Saved { register: Register, is_sample: Bool = false }
 
 // How that's laid out in the browser's file, and in a backup. The versions before repayments would
-// open `register` without its repayments, and save it so. One that has any goes under the other
+// open `register` without its reductions, and save it so. One that has any goes under the other
 // name, and a version from before that name refuses a file that has no `register`.
 data Layout {
   register: Register? = none,
-  register_with_entries: Register? = none,
+  register_with_reductions: Register? = none,
   is_sample: Bool = false,
 }
 
-Layout is Json { is_saved = true }
+Layout is Json {
+  is_saved = true
+  register_with_reductions as "register_with_entries"
+}
 
 fn lay_out(take saved: Saved) -> Layout {
   claim result.saved() == saved
@@ -31,14 +34,17 @@ fn lay_out(take saved: Saved) -> Layout {
   }
 
   Saved { register, is_sample } = take saved
-  has_entries = not register.reductions.is_empty()
+  has_reductions = not register.reductions.is_empty()
     or register.runs.any(run => run.debts.any((_, debt) => not debt.reductions.is_empty()))
-  if has_entries { return Layout { register_with_entries: register, is_sample } }
+  if has_reductions {
+    return Layout { register_with_reductions: register, is_sample }
+  }
+
   Layout { register, is_sample }
 }
 
 fn Layout.saved(self) -> Saved? {
-  match (@register, @register_with_entries) {
+  match (@register, @register_with_reductions) {
     (some(register), none) | (none, some(register)) => Saved { register, is_sample: @is_sample }
     else => none
   }

@@ -35,13 +35,13 @@ fn skipped_fields(tree: json.Node) -> List<Text> {
   skipped
 }
 
-type Step = repay | let_off | remove_entry | pay | cancel | clear_out
+type Step = repay | let_off | remove_reduction | pay | cancel | clear_out
 
 fn take_step(edit register: Register, step: Step) {
   match step {
     :repay => repay(edit register, 5)
     :let_off => let_off(edit register, 5)
-    :remove_entry => if reduction.of_worker(register.reductions, amena).first() is some(seen) {
+    :remove_reduction => if reduction.of_worker(register.reductions, amena).first() is some(seen) {
       register.remove_reduction(amena, 0, copy seen)
     }
     :pay => {

@@ -98,7 +98,7 @@ view Claim(line: Line, text: Str, can_favor: Bool, on.input: Text, on.favor, on.
 
   fn remove() {
     (ticket, id) = (line.ticket(), line.entry.id)
-    book.change("removing a claim", it => it.withdraw(ticket, id))
+    book.change("removing a claim", it => it.remove_entry(ticket, id))
   }
 
   name = words.worker(book.current, line.entry.worker)

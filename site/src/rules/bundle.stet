@@ -115,12 +115,12 @@ pub fn Bundle.hand_in(edit self, operation: Number, entry: Entry) {
   @tickets.get_or_insert(operation, Ticket {}).entries.push(entry)
 }
 
-pub fn Bundle.withdraw(edit self, operation: Number, id: Int) {
+pub fn Bundle.remove_entry(edit self, operation: Number, id: Int) {
   claim succeeds == (old self).ticket(operation).has_unpaid(id)
   claim if fails { identical(self, old self) }
   claim (old self).differs_only_in(self, operation)
   claim if succeeds {
-    is_withdrawn_from((old self).ticket(operation), @ticket(operation), id)
+    is_removed_from((old self).ticket(operation), @ticket(operation), id)
   }
 
   edit ticket = @tickets.get(operation) else fail Refusal.gone
@@ -128,7 +128,7 @@ pub fn Bundle.withdraw(edit self, operation: Number, id: Int) {
   _ = ticket.entries.remove(at)
 }
 
-pub spec fn is_withdrawn_from(was: Ticket, now: Ticket, id: Int) -> Bool {
+pub spec fn is_removed_from(was: Ticket, now: Ticket, id: Int) -> Bool {
   now.written_off == was.written_off
     and any at, entry in was.entries { entry.id == id and now.entries == was.entries.without(at) }
 }

@@ -47,7 +47,7 @@ test "a paid claim can't be removed, disputed, cut down or counted out of its bu
   var bundle = bundle_of_24()
   bundle.hand_in(1, entry(1, 20))
   bundle.pay(shirt(), march(31), 1)
-  expect bundle.withdraw(1, 1) fails :already_paid
+  expect bundle.remove_entry(1, 1) fails :already_paid
   expect bundle.dispute(1, 1, "Too late") fails :already_paid
   expect bundle.settle(1, [Ruling { id: 1, allowed: 0 }]) fails :already_paid
   expect bundle.relabel(Label { pieces: 19, cut_on: march(2) }) fails :below_paid

@@ -32,7 +32,7 @@ type Step =
   | finish(bundle: Few, Card, Day)
   | dispute(which: u8, is_on: Bool)
   | allow(which: u8, sixes: Sixes?)
-  | withdraw(which: u8)
+  | remove(which: u8)
   | correct(which: u8, sixes: Sixes?, names: Card?)
   | withdraw_correction(which: u8)
   | resize(bundle: Few, sixes: Sixes)
@@ -336,13 +336,13 @@ fn allow(edit register: Register, edit model: Model, at: Size, pieces: Int) {
   }
 }
 
-fn withdraw(edit register: Register, edit model: Model, at: Size) {
+fn remove(edit register: Register, edit model: Model, at: Size) {
   row = model.rows[at]
   on = ticket(row.made.bundle, row.made.operation)
   if row.is_paid() {
-    expect register.withdraw(on, row.id) fails :already_paid
+    expect register.remove_entry(on, row.id) fails :already_paid
   } else {
-    register.withdraw(on, row.id)
+    register.remove_entry(on, row.id)
     _ = model.rows.remove(at)
   }
 }
@@ -531,7 +531,7 @@ fn take_step(edit register: Register, edit model: Model, step: Step) {
     :allow(which, sixes) => if model.pick(which) is some(at) {
       allow(edit register, edit model, at, (sixes else 0) * 6)
     }
-    :withdraw(which) => if model.pick(which) is some(at) { withdraw(edit register, edit model, at) }
+    :remove(which) => if model.pick(which) is some(at) { remove(edit register, edit model, at) }
     :correct(which, sixes, names) => if model.pick(which) is some(at) {
       correct(edit register, edit model, at, (sixes else 0) * 6, names)
     }

@@ -1,4 +1,5 @@
 // What the clerk enters against a worker's debt: cash that she handed back, or an amount let off.
+// The page's messages and a saved file call this an entry, but the code's Entry is a claim.
 import time { Date }
 import unicode
 import ./units { Number, Taka }

@@ -22,7 +22,7 @@ test "a correction that's still waiting can't be repaid yet" {
   expect repay(edit register, 1) fails :not_owed
 }
 
-test "the next run recovers only what's left, and canceling it puts its entries back to wait" {
+test "the next run recovers only what's left, and canceling it puts its reductions back to wait" {
   var register = owing_48()
   repay(edit register, 20)
   hand_in(edit register, amena, ticket(1, 2))
@@ -34,7 +34,7 @@ test "the next run recovers only what's left, and canceling it puts its entries 
   expect pay(edit register) == (0, 12)
 }
 
-test "only the entry that was seen is removed, even among its like" {
+test "only the reduction that was seen is removed, even among its like" {
   var register = owing_48()
   for amount in [Taka(5), 7, 5] { repay(edit register, amount) }
   expect register.remove_reduction(amena, each(-1, 1, 3), repaid(5)) fails :already_on_slip
@@ -64,7 +64,7 @@ test "a run isn't canceled while that would leave less than nothing owed" {
   expect register.owed_by(amena) == 0 and register.reductions[amena] == [repaid(6), repaid(10)]
 }
 
-test "a waiting entry loses no run, but the run that shows it can be lost" {
+test "a waiting reduction loses no run, but the run that shows it can be lost" {
   var register = owing_48(), other = owing_48()
   let_off(edit register, 8)
   expect losses.lost_runs(register, other) == [] and losses.lost_runs(other, register) == []

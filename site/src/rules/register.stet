@@ -6,7 +6,7 @@ import ./amendment { Correction }
 import ./audit
 import ./bundle {
   Bundle, Label, Ruling, can_correct, can_withdraw, is_corrected_from, is_disputed_from,
-  is_settled_from, is_withdrawn_from, obeys,
+  is_settled_from, is_removed_from, obeys,
 }
 import ./cleared { ClearedWork }
 import ./debts { Debts }
@@ -57,7 +57,7 @@ pub type Register {
   // What has been repaid or let off since the latest run. The next one takes these into its debts.
   pub readonly reductions: Waiting = Map(),
   // Bundles that were cleared out to make room, and how many of the runs lost their slips by that.
-  retired: Set<Number> = Set(),
+  cleared_bundles: Set<Number> = Set(),
   pub readonly cleared_runs: Int = 0,
   cleared_work: ClearedWork = Map(),
   // The days whose cleared claims had been amended, so that a run may have paid less for them.
@@ -98,9 +98,9 @@ pub type Register {
 
   // The number of a bundle that was cleared out never comes back, so its tickets can't be paid
   // again.
-  claim every number, _ in @bundles { not @retired.has(number) }
+  claim every number, _ in @bundles { not @cleared_bundles.has(number) }
   claim every method {
-    every number in (old self).retired { @retired.has(number) }
+    every number in (old self).cleared_bundles { @cleared_bundles.has(number) }
   }
   // However a bundle goes, its number is never suggested again, since its tickets may be about.
   claim every method {
@@ -116,12 +116,12 @@ pub type Register {
     }
   }
   // What a run paid for a claim stays just as it is, unless that run is canceled or the bundle
-  // retired.
+  // cleared out.
   claim every method except [cancel_run] { keeps_payments(old self, self) }
   // The methods that do change tickets each claim just how, and no other touches one.
   claim every method except [
     hand_in,
-    withdraw,
+    remove_entry,
     dispute,
     settle,
     write_off,
@@ -134,14 +134,14 @@ pub type Register {
       bundle.tickets == ((old @bundles).get(number)?.tickets else Map<Number, Ticket>())
     }
   }
-  // A run's record never changes, and only clearing out retires a bundle.
+  // A run's record never changes, and nothing else counts a bundle as cleared out.
   claim every method except [pay, cancel_run] { identical(@runs, old @runs) }
   // Nothing else touches what has been repaid or let off.
   claim every method except [reduce_debt, remove_reduction, pay, cancel_run] {
     identical(@reductions, old @reductions)
   }
-  claim every method except [clear_out, retire] {
-    identical(@retired, old @retired) and @cleared_runs == old @cleared_runs
+  claim every method except [clear_out, clear_out_bundle] {
+    identical(@cleared_bundles, old @cleared_bundles) and @cleared_runs == old @cleared_runs
   }
   // Nobody is removed while a slip lists a claim of hers as held.
   claim every method {
@@ -160,7 +160,7 @@ pub type Register {
     every shift in @present { is_day_worked(old self, shift) }
   }
 
-pub Register is Json
+pub Register is Json { cleared_bundles as "retired" }
 
 fn is_known(bundle: Bundle, workers: Map<Number, Worker>, last_id: Int, runs: Int) -> Bool {
   bundle.tickets.all((_, ticket) => ticket.entries.all(entry => {
@@ -170,7 +170,7 @@ fn is_known(bundle: Bundle, workers: Map<Number, Worker>, last_id: Int, runs: In
 
 spec fn keeps_payments(was: Register, now: Register) -> Bool {
   every number, bundle in was.bundles {
-    now.retired.has(number)
+    now.cleared_bundles.has(number)
       or if now.bundles.get(number) is some(kept) {
         bundle.keeps_payments(kept)
       } else {
@@ -182,7 +182,7 @@ spec fn keeps_payments(was: Register, now: Register) -> Bool {
 spec fn remembers_cleared_work(was: Register, now: Register) -> Bool {
   cleared.forgets_nothing(was.cleared_work, now.cleared_work)
     and every number, bundle in was.bundles {
-      if now.retired.has(number) { cleared.has_work_of(now.cleared_work, bundle) }
+      if now.cleared_bundles.has(number) { cleared.has_work_of(now.cleared_work, bundle) }
     }
 }
 
@@ -380,14 +380,14 @@ pub fn Register.remove_style(edit self, id: Int) {
 // Whether the bundles' numbers are known to have got as far as this.
 spec fn has_reached(register: Register, number: Int) -> Bool {
   (any other, _ in register.bundles { other >= number })
-    or (any other in register.retired { other >= number })
+    or (any other in register.cleared_bundles { other >= number })
     or (register.highest_removed is some(other) and other >= number)
 }
 
 pub fn Register.next_bundle_number(self) -> Int {
   claim not has_reached(self, result) and (result == 1 or has_reached(self, result - 1))
 
-  max((@bundles.keys() + @retired.keys()).max() else 0, @highest_removed else 0) + 1
+  max((@bundles.keys() + @cleared_bundles.keys()).max() else 0, @highest_removed else 0) + 1
 }
 
 // Going back from the register `later` removes the bundles that only that has.
@@ -407,7 +407,7 @@ pub fn Register.cut_bundles(edit self, first: Number, count: Pieces, style: Int,
   if not @styles.has(style) { fail Refusal.gone }
   last = Number.of(first + count - 1) else fail Refusal.out_of_bundle_numbers
   if @bundles.any((number, _) => first <= number <= last) { fail Refusal.bundle_number_taken }
-  if @retired.any(number => first <= number <= last) { fail Refusal.bundle_number_taken }
+  if @cleared_bundles.any(number => first <= number <= last) { fail Refusal.bundle_number_taken }
 
   for number in first..=last {
     invariant every other, _ in @bundles { other < number or other > last }
@@ -440,7 +440,7 @@ pub fn Register.remove_bundle(edit self, number: Number) {
 // starts out in dispute.
 pub fn Register.hand_in(edit self, handed: HandIn, today: Date) {
   claim succeeds == is_acceptable(old self, handed, today)
-  claim (fails :cleared_out(_)) == @retired.has(handed.ticket.bundle)
+  claim (fails :cleared_out(_)) == @cleared_bundles.has(handed.ticket.bundle)
   claim identical(self, Register { ..old self, bundles: @bundles, last_id: @last_id })
   claim if fails {
     @bundles == old @bundles
@@ -488,7 +488,7 @@ spec fn is_entered(was: Ticket, now: Ticket, handed: HandIn, id: Int) -> Bool {
     and (entry.dispute is not none) == is_repeat
 }
 
-pub fn Register.was_cleared_out(self, bundle: Number) -> Bool { @retired.has(bundle) }
+pub fn Register.was_cleared_out(self, bundle: Number) -> Bool { @cleared_bundles.has(bundle) }
 
 pub fn Register.has_ticket(self, ticket: TicketId) -> Bool {
   bundle = @bundles.get(ticket.bundle) else return false
@@ -503,17 +503,17 @@ pub fn Register.is_repeat(self, handed: HandIn) -> Bool {
   })
 }
 
-pub fn Register.withdraw(edit self, ticket: TicketId, id: Int) {
+pub fn Register.remove_entry(edit self, ticket: TicketId, id: Int) {
   claim succeeds == ticket_in(old self, ticket).has_unpaid(id)
   claim if fails {
     self == old self
   } else {
     changes_only_ticket(old self, self, ticket)
-      and is_withdrawn_from(ticket_in(old self, ticket), ticket_in(self, ticket), id)
+      and is_removed_from(ticket_in(old self, ticket), ticket_in(self, ticket), id)
   }
 
   edit bundle = @bundles.get(ticket.bundle) else fail Refusal.gone
-  bundle.withdraw(ticket.operation, id)
+  bundle.remove_entry(ticket.operation, id)
 }
 
 pub fn Register.dispute(edit self, ticket: TicketId, id: Int, reason: Text?) {
@@ -1045,7 +1045,7 @@ pub fn Register.clear_out(edit self) {
   // Just the old bundles go, and the others are left as they were.
   claim every number: Number {
     if is_old(old self, number) {
-      @retired.has(number)
+      @cleared_bundles.has(number)
     } else {
       identical(@bundles.get(number), (old @bundles).get(number))
     }
@@ -1060,7 +1060,7 @@ pub fn Register.clear_out(edit self) {
   for at, number in numbers {
     invariant every other: Number {
       if numbers[..at].has(other) {
-        @retired.has(other)
+        @cleared_bundles.has(other)
       } else {
         identical(@bundles.get(other), (old @bundles).get(other))
       }
@@ -1071,7 +1071,7 @@ pub fn Register.clear_out(edit self) {
     invariant keeps_settings(old self, self)
 
     prove is_old(old self, number)
-    @retire(number)
+    @clear_out_bundle(number)
   }
 }
 
@@ -1082,19 +1082,19 @@ spec fn keeps_settings(was: Register, now: Register) -> Bool {
   )
 }
 
-fn Register.retire(edit self, number: Number) {
+fn Register.clear_out_bundle(edit self, number: Number) {
   proved require is_old(self, number) or not @bundles.has(number)
   claim every shift: Shift { is_day_worked(self, shift) == is_day_worked(old self, shift) }
   claim every other: Number {
     other == number or identical(@bundles.get(other), (old @bundles).get(other))
   }
 
-  claim if (old @bundles).has(number) { @retired.has(number) }
+  claim if (old @bundles).has(number) { @cleared_bundles.has(number) }
   claim @cleared_runs == old @cleared_runs or old @cleared_runs < @cleared_runs < @runs.size
   claim keeps_settings(old self, self)
 
   bundle = @bundles.swap_remove(number) else return
-  @retired.add(number)
+  @cleared_bundles.add(number)
   cleared.remember(edit @cleared_work, bundle)
   entries = bundle.entries()
   prove every entry: Entry {

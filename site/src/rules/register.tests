@@ -42,7 +42,7 @@ test "nothing that a claim refers to can be removed" {
   expect register.remove_style(shirt_id) fails :in_use
   expect register.revise_style(shirt_id, shorter) fails :in_use
 
-  register.withdraw(ticket(1, 4), register.entries()[0].id)
+  register.remove_entry(ticket(1, 4), register.entries()[0].id)
   register.revise_style(shirt_id, shorter)
   register.remove_worker(amena)
   for number in 1..=3 { register.remove_bundle(number) }
@@ -160,6 +160,6 @@ test "a worker whose only slip lists a held claim can't be removed" {
   hand_in(edit register, amena, ticket(1, 1))
   hand_in(edit register, bilkis, ticket(1, 1))
   register.pay(march(5), march(20))
-  register.withdraw(ticket(1, 1), register.entries()[1].id)
+  register.remove_entry(ticket(1, 1), register.entries()[1].id)
   expect register.remove_worker(bilkis) fails :in_use
 }

@@ -10,7 +10,7 @@ import ../rules/bundle { Label }
 import ../rules/units { Number, Pieces }
 import ../words
 
-type Count = Int where 1 <= it <= 200, "Add from 1 to 200 bundles at a time."
+type BundleCount = Int where 1 <= it <= 200, "Add from 1 to 200 bundles at a time."
 
 fn tidy(label: Label) -> Label {
   Label { ..label, size: label.size.trim(), color: label.color.trim() }
@@ -19,7 +19,7 @@ fn tidy(label: Label) -> Label {
 pub view CutBundles(on.close) {
   var draft = Draft<Label>.blank().preset((edit new) => new.cut_on.set(book.today))
 
-  fn cut(style: Int, first: Number, count: Count, label: Label) {
+  fn cut(style: Int, first: Number, count: BundleCount, label: Label) {
     book.change("adding bundles", it => it.cut_bundles(first, count, style, tidy(label)))
     toasts.show(
       "Added {count.with_noun("bundle", "bundles")}, from number {first}.",
