@@ -6,8 +6,9 @@ import time { Date }
 import extra/undo
 import widgets/toasts
 import ./rules/findings
+import ./rules/pay_run { Run }
 import ./rules/refusal { Refusal }
-import ./rules/register { HandIn, Raise, Register, Run }
+import ./rules/register { HandIn, Raise, Register }
 import ./rules/slips { Slip }
 import ./rules/style { Style }
 import ./store { Saved }

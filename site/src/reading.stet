@@ -1,5 +1,5 @@
 // How the page reads the numbers that are typed or scanned at the desk, in plain or Bengali digits.
-import ./rules/register { TicketId }
+import ./rules/ticket { TicketId }
 import ./rules/units { Number, Pieces }
 
 const bengali_digits = ["০", "১", "২", "৩", "৪", "৫", "৬", "৭", "৮", "৯"]

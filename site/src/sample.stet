@@ -1,8 +1,9 @@
 // A made-up week in a small factory, which the page shows until the clerk starts her own register.
 import time { Date }
 import ./rules/bundle { Label }
-import ./rules/register { HandIn, Register, TicketId, Worker }
+import ./rules/register { HandIn, Register, Worker }
 import ./rules/style { Rate, Style, Work }
+import ./rules/ticket { TicketId }
 import ./rules/units { Number, Pieces, Price, Taka }
 import ./rules/wages { Shift }
 

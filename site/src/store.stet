@@ -6,7 +6,8 @@ import json { Json }
 import storage
 import time { Date }
 import ./rules/losses
-import ./rules/register { HandIn, Register, Run }
+import ./rules/pay_run { Run }
+import ./rules/register { HandIn, Register }
 import ./rules/units { Number }
 import ./sample
 import ./shelf { Kept }

@@ -3,8 +3,9 @@ import time { Date }
 import ./rules/bundle { Label }
 import ./rules/lines { Line }
 import ./rules/reduction { Reduction }
-import ./rules/register { Register, TicketId }
+import ./rules/register { Register }
 import ./rules/style { Style }
+import ./rules/ticket { TicketId }
 import ./rules/units { Number, Taka }
 
 // Digits are grouped in lakhs and crores, as in 12,34,567.00.

@@ -7,8 +7,9 @@ import uploads { FileButton }
 import widgets/dialog
 import ../book
 import ../room
+import ../rules/pay_run { Run }
 import ../rules/refusal { Refusal }
-import ../rules/register { Register, Run }
+import ../rules/register { Register }
 import ../sample
 import ../store { Saved }
 import ../words

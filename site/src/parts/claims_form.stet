@@ -7,7 +7,7 @@ import ../book
 import ../rules/amendment { Correction }
 import ../rules/bundle { Ruling }
 import ../rules/lines { Line }
-import ../rules/register { TicketId }
+import ../rules/ticket { TicketId }
 import ../words
 import ./modal { FormButtons }
 import ./shares { Shares }

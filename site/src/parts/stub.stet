@@ -1,6 +1,6 @@
 // A ticket, drawn as the piece of card that it is.
 import ../book
-import ../rules/register { TicketId }
+import ../rules/ticket { TicketId }
 import ../words
 import ./barcode { Barcode }
 

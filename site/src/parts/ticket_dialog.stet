@@ -1,6 +1,6 @@
 // Everything about one ticket, which any screen can open.
 import ../book
-import ../rules/register { TicketId }
+import ../rules/ticket { TicketId }
 import ../words
 import ./claims_form { ClaimsForm }
 import ./correction_form { CorrectionForm }

@@ -4,8 +4,8 @@
 import ./bundle { Bundle }
 import ./debts { Debts }
 import ./earnings
+import ./pay_run { Run }
 import ./reduction { Waiting }
-import ./register { Run }
 import ./ticket { Entry }
 import ./units { Number, Taka }
 import ./wages { DayPays, Shift }

@@ -3,7 +3,8 @@ import time { Date }
 import ./groups
 import ./lines { Line, Status }
 import ./progress
-import ./register { Register, TicketId }
+import ./register { Register }
+import ./ticket { TicketId }
 import ./units { Number }
 
 // A ticket, and those of its claims that are held for one reason.

@@ -1,9 +1,9 @@
 // Shorthand that the tests of the rules share.
 import time { Date }
 import ./bundle { Label }
-import ./register { HandIn, Register, TicketId, Worker }
+import ./register { HandIn, Register, Worker }
 import ./style { Rate, Style, Work }
-import ./ticket { Entry }
+import ./ticket { Entry, TicketId }
 import ./units { Number, Pieces, Taka }
 
 pub fn march(day: Int) -> Date { Date.of(2027, 3, day) else panic("March has no such day") }

@@ -2,9 +2,8 @@
 import ./amendment { Amendment }
 import ./bundle { Bundle }
 import ./earnings
-import ./register { TicketId }
 import ./style { Style, Work }
-import ./ticket { Entry, Payment, Ticket }
+import ./ticket { Entry, Payment, Ticket, TicketId }
 import ./units { Number, Pieces, Price, Taka }
 
 pub table Status | label: Str {

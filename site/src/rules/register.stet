@@ -9,39 +9,26 @@ import ./bundle {
   is_settled_from, is_removed_from, obeys,
 }
 import ./cleared { ClearedWork }
-import ./debts { Debts }
+import ./debts
 import ./earnings
 import ./lines { Line }
+import ./pay_run { Run }
 import ./progress
 import ./reduction { Kind, Reduction, Waiting }
 import ./refusal { Refusal }
 import ./schedule { Schedule }
-import ./slips
 import ./style { Style, Work }
-import ./ticket { Entry, Ticket }
+import ./ticket { Entry, Ticket, TicketId }
 import ./units { Number, Pieces, Price, Taka }
-import ./wages { DayPays, Shift }
+import ./wages { Shift }
 
 part proofs/register
 
 pub data Worker { name: Text, line: Text = "" }
 
-pub data TicketId { bundle: Number, operation: Number }
-
 // What a worker says that she did.
 pub data HandIn { ticket: TicketId, worker: Number, work: Work, day: Date, pieces: Pieces }
 pub HandIn is Json { is_saved = true }
-
-// One payday. The claims that it paid carry its number, which is its place in the list, from 1.
-// `held` is what it left out, as that stood then, so that its slips never change.
-pub data Run { paid_on: Date, through: Date, days: DayPays, held: List<Line>, debts: Debts = Map() }
-
-// The cash that was handed over.
-pub fn Run.total(self) -> Taka {
-  claim result.units == slips.paid_out(@days) + @debts.values().sum(it => it.poisha())
-
-  @days.values().sum(it => it.total()) + @debts.values().sum(it => it.growth())
-}
 
 pub const repeat_reason = "Same worker, day and pieces as an earlier claim"
 

@@ -5,11 +5,12 @@ import ./debts { Debt, Debts, paid_to }
 import ./earnings
 import ./groups
 import ./lines { Line }
-import ./register { Register, Run, changes_only_reductions }
+import ./pay_run { Run }
+import ./register { Register, changes_only_reductions }
 import ./style { Work }
 import ./ticket
 import ./units { Number, Price, Taka }
-import ./wages { DayPay, DayPays, Shift }
+import ./wages { DayPay, DayPays, Shift, paid_out }
 
 part proofs/slips
 
@@ -185,10 +186,6 @@ fn with_days_of(paid: [Line], recorded: DayPays) -> DayPays {
   }
 
   days
-}
-
-pub spec fn paid_out(days: DayPays) -> Int {
-  days.entry_list().sum(it => it.value.earned.units + it.value.top_up.units)
 }
 
 spec fn adds_up(paid: [Line], recorded: DayPays) -> Bool {

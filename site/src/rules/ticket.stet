@@ -8,6 +8,8 @@ import ./style { Style, Work }
 import ./units { Count, Number, Pieces, Price, Taka }
 import ./wages { Shift }
 
+pub data TicketId { bundle: Number, operation: Number }
+
 // `run` and `rate` are those of the first payment, and stay as they are.
 pub data Payment {
   run: Int,

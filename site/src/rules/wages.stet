@@ -24,6 +24,11 @@ pub fn DayPay.total(self) -> Taka { @earned + @top_up }
 // The same total in poisha, where it can't overflow.
 pub spec fn DayPay.poisha(self) -> Int { @earned.units + @top_up.units }
 
+// All that a run paid for its days, in poisha.
+pub spec fn paid_out(days: DayPays) -> Int {
+  days.entry_list().sum(it => it.value.earned.units + it.value.top_up.units)
+}
+
 pub fn earned_in(run: DayPays, shift: Shift) -> Taka { run.get(shift)?.earned else 0 }
 
 // Works out the next run. It leaves out the shifts for which there's nothing to say. `emptied` is

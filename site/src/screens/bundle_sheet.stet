@@ -5,7 +5,7 @@ import ../frame { Frame, Missing }
 import ../parts/stub { Claimants, Stub }
 import ../parts/ticket_dialog
 import ../rules/progress { Step }
-import ../rules/register { TicketId }
+import ../rules/ticket { TicketId }
 import ../rules/units { Number }
 import ../words
 import ./bundle_forms { EditBundle }

@@ -7,7 +7,7 @@ import ../parts/shares { Shares }
 import ../parts/stub { Claimants, Stub }
 import ../parts/ticket_dialog
 import ../rules/findings { Gap, Hold }
-import ../rules/register { TicketId }
+import ../rules/ticket { TicketId }
 import ../words
 import ./credit_form { CreditForm }
 

@@ -11,8 +11,9 @@ import ../parts/refused_scans { RefusedScans }
 import ../parts/stray_scans { DayField }
 import ../parts/stub { Claimants, Stub }
 import ../reading
-import ../rules/register { HandIn, TicketId }
+import ../rules/register { HandIn }
 import ../rules/style { Work }
+import ../rules/ticket { TicketId }
 import ../rules/units { Number }
 import ../rules/wages { Shift }
 import ../words

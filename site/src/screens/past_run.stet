@@ -4,7 +4,7 @@ import router
 import widgets/dialog
 import ../book
 import ../frame { Frame, Missing }
-import ../rules/register { Run }
+import ../rules/pay_run { Run }
 import ../rules/slips
 import ../words
 import ./payroll { Payroll }
