@@ -21,7 +21,7 @@ import ./schedule { Schedule }
 import ./style { Style, Work }
 import ./ticket { Entry, Ticket, TicketId }
 import ./units { Number, Pieces, Price, Taka }
-import ./wages { Shift }
+import ./wages { DayPays, Shift }
 
 part register/workers, register/styles, register/bundles, register/claims, register/corrections
 part register/debts, register/runs, register/clearing

@@ -74,57 +74,37 @@ fn Register.clear_out_bundle(edit self, number: Number) {
   @cleared_bundles.add(number)
   cleared.remember(edit @cleared_work, bundle)
   entries = bundle.entries()
-  prove every entry: Entry {
-    has_entry(old self, entry) == (has_entry(self, entry) or entries.has(entry))
+  note_days(entries, edit @present, edit @cleared_amended, edit @cleared_runs)
+
+  proof old_entries_are_known(old self, number, entries)
+  proof same_days_are_worked(old self, number, @bundles, @present, entries)
+  proof earnings_still_match(old self, number, @bundles, @cleared_runs, @cleared_amended)
+}
+
+// A day that those claims show as worked becomes a tick. The days on which they were amended are
+// noted too, and so is the last run that had any of them on a slip.
+fn note_days(
+  entries: [Entry],
+  edit present: Set<Shift>,
+  edit amended: Set<Shift>,
+  edit last_run: Int,
+) {
+  claim every shift: Shift {
+    present.has(shift)
+      == ((old present).has(shift) or entries.any(it => it.shift() == shift and it.allowed > 0))
   }
 
-  prove is_known(bundle, @workers, @last_id, @runs.size)
-  prove every entry in entries {
-    @workers.has(entry.worker) and entry.has_runs_up_to(@runs.size)
+  claim every shift: Shift {
+    amended.has(shift)
+      == ((old amended).has(shift) or entries.any(it => it.shift() == shift and it.is_amended()))
   }
 
-  for at, entry in entries {
-    invariant every shift: Shift {
-      @present.has(shift)
-        == ((old @present).has(shift)
-          or entries[..at].any(it => it.shift() == shift and it.allowed > 0))
-    }
+  claim last_run >= old last_run and entries.all(it => it.last_run() <= last_run)
+  claim last_run == old last_run or entries.any(it => it.last_run() == last_run)
 
-    invariant every done in entries[..at] { done.last_run() <= @cleared_runs }
-    invariant every shift: Shift {
-      @cleared_amended.has(shift)
-        == ((old @cleared_amended).has(shift)
-          or entries[..at].any(it => it.shift() == shift and it.is_amended()))
-    }
-
-    if not entry.is_rejected() { @present.add(entry.shift()) }
-    if entry.is_amended() { @cleared_amended.add(entry.shift()) }
-    @cleared_runs = max(@cleared_runs, entry.last_run())
+  for entry in entries {
+    if not entry.is_rejected() { present.add(entry.shift()) }
+    if entry.is_amended() { amended.add(entry.shift()) }
+    last_run = max(last_run, entry.last_run())
   }
-
-  prove every shift: Shift {
-    earnings.is_worked(@bundles, @present, shift)
-      == earnings.is_worked(old @bundles, old @present, shift)
-  } by {
-    ticks_stand_for_claims(old @bundles, old @present, @bundles, @present, entries, shift)
-  }
-
-  prove every run: Int, shift: Shift {
-    if run > @cleared_runs { bundle.earned(run, shift) == 0 }
-  } by {
-    earns_nothing_in(bundle, run, shift)
-  }
-
-  prove every run: Int, shift: Shift {
-    if not @cleared_amended.has(shift) { bundle.earned(run, shift) >= 0 }
-  } by {
-    earns_no_less_than_nothing(bundle, run, shift)
-  }
-
-  prove every run: Int, shift: Shift {
-    earnings.earned(old @bundles, run, shift)
-      == earnings.earned(@bundles, run, shift) + bundle.earned(run, shift)
-  }
-
-  prove audit.earnings_match(@bundles, @runs, @cleared_runs, @cleared_amended)
 }

@@ -31,7 +31,9 @@ pub fn Register.correct(edit self, ticket: TicketId, id: Int, pieces: Int, reaso
   )
 }
 
-// Corrects a claim, and enters the pieces that it loses for the worker who really did them.
+// Corrects a claim, and enters the pieces that it loses for the worker who really did them. It
+// only calls two methods, which each keep the claims about every method. If it were one itself,
+// those would have to be proved again of both steps together.
 pub fn correct_in_favor_of(
   edit register: Register,
   worker: Number,

@@ -87,47 +87,18 @@ pub fn Register.pay(edit self, through: Date, today: Date) {
 
   // Until the run is recorded the register isn't whole, so these helpers get just its fields.
   pay_bundles(edit @bundles, @styles, through, run)
-  prove every number, bundle in @bundles {
-    is_known(bundle, @workers, @last_id, run) and earnings.is_paid_up_to(bundle, run, through)
-  } by {
-    paying_keeps_known(
-      (old @bundles)[number],
-      bundle,
-      @styles[bundle.style],
-      through,
-      @runs.size,
-      @workers,
-      @last_id,
-    )
-  }
-
-  prove every number, bundle in @bundles { stands_paid(bundle, @styles[bundle.style]) } by {
-    paying_leaves_nothing_waiting(
-      (old @bundles)[number],
-      bundle,
-      @styles[bundle.style],
-      through,
-      run,
-    )
-  }
+  proof paid_bundles_are_sound(old self, @bundles, through)
 
   earlier = @runs.map(it => it.days)
   days = earnings.days_to_pay(@bundles, @present, earlier, @minimums, through, run)
-  prove every shift, _ in days { @workers.has(shift.worker) } by {
-    worker_is_known(@bundles, @present, @workers, @last_id, run, shift)
-  }
-
-  prove every shift, pay in days {
-    pay.earned > 0 or earnings.is_worked(@bundles, @present, shift) or pay.poisha() <= 0
-  } by {
-    audit.day_comes_to(earlier, shift)
-  }
+  proof paid_days_are_sound(old self, @bundles, days)
 
   held =
     lines.of_bundles(@bundles, @styles).filter(it => it.status != :paid and it.entry.day <= through)
   owed = debts.work_out(audit.debts_after(@runs), @reductions, days, earlier)
   @reductions = Map()
   @runs.push(Run { paid_on: today, through, days, held, debts: owed })
+
   prove identical(@runs.map(it => it.days), earlier + [@runs[run - 1].days])
   prove every shift: Shift {
     shift.day > through or not is_day_worked(self, shift) or has_minimum(self, shift)

@@ -46,7 +46,8 @@ pub proof fn minimums_are_handed_over(register: Register, at: Size, worker: Numb
   debts.pay_splits(run.days, earlier, worker)
 }
 
-// A run that's canceled at once leaves no trace.
+// A run that's canceled at once leaves no trace. Nothing calls this, since it's only here for its
+// claim. It's an ordinary function because a `proof fn` can't have a var to pay and cancel.
 pub fn canceling_undoes_paying(register: Register, through: Date) -> Bool {
   claim succeeds and result
 
