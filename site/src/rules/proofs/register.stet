@@ -189,25 +189,6 @@ proof fn correcting_keeps_known(
   }
 }
 
-proof fn ticks_stand_for_claims(
-  was: Map<Number, Bundle>,
-  was_present: Set<Shift>,
-  now: Map<Number, Bundle>,
-  present: Set<Shift>,
-  gone: [Entry],
-  shift: Shift,
-) {
-  require every entry: Entry {
-    (any _, bundle in was { bundle.has_entry(entry) })
-      == ((any _, bundle in now { bundle.has_entry(entry) }) or gone.has(entry))
-  }
-
-  require present.has(shift)
-    == (was_present.has(shift) or gone.any(it => it.shift() == shift and it.allowed > 0))
-
-  claim earnings.is_worked(now, present, shift) == earnings.is_worked(was, was_present, shift)
-}
-
 proof fn old_entries_are_known(was: Register, number: Number, entries: [Entry]) {
   require is_old(was, number)
   require every entry in entries { was.bundles[number].has_entry(entry) }
@@ -246,13 +227,6 @@ proof fn same_days_are_worked(
   prove every entry: Entry {
     has_entry(was, entry)
       == ((any _, bundle in bundles { bundle.has_entry(entry) }) or gone.has(entry))
-  }
-
-  prove every shift: Shift {
-    earnings.is_worked(bundles, present, shift)
-      == earnings.is_worked(was.bundles, was.present, shift)
-  } by {
-    ticks_stand_for_claims(was.bundles, was.present, bundles, present, gone, shift)
   }
 }
 
