@@ -50,7 +50,8 @@ fn row_of(slip: Slip) -> Row {
   }
 }
 
-// How a row's amounts are shown, in the table's order. Each has the name of its field in Row.
+// How a row's amounts are shown, in the table's order. Each has the name of its field in Row, by
+// which the table sorts and searches.
 table Figure    | label: Str      | is_usual: Bool {
   sewing        | "Sewing"        | true
   repairs       | "Repairs"       | true
@@ -65,11 +66,20 @@ table Figure    | label: Str      | is_usual: Bool {
   held          | "Held back"     | true
 }
 
-fn Figure.amounts_in(self, rows: [Row]) -> List<Taka> {
-  fields.map_values(rows, [@name], found => match found[0].value {
-    :decimal(poisha, _) => Taka.units(poisha)
-    else => panic("each figure is an amount")
-  })
+fn Row.amount(self, figure: Figure) -> Taka {
+  match figure {
+    :sewing => @sewing
+    :repairs => @repairs
+    :top_up => @top_up
+    :corrections => @corrections
+    :added_to_debt => @added_to_debt
+    :recovered => @recovered
+    :total => @total
+    :repaid => @repaid
+    :let_off => @let_off
+    :still_owed => @still_owed
+    :held => @held
+  }
 }
 
 fn download(rows: [Row], name: Str) {
@@ -113,7 +123,7 @@ view Summary(rows: List<Row>, file_name: Str) {
   >
     view cell(row, field) {
       if Figure.from_name(field) is some(figure) {
-        <Cell figure={figure} money={figure.amounts_in([row])[0]}/>
+        <Cell figure={figure} money={row.amount(figure)}/>
       } else if field == "name" {
         <a class="row-link" href={link_to("{row.card}")}>{row.name}</a>
       } else if field == "card" {
@@ -132,15 +142,14 @@ view Summary(rows: List<Row>, file_name: Str) {
 
 // The figures that aren't usual are left out, unless some row has one of them.
 view Totals(rows: [Row]) {
-  total = Figure.total.amounts_in(rows).sum()
   usual = Figure.all.filter(it => it.is_usual and it != :total)
   unusual = Figure.all.filter(it => not it.is_usual)
-  has_unusual = unusual.any(figure => figure.amounts_in(rows).any(it => it != 0))
+  has_unusual = rows.any(row => unusual.any(it => row.amount(it) != 0))
 
   <dl class="stats">
-    <div><dt>{Figure.total.label}</dt><dd>{words.taka(total)}</dd></div>
+    <div><dt>{Figure.total.label}</dt><dd>{words.taka(rows.sum(it => it.total))}</dd></div>
     for figure in if has_unusual { usual + unusual } else { usual } {
-      <div><dt>{figure.label}</dt><dd>{words.amount(figure.amounts_in(rows).sum())}</dd></div>
+      <div><dt>{figure.label}</dt><dd>{words.amount(rows.sum(it => it.amount(figure)))}</dd></div>
     }
   </dl>
 }
