@@ -1,5 +1,5 @@
 import test_tabs { css, open_tab }
-import ./office { table_rows }
+import ./office { record_as_paid, slip_rows, table_rows }
 
 with test_tabs
 
@@ -21,6 +21,7 @@ test "the first screen sums up the sample's troubles, and its suggestion works" 
   expect tab.texts(css(".stats dd")) == ["Tk 19,266.50", "Tk 739.60", "3 tickets", "104 pieces"]
 }
 
+// README.md gives these steps as its example.
 test "a clerk goes from an empty register to a pay slip" {
   tab = open_tab("/")
   tab.click("Start my own register")
@@ -55,10 +56,16 @@ test "a clerk goes from an empty register to a pay slip" {
   tab.click("Desk")
   tab.type("Worker", "101")
   tab.type("Ticket", "1-1")
+  expect tab.is_visible("50 pieces at Tk 2.25 earns Tk 112.50.")
   tab.click("Enter ticket")
   tab.click("Pay")
   expect table_rows(tab)
     == ["101 | Amena | 112.50 | – | 367.50 | – | – | – | 480.00 | – | – | – | –"]
+  record_as_paid(tab)
+  tab.click("Amena")
+  expect slip_rows(tab)[1..]
+    == ["1-01 Hem 50 2.25 112.50", "Top-up to the daily minimum of Tk 480.00 367.50"]
+  expect tab.texts(css(".total dd")) == ["Tk 480.00"]
 }
 
 test "an address that leads nowhere says so" {
